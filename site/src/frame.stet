@@ -1,0 +1,66 @@
+// What goes around the screens.
+import avatar { Avatar }
+import icons { Icon }
+import router
+import widgets/dialog
+import widgets/menus
+import widgets/toasts
+import ../../src/account
+import ./sign_in { SignInAgain }
+
+// Goes around every screen, including the sign-in form.
+pub view Frame(children: view()) {
+  <title>"Offcuts"</title>
+  if Server.session_ended { <SignInAgain/> }
+
+  // An invisible screen keeps its typing and its scroll position.
+  <div class.signed-out={Server.session_ended}>children()</div>
+  <dialog.ConfirmDialog/>
+  <toasts.ToastList/>
+
+  // The last title wins, and the screen's may be private.
+  if Server.session_ended { <title>"Sign in again"</title> }
+}
+
+// Goes around the screens that a visitor may see.
+pub view NarrowPage(children: view()) in Frame { <main class="flow narrow">children()</main> }
+
+// Goes around the screens that need an account.
+pub view Shell(children: view()) in Frame {
+  live name = await Server.account.my_name()
+  live is_staff = await Server.account.is_staff()
+
+  // Offcuts come and go all day, so every screen follows other people's changes.
+  task live { await Server.follow_changes() }
+
+  <div class="shell">
+    <header>
+      <a class="brand" href="/"><Icon name={icons.layout_dashboard}/>"Offcuts"</a>
+      <nav>
+        <NavLink section=""><Icon name={icons.layers}/>"Board"</NavLink>
+      </nav>
+      <menus.Menu aria-label="Account" class="ghost">
+        view label() {
+          <Avatar name={@name}/>
+          <span class="wide-only">{@name}</span>
+        }
+        <menus.MenuLink href="/account">"Your account"</menus.MenuLink>
+        if @is_staff { <menus.MenuLink href="/people">"People"</menus.MenuLink> }
+        <menus.MenuItem on.click={Server.sign_out("/")}>"Sign out"</menus.MenuItem>
+      </menus.Menu>
+    </header>
+    <main class="flow">children()</main>
+  </div>
+}
+
+view NavLink(section: Str, children: view()) {
+  live is_current = (router.segments().first() else "") == section
+
+  <a href="/{section}" aria-current={if @is_current { "page" }}>
+    children()
+  </a>
+}
+
+// An input and its label. If what's typed is refused, Stet puts the reason after the label, inside
+// the div.
+pub view Field(label: Str, ...input) {<div><label>{label} <input .../></label></div>}
