@@ -9,6 +9,11 @@ pub table Direction | label: Str {
   along_width       | "Along the width"
 }
 
+pub table Direction.other(self) -> Direction {
+  :along_length => :along_width
+  :along_width  => :along_length
+}
+
 pub data Sheet { stock: Stock, length: Length, width: Length, grain: Direction? }
   where grain is not none or not stock.material.has_grain, "Say which way the grain runs.",
     grain is none or stock.material.has_grain, "That material has no grain."

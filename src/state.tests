@@ -1,6 +1,6 @@
 // These tests break each rule on purpose. The mutations never do, so nothing else would notice if a
 // rule were weakened or removed.
-import ./stock { birch }
+import ../share/samples { birch }
 
 fn offcut(length: sheet.Length) -> Offcut {
   posted = Sheet { stock: birch, length, width: 600, grain: :along_length }

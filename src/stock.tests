@@ -1,12 +1,10 @@
 import test_tabs { css }
 import server/scenarios { TestClient, anonymous }
 import ../share/sheet { Length, Sheet }
-import ../share/material { Stock }
+import ../share/samples { birch }
 import ./account { joined, signed_in }
 import ./board
 import ./main { play }
-
-pub const birch = Stock { material: :birch_plywood, thickness: 18 }
 
 // Posts an offcut of 18 mm birch plywood with its grain along its length, and returns its number.
 pub fn post_birch(staff: TestClient, length: Length, width: Length) -> Int {
