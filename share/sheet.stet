@@ -18,6 +18,10 @@ pub data Sheet { stock: Stock, length: Length, width: Length, grain: Direction? 
   where grain is not none or not stock.material.has_grain, "Say which way the grain runs.",
     grain is none or stock.material.has_grain, "That material has no grain."
 
+pub fn Sheet.size(self, direction: Direction) -> Length {
+  if direction is :along_length { @length } else { @width }
+}
+
 pub fn Sheet.area(self) -> Int { @length * @width }
 
 pub fn Sheet.size_label(self) -> Text { "{@length} × {@width} mm" }
