@@ -1,9 +1,13 @@
+import calls { Edit }
 import server/access_test { Customer }
-import server/scenarios { anonymous }
+import server/scenarios { TestClient, anonymous }
 import server/two_worlds
 import ./account { joined, signed_in }
+import ./lists { birch_line, save_list }
 import ./main { play }
 import ./people { invited }
+import ./pieces
+import ./stock { post_birch }
 
 // This fails if a user can see or change what's another's, or use what's only for staff. It finds
 // each export by itself. What the app is meant to share is listed here.
@@ -45,6 +49,7 @@ fn set_up_users(name: Str) -> Customer {
   expect signed_out.post("/_calls/sign_out", "").status() == 204
   ((clerk, _), (leaver, leaver_id)) =
     (invited("clerk-{name}", :staff), invited("left-{name}", :staff))
+  use_the_yard(name, user, clerk)
   Customer {
     people: [user],
     staff: [copy admin, copy clerk],  // They may see every user's data.
@@ -52,4 +57,12 @@ fn set_up_users(name: Str) -> Customer {
     refused: [(signed_out, "/_calls/account/my_name"), (clerk, only_for_admins)],
     leavers: [(leaver, admin.new_call(Server.people.set_disabled(leaver_id, true)))],
   }
+}
+
+// These are the calls that the test can't make up by itself, since their arguments have to agree.
+fn use_the_yard(name: Str, customer: TestClient, clerk: TestClient) {
+  _ = post_birch(clerk, 1000, 600)
+  (one, four) = (birch_line("{name} side", 800, 300, 1), birch_line("{name} side", 800, 300, 4))
+  id = save_list(customer, "{name} desk", [one])
+  _ = customer.send(Server.pieces.change(id, 0, Edit.of(one, four)))
 }

@@ -4,7 +4,9 @@ import server/http
 import ./account
 import ./account_mail
 import ./board
+import ./lists
 import ./people
+import ./pieces
 import ./reset
 import ./state { database }
 import ./stock
@@ -20,7 +22,9 @@ pub fn config() -> http.Config {
 pub fn add(edit router: backend.Router) {
   account.add_routes(edit router)
   board.add_routes(edit router)
+  lists.add_routes(edit router)
   people.add_routes(edit router)
+  pieces.add_routes(edit router)
   reset.add_routes(edit router)
   stock.add_routes(edit router)
   backend.add_sign_out(edit router, database)

@@ -1,8 +1,10 @@
 // What the server saves, and the rules that it follows. Rows are held in memory, and each change is
 // synced to a log on disk before the reply is sent.
 import server/members
+import server/private_rows { Private }
 import server/saved_state
 import server/store
+import ../share/cutting_list { CuttingList }
 import ../share/sheet { Sheet }
 import ./roles { Role }
 
@@ -25,6 +27,9 @@ pub type State {
   // The offcuts that are in the yard, by the number that staff write on each.
   pub offcuts: store.Table<Int, Offcut> = store.Table(),
   pub last_offcut_number: Int = 0,
+
+  // By the customer's id, and then the list's.
+  pub lists: store.Table<(Text, Text), Private<CuttingList>> = store.Table(),
 }
 
 pub State is store.Tables
@@ -51,7 +56,7 @@ pub State is saved_state.Stored {
   // nothing is saved.
   fn rules(before: State, after: State, edit tx: saved_state.Tx) {
     // A new table won't compile until it's listed here.
-    State { names, offcuts, last_offcut_number } = after
+    State { names, offcuts, last_offcut_number, lists } = after
     is_staff = tx.role >= Role.staff.rank()
 
     only_own_name = names.all_changes(before.names, (member_id, _, _) => member_id == tx.user_id)
@@ -68,5 +73,12 @@ pub State is saved_state.Stored {
 
     kept_numbers = tx.keeps_rule("an offcut's number is never used again", numbers_are_new)
     proved require kept_numbers
+
+    only_own_lists = lists.all_changes(before.lists, (key, _, list) => {
+      key.0 == tx.user_id and (list is none or list?.owner == tx.user_id)
+    })
+
+    kept_lists = tx.keeps_rule("only its customer can add, change or delete a list", only_own_lists)
+    proved require kept_lists
   }
 }

@@ -7,12 +7,15 @@ fn offcut(length: sheet.Length) -> Offcut {
   Offcut { details: OffcutDetails { sheet: posted }, posted_at: Moment.epoch() }
 }
 
-// Offcut 1 has left the yard, and offcut 2 is free.
+// Offcut 1 has left the yard, and offcut 2 is free. Ann has a list.
 fn sample_state() -> State {
   var sample = State { last_offcut_number: 2 }
   sample.offcuts.insert(2, offcut(1200))
+  sample.lists.insert(("ann", "desk"), desk_for("ann"))
   sample
 }
+
+fn desk_for(owner: Str) -> Private<CuttingList> { Private(owner, CuttingList { name: "Desk" }) }
 
 // Returns the name of the first rule that this edit breaks. The user "sam" is one of the staff.
 fn broken_rule(user_id: Str, make_edit: fn(edit State)) -> Text? {
@@ -50,4 +53,12 @@ test "an offcut's number is never used again" {
   expect broken_rule("sam", db => post_as(edit db, 1)) == rule
   expect broken_rule("sam", db => db.offcuts.insert(9, offcut(900))) == rule
   expect broken_rule("sam", db => db.last_offcut_number = 0) == rule
+}
+
+test "only its customer can add, change or delete a list" {
+  rule = "only its customer can add, change or delete a list"
+  expect broken_rule("bo", db => db.lists.put(("bo", "desk"), desk_for("bo"))) is none
+  expect broken_rule("bo", db => db.lists.put(("bo", "desk"), desk_for("ann"))) == rule
+  expect broken_rule("bo", db => db.lists.put(("ann", "new"), desk_for(each("ann", "bo")))) == rule
+  expect broken_rule(each("bo", "sam"), db => db.lists.remove(("ann", "desk"))) == rule
 }

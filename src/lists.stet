@@ -1,0 +1,46 @@
+// A customer's cutting lists. pieces.stet changes what's on one.
+import calls { Edit, Seen }
+import server/backend { Tx, User }
+import ../share/cutting_list { CuttingList, Line, ListName }
+import ./access
+import ./state { State }
+
+const max_lists = 30
+
+pub data OwnList { key id: Text, name: ListName, lines: List<Line> }
+
+fn shown(id: Str, list: CuttingList) -> OwnList {
+  OwnList { id, name: list.name, lines: list.lines }
+}
+
+export query mine(user: User, db: State) -> List<OwnList> {
+  access.lists(db, user).map(((id, list)) => shown(id, list))
+}
+
+export query one(user: User, db: State, id: Text) -> OwnList {
+  shown(id, access.list(db, user, id))
+}
+
+// Returns the new list's id.
+export mutation add(user: User, edit db: State, edit tx: Tx, name: ListName) -> Text {
+  if db.lists.count_under(user.id) >= max_lists {
+    fail calls.invalid("You can keep {max_lists} lists. Delete one that you've finished with.")
+  }
+
+  id = tx.new_id()
+  access.save_list(edit db, user, id, CuttingList { name })
+  id
+}
+
+export mutation rename(user: User, edit db: State, id: Text, name: Edit<ListName>) -> ListName {
+  var list = access.list(db, user, id)
+  list.name = name.over(list.name)
+  access.save_list(edit db, user, id, list)
+  list.name
+}
+
+export mutation delete(user: User, edit db: State, seen: Seen<OwnList>) {
+  id = seen.value.id
+  seen.check_unchanged(one(user, db, id))
+  db.lists.remove((user.id, id))
+}

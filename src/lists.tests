@@ -1,0 +1,124 @@
+import server/scenarios { TestClient, kill, start }
+import server/two_worlds
+import ../share/cutting_list { LineDetails, Quantity }
+import ../share/piece { PieceName }
+import ../share/samples { birch, mdf }
+import ../share/sheet { Length }
+import ./account { joined, signed_in }
+import ./main { play }
+import ./pieces
+import ./stock
+
+// In 18 mm birch plywood, with the grain along its length.
+pub fn birch_line(
+  name: PieceName,
+  length: Length,
+  width: Length,
+  quantity: Quantity,
+) -> LineDetails {
+  LineDetails { name, stock: birch, length, width, grain: :along_length, quantity }
+}
+
+// Returns the list's id.
+pub fn save_list(customer: TestClient, name: ListName, lines: [LineDetails]) -> Text {
+  id = customer.send(Server.lists.add(name))
+  for line in lines { customer.send(Server.pieces.add(id, line)) }
+  id
+}
+
+// Two sides of 240,000 mm² and three shelves of 112,500 mm², which is 817,500 mm² in all.
+pub fn save_bookcase(customer: TestClient) -> Text {
+  save_list(customer, "Bookcase", [
+    birch_line("Side", 800, 300, 2), birch_line("Shelf", 450, 250, 3),
+  ])
+}
+
+fn lines_of(customer: TestClient, id: Str) -> List<cutting_list.Line> {
+  customer.send(Server.lists.one(id)).lines
+}
+
+test "a list outlasts a restart, and a removed piece's letter isn't used again" with scenarios {
+  play(() => {
+    ann = joined("ann")
+    id = save_bookcase(ann)
+    ann.send(Server.pieces.remove(id, Seen.of(lines_of(ann, id)[1])))
+    kill()
+    start([])
+    ann.send(Server.pieces.add(id, birch_line("Top", 900, 300, 1)))
+    expect lines_of(ann, id).map(it => "{it.piece.letter()} {it.piece.name}") == ["A Side", "C Top"]
+  })
+}
+
+test "a piece whose material has no grain is saved without one" with scenarios {
+  play(() => {
+    ann = joined("ann")
+    id = save_list(ann, "Box", [LineDetails { ..birch_line("Lid", 300, 200, 1), stock: mdf }])
+    expect lines_of(ann, id)[0].piece.grain is none
+  })
+}
+
+test "a list may have 200 pieces, and a customer 30 lists" with scenarios {
+  play(() => {
+    ann = joined("ann")
+    slats = birch_line("Slat", 600, 40, 199)
+    id = save_list(ann, "Fence", [slats, birch_line("Rail", 900, 60, 1)])
+    too_many = "A list can have 200 pieces, and that would make 201."
+    expect ann.send(Server.pieces.add(id, birch_line("Cap", 90, 90, 1))) fails e
+      and e.message == too_many
+    one_more = Edit.of(slats, LineDetails { ..slats, quantity: 200 })
+    expect ann.send(Server.pieces.change(id, 0, one_more)) fails e and e.message == too_many
+
+    for _ in 2..=30 { _ = save_list(ann, "Box", []) }
+    expect save_list(ann, "Box", []) fails e and e.message.starts_with("You can keep 30 lists.")
+    _ = save_list(joined("bo"), "Box", [])
+  })
+}
+
+test "a screen that's out of date can't overwrite or delete what has changed" with scenarios {
+  play(() => {
+    ann = joined("ann")
+    id = save_bookcase(ann)
+    seen = ann.send(Server.lists.one(id))
+    sides = seen.lines[0]
+    _ = ann.send(
+      Server.pieces.change(id, 0, Edit.of(sides.details(), birch_line("Side", 850, 300, 2)))
+    )
+
+    stale = Edit.of(sides.details(), birch_line("Side", 700, 300, 2))
+    expect ann.send(Server.pieces.change(id, 0, stale)) fails e and e.code == "changed_elsewhere"
+    expect ann.send(Server.pieces.remove(id, Seen.of(sides))) fails e
+      and e.code == "changed_elsewhere"
+    expect ann.send(Server.lists.delete(Seen.of(seen))) fails e and e.code == "changed_elsewhere"
+    expect lines_of(ann, id).map(line => line.piece.length) == [850, 450]
+  })
+}
+
+test "neither another customer nor the staff can open or change a list" with scenarios {
+  play(() => {
+    ann = joined("ann")
+    id = save_bookcase(ann)
+    seen = ann.send(Server.lists.one(id))
+    for other in [joined("bo"), signed_in("admin")] {
+      expect other.send(Server.lists.mine()).is_empty()
+      expect other.send(Server.lists.one(id)) fails e and e.kind is :not_found
+      expect other.send(Server.lists.delete(Seen.of(seen))) fails e and e.kind is :not_found
+      expect other.send(Server.pieces.add(id, birch_line("Top", 900, 300, 1))) fails e
+        and e.kind is :not_found
+    }
+  })
+}
+
+test "nothing that anyone else is sent depends on what's on a list" with scenarios {
+  set_time_limit(5m)
+  two_worlds.run(play, worlds => {
+    (ann, bo, staff) = (joined("ann"), joined("bo"), signed_in("admin"))
+    _ = stock.post_birch(staff, 1000, 600)
+    id = save_list(ann, "Bookcase", [])
+    _ = worlds.secretly_either(
+      owner: ann,
+      outsiders: [bo, staff],
+      () => ann.post_call(Server.pieces.add(id, birch_line("Side", 800, 300, 2))),
+      () => ann.post_call(Server.pieces.add(id, birch_line("Door", 2000, 700, 1))),
+    )
+  })
+}
