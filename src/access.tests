@@ -3,7 +3,7 @@ import server/access_test { Customer }
 import server/scenarios { TestClient, anonymous }
 import server/two_worlds
 import ./account { joined, signed_in }
-import ./lists { birch_line, save_list }
+import ./lists { birch_line, new_list }
 import ./main { play }
 import ./people { invited }
 import ./pieces
@@ -63,6 +63,6 @@ fn set_up_users(name: Str) -> Customer {
 fn use_the_yard(name: Str, customer: TestClient, clerk: TestClient) {
   _ = post_birch(clerk, 1000, 600)
   (one, four) = (birch_line("{name} side", 800, 300, 1), birch_line("{name} side", 800, 300, 4))
-  id = save_list(customer, "{name} desk", [one])
+  id = new_list(customer, "{name} desk", [one])
   _ = customer.send(Server.pieces.change(id, 0, Edit.of(one, four)))
 }

@@ -20,7 +20,7 @@ pub fn birch_line(
 }
 
 // Returns the list's id.
-pub fn save_list(customer: TestClient, name: ListName, lines: [LineDetails]) -> Text {
+pub fn new_list(customer: TestClient, name: ListName, lines: [LineDetails]) -> Text {
   id = customer.send(Server.lists.add(name))
   for line in lines { customer.send(Server.pieces.add(id, line)) }
   id
@@ -28,7 +28,7 @@ pub fn save_list(customer: TestClient, name: ListName, lines: [LineDetails]) -> 
 
 // Two sides of 240,000 mm² and three shelves of 112,500 mm², which is 817,500 mm² in all.
 pub fn save_bookcase(customer: TestClient) -> Text {
-  save_list(customer, "Bookcase", [
+  new_list(customer, "Bookcase", [
     birch_line("Side", 800, 300, 2), birch_line("Shelf", 450, 250, 3),
   ])
 }
@@ -52,7 +52,7 @@ test "a list outlasts a restart, and a removed piece's letter isn't used again" 
 test "a piece whose material has no grain is saved without one" with scenarios {
   play(() => {
     ann = joined("ann")
-    id = save_list(ann, "Box", [LineDetails { ..birch_line("Lid", 300, 200, 1), stock: mdf }])
+    id = new_list(ann, "Box", [LineDetails { ..birch_line("Lid", 300, 200, 1), stock: mdf }])
     expect lines_of(ann, id)[0].piece.grain is none
   })
 }
@@ -61,16 +61,16 @@ test "a list may have 200 pieces, and a customer 30 lists" with scenarios {
   play(() => {
     ann = joined("ann")
     slats = birch_line("Slat", 600, 40, 199)
-    id = save_list(ann, "Fence", [slats, birch_line("Rail", 900, 60, 1)])
+    id = new_list(ann, "Fence", [slats, birch_line("Rail", 900, 60, 1)])
     too_many = "A list can have 200 pieces, and that would make 201."
     expect ann.send(Server.pieces.add(id, birch_line("Cap", 90, 90, 1))) fails e
       and e.message == too_many
     one_more = Edit.of(slats, LineDetails { ..slats, quantity: 200 })
     expect ann.send(Server.pieces.change(id, 0, one_more)) fails e and e.message == too_many
 
-    for _ in 2..=30 { _ = save_list(ann, "Box", []) }
-    expect save_list(ann, "Box", []) fails e and e.message.starts_with("You can keep 30 lists.")
-    _ = save_list(joined("bo"), "Box", [])
+    for _ in 2..=30 { _ = new_list(ann, "Box", []) }
+    expect new_list(ann, "Box", []) fails e and e.message.starts_with("You can keep 30 lists.")
+    _ = new_list(joined("bo"), "Box", [])
   })
 }
 
@@ -113,7 +113,7 @@ test "nothing that anyone else is sent depends on what's on a list" with scenari
   two_worlds.run(play, worlds => {
     (ann, bo, staff) = (joined("ann"), joined("bo"), signed_in("admin"))
     _ = stock.post_birch(staff, 1000, 600)
-    id = save_list(ann, "Bookcase", [])
+    id = new_list(ann, "Bookcase", [])
     _ = worlds.secretly_either(
       owner: ann,
       outsiders: [bo, staff],
