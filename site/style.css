@@ -1,7 +1,15 @@
 @import "stet/look";
 
-/* The build works out the page's colors from this one. `stet doc PAGE-PARTS.look` has the other settings, and the classes. */
 @palette { color: #2f6b4a; gray: warm }
+
+:root {
+  --radius: 0.5rem;
+  --font-heading: "Rockwell", "Roboto Slab", "Bitter", "Charter", Georgia, serif;
+  --bench: light-dark(#f4efe6, #26231f);  /* what an offcut is drawn on */
+  --pencil: #3b2c1c;
+}
+
+/* Signing in */
 
 .sign-in { width: 100%; max-width: 24rem; margin-inline: auto }
 .signed-out { visibility: hidden }
@@ -10,4 +18,47 @@
 .sign-in-again > .row { order: -1 }
 .sign-in-again::backdrop { background: var(--background) }
 fieldset[name=code] { display: contents }
+
+/* Small parts */
+
+.brand { font-family: var(--font-heading); font-size: 1.2rem }
+.with-icon { display: inline-flex; align-items: center; gap: 0.4em }
+.tag { font-weight: 600; font-variant-numeric: tabular-nums; color: var(--foreground) }
+.swatch { width: 0.9em; height: 0.9em; flex: none; border-radius: 3px; box-shadow: inset 0 0 0 1px #0003 }
+.pager { justify-content: center }
+.chips { display: flex; flex-wrap: wrap; gap: 0.5rem }
+.chips button { flex: none; border-radius: 2rem }
+.chips [aria-pressed=true] { background: var(--primary); color: var(--primary-foreground) }
+
+/* Forms */
+
 .short-form { max-width: 28rem }
+.fields { display: grid; grid-template-columns: repeat(3, minmax(0, 1fr)); gap: 0.75rem 1rem }
+.fields .double { grid-column: span 2 }
+.fields select { width: 100% }
+.with-preview { display: flex; flex-wrap: wrap; gap: 1rem 1.5rem }
+.with-preview > .fields { flex: 2 1 28rem }
+.with-preview > .thumbnail { flex: 1 1 16rem; border-radius: var(--radius) }
+
+/* Offcuts on cards */
+
+.cards { display: grid; grid-template-columns: repeat(auto-fill, minmax(15.5rem, 1fr)); gap: 1rem; padding: 0; list-style: none }
+.cards:empty { display: none }
+.offcut-card { position: relative; display: flex; flex-direction: column; gap: 0; margin: 0; padding: 0; overflow: hidden }
+.offcut-card .about { display: flex; flex: 1; flex-direction: column; gap: 0.2rem; min-width: 0; padding: 0.85rem 1rem; overflow-wrap: anywhere }
+.offcut-card :is(h2, h3) { font-size: 1.15rem }
+.offcut-card .note { font-style: italic }
+.small-print { display: flex; justify-content: space-between; margin-top: auto; padding-top: 0.5rem; font-size: 0.85rem }
+
+/* Drawings */
+
+.thumbnail { display: grid; place-items: center; padding: 1rem; background: var(--bench); text-align: center }
+.thumbnail svg { width: 100%; height: auto; max-height: 13rem; overflow: visible }
+.wood, .grain { vector-effect: non-scaling-stroke; stroke: var(--pencil) }
+.wood { stroke-opacity: 0.55 }
+.grain { fill: none; stroke-opacity: 0.18; pointer-events: none }
+
+@media (max-width: 40rem) {
+  .chips { flex-wrap: nowrap; overflow-x: auto }
+  .fields { grid-template-columns: repeat(2, minmax(0, 1fr)) }
+}

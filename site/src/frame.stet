@@ -38,6 +38,9 @@ pub view Shell(children: view()) in Frame {
       <a class="brand" href="/"><Icon name={icons.layout_dashboard}/>"Offcuts"</a>
       <nav>
         <NavLink section=""><Icon name={icons.layers}/>"Board"</NavLink>
+        if @is_staff {
+          <NavLink section="stock"><Icon name={icons.warehouse}/>"Stock"</NavLink>
+        }
       </nav>
       <menus.Menu aria-label="Account" class="ghost">
         view label() {
@@ -60,7 +63,3 @@ view NavLink(section: Str, children: view()) {
     children()
   </a>
 }
-
-// An input and its label. If what's typed is refused, Stet puts the reason after the label, inside
-// the div.
-pub view Field(label: Str, ...input) {<div><label>{label} <input .../></label></div>}

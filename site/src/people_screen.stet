@@ -2,7 +2,8 @@
 import ../../src/account
 import ../../src/people { Person }
 import ../../src/roles { Role }
-import ./frame { Field, Shell }
+import ./frame { Shell }
+import ./parts { Field }
 
 view PeopleScreen() at "/people" in Shell {
   live everyone = await Server.people.list()

@@ -1,0 +1,15 @@
+// Long lists of offcuts are sent a page at a time.
+
+const page_size = 12
+
+// Pages count from 1. `skipped` is how many items are on the pages before this one.
+pub data Page<T: Owned> { items: List<T>, number: Int, page_count: Int, skipped: Int, total: Int }
+
+// Gives the nearest page if there's no such one, since offcuts go while people browse.
+pub fn page_of<T: Owned + Copy>(all: [T], wanted: Int) -> Page<T> {
+  page_count = max(1, all.size.ceil_div(page_size))
+  number = wanted.clamp(1, page_count)
+  skipped = (number - 1) * page_size
+  items = all[skipped..min(skipped + page_size, all.size)]
+  Page { items, number, page_count, skipped, total: all.size }
+}

@@ -1,0 +1,28 @@
+// Small views that several screens use.
+import icons { Icon }
+import ../../share/sheet { Sheet }
+
+// An input and its label. If what's typed is refused, Stet puts the reason after the label, inside
+// the div.
+pub view Field(label: Str, ...input) {<div><label>{label} <input .../></label></div>}
+
+pub view GrainLabel(sheet: Sheet) {
+  <span class="with-icon">
+    match sheet.grain {
+      some(:along_length) => <Icon name={icons.move_horizontal}/>
+      some(:along_width) => <Icon name={icons.move_vertical}/>
+      none => <Icon name={icons.move}/>
+    }
+    {sheet.grain_label()}
+  </span>
+}
+
+pub view Pager(number: Int, page_count: Int, on.turn: Int) {
+  if page_count > 1 {
+    <nav class="row pager" aria-label="Pages">
+      <button disabled={number == 1} on.click={on.turn(number - 1)}>"Previous"</button>
+      <span class="muted">"Page {number} of {page_count}"</span>
+      <button disabled={number == page_count} on.click={on.turn(number + 1)}>"Next"</button>
+    </nav>
+  }
+}
