@@ -25,6 +25,7 @@ fieldset[name=code] { display: contents }
 .with-icon { display: inline-flex; align-items: center; gap: 0.4em }
 .tag { font-weight: 600; font-variant-numeric: tabular-nums; color: var(--foreground) }
 .swatch { width: 0.9em; height: 0.9em; flex: none; border-radius: 3px; box-shadow: inset 0 0 0 1px #0003 }
+.row-buttons { display: flex; justify-content: end; gap: 0.1rem }
 .pager { justify-content: center }
 .chips { display: flex; flex-wrap: wrap; gap: 0.5rem }
 .chips button { flex: none; border-radius: 2rem }
@@ -33,6 +34,9 @@ fieldset[name=code] { display: contents }
 /* Forms */
 
 .short-form { max-width: 28rem }
+form.full, dialog.roomy form { max-width: none }
+dialog.roomy { width: 38rem }
+.unit { padding-inline-end: 0.4rem; color: var(--muted-foreground) }
 .fields { display: grid; grid-template-columns: repeat(3, minmax(0, 1fr)); gap: 0.75rem 1rem }
 .fields .double { grid-column: span 2 }
 .fields select { width: 100% }
@@ -46,9 +50,10 @@ fieldset[name=code] { display: contents }
 .cards:empty { display: none }
 .offcut-card { position: relative; display: flex; flex-direction: column; gap: 0; margin: 0; padding: 0; overflow: hidden }
 .offcut-card .about { display: flex; flex: 1; flex-direction: column; gap: 0.2rem; min-width: 0; padding: 0.85rem 1rem; overflow-wrap: anywhere }
+.offcut-card .about > * { margin-block: 0 }
 .offcut-card :is(h2, h3) { font-size: 1.15rem }
 .offcut-card .note { font-style: italic }
-.small-print { display: flex; justify-content: space-between; margin-top: auto; padding-top: 0.5rem; font-size: 0.85rem }
+.offcut-card .about > .small-print { display: flex; justify-content: space-between; margin-top: auto; padding-top: 0.5rem; font-size: 0.85rem }
 
 /* Drawings */
 

@@ -5,6 +5,7 @@ import server/private_rows { Private }
 import server/saved_state
 import server/store
 import ../share/cutting_list { CuttingList }
+import ../share/layout { BladeWidth }
 import ../share/sheet { Sheet }
 import ./roles { Role }
 
@@ -27,6 +28,7 @@ pub type State {
   // The offcuts that are in the yard, by the number that staff write on each.
   pub offcuts: store.Table<Int, Offcut> = store.Table(),
   pub last_offcut_number: Int = 0,
+  pub blade: BladeWidth = 3,
 
   // By the customer's id, and then the list's.
   pub lists: store.Table<(Text, Text), Private<CuttingList>> = store.Table(),
@@ -56,7 +58,7 @@ pub State is saved_state.Stored {
   // nothing is saved.
   fn rules(before: State, after: State, edit tx: saved_state.Tx) {
     // A new table won't compile until it's listed here.
-    State { names, offcuts, last_offcut_number, lists } = after
+    State { names, offcuts, last_offcut_number, blade, lists } = after
     is_staff = tx.role >= Role.staff.rank()
 
     only_own_name = names.all_changes(before.names, (member_id, _, _) => member_id == tx.user_id)
@@ -65,6 +67,9 @@ pub State is saved_state.Stored {
     staff_keep_stock = offcuts.all_changes(before.offcuts, (_, _, _) => is_staff)
     kept_stock = tx.keeps_rule("only staff can post, change or remove an offcut", staff_keep_stock)
     proved require kept_stock
+
+    kept_blade = tx.keeps_rule("only staff can set the blade", is_staff or blade == before.blade)
+    proved require kept_blade
 
     numbers_are_new = last_offcut_number >= before.last_offcut_number
       and offcuts.all_changes(before.offcuts, (number, old_offcut, _) => {

@@ -48,6 +48,11 @@ test "only staff can post, change or remove an offcut" {
   expect broken_rule("ann", db => db.offcuts.remove(2)) == rule
 }
 
+test "only staff can set the blade" {
+  expect broken_rule("sam", db => db.blade = 4) is none
+  expect broken_rule("ann", db => db.blade = 4) == "only staff can set the blade"
+}
+
 test "an offcut's number is never used again" {
   rule = "an offcut's number is never used again"
   expect broken_rule("sam", db => post_as(edit db, 1)) == rule

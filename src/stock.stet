@@ -1,12 +1,54 @@
 // What staff do with the yard's offcuts.
+import calls { Edit, Seen }
 import server/backend { Now, Staff }
+import ../share/layout { BladeWidth }
 import ./state { Offcut, State }
 
 pub type OffcutDetails = state.OffcutDetails
+
+pub data StockItem { key number: Int, details: OffcutDetails, posted_at: Moment }
+
+fn shown(number: Int, offcut: Offcut) -> StockItem {
+  StockItem { number, details: offcut.details, posted_at: offcut.posted_at }
+}
+
+export query list(_: Staff, db: State) -> List<StockItem> {
+  db.offcuts.all().map(row => shown(row.key(), row.value()))
+}
 
 // Returns the offcut's number, for staff to write on it.
 export mutation post(_: Staff, edit db: State, now: Now, details: OffcutDetails) -> Int {
   db.last_offcut_number += 1
   db.offcuts.insert(db.last_offcut_number, Offcut { details, posted_at: now })
   db.last_offcut_number
+}
+
+export mutation correct(
+  _: Staff,
+  edit db: State,
+  number: Int,
+  details: Edit<OffcutDetails>,
+) -> OffcutDetails {
+  var offcut = in_the_yard(db, number)
+  offcut.details = details.over(offcut.details)
+  db.offcuts.put(number, offcut)
+  offcut.details
+}
+
+// For an offcut that was sold over the counter, or thrown out.
+export mutation remove(_: Staff, edit db: State, seen: Seen<StockItem>) {
+  number = seen.value.number
+  seen.check_unchanged(shown(number, in_the_yard(db, number)))
+  db.offcuts.remove(number)
+}
+
+fn in_the_yard(db: State, number: Int) -> Offcut {
+  db.offcuts.get(number) else fail calls.not_found("Offcut #{number} is no longer in the yard.")
+}
+
+export query blade(_: Staff, db: State) -> BladeWidth { db.blade }
+
+export mutation set_blade(_: Staff, edit db: State, width: Edit<BladeWidth>) -> BladeWidth {
+  db.blade = width.over(db.blade)
+  db.blade
 }

@@ -1,10 +1,11 @@
-import test_tabs { css }
+import test_tabs { css, role, wait }
 import server/scenarios { TestClient, anonymous }
 import ../share/sheet { Length, Sheet }
 import ../share/material { Stock }
 import ../share/samples { birch, mdf }
 import ./account { joined, signed_in }
 import ./board
+import ./busy_yard { fill_the_racks }
 import ./main { play }
 
 // Posts an offcut of 18 mm birch plywood with its grain along its length, and returns its number.
@@ -21,19 +22,20 @@ test "staff post an offcut, and have to say which way its grain runs" with scena
   play(() => {
     staff = signed_in("admin")
     tab = staff.open_tab("/stock")
-    tab.type("Material", "Oak veneer")
+    tab.type(role(:field, "Material"), "Oak veneer")
     tab.type("Thickness", "19")
-    tab.type("Length", "1200.5")
-    tab.type("Width", "600")
+    tab.type(role(:field, "Length"), "1200.5")
+    tab.type(role(:field, "Width"), "600")
     tab.click("Post offcut")
     expect tab.count(css(".field-error")) == 2
 
-    tab.type("Length", "1200")
-    tab.type("Grain", "Along the width")
+    tab.type(role(:field, "Length"), "1200")
+    tab.type(role(:field, "Grain"), "Along the width")
     expect tab.attribute(css(".thumbnail svg"), "aria-label")
       == "1200 × 600 mm. Grain along the width."
     tab.click("Post offcut")
-    expect tab.is_visible("Posted. Write #1 on the sheet.") and tab.value("Length") == ""
+    expect tab.is_visible("Posted. Write #1 on the sheet.")
+      and tab.value(role(:field, "Length")) == ""
     oak = Stock { material: :oak_veneer, thickness: 19 }
     expect board_sheets(staff)
       == [Sheet { stock: oak, length: 1200, width: 600, grain: :along_width }]
@@ -44,19 +46,75 @@ test "changing to a material without grain drops the grain" with scenarios, test
   play(() => {
     staff = signed_in("admin")
     tab = staff.open_tab("/stock")
-    tab.type("Grain", "Along the width")
-    tab.type("Material", "MDF")
+    tab.type(role(:field, "Grain"), "Along the width")
+    tab.type(role(:field, "Material"), "MDF")
     tab.type("Thickness", "18")
-    tab.type("Length", "900")
-    tab.type("Width", "400")
+    tab.type(role(:field, "Length"), "900")
+    tab.type(role(:field, "Width"), "400")
     tab.click("Post offcut")
     expect board_sheets(staff) == [Sheet { stock: mdf, length: 900, width: 400, grain: none }]
   })
 }
 
-test "a customer can't post an offcut, and a visitor can't see the board" with scenarios {
+test "the stock table lists each offcut, for staff to correct or remove" with scenarios, test_tabs {
   play(() => {
-    expect post_birch(joined("ann"), 1200, 600) fails e and e.kind is :forbidden
+    staff = signed_in("admin")
+    fill_the_racks(staff)
+    tab = staff.open_tab("/stock")
+    expect tab.count(css("tbody tr")) == 11
+    tab.type("Search", "walnut")
+    wait(1s)
+    expect tab.texts(css("tbody td"))[..6]
+      == ["#3", "19 mm Walnut veneer", "940", "620", "Along the width", "A4"]
+
+    tab.click("Correct #3")
+    tab.type(css("dialog [aria-label=Length]"), "920")
+    tab.click("Save")
+    expect tab.texts(css("tbody td"))[2] == "920"
+    tab.click("Remove #3")
+    tab.click("Remove it")
+    expect board_sheets(staff).size == 10
+    expect not board_sheets(staff).any(it => it.stock.material is :walnut_veneer)
+    expect post_birch(staff, 500, 500) == 12
+  })
+}
+
+test "staff set the blade's width" with scenarios, test_tabs {
+  play(() => {
+    tab = signed_in("admin").open_tab("/stock")
+    tab.click("Blade: 3 mm")
+    tab.type("Blade width", "0")
+    tab.click("Save")
+    expect tab.is_visible("Enter whole millimeters, from 1 to 10.")
+    tab.type("Blade width", "4")
+    tab.click("Save")
+    expect tab.is_visible("Blade: 4 mm")
+  })
+}
+
+test "an offcut that a colleague has corrected isn't overwritten or removed unseen" with scenarios {
+  play(() => {
+    staff = signed_in("admin")
+    number = post_birch(staff, 1200, 600)
+    seen = copy staff.send(Server.stock.list())[0]
+    moved = Edit.of(seen.details, OffcutDetails { ..seen.details, rack: "B1" })
+    _ = staff.send(Server.stock.correct(number, moved))
+
+    noted = Edit.of(seen.details, OffcutDetails { ..seen.details, note: "Warped" })
+    expect staff.send(Server.stock.correct(number, noted)) fails e and e.code == "changed_elsewhere"
+    expect staff.send(Server.stock.remove(Seen.of(seen))) fails e and e.code == "changed_elsewhere"
+  })
+}
+
+test "a customer can't touch the stock, and a visitor can't see it" with scenarios, test_tabs {
+  play(() => {
+    (staff, ann) = (signed_in("admin"), joined("ann"))
+    _ = post_birch(staff, 1200, 600)
+    seen = copy staff.send(Server.stock.list())[0]
+    expect post_birch(ann, 1200, 600) fails e and e.kind is :forbidden
+    expect ann.send(Server.stock.remove(Seen.of(seen))) fails e and e.kind is :forbidden
+    expect ann.send(Server.stock.set_blade(Edit.of(3, 1))) fails e and e.kind is :forbidden
+    expect not ann.open_tab("/stock").is_visible("Post offcut")
     expect anonymous().send(Server.board.browse(none, 1)) fails e and e.kind is :signed_out
   })
 }

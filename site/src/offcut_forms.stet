@@ -1,17 +1,19 @@
-// How staff describe an offcut.
+// How staff describe an offcut, and their saw.
 import editing { Draft }
+import widgets/dialog
 import widgets/toasts
+import ../../share/layout { BladeWidth }
 import ../../share/sheet { Direction }
-import ../../src/stock { OffcutDetails }
+import ../../src/stock { OffcutDetails, StockItem }
 import ./drawing { Thumbnail }
-import ./parts { Field }
+import ./parts { Field, SaveOrCancel }
 import ./size_fields { MillimeterField, StockFields }
 
 pub view PostForm() {
   var draft = Draft<OffcutDetails>.blank()
 
   <form
-    class="card"
+    class="card full"
     edits={edit @draft}
     key={1}
     on.submit={
@@ -24,6 +26,25 @@ pub view PostForm() {
     <OffcutFields details={edit @draft}/>
     <footer><button class="primary">"Post offcut"</button></footer>
   </form>
+}
+
+pub view OffcutEditor(item: StockItem, on.close) {
+  var draft = Draft.of(item.details)
+
+  <dialog.Dialog aria-label="Correct offcut #{item.number}" class="roomy" on.close={on.close()}>
+    <form
+      edits={edit @draft}
+      key={item.number}
+      on.submit={
+        await Server.stock.correct(item.number, form)
+        on.close()
+      }
+    >
+      <h2>"Correct offcut #{item.number}"</h2>
+      <OffcutFields details={edit @draft}/>
+      <SaveOrCancel on.cancel={on.close()}/>
+    </form>
+  </dialog.Dialog>
 }
 
 // The grain has no default, since a wrong one would spoil someone's pieces. The picture lets staff
@@ -65,4 +86,26 @@ view OffcutFields(edit details: Draft<OffcutDetails>) {
       <p class="thumbnail muted wide-only">"The sheet is drawn here as you describe it."</p>
     }
   </div>
+}
+
+pub view BladeEditor(blade: BladeWidth, on.close) {
+  var draft = Draft.of(blade)
+
+  <dialog.Dialog aria-label="The blade" on.close={on.close()}>
+    <form
+      edits={edit @draft}
+      key={1}
+      on.submit={
+        await Server.stock.set_blade(form)
+        on.close()
+      }
+    >
+      <h2>"The blade"</h2>
+      <p class="muted">
+        "New layouts leave this much between pieces. Round up, so that a 3.2 mm blade counts as 4."
+      </p>
+      <MillimeterField label="Blade width" value={edit @draft} autofocus/>
+      <SaveOrCancel on.cancel={on.close()}/>
+    </form>
+  </dialog.Dialog>
 }

@@ -6,6 +6,19 @@ import ../../share/sheet { Sheet }
 // the div.
 pub view Field(label: Str, ...input) {<div><label>{label} <input .../></label></div>}
 
+pub view SaveOrCancel(on.cancel) {
+  <footer>
+    <button type="button" on.click={on.cancel()}>"Cancel"</button>
+    <button class="primary">"Save"</button>
+  </footer>
+}
+
+pub view IconButton(icon: icons.Drawing, label: Str, ...button) {
+  <button type="button" class="ghost icon small" aria-label={label} title={label} ...>
+    <Icon name={icon}/>
+  </button>
+}
+
 pub view GrainLabel(sheet: Sheet) {
   <span class="with-icon">
     match sheet.grain {

@@ -6,7 +6,9 @@ pub view MillimeterField(label: Str, ...input) {
   <div>
     <label>
       {label}
-      <span class="input"><input inputmode="numeric" aria-label={label} required .../>"mm"</span>
+      <span class="input">
+        <input inputmode="numeric" aria-label={label} required .../><span class="unit">"mm"</span>
+      </span>
     </label>
   </div>
 }
