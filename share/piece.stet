@@ -19,6 +19,15 @@ pub fn Piece.area(self) -> Int { @length * @width }
 
 pub fn Piece.size_label(self) -> Text { "{@length} × {@width}" }
 
+// This names the side by its size, which is hard to misread.
+pub fn Piece.grain_label(self) -> Text {
+  match @grain {
+    some(:along_length) => "Grain along {@length}"
+    some(:along_width) => "Grain along {@width}"
+    none => "May be turned"
+  }
+}
+
 // What marks the piece in a diagram: A to Z, and then AA, AB and so on.
 pub fn Piece.letter(self) -> Text {
   var letters = "", rest = @id + 1

@@ -26,6 +26,7 @@ fieldset[name=code] { display: contents }
 .tag { font-weight: 600; font-variant-numeric: tabular-nums; color: var(--foreground) }
 .swatch { width: 0.9em; height: 0.9em; flex: none; border-radius: 3px; box-shadow: inset 0 0 0 1px #0003 }
 .row-buttons { display: flex; justify-content: end; gap: 0.1rem }
+.back { justify-self: start; color: var(--muted-foreground); text-decoration: none }
 .pager { justify-content: center }
 .chips { display: flex; flex-wrap: wrap; gap: 0.5rem }
 .chips button { flex: none; border-radius: 2rem }
@@ -44,16 +45,27 @@ dialog.roomy { width: 38rem }
 .with-preview > .fields { flex: 2 1 28rem }
 .with-preview > .thumbnail { flex: 1 1 16rem; border-radius: var(--radius) }
 
-/* Offcuts on cards */
+/* Offcuts and lists on tiles */
 
 .cards { display: grid; grid-template-columns: repeat(auto-fill, minmax(15.5rem, 1fr)); gap: 1rem; padding: 0; list-style: none }
 .cards:empty { display: none }
-.offcut-card { position: relative; display: flex; flex-direction: column; gap: 0; margin: 0; padding: 0; overflow: hidden }
-.offcut-card .about { display: flex; flex: 1; flex-direction: column; gap: 0.2rem; min-width: 0; padding: 0.85rem 1rem; overflow-wrap: anywhere }
-.offcut-card .about > * { margin-block: 0 }
-.offcut-card :is(h2, h3) { font-size: 1.15rem }
-.offcut-card .note { font-style: italic }
-.offcut-card .about > .small-print { display: flex; justify-content: space-between; margin-top: auto; padding-top: 0.5rem; font-size: 0.85rem }
+.tile { position: relative; display: flex; flex-direction: column; gap: 0; margin: 0; padding: 0; overflow: hidden }
+.tile .about { display: flex; flex: 1; flex-direction: column; gap: 0.2rem; min-width: 0; padding: 0.85rem 1rem; overflow-wrap: anywhere }
+.tile .about > * { margin-block: 0 }
+.tile :is(h2, h3) { font-size: 1.15rem }
+.tile .note { font-style: italic }
+.tile .about > .small-print { display: flex; justify-content: space-between; margin-top: auto; padding-top: 0.5rem; font-size: 0.85rem }
+.covers-tile { color: inherit; text-decoration: none }
+.covers-tile::after { content: ""; position: absolute; inset: 0 }
+.tile:has(.covers-tile):hover { border-color: var(--primary) }
+
+/* A list */
+
+.workbench { display: grid; grid-template-columns: repeat(auto-fit, minmax(min(26rem, 100%), 1fr)); gap: 2rem; align-items: start }
+.lettered { display: flex; align-items: center; gap: 0.6rem }
+.letter { display: grid; place-items: center; flex: none; min-width: 1.7rem; height: 1.7rem; border-radius: 4px; color: var(--pencil); font-weight: 700 }
+.two-lines { display: grid; overflow-wrap: anywhere }
+.two-lines small { color: var(--muted-foreground); font-weight: 400 }
 
 /* Drawings */
 

@@ -1,3 +1,4 @@
+import test_tabs { BrowserTab, css, role }
 import server/scenarios { TestClient, kill, start }
 import server/two_worlds
 import ../share/cutting_list { LineDetails, Quantity }
@@ -120,5 +121,62 @@ test "nothing that anyone else is sent depends on what's on a list" with scenari
       () => ann.post_call(Server.pieces.add(id, birch_line("Side", 800, 300, 2))),
       () => ann.post_call(Server.pieces.add(id, birch_line("Door", 2000, 700, 1))),
     )
+  })
+}
+
+// ## Through the page
+
+fn add_piece(tab: BrowserTab, name: Str, length: Str, width: Str, quantity: Str) {
+  tab.type("Piece name", name)
+  tab.type(role(:field, "Length"), length)
+  tab.type(role(:field, "Width"), width)
+  tab.type("How many", quantity)
+  tab.click("Add piece")
+}
+
+test "a customer starts a list, and chooses its material only once" with scenarios, test_tabs {
+  play(() => {
+    tab = joined("ann").open_tab("/lists")
+    tab.type("Project name", "Bookcase")
+    tab.click("Start a list")
+    tab.type("Material", "Birch plywood")
+    tab.type("Thickness", "18")
+    tab.type("Grain", "Along the width")
+    add_piece(tab, "Side", "800", "300", "2")
+    add_piece(tab, "Shelf", "450", "5", "3")
+    expect tab.is_visible("Enter whole millimeters, from 10 to 6,000.")
+    add_piece(tab, "Shelf", "450", "250", "3")
+
+    expect tab.texts(css("td .letter")) == ["A", "B"] and tab.texts(css(".needed")) == ["2", "3"]
+    expect tab.texts(css("td .two-lines > *")) == [
+      "Side", "18 mm Birch plywood", "800 × 300", "Grain along 300",
+      "Shelf", "18 mm Birch plywood", "450 × 250", "May be turned",
+    ]
+    tab.visit("/lists")
+    expect tab.has_text(css(".tile"), "5 pieces")
+  })
+}
+
+test "a customer changes and removes pieces, and renames and deletes a list"
+    with scenarios, test_tabs {
+  play(() => {
+    ann = joined("ann")
+    tab = ann.open_tab("/lists/{save_bookcase(ann)}")
+    tab.click("Change Shelf")
+    tab.type(css("dialog [aria-label=Width]"), "280")
+    tab.click("Save")
+    tab.click("Remove Side")
+    tab.click("Remove it")
+    expect tab.texts(css(".piece-size")) == ["450 × 280"]
+
+    tab.click("List options")
+    tab.click("Rename")
+    tab.type("Project name", "Shelves")
+    tab.click("Save")
+    expect tab.texts(css("h1")) == ["Shelves"]
+    tab.click("List options")
+    tab.click("Delete")
+    tab.click("Delete it")
+    expect tab.address() == "/lists" and tab.count(css(".tile")) == 0
   })
 }

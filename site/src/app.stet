@@ -5,6 +5,8 @@ import site
 import ./frame { Frame }
 import ./account_screen
 import ./board_screen
+import ./list_screen
+import ./lists_screen
 import ./people_screen
 import ./reset_screens
 import ./sign_in { SignInForm }

@@ -57,7 +57,7 @@ view BoardScreen(edit material: Material? = none, edit page: Int = 1) at "/" in 
 }
 
 view PostingCard(posting: Posting) {
-  <li class="card offcut-card">
+  <li class="card tile">
     <Thumbnail sheet={posting.sheet}/>
     <div class="about">
       <h2>{posting.sheet.size_label()}</h2>

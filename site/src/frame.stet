@@ -38,6 +38,7 @@ pub view Shell(children: view()) in Frame {
       <a class="brand" href="/"><Icon name={icons.layout_dashboard}/>"Offcuts"</a>
       <nav>
         <NavLink section=""><Icon name={icons.layers}/>"Board"</NavLink>
+        <NavLink section="lists"><Icon name={icons.pencil_ruler}/>"My lists"</NavLink>
         if @is_staff {
           <NavLink section="stock"><Icon name={icons.warehouse}/>"Stock"</NavLink>
         }

@@ -1,5 +1,6 @@
 // Small views that several screens use.
 import icons { Icon }
+import ../../share/piece { Piece }
 import ../../share/sheet { Sheet }
 
 // An input and its label. If what's typed is refused, Stet puts the reason after the label, inside
@@ -17,6 +18,17 @@ pub view IconButton(icon: icons.Drawing, label: Str, ...button) {
   <button type="button" class="ghost icon small" aria-label={label} title={label} ...>
     <Icon name={icon}/>
   </button>
+}
+
+pub view BackLink(children: view(), ...a) {
+  <a class="back with-icon" ...><Icon name={icons.arrow_left}/>children()</a>
+}
+
+// A piece has the same color wherever it's shown, and its neighbors on the list have others.
+pub fn hue_of(piece: Piece) -> Int { (150 + piece.id * 67) % 360 }
+
+pub view Letter(piece: Piece) {
+  <span class="letter" style.background-color="hsl({hue_of(piece)} 48% 78%)">{piece.letter()}</span>
 }
 
 pub view GrainLabel(sheet: Sheet) {

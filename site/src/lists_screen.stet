@@ -1,0 +1,49 @@
+// A customer's cutting lists.
+import icons { Icon }
+import router
+import ../../src/lists { OwnList }
+import ./frame { Shell }
+
+view ListsScreen() at "/lists" in Shell {
+  live own_lists = await Server.lists.mine()
+
+  <title>"My lists"</title>
+  <header>
+    <hgroup>
+      <h1>"My lists"</h1>
+      <p>"One for each project. Nobody else can see them."</p>
+    </hgroup>
+    <form
+      class="row"
+      on.submit={
+        id = await Server.lists.add(form)
+        router.push("/lists/{id}")
+      }
+    >
+      <div><input name="name" aria-label="Project name" placeholder="Project name" required/></div>
+      <button class="primary">"Start a list"</button>
+    </form>
+  </header>
+  if @own_lists.is_empty() {
+    <div class="empty">
+      <Icon name={icons.pencil_ruler}/>
+      <p>
+        "Name your project and list its pieces, and we'll show you the offcuts that they fit on."
+      </p>
+    </div>
+  }
+  <ul class="cards">
+    for list in @own_lists { <ListCard list={list}/> }
+  </ul>
+}
+
+view ListCard(list: OwnList) {
+  live piece_count = list.lines.sum(line => line.quantity)
+
+  <li class="card tile">
+    <div class="about">
+      <h2><a class="covers-tile" href="/lists/{list.id}">{list.name}</a></h2>
+      <p class="muted">{@piece_count.with_noun("piece", "pieces")}</p>
+    </div>
+  </li>
+}
