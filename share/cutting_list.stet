@@ -43,3 +43,8 @@ pub fn CuttingList.piece_count(self) -> Int { @lines.sum(line => line.quantity) 
 pub fn CuttingList.position_of(self, piece_id: Int) -> Size? {
   @lines.find_where(line => line.piece.id == piece_id)
 }
+
+// Has an entry for each copy of a piece.
+pub fn CuttingList.pieces(self) -> List<Piece> {
+  @lines.flat_map(line => List.filled(line.quantity, line.piece))
+}

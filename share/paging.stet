@@ -13,3 +13,13 @@ pub fn page_of<T: Owned + Copy>(all: [T], wanted: Int) -> Page<T> {
   items = all[skipped..min(skipped + page_size, all.size)]
   Page { items, number, page_count, skipped, total: all.size }
 }
+
+pub fn Page.map<T: Owned, R: Owned>(self, convert: fn(T) -> R) -> Page<R> {
+  Page {
+    items: @items.map(convert),
+    number: @number,
+    page_count: @page_count,
+    skipped: @skipped,
+    total: @total,
+  }
+}

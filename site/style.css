@@ -48,13 +48,20 @@ dialog.roomy { width: 38rem }
 /* Offcuts and lists on tiles */
 
 .cards { display: grid; grid-template-columns: repeat(auto-fill, minmax(15.5rem, 1fr)); gap: 1rem; padding: 0; list-style: none }
-.cards:empty { display: none }
+.rows { display: grid; gap: 0.75rem; margin: 0; padding: 0; list-style: none }
+:is(.cards, .rows):empty { display: none }
 .tile { position: relative; display: flex; flex-direction: column; gap: 0; margin: 0; padding: 0; overflow: hidden }
 .tile .about { display: flex; flex: 1; flex-direction: column; gap: 0.2rem; min-width: 0; padding: 0.85rem 1rem; overflow-wrap: anywhere }
 .tile .about > * { margin-block: 0 }
 .tile :is(h2, h3) { font-size: 1.15rem }
 .tile .note { font-style: italic }
 .tile .about > .small-print { display: flex; justify-content: space-between; margin-top: auto; padding-top: 0.5rem; font-size: 0.85rem }
+.tile.sideways { flex-direction: row }
+.tile.sideways > .thumbnail { flex: 0 0 38%; padding: 0.75rem }
+.tile .about > .coverage { display: grid; grid-template-columns: 1fr auto; align-items: baseline; gap: 0.25rem; margin-top: auto; padding-top: 0.4rem }
+.coverage p { margin: 0 }
+.coverage strong { color: var(--primary-text); font-size: 1.3rem }
+.coverage progress { grid-column: 1 / -1; width: 100% }
 .covers-tile { color: inherit; text-decoration: none }
 .covers-tile::after { content: ""; position: absolute; inset: 0 }
 .tile:has(.covers-tile):hover { border-color: var(--primary) }
@@ -71,11 +78,12 @@ dialog.roomy { width: 38rem }
 
 .thumbnail { display: grid; place-items: center; padding: 1rem; background: var(--bench); text-align: center }
 .thumbnail svg { width: 100%; height: auto; max-height: 13rem; overflow: visible }
-.wood, .grain { vector-effect: non-scaling-stroke; stroke: var(--pencil) }
-.wood { stroke-opacity: 0.55 }
+.wood, .grain, .piece { vector-effect: non-scaling-stroke; stroke: var(--pencil) }
+.wood, .piece { stroke-opacity: 0.55 }
 .grain { fill: none; stroke-opacity: 0.18; pointer-events: none }
 
 @media (max-width: 40rem) {
   .chips { flex-wrap: nowrap; overflow-x: auto }
+  .tile.sideways { flex-direction: column }
   .fields { grid-template-columns: repeat(2, minmax(0, 1fr)) }
 }

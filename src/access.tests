@@ -2,12 +2,16 @@ import calls { Edit }
 import server/access_test { Customer }
 import server/scenarios { TestClient, anonymous }
 import server/two_worlds
+import ../share/cutting_list { LineDetails }
+import ../share/material { Stock }
+import ../share/samples { birch, birch_sheet }
+import ../share/sheet { Sheet }
 import ./account { joined, signed_in }
 import ./lists { birch_line, new_list }
 import ./main { play }
 import ./people { invited }
 import ./pieces
-import ./stock { post_birch }
+import ./stock { OffcutDetails }
 
 // This fails if a user can see or change what's another's, or use what's only for staff. It finds
 // each export by itself. What the app is meant to share is listed here.
@@ -60,9 +64,14 @@ fn set_up_users(name: Str) -> Customer {
 }
 
 // These are the calls that the test can't make up by itself, since their arguments have to agree.
+// Every customer is offered the same offcuts, which the test would take for a leak. So each of the
+// two works in a thickness of their own, and their matches can still be checked.
 fn use_the_yard(name: Str, customer: TestClient, clerk: TestClient) {
-  _ = post_birch(clerk, 1000, 600)
-  (one, four) = (birch_line("{name} side", 800, 300, 1), birch_line("{name} side", 800, 300, 4))
+  own_stock = Stock { ..birch, thickness: if name == access_test.names[0] { 12 } else { 15 } }
+  sheet = Sheet { ..birch_sheet(1000, 600), stock: own_stock }
+  _ = clerk.send(Server.stock.post(OffcutDetails { sheet }))
+
+  one = LineDetails { ..birch_line("{name} side", 800, 300, 1), stock: own_stock }
   id = new_list(customer, "{name} desk", [one])
-  _ = customer.send(Server.pieces.change(id, 0, Edit.of(one, four)))
+  _ = customer.send(Server.pieces.change(id, 0, Edit.of(one, LineDetails { ..one, quantity: 4 })))
 }

@@ -5,6 +5,7 @@ import ./account
 import ./account_mail
 import ./board
 import ./lists
+import ./matches
 import ./people
 import ./pieces
 import ./reset
@@ -23,6 +24,7 @@ pub fn add(edit router: backend.Router) {
   account.add_routes(edit router)
   board.add_routes(edit router)
   lists.add_routes(edit router)
+  matches.add_routes(edit router)
   people.add_routes(edit router)
   pieces.add_routes(edit router)
   reset.add_routes(edit router)

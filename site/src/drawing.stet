@@ -1,5 +1,7 @@
 // Draws an offcut to scale. One unit of a drawing is a millimeter.
+import ../../share/layout { Layout, Placement }
 import ../../share/sheet { Direction, Sheet }
+import ./parts { hue_of }
 
 // A small picture for a card, with `children` drawn on the wood. Short offcuts aren't blown up to
 // fill it, so that they look smaller than their neighbors.
@@ -17,6 +19,23 @@ pub view Thumbnail(sheet: Sheet, children: view()) {
       <Wood sheet={sheet} grain_spacing={@wide / 36}>children()</Wood>
     </svg>
   </div>
+}
+
+pub view LayoutThumbnail(layout: Layout) {
+  <Thumbnail sheet={layout.sheet}>
+    for i, placed in layout.placements key i { <PieceShape placed={placed}/> }
+  </Thumbnail>
+}
+
+pub view PieceShape(placed: Placement) {
+  <rect
+    class="piece"
+    x={placed.x}
+    y={placed.y}
+    width={placed.span(:along_length).size()}
+    height={placed.span(:along_width).size()}
+    fill="hsl({hue_of(placed.piece)} 48% 78%)"
+  />
 }
 
 // The grain is drawn over `children`, so that it shows on each piece.

@@ -1,4 +1,4 @@
-// One cutting list.
+// One cutting list, beside the offcuts that fit it.
 import calls
 import editing { Draft }
 import icons { Icon }
@@ -6,13 +6,16 @@ import router
 import widgets/dialog
 import widgets/menus
 import ../../src/lists { OwnList }
+import ../../src/matches
 import ./frame { Shell }
+import ./match_list { MatchList }
 import ./parts { BackLink, Field, SaveOrCancel }
 import ./piece_forms { AddPieceForm }
 import ./piece_table { PieceTable }
 
-view ListScreen(id: Text) at "/lists/{id}" in Shell {
+view ListScreen(id: Text, edit page: Int = 1) at "/lists/{id}" in Shell {
   live list = await Server.lists.one(id)
+  live found = await Server.matches.ranked(id, @page)
 
   <title>{@list.name}</title>
   <header>
@@ -27,6 +30,15 @@ view ListScreen(id: Text) at "/lists/{id}" in Shell {
       <h2>"Pieces"</h2>
       if not @list.lines.is_empty() { <PieceTable list={@list}/> }
       <AddPieceForm list={@list}/>
+    </div>
+    <div class="stack">
+      <h2>"Offcuts that fit"</h2>
+      <MatchList
+        list_id={id}
+        found={@found}
+        has_needs={not @list.lines.is_empty()}
+        on.turn={@page = value}
+      />
     </div>
   </div>
 }

@@ -1,0 +1,27 @@
+// How much of a list a layout covers.
+import ./layout { Layout }
+import ./piece { Piece }
+
+// The layout has `pieces` of the `needed_pieces`. `percent` goes by their area, and is rounded
+// down.
+pub data Coverage { pieces: Int, needed_pieces: Int, percent: Int }
+
+pub fn Coverage.new(layout: Layout, needed: [Piece]) -> Coverage {
+  Coverage {
+    pieces: layout.placements.size,
+    needed_pieces: needed.size,
+    percent: percent_of(layout.covered_area(), needed.sum(piece => piece.area())),
+  }
+}
+
+pub fn percent_of(part: Int, whole: Int) -> Int {
+  if whole <= 0 { 0 } else { part * 100 / whole }
+}
+
+pub fn Coverage.percent_label(self) -> Text {
+  if @percent == 0 { "<1%" } else { "{@percent}%" }
+}
+
+pub fn Coverage.pieces_label(self) -> Text {
+  "{@pieces} of {@needed_pieces.with_noun("piece", "pieces")}"
+}

@@ -1,0 +1,39 @@
+// Checks the free offcuts against a customer's list.
+import server/backend { User }
+import ../share/coverage { Coverage }
+import ../share/layout { BladeWidth, Layout }
+import ../share/packing { lay_out }
+import ../share/paging { Page }
+import ../share/piece { Piece }
+import ./access
+import ./board { Posting, free_offcuts }
+import ./state { State }
+
+pub data Match { key number: Int, note: Text, layout: Layout, coverage: Coverage }
+
+fn Match.new(posting: Posting, blade: BladeWidth, needed: [Piece]) -> Match {
+  layout = lay_out(posting.sheet, blade, needed)
+  Match { number: posting.number, note: posting.note, coverage: Coverage(layout, needed), layout }
+}
+
+// The offcuts that hold any of the list, best first.
+export query ranked(user: User, db: State, list_id: Text, page: Int) -> Page<Match> {
+  needed = access.list(db, user, list_id).pieces()
+  ranking = rank(free_offcuts(db), db.blade, needed)
+  paging.page_of(ranking, page).map(entry => Match(entry.posting, db.blade, needed))
+}
+
+// This leaves out the layout, since only those on one page are wanted.
+data Ranked { posting: Posting, covered_area: Int }
+
+// Of two that cover as much, the smaller comes first, since it wastes less.
+fn rank(postings: [Posting], blade: BladeWidth, needed: [Piece]) -> List<Ranked> {
+  var ranking = postings
+    .map(posting => Ranked {
+      posting,
+      covered_area: lay_out(posting.sheet, blade, needed).covered_area(),
+    })
+    .filter(entry => entry.covered_area > 0)
+  ranking.sort_by(entry => (-entry.covered_area, entry.posting.sheet.area(), entry.posting.number))
+  ranking
+}

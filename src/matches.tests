@@ -1,0 +1,91 @@
+import calls { Edit }
+import test_tabs { BrowserTab, becomes_true, css }
+import server/scenarios
+import ../share/material { Stock }
+import ../share/samples { birch, birch_sheet }
+import ../share/sheet { Sheet }
+import ./account { joined, signed_in }
+import ./lists { birch_line, new_list, save_bookcase }
+import ./main { play }
+import ./stock { OffcutDetails, post_birch }
+
+// Reads the pieces that are drawn inside `selector`, as "x,y width×height".
+pub fn drawn_pieces(tab: BrowserTab, selector: Str) -> List<Text> {
+  List.filled_by(tab.count(css("{selector} .piece")), i => {
+    shape = css("{selector} .piece:nth-of-type({i + 2})")  // The first <rect> is the wood.
+    [x, y, width, height] =
+      ["x", "y", "width", "height"].map(name => tab.attribute(shape, name) else "?") else never
+    "{x},{y} {width}×{height}"
+  })
+}
+
+// The shares are out of the bookcase's 817,500 mm².
+test "offcuts are ranked by the area that they cover, and then by their own"
+    with scenarios, test_tabs {
+  play(() => {
+    (staff, ann) = (signed_in("admin"), joined("ann"))
+    _ = post_birch(staff, 1400, 250)  // Three shelves are 337,500.
+    _ = post_birch(staff, 2440, 1220)
+    _ = post_birch(staff, 1603, 300)  // Two sides are 480,000, though they're fewer pieces.
+    _ = post_birch(staff, 1603, 553)  // This holds it all too, and is smaller.
+    _ = post_birch(staff, 1602, 300)  // A side and a shelf are 352,500.
+    _ = post_birch(staff, 1400, 250)
+
+    tab = ann.open_tab("/lists/{save_bookcase(ann)}")
+    expect tab.texts(css(".matches .tag")) == ["#4", "#2", "#3", "#5", "#1", "#6"]
+    expect tab.texts(css(".coverage strong")) == ["100%", "100%", "58%", "43%", "41%", "41%"]
+    expect tab.texts(css(".coverage .muted"))[1..5]
+      == ["5 of 5 pieces", "2 of 5 pieces", "2 of 5 pieces", "3 of 5 pieces"]
+    expect tab.has_text(css(".matches li:first-child"), "Best fit")
+      and tab.count(css(".matches .badge")) == 1
+    expect drawn_pieces(tab, ".matches li:first-child")
+      == ["0,0 800×300", "803,0 800×300", "0,303 450×250", "453,303 450×250", "906,303 450×250"]
+  })
+}
+
+test "an offcut of the wrong thickness, size or grain isn't offered" with scenarios, test_tabs {
+  play(() => {
+    (staff, ann) = (signed_in("admin"), joined("ann"))
+    thin = Sheet { ..birch_sheet(2440, 1220), stock: Stock { ..birch, thickness: 12 } }
+    for sheet in [thin, birch_sheet(449, 1220), birch_sheet(2440, 449, grain: :along_width)] {
+      _ = staff.send(Server.stock.post(OffcutDetails { sheet }))
+    }
+
+    tab = ann.open_tab("/lists/{save_bookcase(ann)}")
+    expect tab.has_text(css(".workbench .empty"), "No free offcut fits yet.")
+
+    sheet = birch_sheet(250, 450, grain: :along_width)
+    _ = staff.send(Server.stock.post(OffcutDetails { sheet }))
+    expect becomes_true(5s, () => drawn_pieces(tab, ".matches") == ["0,0 250×450"])
+  })
+}
+
+test "a wider blade changes what fits" with scenarios {
+  play(() => {
+    (staff, ann) = (signed_in("admin"), joined("ann"))
+    _ = post_birch(staff, 1603, 300)
+    id = save_bookcase(ann)
+    _ = staff.send(Server.stock.set_blade(Edit.of(3, 4)))
+    layout = copy ann.send(Server.matches.ranked(id, 1)).items[0].layout
+    expect layout.placements.map(it => (it.piece.name, it.x)) == [("Side", 0), ("Shelf", 804)]
+  })
+}
+
+test "a share is never rounded up to 100%, or down to nothing" with scenarios, test_tabs {
+  play(() => {
+    (staff, ann) = (signed_in("admin"), joined("ann"))
+    _ = (post_birch(staff, 2000, 1000), post_birch(staff, 50, 50))
+    id = new_list(ann, "Table", [birch_line("Top", 2000, 1000, 1), birch_line("Pad", 50, 50, 1)])
+    expect ann.open_tab("/lists/{id}").texts(css(".coverage strong")) == ["99%", "<1%"]
+  })
+}
+
+test "the ranking goes on over a second page" with scenarios, test_tabs {
+  play(() => {
+    (staff, ann) = (signed_in("admin"), joined("ann"))
+    for number in 1..=13 { _ = post_birch(staff, 1000 - number, 300) }
+    tab = ann.open_tab("/lists/{save_bookcase(ann)}")
+    tab.click("Next")
+    expect tab.texts(css(".matches .tag")) == ["#1"] and not tab.is_visible("Best fit")
+  })
+}
