@@ -54,8 +54,8 @@ Reservations:
 - An offcut of a material that has grain must say which way it runs. On a material without grain, such
   as MDF, any piece may be turned.
 - Each piece goes in the first strip that has room, or else starts a new strip, which is as wide as that
-  piece. Strips are tried along and across the offcut, and the layout that covers most is kept. That
-  isn't always the best that a person could find.
+  piece. Strips are tried along and across the offcut, and the layout that covers most is kept. In a
+  tie they run with the grain. That isn't always the best that a person could find.
 - Of two offcuts that cover as much, the smaller ranks first, and then the one that was posted first.
 - A share is rounded down, so 100% means the whole list. A share below 1% shows as "<1%".
 - A customer may keep 30 lists, and a list may have 200 pieces, counting each copy.

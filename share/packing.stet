@@ -10,10 +10,12 @@ pub fn lay_out(sheet: Sheet, blade: BladeWidth, wanted: [Piece]) -> Layout {
   var pieces = wanted.filter(piece => fits_alone(sheet, piece))
   pieces.sort_by(piece => (-piece.area(), -max(piece.length, piece.width)))
 
-  var best = pack(sheet, blade, pieces, :along_length, :lying)
-  best = better(best, pack(sheet, blade, pieces, :along_width, :lying))
-  best = better(best, pack(sheet, blade, pieces, :along_length, :standing))
-  better(best, pack(sheet, blade, pieces, :along_width, :standing))
+  // Ripping with the grain is the usual first cut, so that wins a tie.
+  usual = sheet.grain else :along_length
+  var best = pack(sheet, blade, pieces, usual, :lying)
+  best = better(best, pack(sheet, blade, pieces, usual.other(), :lying))
+  best = better(best, pack(sheet, blade, pieces, usual, :standing))
+  better(best, pack(sheet, blade, pieces, usual.other(), :standing))
 }
 
 // Whether the piece could be cut from the sheet, if nothing else were.

@@ -7,6 +7,7 @@
   --font-heading: "Rockwell", "Roboto Slab", "Bitter", "Charter", Georgia, serif;
   --bench: light-dark(#f4efe6, #26231f);  /* what an offcut is drawn on */
   --pencil: #3b2c1c;
+  --saw: light-dark(#c2410c, #f0642a);
 }
 
 /* Signing in */
@@ -54,11 +55,12 @@ dialog.roomy { width: 38rem }
 .tile .about { display: flex; flex: 1; flex-direction: column; gap: 0.2rem; min-width: 0; padding: 0.85rem 1rem; overflow-wrap: anywhere }
 .tile .about > * { margin-block: 0 }
 .tile :is(h2, h3) { font-size: 1.15rem }
-.tile .note { font-style: italic }
+.note { font-style: italic }
 .tile .about > .small-print { display: flex; justify-content: space-between; margin-top: auto; padding-top: 0.5rem; font-size: 0.85rem }
 .tile.sideways { flex-direction: row }
 .tile.sideways > .thumbnail { flex: 0 0 38%; padding: 0.75rem }
-.tile .about > .coverage { display: grid; grid-template-columns: 1fr auto; align-items: baseline; gap: 0.25rem; margin-top: auto; padding-top: 0.4rem }
+.tile .about > .coverage { margin-top: auto; padding-top: 0.4rem }
+.coverage { display: grid; grid-template-columns: 1fr auto; align-items: baseline; gap: 0.25rem }
 .coverage p { margin: 0 }
 .coverage strong { color: var(--primary-text); font-size: 1.3rem }
 .coverage progress { grid-column: 1 / -1; width: 100% }
@@ -81,6 +83,20 @@ dialog.roomy { width: 38rem }
 .wood, .grain, .piece { vector-effect: non-scaling-stroke; stroke: var(--pencil) }
 .wood, .piece { stroke-opacity: 0.55 }
 .grain { fill: none; stroke-opacity: 0.18; pointer-events: none }
+
+.with-sidebar { display: flex; flex-wrap: wrap; gap: 1.5rem; align-items: start }
+.with-sidebar > .diagram { flex: 999 1 32rem; min-width: 0 }
+.with-sidebar > aside { flex: 1 1 20rem }
+.diagram { margin: 0 }
+.diagram svg[role=img] { display: block; width: 100%; height: auto; background: var(--bench) }
+.diagram text { text-anchor: middle; dominant-baseline: central }
+.diagram figcaption { display: flex; flex-wrap: wrap; gap: 0.25rem 1.5rem; margin-top: 0.6rem; color: var(--muted-foreground) }
+.diagram .label { fill: var(--pencil) }
+.dimensions { fill: var(--muted-foreground) }
+.dimensions path { fill: none; stroke: var(--muted-foreground); vector-effect: non-scaling-stroke }
+.strip-cuts { stroke: var(--saw); stroke-width: 2; stroke-dasharray: 7 5; vector-effect: non-scaling-stroke }
+.cut-sample { width: 1.5em; border-top: 2px dashed var(--saw) }
+.steps > li { display: grid; align-content: start; gap: 0.6rem; margin: 0; break-inside: avoid }
 
 @media (max-width: 40rem) {
   .chips { flex-wrap: nowrap; overflow-x: auto }

@@ -17,6 +17,8 @@ pub fn free_offcuts(db: State) -> List<Posting> {
   db.offcuts.all().map(row => Posting(row.key(), row.value()))
 }
 
+pub fn free_offcut(db: State, number: Int) -> Posting? { Posting(number, try db.offcuts.get(number)) }
+
 pub data MaterialCount { key material: Material, count: Int }
 
 // `materials` counts the whole board, whichever one was asked for.

@@ -1,8 +1,10 @@
 // A yard on an ordinary day, for scenes and screenshots that need realistic data.
 import server/scenarios { TestClient }
+import ../share/cutting_list { LineDetails }
 import ../share/material { Material, Stock, Thickness }
 import ../share/sheet { Direction, Length, Sheet }
 import ./state { Note, OffcutDetails, Rack }
+import ./lists { birch_line, new_list }
 import ./stock
 
 const offcuts: List<(Material, Thickness, Length, Length, Direction?, Rack, Note)> = [
@@ -24,4 +26,17 @@ pub fn fill_the_racks(staff: TestClient) {
     sheet = Sheet { stock: Stock { material, thickness }, length, width, grain }
     _ = staff.send(Server.stock.post(OffcutDetails { sheet, rack, note }))
   }
+}
+
+// Returns the list's id.
+pub fn save_cabinet(customer: TestClient) -> Text {
+  hardboard = Stock { material: :hardboard, thickness: 3 }
+  new_list(customer, "Hall cabinet", [
+    birch_line("Side", 720, 340, 2),
+    birch_line("Top and bottom", 800, 340, 2),
+    birch_line("Shelf", 764, 300, 2),
+    LineDetails { ..birch_line("Drawer front", 380, 160, 4), grain: :along_width },
+    LineDetails { ..birch_line("Cleat", 300, 45, 6), grain: none },
+    LineDetails { ..birch_line("Back", 790, 710, 1), stock: hardboard },
+  ])
 }

@@ -6,7 +6,7 @@ import ../share/packing { lay_out }
 import ../share/paging { Page }
 import ../share/piece { Piece }
 import ./access
-import ./board { Posting, free_offcuts }
+import ./board { Posting, free_offcut, free_offcuts }
 import ./state { State }
 
 pub data Match { key number: Int, note: Text, layout: Layout, coverage: Coverage }
@@ -21,6 +21,24 @@ export query ranked(user: User, db: State, list_id: Text, page: Int) -> Page<Mat
   needed = access.list(db, user, list_id).pieces()
   ranking = rank(free_offcuts(db), db.blade, needed)
   paging.page_of(ranking, page).map(entry => Match(entry.posting, db.blade, needed))
+}
+
+pub type OfferStatus = fits(Match) | does_not_fit | gone
+pub data Offer { list_name: Text, status: OfferStatus }
+
+// What one offcut could do for one list.
+export query offer(user: User, db: State, list_id: Text, number: Int) -> Offer {
+  Offer {
+    list_name: access.list(db, user, list_id).name,
+    status: offer_status(db, user, list_id, number),
+  }
+}
+
+pub fn offer_status(db: State, user: User, list_id: Str, number: Int) -> OfferStatus {
+  needed = access.list(db, user, list_id).pieces()
+  posting = free_offcut(db, number) else return :gone
+  fitting = Match(posting, db.blade, needed)
+  if fitting.layout.placements.is_empty() { :does_not_fit } else { :fits(fitting) }
 }
 
 // This leaves out the layout, since only those on one page are wanted.

@@ -89,3 +89,63 @@ test "the ranking goes on over a second page" with scenarios, test_tabs {
     expect tab.texts(css(".matches .tag")) == ["#1"] and not tab.is_visible("Best fit")
   })
 }
+
+test "the diagram and its steps show where each piece is cut" with scenarios, test_tabs {
+  play(() => {
+    (staff, ann) = (signed_in("admin"), joined("ann"))
+    _ = post_birch(staff, 1300, 600)
+    tab = ann.open_tab("/lists/{save_bookcase(ann)}")
+    tab.click("Offcut #1, 1300 × 600 mm")
+
+    // A second side would need 603 mm. The rest is 577,500 mm², and the offcut is 780,000.
+    expect drawn_pieces(tab, ".diagram")
+      == ["0,0 800×300", "803,0 450×250", "0,303 450×250", "453,303 450×250"]
+    expect tab.texts(css(".label text"))[..4] == ["A · Side", "800 × 300", "B · Shelf", "450 × 250"]
+    expect tab.texts(css(".dimensions text")) == ["1300 mm", "600 mm"]
+    expect tab.attribute(css(".strip-cuts"), "d") == "M0,301L1328,301M0,554L1328,554"
+    expect tab.texts(css(".coverage p")) == ["70% of what you need", "4 of 5 pieces"]
+    expect tab.is_visible("Your pieces use 74% of the offcut.")
+    expect tab.texts(css(".steps h3, .steps .two-lines > *")) == [
+      "Strip 1: 300 mm wide",
+      "1 × Side",
+      "Cut at 800 mm",
+      "1 × Shelf",
+      "Cut at 450 mm, then trim to 250 mm",
+      "Strip 2: 250 mm wide",
+      "2 × Shelf",
+      "Cut at 450 mm",
+    ]
+  })
+}
+
+test "on an offcut whose grain runs across, pieces and cuts are turned" with scenarios, test_tabs {
+  play(() => {
+    (staff, ann) = (signed_in("admin"), joined("ann"))
+    _ = staff.send(Server.stock.post(OffcutDetails {
+      sheet: birch_sheet(600, 1300, grain: :along_width),
+    }))
+
+    tab = ann.open_tab("/lists/{save_bookcase(ann)}/offcuts/1")
+    expect drawn_pieces(tab, ".diagram")
+      == ["0,0 300×800", "0,803 250×450", "303,0 250×450", "303,453 250×450"]
+    expect tab.attribute(css(".strip-cuts"), "d") == "M301,0L301,1343M554,0L554,1343"
+    expect tab.has_text(css("main"), "Cut the strips along the width first")
+    expect tab.texts(css(".steps small"))[0] == "Cut at 800 mm"
+
+    // The grain's first line starts at the top edge, and ends at the bottom one.
+    first_line = copy (tab.attribute(css(".grain"), "d") else "").split('M').list()[1]
+    expect first_line.contains(",0C") and first_line.ends_with(",1300")
+  })
+}
+
+test "a link to an offcut that's gone, or doesn't fit, says so" with scenarios, test_tabs {
+  play(() => {
+    (staff, ann) = (signed_in("admin"), joined("ann"))
+    _ = post_birch(staff, 100, 100)
+    id = save_bookcase(ann)
+    tab = ann.open_tab("/lists/{id}/offcuts/1")
+    expect tab.is_visible("None of the pieces that you need fit on this offcut.")
+    tab.visit("/lists/{id}/offcuts/2")
+    expect tab.is_visible("Sorry, offcut #2 is gone.")
+  })
+}

@@ -7,6 +7,7 @@ import ./account_screen
 import ./board_screen
 import ./list_screen
 import ./lists_screen
+import ./offer_screen
 import ./people_screen
 import ./reset_screens
 import ./sign_in { SignInForm }

@@ -63,6 +63,6 @@ fn grain_path(sheet: Sheet, grain: Direction, spacing: Int) -> Text {
   path
 }
 
-fn point(direction: Direction, along: Int, across: Int) -> Text {
+pub fn point(direction: Direction, along: Int, across: Int) -> Text {
   if direction is :along_length { "{along},{across}" } else { "{across},{along}" }
 }

@@ -52,7 +52,7 @@ view MatchTile(list_id: Text, fitting: Match, is_best: Bool) {
   </li>
 }
 
-view CoverageBar(coverage: Coverage) {
+pub view CoverageBar(coverage: Coverage) {
   <div class="coverage">
     <p><strong>{coverage.percent_label()}</strong>" of what you need"</p>
     <p class="muted">{coverage.pieces_label()}</p>

@@ -1,0 +1,59 @@
+// A layout in words, strip by strip, for whoever is at the saw.
+import ../../share/layout { Layout, Span }
+import ../../share/piece { Piece }
+import ./parts { Letter }
+
+// Copies of one piece that lie side by side. `along` and `across` go by the strip.
+data Run { piece: Piece, along: Int, across: Int, count: Int = 1 }
+
+pub data Strip { span: Span, runs: List<Run> = [] }
+
+// A strip's first piece is its widest, and its pieces are in the order that they lie in.
+pub fn strips_of(layout: Layout) -> List<Strip> {
+  var strips = Map<Int, Strip>()
+  for placed in layout.placements {
+    (along, across) = (placed.span(layout.strips_run), placed.span(layout.strips_run.other()))
+    edit strip = strips.get_or_insert(across.start, Strip { span: across })
+    strip.add(Run { piece: placed.piece, along: along.size(), across: across.size() })
+  }
+
+  strips.values()
+}
+
+fn Strip.add(edit self, run: Run) {
+  if @runs.last() is some(last) and last.piece == run.piece and last.along == run.along {
+    @runs[@runs.size - 1].count += 1
+  } else {
+    @runs.push(run)
+  }
+}
+
+pub view CuttingSteps(layout: Layout) {
+  <div class="stack">
+    <h2>"How it's cut"</h2>
+    <p class="muted">
+      "Cut the strips {layout.strips_run.label.lower_ascii()} first, and then cut each into its pieces. {layout.blade} mm is left for the blade at every cut."
+    </p>
+    <ol class="cards steps">
+      for i, strip in strips_of(layout) key i {
+        <li class="card">
+          <h3>"Strip {i + 1}: {strip.span.size()} mm wide"</h3>
+          for j, run in strip.runs key j { <RunStep run={run} strip_width={strip.span.size()}/> }
+        </li>
+      }
+    </ol>
+  </div>
+}
+
+view RunStep(run: Run, strip_width: Int) {
+  <div class="lettered">
+    <Letter piece={run.piece}/>
+    <div class="two-lines">
+      <span>"{run.count} × {run.piece.name}"</span>
+      <small>
+        "Cut at {run.along} mm"
+        if run.across < strip_width { ", then trim to {run.across} mm" }
+      </small>
+    </div>
+  </div>
+}
