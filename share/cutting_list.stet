@@ -48,3 +48,21 @@ pub fn CuttingList.position_of(self, piece_id: Int) -> Size? {
 pub fn CuttingList.pieces(self) -> List<Piece> {
   @lines.flat_map(line => List.filled(line.quantity, line.piece))
 }
+
+// What's left once the pieces on reserved offcuts are taken off.
+pub fn CuttingList.still_needed(self, taken: [Piece]) -> List<Piece> {
+  var needed = @pieces()
+  for piece in taken {
+    if needed.find(piece) is some(at) { _ = needed.remove(at) }
+  }
+
+  needed
+}
+
+// Whether the list has each of these pieces, at least as many times as it's there.
+pub fn CuttingList.has_all(self, taken: [Piece]) -> Bool {
+  taken.all(piece => {
+    copies = taken.count(other => other == piece)
+    @lines.any(line => line.piece == piece and copies <= line.quantity)
+  })
+}

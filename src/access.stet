@@ -4,7 +4,8 @@ import calls
 import server/backend { User }
 import server/private_rows { Private }
 import ../share/cutting_list { CuttingList }
-import ./state { State }
+import ./roles { Role }
+import ./state { Reservation, State }
 
 // Returns none if the row is someone else's, even for staff.
 pub fn own<T>(user: User, stored: Private<T>) -> read T? {
@@ -13,6 +14,16 @@ pub fn own<T>(user: User, stored: Private<T>) -> read T? {
   claim (result is not none) == (stored.owner == user.id)
 
   stored.read(private_rows.read_as(user.id))
+}
+
+// Staff have to read a reservation, to cut its pieces.
+fn own_or_staff(user: User, stored: Private<Reservation>) -> read Reservation? {
+  from stored
+
+  claim (result is not none) == (stored.owner == user.id or user.role >= Role.staff.rank())
+
+  reader = if user.role >= Role.staff.rank() { stored.owner } else { user.id }
+  stored.read(private_rows.read_as(reader))
 }
 
 // Someone else's list gets the same answer as one that doesn't exist.
@@ -31,4 +42,23 @@ pub fn lists(db: State, user: User) -> List<(Text, CuttingList)> {
 
 pub fn save_list(edit db: State, user: User, id: Str, take changed: CuttingList) {
   db.lists.put((user.id, id), Private(user.id, changed))
+}
+
+// Returns the customer's id too. Whoever may see a reservation may release it.
+pub fn reservation(db: State, user: User, number: Int) -> (Text, Reservation) {
+  if db.reservations.get(number) is some(stored) and own_or_staff(user, stored) is some(found) {
+    return (stored.owner, found)
+  }
+
+  fail calls.not_found("That reservation isn't there. It may have been released.")
+}
+
+pub fn has_reserved(db: State, user: User, number: Int) -> Bool {
+  db.reservations.get(number)?.owner == user.id
+}
+
+// The reservations for one of the user's lists, each with its offcut's number.
+pub fn reservations_for(db: State, user: User, list_id: Str) -> List<(Int, Reservation)> {
+  numbers = db.reservations.all_with_key(it => it.list, (user.id, list_id)).keys()
+  numbers.map(number => (number, reservation(db, user, number).1))
 }

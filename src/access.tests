@@ -11,6 +11,7 @@ import ./lists { birch_line, new_list }
 import ./main { play }
 import ./people { invited }
 import ./pieces
+import ./reservations { reserve_as_offered }
 import ./stock { OffcutDetails }
 
 // This fails if a user can see or change what's another's, or use what's only for staff. It finds
@@ -69,9 +70,10 @@ fn set_up_users(name: Str) -> Customer {
 fn use_the_yard(name: Str, customer: TestClient, clerk: TestClient) {
   own_stock = Stock { ..birch, thickness: if name == access_test.names[0] { 12 } else { 15 } }
   sheet = Sheet { ..birch_sheet(1000, 600), stock: own_stock }
-  _ = clerk.send(Server.stock.post(OffcutDetails { sheet }))
+  number = clerk.send(Server.stock.post(OffcutDetails { sheet }))
 
   one = LineDetails { ..birch_line("{name} side", 800, 300, 1), stock: own_stock }
   id = new_list(customer, "{name} desk", [one])
   _ = customer.send(Server.pieces.change(id, 0, Edit.of(one, LineDetails { ..one, quantity: 4 })))
+  reserve_as_offered(customer, id, number)
 }

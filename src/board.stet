@@ -14,10 +14,13 @@ pub fn Posting.new(number: Int, offcut: Offcut) -> Posting {
 
 // The oldest is first.
 pub fn free_offcuts(db: State) -> List<Posting> {
-  db.offcuts.all().map(row => Posting(row.key(), row.value()))
+  db.offcuts.all().keys().filter_map(number => free_offcut(db, number))
 }
 
-pub fn free_offcut(db: State, number: Int) -> Posting? { Posting(number, try db.offcuts.get(number)) }
+pub fn free_offcut(db: State, number: Int) -> Posting? {
+  if db.reservations.has(number) { return none }
+  Posting(number, try db.offcuts.get(number))
+}
 
 pub data MaterialCount { key material: Material, count: Int }
 

@@ -2,6 +2,7 @@
 import calls { Edit, Seen }
 import server/backend { Tx, User }
 import ../share/cutting_list { CuttingList, Line, ListName }
+import ../share/piece { Piece }
 import ./access
 import ./state { State }
 
@@ -11,6 +12,15 @@ pub data OwnList { key id: Text, name: ListName, lines: List<Line> }
 
 fn shown(id: Str, list: CuttingList) -> OwnList {
   OwnList { id, name: list.name, lines: list.lines }
+}
+
+// The list's pieces that are on reserved offcuts.
+pub fn taken_pieces(db: State, user: User, id: Str) -> List<Piece> {
+  access.reservations_for(db, user, id).flat_map(((_, held)) => held.layout.pieces())
+}
+
+pub fn needed_pieces(db: State, user: User, id: Str) -> List<Piece> {
+  access.list(db, user, id).still_needed(taken_pieces(db, user, id))
 }
 
 export query mine(user: User, db: State) -> List<OwnList> {
@@ -42,5 +52,9 @@ export mutation rename(user: User, edit db: State, id: Text, name: Edit<ListName
 export mutation delete(user: User, edit db: State, seen: Seen<OwnList>) {
   id = seen.value.id
   seen.check_unchanged(one(user, db, id))
+  if access.reservations_for(db, user, id).first() is some((number, _)) {
+    fail calls.invalid("Offcut #{number} is reserved for this list. Release it first.")
+  }
+
   db.lists.remove((user.id, id))
 }

@@ -18,7 +18,12 @@ import ./routes
 import ./state { database }
 
 // Nothing else can look inside a customer's private rows.
-claim never uses private_rows.read_as except [access.own]
+claim never uses private_rows.read_as except [
+  access.own,
+  access.own_or_staff,
+  state.State.rules,
+  state.State.invariants,
+]
 
 fn main() {
   system.private_file_modes()  // so that this machine's other users can't read what it saves

@@ -7,6 +7,7 @@ import ../share/paging { Page }
 import ../share/piece { Piece }
 import ./access
 import ./board { Posting, free_offcut, free_offcuts }
+import ./lists { needed_pieces }
 import ./state { State }
 
 pub data Match { key number: Int, note: Text, layout: Layout, coverage: Coverage }
@@ -18,12 +19,12 @@ fn Match.new(posting: Posting, blade: BladeWidth, needed: [Piece]) -> Match {
 
 // The offcuts that hold any of the list, best first.
 export query ranked(user: User, db: State, list_id: Text, page: Int) -> Page<Match> {
-  needed = access.list(db, user, list_id).pieces()
+  needed = needed_pieces(db, user, list_id)
   ranking = rank(free_offcuts(db), db.blade, needed)
   paging.page_of(ranking, page).map(entry => Match(entry.posting, db.blade, needed))
 }
 
-pub type OfferStatus = fits(Match) | does_not_fit | gone
+pub type OfferStatus = fits(Match) | does_not_fit | yours | gone
 pub data Offer { list_name: Text, status: OfferStatus }
 
 // What one offcut could do for one list.
@@ -35,7 +36,8 @@ export query offer(user: User, db: State, list_id: Text, number: Int) -> Offer {
 }
 
 pub fn offer_status(db: State, user: User, list_id: Str, number: Int) -> OfferStatus {
-  needed = access.list(db, user, list_id).pieces()
+  needed = needed_pieces(db, user, list_id)
+  if access.has_reserved(db, user, number) { return :yours }
   posting = free_offcut(db, number) else return :gone
   fitting = Match(posting, db.blade, needed)
   if fitting.layout.placements.is_empty() { :does_not_fit } else { :fits(fitting) }

@@ -8,6 +8,7 @@ import ./lists
 import ./matches
 import ./people
 import ./pieces
+import ./reservations
 import ./reset
 import ./state { database }
 import ./stock
@@ -27,6 +28,7 @@ pub fn add(edit router: backend.Router) {
   matches.add_routes(edit router)
   people.add_routes(edit router)
   pieces.add_routes(edit router)
+  reservations.add_routes(edit router)
   reset.add_routes(edit router)
   stock.add_routes(edit router)
   backend.add_sign_out(edit router, database)

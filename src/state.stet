@@ -5,7 +5,7 @@ import server/private_rows { Private }
 import server/saved_state
 import server/store
 import ../share/cutting_list { CuttingList }
-import ../share/layout { BladeWidth }
+import ../share/layout { BladeWidth, Layout }
 import ../share/sheet { Sheet }
 import ./roles { Role }
 
@@ -21,6 +21,19 @@ pub data OffcutDetails { sheet: Sheet, rack: Rack = "", note: Note = "" }
 
 pub data Offcut { details: OffcutDetails, posted_at: Moment }
 
+// The layout is kept as the customer saw it, with its own copy of the pieces and the blade's width.
+pub data Reservation { id: Text, list_id: Text, layout: Layout, reserved_at: Moment }
+  where layout.is_sound()
+
+// `list` has the same keys as `State.lists`.
+pub data ReservationIndexes { list: store.Index<(Text, Text)> }
+
+pub ReservationIndexes is store.Indexes<Int, Private<Reservation>> {
+  fn add_keys(edit self, _number: Int, stored: Private<Reservation>) {
+    @list.add((stored.owner, stored.read_for_index(@list).list_id))
+  }
+}
+
 pub type State {
   // By user id. Show these to others, and not email addresses.
   pub names: store.Table<Text, UserName> = store.Table(),
@@ -32,6 +45,10 @@ pub type State {
 
   // By the customer's id, and then the list's.
   pub lists: store.Table<(Text, Text), Private<CuttingList>> = store.Table(),
+
+  // By the offcut's number, so that an offcut can't have two. The owner is the customer.
+  pub reservations: store.Table<Int, Private<Reservation>, store.InMemory, ReservationIndexes> =
+    store.Table(),
 }
 
 pub State is store.Tables
@@ -58,7 +75,7 @@ pub State is saved_state.Stored {
   // nothing is saved.
   fn rules(before: State, after: State, edit tx: saved_state.Tx) {
     // A new table won't compile until it's listed here.
-    State { names, offcuts, last_offcut_number, blade, lists } = after
+    State { names, offcuts, last_offcut_number, blade, lists, reservations } = after
     is_staff = tx.role >= Role.staff.rank()
 
     only_own_name = names.all_changes(before.names, (member_id, _, _) => member_id == tx.user_id)
@@ -85,5 +102,72 @@ pub State is saved_state.Stored {
 
     kept_lists = tx.keeps_rule("only its customer can add, change or delete a list", only_own_lists)
     proved require kept_lists
+
+    only_one_customer = reservations.all_changes(before.reservations, (_, was, now) => {
+      was is none or now is none or was?.owner == now?.owner
+    })
+
+    kept_one = tx.keeps_rule("a reserved offcut never goes to someone else", only_one_customer)
+    proved require kept_one
+
+    own_name =
+      reservations.all_new_values(before.reservations, it => it.owner, id => id == tx.user_id)
+    kept_name = tx.keeps_rule("nobody reserves in someone else's name", own_name)
+    proved require kept_name
+
+    may_release =
+      reservations.all_old_rows(before.reservations, it => is_staff or it.owner == tx.user_id)
+    kept_release =
+      tx.keeps_rule("only its customer or the staff can end a reservation", may_release)
+    proved require kept_release
+
+    as_agreed = reservations.all_changes(before.reservations, (_, was, now) => {
+      agreed = opened(now else return true)
+      if was is some(earlier) {
+        opened(earlier).layout == agreed.layout
+      } else {
+        agreed.layout.blade == blade
+      }
+    })
+
+    tx.guard_rule(
+      "a reservation is laid out for the saw's blade, and then stays as it is",
+      as_agreed,
+    )
   }
+
+  // These hold of all the rows. Each can be broken from either of two tables, so it looks at both.
+  fn invariants(before: State, after: State, edit checks: saved_state.Checks) {
+    State { offcuts, lists, reservations, .. } = after
+
+    offcuts_agree = offcuts.all_changes(before.offcuts, (number, _, _) => after.agrees_on(number))
+      and reservations.all_changes(before.reservations, (number, _, _) => after.agrees_on(number))
+    checks.guard_rule("a reserved offcut is in the yard, as it was laid out", offcuts_agree)
+
+    lists_agree = lists.all_changes(before.lists, (key, _, _) => after.has_reserved_pieces(key))
+      and reservations.all_changes(before.reservations, (_, _, now) => {
+        stored = now else return true
+        after.has_reserved_pieces((stored.owner, opened(stored).list_id))
+      })
+
+    checks.guard_rule("each reserved piece is on its list, and is reserved only once", lists_agree)
+  }
+}
+
+fn State.agrees_on(self, number: Int) -> Bool {
+  stored = @reservations.get(number) else return true
+  @offcuts.get(number)?.details.sheet == opened(stored).layout.sheet
+}
+
+fn State.has_reserved_pieces(self, list_key: (Text, Text)) -> Bool {
+  held = @reservations.all_with_key(it => it.list, list_key).values()
+  list = @lists.get(list_key) else return held.is_empty()
+  opened(list).has_all(held.flat_map(stored => opened(stored).layout.pieces()))
+}
+
+// The rules have to see everyone's rows. A claim in main.stet keeps other code from calling this.
+fn opened<T>(stored: Private<T>) -> read T {
+  from stored
+
+  stored.read(private_rows.read_as(stored.owner)) else panic("that's its owner")
 }

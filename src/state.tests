@@ -1,21 +1,36 @@
 // These tests break each rule on purpose. The mutations never do, so nothing else would notice if a
 // rule were weakened or removed.
-import ../share/samples { birch }
+import ../share/cutting_list { Line }
+import ../share/packing { lay_out }
+import ../share/samples { birch, birch_piece, birch_sheet }
 
 fn offcut(length: sheet.Length) -> Offcut {
   posted = Sheet { stock: birch, length, width: 600, grain: :along_length }
   Offcut { details: OffcutDetails { sheet: posted }, posted_at: Moment.epoch() }
 }
 
-// Offcut 1 has left the yard, and offcut 2 is free. Ann has a list.
+// Offcut 1 has left the yard, and offcut 2 is free. Ann and Bo each need one top, and Ann has
+// reserved offcut 3 for hers.
 fn sample_state() -> State {
-  var sample = State { last_offcut_number: 2 }
+  var sample = State { last_offcut_number: 3 }
   sample.offcuts.insert(2, offcut(1200))
-  sample.lists.insert(("ann", "desk"), desk_for("ann"))
+  sample.offcuts.insert(3, offcut(1200))
+  for name in ["ann", "bo"] { sample.lists.insert((name, "desk"), desk_for(name)) }
+  sample.reservations.insert(3, top_for("ann"))
   sample
 }
 
-fn desk_for(owner: Str) -> Private<CuttingList> { Private(owner, CuttingList { name: "Desk" }) }
+fn desk_for(owner: Str) -> Private<CuttingList> {
+  Private(owner, CuttingList {
+    name: "Desk",
+    lines: [Line { piece: birch_piece(0, 1000, 500), quantity: 1 }],
+  })
+}
+
+fn top_for(owner: Str, length: sheet.Length = 1200, blade: BladeWidth = 3) -> Private<Reservation> {
+  layout = lay_out(birch_sheet(length, 600), blade, [birch_piece(0, 1000, 500)])
+  Private(owner, Reservation { id: "r", list_id: "desk", layout, reserved_at: Moment.epoch() })
+}
 
 // Returns the name of the first rule that this edit breaks. The user "sam" is one of the staff.
 fn broken_rule(user_id: Str, make_edit: fn(edit State)) -> Text? {
@@ -66,4 +81,44 @@ test "only its customer can add, change or delete a list" {
   expect broken_rule("bo", db => db.lists.put(("bo", "desk"), desk_for("ann"))) == rule
   expect broken_rule("bo", db => db.lists.put(("ann", "new"), desk_for(each("ann", "bo")))) == rule
   expect broken_rule(each("bo", "sam"), db => db.lists.remove(("ann", "desk"))) == rule
+}
+
+test "a reserved offcut never goes to someone else" {
+  expect broken_rule("bo", db => db.reservations.put(2, top_for("bo"))) is none
+  expect broken_rule(each("ann", "bo", "sam"), db => db.reservations.put(3, top_for("bo")))
+    == "a reserved offcut never goes to someone else"
+}
+
+test "nobody reserves in someone else's name" {
+  expect broken_rule(each("ann", "sam"), db => db.reservations.put(2, top_for("bo")))
+    == "nobody reserves in someone else's name"
+}
+
+test "only its customer or the staff can end a reservation" {
+  expect broken_rule(each("ann", "sam"), db => db.reservations.remove(3)) is none
+  expect broken_rule("bo", db => db.reservations.remove(3))
+    == "only its customer or the staff can end a reservation"
+}
+
+test "a reservation is laid out for the saw's blade, and then stays as it is" {
+  rule = "a reservation is laid out for the saw's blade, and then stays as it is"
+  expect broken_rule("bo", db => db.reservations.put(2, top_for("bo", blade: 2))) == rule
+  expect broken_rule("ann", db => db.reservations.put(3, top_for("ann", blade: 2))) == rule
+}
+
+test "a reserved offcut is in the yard, as it was laid out" {
+  rule = "a reserved offcut is in the yard, as it was laid out"
+  expect broken_rule("bo", db => db.reservations.put(1, top_for("bo"))) == rule
+  expect broken_rule("bo", db => db.reservations.put(2, top_for("bo", length: 1300))) == rule
+  expect broken_rule("sam", db => db.offcuts.put(3, offcut(1100))) == rule
+  expect broken_rule("sam", db => db.offcuts.remove(3)) == rule
+}
+
+test "each reserved piece is on its list, and is reserved only once" {
+  rule = "each reserved piece is on its list, and is reserved only once"
+  expect broken_rule("ann", db => db.reservations.put(2, top_for("ann"))) == rule
+  expect broken_rule("cy", db => db.reservations.put(2, top_for("cy"))) == rule
+  expect broken_rule("ann", db => db.lists.remove(("ann", "desk"))) == rule
+  emptied = Private("ann", CuttingList { name: "Desk" })
+  expect broken_rule("ann", db => db.lists.put(("ann", "desk"), emptied)) == rule
 }

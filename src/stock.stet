@@ -30,7 +30,12 @@ export mutation correct(
   details: Edit<OffcutDetails>,
 ) -> OffcutDetails {
   var offcut = in_the_yard(db, number)
-  offcut.details = details.over(offcut.details)
+  corrected = details.over(offcut.details)
+  if corrected.sheet != offcut.details.sheet {
+    check_free(db, number, "changing its material, size or grain")
+  }
+
+  offcut.details = corrected
   db.offcuts.put(number, offcut)
   offcut.details
 }
@@ -38,8 +43,15 @@ export mutation correct(
 // For an offcut that was sold over the counter, or thrown out.
 export mutation remove(_: Staff, edit db: State, seen: Seen<StockItem>) {
   number = seen.value.number
+  check_free(db, number, "removing it")
   seen.check_unchanged(shown(number, in_the_yard(db, number)))
   db.offcuts.remove(number)
+}
+
+fn check_free(db: State, number: Int, change: Str) {
+  if db.reservations.has(number) {
+    fail calls.invalid("A customer has reserved offcut #{number}. Release it before {change}.")
+  }
 }
 
 fn in_the_yard(db: State, number: Int) -> Offcut {

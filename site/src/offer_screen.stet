@@ -20,7 +20,10 @@ view OfferScreen(list_id: Text, number: Int) at "/lists/{list_id}/offcuts/{numbe
   </header>
   match @offer.status {
     :fits(fitting) => <Proposal list_id={list_id} fitting={fitting}/>
-    :does_not_fit => <NoOffer list_id={list_id}>"None of the pieces that you need fit on this offcut."</NoOffer>
+    :does_not_fit => <NoOffer list_id={list_id}>
+      "None of the pieces that you need fit on this offcut."
+    </NoOffer>
+    :yours => <NoOffer list_id={list_id}>"You've reserved this offcut."</NoOffer>
     :gone => <NoOffer list_id={list_id}>"Sorry, offcut #{number} is gone."</NoOffer>
   }
 }

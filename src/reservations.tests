@@ -1,0 +1,173 @@
+// These call the server directly, as anyone could.
+import calls { Edit, ExportCall }
+import tasks
+import server/scenarios { TestClient, kill, start }
+import ../share/samples { birch_sheet }
+import ./account { joined, signed_in }
+import ./board
+import ./lists { birch_line, save_bookcase }
+import ./main { play }
+import ./pieces
+import ./stock { OffcutDetails, post_birch }
+import ../share/sheet
+
+fn offered(customer: TestClient, list_id: Str, number: Int) -> Layout {
+  :fits(fitting) =
+    customer.send(Server.matches.offer(list_id, number)).status else panic("no offer")
+  fitting.layout
+}
+
+// The call that the Reserve button would make, if the offer were on the screen now.
+fn reserving(customer: TestClient, list_id: Str, number: Int) -> ExportCall<()> {
+  Server.reservations.reserve(list_id, number, Seen.of(offered(customer, list_id, number)))
+}
+
+pub fn reserve_as_offered(customer: TestClient, list_id: Str, number: Int) {
+  customer.send(reserving(customer, list_id, number))
+}
+
+pub fn releasing(viewer: TestClient, number: Int) -> ExportCall<()> {
+  Server.reservations.release(Seen.of(viewer.send(Server.reservations.ticket(number))))
+}
+
+fn names(layout: Layout) -> Text { layout.pieces().map(piece => piece.name).join(" ") }
+
+pub fn free_numbers(viewer: TestClient) -> List<Int> {
+  viewer.send(Server.board.browse(none, 1)).postings.items.map(posting => posting.number)
+}
+
+// Offcut 1 holds a side and a shelf of Ann's bookcase, and offcut 2 could hold all of it. Returns
+// the staff, Ann and her list's id.
+pub fn yard_with_bookcase() -> (TestClient, TestClient, Text) {
+  (staff, ann) = (signed_in("admin"), joined("ann"))
+  _ = (post_birch(staff, 1300, 300), post_birch(staff, 2440, 1220))
+  id = save_bookcase(ann)
+  (staff, ann, id)
+}
+
+test "reserving takes just those pieces off the list, and releasing puts them back" with scenarios {
+  play(() => {
+    (staff, ann, id) = yard_with_bookcase()
+    reserve_as_offered(ann, id, 1)
+    kill()
+    start([])
+    expect names(offered(ann, id, 2)) == "Side Shelf Shelf" and free_numbers(ann) == [2]
+
+    releaser = if each(true, false) { staff } else { copy ann }
+    releaser.send(releasing(releaser, 1))
+    expect names(offered(ann, id, 2)) == "Side Side Shelf Shelf Shelf"
+      and free_numbers(ann) == [2, 1]
+  })
+}
+
+test "of four who reserve an offcut at once, one gets it and the rest are told that it's gone"
+    with scenarios {
+  set_time_limit(2m)
+  play(() => {
+    _ = post_birch(signed_in("admin"), 1300, 300)
+    customers = ["ann", "bo", "cy", "di"].map(name => joined(name))
+    presses = customers.map(customer => reserving(customer, save_bookcase(customer), 1))
+    simulate(only: [], () => {
+      replies = tasks.map_index(customers.size, i => customers[i].post_call(presses[i]))
+      expect replies.count(reply => reply.status() == 200) == 1
+      for i, reply in replies {
+        is_refused = customers[i].send(Server.reservations.ticket(1)) fails _
+        expect is_refused == reply.contains("Sorry, offcut #1 is gone.")
+        expect is_refused == (reply.status() != 200)
+      }
+    })
+  })
+}
+
+test "two tabs can't reserve the same pieces on two offcuts at once" with scenarios {
+  play(() => {
+    (_, ann, id) = yard_with_bookcase()
+    presses = [reserving(ann, id, 1), reserving(ann, id, 2)]
+    simulate(only: [], () => {
+      replies = tasks.map_index(2, i => ann.post_call(presses[i]))
+      expect replies.count(reply => reply.status() == 200) == 1
+      expect replies.all(reply => reply.status() < 500) and free_numbers(ann).size == 1
+    })
+  })
+}
+
+test "a reservation is saved once, even if the server crashes or its disk fails" with scenarios {
+  set_time_limit(2m)
+  play(() => {
+    (_, ann, id) = yard_with_bookcase()
+    (same_call, press) = (ann.with_header("idempotency-key", "first"), reserving(ann, id, 1))
+    _ = simulate(() => same_call.post_call(press))
+    same_call.send(press)
+    expect names(offered(ann, id, 2)) == "Side Shelf Shelf"
+    expect ann.send(press) fails e and e.message == "You've already reserved offcut #1."
+  })
+}
+
+test "nothing is reserved if the layout isn't the one that the customer saw" with scenarios {
+  play(() => {
+    (staff, ann, id) = yard_with_bookcase()
+    press = reserving(ann, id, 1)
+    match each("list", "blade", "offcut") {
+      "list" => ann.send(Server.pieces.add(id, birch_line("Top", 1200, 300, 1)))
+      "blade" => _ = staff.send(Server.stock.set_blade(Edit.of(3, 4)))
+      else => _ = staff.send(resizing(1200))
+    }
+
+    expect ann.send(press) fails e and e.message.starts_with("The layout has changed")
+    expect free_numbers(ann) == [2, 1]
+  })
+}
+
+fn resizing(length: sheet.Length, rack: state.Rack = "") -> ExportCall<OffcutDetails> {
+  was = OffcutDetails { sheet: birch_sheet(1300, 300) }
+  Server.stock.correct(1, Edit.of(was, OffcutDetails { sheet: birch_sheet(length, 300), rack }))
+}
+
+test "another customer can't see or release a reservation, even from an old screen" with scenarios {
+  play(() => {
+    (staff, ann, id) = yard_with_bookcase()
+    reserve_as_offered(ann, id, 1)
+    (late, bo) = (releasing(ann, 1), joined("bo"))
+    expect bo.send(Server.reservations.ticket(1)) fails e and e.kind is :not_found
+    expect bo.send(late) fails e and e.kind is :not_found
+
+    ann.send(late)
+    reserve_as_offered(bo, save_bookcase(bo), 1)
+    expect ann.send(late) fails e and e.kind is :not_found
+    expect staff.send(late) fails e and e.code == "changed_elsewhere"
+    expect bo.send(Server.reservations.ticket(1)).customer == "bo"
+  })
+}
+
+test "a reserved piece stays on its list as it was" with scenarios {
+  play(() => {
+    (_, ann, id) = yard_with_bookcase()
+    reserve_as_offered(ann, id, 2)
+    (list, sides) = (ann.send(Server.lists.one(id)), birch_line("Side", 800, 300, 2))
+    reason = "You have 2 of Side on an offcut already"
+    expect ann.send(
+      Server.pieces.change(id, 0, Edit.of(sides, birch_line("Side", 801, 300, 2)))
+    ) fails e and e.message == "{reason}, so only the quantity can change."
+    expect ann.send(
+      Server.pieces.change(id, 0, Edit.of(sides, birch_line("Side", 800, 300, 1)))
+    ) fails e and e.message == "{reason}."
+    expect ann.send(Server.pieces.remove(id, Seen.of(list.lines[0]))) fails e
+      and e.message == "{reason}, so it can't be removed."
+    expect ann.send(Server.lists.delete(Seen.of(list))) fails e
+      and e.message == "Offcut #2 is reserved for this list. Release it first."
+
+    _ = ann.send(Server.pieces.change(id, 0, Edit.of(sides, birch_line("Side", 800, 300, 3))))
+    expect names(offered(ann, id, 1)) == "Side"
+  })
+}
+
+test "staff can move a reserved offcut, but not resize or remove it" with scenarios {
+  play(() => {
+    (staff, ann, id) = yard_with_bookcase()
+    removing = Server.stock.remove(Seen.of(staff.send(Server.stock.list())[0]))
+    reserve_as_offered(ann, id, 1)
+    expect staff.send(resizing(1200)) fails e and e.message.contains("Release it before changing")
+    expect staff.send(removing) fails e and e.message.contains("Release it before removing")
+    expect staff.send(resizing(1300, rack: "Front")).rack == "Front"
+  })
+}
