@@ -63,7 +63,7 @@ dialog.roomy { width: 38rem }
 .coverage { display: grid; grid-template-columns: 1fr auto; align-items: baseline; gap: 0.25rem }
 .coverage p { margin: 0 }
 .coverage strong { color: var(--primary-text); font-size: 1.3rem }
-.coverage progress { grid-column: 1 / -1; width: 100% }
+:is(.tile, .coverage) progress { grid-column: 1 / -1; width: 100% }
 .covers-tile { color: inherit; text-decoration: none }
 .covers-tile::after { content: ""; position: absolute; inset: 0 }
 .tile:has(.covers-tile):hover { border-color: var(--primary) }
@@ -97,6 +97,14 @@ dialog.roomy { width: 38rem }
 .strip-cuts { stroke: var(--saw); stroke-width: 2; stroke-dasharray: 7 5; vector-effect: non-scaling-stroke }
 .cut-sample { width: 1.5em; border-top: 2px dashed var(--saw) }
 .steps > li { display: grid; align-content: start; gap: 0.6rem; margin: 0; break-inside: avoid }
+.facts { display: grid; grid-template-columns: auto 1fr; gap: 0.35rem 1.25rem; margin: 0 }
+.facts dt { color: var(--muted-foreground); font-weight: 400 }
+.facts dd { margin: 0; overflow-wrap: anywhere }
+
+@media print {
+  .screen-only, .back { display: none }
+  .diagram, .letter, .swatch { print-color-adjust: exact }
+}
 
 @media (max-width: 40rem) {
   .chips { flex-wrap: nowrap; overflow-x: auto }

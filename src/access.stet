@@ -35,9 +35,9 @@ pub fn list(db: State, user: User, id: Str) -> CuttingList {
   fail calls.not_found("You have no such list. It may have been deleted.")
 }
 
-// The user's lists with their ids, newest first.
-pub fn lists(db: State, user: User) -> List<(Text, CuttingList)> {
-  db.lists.all().under(user.id).reversed().keys().map(((_, id)) => (id, list(db, user, id)))
+// Gives the newest first.
+pub fn list_ids(db: State, user: User) -> List<Text> {
+  db.lists.all().under(user.id).reversed().keys().map(((_, id)) => id)
 }
 
 pub fn save_list(edit db: State, user: User, id: Str, take changed: CuttingList) {
@@ -55,6 +55,10 @@ pub fn reservation(db: State, user: User, number: Int) -> (Text, Reservation) {
 
 pub fn has_reserved(db: State, user: User, number: Int) -> Bool {
   db.reservations.get(number)?.owner == user.id
+}
+
+pub fn reserved_numbers(db: State, user: User) -> List<Int> {
+  db.reservations.all_by(it => it.list).under(user.id).keys()
 }
 
 // The reservations for one of the user's lists, each with its offcut's number.

@@ -8,11 +8,10 @@ import ./state { State }
 
 const max_lists = 30
 
-pub data OwnList { key id: Text, name: ListName, lines: List<Line> }
+// `needed` is how many of the piece aren't on an offcut yet.
+pub data OwnLine { line: Line, needed: Int }
 
-fn shown(id: Str, list: CuttingList) -> OwnList {
-  OwnList { id, name: list.name, lines: list.lines }
-}
+pub data OwnList { key id: Text, name: ListName, lines: List<OwnLine> }
 
 // The list's pieces that are on reserved offcuts.
 pub fn taken_pieces(db: State, user: User, id: Str) -> List<Piece> {
@@ -24,11 +23,14 @@ pub fn needed_pieces(db: State, user: User, id: Str) -> List<Piece> {
 }
 
 export query mine(user: User, db: State) -> List<OwnList> {
-  access.lists(db, user).map(((id, list)) => shown(id, list))
+  access.list_ids(db, user).map(id => one(user, db, id))
 }
 
 export query one(user: User, db: State, id: Text) -> OwnList {
-  shown(id, access.list(db, user, id))
+  (list, needed) = (access.list(db, user, id), needed_pieces(db, user, id))
+  lines =
+    list.lines.map(line => OwnLine { line, needed: needed.count(piece => piece == line.piece) })
+  OwnList { id, name: list.name, lines }
 }
 
 // Returns the new list's id.

@@ -35,7 +35,7 @@ pub fn save_bookcase(customer: TestClient) -> Text {
 }
 
 fn lines_of(customer: TestClient, id: Str) -> List<cutting_list.Line> {
-  customer.send(Server.lists.one(id)).lines
+  customer.send(Server.lists.one(id)).lines.map(own => own.line)
 }
 
 test "a list outlasts a restart, and a removed piece's letter isn't used again" with scenarios {
@@ -80,7 +80,7 @@ test "a screen that's out of date can't overwrite or delete what has changed" wi
     ann = joined("ann")
     id = save_bookcase(ann)
     seen = ann.send(Server.lists.one(id))
-    sides = seen.lines[0]
+    sides = seen.lines[0].line
     _ = ann.send(
       Server.pieces.change(id, 0, Edit.of(sides.details(), birch_line("Side", 850, 300, 2)))
     )

@@ -38,19 +38,36 @@ export mutation reserve(
   db.reservations.insert(number, Private(tx.user_id, reservation))
 }
 
-export query ticket(user: User, db: State, number: Int) -> Ticket {
+pub data ListLink { id: Text, name: Text }
+
+// A ticket, with what can change without making it another reservation.
+// - `own_list` is none for staff, unless the reservation is theirs.
+// - `wider_blade` is the saw's blade, if that's now too wide for the layout.
+pub data TicketDetails { ticket: Ticket, note: Text, own_list: ListLink?, wider_blade: Int? }
+
+export query one(user: User, db: State, number: Int) -> TicketDetails {
   (customer_id, saved) = access.reservation(db, user, number)
-  Ticket {
-    number,
-    id: saved.id,
-    customer: account.name_of(db, customer_id),
-    layout: saved.layout,
-    reserved_at: saved.reserved_at,
+  Reservation { id, list_id, layout, reserved_at } = saved
+  TicketDetails {
+    ticket: Ticket { number, id, customer: account.name_of(db, customer_id), layout, reserved_at },
+    note: db.offcuts.get(number)?.details.note else "",
+    own_list: if access.has_reserved(db, user, number) {
+      ListLink { id: list_id, name: access.list(db, user, list_id).name }
+    } else {
+      none
+    },
+    wider_blade: if (Layout { ..layout, blade: db.blade }).is_sound() { none } else { db.blade },
   }
+}
+
+// Gives the newest first.
+export query mine(user: User, db: State) -> List<TicketDetails> {
+  held = access.reserved_numbers(db, user).map(number => one(user, db, number))
+  held.sorted_by(details => details.ticket.reserved_at).reversed()
 }
 
 export mutation release(user: User, edit db: State, seen: Seen<Ticket>) {
   number = seen.value.number
-  seen.check_unchanged(ticket(user, db, number))
+  seen.check_unchanged(one(user, db, number).ticket)
   db.reservations.remove(number)
 }

@@ -27,7 +27,7 @@ pub fn reserve_as_offered(customer: TestClient, list_id: Str, number: Int) {
 }
 
 pub fn releasing(viewer: TestClient, number: Int) -> ExportCall<()> {
-  Server.reservations.release(Seen.of(viewer.send(Server.reservations.ticket(number))))
+  Server.reservations.release(Seen.of(viewer.send(Server.reservations.one(number)).ticket))
 }
 
 fn names(layout: Layout) -> Text { layout.pieces().map(piece => piece.name).join(" ") }
@@ -71,7 +71,7 @@ test "of four who reserve an offcut at once, one gets it and the rest are told t
       replies = tasks.map_index(customers.size, i => customers[i].post_call(presses[i]))
       expect replies.count(reply => reply.status() == 200) == 1
       for i, reply in replies {
-        is_refused = customers[i].send(Server.reservations.ticket(1)) fails _
+        is_refused = customers[i].send(Server.reservations.one(1)) fails _
         expect is_refused == reply.contains("Sorry, offcut #1 is gone.")
         expect is_refused == (reply.status() != 200)
       }
@@ -128,14 +128,14 @@ test "another customer can't see or release a reservation, even from an old scre
     (staff, ann, id) = yard_with_bookcase()
     reserve_as_offered(ann, id, 1)
     (late, bo) = (releasing(ann, 1), joined("bo"))
-    expect bo.send(Server.reservations.ticket(1)) fails e and e.kind is :not_found
+    expect bo.send(Server.reservations.one(1)) fails e and e.kind is :not_found
     expect bo.send(late) fails e and e.kind is :not_found
 
     ann.send(late)
     reserve_as_offered(bo, save_bookcase(bo), 1)
     expect ann.send(late) fails e and e.kind is :not_found
     expect staff.send(late) fails e and e.code == "changed_elsewhere"
-    expect bo.send(Server.reservations.ticket(1)).customer == "bo"
+    expect bo.send(Server.reservations.one(1)).ticket.customer == "bo"
   })
 }
 
@@ -151,7 +151,7 @@ test "a reserved piece stays on its list as it was" with scenarios {
     expect ann.send(
       Server.pieces.change(id, 0, Edit.of(sides, birch_line("Side", 800, 300, 1)))
     ) fails e and e.message == "{reason}."
-    expect ann.send(Server.pieces.remove(id, Seen.of(list.lines[0]))) fails e
+    expect ann.send(Server.pieces.remove(id, Seen.of(list.lines[0].line))) fails e
       and e.message == "{reason}, so it can't be removed."
     expect ann.send(Server.lists.delete(Seen.of(list))) fails e
       and e.message == "Offcut #2 is reserved for this list. Release it first."

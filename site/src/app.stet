@@ -9,9 +9,11 @@ import ./list_screen
 import ./lists_screen
 import ./offer_screen
 import ./people_screen
+import ./reservations_screen
 import ./reset_screens
 import ./sign_in { SignInForm }
 import ./stock_screen
+import ./ticket_screen
 
 // The page's settings, which an ordinary app leaves as they are.
 const config = site.Config {}

@@ -39,6 +39,7 @@ pub view Shell(children: view()) in Frame {
       <nav>
         <NavLink section=""><Icon name={icons.layers}/>"Board"</NavLink>
         <NavLink section="lists"><Icon name={icons.pencil_ruler}/>"My lists"</NavLink>
+        <NavLink section="reservations"><Icon name={icons.bookmark}/>"Reserved"</NavLink>
         if @is_staff {
           <NavLink section="stock"><Icon name={icons.warehouse}/>"Stock"</NavLink>
         }

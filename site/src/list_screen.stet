@@ -7,15 +7,19 @@ import widgets/dialog
 import widgets/menus
 import ../../src/lists { OwnList }
 import ../../src/matches
+import ../../src/reservations
 import ./frame { Shell }
-import ./match_list { MatchList }
+import ./match_list { MatchList, NoMatches }
 import ./parts { BackLink, Field, SaveOrCancel }
 import ./piece_forms { AddPieceForm }
 import ./piece_table { PieceTable }
+import ./reservations_screen { TicketTile }
 
 view ListScreen(id: Text, edit page: Int = 1) at "/lists/{id}" in Shell {
   live list = await Server.lists.one(id)
   live found = await Server.matches.ranked(id, @page)
+  live all_held = await Server.reservations.mine()
+  live held = @all_held.filter(details => details.own_list?.id == id)
 
   <title>{@list.name}</title>
   <header>
@@ -32,13 +36,17 @@ view ListScreen(id: Text, edit page: Int = 1) at "/lists/{id}" in Shell {
       <AddPieceForm list={@list}/>
     </div>
     <div class="stack">
+      if not @held.is_empty() {
+        <h2>"Your offcuts"</h2>
+        <ul class="rows">
+          for details in @held key details.ticket.number {
+            <TicketTile details={details} is_sideways={true}/>
+          }
+        </ul>
+      }
       <h2>"Offcuts that fit"</h2>
-      <MatchList
-        list_id={id}
-        found={@found}
-        has_needs={not @list.lines.is_empty()}
-        on.turn={@page = value}
-      />
+      if @found.total == 0 { <NoMatches list={@list}/> }
+      <MatchList list_id={id} found={@found} on.turn={@page = value}/>
     </div>
   </div>
 }

@@ -38,12 +38,14 @@ view ListsScreen() at "/lists" in Shell {
 }
 
 view ListCard(list: OwnList) {
-  live piece_count = list.lines.sum(line => line.quantity)
+  live piece_count = list.lines.sum(own => own.line.quantity)
+  live found_count = @piece_count - list.lines.sum(own => own.needed)
 
   <li class="card tile">
     <div class="about">
       <h2><a class="covers-tile" href="/lists/{list.id}">{list.name}</a></h2>
-      <p class="muted">{@piece_count.with_noun("piece", "pieces")}</p>
+      <p class="muted">"{@found_count} of {@piece_count.with_noun("piece", "pieces")} found"</p>
+      <progress max={max(1, @piece_count)} value={@found_count} aria-hidden="true"></progress>
     </div>
   </li>
 }

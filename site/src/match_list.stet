@@ -2,23 +2,29 @@
 import icons { Icon }
 import ../../share/coverage { Coverage }
 import ../../share/paging { Page }
+import ../../src/lists { OwnList }
 import ../../src/matches { Match }
 import ./drawing { LayoutThumbnail }
 import ./parts { Pager }
 
-pub view MatchList(list_id: Text, found: Page<Match>, has_needs: Bool, on.turn: Int) {
-  if found.total == 0 {
-    <div class="empty">
+pub view NoMatches(list: OwnList) {
+  <div class="empty">
+    if list.lines.is_empty() {
       <Icon name={icons.ruler}/>
+      <p>"Add a piece, and we'll check it against every offcut in the yard."</p>
+    } else if list.lines.all(own => own.needed == 0) {
+      <Icon name={icons.circle_check}/>
+      <p>"Every piece on this list has an offcut."</p>
+    } else {
+      <Icon name={icons.hourglass}/>
       <p>
-        if has_needs {
-          "No free offcut fits yet. It has to match a piece's material and thickness, and be big enough with the grain the right way. New ones show up here as they're posted."
-        } else {
-          "Add a piece, and we'll check it against every offcut in the yard."
-        }
+        "No free offcut fits yet. It has to match a piece's material and thickness, and be big enough with the grain the right way. New ones show up here as they're posted."
       </p>
-    </div>
-  }
+    }
+  </div>
+}
+
+pub view MatchList(list_id: Text, found: Page<Match>, on.turn: Int) {
   <ol class="rows matches">
     for i, fitting in found.items {
       <MatchTile list_id={list_id} fitting={fitting} is_best={found.skipped + i == 0}/>

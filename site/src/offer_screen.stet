@@ -1,11 +1,14 @@
 // How one offcut would be cut for one list.
+import calls
 import icons { Icon }
+import router
 import ../../share/coverage { percent_of }
 import ../../src/matches { Match }
+import ../../src/reservations
 import ./diagram { Diagram }
 import ./frame { Shell }
 import ./match_list { CoverageBar }
-import ./parts { BackLink }
+import ./parts { BackLink, SheetSummary }
 import ./steps { CuttingSteps }
 
 view OfferScreen(list_id: Text, number: Int) at "/lists/{list_id}/offcuts/{number}" in Shell {
@@ -23,26 +26,38 @@ view OfferScreen(list_id: Text, number: Int) at "/lists/{list_id}/offcuts/{numbe
     :does_not_fit => <NoOffer list_id={list_id}>
       "None of the pieces that you need fit on this offcut."
     </NoOffer>
-    :yours => <NoOffer list_id={list_id}>"You've reserved this offcut."</NoOffer>
+    :yours => {
+      <div class="empty">
+        <Icon name={icons.bookmark_check}/>
+        <p>"You've reserved this offcut."</p>
+        <a class="button" href="/reservations/{number}">"See the reservation"</a>
+      </div>
+    }
     :gone => <NoOffer list_id={list_id}>"Sorry, offcut #{number} is gone."</NoOffer>
   }
 }
 
 view Proposal(list_id: Text, fitting: Match) {
   live layout = fitting.layout
+  live decision = calls.deciding_on(@layout)
+
+  fn reserve() {
+    await Server.reservations.reserve(list_id, fitting.number, @decision.seen)
+    router.replace("/reservations/{fitting.number}")
+  }
 
   <div class="with-sidebar">
     <Diagram layout={@layout}/>
     <aside class="card stack">
-      <hgroup>
-        <h2>{@layout.sheet.size_label()}</h2>
-        <p>{@layout.sheet.stock.label()}</p>
-      </hgroup>
-      if not fitting.note.is_blank() { <p class="note">{fitting.note}</p> }
+      <SheetSummary sheet={@layout.sheet} note={fitting.note}/>
       <CoverageBar coverage={fitting.coverage}/>
       <p class="muted">
         "Your pieces use {percent_of(@layout.covered_area(), @layout.sheet.area())}% of the offcut."
       </p>
+      <button class="primary" on.click={await reserve()}>"Reserve this offcut"</button>
+      <small class="muted">
+        "That takes these pieces off your list, until you or the yard release it."
+      </small>
     </aside>
   </div>
   <CuttingSteps layout={@layout}/>

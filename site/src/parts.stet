@@ -25,10 +25,16 @@ pub view BackLink(children: view(), ...a) {
 }
 
 // A piece has the same color wherever it's shown, and its neighbors on the list have others.
-pub fn hue_of(piece: Piece) -> Int { (150 + piece.id * 67) % 360 }
+// None is yellow or orange, which would look like the wood.
+pub fn hue_of(piece: Piece) -> Int { 95 + (55 + piece.id * 61) % 270 }
 
 pub view Letter(piece: Piece) {
   <span class="letter" style.background-color="hsl({hue_of(piece)} 48% 78%)">{piece.letter()}</span>
+}
+
+pub view SheetSummary(sheet: Sheet, note: Str) {
+  <hgroup><h2>{sheet.size_label()}</h2><p>{sheet.stock.label()}</p></hgroup>
+  if not note.is_blank() { <p class="note">{note}</p> }
 }
 
 pub view GrainLabel(sheet: Sheet) {

@@ -11,7 +11,7 @@ import ./size_fields { MillimeterField, StockFields }
 // Most of a project is cut from one stock, so each piece starts out with the last one's.
 pub view AddPieceForm(list: OwnList) {
   var draft = Draft<LineDetails>.blank().preset((edit new) => {
-    if list.lines.last() is some(last) { new.stock.set(last.piece.stock) }
+    if list.lines.last() is some(last) { new.stock.set(last.line.piece.stock) }
   })
 
   <form

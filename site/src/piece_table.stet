@@ -10,7 +10,7 @@ import ../../src/pieces
 import ./parts { IconButton, Letter }
 import ./piece_forms { PieceEditor }
 
-data PieceRow { id: Int, name: Text, area: Int, quantity: Int }
+data PieceRow { id: Int, name: Text, area: Int, needed: Int }
 
 PieceRow is fields.Fields
 
@@ -18,14 +18,14 @@ pub view PieceTable(list: OwnList) {
   live columns = [
     column("name", "Piece", cell_class: "wrap"),
     column("area", "Size in mm"),
-    column("quantity", "Needed"),
+    column("needed", "Still needed"),
     data_table.actions_column("Actions", width: 80),
   ]
-  live rows = list.lines.map(line => PieceRow {
-    id: line.piece.id,
-    name: line.piece.name,
-    area: line.piece.area(),
-    quantity: line.quantity,
+  live rows = list.lines.map(own => PieceRow {
+    id: own.line.piece.id,
+    name: own.line.piece.name,
+    area: own.line.piece.area(),
+    needed: own.needed,
   })
 
   live table = data_table.table(@rows, row => "{row.id}", @columns)
@@ -33,20 +33,36 @@ pub view PieceTable(list: OwnList) {
 
   <data_table.Table table={@table} label="Pieces" cards={false}>
     view cell(row, field) {
-      if list.lines.first_where(it => it.piece.id == row.id) is some(line) {
+      if line_with(list, row.id) is some(line) {
         match field {
           "name" => <PieceName line={line}/>
           "area" => <PieceSize line={line}/>
-          "quantity" => <span class="needed">"{line.quantity}"</span>
+          "needed" => <Needed needed={row.needed} quantity={line.quantity}/>
           else => <PieceButtons list_id={list.id} line={line} on.change={@editing = row.id}/>
         }
       }
     }
   </data_table.Table>
   if @table.page_count > 1 { <data_table.Footer table={@table}/> }
-  if list.lines.first_where(it => it.piece.id == @editing) is some(line) {
+  if line_with(list, @editing) is some(line) {
     <PieceEditor list_id={list.id} line={line} on.close={@editing = none}/>
   }
+}
+
+fn line_with(list: OwnList, piece_id: Int?) -> Line? {
+  list.lines.first_where(own => own.line.piece.id == piece_id)?.line
+}
+
+view Needed(needed: Int, quantity: Int) {
+  <span class="needed" class.success={needed == 0}>
+    if needed == 0 {
+      "All {quantity} found"
+    } else if needed < quantity {
+      "{needed} of {quantity}"
+    } else {
+      "{needed}"
+    }
+  </span>
 }
 
 view PieceName(line: Line) {
