@@ -11,8 +11,8 @@ Each has an answer for now, which the program follows.
 - **How does a reservation end well?** The spec only has releasing. Staff can also mark an offcut as
   collected, which is final: it leaves the yard, and its pieces stay off the list.
 - **What if the blade changes?** A reservation keeps the layout that its customer agreed to. If the
-  saw's blade is now wider than that layout allows for, the customer and the staff are both warned,
-  and it can't be marked as collected unless staff say that they cut it with a blade that fits.
+  saw's blade is now wider than that layout allows for, the customer and the staff are both warned.
+  Staff can still hand it over, since they may have cut it already, or have a thinner blade.
 - **Which materials are there?** A fixed list, in share/material.stet. Should staff edit it instead?
 - **Does a reservation run out?** No, and a customer may hold any number. Staff can release one that
   nobody comes for.

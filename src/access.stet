@@ -7,6 +7,11 @@ import ../share/cutting_list { CuttingList }
 import ./roles { Role }
 import ./state { Reservation, State }
 
+pub fn is_staff(user: User) -> Bool { user.role >= Role.staff.rank() }
+
+// For an export that reads customers' rows as its user, and so can't just take `Staff`.
+pub fn check_staff(user: User) { roles.check_at_least(user.role, :staff) }
+
 // Returns none if the row is someone else's, even for staff.
 pub fn own<T>(user: User, stored: Private<T>) -> read T? {
   from stored
@@ -22,7 +27,7 @@ fn own_or_staff(user: User, stored: Private<Reservation>) -> read Reservation? {
 
   claim (result is not none) == (stored.owner == user.id or user.role >= Role.staff.rank())
 
-  reader = if user.role >= Role.staff.rank() { stored.owner } else { user.id }
+  reader = if is_staff(user) { stored.owner } else { user.id }
   stored.read(private_rows.read_as(reader))
 }
 

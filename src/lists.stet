@@ -13,7 +13,7 @@ pub data OwnLine { line: Line, needed: Int }
 
 pub data OwnList { key id: Text, name: ListName, lines: List<OwnLine> }
 
-// The list's pieces that are on reserved offcuts.
+// The list's pieces that are on reserved or collected offcuts.
 pub fn taken_pieces(db: State, user: User, id: Str) -> List<Piece> {
   access.reservations_for(db, user, id).flat_map(((_, held)) => held.layout.pieces())
 }
@@ -54,8 +54,12 @@ export mutation rename(user: User, edit db: State, id: Text, name: Edit<ListName
 export mutation delete(user: User, edit db: State, seen: Seen<OwnList>) {
   id = seen.value.id
   seen.check_unchanged(one(user, db, id))
-  if access.reservations_for(db, user, id).first() is some((number, _)) {
-    fail calls.invalid("Offcut #{number} is reserved for this list. Release it first.")
+  for (number, reservation) in access.reservations_for(db, user, id) {
+    if reservation.collected_at is none {
+      fail calls.invalid("Offcut #{number} is reserved for this list. Release it first.")
+    }
+
+    db.reservations.remove(number)
   }
 
   db.lists.remove((user.id, id))

@@ -41,22 +41,34 @@ export mutation reserve(
 pub data ListLink { id: Text, name: Text }
 
 // A ticket, with what can change without making it another reservation.
+// - `rack` is only for staff.
 // - `own_list` is none for staff, unless the reservation is theirs.
 // - `wider_blade` is the saw's blade, if that's now too wide for the layout.
-pub data TicketDetails { ticket: Ticket, note: Text, own_list: ListLink?, wider_blade: Int? }
+pub data TicketDetails {
+  ticket: Ticket,
+  collected_at: Moment?,
+  note: Text,
+  rack: Text?,
+  own_list: ListLink?,
+  wider_blade: Int?,
+}
 
 export query one(user: User, db: State, number: Int) -> TicketDetails {
   (customer_id, saved) = access.reservation(db, user, number)
-  Reservation { id, list_id, layout, reserved_at } = saved
+  Reservation { id, list_id, layout, reserved_at, collected_at } = saved
+  offcut = db.offcuts.get(number)?.details
+  suits_the_saw = (Layout { ..layout, blade: db.blade }).is_sound()
   TicketDetails {
     ticket: Ticket { number, id, customer: account.name_of(db, customer_id), layout, reserved_at },
-    note: db.offcuts.get(number)?.details.note else "",
+    collected_at,
+    note: offcut?.note else "",
+    rack: if access.is_staff(user) { offcut?.rack } else { none },
     own_list: if access.has_reserved(db, user, number) {
       ListLink { id: list_id, name: access.list(db, user, list_id).name }
     } else {
       none
     },
-    wider_blade: if (Layout { ..layout, blade: db.blade }).is_sound() { none } else { db.blade },
+    wider_blade: if collected_at is none and not suits_the_saw { db.blade } else { none },
   }
 }
 
@@ -67,7 +79,15 @@ export query mine(user: User, db: State) -> List<TicketDetails> {
 }
 
 export mutation release(user: User, edit db: State, seen: Seen<Ticket>) {
-  number = seen.value.number
-  seen.check_unchanged(one(user, db, number).ticket)
-  db.reservations.remove(number)
+  check_still_waiting(db, user, seen)
+  db.reservations.remove(seen.value.number)
+}
+
+// Fails unless the reservation that the user saw is still there to release or hand over.
+pub fn check_still_waiting(db: State, user: User, seen: Seen<Ticket>) {
+  current = one(user, db, seen.value.number)
+  seen.check_unchanged(current.ticket)
+  if current.collected_at is not none {
+    fail calls.invalid("Offcut #{current.ticket.number} has already been collected.")
+  }
 }

@@ -22,8 +22,13 @@ pub data OffcutDetails { sheet: Sheet, rack: Rack = "", note: Note = "" }
 pub data Offcut { details: OffcutDetails, posted_at: Moment }
 
 // The layout is kept as the customer saw it, with its own copy of the pieces and the blade's width.
-pub data Reservation { id: Text, list_id: Text, layout: Layout, reserved_at: Moment }
-  where layout.is_sound()
+pub data Reservation {
+  id: Text,
+  list_id: Text,
+  layout: Layout,
+  reserved_at: Moment,
+  collected_at: Moment? = none,
+} where layout.is_sound()
 
 // `list` has the same keys as `State.lists`.
 pub data ReservationIndexes { list: store.Index<(Text, Text)> }
@@ -134,6 +139,15 @@ pub State is saved_state.Stored {
       "a reservation is laid out for the saw's blade, and then stays as it is",
       as_agreed,
     )
+
+    // The row goes only when its list does, so its pieces are never needed again.
+    stays_collected = reservations.all_changes(before.reservations, (_, was, now) => {
+      stored = was else return true
+      opened(stored).collected_at is none
+        or (now is none and not lists.has((stored.owner, opened(stored).list_id)))
+    })
+
+    tx.guard_rule("a collection is final", stays_collected)
   }
 
   // These hold of all the rows. Each can be broken from either of two tables, so it looks at both.
@@ -142,7 +156,7 @@ pub State is saved_state.Stored {
 
     offcuts_agree = offcuts.all_changes(before.offcuts, (number, _, _) => after.agrees_on(number))
       and reservations.all_changes(before.reservations, (number, _, _) => after.agrees_on(number))
-    checks.guard_rule("a reserved offcut is in the yard, as it was laid out", offcuts_agree)
+    checks.guard_rule("a reserved offcut stays in the yard until it's collected", offcuts_agree)
 
     lists_agree = lists.all_changes(before.lists, (key, _, _) => after.has_reserved_pieces(key))
       and reservations.all_changes(before.reservations, (_, _, now) => {
@@ -156,7 +170,9 @@ pub State is saved_state.Stored {
 
 fn State.agrees_on(self, number: Int) -> Bool {
   stored = @reservations.get(number) else return true
-  @offcuts.get(number)?.details.sheet == opened(stored).layout.sheet
+  reservation = opened(stored)
+  if reservation.collected_at is not none { return not @offcuts.has(number) }
+  @offcuts.get(number)?.details.sheet == reservation.layout.sheet
 }
 
 fn State.has_reserved_pieces(self, list_key: (Text, Text)) -> Bool {

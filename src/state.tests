@@ -33,8 +33,7 @@ fn top_for(owner: Str, length: sheet.Length = 1200, blade: BladeWidth = 3) -> Pr
 }
 
 // Returns the name of the first rule that this edit breaks. The user "sam" is one of the staff.
-fn broken_rule(user_id: Str, make_edit: fn(edit State)) -> Text? {
-  before = sample_state()
+fn broken_rule(user_id: Str, make_edit: fn(edit State), before: State = sample_state()) -> Text? {
   role = if user_id == "sam" { Role.staff } else { Role.customer }
   var after = copy before, tx = saved_state.fake_tx(user_id, Moment.epoch(), role.rank())
   make_edit(edit after)
@@ -106,12 +105,13 @@ test "a reservation is laid out for the saw's blade, and then stays as it is" {
   expect broken_rule("ann", db => db.reservations.put(3, top_for("ann", blade: 2))) == rule
 }
 
-test "a reserved offcut is in the yard, as it was laid out" {
-  rule = "a reserved offcut is in the yard, as it was laid out"
+test "a reserved offcut stays in the yard until it's collected" {
+  rule = "a reserved offcut stays in the yard until it's collected"
   expect broken_rule("bo", db => db.reservations.put(1, top_for("bo"))) == rule
   expect broken_rule("bo", db => db.reservations.put(2, top_for("bo", length: 1300))) == rule
   expect broken_rule("sam", db => db.offcuts.put(3, offcut(1100))) == rule
   expect broken_rule("sam", db => db.offcuts.remove(3)) == rule
+  expect broken_rule("ann", db => db.reservations.put(3, collected_top())) == rule
 }
 
 test "each reserved piece is on its list, and is reserved only once" {
@@ -121,4 +121,24 @@ test "each reserved piece is on its list, and is reserved only once" {
   expect broken_rule("ann", db => db.lists.remove(("ann", "desk"))) == rule
   emptied = Private("ann", CuttingList { name: "Desk" })
   expect broken_rule("ann", db => db.lists.put(("ann", "desk"), emptied)) == rule
+}
+
+fn collected_top() -> Private<Reservation> {
+  Private("ann", Reservation { ..opened(top_for("ann")), collected_at: Moment.epoch() })
+}
+
+fn collect(edit db: State) {
+  db.reservations.put(3, collected_top())
+  db.offcuts.remove(3)
+}
+
+test "only staff can mark an offcut as collected, and that's final" {
+  expect broken_rule("sam", db => collect(edit db)) is none
+  expect broken_rule("ann", db => collect(edit db)) is not none
+
+  var later = sample_state()
+  collect(edit later)
+  rule = "a collection is final"
+  expect broken_rule(each("ann", "sam"), db => db.reservations.remove(3), before: later) == rule
+  expect broken_rule("sam", db => db.reservations.put(3, top_for("ann")), before: later) == rule
 }

@@ -6,14 +6,19 @@ import ./state { Offcut, State }
 
 pub type OffcutDetails = state.OffcutDetails
 
-pub data StockItem { key number: Int, details: OffcutDetails, posted_at: Moment }
+pub data StockItem { key number: Int, details: OffcutDetails, posted_at: Moment, is_reserved: Bool }
 
-fn shown(number: Int, offcut: Offcut) -> StockItem {
-  StockItem { number, details: offcut.details, posted_at: offcut.posted_at }
+fn shown(db: State, number: Int, offcut: Offcut) -> StockItem {
+  StockItem {
+    number,
+    details: offcut.details,
+    posted_at: offcut.posted_at,
+    is_reserved: db.reservations.has(number),
+  }
 }
 
 export query list(_: Staff, db: State) -> List<StockItem> {
-  db.offcuts.all().map(row => shown(row.key(), row.value()))
+  db.offcuts.all().map(row => shown(db, row.key(), row.value()))
 }
 
 // Returns the offcut's number, for staff to write on it.
@@ -43,8 +48,9 @@ export mutation correct(
 // For an offcut that was sold over the counter, or thrown out.
 export mutation remove(_: Staff, edit db: State, seen: Seen<StockItem>) {
   number = seen.value.number
+  offcut = in_the_yard(db, number)
   check_free(db, number, "removing it")
-  seen.check_unchanged(shown(number, in_the_yard(db, number)))
+  seen.check_unchanged(shown(db, number, offcut))
   db.offcuts.remove(number)
 }
 

@@ -5,6 +5,7 @@ import site
 import ./frame { Frame }
 import ./account_screen
 import ./board_screen
+import ./counter_screen
 import ./list_screen
 import ./lists_screen
 import ./offer_screen

@@ -42,6 +42,7 @@ pub view Shell(children: view()) in Frame {
         <NavLink section="reservations"><Icon name={icons.bookmark}/>"Reserved"</NavLink>
         if @is_staff {
           <NavLink section="stock"><Icon name={icons.warehouse}/>"Stock"</NavLink>
+          <NavLink section="counter"><Icon name={icons.clipboard_list}/>"Counter"</NavLink>
         }
       </nav>
       <menus.Menu aria-label="Account" class="ghost">

@@ -35,7 +35,11 @@ pub view TicketTile(details: TicketDetails, is_sideways: Bool = false) {
     <div class="about">
       <div class="row">
         <h3><a class="covers-tile" href="/reservations/{@number}">"Offcut #{@number}"</a></h3>
-        <span class="badge primary end">"Reserved"</span>
+        if details.collected_at is none {
+          <span class="badge primary end">"Reserved"</span>
+        } else {
+          <span class="badge end">"Collected"</span>
+        }
       </div>
       <p class="muted">"{@layout.sheet.size_label()} · {@layout.sheet.stock.label()}"</p>
       <p class="holds">

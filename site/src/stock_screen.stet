@@ -41,6 +41,7 @@ data StockRow {
   width: Int,
   grain: Text,
   rack: Text,
+  status: Text,
   posted_at: Moment,
 }
 
@@ -55,6 +56,7 @@ fn StockRow.new(item: StockItem) -> StockRow {
     width: sheet.width,
     grain: sheet.grain?.label else "None",
     rack: item.details.rack,
+    status: if item.is_reserved { "Reserved" } else { "Free" },
     posted_at: item.posted_at,
   }
 }
@@ -67,6 +69,7 @@ view StockTable(items: List<StockItem>) {
     column("width", "Width"),
     column("grain", "Grain"),
     column("rack", "Rack", filter: true),
+    column("status", "Status", filter: true),
     column("posted_at", "Posted"),
     data_table.actions_column("Actions", width: 88),
   ]
@@ -80,6 +83,7 @@ view StockTable(items: List<StockItem>) {
         "number" => <span class="tag">"#{row.number}"</span>
         "length" => "{row.length}"
         "width" => "{row.width}"
+        "status" if row.status == "Reserved" => <a href="/reservations/{row.number}">"Reserved"</a>
         "posted_at" => <RelativeTime at={row.posted_at} is_past={true}/>
         "actions" => {
           if items.first_where(it => it.number == row.number) is some(item) {
@@ -103,6 +107,7 @@ view StockButtons(item: StockItem, on.correct) {
     <IconButton
       icon={icons.trash_2}
       label="Remove #{item.number}"
+      disabled={item.is_reserved}
       on.click={
         question = "Take offcut #{item.number} off the board?"
         if await dialog.confirm(question, accept: "Remove it", is_destructive: true) {

@@ -1,19 +1,18 @@
 // One reservation, as its customer and the staff see it. It prints as a sheet to take to the saw.
 import browser
-import calls
 import icons { Icon }
-import router
-import widgets/dialog
 import widgets/relative_time { RelativeTime }
-import widgets/toasts
-import ../../src/reservations { Ticket, TicketDetails }
+import ../../src/account
+import ../../src/reservations { TicketDetails }
 import ./diagram { Diagram }
 import ./frame { Shell }
 import ./parts { BackLink, SheetSummary }
 import ./steps { CuttingSteps }
+import ./ticket_buttons { CollectButton, CustomerRelease, StaffRelease }
 
 view TicketScreen(number: Int) at "/reservations/{number}" in Shell {
   live details = await Server.reservations.one(number)
+  live is_staff = await Server.account.is_staff()
   live ticket = @details.ticket
 
   <title>"Offcut #{number}"</title>
@@ -21,6 +20,8 @@ view TicketScreen(number: Int) at "/reservations/{number}" in Shell {
     <hgroup>
       if @details.own_list is some(list) {
         <BackLink href="/lists/{list.id}">{list.name}</BackLink>
+      } else {
+        <BackLink href="/counter">"Counter"</BackLink>
       }
       <h1>"Offcut #{number}"</h1>
     </hgroup>
@@ -38,7 +39,7 @@ view TicketScreen(number: Int) at "/reservations/{number}" in Shell {
     <aside class="card stack">
       <SheetSummary sheet={@ticket.layout.sheet} note={@details.note}/>
       <Facts details={@details}/>
-      if @details.own_list is some(list) { <CustomerButtons ticket={@ticket} list_id={list.id}/> }
+      <Outcome details={@details} is_staff={@is_staff}/>
     </aside>
   </div>
   <CuttingSteps layout={@ticket.layout}/>
@@ -52,27 +53,36 @@ view Facts(details: TicketDetails) {
     <dd>"{details.ticket.layout.placements.size}"</dd>
     <dt>"Reserved"</dt>
     <dd><RelativeTime at={details.ticket.reserved_at} is_past={true}/></dd>
+    if details.collected_at is some(collected_at) {
+      <dt>"Collected"</dt>
+      <dd><RelativeTime at={collected_at} is_past={true}/></dd>
+    }
+    if details.rack is some(rack) and not rack.is_blank() {
+      <dt>"Rack"</dt>
+      <dd>{rack}</dd>
+    }
   </dl>
 }
 
-view CustomerButtons(ticket: Ticket, list_id: Text) {
-  live decision = calls.deciding_on(ticket)
+view Outcome(details: TicketDetails, is_staff: Bool) {
+  live ticket = details.ticket
 
-  action release() {
-    skip if running
-
-    detail = "Its pieces go back on your list, and anyone can then reserve it."
-    if await dialog.confirm(
-      "Release offcut #{ticket.number}?",
-      detail: detail,
-      accept: "Release it",
-    ) {
-      await Server.reservations.release(@decision.seen)
-      router.push("/lists/{list_id}")
-      toasts.show("Released. Its pieces are back on your list.")
-    }
+  if details.collected_at is not none {
+    <p class="alert success">"This offcut has been collected."</p>
+  } else {
+    <div class="stack screen-only">
+      if is_staff {
+        <CollectButton ticket={@ticket}/>
+      } else {
+        <p class="alert success">
+          "It's held for you. Ask for #{@ticket.number} at the cutting counter."
+        </p>
+      }
+      if details.own_list is some(list) {
+        <CustomerRelease ticket={@ticket} list_id={list.id}/>
+      } else {
+        <StaffRelease ticket={@ticket}/>
+      }
+    </div>
   }
-
-  <p class="alert success">"It's held for you. Ask for #{ticket.number} at the cutting counter."</p>
-  <button class="screen-only" on.click={release()}>"Release"</button>
 }

@@ -1,0 +1,67 @@
+// The reservations that staff have yet to hand over.
+import fields
+import extra/data_table { DataTable, column }
+import widgets/relative_time { RelativeTime }
+import ../../src/counter { Order }
+import ./frame { Shell }
+
+data OrderRow {
+  number: Int,
+  customer: Text,
+  stock: Text,
+  size: Text,
+  pieces: Int,
+  rack: Text,
+  reserved_at: Moment,
+  needs_thinner_blade: Bool,
+}
+
+OrderRow is fields.Fields
+
+fn OrderRow.new(order: Order) -> OrderRow {
+  Order { number, customer, sheet, rack, pieces, reserved_at, needs_thinner_blade } = order
+  (stock, size) = (sheet.stock.label(), sheet.size_label())
+  OrderRow { number, customer, stock, size, pieces, rack, reserved_at, needs_thinner_blade }
+}
+
+view CounterScreen() at "/counter" in Shell {
+  live orders = await Server.counter.waiting()
+  live rows = @orders.map(order => OrderRow(order))
+  live columns = [
+    column("customer", "Customer", filter: true),
+    column("number", "Offcut"),
+    column("stock", "Material"),
+    column("size", "Size", sortable: false),
+    column("pieces", "Pieces"),
+    column("rack", "Rack"),
+    column("reserved_at", "Reserved"),
+  ]
+  live table = data_table.table(@rows, row => "{row.number}", @columns, default_sort: "reserved_at")
+
+  <title>"Counter"</title>
+  <header>
+    <hgroup>
+      <h1>"Counter"</h1>
+      <p>"Reserved offcuts that haven't been collected. Open one for its cutting diagram."</p>
+    </hgroup>
+  </header>
+  <DataTable table={@table} label="Reservations" empty="Nothing is waiting to be collected.">
+    view cell(row, field) {
+      match field {
+        "customer" => {
+          <a
+            class="row-link"
+            href="/reservations/{row.number}"
+            aria-label="#{row.number} for {row.customer}"
+          >
+            {row.customer}
+          </a>
+          if row.needs_thinner_blade { " " <span class="badge warning">"Blade has changed"</span> }
+        }
+        "number" => <span class="tag">"#{row.number}"</span>
+        "reserved_at" => <RelativeTime at={row.reserved_at} is_past={true}/>
+        else => "{@table.cell_text(row, field)}"
+      }
+    }
+  </DataTable>
+}

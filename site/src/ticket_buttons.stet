@@ -1,0 +1,64 @@
+// The ways to end a reservation.
+import calls
+import router
+import widgets/dialog
+import widgets/toasts
+import ../../src/counter
+import ../../src/reservations { Ticket }
+
+pub view CustomerRelease(ticket: Ticket, list_id: Text) {
+  live decision = calls.deciding_on(ticket)
+
+  action release() {
+    skip if running
+
+    detail = "Its pieces go back on your list, and anyone can then reserve it."
+    if await dialog.confirm(
+      "Release offcut #{ticket.number}?",
+      detail: detail,
+      accept: "Release it",
+    ) {
+      await Server.reservations.release(@decision.seen)
+      router.push("/lists/{list_id}")
+      toasts.show("Released. Its pieces are back on your list.")
+    }
+  }
+
+  <button on.click={release()}>"Release"</button>
+}
+
+pub view StaffRelease(ticket: Ticket) {
+  live decision = calls.deciding_on(ticket)
+
+  action release() {
+    skip if running
+
+    if await dialog.confirm("Release offcut #{ticket.number}?", accept: "Release it") {
+      await Server.reservations.release(@decision.seen)
+      router.push("/counter")
+    }
+  }
+
+  <button on.click={release()}>"Release"</button>
+}
+
+pub view CollectButton(ticket: Ticket) {
+  live decision = calls.deciding_on(ticket)
+
+  action collect() {
+    skip if running
+
+    question = "Has {ticket.customer} collected offcut #{ticket.number}?"
+    if await dialog.confirm(
+      question,
+      detail: "This can't be undone.",
+      accept: "Yes, it's collected",
+    ) {
+      await Server.counter.mark_collected(@decision.seen)
+      router.push("/counter")
+      toasts.show("Offcut #{ticket.number} is collected.", kind: :success)
+    }
+  }
+
+  <button class="primary" on.click={collect()}>"Mark as collected"</button>
+}

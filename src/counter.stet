@@ -1,0 +1,47 @@
+// The cutting counter, where staff hand over what customers have reserved.
+import calls { Seen }
+import server/backend { Now, User }
+import server/private_rows { Private }
+import ../share/sheet { Sheet }
+import ./access
+import ./reservations { Ticket }
+import ./state { State }
+
+pub data Order {
+  key number: Int,
+  customer: Text,
+  sheet: Sheet,
+  rack: Text,
+  pieces: Int,
+  reserved_at: Moment,
+  needs_thinner_blade: Bool,
+}
+
+// The reservations that haven't been collected.
+export query waiting(user: User, db: State) -> List<Order> {
+  access.check_staff(user)
+  numbers = db.offcuts.all().keys().filter(number => db.reservations.has(number))
+  numbers.map(number => {
+    details = reservations.one(user, db, number)
+    Order {
+      number,
+      customer: details.ticket.customer,
+      sheet: details.ticket.layout.sheet,
+      rack: details.rack else "",
+      pieces: details.ticket.layout.placements.size,
+      reserved_at: details.ticket.reserved_at,
+      needs_thinner_blade: details.wider_blade is not none,
+    }
+  })
+}
+
+// The offcut leaves the yard. Its reservation stays, which keeps its pieces off the list.
+export mutation mark_collected(user: User, edit db: State, now: Now, seen: Seen<Ticket>) {
+  access.check_staff(user)
+  reservations.check_still_waiting(db, user, seen)
+  number = seen.value.number
+  var (customer_id, reservation) = access.reservation(db, user, number)
+  reservation.collected_at = now
+  db.reservations.put(number, Private(customer_id, reservation))
+  db.offcuts.remove(number)
+}
