@@ -28,6 +28,7 @@ fieldset[name=code] { display: contents }
 .swatch { width: 0.9em; height: 0.9em; flex: none; border-radius: 3px; box-shadow: inset 0 0 0 1px #0003 }
 .row-buttons { display: flex; justify-content: end; gap: 0.1rem }
 .back { justify-self: start; color: var(--muted-foreground); text-decoration: none }
+.release-notice { display: flex; align-items: center; justify-content: space-between; overflow-wrap: anywhere }
 .pager { justify-content: center }
 .chips { display: flex; flex-wrap: wrap; gap: 0.5rem }
 .chips button { flex: none; border-radius: 2rem }

@@ -5,7 +5,7 @@ import server/backend { User }
 import server/private_rows { Private }
 import ../share/cutting_list { CuttingList }
 import ./roles { Role }
-import ./state { Reservation, State }
+import ./state { ReleaseNotice, Reservation, State }
 
 pub fn is_staff(user: User) -> Bool { user.role >= Role.staff.rank() }
 
@@ -70,4 +70,12 @@ pub fn reserved_numbers(db: State, user: User) -> List<Int> {
 pub fn reservations_for(db: State, user: User, list_id: Str) -> List<(Int, Reservation)> {
   numbers = db.reservations.all_with_key(it => it.list, (user.id, list_id)).keys()
   numbers.map(number => (number, reservation(db, user, number).1))
+}
+
+// The user's notices, each with its id.
+pub fn notices(db: State, user: User) -> List<(Text, ReleaseNotice)> {
+  db.notices.all()
+    .under(user.id)
+    .to_list()
+    .filter_map(((key, stored)) => { some((copy key.1, copy (try own(user, stored)))) })
 }

@@ -1,8 +1,8 @@
-import calls { Edit }
+import calls { Edit, Seen }
 import server/access_test { Customer }
 import server/scenarios { TestClient, anonymous }
 import server/two_worlds
-import ../share/cutting_list { LineDetails }
+import ../share/cutting_list { Line, LineDetails }
 import ../share/material { Stock }
 import ../share/samples { birch, birch_sheet }
 import ../share/sheet { Sheet }
@@ -11,7 +11,7 @@ import ./lists { birch_line, new_list }
 import ./main { play }
 import ./people { invited }
 import ./pieces
-import ./reservations { reserve_as_offered }
+import ./reservations { releasing, reserve_as_offered }
 import ./stock { OffcutDetails }
 
 // This fails if a user can see or change what's another's, or use what's only for staff. It finds
@@ -73,7 +73,10 @@ fn use_the_yard(name: Str, customer: TestClient, clerk: TestClient) {
   number = clerk.send(Server.stock.post(OffcutDetails { sheet }))
 
   one = LineDetails { ..birch_line("{name} side", 800, 300, 1), stock: own_stock }
-  id = new_list(customer, "{name} desk", [one])
+  id = new_list(customer, "{name} desk", [one, one])
+  customer.send(Server.pieces.remove(id, Seen.of(Line(1, one))))
   _ = customer.send(Server.pieces.change(id, 0, Edit.of(one, LineDetails { ..one, quantity: 4 })))
+  reserve_as_offered(customer, id, number)
+  clerk.send(releasing(clerk, number))
   reserve_as_offered(customer, id, number)
 }

@@ -6,7 +6,7 @@ import ../share/layout { Layout }
 import ./access
 import ./account
 import ./matches { offer_status }
-import ./state { Reservation, State }
+import ./state { Note, ReleaseNotice, Reservation, State }
 
 // A reservation as its customer and the staff see it. Each has an `id` of its own, so that a late
 // Release can't end a newer reservation of the same offcut.
@@ -78,9 +78,22 @@ export query mine(user: User, db: State) -> List<TicketDetails> {
   held.sorted_by(details => details.ticket.reserved_at).reversed()
 }
 
-export mutation release(user: User, edit db: State, seen: Seen<Ticket>) {
+// If it's the staff who release it, the customer gets a notice with their `reason`.
+export mutation release(
+  user: User,
+  edit db: State,
+  edit tx: Tx,
+  seen: Seen<Ticket>,
+  reason: Note = "",
+) {
   check_still_waiting(db, user, seen)
-  db.reservations.remove(seen.value.number)
+  number = seen.value.number
+  (customer_id, _) = access.reservation(db, user, number)
+  db.reservations.remove(number)
+  if customer_id != user.id {
+    notice = Private(customer_id, ReleaseNotice { number, reason })
+    db.notices.insert((customer_id, tx.new_id()), notice)
+  }
 }
 
 // Fails unless the reservation that the user saw is still there to release or hand over.

@@ -9,6 +9,7 @@ import ./lists
 import ./matches
 import ./people
 import ./pieces
+import ./release_notices
 import ./reservations
 import ./reset
 import ./state { database }
@@ -30,6 +31,7 @@ pub fn add(edit router: backend.Router) {
   matches.add_routes(edit router)
   people.add_routes(edit router)
   pieces.add_routes(edit router)
+  release_notices.add_routes(edit router)
   reservations.add_routes(edit router)
   reset.add_routes(edit router)
   stock.add_routes(edit router)

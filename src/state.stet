@@ -39,6 +39,9 @@ pub ReservationIndexes is store.Indexes<Int, Private<Reservation>> {
   }
 }
 
+// Staff have released the customer's reservation of this offcut.
+pub data ReleaseNotice { number: Int, reason: Note }
+
 pub type State {
   // By user id. Show these to others, and not email addresses.
   pub names: store.Table<Text, UserName> = store.Table(),
@@ -48,8 +51,9 @@ pub type State {
   pub last_offcut_number: Int = 0,
   pub blade: BladeWidth = 3,
 
-  // By the customer's id, and then the list's.
+  // By the customer's id, and then the row's.
   pub lists: store.Table<(Text, Text), Private<CuttingList>> = store.Table(),
+  pub notices: store.Table<(Text, Text), Private<ReleaseNotice>> = store.Table(),
 
   // By the offcut's number, so that an offcut can't have two. The owner is the customer.
   pub reservations: store.Table<Int, Private<Reservation>, store.InMemory, ReservationIndexes> =
@@ -80,7 +84,7 @@ pub State is saved_state.Stored {
   // nothing is saved.
   fn rules(before: State, after: State, edit tx: saved_state.Tx) {
     // A new table won't compile until it's listed here.
-    State { names, offcuts, last_offcut_number, blade, lists, reservations } = after
+    State { names, offcuts, last_offcut_number, blade, lists, notices, reservations } = after
     is_staff = tx.role >= Role.staff.rank()
 
     only_own_name = names.all_changes(before.names, (member_id, _, _) => member_id == tx.user_id)
@@ -107,6 +111,16 @@ pub State is saved_state.Stored {
 
     kept_lists = tx.keeps_rule("only its customer can add, change or delete a list", only_own_lists)
     proved require kept_lists
+
+    notices_are_real = notices.all_changes(before.notices, (key, _, notice) => {
+      if notice is none { key.0 == tx.user_id } else { is_staff }
+    })
+
+    kept_notices = tx.keeps_rule(
+      "only staff write a notice, and only its customer dismisses it",
+      notices_are_real,
+    )
+    proved require kept_notices
 
     only_one_customer = reservations.all_changes(before.reservations, (_, was, now) => {
       was is none or now is none or was?.owner == now?.owner

@@ -142,3 +142,16 @@ test "only staff can mark an offcut as collected, and that's final" {
   expect broken_rule(each("ann", "sam"), db => db.reservations.remove(3), before: later) == rule
   expect broken_rule("sam", db => db.reservations.put(3, top_for("ann")), before: later) == rule
 }
+
+test "only staff write a notice, and only its customer dismisses it" {
+  rule = "only staff write a notice, and only its customer dismisses it"
+  key: (Text, Text) = ("ann", "n")
+  notice = Private("ann", ReleaseNotice { number: 1, reason: "" })
+  expect broken_rule("sam", db => db.notices.put(key, notice)) is none
+  expect broken_rule(each("ann", "bo"), db => db.notices.put(key, notice)) == rule
+
+  var later = sample_state()
+  later.notices.put(key, notice)
+  expect broken_rule("ann", db => db.notices.remove(key), before: later) is none
+  expect broken_rule(each("bo", "sam"), db => db.notices.remove(key), before: later) == rule
+}

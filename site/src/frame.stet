@@ -6,6 +6,8 @@ import widgets/dialog
 import widgets/menus
 import widgets/toasts
 import ../../src/account
+import ../../src/release_notices { Notice }
+import ./parts { IconButton }
 import ./sign_in { SignInAgain }
 
 // Goes around every screen, including the sign-in form.
@@ -29,6 +31,7 @@ pub view NarrowPage(children: view()) in Frame { <main class="flow narrow">child
 pub view Shell(children: view()) in Frame {
   live name = await Server.account.my_name()
   live is_staff = await Server.account.is_staff()
+  live notices = await Server.release_notices.mine()
 
   // Offcuts come and go all day, so every screen follows other people's changes.
   task live { await Server.follow_changes() }
@@ -55,7 +58,24 @@ pub view Shell(children: view()) in Frame {
         <menus.MenuItem on.click={Server.sign_out("/")}>"Sign out"</menus.MenuItem>
       </menus.Menu>
     </header>
-    <main class="flow">children()</main>
+    <main class="flow">
+      for notice in @notices { <ReleaseAlert notice={notice}/> }
+      children()
+    </main>
+  </div>
+}
+
+view ReleaseAlert(notice: Notice) {
+  <div class="alert warning release-notice screen-only" role="status">
+    <p>
+      "The yard has released offcut #{notice.number}, so its pieces are back on your list."
+      if not notice.reason.is_blank() { " “{notice.reason}”" }
+    </p>
+    <IconButton
+      icon={icons.x}
+      label="Dismiss the notice about #{notice.number}"
+      on.click={await Server.release_notices.dismiss(notice.id)}
+    />
   </div>
 }
 

@@ -5,6 +5,7 @@ import widgets/dialog
 import widgets/toasts
 import ../../src/counter
 import ../../src/reservations { Ticket }
+import ./parts { Field }
 
 pub view CustomerRelease(ticket: Ticket, list_id: Text) {
   live decision = calls.deciding_on(ticket)
@@ -29,17 +30,28 @@ pub view CustomerRelease(ticket: Ticket, list_id: Text) {
 
 pub view StaffRelease(ticket: Ticket) {
   live decision = calls.deciding_on(ticket)
+  var is_asking = false
 
-  action release() {
-    skip if running
-
-    if await dialog.confirm("Release offcut #{ticket.number}?", accept: "Release it") {
-      await Server.reservations.release(@decision.seen)
-      router.push("/counter")
-    }
+  <button on.click={@is_asking = true}>"Release"</button>
+  if @is_asking {
+    <dialog.Dialog aria-label="Release offcut #{ticket.number}?" on.close={@is_asking = false}>
+      <form
+        on.submit={
+          await Server.reservations.release(@decision.seen, form)
+          router.push("/counter")
+          toasts.show("Offcut #{ticket.number} is back on the board.")
+        }
+      >
+        <h2>"Release offcut #{ticket.number}?"</h2>
+        <p class="muted">"It goes back on the board, and {ticket.customer} is told."</p>
+        <Field label="Reason to give them" name="reason" placeholder="Optional" autofocus/>
+        <footer>
+          <button type="button" on.click={@is_asking = false}>"Cancel"</button>
+          <button class="primary">"Release it"</button>
+        </footer>
+      </form>
+    </dialog.Dialog>
   }
-
-  <button on.click={release()}>"Release"</button>
 }
 
 pub view CollectButton(ticket: Ticket) {

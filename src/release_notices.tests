@@ -1,0 +1,33 @@
+import test_tabs { becomes_true, css, wait }
+import server/scenarios
+import ./account { joined }
+import ./main { play }
+import ./reservations { releasing, reserve_as_offered, yard_with_bookcase }
+
+test "when staff release an offcut, its customer is told why" with scenarios, test_tabs {
+  play(() => {
+    (staff, ann, id) = yard_with_bookcase()
+    reserve_as_offered(ann, id, 1)
+    (tab, counter) = (ann.open_tab("/lists/{id}"), staff.open_tab("/reservations/1"))
+    counter.click("Release")
+    counter.type("Reason to give them", "It was damaged.")
+    counter.click("Release it")
+    expect counter.address() == "/counter" and counter.count(css(".release-notice")) == 0
+
+    told = "The yard has released offcut #1, so its pieces are back on your list. “It was damaged.”"
+    expect becomes_true(5s, () => tab.is_visible(told)) and tab.texts(css(".needed")) == ["2", "3"]
+    expect joined("bo").send(Server.release_notices.mine()).is_empty()
+    wait(1s)
+    tab.click("Dismiss the notice about #1")
+    expect not tab.is_visible(told)
+  })
+}
+
+test "a customer who releases their own offcut gets no notice" with scenarios {
+  play(() => {
+    (_, ann, id) = yard_with_bookcase()
+    reserve_as_offered(ann, id, 1)
+    ann.send(releasing(ann, 1))
+    expect ann.send(Server.release_notices.mine()).is_empty()
+  })
+}
