@@ -65,6 +65,8 @@ dialog.roomy { width: 38rem }
 .coverage p { margin: 0 }
 .coverage strong { color: var(--primary-text); font-size: 1.3rem }
 :is(.tile, .coverage) progress { grid-column: 1 / -1; width: 100% }
+.tile .about > .fit { display: flex; align-items: center; justify-content: space-between; gap: 0.5rem; margin-top: 0.35rem; padding: 0.35rem 0.6rem; border-radius: var(--radius); background: color-mix(in srgb, var(--primary) 13%, transparent); color: var(--primary-text); font-weight: 600; text-decoration: none }
+.fit svg { flex: none }
 .covers-tile { color: inherit; text-decoration: none }
 .covers-tile::after { content: ""; position: absolute; inset: 0 }
 .tile:has(.covers-tile):hover { border-color: var(--primary) }

@@ -27,14 +27,21 @@ pub data MaterialCount { key material: Material, count: Int }
 // `materials` counts the whole board, whichever one was asked for.
 pub data Board { postings: Page<Posting>, materials: List<MaterialCount> }
 
-// Gives the newest first.
 export query browse(_: User, db: State, material: Material?, page: Int) -> Board {
-  free = free_offcuts(db).reversed()
+  free = free_offcuts(db)
   counts = Material.all.map(each_material => MaterialCount {
     material: each_material,
     count: free.count(posting => posting.sheet.stock.material == each_material),
   })
 
+  Board {
+    postings: page_of_board(free, material, page),
+    materials: counts.filter(it => it.count > 0),
+  }
+}
+
+// Gives the newest first.
+pub fn page_of_board(free: [Posting], material: Material?, page: Int) -> Page<Posting> {
   chosen = free.filter(posting => material is none or material == posting.sheet.stock.material)
-  Board { postings: paging.page_of(chosen, page), materials: counts.filter(it => it.count > 0) }
+  paging.page_of(chosen.reversed(), page)
 }

@@ -5,6 +5,7 @@ import ./account
 import ./account_mail
 import ./board
 import ./counter
+import ./hints
 import ./lists
 import ./matches
 import ./people
@@ -27,6 +28,7 @@ pub fn add(edit router: backend.Router) {
   account.add_routes(edit router)
   board.add_routes(edit router)
   counter.add_routes(edit router)
+  hints.add_routes(edit router)
   lists.add_routes(edit router)
   matches.add_routes(edit router)
   people.add_routes(edit router)

@@ -1,11 +1,13 @@
 // A customer's cutting lists.
 import icons { Icon }
 import router
+import ../../src/hints
 import ../../src/lists { OwnList }
 import ./frame { Shell }
 
 view ListsScreen() at "/lists" in Shell {
   live own_lists = await Server.lists.mine()
+  live counts = await Server.hints.on_lists()
 
   <title>"My lists"</title>
   <header>
@@ -33,11 +35,13 @@ view ListsScreen() at "/lists" in Shell {
     </div>
   }
   <ul class="cards">
-    for list in @own_lists { <ListCard list={list}/> }
+    for list in @own_lists {
+      <ListCard list={list} fit_count={@counts.get(list.id) else 0}/>
+    }
   </ul>
 }
 
-view ListCard(list: OwnList) {
+view ListCard(list: OwnList, fit_count: Int) {
   live piece_count = list.lines.sum(own => own.line.quantity)
   live found_count = @piece_count - list.lines.sum(own => own.needed)
 
@@ -46,6 +50,13 @@ view ListCard(list: OwnList) {
       <h2><a class="covers-tile" href="/lists/{list.id}">{list.name}</a></h2>
       <p class="muted">"{@found_count} of {@piece_count.with_noun("piece", "pieces")} found"</p>
       <progress max={max(1, @piece_count)} value={@found_count} aria-hidden="true"></progress>
+      if fit_count > 0 {
+        <p class="fit">
+          {fit_count.with_noun("offcut fits", "offcuts fit")}<Icon name={icons.arrow_right}/>
+        </p>
+      } else if @found_count < @piece_count {
+        <p class="muted">"No offcut fits yet"</p>
+      }
     </div>
   </li>
 }
