@@ -40,7 +40,7 @@ pub fn Layout.pieces(self) -> List<Piece> { @placements.map(placed => placed.pie
 
 pub fn Layout.covered_area(self) -> Int { @placements.sum(placed => placed.piece.area()) }
 
-// Every rule about a layout is here. It shares no code with the packer that it judges.
+// Every rule about a layout is here. The packer doesn't call this, so a slip can't be in both.
 pub fn Layout.is_sound(self) -> Bool {
   (@placements.all(placed => suits(@sheet, placed)))
     and (every j in 0..@placements.size {
@@ -50,11 +50,17 @@ pub fn Layout.is_sound(self) -> Bool {
     })
 }
 
-pub fn suits(sheet: Sheet, placed: Placement) -> Bool {
+fn suits(sheet: Sheet, placed: Placement) -> Bool {
   placed.piece.stock == sheet.stock
     and placed.span(:along_length).end <= sheet.length
     and placed.span(:along_width).end <= sheet.width
     and keeps_grain(sheet, placed)
+}
+
+// Whether the piece could be cut from the sheet, if nothing else were.
+pub spec fn could_hold(sheet: Sheet, piece: Piece) -> Bool {
+  suits(sheet, Placement { piece, x: 0, y: 0, is_turned: false })
+    or suits(sheet, Placement { piece, x: 0, y: 0, is_turned: true })
 }
 
 fn keeps_grain(sheet: Sheet, placed: Placement) -> Bool {
@@ -65,7 +71,7 @@ fn keeps_grain(sheet: Sheet, placed: Placement) -> Bool {
 
 // Two pieces either lie against the same edge of one strip, with room for the blade between them,
 // or else the blade can run the whole way between their strips.
-pub fn can_be_cut_apart(a: Placement, b: Placement, strips_run: Direction, blade: Int) -> Bool {
+fn can_be_cut_apart(a: Placement, b: Placement, strips_run: Direction, blade: Int) -> Bool {
   across = strips_run.other()
   if a.span(across).start == b.span(across).start {
     has_gap(a.span(strips_run), b.span(strips_run), blade)

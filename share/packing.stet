@@ -1,12 +1,18 @@
 // Lays pieces out on an offcut in straight strips, largest first.
-import ./layout { BladeWidth, Layout, Placement, suits }
+import ./layout { BladeWidth, Layout, could_hold }
 import ./piece { Piece }
 import ./sheet { Direction, Sheet }
-import ./strips { Packer, Pose }
+import ./strips { Packer, Pose, may_lie }
 
 // Lays out what it can of `wanted`, which has an entry for each copy of a piece. Of the four ways
 // to run the strips, it takes the first that covers the most.
 pub fn lay_out(sheet: Sheet, blade: BladeWidth, wanted: [Piece]) -> Layout {
+  claim result.is_sound() and result.sheet == sheet and result.blade == blade
+  claim is_drawn_from(result, wanted)
+
+  // An empty layout would pass those, so an offcut that could hold a piece is never passed over.
+  claim result.placements.is_empty() == not wanted.any(piece => could_hold(sheet, piece))
+
   var pieces = wanted.filter(piece => fits_alone(sheet, piece))
   pieces.sort_by(piece => (-piece.area(), -max(piece.length, piece.width)))
 
@@ -20,8 +26,10 @@ pub fn lay_out(sheet: Sheet, blade: BladeWidth, wanted: [Piece]) -> Layout {
 
 // Whether the piece could be cut from the sheet, if nothing else were.
 pub fn fits_alone(sheet: Sheet, piece: Piece) -> Bool {
-  suits(sheet, Placement { piece, x: 0, y: 0, is_turned: false })
-    or suits(sheet, Placement { piece, x: 0, y: 0, is_turned: true })
+  claim result == could_hold(sheet, piece)
+
+  (piece.length <= sheet.length and piece.width <= sheet.width and may_lie(sheet, piece, false))
+    or (piece.width <= sheet.length and piece.length <= sheet.width and may_lie(sheet, piece, true))
 }
 
 fn better(take first: Layout, take second: Layout) -> Layout {
@@ -35,7 +43,28 @@ fn pack(
   strips_run: Direction,
   opening: Pose,
 ) -> Layout {
+  claim result.is_sound() and result.sheet == sheet and result.blade == blade
+  claim is_drawn_from(result, pieces)
+  claim if pieces.any(piece => could_hold(sheet, piece)) { not result.placements.is_empty() }
+
   var packer = Packer(sheet, blade, strips_run)
-  for piece in pieces { packer.add(piece, opening) }
+  for done, piece in pieces {
+    invariant packer.layout.sheet == sheet and packer.layout.blade == blade
+    invariant is_drawn_from(packer.layout, pieces[..done])
+    invariant every i in 0..done {
+      if could_hold(sheet, pieces[i]) { not packer.layout.placements.is_empty() }
+    }
+
+    packer.add(piece, opening)
+  }
+
   packer.layout
+}
+
+// The layout has no piece more often than `pieces` does.
+spec fn is_drawn_from(layout: Layout, pieces: [Piece]) -> Bool {
+  every piece: Piece {
+    layout.placements.count(placed => placed.piece == piece)
+      <= pieces.count(other => other == piece)
+  }
 }

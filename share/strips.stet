@@ -1,5 +1,5 @@
 // Fills an offcut with strips, one piece at a time.
-import ./layout { BladeWidth, Layout, Offset, Placement, Span, suits }
+import ./layout { BladeWidth, Layout, Offset, Placement, Span, could_hold }
 import ./piece { Piece }
 import ./sheet { Direction, Sheet }
 
@@ -11,6 +11,37 @@ data Strip { span: Span, filled: Int }
 
 // A layout that's being made. `next_strip` is where another strip can start.
 pub type Packer { pub readonly layout: Layout, strips: List<Strip>, next_strip: Int }
+  claim @layout.is_sound()
+  // The strips follow one another across the offcut, with room for the blade after each.
+  claim every strip in @strips {
+    strip.span.start < strip.span.end <= @next_strip - @layout.blade
+  }
+  claim every strip in @strips {
+    strip.span.end <= @layout.sheet.size(@layout.strips_run.other())
+  }
+  claim every j in 0..@strips.size {
+    every i in 0..j { @strips[i].span.end + @layout.blade <= @strips[j].span.start }
+  }
+  claim if @layout.placements.is_empty() { @strips.is_empty() and @next_strip == 0 }
+  // No piece is where the next one could go.
+  claim every placed in @layout.placements {
+    placed.span(@layout.strips_run.other()).end + @layout.blade <= @next_strip
+  }
+  claim every placed in @layout.placements {
+    every strip in @strips {
+      leaves_clear(placed, strip, @layout.strips_run, @layout.blade)
+    }
+  }
+
+// The piece is either in the filled part of this strip, or a blade's width away from the strip.
+spec fn leaves_clear(placed: Placement, strip: Strip, strips_run: Direction, blade: Int) -> Bool {
+  across = placed.span(strips_run.other())
+  if across.start == strip.span.start {
+    placed.span(strips_run).end + blade <= strip.filled
+  } else {
+    across.end + blade <= strip.span.start or strip.span.end + blade <= across.start
+  }
+}
 
 pub fn Packer.new(sheet: Sheet, blade: BladeWidth, strips_run: Direction) -> Packer {
   Packer { layout: Layout { sheet, blade, strips_run }, strips: [], next_strip: 0 }
@@ -19,28 +50,38 @@ pub fn Packer.new(sheet: Sheet, blade: BladeWidth, strips_run: Direction) -> Pac
 // Puts the piece in the first strip that has room, or else starts a strip with it in the pose
 // `opening`, or else leaves it out.
 pub fn Packer.add(edit self, piece: Piece, opening: Pose) {
+  claim @layout == Layout { ..old @layout, placements: @layout.placements }
+  claim @layout.placements == old @layout.placements
+    or (@layout.placements.last() is some(added)
+      and added.piece == piece
+      and @layout.placements == old @layout.placements + [added])
+  claim if could_hold(@layout.sheet, piece) { not @layout.placements.is_empty() }
+
   for i in 0..@strips.size {
-    // A strip's width is already spent, so standing a piece up only saves length.
-    if spot(@layout, piece, @strips[i], :standing) is some(placed) {
-      return @extend_strip(i, placed)
-    }
+    invariant identical(self, old self)
+
+    if @add_to_strip(i, piece) { return }
   }
 
-  rest = Span { start: @next_strip, end: @layout.sheet.size(@layout.strips_run.other()) }
-  if spot(@layout, piece, Strip { span: rest, filled: 0 }, opening) is some(placed) {
-    @start_strip(placed)
-  }
+  @start_strip(piece, opening)
 }
 
-fn Packer.extend_strip(edit self, i: Size, placed: Placement) {
+fn Packer.add_to_strip(edit self, i: Size, piece: Piece) -> Bool {
+  require i < @strips.size
+
+  // A strip's width is already spent, so standing a piece up only saves length.
+  placed = spot(@layout, piece, @strips[i], :standing) else return false
   @strips[i].filled = placed.span(@layout.strips_run).end + @layout.blade
   @layout.placements.push(placed)
+  true
 }
 
-fn Packer.start_strip(edit self, placed: Placement) {
-  span = placed.span(@layout.strips_run.other())
-  @strips.push(Strip { span, filled: placed.span(@layout.strips_run).end + @layout.blade })
-  @next_strip = span.end + @layout.blade
+fn Packer.start_strip(edit self, piece: Piece, opening: Pose) {
+  (along, across) = (@layout.strips_run, @layout.strips_run.other())
+  rest = Span { start: @next_strip, end: @layout.sheet.size(across) }
+  placed = spot(@layout, piece, Strip { span: rest, filled: 0 }, opening) else return
+  @strips.push(Strip { span: placed.span(across), filled: placed.span(along).end + @layout.blade })
+  @next_strip = placed.span(across).end + @layout.blade
   @layout.placements.push(placed)
 }
 
@@ -59,5 +100,14 @@ fn spot(layout: Layout, piece: Piece, strip: Strip, preferred: Pose) -> Placemen
 }
 
 fn fits(layout: Layout, strip: Strip, placed: Placement) -> Bool {
-  placed.span(layout.strips_run.other()).end <= strip.span.end and suits(layout.sheet, placed)
+  along = layout.strips_run
+  placed.span(along).end <= layout.sheet.size(along)
+    and placed.span(along.other()).end <= strip.span.end
+    and may_lie(layout.sheet, placed.piece, placed.is_turned)
+}
+
+// Whether the piece's stock and grain let it lie that way round, whatever its size.
+pub fn may_lie(sheet: Sheet, piece: Piece, is_turned: Bool) -> Bool {
+  is_free_to_turn = piece.grain is none or sheet.grain is none
+  piece.stock == sheet.stock and (is_free_to_turn or is_turned == (piece.grain != sheet.grain))
 }
