@@ -15,6 +15,11 @@ pub fn Coverage.new(layout: Layout, needed: [Piece]) -> Coverage {
 }
 
 pub fn percent_of(part: Int, whole: Int) -> Int {
+  // Nobody is told 100% while something is missing.
+  claim if 0 <= part <= whole and whole > 0 {
+    0 <= result <= 100 and (result == 100) == (part == whole)
+  }
+
   if whole <= 0 { 0 } else { part * 100 / whole }
 }
 

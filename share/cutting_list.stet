@@ -51,18 +51,28 @@ pub fn CuttingList.pieces(self) -> List<Piece> {
 
 // What's left once the pieces on reserved offcuts are taken off.
 pub fn CuttingList.still_needed(self, taken: [Piece]) -> List<Piece> {
+  claim every piece: Piece {
+    copies(result, piece) == max(0, copies(@pieces(), piece) - copies(taken, piece))
+  }
+
   var needed = @pieces()
-  for piece in taken {
+  for done, piece in taken {
+    invariant every other: Piece {
+      copies(needed, other) == max(0, copies(@pieces(), other) - copies(taken[..done], other))
+    }
+
     if needed.find(piece) is some(at) { _ = needed.remove(at) }
   }
 
   needed
 }
 
+spec fn copies(pieces: [Piece], piece: Piece) -> Int { pieces.count(other => other == piece) }
+
 // Whether the list has each of these pieces, at least as many times as it's there.
 pub fn CuttingList.has_all(self, taken: [Piece]) -> Bool {
   taken.all(piece => {
-    copies = taken.count(other => other == piece)
-    @lines.any(line => line.piece == piece and copies <= line.quantity)
+    times = taken.count(other => other == piece)
+    @lines.any(line => line.piece == piece and times <= line.quantity)
   })
 }

@@ -36,6 +36,13 @@ export query offer(user: User, db: State, list_id: Text, number: Int) -> Offer {
 }
 
 pub fn offer_status(db: State, user: User, list_id: Str, number: Int) -> OfferStatus {
+  claim if succeeds and result is :fits(found) {
+    db.reservations.row(number) is none
+      and db.offcuts.row(number)?.details.sheet == found.layout.sheet
+      and found.layout.blade == db.blade
+      and found.layout.is_sound()
+  }
+
   needed = needed_pieces(db, user, list_id)
   if access.has_reserved(db, user, number) { return :yours }
   posting = free_offcut(db, number) else return :gone
@@ -48,6 +55,8 @@ data Ranked { posting: Posting, covered_area: Int }
 
 // Of two that cover as much, the smaller comes first, since it wastes less.
 fn rank(postings: [Posting], blade: BladeWidth, needed: [Piece]) -> List<Ranked> {
+  claim every i in 1..result.size { result[i - 1].covered_area >= result[i].covered_area }
+
   var ranking = postings
     .map(posting => Ranked {
       posting,

@@ -23,6 +23,8 @@ export mutation reserve(
   number: Int,
   seen: Seen<Layout>,
 ) {
+  claim if (old db).reservations.row(number) is not none { fails }
+
   layout = match offer_status(db, user, list_id, number) {
     :fits(fitting) => fitting.layout
     :yours => fail calls.invalid("You've already reserved offcut #{number}.")
