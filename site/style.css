@@ -12,6 +12,10 @@
 
 /* Signing in */
 
+.welcome { display: grid; grid-template-columns: repeat(auto-fit, minmax(min(22rem, 100%), 1fr)); align-content: center; align-items: center; gap: 2rem 3rem; max-width: 62rem; min-height: 100dvh; margin-inline: auto; padding: 1.5rem }
+.welcome h1 { font-size: 2.4rem; line-height: 1.1 }
+.welcome h1 + p { font-size: 1.1rem }
+.welcome .thumbnail { border-radius: var(--radius) }
 .sign-in { width: 100%; max-width: 24rem; margin-inline: auto }
 .signed-out { visibility: hidden }
 .sign-in-again { width: 26rem; border: 0; background: none; box-shadow: none }
@@ -91,6 +95,7 @@ dialog.roomy { width: 38rem }
 .with-sidebar > .diagram { flex: 999 1 32rem; min-width: 0 }
 .with-sidebar > aside { flex: 1 1 20rem }
 .diagram { margin: 0 }
+.with-sidebar + .stack { margin-top: 2rem }
 .diagram svg[role=img] { display: block; width: 100%; height: auto; background: var(--bench) }
 .diagram text { text-anchor: middle; dominant-baseline: central }
 .diagram figcaption { display: flex; flex-wrap: wrap; gap: 0.25rem 1.5rem; margin-top: 0.6rem; color: var(--muted-foreground) }
@@ -99,6 +104,7 @@ dialog.roomy { width: 38rem }
 .dimensions path { fill: none; stroke: var(--muted-foreground); vector-effect: non-scaling-stroke }
 .strip-cuts { stroke: var(--saw); stroke-width: 2; stroke-dasharray: 7 5; vector-effect: non-scaling-stroke }
 .cut-sample { width: 1.5em; border-top: 2px dashed var(--saw) }
+.steps { grid-template-columns: repeat(auto-fill, minmax(min(17.5rem, 100%), 1fr)) }
 .steps > li { display: grid; align-content: start; gap: 0.6rem; margin: 0; break-inside: avoid }
 .facts { display: grid; grid-template-columns: auto 1fr; gap: 0.35rem 1.25rem; margin: 0 }
 .facts dt { color: var(--muted-foreground); font-weight: 400 }

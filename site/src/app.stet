@@ -12,9 +12,9 @@ import ./offer_screen
 import ./people_screen
 import ./reservations_screen
 import ./reset_screens
-import ./sign_in { SignInForm }
 import ./stock_screen
 import ./ticket_screen
+import ./welcome { Welcome }
 
 // The page's settings, which an ordinary app leaves as they are.
 const config = site.Config {}
@@ -24,7 +24,7 @@ const config = site.Config {}
 view ErrorPage(error: CallError) at else in Frame {
   // If a session has just ended, the layout is already offering a sign-in.
   if error.kind is :signed_out and not Server.session_ended {
-    <SignInForm/>
+    <Welcome/>
   } else {
     <main class="flow narrow">
       <h1>{error.message}</h1>

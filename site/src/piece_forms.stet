@@ -66,6 +66,10 @@ view PieceFields(edit details: Draft<LineDetails>, first_id: HtmlName) {
       />
     </div>
     <Field label="How many" inputmode="numeric" value={edit @details.quantity} required/>
+    <StockFields
+      stock={edit @details.stock}
+      on.material={if value?.has_grain == false { @details.grain.set(none) }}
+    />
     <MillimeterField label="Length" value={edit @details.length}/>
     <MillimeterField label="Width" value={edit @details.width}/>
     <div>
@@ -79,9 +83,5 @@ view PieceFields(edit details: Draft<LineDetails>, first_id: HtmlName) {
         </select>
       </label>
     </div>
-    <StockFields
-      stock={edit @details.stock}
-      on.material={if value?.has_grain == false { @details.grain.set(none) }}
-    />
   </div>
 }
