@@ -64,4 +64,5 @@ Reservations:
   for it.
 - When staff release someone's reservation, that customer sees a notice, with any reason that was
   given, until they dismiss it.
-- On the board, an offcut names the two of my lists that it covers the largest share of.
+- On the board, an offcut names the two of my lists that it covers the largest share of, or the
+  newest in a tie.

@@ -33,6 +33,8 @@ fieldset[name=code] { display: contents }
 .row-buttons { display: flex; justify-content: end; gap: 0.1rem }
 .back { justify-self: start; color: var(--muted-foreground); text-decoration: none }
 .release-notice { display: flex; align-items: center; justify-content: space-between; overflow-wrap: anywhere }
+.refusal { padding-block: 4rem }
+.refusal h1 { color: var(--foreground); font-size: 1.4rem }
 .pager { justify-content: center }
 .chips { display: flex; flex-wrap: wrap; gap: 0.5rem }
 .chips button { flex: none; border-radius: 2rem }
@@ -94,8 +96,10 @@ dialog.roomy { width: 38rem }
 .with-sidebar { display: flex; flex-wrap: wrap; gap: 1.5rem; align-items: start }
 .with-sidebar > .diagram { flex: 999 1 32rem; min-width: 0 }
 .with-sidebar > aside { flex: 1 1 20rem }
+.with-sidebar .stack > button { width: 100% }
 .diagram { margin: 0 }
 .with-sidebar + .stack { margin-top: 2rem }
+.diagram .zoomable-frame { border-radius: var(--radius) }
 .diagram svg[role=img] { display: block; width: 100%; height: auto; background: var(--bench) }
 .diagram text { text-anchor: middle; dominant-baseline: central }
 .diagram figcaption { display: flex; flex-wrap: wrap; gap: 0.25rem 1.5rem; margin-top: 0.6rem; color: var(--muted-foreground) }
@@ -107,11 +111,11 @@ dialog.roomy { width: 38rem }
 .steps { grid-template-columns: repeat(auto-fill, minmax(min(17.5rem, 100%), 1fr)) }
 .steps > li { display: grid; align-content: start; gap: 0.6rem; margin: 0; break-inside: avoid }
 .facts { display: grid; grid-template-columns: auto 1fr; gap: 0.35rem 1.25rem; margin: 0 }
-.facts dt { color: var(--muted-foreground); font-weight: 400 }
+.facts dt { color: var(--muted-foreground); font: inherit }
 .facts dd { margin: 0; overflow-wrap: anywhere }
 
 @media print {
-  .screen-only, .back { display: none }
+  .screen-only, .back, .diagram button { display: none }
   .diagram, .letter, .swatch { print-color-adjust: exact }
 }
 
@@ -119,4 +123,6 @@ dialog.roomy { width: 38rem }
   .chips { flex-wrap: nowrap; overflow-x: auto }
   .tile.sideways { flex-direction: column }
   .fields { grid-template-columns: repeat(2, minmax(0, 1fr)) }
+  .fields .double:not(.whole-row) { grid-column: auto }
+  .with-preview > p.thumbnail { display: none }
 }

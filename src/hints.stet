@@ -10,18 +10,26 @@ import ./state { State }
 
 const lists_per_offcut = 2
 
-pub data ListFit { number: Int, list_id: Text, list_name: Text, coverage: Coverage }
+// `is_rest` says that some of the list is on other offcuts, so the coverage is of what's left.
+pub data ListFit { number: Int, list_id: Text, list_name: Text, is_rest: Bool, coverage: Coverage }
 
 // For each offcut on one page of the board, the user's lists that it covers the most of.
 export query on_board(user: User, db: State, material: Material?, page: Int) -> List<ListFit> {
   postings = page_of_board(free_offcuts(db), material, page).items
   var fits = List<ListFit>()
   for list_id in access.list_ids(db, user) {
-    (list_name, needed) = (access.list(db, user, list_id).name, needed_pieces(db, user, list_id))
+    (list, needed) = (access.list(db, user, list_id), needed_pieces(db, user, list_id))
+    is_rest = needed.size < list.piece_count()
     for posting in postings {
       coverage = Coverage(lay_out(posting.sheet, db.blade, needed), needed)
       if coverage.pieces > 0 {
-        fits.push(ListFit { number: posting.number, list_id, list_name, coverage })
+        fits.push(ListFit {
+          number: posting.number,
+          list_id,
+          list_name: list.name,
+          is_rest,
+          coverage,
+        })
       }
     }
   }

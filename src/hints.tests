@@ -28,6 +28,14 @@ test "each offcut on the board names the two lists that it covers most of" {
   })
 }
 
+test "once part of a list is reserved, the board's share is of the rest" {
+  play(() => {
+    (_, ann, id) = yard_with_bookcase()
+    reserve_as_offered(ann, id, 1)
+    expect ann.open_tab("/").texts(css(".fit")) == ["Covers 100% of the rest of Bookcase"]
+  })
+}
+
 test "each list says how many free offcuts fit what it still needs" {
   play(() => {
     (staff, ann, id) = yard_with_bookcase()

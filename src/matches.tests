@@ -108,12 +108,12 @@ test "the diagram and its steps show where each piece is cut" with scenarios, te
     expect tab.texts(css(".steps h3, .steps .two-lines > *")) == [
       "Strip 1: 300 mm wide",
       "1 × Side",
-      "Cut at 800 mm",
+      "Cut to 800 mm",
       "1 × Shelf",
-      "Cut at 450 mm, then trim to 250 mm",
+      "Cut to 450 mm, then trim to 250 mm",
       "Strip 2: 250 mm wide",
       "2 × Shelf",
-      "Cut at 450 mm",
+      "Cut to 450 mm",
     ]
   })
 }
@@ -130,7 +130,7 @@ test "on an offcut whose grain runs across, pieces and cuts are turned" with sce
       == ["0,0 300×800", "0,803 250×450", "303,0 250×450", "303,453 250×450"]
     expect tab.attribute(css(".strip-cuts"), "d") == "M301,0L301,1343M554,0L554,1343"
     expect tab.has_text(css("main"), "Cut the strips along the width first")
-    expect tab.texts(css(".steps small"))[0] == "Cut at 800 mm"
+    expect tab.texts(css(".steps small"))[0] == "Cut to 800 mm"
 
     // The grain's first line starts at the top edge, and ends at the bottom one.
     first_line = copy (tab.attribute(css(".grain"), "d") else "").split('M').list()[1]

@@ -8,7 +8,7 @@ test "when staff release an offcut, its customer is told why" with scenarios, te
   play(() => {
     (staff, ann, id) = yard_with_bookcase()
     reserve_as_offered(ann, id, 1)
-    (tab, counter) = (ann.open_tab("/lists/{id}"), staff.open_tab("/reservations/1"))
+    (tab, counter) = (ann.open_tab("/lists/{id}"), staff.open_tab("/counter/1"))
     counter.click("Release")
     counter.type("Reason to give them", "It was damaged.")
     counter.click("Release it")

@@ -79,7 +79,7 @@ view PostingCard(posting: Posting, fits: List<ListFit>) {
       if not posting.note.is_blank() { <p class="note">{posting.note}</p> }
       for fit in fits key fit.list_id {
         <a class="fit" href="/lists/{fit.list_id}/offcuts/{posting.number}">
-          "Covers {fit.coverage.percent_label()} of {fit.list_name}"
+          "Covers {fit.coverage.percent_label()} of {if fit.is_rest { "the rest of " } else { "" }}{fit.list_name}"
           <Icon name={icons.arrow_right}/>
         </a>
       }

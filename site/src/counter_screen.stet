@@ -51,7 +51,7 @@ view CounterScreen() at "/counter" in Shell {
         "customer" => {
           <a
             class="row-link"
-            href="/reservations/{row.number}"
+            href="/counter/{row.number}"
             aria-label="#{row.number} for {row.customer}"
           >
             {row.customer}

@@ -29,6 +29,14 @@ view ListScreen(id: Text, edit page: Int = 1) at "/lists/{id}" in Shell {
     </hgroup>
     <ListMenu list={@list}/>
   </header>
+
+  // On a phone, the offcuts are a long way below the pieces.
+  if @found.total > 0 {
+    <a class="button narrow-only" href="#matches">
+      {@found.total.with_noun("offcut fits", "offcuts fit")}
+      <Icon name={icons.arrow_down}/>
+    </a>
+  }
   <div class="workbench">
     <div class="stack">
       <h2>"Pieces"</h2>
@@ -44,7 +52,7 @@ view ListScreen(id: Text, edit page: Int = 1) at "/lists/{id}" in Shell {
           }
         </ul>
       }
-      <h2>"Offcuts that fit"</h2>
+      <h2 id="matches">"Offcuts that fit"</h2>
       if @found.total == 0 { <NoMatches list={@list}/> }
       <MatchList list_id={id} found={@found} on.turn={@page = value}/>
     </div>

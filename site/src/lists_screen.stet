@@ -48,8 +48,12 @@ view ListCard(list: OwnList, fit_count: Int) {
   <li class="card tile">
     <div class="about">
       <h2><a class="covers-tile" href="/lists/{list.id}">{list.name}</a></h2>
-      <p class="muted">"{@found_count} of {@piece_count.with_noun("piece", "pieces")} found"</p>
-      <progress max={max(1, @piece_count)} value={@found_count} aria-hidden="true"></progress>
+      if @piece_count == 0 {
+        <p class="muted">"No pieces yet"</p>
+      } else {
+        <p class="muted">"{@found_count} of {@piece_count.with_noun("piece", "pieces")} found"</p>
+        <progress max={@piece_count} value={@found_count} aria-hidden="true"></progress>
+      }
       if fit_count > 0 {
         <p class="fit">
           {fit_count.with_noun("offcut fits", "offcuts fit")}<Icon name={icons.arrow_right}/>

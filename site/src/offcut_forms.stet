@@ -72,7 +72,7 @@ view OffcutFields(edit details: Draft<OffcutDetails>) {
         </label>
       </div>
       <Field label="Rack" value={edit @details.rack} placeholder="Optional"/>
-      <div class="double">
+      <div class="double whole-row">
         <Field
           label="Note for customers"
           value={edit @details.note}
@@ -83,7 +83,7 @@ view OffcutFields(edit details: Draft<OffcutDetails>) {
     if @details.sheet.value() is some(sheet) {
       <Thumbnail sheet={sheet}/>
     } else {
-      <p class="thumbnail muted wide-only">"The sheet is drawn here as you describe it."</p>
+      <p class="thumbnail muted">"The sheet is drawn here as you describe it."</p>
     }
   </div>
 }

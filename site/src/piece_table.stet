@@ -31,7 +31,7 @@ pub view PieceTable(list: OwnList) {
   live table = data_table.table(@rows, row => "{row.id}", @columns)
   var editing: Int? = none
 
-  <data_table.Table table={@table} label="Pieces" cards={false}>
+  <data_table.Table table={@table} label="Pieces">
     view cell(row, field) {
       if line_with(list, row.id) is some(line) {
         match field {

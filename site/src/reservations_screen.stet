@@ -41,7 +41,8 @@ pub view TicketTile(details: TicketDetails, is_sideways: Bool = false) {
           <span class="badge end">"Collected"</span>
         }
       </div>
-      <p class="muted">"{@layout.sheet.size_label()} · {@layout.sheet.stock.label()}"</p>
+      <p class="muted">{@layout.sheet.size_label()}</p>
+      <p class="muted">{@layout.sheet.stock.label()}</p>
       <p class="holds">
         "{@layout.placements.size.with_noun("piece", "pieces")} of {details.own_list?.name else "a list"}"
       </p>

@@ -51,7 +51,7 @@ view RunStep(run: Run, strip_width: Int) {
     <div class="two-lines">
       <span>"{run.count} × {run.piece.name}"</span>
       <small>
-        "Cut at {run.along} mm"
+        "Cut to {run.along} mm"
         if run.across < strip_width { ", then trim to {run.across} mm" }
       </small>
     </div>

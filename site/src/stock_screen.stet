@@ -83,7 +83,7 @@ view StockTable(items: List<StockItem>) {
         "number" => <span class="tag">"#{row.number}"</span>
         "length" => "{row.length}"
         "width" => "{row.width}"
-        "status" if row.status == "Reserved" => <a href="/reservations/{row.number}">"Reserved"</a>
+        "status" if row.status == "Reserved" => <a href="/counter/{row.number}">"Reserved"</a>
         "posted_at" => <RelativeTime at={row.posted_at} is_past={true}/>
         "actions" => {
           if items.first_where(it => it.number == row.number) is some(item) {

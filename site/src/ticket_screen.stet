@@ -12,24 +12,35 @@ import ./ticket_buttons { CollectButton, CustomerRelease, StaffRelease }
 
 view TicketScreen(number: Int) at "/reservations/{number}" in Shell {
   live details = await Server.reservations.one(number)
-  live is_staff = await Server.account.is_staff()
-  live ticket = @details.ticket
 
-  <title>"Offcut #{number}"</title>
+  <TicketPage details={@details} is_at_counter={false}/>
+}
+
+view CounterTicketScreen(number: Int) at "/counter/{number}" in Shell {
+  live details = await Server.reservations.one(number)
+  live is_staff = await Server.account.is_staff()
+
+  <TicketPage details={@details} is_at_counter={@is_staff}/>
+}
+
+view TicketPage(details: TicketDetails, is_at_counter: Bool) {
+  live ticket = details.ticket
+
+  <title>"Offcut #{@ticket.number}"</title>
   <header>
     <hgroup>
-      if @details.own_list is some(list) {
+      if not is_at_counter and details.own_list is some(list) {
         <BackLink href="/lists/{list.id}">{list.name}</BackLink>
       } else {
         <BackLink href="/counter">"Counter"</BackLink>
       }
-      <h1>"Offcut #{number}"</h1>
+      <h1>"Offcut #{@ticket.number}"</h1>
     </hgroup>
     <button class="screen-only" on.click={window.print()}>
       <Icon name={icons.printer}/>"Print"
     </button>
   </header>
-  if @details.wider_blade is some(blade) {
+  if details.wider_blade is some(blade) {
     <p class="alert warning">
       "This was laid out for a {@ticket.layout.blade} mm blade, and the saw's is now {blade} mm, which would leave pieces too small. It needs a thinner blade, or else releasing and reserving again."
     </p>
@@ -37,9 +48,9 @@ view TicketScreen(number: Int) at "/reservations/{number}" in Shell {
   <div class="with-sidebar">
     <Diagram layout={@ticket.layout}/>
     <aside class="card stack">
-      <SheetSummary sheet={@ticket.layout.sheet} note={@details.note}/>
-      <Facts details={@details}/>
-      <Outcome details={@details} is_staff={@is_staff}/>
+      <SheetSummary sheet={@ticket.layout.sheet} note={details.note}/>
+      <Facts details={details}/>
+      <Outcome details={details} is_at_counter={is_at_counter}/>
     </aside>
   </div>
   <CuttingSteps layout={@ticket.layout}/>
@@ -64,23 +75,20 @@ view Facts(details: TicketDetails) {
   </dl>
 }
 
-view Outcome(details: TicketDetails, is_staff: Bool) {
+view Outcome(details: TicketDetails, is_at_counter: Bool) {
   live ticket = details.ticket
 
   if details.collected_at is not none {
     <p class="alert success">"This offcut has been collected."</p>
   } else {
     <div class="stack screen-only">
-      if is_staff {
-        <CollectButton ticket={@ticket}/>
-      } else {
+      if not is_at_counter and details.own_list is some(list) {
         <p class="alert success">
           "It's held for you. Ask for #{@ticket.number} at the cutting counter."
         </p>
-      }
-      if details.own_list is some(list) {
         <CustomerRelease ticket={@ticket} list_id={list.id}/>
       } else {
+        <CollectButton ticket={@ticket}/>
         <StaffRelease ticket={@ticket}/>
       }
     </div>
