@@ -2,6 +2,7 @@
 import calls { Edit, ExportCall }
 import tasks
 import server/scenarios { TestClient, kill, start }
+import server/two_worlds
 import ../share/samples { birch_sheet }
 import ./account { joined, signed_in }
 import ./board
@@ -169,5 +170,38 @@ test "staff can move a reserved offcut, but not resize or remove it" with scenar
     expect staff.send(resizing(1200)) fails e and e.message.contains("Release it before changing")
     expect staff.send(removing) fails e and e.message.contains("Release it before removing")
     expect staff.send(resizing(1300, rack: "Front")).rack == "Front"
+  })
+}
+
+test "another customer can tell that an offcut is gone, but not who has it" with scenarios {
+  set_time_limit(5m)
+  two_worlds.run(play, worlds => {
+    ((staff, ann, id), bo, cy) = (yard_with_bookcase(), joined("bo"), joined("cy"))
+    (by_ann, by_bo) = (reserving(ann, id, 1), reserving(bo, save_bookcase(bo), 1))
+    by_cy = reserving(cy, save_bookcase(cy), 1)
+    _ = worlds.secretly_either(
+      owner: staff,
+      outsiders: [cy],
+      () => ann.post_call(by_ann),
+      () => bo.post_call(by_bo),
+    )
+
+    expect cy.send(by_cy) fails e and e.message.contains("is gone")
+  })
+}
+
+test "staff see a reservation's pieces, but not the rest of its list" with scenarios {
+  set_time_limit(5m)
+  two_worlds.run(play, worlds => {
+    (staff, ann, id) = yard_with_bookcase()
+    _ = worlds.secretly_either(
+      owner: ann,
+      outsiders: [staff],
+      () => ann.post_call(Server.pieces.add(id, birch_line("Door", 2000, 700, 1))),
+      () => ann.post_call(Server.pieces.add(id, birch_line("Lid", 900, 900, 2))),
+    )
+
+    reserve_as_offered(ann, id, 1)
+    expect names(staff.send(Server.reservations.one(1)).ticket.layout) == "Side Shelf"
   })
 }
