@@ -66,3 +66,4 @@ Reservations:
   given, until they dismiss it.
 - On the board, an offcut names the two of my lists that it covers the largest share of, or the
   newest in a tie.
+- Only staff are told which rack an offcut is in.

@@ -1,3 +1,4 @@
+import random
 import ./samples { birch, birch_piece, birch_sheet, mdf }
 
 // Each piece as "letter x,y length×width", as it lies on the offcut.
@@ -95,6 +96,27 @@ test "no square millimeter of an offcut is used twice" (job: Job) {
 }
 
 test "a layout is sound, and covers as much as a plain model's" (job: Job) {
+  compare_with_model(job)
+}
+
+// Generated lists are mostly short, so these have more pieces than their offcut can hold.
+test "the same holds of crowded offcuts" {
+  var rng = random.new(1)
+  grains: List<Direction?> = [none, none, :along_length, :along_width]
+  for _ in 0..300 {
+    shapes = List.filled_by(25, _ => Shape {
+      length: 10 + rng.below(41),
+      width: 10 + rng.below(41),
+      grain: grains[rng.below(4)],
+    })
+
+    (length, width) = (60 + rng.below(61), 60 + rng.below(61))
+    grain = Direction.all[rng.below(2)]
+    compare_with_model(Job { length, width, grain, blade: 1 + rng.below(4), shapes })
+  }
+}
+
+fn compare_with_model(job: Job) {
   var most = 0
   for strips_run in Direction.all {
     for opens_wide in [false, true] { most = max(most, model_area(job, strips_run, opens_wide)) }

@@ -26,6 +26,8 @@ test "staff see who is waiting, longest first, and hand an offcut over" with sce
     _ = sam.send(Server.stock.correct(1, Edit.of(was, OffcutDetails { ..was, rack: "A3" })))
     wait(5s)
     expect counter.texts(css("tbody .tag")) == ["#2", "#1"]
+    expect counter.texts(css("tbody td:nth-child(5)")) == ["5", "2"]
+    expect ann.send(Server.reservations.one(1)).rack is none
     expect counter.texts(css("tbody tr:last-child td"))[..6]
       == ["ann", "#1", "18 mm Birch plywood", "1300 × 300 mm", "2", "A3"]
 
@@ -56,6 +58,8 @@ test "the counter flags a reservation that the blade is now too wide for"
     expect not counter.is_visible("Blade has changed")
     _ = staff.send(Server.stock.set_blade(Edit.of(3, 4)))
     expect becomes_true(5s, () => counter.is_visible("Blade has changed"))
+    staff.send(collecting(staff, 1))
+    expect ann.send(Server.reservations.one(1)).wider_blade is none
   })
 }
 

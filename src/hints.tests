@@ -36,6 +36,15 @@ test "once part of a list is reserved, the board's share is of the rest" {
   })
 }
 
+test "the board's later pages say what fits too" {
+  play(() => {
+    (staff, ann, _) = yard_with_bookcase()
+    for _ in 1..=12 { _ = post_birch(staff, 100, 100) }
+    expect ann.open_tab("/?page=2").texts(css(".fit"))
+      == ["Covers 100% of Bookcase", "Covers 43% of Bookcase"]
+  })
+}
+
 test "each list says how many free offcuts fit what it still needs" {
   play(() => {
     (staff, ann, id) = yard_with_bookcase()

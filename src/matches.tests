@@ -1,6 +1,7 @@
 import calls { Edit }
 import test_tabs { BrowserTab, becomes_true, css }
 import server/scenarios
+import ../share/cutting_list { LineDetails }
 import ../share/material { Stock }
 import ../share/samples { birch, birch_sheet }
 import ../share/sheet { Sheet }
@@ -101,6 +102,8 @@ test "the diagram and its steps show where each piece is cut" with scenarios, te
     expect drawn_pieces(tab, ".diagram")
       == ["0,0 800×300", "803,0 450×250", "0,303 450×250", "453,303 450×250"]
     expect tab.texts(css(".label text"))[..4] == ["A · Side", "800 × 300", "B · Shelf", "450 × 250"]
+    expect tab.attribute(css(".label:nth-of-type(2)"), "transform")
+      == "translate(1028 125) rotate(0)"
     expect tab.texts(css(".dimensions text")) == ["1300 mm", "600 mm"]
     expect tab.attribute(css(".strip-cuts"), "d") == "M0,301L1328,301M0,554L1328,554"
     expect tab.texts(css(".coverage p")) == ["70% of what you need", "4 of 5 pieces"]
@@ -135,6 +138,26 @@ test "on an offcut whose grain runs across, pieces and cuts are turned" with sce
     // The grain's first line starts at the top edge, and ends at the bottom one.
     first_line = copy (tab.attribute(css(".grain"), "d") else "").split('M').list()[1]
     expect first_line.contains(",0C") and first_line.ends_with(",1300")
+  })
+}
+
+test "the steps allow for the saw's blade, and say how wide it is" with scenarios, test_tabs {
+  play(() => {
+    (staff, ann) = (signed_in("admin"), joined("ann"))
+    _ = staff.send(Server.stock.set_blade(Edit.of(3, 4)))
+    _ = post_birch(staff, 404, 300)
+    id = new_list(ann, "Box", [LineDetails { ..birch_line("End", 300, 200, 2), grain: none }])
+    tab = ann.open_tab("/lists/{id}/offcuts/1")
+    expect tab.has_text(css("main"), "4 mm is left for the blade")
+    expect tab.texts(css(".steps h3, .steps .two-lines > *")) == [
+      "Strip 1: 200 mm wide",
+      "1 × End",
+      "Cut to 300 mm",
+      "Strip 2: 200 mm wide",
+      "1 × End",
+      "Cut to 300 mm",
+    ]
+    expect drawn_pieces(tab, ".diagram") == ["0,0 200×300", "204,0 200×300"]
   })
 }
 
