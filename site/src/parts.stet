@@ -15,7 +15,7 @@ pub view SaveOrCancel(on.cancel) {
 }
 
 pub view IconButton(icon: icons.Drawing, label: Str, ...button) {
-  <button type="button" class="ghost icon small" aria-label={label} title={label} ...>
+  <button type="button" class="ghost icon small" aria-label={label} data-tip={label} ...>
     <Icon name={icon}/>
   </button>
 }
