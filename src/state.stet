@@ -1,5 +1,7 @@
 // What the server saves, and the rules that it follows. Rows are held in memory, and each change is
-// synced to a log on disk before the reply is sent.
+// synced to a log on disk before the reply is sent. The longer rules are spelled out in rules.stet.
+part rules
+
 import server/members
 import server/private_rows { Private }
 import server/saved_state
@@ -70,7 +72,7 @@ pub const store_options: saved_state.Options = saved_state.Options {
     token_transport: :cookie,
     names: :confirmed_emails,
     // So that an admin who leaves can be removed by another. Any admin can then demote or disable
-    // the rest, so say that in your README.
+    // the rest.
     top_role: Role.admin.rank(),
   },
 }
@@ -84,11 +86,12 @@ pub State is saved_state.Stored {
   // nothing is saved.
   fn rules(before: State, after: State, edit tx: saved_state.Tx) {
     // A new table won't compile until it's listed here.
-    State { names, offcuts, last_offcut_number, blade, lists, notices, reservations } = after
-    is_staff = tx.role >= Role.staff.rank()
+    State { names, offcuts, last_offcut_number: _, blade, lists: _, notices: _, reservations } =
+      after
+    (user_id, is_staff) = (copy tx.user_id, tx.role >= Role.staff.rank())
 
-    only_own_name = names.all_changes(before.names, (member_id, _, _) => member_id == tx.user_id)
-    tx.guard_rule("only staff can set someone else's name", only_own_name or is_staff)
+    own_name = names.all_changes(before.names, (member_id, _, _) => member_id == user_id)
+    tx.guard_rule("only staff can set someone else's name", own_name or is_staff)
 
     staff_keep_stock = offcuts.all_changes(before.offcuts, (_, _, _) => is_staff)
     kept_stock = tx.keeps_rule("only staff can post, change or remove an offcut", staff_keep_stock)
@@ -97,107 +100,51 @@ pub State is saved_state.Stored {
     kept_blade = tx.keeps_rule("only staff can set the blade", is_staff or blade == before.blade)
     proved require kept_blade
 
-    numbers_are_new = last_offcut_number >= before.last_offcut_number
-      and offcuts.all_changes(before.offcuts, (number, old_offcut, _) => {
-        old_offcut is not none or before.last_offcut_number < number <= last_offcut_number
-      })
-
-    kept_numbers = tx.keeps_rule("an offcut's number is never used again", numbers_are_new)
+    kept_numbers =
+      tx.keeps_rule("an offcut's number is never used again", numbers_are_new(before, after))
     proved require kept_numbers
 
-    only_own_lists = lists.all_changes(before.lists, (key, _, list) => {
-      key.0 == tx.user_id and (list is none or list?.owner == tx.user_id)
-    })
-
-    kept_lists = tx.keeps_rule("only its customer can add, change or delete a list", only_own_lists)
+    kept_lists = tx.keeps_rule(
+      "only its customer can add, change or delete a list",
+      only_own_lists(before, after, user_id),
+    )
     proved require kept_lists
-
-    notices_are_real = notices.all_changes(before.notices, (key, _, notice) => {
-      if notice is none { key.0 == tx.user_id } else { is_staff }
-    })
 
     kept_notices = tx.keeps_rule(
       "only staff write a notice, and only its customer dismisses it",
-      notices_are_real,
+      notices_are_real(before, after, user_id, is_staff),
     )
     proved require kept_notices
 
-    only_one_customer = reservations.all_changes(before.reservations, (_, was, now) => {
-      was is none or now is none or was?.owner == now?.owner
-    })
+    kept_customer =
+      tx.keeps_rule("a reserved offcut never goes to someone else", same_customers(before, after))
+    proved require kept_customer
 
-    kept_one = tx.keeps_rule("a reserved offcut never goes to someone else", only_one_customer)
-    proved require kept_one
-
-    own_name =
-      reservations.all_new_values(before.reservations, it => it.owner, id => id == tx.user_id)
-    kept_name = tx.keeps_rule("nobody reserves in someone else's name", own_name)
+    for_oneself =
+      reservations.all_new_values(before.reservations, it => it.owner, id => id == user_id)
+    kept_name = tx.keeps_rule("nobody reserves in someone else's name", for_oneself)
     proved require kept_name
 
-    may_release =
-      reservations.all_old_rows(before.reservations, it => is_staff or it.owner == tx.user_id)
-    kept_release =
-      tx.keeps_rule("only its customer or the staff can end a reservation", may_release)
-    proved require kept_release
-
-    as_agreed = reservations.all_changes(before.reservations, (_, was, now) => {
-      agreed = opened(now else return true)
-      if was is some(earlier) {
-        opened(earlier).layout == agreed.layout
-      } else {
-        agreed.layout.blade == blade
-      }
-    })
+    may_end = reservations.all_old_rows(before.reservations, it => is_staff or it.owner == user_id)
+    kept_end = tx.keeps_rule("only its customer or the staff can end a reservation", may_end)
+    proved require kept_end
 
     tx.guard_rule(
       "a reservation is laid out for the saw's blade, and then stays as it is",
-      as_agreed,
+      layouts_are_as_agreed(before, after),
     )
-
-    // The row goes only when its list does, so its pieces are never needed again.
-    stays_collected = reservations.all_changes(before.reservations, (_, was, now) => {
-      stored = was else return true
-      opened(stored).collected_at is none
-        or (now is none and not lists.has((stored.owner, opened(stored).list_id)))
-    })
-
-    tx.guard_rule("a collection is final", stays_collected)
+    tx.guard_rule("a collection is final", stay_collected(before, after))
   }
 
-  // These hold of all the rows. Each can be broken from either of two tables, so it looks at both.
+  // These hold of all the rows, and are tested on old ones too when a new release starts.
   fn invariants(before: State, after: State, edit checks: saved_state.Checks) {
-    State { offcuts, lists, reservations, .. } = after
-
-    offcuts_agree = offcuts.all_changes(before.offcuts, (number, _, _) => after.agrees_on(number))
-      and reservations.all_changes(before.reservations, (number, _, _) => after.agrees_on(number))
-    checks.guard_rule("a reserved offcut stays in the yard until it's collected", offcuts_agree)
-
-    lists_agree = lists.all_changes(before.lists, (key, _, _) => after.has_reserved_pieces(key))
-      and reservations.all_changes(before.reservations, (_, _, now) => {
-        stored = now else return true
-        after.has_reserved_pieces((stored.owner, opened(stored).list_id))
-      })
-
-    checks.guard_rule("each reserved piece is on its list, and is reserved only once", lists_agree)
+    checks.guard_rule(
+      "a reserved offcut stays in the yard until it's collected",
+      offcuts_agree(before, after),
+    )
+    checks.guard_rule(
+      "each reserved piece is on its list, and is reserved only once",
+      lists_agree(before, after),
+    )
   }
-}
-
-fn State.agrees_on(self, number: Int) -> Bool {
-  stored = @reservations.get(number) else return true
-  reservation = opened(stored)
-  if reservation.collected_at is not none { return not @offcuts.has(number) }
-  @offcuts.get(number)?.details.sheet == reservation.layout.sheet
-}
-
-fn State.has_reserved_pieces(self, list_key: (Text, Text)) -> Bool {
-  held = @reservations.all_with_key(it => it.list, list_key).values()
-  list = @lists.get(list_key) else return held.is_empty()
-  opened(list).has_all(held.flat_map(stored => opened(stored).layout.pieces()))
-}
-
-// The rules have to see everyone's rows. A claim in main.stet keeps other code from calling this.
-fn opened<T>(stored: Private<T>) -> read T {
-  from stored
-
-  stored.read(private_rows.read_as(stored.owner)) else panic("that's its owner")
 }
