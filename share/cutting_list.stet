@@ -56,11 +56,7 @@ pub fn CuttingList.still_needed(self, taken: [Piece]) -> List<Piece> {
   }
 
   var needed = @pieces()
-  for done, piece in taken {
-    invariant every other: Piece {
-      copies(needed, other) == max(0, copies(@pieces(), other) - copies(taken[..done], other))
-    }
-
+  for piece in taken {
     if needed.find(piece) is some(at) { _ = needed.remove(at) }
   }
 

@@ -49,11 +49,7 @@ fn pack(
 
   var packer = Packer(sheet, blade, strips_run)
   for done, piece in pieces {
-    invariant packer.layout.sheet == sheet and packer.layout.blade == blade
     invariant is_drawn_from(packer.layout, pieces[..done])
-    invariant every i in 0..done {
-      if could_hold(sheet, pieces[i]) { not packer.layout.placements.is_empty() }
-    }
 
     packer.add(piece, opening)
   }

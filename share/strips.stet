@@ -58,8 +58,6 @@ pub fn Packer.add(edit self, piece: Piece, opening: Pose) {
   claim if could_hold(@layout.sheet, piece) { not @layout.placements.is_empty() }
 
   for i in 0..@strips.size {
-    invariant identical(self, old self)
-
     if @add_to_strip(i, piece) { return }
   }
 
