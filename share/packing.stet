@@ -19,8 +19,8 @@ pub fn lay_out(sheet: Sheet, blade: BladeWidth, wanted: [Piece]) -> Layout {
   // Ripping with the grain is the usual first cut, so that wins a tie.
   usual = sheet.grain else :along_length
   var best = pack(sheet, blade, pieces, usual, :lying)
-  best = better(best, pack(sheet, blade, pieces, usual.other(), :lying))
   best = better(best, pack(sheet, blade, pieces, usual, :standing))
+  best = better(best, pack(sheet, blade, pieces, usual.other(), :lying))
   better(best, pack(sheet, blade, pieces, usual.other(), :standing))
 }
 

@@ -1,5 +1,6 @@
 import random
-import ./samples { birch, birch_piece, birch_sheet, mdf }
+import ./jobs { Job, crowded_job }
+import ./samples { birch_piece, birch_sheet, mdf }
 
 // Each piece as "letter x,y length×width", as it lies on the offcut.
 fn drawn(layout: Layout) -> List<Text> {
@@ -47,6 +48,13 @@ test "strips run across the offcut when that covers more" {
   expect layout.strips_run is :along_width and drawn(layout) == ["A 0,0 600×400", "B 603,0 300×500"]
 }
 
+test "strips run with the grain if that covers as much, even with the pieces standing up" {
+  ends = List.filled(2, birch_piece(0, 300, 200))
+  layout = lay_out(birch_sheet(403, 300), 3, ends)
+  expect layout.strips_run is :along_length
+    and drawn(layout) == ["A 0,0 200×300", "A 203,0 200×300"]
+}
+
 test "of two pieces with the same area, the longer goes first" {
   (square, plank) = (birch_piece(0, 200, 200), birch_piece(1, 400, 100))
   expect drawn(lay_out(birch_sheet(400, 200), 3, [square, plank])) == ["B 0,0 400×100"]
@@ -57,27 +65,6 @@ test "an empty list has an empty layout" {
 }
 
 // ## Generated lists
-// The sizes are small, so that pieces often fit exactly or miss by a millimeter.
-
-type SheetSide = Int where 10 <= it <= 120
-type PieceSide = Int where 10 <= it <= 50
-data Shape { length: PieceSide, width: PieceSide, grain: Direction? }
-
-data Job {
-  length: SheetSide,
-  width: SheetSide,
-  grain: Direction,
-  blade: BladeWidth,
-  shapes: List<Shape>,
-}
-
-fn Job.layout(self) -> Layout {
-  pieces = List.filled_by(@shapes.size, i => {
-    birch_piece(i, @shapes[i].length, @shapes[i].width, grain: @shapes[i].grain)
-  })
-
-  lay_out(birch_sheet(@length, @width, grain: @grain), @blade, pieces)
-}
 
 // This doesn't ask `is_sound`. It marks each square millimeter that a piece and its two cuts use.
 test "no square millimeter of an offcut is used twice" (job: Job) {
@@ -95,68 +82,83 @@ test "no square millimeter of an offcut is used twice" (job: Job) {
   }
 }
 
-test "a layout is sound, and covers as much as a plain model's" (job: Job) {
+test "a layout is sound, and has each piece where a plain model puts it" (job: Job) {
   compare_with_model(job)
 }
 
-// Generated lists are mostly short, so these have more pieces than their offcut can hold.
 test "the same holds of crowded offcuts" {
   var rng = random.new(1)
-  grains: List<Direction?> = [none, none, :along_length, :along_width]
-  for _ in 0..300 {
-    shapes = List.filled_by(25, _ => Shape {
-      length: 10 + rng.below(41),
-      width: 10 + rng.below(41),
-      grain: grains[rng.below(4)],
-    })
-
-    (length, width) = (60 + rng.below(61), 60 + rng.below(61))
-    grain = Direction.all[rng.below(2)]
-    compare_with_model(Job { length, width, grain, blade: 1 + rng.below(4), shapes })
-  }
+  for _ in 0..600 { compare_with_model(crowded_job(edit rng)) }
 }
 
+// The model may have two ways that are as good as each other, and then either will do.
 fn compare_with_model(job: Job) {
-  var most = 0
+  var plans = List<Plan>()
   for strips_run in Direction.all {
-    for opens_wide in [false, true] { most = max(most, model_area(job, strips_run, opens_wide)) }
+    for opens_wide in [false, true] { plans.push(model_plan(job, strips_run, opens_wide)) }
   }
 
-  expect job.layout().is_sound() and job.layout().covered_area() == most
+  best = plans.map(plan => merit(job, plan)).max()
+  layout = job.layout()
+  expect layout.is_sound()
+  expect plans.filter(plan => merit(job, plan) == best).has(Plan {
+    strips_run: layout.strips_run,
+    pieces: drawn(layout).sorted(),
+    area: layout.covered_area(),
+  })
+}
+
+// `pieces` is written as `drawn` writes it, and sorted.
+data Plan { strips_run: Direction, pieces: List<Text> = [], area: Int = 0 }
+
+fn merit(job: Job, plan: Plan) -> (Int, Bool) {
+  (plan.area, plan.strips_run == (job.grain else :along_length))
 }
 
 // Works as a person at the saw would, by finishing each strip before starting the next.
-fn model_area(job: Job, strips_run: Direction, opens_wide: Bool) -> Int {
+fn model_plan(job: Job, strips_run: Direction, opens_wide: Bool) -> Plan {
   var (strip_length, room) = (Int(job.length), Int(job.width))
   if strips_run is :along_width { (strip_length, room) = (room, strip_length) }
-  var waiting = job.shapes.sorted_by(it => (-it.length * it.width, -max(it.length, it.width)))
-  var area = 0
+  var waiting = job.pieces()
+    .filter(piece => piece.stock == job.sheet().stock)
+    .sorted_by(it => (-it.length * it.width, -max(it.length, it.width)))
+  var plan = Plan { strips_run }, edge = 0
   loop {
-    var strip_width: Int? = none, length_left = strip_length, skipped = List<Shape>()
-    for shape in waiting {
-      ways = ways_to_lie(shape, grain_runs_with_strip: job.grain == strips_run)
-        .filter(((along, across)) => along <= length_left and across <= (strip_width else room))
+    var strip_width: Int? = none, used = 0, skipped = List<Piece>()
+    for piece in waiting {
+      ways = ways_to_lie(piece, job.grain, strips_run)
+        .filter(((along, across)) => {
+          used + along <= strip_length and across <= (strip_width else (room - edge))
+        })
         .sorted_by(((_, across)) => across)
       chosen = if strip_width is none and not opens_wide { ways.first() } else { ways.last() }
       if chosen is some((along, across)) {
+        plan.pieces.push(match strips_run {
+          :along_length => "{piece.letter()} {used},{edge} {along}×{across}"
+          :along_width => "{piece.letter()} {edge},{used} {across}×{along}"
+        })
+
+        plan.area += along * across
         strip_width = strip_width else across
-        length_left -= along + job.blade
-        area += along * across
+        used += along + job.blade
       } else {
-        skipped.push(shape)
+        skipped.push(piece)
       }
     }
 
-    room -= (strip_width else return area) + job.blade
+    edge += (strip_width else break) + job.blade
     waiting = skipped
   }
+
+  plan.pieces.sort()
+  plan
 }
 
 // Each way is the piece's size along the strip, and then across it.
-fn ways_to_lie(shape: Shape, grain_runs_with_strip: Bool) -> List<(Int, Int)> {
-  (length, width) = (Int(shape.length), Int(shape.width))
-  grain = shape.grain else return [(length, width), (width, length)]
-  if (grain is :along_length) == grain_runs_with_strip {
+fn ways_to_lie(piece: Piece, sheet_grain: Direction?, strips_run: Direction) -> List<(Int, Int)> {
+  (length, width) = (Int(piece.length), Int(piece.width))
+  if piece.grain is none or sheet_grain is none { return [(length, width), (width, length)] }
+  if (piece.grain == Direction.along_length) == (sheet_grain == strips_run) {
     [(length, width)]
   } else {
     [(width, length)]

@@ -145,7 +145,8 @@ test "the steps allow for the saw's blade, and say how wide it is" with scenario
   play(() => {
     (staff, ann) = (signed_in("admin"), joined("ann"))
     _ = staff.send(Server.stock.set_blade(Edit.of(3, 4)))
-    _ = post_birch(staff, 404, 300)
+    sheet = birch_sheet(404, 300, grain: :along_width)
+    _ = staff.send(Server.stock.post(OffcutDetails { sheet }))
     id = new_list(ann, "Box", [LineDetails { ..birch_line("End", 300, 200, 2), grain: none }])
     tab = ann.open_tab("/lists/{id}/offcuts/1")
     expect tab.has_text(css("main"), "4 mm is left for the blade")
