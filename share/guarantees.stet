@@ -1,6 +1,6 @@
 // What a customer can count on at the saw. These say it again from their side, without the helpers
 // that `is_sound` and the packer have in common. They're proved for every offcut, blade and list.
-import ./layout { BladeWidth, Placement }
+import ./layout { BladeWidth, Placement, could_hold, has_room_at }
 import ./packing { lay_out }
 import ./piece { Piece }
 import ./sheet { Sheet }
@@ -54,6 +54,26 @@ pub proof fn no_piece_is_the_wrong_wood(sheet: Sheet, blade: BladeWidth, wanted:
         not placed.is_turned
       (some(_), some(_)) => placed.is_turned
       else => true
+    }
+  }
+}
+
+// Small pieces never use up an offcut that a large one needed, whatever order they're listed in.
+pub proof fn the_largest_that_fits_is_cut(sheet: Sheet, blade: BladeWidth, wanted: [Piece]) {
+  spec layout = lay_out(sheet, blade, wanted)
+  claim every piece in wanted {
+    if could_hold(sheet, piece) {
+      any placed in layout.placements {
+        placed.piece.length * placed.piece.width >= piece.length * piece.width
+      }
+    }
+  }
+
+  prove every piece in wanted {
+    if could_hold(sheet, piece)
+        and every placed in layout.placements { placed.piece.area() < piece.area() } {
+      has_room_at(layout, Placement { piece, x: 0, y: 0, is_turned: false })
+        or has_room_at(layout, Placement { piece, x: 0, y: 0, is_turned: true })
     }
   }
 }

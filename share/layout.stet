@@ -1,4 +1,6 @@
 // Where pieces lie on an offcut, and what it takes for that to be safe to cut.
+part precedence
+
 import ./piece { Piece }
 import ./sheet { Direction, Sheet }
 

@@ -1,5 +1,7 @@
 // Lays pieces out on an offcut in straight strips, largest first.
-import ./layout { BladeWidth, Layout, could_hold }
+import ./layout {
+  BladeWidth, Layout, Placement, could_hold, has_room_at, is_larger, is_largest_first,
+}
 import ./piece { Piece }
 import ./sheet { Direction, Sheet }
 import ./strips { Packer, Pose, may_lie }
@@ -9,6 +11,7 @@ import ./strips { Packer, Pose, may_lie }
 pub fn lay_out(sheet: Sheet, blade: BladeWidth, wanted: [Piece]) -> Layout {
   claim result.is_sound() and result.sheet == sheet and result.blade == blade
   claim is_drawn_from(result, wanted)
+  claim is_largest_first(result) and skips_only_for_room(result, wanted)
 
   // An empty layout would pass those, so an offcut that could hold a piece is never passed over.
   claim result.placements.is_empty() == not wanted.any(piece => could_hold(sheet, piece))
@@ -43,13 +46,22 @@ fn pack(
   strips_run: Direction,
   opening: Pose,
 ) -> Layout {
+  proved require every j in 0..pieces.size {
+    every i in 0..j { not is_larger(pieces[j], pieces[i]) }
+  }
+
   claim result.is_sound() and result.sheet == sheet and result.blade == blade
   claim is_drawn_from(result, pieces)
+  claim is_largest_first(result) and skips_only_for_room(result, pieces)
   claim if pieces.any(piece => could_hold(sheet, piece)) { not result.placements.is_empty() }
 
   var packer = Packer(sheet, blade, strips_run)
   for done, piece in pieces {
     invariant is_drawn_from(packer.layout, pieces[..done])
+    invariant is_largest_first(packer.layout) and skips_only_for_room(packer.layout, pieces[..done])
+    invariant every placed in packer.layout.placements {
+      every later in pieces[done..] { not is_larger(later, placed.piece) }
+    }
 
     packer.add(piece, opening)
   }
@@ -62,5 +74,15 @@ spec fn is_drawn_from(layout: Layout, pieces: [Piece]) -> Bool {
   every piece: Piece {
     layout.placements.count(placed => placed.piece == piece)
       <= pieces.count(other => other == piece)
+  }
+}
+
+// A piece is never left out while there's room for it, or to make room for a smaller one.
+spec fn skips_only_for_room(layout: Layout, pieces: [Piece]) -> Bool {
+  every spot: Placement {
+    if has_room_at(layout, spot) {
+      layout.placements.count(placed => placed.piece == spot.piece)
+        == pieces.count(other => other == spot.piece)
+    }
   }
 }

@@ -1,5 +1,8 @@
 // Fills an offcut with strips, one piece at a time.
-import ./layout { BladeWidth, Layout, Offset, Placement, Span, could_hold }
+import ./layout {
+  BladeWidth, Layout, Offset, Placement, Span, could_hold, ends_a_strip, has_room_at, is_larger,
+  is_past_the_strips,
+}
 import ./piece { Piece }
 import ./sheet { Direction, Sheet }
 
@@ -32,6 +35,27 @@ pub type Packer { pub readonly layout: Layout, strips: List<Strip>, next_strip: 
       leaves_clear(placed, strip, @layout.strips_run, @layout.blade)
     }
   }
+  // No room is given up: the strips reach only as far as their pieces do.
+  claim if @strips.last() is some(last) { @next_strip == last.span.end + @layout.blade }
+  claim every strip in @strips { is_tight(strip, @layout) }
+  claim every placed in @layout.placements { is_in_a_strip(placed, @strips, @layout.strips_run) }
+
+// One piece is as wide as the strip, and one ends where its filled part does.
+spec fn is_tight(strip: Strip, layout: Layout) -> Bool {
+  (along, across) = (layout.strips_run, layout.strips_run.other())
+  (any placed in layout.placements { placed.span(across) == strip.span })
+    and (any placed in layout.placements {
+      placed.span(across).start == strip.span.start
+        and placed.span(along).end + layout.blade == strip.filled
+    })
+}
+
+spec fn is_in_a_strip(placed: Placement, strips: [Strip], strips_run: Direction) -> Bool {
+  across = placed.span(strips_run.other())
+  any strip in strips {
+    strip.span.start == across.start and across.end <= strip.span.end
+  }
+}
 
 // The piece is either in the filled part of this strip, or a blade's width away from the strip.
 spec fn leaves_clear(placed: Placement, strip: Strip, strips_run: Direction, blade: Int) -> Bool {
@@ -57,11 +81,56 @@ pub fn Packer.add(edit self, piece: Piece, opening: Pose) {
       and @layout.placements == old @layout.placements + [added])
   claim if could_hold(@layout.sheet, piece) { not @layout.placements.is_empty() }
 
+  // If the pieces come largest first, one is left out only if there's no room for it, and one that
+  // goes in doesn't make room for a larger one.
+  spec is_in_order = every placed in old @layout.placements { not is_larger(piece, placed.piece) }
+  claim every place: Placement {
+    if is_in_order and place.piece == piece and has_room_at(old @layout, place) {
+      @layout.placements.size > old @layout.placements.size
+    }
+  }
+
+  claim every place: Placement {
+    if is_in_order and has_room_at(@layout, place) { has_room_at(old @layout, place) }
+  }
+
   for i in 0..@strips.size {
+    invariant identical(self, old self)
+    invariant every k in 0..i { spot(@layout, piece, @strips[k], :standing) is none }
+
     if @add_to_strip(i, piece) { return }
   }
 
+  prove every place: Placement {
+    if is_in_order and place.piece == piece and has_room_at(@layout, place) {
+      is_past_the_strips(@layout, place)
+    }
+  } by {
+    finds_room_in_a_strip(self, place)
+  }
+
   @start_strip(piece, opening)
+}
+
+proof fn finds_room_in_a_strip(packer: Packer, place: Placement) {
+  require every placed in packer.layout.placements { not is_larger(place.piece, placed.piece) }
+  require has_room_at(packer.layout, place)
+  require every strip in packer.strips {
+    spot(packer.layout, place.piece, strip, :standing) is none
+  }
+
+  claim is_past_the_strips(packer.layout, place)
+
+  spec across = place.span(packer.layout.strips_run.other())
+  prove every strip in packer.strips {
+    if ends_a_strip(packer.layout, place) and strip.span.start == across.start {
+      across.end > strip.span.end
+    }
+  } by {
+    prove is_tight(strip, packer.layout)
+    prove 0 <= strip.filled <= place.span(packer.layout.strips_run).start
+    prove spot(packer.layout, place.piece, strip, :standing) is none
+  }
 }
 
 fn Packer.add_to_strip(edit self, i: Size, piece: Piece) -> Bool {
