@@ -7,6 +7,15 @@ import ./piece { Piece }
 pub data Coverage { pieces: Int, needed_pieces: Int, percent: Int }
 
 pub fn Coverage.new(layout: Layout, needed: [Piece]) -> Coverage {
+  // The share is of the area that's needed, and is rounded down.
+  spec part = layout.placements.sum(placed => placed.piece.length * placed.piece.width)
+  spec whole = needed.sum(piece => piece.length * piece.width)
+  claim if whole > 0 {
+    result.percent * whole <= 100 * part < (result.percent + 1) * whole
+  }
+
+  claim result.pieces == layout.placements.size and result.needed_pieces == needed.size
+
   Coverage {
     pieces: layout.placements.size,
     needed_pieces: needed.size,

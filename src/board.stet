@@ -12,8 +12,24 @@ pub fn Posting.new(number: Int, offcut: Offcut) -> Posting {
   Posting { number, sheet: details.sheet, note: details.note, posted_at: offcut.posted_at }
 }
 
+// The offcut's sheet, if it's in the yard and nobody has reserved it.
+pub spec fn free_sheet(db: State, number: Int) -> Sheet? {
+  if db.reservations.row(number) is none { db.offcuts.row(number)?.details.sheet } else { none }
+}
+
 // The oldest is first.
 pub fn free_offcuts(db: State) -> List<Posting> {
+  claim every posting in result { free_sheet(db, posting.number) == posting.sheet }
+  claim every number: Int {
+    if free_sheet(db, number) is not none {
+      any posting in result { posting.number == number }
+    }
+  }
+
+  claim every j in 0..result.size {
+    every i in 0..j { result[i].number < result[j].number }
+  }
+
   db.offcuts.all().keys().filter_map(number => free_offcut(db, number))
 }
 

@@ -1,12 +1,13 @@
 // Checks the free offcuts against a customer's list.
 import server/backend { User }
 import ../share/coverage { Coverage }
-import ../share/layout { BladeWidth, Layout }
+import ../share/layout { BladeWidth, Layout, could_hold }
 import ../share/packing { lay_out }
-import ../share/paging { Page }
+import ../share/paging { Page, page_size }
 import ../share/piece { Piece }
+import ../share/sheet { Sheet }
 import ./access
-import ./board { Posting, free_offcut, free_offcuts }
+import ./board { Posting, free_offcut, free_offcuts, free_sheet }
 import ./lists { needed_pieces }
 import ./state { State }
 
@@ -17,8 +18,29 @@ fn Match.new(posting: Posting, blade: BladeWidth, needed: [Piece]) -> Match {
   Match { number: posting.number, note: posting.note, coverage: Coverage(layout, needed), layout }
 }
 
+// The offcut is free, and this is its layout of those pieces for the saw's blade.
+pub spec fn is_offered(db: State, offered: Match, needed: [Piece]) -> Bool {
+  free_sheet(db, offered.number) is some(sheet)
+    and offered.layout == lay_out(sheet, db.blade, needed)
+    and not offered.layout.placements.is_empty()
+    and offered.coverage == Coverage(offered.layout, needed)
+}
+
 // The offcuts that hold any of the list, best first.
 export query ranked(user: User, db: State, list_id: Text, page: Int) -> Page<Match> {
+  claim if succeeds {
+    every item in result.items { is_offered(db, item, needed_pieces(db, user, list_id)) }
+  }
+
+  claim if succeeds {
+    every j in 0..result.items.size {
+      every i in 0..j {
+        result.items[i].number != result.items[j].number
+          and result.items[i].layout.covered_area() >= result.items[j].layout.covered_area()
+      }
+    }
+  }
+
   needed = needed_pieces(db, user, list_id)
   ranking = rank(free_offcuts(db), db.blade, needed)
   paging.page_of(ranking, page).map(entry => Match(entry.posting, db.blade, needed))
@@ -53,9 +75,45 @@ pub fn offer_status(db: State, user: User, list_id: Str, number: Int) -> OfferSt
 // This leaves out the layout, since only those on one page are wanted.
 data Ranked { posting: Posting, covered_area: Int }
 
-// Of two that cover as much, the smaller comes first, since it wastes less.
+spec fn holds_any(sheet: Sheet, needed: [Piece]) -> Bool {
+  any piece in needed { could_hold(sheet, piece) }
+}
+
+// Of two that cover as much, the smaller comes first, since it wastes less, and then the older.
+spec fn ranks_above(a: Ranked, b: Ranked) -> Bool {
+  (first, second) = (a.posting.sheet, b.posting.sheet)
+  if a.covered_area != b.covered_area { return a.covered_area > b.covered_area }
+  if first.area() != second.area() { return first.area() < second.area() }
+  a.posting.number < b.posting.number
+}
+
 fn rank(postings: [Posting], blade: BladeWidth, needed: [Piece]) -> List<Ranked> {
-  claim every i in 1..result.size { result[i - 1].covered_area >= result[i].covered_area }
+  proved require every j in 0..postings.size {
+    every i in 0..j { postings[i].number != postings[j].number }
+  }
+
+  // It has just the offcuts that could hold a piece, and each of them once.
+  claim every entry in result {
+    postings.has(entry.posting) and holds_any(entry.posting.sheet, needed)
+  }
+
+  claim every posting in postings {
+    if holds_any(posting.sheet, needed) {
+      any entry in result { entry.posting == posting }
+    }
+  }
+
+  claim every j in 0..result.size {
+    every i in 0..j { result[i].posting.number != result[j].posting.number }
+  }
+
+  claim every j in 0..result.size {
+    every i in 0..j { ranks_above(result[i], result[j]) }
+  }
+
+  claim every entry in result {
+    entry.covered_area == lay_out(entry.posting.sheet, blade, needed).covered_area()
+  }
 
   var ranking = postings
     .map(posting => Ranked {
@@ -65,4 +123,19 @@ fn rank(postings: [Posting], blade: BladeWidth, needed: [Piece]) -> List<Ranked>
     .filter(entry => entry.covered_area > 0)
   ranking.sort_by(entry => (-entry.covered_area, entry.posting.sheet.area(), entry.posting.number))
   ranking
+}
+
+// No offcut that fits falls between the pages. Each has a place, and that place's page shows it.
+pub proof fn what_fits_is_on_a_page(user: User, db: State, list_id: Text, number: Int) {
+  claim if needed_pieces(db, user, list_id) returns needed {
+    if free_sheet(db, number) is some(sheet) and holds_any(sheet, needed) {
+      if rank(free_offcuts(db), db.blade, needed) returns ranking {
+        ranking.find_where(entry => entry.posting.number == number) is some(place)
+          and if ranked(user, db, list_id, place / page_size + 1) returns shown {
+            shown.number <= shown.page_count
+              and shown.items.get(place % page_size)?.number == number
+          }
+      }
+    }
+  }
 }
