@@ -44,15 +44,21 @@ pub fn CuttingList.position_of(self, piece_id: Int) -> Size? {
   @lines.find_where(line => line.piece.id == piece_id)
 }
 
+pub spec fn CuttingList.quantity_of(self, piece: Piece) -> Int {
+  @lines.sum(line => if line.piece == piece { line.quantity } else { 0 })
+}
+
 // Has an entry for each copy of a piece.
 pub fn CuttingList.pieces(self) -> List<Piece> {
+  claim every piece: Piece { copies(result, piece) == @quantity_of(piece) }
+
   @lines.flat_map(line => List.filled(line.quantity, line.piece))
 }
 
 // What's left once the pieces on reserved offcuts are taken off.
 pub fn CuttingList.still_needed(self, taken: [Piece]) -> List<Piece> {
   claim every piece: Piece {
-    copies(result, piece) == max(0, copies(@pieces(), piece) - copies(taken, piece))
+    copies(result, piece) == max(0, @quantity_of(piece) - copies(taken, piece))
   }
 
   var needed = @pieces()
@@ -63,7 +69,7 @@ pub fn CuttingList.still_needed(self, taken: [Piece]) -> List<Piece> {
   needed
 }
 
-spec fn copies(pieces: [Piece], piece: Piece) -> Int { pieces.count(other => other == piece) }
+pub spec fn copies(pieces: [Piece], piece: Piece) -> Int { pieces.count(other => other == piece) }
 
 // Whether the list has each of these pieces, at least as many times as it's there.
 pub fn CuttingList.has_all(self, taken: [Piece]) -> Bool {

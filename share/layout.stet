@@ -40,6 +40,10 @@ pub data Layout {
 
 pub fn Layout.pieces(self) -> List<Piece> { @placements.map(placed => placed.piece) }
 
+pub spec fn Layout.copies_of(self, piece: Piece) -> Int {
+  @placements.count(placed => placed.piece == piece)
+}
+
 pub fn Layout.covered_area(self) -> Int { @placements.sum(placed => placed.piece.area()) }
 
 // Every rule about a layout is here. The packer doesn't call this, so a slip can't be in both.

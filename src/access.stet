@@ -68,6 +68,9 @@ pub fn reserved_numbers(db: State, user: User) -> List<Int> {
 
 // The reservations for one of the user's lists, each with its offcut's number.
 pub fn reservations_for(db: State, user: User, list_id: Str) -> List<(Int, Reservation)> {
+  claim succeeds and db.are_reserved_for(result.map(held => held.0), (user.id, list_id))
+  claim succeeds and every (number, held) in result { db.reservation_at(number) == held }
+
   numbers = db.reservations.all_with_key(it => it.list, (user.id, list_id)).keys()
   numbers.map(number => (number, reservation(db, user, number).1))
 }

@@ -1,7 +1,7 @@
 // A customer's cutting lists. pieces.stet changes what's on one.
 import calls { Edit, Seen }
 import server/backend { Tx, User }
-import ../share/cutting_list { CuttingList, Line, ListName }
+import ../share/cutting_list { CuttingList, Line, ListName, copies }
 import ../share/piece { Piece }
 import ./access
 import ./state { State }
@@ -15,10 +15,27 @@ pub data OwnList { key id: Text, name: ListName, lines: List<OwnLine> }
 
 // The list's pieces that are on reserved or collected offcuts.
 pub fn taken_pieces(db: State, user: User, id: Str) -> List<Piece> {
-  access.reservations_for(db, user, id).flat_map(((_, held)) => held.layout.pieces())
+  claim succeeds and every piece: Piece { copies(result, piece) == db.taken((user.id, id), piece) }
+
+  held = access.reservations_for(db, user, id)
+  taken = held.flat_map(((_, reservation)) => reservation.layout.pieces())
+  prove every piece: Piece { copies(taken, piece) == db.taken((user.id, id), piece) } by {
+    state.taken_adds_up(db, held.map(it => it.0), (user.id, id), piece)
+    prove copies(taken, piece) == held.sum(it => it.1.layout.copies_of(piece))
+    prove copies(taken, piece) == held.sum(it => db.taken_at(it.0, (user.id, id), piece))
+  }
+
+  taken
 }
 
 pub fn needed_pieces(db: State, user: User, id: Str) -> List<Piece> {
+  claim succeeds == (db.lists.row((user.id, id))?.owner == user.id)
+  claim if succeeds {
+    every piece: Piece {
+      copies(result, piece) == max(0, db.needed((user.id, id), piece))
+    }
+  }
+
   access.list(db, user, id).still_needed(taken_pieces(db, user, id))
 }
 

@@ -1,6 +1,7 @@
 // What the server saves, and the rules that it follows. Rows are held in memory, and each change is
 // synced to a log on disk before the reply is sent. The longer rules are spelled out in rules.stet.
 part rules
+part tallies
 
 import server/members
 import server/private_rows { Private }
@@ -8,6 +9,7 @@ import server/saved_state
 import server/store
 import ../share/cutting_list { CuttingList }
 import ../share/layout { BladeWidth, Layout }
+import ../share/piece { Piece }
 import ../share/sheet { Sheet }
 import ./roles { Role }
 

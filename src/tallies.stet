@@ -1,0 +1,74 @@
+// What the saved rows amount to, in the words that claims use. None of this runs, so it reads every
+// row, and leaves out the index and the helpers that the code relies on.
+part of state
+
+pub spec fn State.list_at(self, key: (Text, Text)) -> CuttingList? { opened(try @lists.row(key)) }
+
+pub spec fn State.reservation_at(self, number: Int) -> Reservation? {
+  opened(try @reservations.row(number))
+}
+
+pub spec fn is_for(stored: Private<Reservation>, key: (Text, Text)) -> Bool {
+  stored.owner == key.0 and opened(stored).list_id == key.1
+}
+
+// How many of the piece this reservation takes off that list.
+pub spec fn taken_by(stored: Private<Reservation>, key: (Text, Text), piece: Piece) -> Int {
+  if is_for(stored, key) { opened(stored).layout.copies_of(piece) } else { 0 }
+}
+
+// How many of the list's piece are on reserved or collected offcuts.
+pub spec fn State.taken(self, key: (Text, Text), piece: Piece) -> Int {
+  @reservations.entries().sum(entry => taken_by(entry.1, key, piece))
+}
+
+// How many of the piece the list still needs. It would be below 0 if one were reserved twice.
+pub spec fn State.needed(self, key: (Text, Text), piece: Piece) -> Int {
+  (if @list_at(key) is some(list) { list.quantity_of(piece) } else { 0 }) - @taken(key, piece)
+}
+
+pub spec fn State.taken_at(self, number: Int, key: (Text, Text), piece: Piece) -> Int {
+  if @reservations.row(number) is some(stored) { taken_by(stored, key, piece) } else { 0 }
+}
+
+pub spec fn State.are_reserved_for(self, numbers: [Int], key: (Text, Text)) -> Bool {
+  (every j in 0..numbers.size {
+    every i in 0..j { numbers[i] != numbers[j] }
+  })
+    and every number: Int {
+      numbers.has(number) == (@reservations.row(number) is some(stored) and is_for(stored, key))
+    }
+}
+
+pub proof fn taken_adds_up(state: State, numbers: [Int], key: (Text, Text), piece: Piece) {
+  require state.are_reserved_for(numbers, key)
+  claim state.taken(key, piece) == numbers.sum(number => state.taken_at(number, key, piece))
+
+  spec entries = state.reservations.entries()
+  spec all = entries.map(entry => entry.0)
+  prove state.taken(key, piece) == entries.sum(entry => state.taken_at(entry.0, key, piece))
+  prove state.taken(key, piece) == all.sum(number => state.taken_at(number, key, piece))
+  sum_of_subset(all, numbers, number => state.taken_at(number, key, piece))
+}
+
+proof fn sum_of_subset(all: [Int], some_of: [Int], amount: fn(Int) -> Int) {
+  require every j in 0..all.size {
+    every i in 0..j { all[i] != all[j] }
+  }
+
+  require every j in 0..some_of.size {
+    every i in 0..j { some_of[i] != some_of[j] }
+  }
+
+  require every number in some_of { all.has(number) }
+  require every number in all { some_of.has(number) or amount(number) == 0 }
+  claim all.sum(amount) == some_of.sum(amount)
+
+  if all.last() is some(last) {
+    if some_of.find(last) is some(at) {
+      sum_of_subset(all[..all.size - 1], some_of.without(at), amount)
+    } else {
+      sum_of_subset(all[..all.size - 1], some_of, amount)
+    }
+  }
+}
