@@ -2,9 +2,11 @@
 import calls { Seen }
 import server/backend { Now, User }
 import server/private_rows { Private }
+import ../share/piece { Piece }
 import ../share/sheet { Sheet }
 import ./access
 import ./reservations { Ticket }
+import ./roles { Role }
 import ./state { State }
 
 pub data Order {
@@ -37,6 +39,17 @@ export query waiting(user: User, db: State) -> List<Order> {
 
 // The offcut leaves the yard. Its reservation stays, which keeps its pieces off the list.
 export mutation mark_collected(user: User, edit db: State, now: Now, seen: Seen<Ticket>) {
+  spec number_seen = seen.value.number
+  claim succeeds
+    == (user.role >= Role.staff.rank() and reservations.is_waiting(old db, user, seen.value))
+  claim if succeeds {
+    db.offcuts.row(number_seen) is none and db.reservation_at(number_seen)?.collected_at is not none
+  }
+
+  claim every key: (Text, Text) {
+    every piece: Piece { db.needed(key, piece) == (old db).needed(key, piece) }
+  }
+
   access.check_staff(user)
   reservations.check_still_waiting(db, user, seen)
   number = seen.value.number
@@ -44,4 +57,5 @@ export mutation mark_collected(user: User, edit db: State, now: Now, seen: Seen<
   reservation.collected_at = now
   db.reservations.put(number, Private(customer_id, reservation))
   db.offcuts.remove(number)
+  proof state.one_row_moves_the_tally(old db, db, number)
 }

@@ -3,9 +3,14 @@ import calls { Seen }
 import server/backend { Now, Tx, User }
 import server/private_rows { Private }
 import ../share/layout { Layout }
+import ../share/packing { lay_out }
+import ../share/piece { Piece }
 import ./access
 import ./account
+import ./board { free_sheet }
+import ./lists { needed_pieces }
 import ./matches { offer_status }
+import ./roles { Role }
 import ./state { Note, ReleaseNotice, Reservation, State }
 
 // A reservation as its customer and the staff see it. Each has an `id` of its own, so that a late
@@ -23,7 +28,29 @@ export mutation reserve(
   number: Int,
   seen: Seen<Layout>,
 ) {
+  spec key = (user.id, list_id)
+
+  // It's accepted just when the list is theirs, and the layout that they saw is still on offer.
   claim if (old db).reservations.row(number) is not none { fails }
+  claim if (old db).lists.row(key)?.owner != user.id { fails }
+  claim if needed_pieces(old db, user, list_id) returns needed {
+    succeeds == is_on_offer(old db, number, seen.value, needed)
+  }
+
+  // That layout is saved, in their name, and nothing else changes.
+  claim db.differs_only_in_reservation(old db, number) and identical(db.notices, (old db).notices)
+  claim if succeeds {
+    db.reservations.row(number)?.owner == user.id
+      and db.reservation_at(number) is some(saved)
+      and saved.layout == seen.value
+      and saved.list_id == list_id
+      and saved.collected_at is none
+  }
+
+  // The list still needed each of its pieces, and just those come off it.
+  claim if succeeds {
+    (old db).needs_all(key, seen.value) and db.needs_less_than(old db, key, seen.value)
+  }
 
   layout = match offer_status(db, user, list_id, number) {
     :fits(fitting) => fitting.layout
@@ -37,7 +64,14 @@ export mutation reserve(
     message: "The layout has changed since you saw it. Please look again.",
   )
   reservation = Reservation { id: tx.new_id(), list_id, layout, reserved_at: now }
-  db.reservations.insert(number, Private(tx.user_id, reservation))
+  db.reservations.insert(number, Private(user.id, reservation))
+}
+
+// The offcut is free, and that's how it would be cut for those pieces.
+spec fn is_on_offer(db: State, number: Int, layout: Layout, needed: [Piece]) -> Bool {
+  free_sheet(db, number) is some(sheet)
+    and layout == lay_out(sheet, db.blade, needed)
+    and not layout.placements.is_empty()
 }
 
 pub data ListLink { id: Text, name: Text }
@@ -56,6 +90,26 @@ pub data TicketDetails {
 }
 
 export query one(user: User, db: State, number: Int) -> TicketDetails {
+  spec owner = db.reservations.row(number)?.owner
+  claim succeeds
+    == (db.reservation_at(number) is some(held)
+      and if owner == user.id {
+        db.lists.row((user.id, held.list_id))?.owner == user.id
+      } else {
+        user.role >= Role.staff.rank()
+      })
+
+  claim if succeeds {
+    db.reservation_at(number) is some(held)
+      and result.ticket.number == number
+      and result.ticket.id == held.id
+      and result.ticket.layout == held.layout
+      and result.collected_at == held.collected_at
+  }
+
+  claim if succeeds and user.role < Role.staff.rank() { result.rack is none }
+  claim if succeeds and owner != user.id { result.own_list is none }
+
   (customer_id, saved) = access.reservation(db, user, number)
   Reservation { id, list_id, layout, reserved_at, collected_at } = saved
   offcut = db.offcuts.get(number)?.details
@@ -88,6 +142,33 @@ export mutation release(
   seen: Seen<Ticket>,
   reason: Note = "",
 ) {
+  spec ticket = seen.value
+  spec was_held = (old db).reservations.row(ticket.number)
+  claim succeeds == is_waiting(old db, user, ticket)
+  claim db.differs_only_in_reservation(old db, ticket.number)
+
+  // The reservation that they saw ends, and just its pieces go back, on the list that they left.
+  claim if succeeds {
+    db.reservations.row(ticket.number) is none
+      and was_held?.owner is some(customer)
+      and (old db).reservation_at(ticket.number) is some(held)
+      and held.id == ticket.id
+      and held.collected_at is none
+      and (old db).needs_less_than(db, (customer, held.list_id), ticket.layout)
+  }
+
+  // Its customer is told, unless they released it themselves.
+  claim if succeeds and was_held?.owner is some(customer) {
+    if customer == user.id {
+      identical(db.notices, (old db).notices)
+    } else {
+      any id: Text {
+        db.notices.row((customer, id))
+          == Private(customer, ReleaseNotice { number: ticket.number, reason })
+      }
+    }
+  }
+
   check_still_waiting(db, user, seen)
   number = seen.value.number
   (customer_id, _) = access.reservation(db, user, number)
@@ -96,6 +177,13 @@ export mutation release(
     notice = Private(customer_id, ReleaseNotice { number, reason })
     db.notices.insert((customer_id, tx.new_id()), notice)
   }
+}
+
+// The user may see this ticket, and it's still the offcut's, and hasn't been collected.
+pub spec fn is_waiting(db: State, user: User, ticket: Ticket) -> Bool {
+  one(user, db, ticket.number) returns shown
+    and shown.ticket == ticket
+    and shown.collected_at is none
 }
 
 // Fails unless the reservation that the user saw is still there to release or hand over.

@@ -27,6 +27,20 @@ pub spec fn State.needed(self, key: (Text, Text), piece: Piece) -> Int {
   (if @list_at(key) is some(list) { list.quantity_of(piece) } else { 0 }) - @taken(key, piece)
 }
 
+pub spec fn State.needs_all(self, key: (Text, Text), layout: Layout) -> Bool {
+  every piece: Piece { layout.copies_of(piece) <= max(0, @needed(key, piece)) }
+}
+
+// The two differ in what they need by just the layout's pieces, and on just that list.
+pub spec fn State.needs_less_than(self, other: State, key: (Text, Text), layout: Layout) -> Bool {
+  every each_key: (Text, Text) {
+    every piece: Piece {
+      other.needed(each_key, piece) - @needed(each_key, piece)
+        == (if each_key == key { layout.copies_of(piece) } else { 0 })
+    }
+  }
+}
+
 pub spec fn State.taken_at(self, number: Int, key: (Text, Text), piece: Piece) -> Int {
   if @reservations.row(number) is some(stored) { taken_by(stored, key, piece) } else { 0 }
 }
@@ -69,6 +83,22 @@ proof fn sum_of_subset(all: [Int], some_of: [Int], amount: fn(Int) -> Int) {
       sum_of_subset(all[..all.size - 1], some_of.without(at), amount)
     } else {
       sum_of_subset(all[..all.size - 1], some_of, amount)
+    }
+  }
+}
+
+// Nothing has changed, apart from that offcut's reservation and perhaps the notices.
+pub spec fn State.differs_only_in_reservation(self, was: State, number: Int) -> Bool {
+  @reservations.differs_only_at(was.reservations, number)
+    and identical(self, State { ..was, reservations: @reservations, notices: @notices })
+}
+
+pub proof fn one_row_moves_the_tally(was: State, now: State, number: Int) {
+  require now.reservations.differs_only_at(was.reservations, number)
+  claim every key: (Text, Text) {
+    every piece: Piece {
+      now.taken(key, piece) - was.taken(key, piece)
+        == now.taken_at(number, key, piece) - was.taken_at(number, key, piece)
     }
   }
 }
