@@ -73,8 +73,10 @@ pub spec fn copies(pieces: [Piece], piece: Piece) -> Int { pieces.count(other =>
 
 // Whether the list has each of these pieces, at least as many times as it's there.
 pub fn CuttingList.has_all(self, taken: [Piece]) -> Bool {
+  claim result == every piece: Piece { copies(taken, piece) <= @quantity_of(piece) }
+
   taken.all(piece => {
-    times = taken.count(other => other == piece)
-    @lines.any(line => line.piece == piece and times <= line.quantity)
+    listed = @lines.sum(line => if line.piece == piece { line.quantity } else { 0 })
+    taken.count(other => other == piece) <= listed
   })
 }

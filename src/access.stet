@@ -4,6 +4,7 @@ import calls
 import server/backend { User }
 import server/private_rows { Private }
 import ../share/cutting_list { CuttingList }
+import ../share/piece { Piece }
 import ./roles { Role }
 import ./state { ReleaseNotice, Reservation, State }
 
@@ -45,7 +46,19 @@ pub fn list_ids(db: State, user: User) -> List<Text> {
   db.lists.all().under(user.id).reversed().keys().map(((_, id)) => id)
 }
 
+pub fn add_list(edit db: State, user: User, id: Str, take added: CuttingList) {
+  db.lists.insert((user.id, id), Private(user.id, added))
+}
+
 pub fn save_list(edit db: State, user: User, id: Str, take changed: CuttingList) {
+  // The list keeps each piece that's reserved, unless it had already lost it.
+  proved require every piece: Piece {
+    db.taken((user.id, id), piece) <= changed.quantity_of(piece)
+      or db.needed((user.id, id), piece) < 0
+  }
+
+  claim if (old db).is_valid() { db.is_valid() }
+
   db.lists.put((user.id, id), Private(user.id, changed))
 }
 

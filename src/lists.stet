@@ -57,7 +57,7 @@ export mutation add(user: User, edit db: State, edit tx: Tx, name: ListName) -> 
   }
 
   id = tx.new_id()
-  access.save_list(edit db, user, id, CuttingList { name })
+  access.add_list(edit db, user, id, CuttingList { name })
   id
 }
 
@@ -69,14 +69,35 @@ export mutation rename(user: User, edit db: State, id: Text, name: Edit<ListName
 }
 
 export mutation delete(user: User, edit db: State, seen: Seen<OwnList>) {
+  claim if succeeds and (old db).is_valid() { db.is_valid() }
+
   id = seen.value.id
   seen.check_unchanged(one(user, db, id))
-  for (number, reservation) in access.reservations_for(db, user, id) {
+  held = access.reservations_for(db, user, id)
+  for done, (number, reservation) in held {
+    invariant identical(db, State { ..old db, reservations: db.reservations })
+    invariant every k in 0..done {
+      db.reservations.row(held[k].0) is none and held[k].1.collected_at is not none
+    }
+
+    invariant every other: Int {
+      identical(db.reservations.row(other), (old db).reservations.row(other))
+        or any k in 0..done { held[k].0 == other }
+    }
+
+    invariant every key: (Text, Text) {
+      every piece: Piece {
+        key == (user.id, id) or db.taken(key, piece) == (old db).taken(key, piece)
+      }
+    }
+
     if reservation.collected_at is none {
       fail calls.invalid("Offcut #{number} is reserved for this list. Release it first.")
     }
 
+    spec earlier = db
     db.reservations.remove(number)
+    proof state.one_row_moves_the_tally(earlier, db, number)
   }
 
   db.lists.remove((user.id, id))

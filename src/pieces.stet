@@ -45,6 +45,13 @@ fn position_of(list: CuttingList, piece_id: Int) -> Size {
 
 // Pieces that are on a reserved offcut have to stay on the list as they were laid out.
 fn check_taken(db: State, user: User, list_id: Str, line: Line, becomes: Line? = none) {
+  spec reserved = db.taken((user.id, list_id), line.piece)
+  claim succeeds
+    == (reserved == 0
+      or (becomes is some(changed)
+        and changed.piece == line.piece
+        and changed.quantity >= reserved))
+
   taken = taken_pieces(db, user, list_id).count(piece => piece == line.piece)
   if taken == 0 { return }
 

@@ -28,12 +28,18 @@ fn same_customers(before: State, after: State) -> Bool {
 
 fn layouts_are_as_agreed(before: State, after: State) -> Bool {
   after.reservations.all_changes(before.reservations, (_, was, now) => {
-    layout = opened(now else return true).layout
+    reservation = opened(now else return true)
     if was is some(earlier) {
-      opened(earlier).layout == layout
+      reservation == Reservation { ..opened(earlier), collected_at: reservation.collected_at }
     } else {
-      layout.blade == after.blade
+      reservation.layout.blade == after.blade
     }
+  })
+}
+
+fn none_collected(before: State, after: State) -> Bool {
+  after.reservations.all_changes(before.reservations, (_, _, now) => {
+    opened(now else return true).collected_at is none
   })
 }
 
@@ -71,9 +77,58 @@ fn lists_agree(before: State, after: State) -> Bool {
 }
 
 fn State.has_reserved_pieces(self, key: (Text, Text)) -> Bool {
-  held = @reservations.all_with_key(it => it.list, key).values()
-  list = @lists.get(key) else return held.is_empty()
-  opened(list).has_all(held.flat_map(stored => opened(stored).layout.pieces()))
+  claim result == @holds_its_reserved_pieces(key)
+
+  numbers = @reservations.all_with_key(it => it.list, key).keys()
+  prove @are_reserved_for(numbers, key)
+  list = @lists.get(key) else return numbers.is_empty()
+  layouts = numbers.map(number => @layout_at(number))
+  taken = layouts.flat_map(layout => layout.pieces())
+  prove every piece: Piece { copies(taken, piece) == @taken(key, piece) } by {
+    taken_adds_up(self, numbers, key, piece)
+    prove copies(taken, piece) == layouts.sum(layout => layout.copies_of(piece))
+    prove every i in 0..numbers.size {
+      layouts[i].copies_of(piece) == @taken_at(numbers[i], key, piece)
+    }
+
+    prove layouts.map(layout => layout.copies_of(piece))
+      == numbers.map(number => @taken_at(number, key, piece))
+  }
+
+  opened(list).has_all(taken)
+}
+
+fn State.layout_at(self, number: Int) -> Layout {
+  stored = @reservations.get(number) else panic("the index has only rows that are there")
+  opened(stored).layout
+}
+
+// This reads every row, so it's only for a start.
+fn State.has_valid_rows(self) -> Bool {
+  claim if result { @is_valid() }
+
+  for number in @offcuts.all().keys() {
+    if number > @last_offcut_number { return false }
+  }
+
+  held = @reservations.all().to_list()
+  for done, (number, stored) in held {
+    invariant every k in 0..done {
+      @keeps_offcut(held[k].0) and @holds_its_reserved_pieces(list_key(held[k].1))
+    }
+
+    if number > @last_offcut_number or not @agrees_on(number) { return false }
+    if not @has_reserved_pieces(list_key(stored)) { return false }
+  }
+
+  prove every number: Int { @keeps_offcut(number) }
+  prove every key: (Text, Text) { @holds_its_reserved_pieces(key) } by {
+    if held.all(row => not is_for(row.1, key)) {
+      prove every piece: Piece { @taken(key, piece) == 0 }
+    }
+  }
+
+  true
 }
 
 // ## Reading private rows

@@ -7,7 +7,7 @@ import server/members
 import server/private_rows { Private }
 import server/saved_state
 import server/store
-import ../share/cutting_list { CuttingList }
+import ../share/cutting_list { CuttingList, copies }
 import ../share/layout { BladeWidth, Layout }
 import ../share/piece { Piece }
 import ../share/sheet { Sheet }
@@ -131,11 +131,25 @@ pub State is saved_state.Stored {
     kept_end = tx.keeps_rule("only its customer or the staff can end a reservation", may_end)
     proved require kept_end
 
-    tx.guard_rule(
+    kept_layout = tx.keeps_rule(
       "a reservation is laid out for the saw's blade, and then stays as it is",
       layouts_are_as_agreed(before, after),
     )
-    tx.guard_rule("a collection is final", stay_collected(before, after))
+    proved require kept_layout
+
+    kept_counter = tx.keeps_rule(
+      "only staff can mark an offcut as collected",
+      is_staff or none_collected(before, after),
+    )
+    proved require kept_counter
+
+    kept_collected = tx.keeps_rule("a collection is final", stay_collected(before, after))
+    proved require kept_collected
+
+    // No mutation even tries to break the invariants below.
+    if not tx.skips_proof {
+      proved require if before.is_valid() { after.is_valid() }
+    }
   }
 
   // These hold of all the rows, and are tested on old ones too when a new release starts.
@@ -148,5 +162,13 @@ pub State is saved_state.Stored {
       "each reserved piece is on its list, and is reserved only once",
       lists_agree(before, after),
     )
+
+    // The proof in `rules` begins from valid rows, so a server doesn't start on any others. At a
+    // start, `before` is empty.
+    checks.guard_rule(
+      "the saved rows are valid",
+      before.last_offcut_number > 0 or after.has_valid_rows(),
+    )
+    proved require if before.is_valid() and checks.have_passed() { after.is_valid() }
   }
 }

@@ -103,6 +103,12 @@ test "a reservation is laid out for the saw's blade, and then stays as it is" {
   rule = "a reservation is laid out for the saw's blade, and then stays as it is"
   expect broken_rule("bo", db => db.reservations.put(2, top_for("bo", blade: 2))) == rule
   expect broken_rule("ann", db => db.reservations.put(3, top_for("ann", blade: 2))) == rule
+
+  moved = Private("ann", Reservation { ..opened(top_for("ann")), list_id: "shelf" })
+  expect broken_rule("ann", db => {
+    db.lists.put(("ann", "shelf"), desk_for("ann"))
+    db.reservations.put(3, moved)
+  }) == rule
 }
 
 test "a reserved offcut stays in the yard until it's collected" {
@@ -111,7 +117,7 @@ test "a reserved offcut stays in the yard until it's collected" {
   expect broken_rule("bo", db => db.reservations.put(2, top_for("bo", length: 1300))) == rule
   expect broken_rule("sam", db => db.offcuts.put(3, offcut(1100))) == rule
   expect broken_rule("sam", db => db.offcuts.remove(3)) == rule
-  expect broken_rule("ann", db => db.reservations.put(3, collected_top())) == rule
+  expect broken_rule("sam", db => db.reservations.put(3, collected_top())) == rule
 }
 
 test "each reserved piece is on its list, and is reserved only once" {
@@ -135,6 +141,8 @@ fn collect(edit db: State) {
 test "only staff can mark an offcut as collected, and that's final" {
   expect broken_rule("sam", db => collect(edit db)) is none
   expect broken_rule("ann", db => collect(edit db)) is not none
+  expect broken_rule("ann", db => db.reservations.put(each(1, 3), collected_top()))
+    == "only staff can mark an offcut as collected"
 
   var later = sample_state()
   collect(edit later)
@@ -154,4 +162,21 @@ test "only staff write a notice, and only its customer dismisses it" {
   later.notices.put(key, notice)
   expect broken_rule("ann", db => db.notices.remove(key), before: later) is none
   expect broken_rule(each("bo", "sam"), db => db.notices.remove(key), before: later) == rule
+}
+
+test "a server starts on valid rows, and on no others" {
+  var saved = sample_state()
+  expect saved.has_valid_rows()
+  match each("offcut's number", "collected number", "missing offcut", "missing list", "twice") {
+    "offcut's number" => saved.offcuts.put(4, offcut(900))
+    "collected number" => {
+      collect(edit saved)
+      saved.last_offcut_number = 2
+    }
+    "missing offcut" => saved.offcuts.remove(3)
+    "missing list" => saved.lists.remove(("ann", "desk"))
+    else => saved.reservations.put(2, top_for("ann"))
+  }
+
+  expect not saved.has_valid_rows()
 }

@@ -87,6 +87,33 @@ proof fn sum_of_subset(all: [Int], some_of: [Int], amount: fn(Int) -> Int) {
   }
 }
 
+pub spec fn State.is_valid(self) -> Bool {
+  (every number: Int { @keeps_offcut(number) })
+    and every key: (Text, Text) { @holds_its_reserved_pieces(key) }
+}
+
+pub proof fn new_state_is_valid() { claim State {}.is_valid() }
+
+// A reserved offcut is in the yard, as it was laid out, and a collected one isn't. Neither's number
+// can be given out again.
+spec fn State.keeps_offcut(self, number: Int) -> Bool {
+  in_yard = @offcuts.row(number)?.details.sheet
+  held = @reservation_at(number) else return in_yard is none or number <= @last_offcut_number
+  number <= @last_offcut_number
+    and in_yard == (if held.collected_at is none { some(held.layout.sheet) } else { none })
+}
+
+// No piece is reserved more often than the list has it, and none for a list that isn't there.
+spec fn State.holds_its_reserved_pieces(self, key: (Text, Text)) -> Bool {
+  if @lists.row(key) is none {
+    every number: Int {
+      not (@reservations.row(number) is some(stored) and is_for(stored, key))
+    }
+  } else {
+    every piece: Piece { @needed(key, piece) >= 0 }
+  }
+}
+
 // Nothing has changed, apart from that offcut's reservation and perhaps the notices.
 pub spec fn State.differs_only_in_reservation(self, was: State, number: Int) -> Bool {
   @reservations.differs_only_at(was.reservations, number)
