@@ -56,6 +56,26 @@ pub fn Layout.is_sound(self) -> Bool {
     })
 }
 
+// No piece is wider than the first of its strip, which the steps at the saw rely on.
+pub spec fn Layout.leads_with_widest(self) -> Bool {
+  across = @strips_run.other()
+  every j in 0..@placements.size {
+    every i in 0..j {
+      if @opens_strip(i)
+          and @placements[i].span(across).start == @placements[j].span(across).start {
+        @placements[j].span(across).end <= @placements[i].span(across).end
+      }
+    }
+  }
+}
+
+pub spec fn Layout.opens_strip(self, at: Int) -> Bool {
+  across = @strips_run.other()
+  0 <= at < @placements.size and every i in 0..at {
+    @placements[i].span(across).start != @placements[at].span(across).start
+  }
+}
+
 fn suits(sheet: Sheet, placed: Placement) -> Bool {
   placed.piece.stock == sheet.stock
     and placed.span(:along_length).end <= sheet.length

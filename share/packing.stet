@@ -12,6 +12,7 @@ pub fn lay_out(sheet: Sheet, blade: BladeWidth, wanted: [Piece]) -> Layout {
   claim result.is_sound() and result.sheet == sheet and result.blade == blade
   claim is_drawn_from(result, wanted)
   claim is_largest_first(result) and skips_only_for_room(result, wanted)
+  claim result.leads_with_widest()
 
   // An empty layout would pass those, so an offcut that could hold a piece is never passed over.
   claim result.placements.is_empty() == not wanted.any(piece => could_hold(sheet, piece))
@@ -53,6 +54,7 @@ fn pack(
   claim result.is_sound() and result.sheet == sheet and result.blade == blade
   claim is_drawn_from(result, pieces)
   claim is_largest_first(result) and skips_only_for_room(result, pieces)
+  claim result.leads_with_widest()
   claim if pieces.any(piece => could_hold(sheet, piece)) { not result.placements.is_empty() }
 
   var packer = Packer(sheet, blade, strips_run)

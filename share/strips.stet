@@ -39,6 +39,7 @@ pub type Packer { pub readonly layout: Layout, strips: List<Strip>, next_strip: 
   claim if @strips.last() is some(last) { @next_strip == last.span.end + @layout.blade }
   claim every strip in @strips { is_tight(strip, @layout) }
   claim every placed in @layout.placements { is_in_a_strip(placed, @strips, @layout.strips_run) }
+  claim @layout.leads_with_widest()
 
 // One piece is as wide as the strip, and one ends where its filled part does.
 spec fn is_tight(strip: Strip, layout: Layout) -> Bool {

@@ -10,8 +10,48 @@ pub data Strip { span: Span, runs: List<Run> = [] }
 
 // A strip's first piece is its widest, and its pieces are in the order that they lie in.
 pub fn strips_of(layout: Layout) -> List<Strip> {
+  // The steps make each piece as often as the layout has it, at its own size.
+  claim every piece: Piece {
+    result.sum(strip => strip.copies_of(piece)) == layout.copies_of(piece)
+  }
+
+  claim every strip in result {
+    every run in strip.runs { run.has_its_size() }
+  }
+
+  claim if layout.leads_with_widest() {
+    every strip in result {
+      every run in strip.runs { run.across <= strip.span.size() }
+    }
+  }
+
   var strips = Map<Int, Strip>()
-  for placed in layout.placements {
+  for done, placed in layout.placements {
+    invariant every piece: Piece {
+      strips.values().sum(strip => strip.copies_of(piece))
+        == layout.placements[..done].count(it => it.piece == piece)
+    }
+
+    invariant every _, strip in strips {
+      every run in strip.runs { run.has_its_size() }
+    }
+
+    invariant every k in 0..done {
+      strips.has(layout.placements[k].span(layout.strips_run.other()).start)
+    }
+
+    invariant every start, strip in strips {
+      start == strip.span.start and any k in 0..done {
+        layout.opens_strip(k) and layout.placements[k].span(layout.strips_run.other()) == strip.span
+      }
+    }
+
+    invariant if layout.leads_with_widest() {
+      every _, strip in strips {
+        every run in strip.runs { run.across <= strip.span.size() }
+      }
+    }
+
     (along, across) = (placed.span(layout.strips_run), placed.span(layout.strips_run.other()))
     edit strip = strips.get_or_insert(across.start, Strip { span: across })
     strip.add(Run { piece: placed.piece, along: along.size(), across: across.size() })
@@ -20,7 +60,22 @@ pub fn strips_of(layout: Layout) -> List<Strip> {
   strips.values()
 }
 
+spec fn Run.has_its_size(self) -> Bool {
+  (@along == @piece.length and @across == @piece.width)
+    or (@along == @piece.width and @across == @piece.length)
+}
+
+spec fn Strip.copies_of(self, piece: Piece) -> Int {
+  @runs.sum(run => if run.piece == piece { run.count } else { 0 })
+}
+
 fn Strip.add(edit self, run: Run) {
+  proved require run.count == 1
+  claim @span == old @span
+  claim every piece: Piece {
+    @copies_of(piece) == (old self).copies_of(piece) + Int(piece == run.piece)
+  }
+
   if @runs.last() is some(last) and last.piece == run.piece and last.along == run.along {
     @runs[@runs.size - 1].count += 1
   } else {
