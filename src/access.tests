@@ -11,6 +11,7 @@ import ./lists { birch_line, new_list }
 import ./main { play }
 import ./people { invited }
 import ./pieces
+import ./prying { do_own_business }
 import ./reservations { releasing, reserve_as_offered }
 import ./stock { OffcutDetails }
 
@@ -38,6 +39,8 @@ test "only staff can tell what a member's email address is" with scenarios {
       () => admin.post_call(Server.people.invite("Ann", "ann@example.com", :customer)),
       () => admin.post_call(Server.people.invite("Ann", "amy@example.com", :customer)),
     )
+
+    do_own_business(bo, admin)
   })
 }
 

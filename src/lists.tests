@@ -8,6 +8,7 @@ import ../share/sheet { Length }
 import ./account { joined, signed_in }
 import ./main { play }
 import ./pieces
+import ./prying { do_own_business, pry_into_list }
 import ./stock
 
 // In 18 mm birch plywood, with the grain along its length.
@@ -121,6 +122,11 @@ test "nothing that anyone else is sent depends on what's on a list" with scenari
       () => ann.post_call(Server.pieces.add(id, birch_line("Side", 800, 300, 2))),
       () => ann.post_call(Server.pieces.add(id, birch_line("Door", 2000, 700, 1))),
     )
+
+    for outsider in [bo, copy staff] {
+      pry_into_list(outsider, id, 0, birch_line("Side", 800, 300, 2))
+      do_own_business(outsider, staff)
+    }
   })
 }
 

@@ -9,6 +9,7 @@ import ./board
 import ./lists { birch_line, save_bookcase }
 import ./main { play }
 import ./pieces
+import ./prying { do_own_business, pry_into_list, pry_into_offcut }
 import ./stock { OffcutDetails, post_birch }
 import ../share/sheet
 
@@ -187,6 +188,10 @@ test "another customer can tell that an offcut is gone, but not who has it" with
     )
 
     expect cy.send(by_cy) fails e and e.message.contains("is gone")
+    guess = Ticket { ..staff.send(Server.reservations.one(1)).ticket, customer: "ann" }
+    pry_into_offcut(cy, guess, staff.send(Server.stock.list())[0])
+    pry_into_list(cy, id, 0, birch_line("Side", 800, 300, 2))
+    do_own_business(cy, staff)
   })
 }
 
@@ -203,5 +208,15 @@ test "staff see a reservation's pieces, but not the rest of its list" with scena
 
     reserve_as_offered(ann, id, 1)
     expect names(staff.send(Server.reservations.one(1)).ticket.layout) == "Side Shelf"
+    pry_into_list(staff, id, 2, birch_line("Door", 2000, 700, 1))
+    do_own_business(staff, staff)
+    pry_into_offcut(
+      staff,
+      staff.send(Server.reservations.one(1)).ticket,
+      staff.send(Server.stock.list())[0],
+    )
+
+    // That released it, and the calls that follow the scene should find it reserved.
+    reserve_as_offered(ann, id, 1)
   })
 }
