@@ -15,6 +15,7 @@ import server/saved_state
 import ../share/guarantees  // so that `stet prove` proves them
 import ./access
 import ./people
+import ./privacy  // so that `stet prove` proves it
 import ./routes
 import ./state { database }
 
