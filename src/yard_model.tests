@@ -81,25 +81,26 @@ test "the server agrees with a plain model of the yard" (day: Day) {
   play(() => play_day(day))
 }
 
-// Generated days seldom get as far as a collection, so this one is long, and mostly reserves.
-test "the same holds of a long day" {
+// Generated days seldom get as far as a collection, or leave a screen open for long, so these
+// are longer.
+test "the same holds of long days" {
   set_time_limit(5m)
-  var rng = random.new(each(1, 2, 3))
+  var rng = random.new(each(1..=4))
   day = List.filled_by(120, _ => {
     (number, count) = (1 + rng.below(5), rng.below(4))
     (project, person) = (Project.all[rng.below(3)], Person.all[rng.below(3)])
     cut = Cut.all[rng.below(3)]
-    match rng.below(24) {
+    match rng.below(30) {
       0 => Step.post(cut)
       1 | 2 => :resize(number, cut)
       3 => :throw_out(number)
-      4 => :swap_blade
-      5..=9 => :want(project, Part.all[rng.below(2)], count)
-      10 => :start_over(project)
-      11 | 12 => :look(project, number)
-      13..=18 => :reserve(project, number)
-      19..=21 => :release(person, number)
-      22 => :collect(person, number)
+      4 | 5 => :swap_blade
+      6..=10 => :want(project, Part.all[rng.below(2)], count)
+      11 => :start_over(project)
+      12..=17 => :look(project, number)
+      18..=22 => :reserve(project, number)
+      23..=26 => :release(person, number)
+      27 | 28 => :collect(person, number)
       else => :crash
     }
   })
