@@ -52,11 +52,11 @@ pub fn Job.pieces(self) -> List<Piece> {
 pub fn Job.layout(self) -> Layout { lay_out(@sheet(), @blade, @pieces()) }
 
 // Generated lists are mostly short, so this has more pieces than its offcut can hold.
-pub fn crowded_job(edit rng: random.Rng) -> Job {
+pub fn crowded_job(edit rng: random.Rng, longest: PieceSide = 50) -> Job {
   grains: List<Direction?> = [:along_length, :along_width, none, none]
   shapes = List.filled_by(25, _ => Shape {
-    length: 10 + rng.below(41),
-    width: 10 + rng.below(41),
+    length: 10 + rng.below(longest - 9),
+    width: 10 + rng.below(longest - 9),
     grain: grains[rng.below(4)],
     copies: max(1, rng.below(4)),
     is_thinner: rng.below(10) == 0,

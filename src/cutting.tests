@@ -27,6 +27,11 @@ test "the same holds of crowded offcuts" {
     var rng = random.new(2)
     (staff, ann) = (signed_in("admin"), joined("ann"))
     for _ in 0..12 { check_screens(staff, ann, crowded_job(edit rng)) }
+
+    // Only small pieces make many strips, and long runs of one piece.
+    for _ in 0..3 {
+      check_screens(staff, ann, crowded_job(edit rng, longest: 20))
+    }
   })
 }
 
