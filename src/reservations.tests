@@ -93,6 +93,27 @@ test "two tabs can't reserve the same pieces on two offcuts at once" with scenar
   })
 }
 
+test "if an offcut or its list changes just as it's reserved, one of the two is refused"
+    with scenarios {
+  set_time_limit(2m)
+  play(() => {
+    (staff, ann, id) = yard_with_bookcase()
+    (press, list) = (reserving(ann, id, 1), ann.send(Server.lists.one(id)))
+    (rival, change) = match each("offcut", "piece", "list") {
+      "offcut" => (copy staff, Server.stock.remove(Seen.of(staff.send(Server.stock.list())[0])))
+      "piece" => (copy ann, Server.pieces.remove(id, Seen.of(list.lines[0].line)))
+      else => (copy ann, Server.lists.delete(Seen.of(list)))
+    }
+
+    presses = [(copy ann, press), (rival, change)]
+    simulate(only: [], () => {
+      statuses = tasks.map_index(2, i => presses[i].0.post_call(presses[i].1).status())
+      winner = if ann.send(Server.reservations.mine()).is_empty() { 1 } else { 0 }
+      expect statuses[winner] == 200 and 400 <= statuses[1 - winner] < 500
+    })
+  })
+}
+
 test "a reservation is saved once, even if the server crashes or its disk fails" with scenarios {
   set_time_limit(2m)
   play(() => {
