@@ -20,6 +20,9 @@ pub fn lay_out(sheet: Sheet, blade: BladeWidth, wanted: [Piece]) -> Layout {
   var pieces = wanted.filter(piece => fits_alone(sheet, piece))
   pieces.sort_by(piece => (-piece.area(), -max(piece.length, piece.width)))
 
+  // Without this step, the claim about an empty layout takes a long search.
+  prove pieces.is_empty() == not wanted.any(piece => could_hold(sheet, piece))
+
   // Ripping with the grain is the usual first cut, so that wins a tie.
   usual = sheet.grain else :along_length
   var best = pack(sheet, blade, pieces, usual, :lying)
@@ -56,6 +59,7 @@ fn pack(
   claim is_largest_first(result) and skips_only_for_room(result, pieces)
   claim result.leads_with_widest()
   claim if pieces.any(piece => could_hold(sheet, piece)) { not result.placements.is_empty() }
+  claim result.placements.size <= pieces.size
 
   var packer = Packer(sheet, blade, strips_run)
   for done, piece in pieces {

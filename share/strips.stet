@@ -113,6 +113,7 @@ pub fn Packer.add(edit self, piece: Piece, opening: Pose) {
   @start_strip(piece, opening)
 }
 
+// If no strip takes the piece, then any room that there is for it is past them all.
 proof fn finds_room_in_a_strip(packer: Packer, place: Placement) {
   require every placed in packer.layout.placements { not is_larger(place.piece, placed.piece) }
   require has_room_at(packer.layout, place)
@@ -127,10 +128,6 @@ proof fn finds_room_in_a_strip(packer: Packer, place: Placement) {
     if ends_a_strip(packer.layout, place) and strip.span.start == across.start {
       across.end > strip.span.end
     }
-  } by {
-    prove is_tight(strip, packer.layout)
-    prove 0 <= strip.filled <= place.span(packer.layout.strips_run).start
-    prove spot(packer.layout, place.piece, strip, :standing) is none
   }
 }
 

@@ -112,16 +112,11 @@ fn State.has_valid_rows(self) -> Bool {
   }
 
   held = @reservations.all().to_list()
-  for done, (number, stored) in held {
-    invariant every k in 0..done {
-      @keeps_offcut(held[k].0) and @holds_its_reserved_pieces(list_key(held[k].1))
-    }
-
+  for (number, stored) in held {
     if number > @last_offcut_number or not @agrees_on(number) { return false }
     if not @has_reserved_pieces(list_key(stored)) { return false }
   }
 
-  prove every number: Int { @keeps_offcut(number) }
   prove every key: (Text, Text) { @holds_its_reserved_pieces(key) } by {
     if held.all(row => not is_for(row.1, key)) {
       prove every piece: Piece { @taken(key, piece) == 0 }

@@ -45,6 +45,7 @@ pub spec fn State.taken_at(self, number: Int, key: (Text, Text), piece: Piece) -
   if @reservations.row(number) is some(stored) { taken_by(stored, key, piece) } else { 0 }
 }
 
+// These are the numbers of just that list's offcuts, each of them once.
 pub spec fn State.are_reserved_for(self, numbers: [Int], key: (Text, Text)) -> Bool {
   (every j in 0..numbers.size {
     every i in 0..j { numbers[i] != numbers[j] }
@@ -54,14 +55,12 @@ pub spec fn State.are_reserved_for(self, numbers: [Int], key: (Text, Text)) -> B
     }
 }
 
+// Adding up the list's own reservations gives the same as adding up all of them.
 pub proof fn taken_adds_up(state: State, numbers: [Int], key: (Text, Text), piece: Piece) {
   require state.are_reserved_for(numbers, key)
   claim state.taken(key, piece) == numbers.sum(number => state.taken_at(number, key, piece))
 
-  spec entries = state.reservations.entries()
-  spec all = entries.map(entry => entry.0)
-  prove state.taken(key, piece) == entries.sum(entry => state.taken_at(entry.0, key, piece))
-  prove state.taken(key, piece) == all.sum(number => state.taken_at(number, key, piece))
+  spec all = state.reservations.entries().map(entry => entry.0)
   sum_of_subset(all, numbers, number => state.taken_at(number, key, piece))
 }
 
@@ -87,6 +86,7 @@ proof fn sum_of_subset(all: [Int], some_of: [Int], amount: fn(Int) -> Int) {
   }
 }
 
+// `State.rules` proves that every change keeps this true.
 pub spec fn State.is_valid(self) -> Bool {
   (every number: Int { @keeps_offcut(number) })
     and every key: (Text, Text) { @holds_its_reserved_pieces(key) }
