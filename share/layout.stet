@@ -44,7 +44,12 @@ pub spec fn Layout.copies_of(self, piece: Piece) -> Int {
   @placements.count(placed => placed.piece == piece)
 }
 
-pub fn Layout.covered_area(self) -> Int { @placements.sum(placed => placed.piece.area()) }
+pub fn Layout.covered_area(self) -> Int {
+  // The ranking and its claims both go by this.
+  claim result == @placements.sum(placed => placed.piece.length * placed.piece.width)
+
+  @placements.sum(placed => placed.piece.area())
+}
 
 // Every rule about a layout is here. The packer doesn't call this, so a slip can't be in both.
 pub fn Layout.is_sound(self) -> Bool {

@@ -82,8 +82,9 @@ spec fn holds_any(sheet: Sheet, needed: [Piece]) -> Bool {
 // Of two that cover as much, the smaller comes first, since it wastes less, and then the older.
 spec fn ranks_above(a: Ranked, b: Ranked) -> Bool {
   (first, second) = (a.posting.sheet, b.posting.sheet)
+  (first_size, second_size) = (first.length * first.width, second.length * second.width)
   if a.covered_area != b.covered_area { return a.covered_area > b.covered_area }
-  if first.area() != second.area() { return first.area() < second.area() }
+  if first_size != second_size { return first_size < second_size }
   a.posting.number < b.posting.number
 }
 

@@ -93,7 +93,8 @@ pub State is saved_state.Stored {
     (user_id, is_staff) = (copy tx.user_id, tx.role >= Role.staff.rank())
 
     own_name = names.all_changes(before.names, (member_id, _, _) => member_id == user_id)
-    tx.guard_rule("only staff can set someone else's name", own_name or is_staff)
+    kept_names = tx.keeps_rule("only staff can set someone else's name", own_name or is_staff)
+    proved require kept_names
 
     staff_keep_stock = offcuts.all_changes(before.offcuts, (_, _, _) => is_staff)
     kept_stock = tx.keeps_rule("only staff can post, change or remove an offcut", staff_keep_stock)
