@@ -37,11 +37,16 @@ Layouts:
 - Every piece is cut from the material and thickness that I asked for.
 - The pieces lie in straight strips, so each long cut runs from edge to edge without crossing a piece.
 - A layout never has a piece that I don't need, or more of one than I need.
+- Pieces go in largest first, so none is left out to make room for a smaller one.
+- The diagram and its steps give just the layout's pieces.
+- The ranking has each free offcut that could hold a piece that I need, once, and goes by the layout
+  that I'm shown.
 
 Reservations:
 - An offcut goes to only one customer. If two reserve it at once, the other is told that it's gone.
 - I get the layout that I was looking at. If it has changed, nothing is reserved, and I'm told.
 - Reserving takes just those pieces off my list, and releasing puts just those back.
+- A reservation keeps its layout and its list.
 - No piece is reserved twice, and a piece that's reserved stays on my list as it was.
 - A reserved offcut keeps its material, size and grain, and isn't removed, until it's released.
 - An offcut that has been collected never comes back, and its number is never used again.
@@ -55,7 +60,8 @@ Reservations:
   as MDF, any piece may be turned.
 - Each piece goes in the first strip that has room, or else starts a new strip, which is as wide as that
   piece. Strips are tried along and across the offcut, and the layout that covers most is kept. In a
-  tie they run with the grain. That isn't always the best that a person could find.
+  tie they run with the grain, or along the length if there's none. That isn't always the best that a
+  person could find.
 - Of two offcuts that cover as much, the smaller ranks first, and then the one that was posted first.
 - A share is rounded down, so 100% means the whole list. A share below 1% shows as "<1%".
 - A customer may keep 30 lists, and a list may have 200 pieces, counting each copy.

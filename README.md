@@ -30,37 +30,69 @@ share/packing.stet):
 - No two pieces overlap or come within the blade's width of each other.
 - The pieces lie in straight strips, with room for the blade to run the whole way between those.
 - It has no piece more often than it was asked for, and is empty only if no piece would fit by itself.
+- Pieces go in largest first. One is left out only if the pieces that are at least as large leave no
+  room for it, at the end of a strip or in a new one.
+- Its steps make each piece as often as the layout has it, at its own size, from a strip that's wide
+  enough (site/src/steps.stet). Their order, their words and the diagram are only tested.
 
-**Proved** of every mutation, including any that's added later (src/state.stet):
+**Proved** of every mutation, including any that's added later (src/state.stet and src/tallies.stet):
 - No change hands a reserved offcut to another customer, and nobody reserves in someone else's name.
+- No piece is reserved more often than its list has it, so a reserved piece stays on its list.
+- A reservation is laid out for the saw's blade, and keeps its layout and its list. Its offcut stays in
+  the yard, with the same material, size and grain, until it's released or collected.
+- Only staff can mark an offcut as collected. That's final, and is forgotten only when the list is deleted.
 - Only its customer or the staff can end a reservation, and only its customer can change a list.
-- Only staff can post, change or remove an offcut, or set the blade. No offcut's number is used twice.
+- Only staff can post, change or remove an offcut, set the blade, write a notice or set someone else's
+  name. No offcut's number is used twice.
 
-**Proved** of one function each:
-- Reserve refuses an offcut that's already reserved. The words that it uses are only tested.
-- What a list still needs is its pieces less the ones that are taken. Finding those is only tested.
-- The ranking is in order of the area that's covered. Its ties and percentages are only tested.
+Those proofs begin from valid rows. A new server has those, and a release that finds others doesn't start.
+
+**Proved** of today's queries and mutations:
+- Reserve is accepted just when the list is yours, the offcut is free, and the layout that you saw is
+  the one for what you need now and has a piece. It saves that layout in your name. Your list still
+  needed those pieces, and just those come off it.
+- Release is accepted just when the reservation that you saw is still waiting, and you may see it. It
+  frees the offcut and puts just its pieces back, and the customer gets a notice if staff did it.
+  Collecting is accepted likewise, from staff, and changes nothing that a list needs.
+- What a list still needs is its pieces, less those on all of its reserved and collected offcuts.
+- The ranking's pages have each free offcut that could hold a needed piece, once, and no other. They're
+  in order of the area that the shown layout covers, then smaller first, then older. Each percentage
+  is that area's share of what's needed, rounded down.
 - A list can be read only as its customer, and a reservation only as its customer or the staff. The
-  compiler checks that nothing but the store's rules has another way in. That no reply gives away a
-  copy is only tested.
+  compiler checks that nothing but the store's rules has another way in. A reservation's rack is left
+  out unless staff are asking.
+- Someone else's lists make no difference to the answer or the refusal that you get, even as staff, for
+  the board's offcuts, one list, a ranking, an offer, your reservations or the counter. Who else has
+  reserved an offcut, and for what, makes no difference to a customer's board or to asking for a
+  reservation (src/privacy.stet). That says nothing of timing.
 
-**Checked on every change,** which is refused if it would break one, and tested:
-- A reservation's layout is sound, is for that offcut and the saw's blade, and never changes.
-- No piece is reserved twice, and a reserved piece stays on its list.
-- A reserved offcut stays in the yard until it's collected, and a collection is final.
+**Checked as the server runs:** the rules in src/state.stet, again, on every change, and that any
+layout that's saved is safe to cut. A change that fails one isn't saved.
 
-**Only tested:** that pieces go in largest first, which is also compared with a plain model; that you
-get the layout that you saw; what happens when people act at once, a reply
-is lost or the server crashes; and everything that the page shows, including the diagram.
+**Only tested:**
+- That the best of the four ways to run the strips is kept, and which way wins a tie. A plain model
+  has to put each piece in the same place.
+- The diagram and the steps as the page shows them. src/cutting.tests follows them on generated jobs,
+  and has to end up with the layout's pieces. The rest of the page is tested by examples.
+- That the other mutations accept what they should, and save what was asked for. src/yard_model.tests
+  compares the server with a plain model, on generated days.
+- That the other queries and all the mutations give away nothing of a list or a reservation, by playing
+  scenes with different secrets.
+- The hints on the board and on the lists, the warning about a wider blade, the limits on lists, the
+  words of each refusal, and accounts and roles.
+- What happens when people act at once, a reply is lost or the server crashes. Each race is tried in
+  only a dozen or so orders.
 
-The proofs take Stet's store on trust. Nothing claims that a layout is the best one possible.
+The proofs take Stet's store and its sign-in on trust, including that changes happen one at a time. They
+cover calls that return, and don't say that the page sends the layout that it shows. Nothing claims that
+a layout is the best one possible.
 
 ## Finding your way
 
-- share/ has the woodwork, which both sides use. layout.stet says what's safe to cut, and packing.stet
-  and strips.stet make the layouts.
-- src/ is the server. state.stet and rules.stet have the saved data and its rules, and access.stet
-  says who may see what.
+- share/ has the woodwork, which both sides use. layout.stet says what's safe to cut, precedence.stet
+  says what "largest first" means, and packing.stet and strips.stet make the layouts.
+- src/ is the server. state.stet and rules.stet have the saved data and its rules, tallies.stet
+  has the words that claims use for it, and access.stet says who may see what.
 - site/ is the page, which starts in site/src/app.stet.
 - The .tests files are the tests, and package.stet limits what the program can access.
 
