@@ -63,8 +63,8 @@ Those proofs begin from valid rows. A new server has those, and a release that f
   out unless staff are asking.
 - Someone else's lists make no difference to the answer or the refusal that you get, even as staff, for
   the board's offcuts, one list, a ranking, an offer, your reservations or the counter. Who else has
-  reserved an offcut, and for what, makes no difference to a customer's board or to asking for a
-  reservation (src/privacy.stet). That says nothing of timing.
+  reserved an offcut, and for what, makes no difference to the board's offcuts, or to what a customer
+  is told if they ask for a reservation (src/privacy.stet). That says nothing of timing.
 
 **Checked as the server runs:** the rules in src/state.stet, again, on every change, and that any
 layout that's saved is safe to cut. A change that fails one isn't saved.

@@ -126,7 +126,8 @@ fn rank(postings: [Posting], blade: BladeWidth, needed: [Piece]) -> List<Ranked>
   ranking
 }
 
-// No offcut that fits falls between the pages. Each has a place, and that place's page shows it.
+// No offcut that fits falls between the pages. Each has a place, and that place's page shows it,
+// and has no room to show another twice.
 pub proof fn what_fits_is_on_a_page(user: User, db: State, list_id: Text, number: Int) {
   claim if needed_pieces(db, user, list_id) returns needed {
     if free_sheet(db, number) is some(sheet) and holds_any(sheet, needed) {
@@ -134,6 +135,8 @@ pub proof fn what_fits_is_on_a_page(user: User, db: State, list_id: Text, number
         ranking.find_where(entry => entry.posting.number == number) is some(place)
           and if ranked(user, db, list_id, place / page_size + 1) returns shown {
             shown.number <= shown.page_count
+              and shown.total == ranking.size
+              and shown.items.size == min(page_size, ranking.size - place / page_size * page_size)
               and shown.items.get(place % page_size)?.number == number
           }
       }
