@@ -42,12 +42,12 @@ pub view Shell(children: view()) in Frame {
     <header>
       <a class="brand" href="/"><Icon name={icons.layout_dashboard}/>"Offcuts"</a>
       <nav>
-        <NavLink section=""><Icon name={icons.layers}/>"Board"</NavLink>
-        <NavLink section="lists"><Icon name={icons.pencil_ruler}/>"My lists"</NavLink>
-        <NavLink section="reservations"><Icon name={icons.bookmark}/>"Reserved"</NavLink>
+        <NavLink to="/"><Icon name={icons.layers}/>"Board"</NavLink>
+        <NavLink to="/lists"><Icon name={icons.pencil_ruler}/>"My lists"</NavLink>
+        <NavLink to="/reservations"><Icon name={icons.bookmark}/>"Reserved"</NavLink>
         if @is_staff {
-          <NavLink section="stock"><Icon name={icons.warehouse}/>"Stock"</NavLink>
-          <NavLink section="counter"><Icon name={icons.clipboard_list}/>"Counter"</NavLink>
+          <NavLink to="/stock"><Icon name={icons.warehouse}/>"Stock"</NavLink>
+          <NavLink to="/counter"><Icon name={icons.clipboard_list}/>"Counter"</NavLink>
         }
       </nav>
       <menus.Menu aria-label="Account" class="ghost">
@@ -81,10 +81,10 @@ view ReleaseAlert(notice: Notice) {
   </div>
 }
 
-view NavLink(section: Str, children: view()) {
-  live is_current = (router.segments().first() else "") == section
+view NavLink(to: Href, children: view()) {
+  live is_current = "{to}" == "/" + (router.segments().first() else "")
 
-  <a href="/{section}" aria-current={if @is_current { "page" }}>
+  <a href={to} aria-current={if @is_current { "page" }}>
     children()
   </a>
 }
