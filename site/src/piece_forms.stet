@@ -66,21 +66,21 @@ view PieceFields(edit details: Draft<LineDetails>, first_id: HtmlName) {
       />
     </div>
     <Field label="How many" inputmode="numeric" value={edit @details.quantity} required/>
-    <StockFields
-      stock={edit @details.stock}
-      on.material={if value?.has_grain == false { @details.grain.set(none) }}
-    />
+    <StockFields stock={edit @details.stock}/>
     <MillimeterField label="Length" value={edit @details.length}/>
     <MillimeterField label="Width" value={edit @details.width}/>
     <div>
       <label>
         "Grain"
-        <select value={edit @details.grain} disabled={not @has_grain}>
-          <option value="">
-            if @has_grain { "Either way" } else { "No grain" }
-          </option>
-          for choice in Direction.all { <option value={choice}>{choice.label}</option> }
-        </select>
+        // The draft keeps its grain either way, since the next material that's picked may have one.
+        if @has_grain {
+          <select value={edit @details.grain}>
+            <option value="">"Either way"</option>
+            for choice in Direction.all { <option value={choice}>{choice.label}</option> }
+          </select>
+        } else {
+          <select disabled><option value="">"No grain"</option></select>
+        }
       </label>
     </div>
   </div>
