@@ -1,8 +1,12 @@
 // The search above the staff's two tables.
+import calls { Edit }
 import test_tabs { css, wait }
 import server/scenarios
+import ./account { joined, signed_in }
+import ./busy_yard { fill_the_racks, save_cabinet }
 import ./main { play }
 import ./reservations { reserve_as_offered, yard_with_bookcase }
+import ./stock
 
 with scenarios, test_tabs
 
@@ -14,5 +18,31 @@ test "staff find the offcut that a customer asks for, by searching for #2" {
     tab.type("Search", "#2")
     wait(1s)
     expect tab.texts(css("tbody .tag")) == ["#2"]
+  })
+}
+
+test "a row is found by whatever its cells say, apart from a time" {
+  set_time_limit(2m)
+  play(() => {
+    (staff, ann) = (signed_in("admin"), joined("ann"))
+    fill_the_racks(staff)
+    id = save_cabinet(ann)
+    for number in [4, 5, 11] { reserve_as_offered(ann, id, number) }
+    _ = staff.send(Server.stock.set_blade(Edit.of(3, 4)))
+
+    tab = staff.open_tab(each("/counter", "/stock"))
+    rows = List.filled_by(tab.count(css("tbody tr")), i => {
+      row = "tbody tr:nth-child({i + 1})"
+      (copy tab.texts(css("{row} .tag"))[0], tab.texts(css("{row} td:not(:has(time, button))")))
+    })
+
+    expect rows.size >= 3
+    for (tag, cells) in rows {
+      for text in cells {
+        tab.type("Search", text)
+        wait(1s)
+        expect tab.texts(css("tbody .tag")).has(tag)
+      }
+    }
   })
 }
