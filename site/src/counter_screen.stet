@@ -5,15 +5,17 @@ import widgets/relative_time { RelativeTime }
 import ../../src/counter { Order }
 import ./frame { Shell }
 
+// Whatever a cell says is a field here, so that the search finds it.
 data OrderRow {
   number: Int,
+  tag: Text,
   customer: Text,
   stock: Text,
   size: Text,
   pieces: Int,
   rack: Text,
   reserved_at: Moment,
-  needs_thinner_blade: Bool,
+  warning: Text,
 }
 
 OrderRow is fields.Fields
@@ -21,15 +23,16 @@ OrderRow is fields.Fields
 fn OrderRow.new(order: Order) -> OrderRow {
   Order { number, customer, sheet, rack, pieces, reserved_at, needs_thinner_blade } = order
   (stock, size) = (sheet.stock.label(), sheet.size_label())
-  OrderRow { number, customer, stock, size, pieces, rack, reserved_at, needs_thinner_blade }
+  warning = if needs_thinner_blade { "Blade has changed" } else { "" }
+  OrderRow { number, tag: "#{number}", customer, stock, size, pieces, rack, reserved_at, warning }
 }
 
 view CounterScreen() at "/counter" in Shell {
   live orders = await Server.counter.waiting()
   live rows = @orders.map(order => OrderRow(order))
   live columns = [
-    column("customer", "Customer", filter: true),
-    column("number", "Offcut"),
+    column("customer", "Customer", filter: true, also_shows: ["warning"]),
+    column("number", "Offcut", also_shows: ["tag"]),
     column("stock", "Material"),
     column("size", "Size", sortable: false),
     column("pieces", "Pieces"),
@@ -56,9 +59,9 @@ view CounterScreen() at "/counter" in Shell {
           >
             {row.customer}
           </a>
-          if row.needs_thinner_blade { " " <span class="badge warning">"Blade has changed"</span> }
+          if not row.warning.is_empty() { " " <span class="badge warning">{row.warning}</span> }
         }
-        "number" => <span class="tag">"#{row.number}"</span>
+        "number" => <span class="tag">{row.tag}</span>
         "reserved_at" => <RelativeTime at={row.reserved_at} is_past={true}/>
         else => "{@table.cell_text(row, field)}"
       }

@@ -34,8 +34,10 @@ view StockScreen() at "/stock" in Shell {
   }
 }
 
+// Whatever a cell says is a field here, so that the search finds it.
 data StockRow {
   number: Int,
+  tag: Text,
   stock: Text,
   length: Int,
   width: Int,
@@ -51,6 +53,7 @@ fn StockRow.new(item: StockItem) -> StockRow {
   sheet = item.details.sheet
   StockRow {
     number: item.number,
+    tag: "#{item.number}",
     stock: sheet.stock.label(),
     length: sheet.length,
     width: sheet.width,
@@ -63,7 +66,7 @@ fn StockRow.new(item: StockItem) -> StockRow {
 
 view StockTable(items: List<StockItem>) {
   live columns = [
-    column("number", "Offcut"),
+    column("number", "Offcut", also_shows: ["tag"]),
     column("stock", "Material", filter: true),
     column("length", "Length"),
     column("width", "Width"),
@@ -80,7 +83,7 @@ view StockTable(items: List<StockItem>) {
   <DataTable table={@table} label="Offcuts in the racks" empty="Nothing has been posted yet.">
     view cell(row, field) {
       match field {
-        "number" => <span class="tag">"#{row.number}"</span>
+        "number" => <span class="tag">{row.tag}</span>
         "length" => "{row.length}"
         "width" => "{row.width}"
         "status" if row.status == "Reserved" => <a href="/counter/{row.number}">"Reserved"</a>
