@@ -1,8 +1,11 @@
 // What only a real browser can measure. These run in Chromium.
-import test_tabs { css, wait }
+import test_tabs { BoundingBox, css, wait }
 import server/scenarios
+import ./account { joined, signed_in }
+import ./lists { save_bookcase }
 import ./main { play }
 import ./reservations { reserve_as_offered, yard_with_bookcase }
+import ./stock { post_birch }
 
 with scenarios, test_tabs
 
@@ -17,4 +20,30 @@ test "a ticket prints the whole offcut, though it was zoomed in on the screen" {
     tab.set_printing(true)
     expect tab.bounding_box(css(".diagram .wood")).width < tab.bounding_box(css(".diagram")).width
   })
+}
+
+test "all of a diagram is printed, whatever its shape, and however it was zoomed or moved" {
+  set_time_limit(5m)
+  play(() => {
+    (staff, ann) = (signed_in("admin"), joined("ann"))
+    number = post_birch(staff, each(803, 6000), each(300, 2440))
+    reserve_as_offered(ann, save_bookcase(ann), number)
+    tab = staff.open_tab("/counter/{number}")
+    for key in ["0", "+", "right", "+", "down"] {
+      tab.press_in(css(".diagram [tabindex]"), key)
+      wait(1s)
+      tab.set_printing(true)
+      frame = tab.bounding_box(css(".zoomable-frame"))
+      parts = tab.bounding_boxes(css(".diagram :is(.wood, .piece, text)"))
+      expect parts.all(part => is_inside(part, frame))
+      tab.set_printing(false)
+    }
+  })
+}
+
+fn is_inside(part: BoundingBox, frame: BoundingBox) -> Bool {
+  frame.x <= part.x
+    and frame.y <= part.y
+    and part.x + part.width <= frame.x + frame.width
+    and part.y + part.height <= frame.y + frame.height
 }
