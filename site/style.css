@@ -117,6 +117,7 @@ dialog.roomy { width: 38rem }
 @media print {
   .screen-only, .back, .diagram button { display: none }
   .diagram, .letter, .swatch { print-color-adjust: exact }
+  .zoomable-picture { scale: none !important; translate: none !important; transition: none }
 }
 
 @media (max-width: 40rem) {
