@@ -81,6 +81,15 @@ test "a share is never rounded up to 100%, or down to nothing" with scenarios, t
   })
 }
 
+test "a small piece doesn't use 0% of a large offcut" with scenarios, test_tabs {
+  play(() => {
+    (staff, ann) = (signed_in("admin"), joined("ann"))
+    _ = post_birch(staff, 2440, 1220)
+    id = new_list(ann, "Table", [birch_line("Pad", 100, 100, 1)])
+    expect ann.open_tab("/lists/{id}/offcuts/1").is_visible("Your pieces use <1% of the offcut.")
+  })
+}
+
 test "the ranking goes on over a second page" with scenarios, test_tabs {
   play(() => {
     (staff, ann) = (signed_in("admin"), joined("ann"))
