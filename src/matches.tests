@@ -3,7 +3,7 @@ import test_tabs { BrowserTab, becomes_true, css }
 import server/scenarios
 import ../share/cutting_list { LineDetails }
 import ../share/material { Stock }
-import ../share/samples { birch, birch_sheet }
+import ../share/samples { birch, birch_sheet, mdf }
 import ../share/sheet { Sheet }
 import ./account { joined, signed_in }
 import ./lists { birch_line, new_list, save_bookcase }
@@ -87,6 +87,26 @@ test "a small piece doesn't use 0% of a large offcut" with scenarios, test_tabs 
     _ = post_birch(staff, 2440, 1220)
     id = new_list(ann, "Table", [birch_line("Pad", 100, 100, 1)])
     expect ann.open_tab("/lists/{id}/offcuts/1").is_visible("Your pieces use <1% of the offcut.")
+  })
+}
+
+// The list has the offcut's area, and only the slat fits, so its share of each is the same.
+test "every share on every screen is rounded down, and is <1% below that"
+    with scenarios, test_tabs {
+  play(() => {
+    (staff, ann) = (signed_in("admin"), joined("ann"))
+    _ = post_birch(staff, 2000, 1000)
+    (length, share) = each((10, "<1%"), (199, "<1%"), (200, "1%"), (399, "1%"), (1990, "9%"))
+    id = new_list(ann, "Table", [
+      birch_line("Slat", length, 100, 1),
+      LineDetails { ..birch_line("Top", 2000, 900, 1), stock: mdf },
+      LineDetails { ..birch_line("Rail", 2000 - length, 100, 1), stock: mdf },
+    ])
+
+    for (address, count) in [("/", 1), ("/lists/{id}", 1), ("/lists/{id}/offcuts/1", 2)] {
+      words = ann.open_tab(address).screen().words().list()
+      expect words.filter(word => word.ends_with("%")) == List.filled(count, share)
+    }
   })
 }
 
