@@ -23,7 +23,7 @@ pub fn Coverage.new(layout: Layout, needed: [Piece]) -> Coverage {
   }
 }
 
-pub fn percent_of(part: Int, whole: Int) -> Int {
+fn percent_of(part: Int, whole: Int) -> Int {
   // Nobody is told 100% while something is missing.
   claim if 0 <= part <= whole and whole > 0 {
     0 <= result <= 100 and (result == 100) == (part == whole)
@@ -32,8 +32,14 @@ pub fn percent_of(part: Int, whole: Int) -> Int {
   if whole <= 0 { 0 } else { part * 100 / whole }
 }
 
-pub fn Coverage.percent_label(self) -> Text {
-  if @percent == 0 { "<1%" } else { "{@percent}%" }
+// A share is only shown for a layout that has a piece, so it's never nothing.
+fn share_label(percent: Int) -> Text { if percent == 0 { "<1%" } else { "{percent}%" } }
+
+pub fn Coverage.percent_label(self) -> Text { share_label(@percent) }
+
+// How much of its offcut the layout uses.
+pub fn usage_label(layout: Layout) -> Text {
+  share_label(percent_of(layout.covered_area(), layout.sheet.area()))
 }
 
 pub fn Coverage.pieces_label(self) -> Text {

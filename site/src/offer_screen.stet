@@ -2,7 +2,7 @@
 import calls
 import icons { Icon }
 import router
-import ../../share/coverage { percent_of }
+import ../../share/coverage { usage_label }
 import ../../src/matches { Match }
 import ../../src/reservations
 import ./diagram { Diagram }
@@ -51,9 +51,7 @@ view Proposal(list_id: Text, fitting: Match) {
     <aside class="card stack">
       <SheetSummary sheet={@layout.sheet} note={fitting.note}/>
       <CoverageBar coverage={fitting.coverage}/>
-      <p class="muted">
-        "Your pieces use {percent_of(@layout.covered_area(), @layout.sheet.area())}% of the offcut."
-      </p>
+      <p class="muted">"Your pieces use {usage_label(@layout)} of the offcut."</p>
       <button class="primary" on.click={await reserve()}>"Reserve this offcut"</button>
       <small class="muted">
         "That takes these pieces off your list, until you or the yard release it."
