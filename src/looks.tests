@@ -1,11 +1,12 @@
 // What only a real browser can measure. These run in Chromium.
 import test_tabs { BoundingBox, css, wait }
 import server/scenarios
+import ../share/samples { birch_sheet }
 import ./account { joined, signed_in }
 import ./lists { save_bookcase }
 import ./main { play }
 import ./reservations { reserve_as_offered, yard_with_bookcase }
-import ./stock { post_birch }
+import ./stock { OffcutDetails, post_birch }
 
 with scenarios, test_tabs
 
@@ -46,4 +47,16 @@ fn is_inside(part: BoundingBox, frame: BoundingBox) -> Bool {
     and frame.y <= part.y
     and part.x + part.width <= frame.x + frame.width
     and part.y + part.height <= frame.y + frame.height
+}
+
+test "a web address in an offcut's note doesn't run off a phone's screen" {
+  set_time_limit(2m)
+  play(() => {
+    (staff, ann) = (signed_in("admin"), joined("ann"))
+    note = "Photo at yard.example/photos/birch_plywood_18mm_back_corner_scratch.jpg"
+    _ = staff.send(Server.stock.post(OffcutDetails { sheet: birch_sheet(1300, 300), note }))
+    tab = ann.open_tab("/lists/{save_bookcase(ann)}/offcuts/1")
+    tab.resize(390, 800)
+    expect not tab.overflows_horizontally(css("html"))
+  })
 }
