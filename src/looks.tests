@@ -1,10 +1,12 @@
 // What only a real browser can measure. These run in Chromium.
+import calls { Seen }
 import test_tabs { BoundingBox, css, wait }
 import server/scenarios
 import ../share/samples { birch_sheet }
 import ./account { joined, signed_in }
-import ./lists { save_bookcase }
+import ./lists { birch_line, new_list, save_bookcase }
 import ./main { play }
+import ./navigation { follow_links }
 import ./reservations { reserve_as_offered, yard_with_bookcase }
 import ./stock { OffcutDetails, post_birch }
 
@@ -58,5 +60,31 @@ test "a web address in an offcut's note doesn't run off a phone's screen" {
     tab = ann.open_tab("/lists/{save_bookcase(ann)}/offcuts/1")
     tab.resize(390, 800)
     expect not tab.overflows_horizontally(css("html"))
+  })
+}
+
+test "every screen fits on a phone, when all that people write is one long word" {
+  set_time_limit(5m)
+  play(() => {
+    (staff, customer) = (signed_in("admin"), joined("w".repeat(60)))
+    (rack, note) = ("W".repeat(30), "W".repeat(200))
+    id = new_list(customer, "W".repeat(60), [birch_line("W".repeat(40), 800, 300, 2)])
+    for number in 1..=2 {
+      _ = staff.send(Server.stock.post(OffcutDetails { sheet: birch_sheet(900, 300), rack, note }))
+      reserve_as_offered(customer, id, number)
+    }
+
+    ticket = copy staff.send(Server.reservations.one(2)).ticket
+    staff.send(Server.reservations.release(Seen.of(ticket), reason: note))
+
+    tab = (if each(true, false) { customer } else { staff }).open_tab("/")
+    addresses = follow_links(tab)
+    tab.resize(390, 800)
+    too_wide = addresses.filter(address => {
+      tab.visit(address)
+      tab.overflows_horizontally(css("html"))
+    })
+
+    expect too_wide == []
   })
 }
