@@ -26,6 +26,7 @@ fieldset[name=code] { display: contents }
 
 /* Small parts */
 
+hgroup { overflow-wrap: anywhere }  /* A list's name may be one long word. */
 .brand { font-family: var(--font-heading); font-size: 1.2rem }
 .with-icon { display: inline-flex; align-items: center; gap: 0.4em }
 .tag { font-weight: 600; font-variant-numeric: tabular-nums; color: var(--foreground) }
@@ -62,7 +63,7 @@ dialog.roomy { width: 38rem }
 .tile .about { display: flex; flex: 1; flex-direction: column; gap: 0.2rem; min-width: 0; padding: 0.85rem 1rem; overflow-wrap: anywhere }
 .tile .about > * { margin-block: 0 }
 .tile :is(h2, h3) { font-size: 1.15rem }
-.note { font-style: italic }
+.note { font-style: italic; overflow-wrap: anywhere }
 .tile .about > .small-print { display: flex; justify-content: space-between; margin-top: auto; padding-top: 0.5rem; font-size: 0.85rem }
 .tile.sideways { flex-direction: row }
 .tile.sideways > .thumbnail { flex: 0 0 38%; padding: 0.75rem }
