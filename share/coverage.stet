@@ -33,7 +33,9 @@ fn percent_of(part: Int, whole: Int) -> Int {
 }
 
 // A share is only shown for a layout that has a piece, so it's never nothing.
-fn share_label(percent: Int) -> Text { if percent == 0 { "<1%" } else { "{percent}%" } }
+fn share_label(percent: Int) -> Text {
+  if percent == 0 { "<1%" } else { "{percent}%" }
+}
 
 pub fn Coverage.percent_label(self) -> Text { share_label(@percent) }
 
