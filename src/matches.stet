@@ -28,6 +28,7 @@ pub spec fn is_offered(db: State, offered: Match, needed: [Piece]) -> Bool {
 
 // The offcuts that hold any of the list, best first.
 export query ranked(user: User, db: State, list_id: Text, page: Int) -> Page<Match> {
+  claim succeeds == (db.lists.row((user.id, list_id))?.owner == user.id)
   claim if succeeds {
     every item in result.items { is_offered(db, item, needed_pieces(db, user, list_id)) }
   }
@@ -51,6 +52,19 @@ pub data Offer { list_name: Text, status: OfferStatus }
 
 // What one offcut could do for one list.
 export query offer(user: User, db: State, list_id: Text, number: Int) -> Offer {
+  claim succeeds == (db.lists.row((user.id, list_id))?.owner == user.id)
+
+  // The customer is told what's so of that offcut, and is shown the layout that the ranking has.
+  spec is_theirs = db.reservations.row(number)?.owner == user.id
+  claim if succeeds and needed_pieces(db, user, list_id) returns needed {
+    match result.status {
+      :fits(found) => found.number == number and is_offered(db, found, needed)
+      :does_not_fit => free_sheet(db, number) is some(sheet) and not holds_any(sheet, needed)
+      :yours => is_theirs
+      :gone => not is_theirs and free_sheet(db, number) is none
+    }
+  }
+
   Offer {
     list_name: access.list(db, user, list_id).name,
     status: offer_status(db, user, list_id, number),
