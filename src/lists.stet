@@ -44,6 +44,14 @@ export query mine(user: User, db: State) -> List<OwnList> {
 }
 
 export query one(user: User, db: State, id: Text) -> OwnList {
+  // The customer is shown each line of the list, with how many of it they still need.
+  spec key = (user.id, id)
+  claim succeeds == (db.lists.row(key)?.owner == user.id)
+  claim if succeeds and db.list_at(key) is some(saved) {
+    result.lines.map(own => own.line) == saved.lines
+      and every own in result.lines { own.needed == max(0, db.needed(key, own.line.piece)) }
+  }
+
   (list, needed) = (access.list(db, user, id), needed_pieces(db, user, id))
   lines =
     list.lines.map(line => OwnLine { line, needed: needed.count(piece => piece == line.piece) })
