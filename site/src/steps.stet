@@ -19,6 +19,12 @@ pub fn strips_of(layout: Layout) -> List<Strip> {
     every run in strip.runs { run.has_its_size() }
   }
 
+  // Each copy is cut the way round that it lies, which is what keeps its grain right.
+  claim every cut: (Piece, Int) {
+    result.sum(strip => strip.count_of(cut))
+      == layout.placements.count(it => (it.piece, it.span(layout.strips_run).size()) == cut)
+  }
+
   claim if layout.leads_with_widest() {
     every strip in result {
       every run in strip.runs { run.across <= strip.span.size() }
@@ -30,6 +36,12 @@ pub fn strips_of(layout: Layout) -> List<Strip> {
     invariant every piece: Piece {
       strips.values().sum(strip => strip.copies_of(piece))
         == layout.placements[..done].count(it => it.piece == piece)
+    }
+
+    invariant every cut: (Piece, Int) {
+      strips.values().sum(strip => strip.count_of(cut)) == layout.placements[..done].count(
+        it => (it.piece, it.span(layout.strips_run).size()) == cut
+      )
     }
 
     invariant every _, strip in strips {
@@ -69,11 +81,20 @@ spec fn Strip.copies_of(self, piece: Piece) -> Int {
   @runs.sum(run => if run.piece == piece { run.count } else { 0 })
 }
 
+// A cut is a piece, and its size along the strip.
+spec fn Strip.count_of(self, cut: (Piece, Int)) -> Int {
+  @runs.sum(run => if (run.piece, run.along) == cut { run.count } else { 0 })
+}
+
 fn Strip.add(edit self, run: Run) {
   proved require run.count == 1
   claim @span == old @span
   claim every piece: Piece {
     @copies_of(piece) == (old self).copies_of(piece) + Int(piece == run.piece)
+  }
+
+  claim every cut: (Piece, Int) {
+    @count_of(cut) == (old self).count_of(cut) + Int(cut == (run.piece, run.along))
   }
 
   if @runs.last() is some(last) and last.piece == run.piece and last.along == run.along {
