@@ -1,12 +1,16 @@
 import test_tabs { css, role, wait }
 import server/scenarios { TestClient, anonymous }
+import server/two_worlds
 import ../share/sheet { Length, Sheet }
 import ../share/material { Stock }
-import ../share/samples { birch, mdf }
+import ../share/samples { birch, birch_sheet, mdf }
 import ./account { joined, signed_in }
 import ./board
 import ./busy_yard { fill_the_racks }
+import ./lists { save_bookcase }
 import ./main { play }
+import ./prying { do_own_business }
+import ./reservations { reserve_as_offered }
 
 // Posts an offcut of 18 mm birch plywood with its grain along its length, and returns its number.
 pub fn post_birch(staff: TestClient, length: Length, width: Length) -> Int {
@@ -116,5 +120,25 @@ test "a customer can't touch the stock, and a visitor can't see it" with scenari
     expect ann.send(Server.stock.set_blade(Edit.of(3, 1))) fails e and e.kind is :forbidden
     expect not ann.open_tab("/stock").is_visible("Post offcut")
     expect anonymous().send(Server.board.browse(none, 1)) fails e and e.kind is :signed_out
+  })
+}
+
+test "a customer can't tell which rack an offcut is in, whether it's free or theirs"
+    with scenarios {
+  set_time_limit(5m)
+  two_worlds.run(play, worlds => {
+    (staff, ann) = (signed_in("admin"), joined("ann"))
+    sheet = birch_sheet(1300, 300)
+    for _ in 1..=2 {
+      _ = worlds.secretly_either(
+        owner: staff,
+        outsiders: [ann],
+        () => staff.post_call(Server.stock.post(OffcutDetails { sheet, rack: "A1" })),
+        () => staff.post_call(Server.stock.post(OffcutDetails { sheet, rack: "B2" })),
+      )
+    }
+
+    reserve_as_offered(ann, save_bookcase(ann), 1)
+    do_own_business(ann, staff)
   })
 }
