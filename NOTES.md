@@ -2,20 +2,33 @@
 
 ## Open questions about the spec
 
-Each has an answer for now, which the program follows.
+Each has an answer for now, which the program follows. The first five let someone come to harm, so
+please decide them before the app is opened to the public.
 
+- **How much may one customer hold, and for how long?** Any number of offcuts, for ever. So anyone who
+  joins can empty the board, with a 10 mm piece on each offcut. Staff then have to release them one at a
+  time, even after disabling that account. There could be a limit, an expiry, or a way to release all
+  of someone's at once. Until then, share/joining.stet can keep strangers out.
+- **What if an offcut has been cut, or is damaged, when it's released?** It goes straight back on the
+  board as a whole sheet. A customer can release one that staff have already cut, and anyone can reserve
+  a damaged one before staff remove it. Staff could have a "cut" mark, and a "release and remove".
+- **Is the note part of what a customer agrees to?** No, though staff put prices and flaws in it. A note
+  that changes before or after Reserve is pressed stops nothing, and nobody is told. A reservation
+  could keep its note, as it keeps its layout.
+- **What if the blade changes?** A reservation keeps the layout that its customer agreed to. If the
+  saw's blade is now wider than that layout allows for, the customer and the staff are both warned.
+  Staff can still hand it over, since they may have cut it already, or have a thinner blade. To get a
+  new layout the customer has to release it, and may lose it. It could be laid out again while it's held.
+- **How do staff know whom to hand it to?** By name alone, and two customers may have the same name.
+  The counter could show an email address, or ask for a code from the customer's ticket.
 - **What is "how much of a list"?** The area of the pieces that the layout holds, out of the area of
   all the pieces that the list still needs, in any material. One door counts for more than two cleats.
 - **What is "largest"?** The largest area. Of two pieces with the same area, the one with the longer
   side goes first.
 - **How does a reservation end well?** The spec only has releasing. Staff can also mark an offcut as
-  collected, which is final: it leaves the yard, and its pieces stay off the list.
-- **What if the blade changes?** A reservation keeps the layout that its customer agreed to. If the
-  saw's blade is now wider than that layout allows for, the customer and the staff are both warned.
-  Staff can still hand it over, since they may have cut it already, or have a thinner blade.
+  collected, which is final: it leaves the yard, and its pieces stay off the list. If the customer
+  deletes that list, staff can no longer look up who collected it. Should the yard keep its own record?
 - **Which materials are there?** A fixed list, in share/material.stet. Should staff edit it instead?
-- **Does a reservation run out?** No, and a customer may hold any number. Staff can release one that
-  nobody comes for.
 
 ## Rules that always hold
 
@@ -58,6 +71,8 @@ Reservations:
 - A piece may lie right against the offcut's edge. Nothing is allowed for trimming that edge.
 - An offcut of a material that has grain must say which way it runs. On a material without grain, such
   as MDF, any piece may be turned.
+- A piece's form keeps the grain that was chosen while its material is changed. It's dropped only if the
+  piece is saved in a material that has none.
 - Each piece goes in the first strip that has room, or else starts a new strip, which is as wide as that
   piece. Strips are tried along and across the offcut, and the layout that covers most is kept. In a
   tie they run with the grain, or along the length if there's none. That isn't always the best that a
@@ -73,3 +88,5 @@ Reservations:
 - On the board, an offcut names the two of my lists that it covers the largest share of, or the
   newest in a tie.
 - Only staff are told which rack an offcut is in.
+- At the counter and in the stock, the search finds what a row says, such as "#12".
+- A diagram is printed whole, however it's zoomed on the screen.

@@ -8,7 +8,7 @@ NOTES.md has the rules, and the questions that the spec left open.
 ## Starting it
 
 It's a web page and its server, written in Stet, and its tests and `stet run --watch` need Node 22.15
-or later.
+or later. The tests also need Chromium.
 
     ADMIN_EMAIL=you@example.com ADMIN_PASSWORD=a-long-password stet run --watch
 
@@ -32,8 +32,9 @@ share/packing.stet):
 - It has no piece more often than it was asked for, and is empty only if no piece would fit by itself.
 - Pieces go in largest first. One is left out only if the pieces that are at least as large leave no
   room for it, at the end of a strip or in a new one.
-- Its steps make each piece as often as the layout has it, at its own size, from a strip that's wide
-  enough (site/src/steps.stet). Their order, their words and the diagram are only tested.
+- Its steps make each piece as often as the layout has it, at its own size and the way round that it
+  lies, from a strip that's wide enough (site/src/steps.stet). Which strip that is, their order, their
+  words and the diagram are only tested.
 
 **Proved** of every mutation, including any that's added later (src/state.stet and src/tallies.stet):
 - No change hands a reserved offcut to another customer, and nobody reserves in someone else's name.
@@ -54,7 +55,11 @@ Those proofs begin from valid rows. A new server has those, and a release that f
 - Release is accepted just when the reservation that you saw is still waiting, and you may see it. It
   frees the offcut and puts just its pieces back, and the customer gets a notice if staff did it.
   Collecting is accepted likewise, from staff, and changes nothing that a list needs.
-- What a list still needs is its pieces, less those on all of its reserved and collected offcuts.
+- What a list still needs is its pieces, less those on all of its reserved and collected offcuts, and
+  those are the numbers that its customer is sent.
+- A list, its ranking and an offer for it are answered just when the list is yours. An offer has the
+  same layout and share as the ranking. It says that an offcut is gone just when it's neither free nor
+  yours, and that it doesn't fit just when it's free and could hold no needed piece.
 - The ranking's pages have each free offcut that could hold a needed piece, once, and no other. They're
   in order of the area that the shown layout covers, then smaller first, then older. Each percentage
   is that area's share of what's needed, rounded down.
@@ -73,11 +78,14 @@ layout that's saved is safe to cut. A change that fails one isn't saved.
 - That the best of the four ways to run the strips is kept, and which way wins a tie. A plain model
   has to put each piece in the same place.
 - The diagram and the steps as the page shows them. src/cutting.tests follows them on generated jobs,
-  and has to end up with the layout's pieces. The rest of the page is tested by examples.
+  and has to end up with the layout's pieces.
+- That a piece is saved with the grain that was chosen in its form, which the proofs begin from.
+- That every link leads to a screen, the screens fit a phone, and a diagram prints whole. The rest of
+  the page is tested by examples.
 - That the other mutations accept what they should, and save what was asked for. src/yard_model.tests
   compares the server with a plain model, on generated days.
-- That the other queries and all the mutations give away nothing of a list or a reservation, by playing
-  scenes with different secrets.
+- That the other queries and all the mutations give away nothing of a list or a reservation, and that
+  nothing else tells a customer an offcut's rack, by playing scenes with different secrets.
 - The hints on the board and on the lists, the warning about a wider blade, the limits on lists, the
   words of each refusal, and accounts and roles.
 - What happens when people act at once, a reply is lost or the server crashes. Each race is tried in
