@@ -56,7 +56,7 @@ Those proofs begin from valid rows. A new server has those, and a release that f
   frees the offcut and puts just its pieces back, and the customer gets a notice if staff did it.
   Collecting is accepted likewise, from staff, and changes nothing that a list needs.
 - What a list still needs is its pieces, less those on all of its reserved and collected offcuts, and
-  those are the numbers that its customer is sent.
+  those are the numbers that its customer is sent when they open it.
 - A list, its ranking and an offer for it are answered just when the list is yours. An offer has the
   same layout and share as the ranking. It says that an offcut is gone just when it's neither free nor
   yours, and that it doesn't fit just when it's free and could hold no needed piece.
