@@ -2,33 +2,8 @@
 
 ## Open questions about the spec
 
-Each has an answer for now, which the program follows. The first five let someone come to harm, so
-please decide them before the app is opened to the public.
-
-- **How much may one customer hold, and for how long?** Any number of offcuts, for ever. So anyone who
-  joins can empty the board, with a 10 mm piece on each offcut. Staff then have to release them one at a
-  time, even after disabling that account. There could be a limit, an expiry, or a way to release all
-  of someone's at once. Until then, share/joining.stet can keep strangers out.
-- **What if an offcut has been cut, or is damaged, when it's released?** It goes straight back on the
-  board as a whole sheet. A customer can release one that staff have already cut, and anyone can reserve
-  a damaged one before staff remove it. Staff could have a "cut" mark, and a "release and remove".
-- **Is the note part of what a customer agrees to?** No, though staff put prices and flaws in it. A note
-  that changes before or after Reserve is pressed stops nothing, and nobody is told. A reservation
-  could keep its note, as it keeps its layout.
-- **What if the blade changes?** A reservation keeps the layout that its customer agreed to. If the
-  saw's blade is now wider than that layout allows for, the customer and the staff are both warned.
-  Staff can still hand it over, since they may have cut it already, or have a thinner blade. To get a
-  new layout the customer has to release it, and may lose it. It could be laid out again while it's held.
-- **How do staff know whom to hand it to?** By name alone, and two customers may have the same name.
-  The counter could show an email address, or ask for a code from the customer's ticket.
-- **What is "how much of a list"?** The area of the pieces that the layout holds, out of the area of
-  all the pieces that the list still needs, in any material. One door counts for more than two cleats.
-- **What is "largest"?** The largest area. Of two pieces with the same area, the one with the longer
-  side goes first.
-- **How does a reservation end well?** The spec only has releasing. Staff can also mark an offcut as
-  collected, which is final: it leaves the yard, and its pieces stay off the list. If the customer
-  deletes that list, staff can no longer look up who collected it. Should the yard keep its own record?
-- **Which materials are there?** A fixed list, in share/material.stet. Should staff edit it instead?
+- **Is "a person" an account?** For now, yes, since the program can't tell who has several. So someone
+  with many email addresses can hold 10 offcuts with each. share/joining.stet can keep strangers out.
 
 ## Rules that always hold
 
@@ -37,9 +12,10 @@ Who may see and do what:
 - A customer sees the offcuts that are free, and their own lists and reservations. They can't tell who
   has reserved anything else.
 - Nobody else sees or changes my lists, not even the staff. Staff see only the pieces on an offcut that
-  I've reserved, with my name, since they have to cut them.
-- Only staff post, correct or remove an offcut, set the blade's width, or mark an offcut as collected.
-  They can keep lists of their own too.
+  I've reserved, with my name and email address, since they have to cut them and hand them over.
+- No customer ever sees another's email address.
+- Only staff post, correct or remove an offcut, set the blade's width, or mark an offcut as cut or
+  collected. They can keep lists of their own too.
 - Nobody reserves in my name, and only I or the staff can release my reservation.
 - Only an admin gives out roles.
 
@@ -58,14 +34,27 @@ Layouts:
 Reservations:
 - An offcut goes to only one customer. If two reserve it at once, the other is told that it's gone.
 - I get the layout that I was looking at. If it has changed, nothing is reserved, and I'm told.
+- I reserve only on the note that I was looking at, and my reservation keeps it, even after collection.
+- No accepted Reserve leaves anyone holding more than 10 uncollected offcuts, even when several arrive
+  at once. That counts all of their lists, and cut offcuts, and goes for staff too.
 - Reserving takes just those pieces off my list, and releasing puts just those back.
 - A reservation keeps its layout and its list.
 - No piece is reserved twice, and a piece that's reserved stays on my list as it was.
 - A reserved offcut keeps its material, size and grain, and isn't removed, until it's released.
-- An offcut that has been collected never comes back, and its number is never used again.
+- Releasing, marking as cut, releasing and removing, and collecting each apply only to the reservation
+  that the person was looking at, and never to a later one of that offcut.
+- An offcut that has been marked as cut never returns to the board. The mark is final, and Release is
+  refused from then on. If a release and a cut mark arrive together, only one succeeds.
+- "Release and remove" is one step, so the offcut is never on the board in between.
+- Collection is final. An offcut that has been collected or removed never comes back, and its number is
+  never used again.
 
 ## Other rules that a user would notice
 
+- The materials are a fixed list, in share/material.stet.
+- "How much of a list" is the area of the pieces that the layout holds, out of the area of all that the
+  list still needs, in any material.
+- "Largest" is the largest area. Of two pieces with the same area, the one with the longer side goes first.
 - Lengths and widths are 10 to 6,000 mm, and thicknesses 1 to 100 mm. The blade is 1 to 10 mm wide,
   and 3 mm until staff say otherwise.
 - A piece may lie right against the offcut's edge. Nothing is allowed for trimming that edge.
@@ -81,12 +70,30 @@ Reservations:
 - A share is rounded down, so 100% means the whole list. A share below 1% shows as "<1%".
 - A customer may keep 30 lists, and a list may have 200 pieces, counting each copy.
 - Once some of a piece are reserved or collected, only its quantity can change, and not to below those.
-- A list can't be deleted while an offcut is reserved for it. Deleting one forgets what was collected
-  for it.
-- When staff release someone's reservation, that customer sees a notice, with any reason that was
-  given, until they dismiss it.
+- A list can't be deleted while an offcut is reserved for it, whether or not that's cut. Deleting one
+  forgets what was collected for it, so staff can no longer look that up.
+- Reservations don't run out, and disabling an account frees none.
+- Whoever held more than 10 offcuts before there was a limit keeps them, but can't reserve until they
+  hold fewer than 10.
+- If several refusals apply to Reserve, those about the list, the offcut and the layout come first, such
+  as "gone". The limit is next, and the note is last. A change of rack stops nothing.
+- If the note changes while the offer is on my screen, Reserve is refused until I've been told so once.
+- Staff may correct a reserved offcut's note. While that differs from the agreed one, the reservation
+  shows both, as "Note when reserved" and "Note now". After collection it shows the agreed one alone.
+- A reservation from before notes were kept counts the note that its offcut had at the upgrade as agreed,
+  or no note if it had been collected.
+- Staff mark an offcut as cut before sawing, and a second mark is refused. The counter and the customer's
+  reservation then say "Cut". An offcut can be collected with or without the mark.
+- "Release and remove" works on any reservation that hasn't been collected, cut or not. Its pieces go
+  back on the list, and the offcut leaves the yard.
+- When staff release someone else's reservation, with or without removing the offcut, that customer sees
+  a notice, with any reason that was given, until they dismiss it.
+- A reservation keeps its layout when the blade changes. While the blade is too wide for it, the customer
+  and the staff are warned, and so is whoever presses "Mark as cut". That stops nothing, since staff may
+  fit a thinner blade. The warning ends once the offcut is cut or collected.
 - On the board, an offcut names the two of my lists that it covers the largest share of, or the
   newest in a tie.
 - Only staff are told which rack an offcut is in.
-- At the counter and in the stock, the search finds what a row says, such as "#12".
+- At the counter and in the stock, the search finds what a row says, such as "#12", or at the counter
+  "Cut" or an email address.
 - A diagram is printed whole, however it's zoomed on the screen.
