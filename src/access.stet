@@ -79,6 +79,11 @@ pub fn reserved_numbers(db: State, user: User) -> List<Int> {
   db.reservations.all_by(it => it.list).under(user.id).keys()
 }
 
+// How many offcuts the user has reserved and not collected.
+pub fn held_count(db: State, user: User) -> Int {
+  db.reservations.count_by(it => it.holder, user.id)
+}
+
 // The reservations for one of the user's lists, each with its offcut's number.
 pub fn reservations_for(db: State, user: User, list_id: Str) -> List<(Int, Reservation)> {
   claim succeeds and db.are_reserved_for(result.map(held => held.0), (user.id, list_id))

@@ -11,7 +11,7 @@ import ./board { free_sheet }
 import ./lists { needed_pieces }
 import ./matches { offer_status }
 import ./roles { Role }
-import ./state { Note, ReleaseNotice, Reservation, State }
+import ./state { Note, ReleaseNotice, Reservation, State, max_held }
 
 // A reservation as its customer and the staff see it. Each has an `id` of its own, so that a late
 // Release can't end a newer reservation of the same offcut.
@@ -30,12 +30,15 @@ export mutation reserve(
 ) {
   spec key = (user.id, list_id)
 
-  // It's accepted just when the list is theirs, and the layout that they saw is still on offer.
+  // It's accepted just when the list is theirs, the layout that they saw is still on offer, and
+  // they have room for another offcut.
   claim if (old db).reservations.row(number) is not none { fails }
   claim if (old db).lists.row(key)?.owner != user.id { fails }
   claim if needed_pieces(old db, user, list_id) returns needed {
-    succeeds == is_on_offer(old db, number, seen.value, needed)
+    succeeds == (is_on_offer(old db, number, seen.value, needed) and (old db).held_by(user.id) < 10)
   }
+
+  claim if succeeds { db.held_by(user.id) <= 10 }
 
   // That layout is saved, in their name, and nothing else changes.
   claim db.differs_only_in_reservation(old db, number) and identical(db.notices, (old db).notices)
@@ -63,6 +66,10 @@ export mutation reserve(
     layout,
     message: "The layout has changed since you saw it. Please look again.",
   )
+  if access.held_count(db, user) >= max_held {
+    fail calls.invalid("You can hold {max_held} offcuts at a time. Collect or release one first.")
+  }
+
   reservation = Reservation { id: tx.new_id(), list_id, layout, reserved_at: now }
   db.reservations.insert(number, Private(user.id, reservation))
 }

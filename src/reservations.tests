@@ -20,7 +20,7 @@ fn offered(customer: TestClient, list_id: Str, number: Int) -> Layout {
 }
 
 // The call that the Reserve button would make, if the offer were on the screen now.
-fn reserving(customer: TestClient, list_id: Str, number: Int) -> ExportCall<()> {
+pub fn reserving(customer: TestClient, list_id: Str, number: Int) -> ExportCall<()> {
   Server.reservations.reserve(list_id, number, Seen.of(offered(customer, list_id, number)))
 }
 

@@ -26,6 +26,16 @@ fn same_customers(before: State, after: State) -> Bool {
   })
 }
 
+fn new_holders_are_within_limit(before: State, after: State) -> Bool {
+  after.reservations.all_new_values(
+    before.reservations,
+    it => it.owner,
+    customer => {
+      after.reservations.count_by(it => it.holder, customer) <= max_held
+    },
+  )
+}
+
 fn layouts_are_as_agreed(before: State, after: State) -> Bool {
   after.reservations.all_changes(before.reservations, (_, was, now) => {
     reservation = opened(now else return true)

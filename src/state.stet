@@ -34,12 +34,16 @@ pub data Reservation {
   collected_at: Moment? = none,
 } where layout.is_sound()
 
-// `list` has the same keys as `State.lists`.
-pub data ReservationIndexes { list: store.Index<(Text, Text)> }
+// The most offcuts that someone may reserve and not yet have collected.
+pub const max_held = 10
+
+// `list` has the same keys as `State.lists`. `holder` is the customer, until they've collected it.
+pub data ReservationIndexes { list: store.Index<(Text, Text)>, holder: store.Index<Text> }
 
 pub ReservationIndexes is store.Indexes<Int, Private<Reservation>> {
   fn add_keys(edit self, _number: Int, stored: Private<Reservation>) {
     @list.add((stored.owner, stored.read_for_index(@list).list_id))
+    if stored.read_for_index(@holder).collected_at is none { @holder.add(stored.owner) }
   }
 }
 
@@ -127,6 +131,13 @@ pub State is saved_state.Stored {
       reservations.all_new_values(before.reservations, it => it.owner, id => id == user_id)
     kept_name = tx.keeps_rule("nobody reserves in someone else's name", for_oneself)
     proved require kept_name
+
+    // This isn't an invariant, since those who held more before there was a limit keep them.
+    kept_limit = tx.keeps_rule(
+      "nobody reserves their way past the limit",
+      new_holders_are_within_limit(before, after),
+    )
+    proved require kept_limit
 
     may_end = reservations.all_old_rows(before.reservations, it => is_staff or it.owner == user_id)
     kept_end = tx.keeps_rule("only its customer or the staff can end a reservation", may_end)

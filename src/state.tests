@@ -93,6 +93,29 @@ test "nobody reserves in someone else's name" {
     == "nobody reserves in someone else's name"
 }
 
+// Bo reserves offcuts, each for a list of its own, until he holds that many.
+fn hoard(edit db: State, count: Int) {
+  for number in 4..4 + count {
+    if db.reservations.has(number) { continue }
+    list_id = "desk {number}"
+    db.lists.put(("bo", list_id), desk_for("bo"))
+    db.reservations.put(number, Private("bo", Reservation { ..opened(top_for("bo")), list_id }))
+  }
+}
+
+test "nobody reserves their way past the limit, but whoever is past it keeps what they have" {
+  rule = "nobody reserves their way past the limit"
+  var full = State { ..sample_state(), last_offcut_number: 16 }
+  for number in 4..=16 { full.offcuts.insert(number, offcut(1200)) }
+  expect broken_rule("bo", db => hoard(edit db, 10), before: full) is none
+  expect broken_rule("bo", db => hoard(edit db, 11), before: full) == rule
+
+  hoard(edit full, 12)
+  expect full.has_valid_rows()
+  expect broken_rule("bo", db => db.reservations.remove(4), before: full) is none
+  expect broken_rule("bo", db => hoard(edit db, 13), before: full) == rule
+}
+
 test "only its customer or the staff can end a reservation" {
   expect broken_rule(each("ann", "sam"), db => db.reservations.remove(3)) is none
   expect broken_rule("bo", db => db.reservations.remove(3))

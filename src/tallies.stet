@@ -12,6 +12,15 @@ pub spec fn is_for(stored: Private<Reservation>, key: (Text, Text)) -> Bool {
   stored.owner == key.0 and opened(stored).list_id == key.1
 }
 
+// How many offcuts the customer has reserved and not collected, for all of their lists.
+pub spec fn State.held_by(self, customer: Text) -> Int {
+  @reservations.entries().sum(entry => holding(entry.1, customer))
+}
+
+spec fn holding(stored: Private<Reservation>, customer: Text) -> Int {
+  if stored.owner == customer and opened(stored).collected_at is none { 1 } else { 0 }
+}
+
 // How many of the piece this reservation takes off that list.
 pub spec fn taken_by(stored: Private<Reservation>, key: (Text, Text), piece: Piece) -> Int {
   if is_for(stored, key) { opened(stored).layout.copies_of(piece) } else { 0 }

@@ -1,0 +1,90 @@
+// Nobody reserves more than 10 offcuts at a time.
+import calls { Edit }
+import tasks
+import test_tabs
+import server/scenarios { TestClient, kill, start }
+import ./account { joined, signed_in }
+import ./counter { collecting }
+import ./main { play }
+import ./mdf_jobs { mdf_list, post_mdf, still_needed }
+import ./reservations { free_numbers, releasing, reserve_as_offered, reserving }
+import ./stock
+
+with scenarios, test_tabs
+
+const at_the_limit = "You can hold 10 offcuts at a time. Collect or release one first."
+
+// Returns the staff.
+fn post_twelve_tiles() -> TestClient {
+  staff = signed_in("admin")
+  for _ in 1..=12 { _ = post_mdf(staff, 100, 100) }
+  staff
+}
+
+// Reserves the first `count` offcuts for a new list of twelve tiles, and returns its id.
+fn hold_tiles(customer: TestClient, count: Int) -> Text {
+  id = mdf_list(customer, 100, 100, 12)
+  for number in 1..=count { reserve_as_offered(customer, id, number) }
+  id
+}
+
+test "an eleventh offcut is refused until one of the ten is collected" {
+  play(() => {
+    (staff, ann) = (post_twelve_tiles(), joined("ann"))
+    id = hold_tiles(ann, 10)
+    tab = ann.open_tab("/lists/{id}/offcuts/11")
+    tab.click("Reserve this offcut")
+    expect tab.is_visible(at_the_limit)
+    expect free_numbers(ann) == [12, 11] and still_needed(ann, id) == 2
+
+    staff.send(collecting(staff, 1))
+    reserve_as_offered(ann, id, 11)
+    expect still_needed(ann, id) == 1
+  })
+}
+
+test "the limit goes for staff too, counts all of a person's lists, and outlasts a restart" {
+  play(() => {
+    staff = post_twelve_tiles()
+    holder = if each(true, false) { staff } else { joined("ann") }
+    _ = hold_tiles(holder, 10)
+    press = reserving(holder, mdf_list(holder, 100, 100, 1), 11)
+    kill()
+    start([])
+    expect holder.send(press) fails e and e.message == at_the_limit
+
+    holder.send(releasing(holder, 1))
+    holder.send(press)
+  })
+}
+
+test "of several reservations that arrive at once, just one gets the last place" {
+  set_time_limit(2m)
+  play(() => {
+    (_, ann) = (post_twelve_tiles(), joined("ann"))
+    (first, second) = (hold_tiles(ann, 9), mdf_list(ann, 100, 100, 12))
+    presses = [reserving(ann, first, 10), reserving(ann, second, 11)]
+    simulate(only: [], () => {
+      replies = tasks.map_index(2, i => ann.post_call(presses[i]))
+      expect replies.count(reply => reply.status() == 200) == 1
+      expect replies.count(reply => reply.contains(at_the_limit)) == 1
+      expect ann.send(Server.reservations.mine()).size == 10
+    })
+  })
+}
+
+test "someone at the limit is told first that an offcut is gone, theirs or laid out otherwise" {
+  play(() => {
+    (staff, ann, bo) = (post_twelve_tiles(), joined("ann"), joined("bo"))
+    id = hold_tiles(ann, 9)
+    (tenth, eleventh) = (reserving(ann, id, 10), reserving(ann, id, 11))
+    ann.send(tenth)
+    twelfth = reserving(ann, id, 12)
+    reserve_as_offered(bo, mdf_list(bo, 100, 100, 1), 12)
+    expect ann.send(twelfth) fails e and e.message.starts_with("Sorry, offcut #12 is gone.")
+    expect ann.send(tenth) fails e and e.message == "You've already reserved offcut #10."
+
+    _ = staff.send(Server.stock.set_blade(Edit.of(3, 4)))
+    expect ann.send(eleventh) fails e and e.message.starts_with("The layout has changed")
+  })
+}
