@@ -1,4 +1,4 @@
-// The cutting counter, where staff hand over what customers have reserved.
+// The cutting counter, where staff cut and hand over what customers have reserved.
 import calls { Seen }
 import server/backend { Now, User }
 import server/private_rows { Private }
@@ -7,7 +7,7 @@ import ../share/sheet { Sheet }
 import ./access
 import ./reservations { Ticket }
 import ./roles { Role }
-import ./state { State }
+import ./state { Reservation, State }
 
 pub data Order {
   key number: Int,
@@ -16,6 +16,7 @@ pub data Order {
   rack: Text,
   pieces: Int,
   reserved_at: Moment,
+  is_cut: Bool,
   needs_thinner_blade: Bool,
 }
 
@@ -32,9 +33,34 @@ export query waiting(user: User, db: State) -> List<Order> {
       rack: details.rack else "",
       pieces: details.ticket.layout.placements.size,
       reserved_at: details.ticket.reserved_at,
+      is_cut: details.is_cut,
       needs_thinner_blade: details.wider_blade is not none,
     }
   })
+}
+
+// Staff press this before they saw. A second mark is refused, so that two of them don't both start.
+export mutation mark_cut(user: User, edit db: State, seen: Seen<Ticket>) {
+  spec number_seen = seen.value.number
+  claim succeeds
+    == (user.role >= Role.staff.rank() and reservations.is_waiting_uncut(old db, user, seen.value))
+
+  // The reservation that they saw gets the mark, and nothing else changes.
+  claim db.differs_only_in_reservation(old db, number_seen)
+    and identical(db.notices, (old db).notices)
+  claim if succeeds {
+    (old db).reservation_at(number_seen) is some(held)
+      and held.id == seen.value.id
+      and db.reservation_at(number_seen) == Reservation { ..held, is_cut: true }
+  }
+
+  access.check_staff(user)
+  reservations.check_waiting_uncut(db, user, seen)
+  number = seen.value.number
+  var (customer_id, reservation) = access.reservation(db, user, number)
+  reservation.is_cut = true
+  db.reservations.put(number, Private(customer_id, reservation))
+  proof state.one_row_moves_the_tally(old db, db, number)
 }
 
 // The offcut leaves the yard. Its reservation stays, which keeps its pieces off the list.

@@ -14,6 +14,10 @@ pub fn collecting(viewer: TestClient, number: Int) -> ExportCall<()> {
   Server.counter.mark_collected(Seen.of(viewer.send(Server.reservations.one(number)).ticket))
 }
 
+pub fn marking_cut(viewer: TestClient, number: Int) -> ExportCall<()> {
+  Server.counter.mark_cut(Seen.of(viewer.send(Server.reservations.one(number)).ticket))
+}
+
 test "staff see who is waiting, longest first, and hand an offcut over" with scenarios, test_tabs {
   play(() => {
     ((_, ann, id), bo, (sam, _)) = (yard_with_bookcase(), joined("bo"), invited("sam", :staff))

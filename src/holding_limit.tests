@@ -4,7 +4,7 @@ import tasks
 import test_tabs
 import server/scenarios { TestClient, kill, start }
 import ./account { joined, signed_in }
-import ./counter { collecting }
+import ./counter { collecting, marking_cut }
 import ./main { play }
 import ./mdf_jobs { mdf_list, post_mdf, still_needed }
 import ./reservations { free_numbers, releasing, reserve_as_offered, reserving }
@@ -28,7 +28,7 @@ fn hold_tiles(customer: TestClient, count: Int) -> Text {
   id
 }
 
-test "an eleventh offcut is refused until one of the ten is collected" {
+test "an eleventh offcut is refused until one of the ten is collected, and not just cut" {
   play(() => {
     (staff, ann) = (post_twelve_tiles(), joined("ann"))
     id = hold_tiles(ann, 10)
@@ -36,6 +36,9 @@ test "an eleventh offcut is refused until one of the ten is collected" {
     tab.click("Reserve this offcut")
     expect tab.is_visible(at_the_limit)
     expect free_numbers(ann) == [12, 11] and still_needed(ann, id) == 2
+
+    staff.send(marking_cut(staff, 1))
+    expect reserve_as_offered(ann, id, 11) fails e and e.message == at_the_limit
 
     staff.send(collecting(staff, 1))
     reserve_as_offered(ann, id, 11)

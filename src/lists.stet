@@ -100,7 +100,8 @@ export mutation delete(user: User, edit db: State, seen: Seen<OwnList>) {
     }
 
     if reservation.collected_at is none {
-      fail calls.invalid("Offcut #{number} is reserved for this list. Release it first.")
+      way_out = if reservation.is_cut { "Collect" } else { "Release" }
+      fail calls.invalid("Offcut #{number} is reserved for this list. {way_out} it first.")
     }
 
     spec earlier = db

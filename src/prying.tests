@@ -5,7 +5,7 @@ import server/scenarios { TestClient, checkpoint }
 import ../share/cutting_list { Line, LineDetails }
 import ../share/packing { lay_out }
 import ../share/samples { birch_sheet }
-import ./counter { collecting }
+import ./counter { collecting, marking_cut }
 import ./lists { OwnLine, OwnList, birch_line, new_list }
 import ./people
 import ./pieces
@@ -37,6 +37,7 @@ pub fn pry_into_offcut(outsider: TestClient, ticket: Ticket, item: stock.StockIt
   resized = Edit.of(item.details, OffcutDetails { sheet: birch_sheet(900, 300) })
   _ = outsider.post_call(Server.stock.correct(item.number, resized))
   _ = outsider.post_call(Server.reservations.release(Seen.of(ticket)))
+  _ = outsider.post_call(Server.counter.mark_cut(Seen.of(ticket)))
   _ = outsider.post_call(Server.counter.mark_collected(Seen.of(ticket)))
 }
 
@@ -51,6 +52,7 @@ pub fn do_own_business(outsider: TestClient, staff: TestClient) {
   reserve_as_offered(outsider, id, number)
   outsider.send(releasing(outsider, number))
   reserve_as_offered(outsider, id, number)
+  staff.send(marking_cut(staff, number))
   staff.send(collecting(staff, number))
 
   spare = post_birch(staff, 300, 300)

@@ -48,6 +48,7 @@ export mutation reserve(
       and saved.layout == seen.value
       and saved.list_id == list_id
       and saved.collected_at is none
+      and not saved.is_cut
   }
 
   // The list still needed each of its pieces, and just those come off it.
@@ -86,10 +87,11 @@ pub data ListLink { id: Text, name: Text }
 // A ticket, with what can change without making it another reservation.
 // - `rack` is only for staff.
 // - `own_list` is none for staff, unless the reservation is theirs.
-// - `wider_blade` is the saw's blade, if that's now too wide for the layout.
+// - `wider_blade` is the saw's blade, if that's now too wide for a layout that's still to be cut.
 pub data TicketDetails {
   ticket: Ticket,
   collected_at: Moment?,
+  is_cut: Bool,
   note: Text,
   rack: Text?,
   own_list: ListLink?,
@@ -112,18 +114,22 @@ export query one(user: User, db: State, number: Int) -> TicketDetails {
       and result.ticket.id == held.id
       and result.ticket.layout == held.layout
       and result.collected_at == held.collected_at
+      and result.is_cut == held.is_cut
   }
+
+  claim if succeeds and result.is_cut { result.wider_blade is none }
 
   claim if succeeds and user.role < Role.staff.rank() { result.rack is none }
   claim if succeeds and owner != user.id { result.own_list is none }
 
   (customer_id, saved) = access.reservation(db, user, number)
-  Reservation { id, list_id, layout, reserved_at, collected_at } = saved
+  Reservation { id, list_id, layout, reserved_at, collected_at, is_cut } = saved
   offcut = db.offcuts.get(number)?.details
   suits_the_saw = (Layout { ..layout, blade: db.blade }).is_sound()
   TicketDetails {
     ticket: Ticket { number, id, customer: account.name_of(db, customer_id), layout, reserved_at },
     collected_at,
+    is_cut,
     note: offcut?.note else "",
     rack: if access.is_staff(user) { offcut?.rack } else { none },
     own_list: if access.has_reserved(db, user, number) {
@@ -131,7 +137,11 @@ export query one(user: User, db: State, number: Int) -> TicketDetails {
     } else {
       none
     },
-    wider_blade: if collected_at is none and not suits_the_saw { db.blade } else { none },
+    wider_blade: if collected_at is none and not is_cut and not suits_the_saw {
+      db.blade
+    } else {
+      none
+    },
   }
 }
 
@@ -151,7 +161,7 @@ export mutation release(
 ) {
   spec ticket = seen.value
   spec was_held = (old db).reservations.row(ticket.number)
-  claim succeeds == is_waiting(old db, user, ticket)
+  claim succeeds == is_waiting_uncut(old db, user, ticket)
   claim db.differs_only_in_reservation(old db, ticket.number)
 
   // The reservation that they saw ends, and just its pieces go back, on the list that they left.
@@ -176,7 +186,7 @@ export mutation release(
     }
   }
 
-  check_still_waiting(db, user, seen)
+  check_waiting_uncut(db, user, seen)
   number = seen.value.number
   (customer_id, _) = access.reservation(db, user, number)
   db.reservations.remove(number)
@@ -193,11 +203,24 @@ pub spec fn is_waiting(db: State, user: User, ticket: Ticket) -> Bool {
     and shown.collected_at is none
 }
 
+pub spec fn is_waiting_uncut(db: State, user: User, ticket: Ticket) -> Bool {
+  is_waiting(db, user, ticket) and db.reservation_at(ticket.number)?.is_cut == false
+}
+
 // Fails unless the reservation that the user saw is still there to release or hand over.
 pub fn check_still_waiting(db: State, user: User, seen: Seen<Ticket>) {
   current = one(user, db, seen.value.number)
   seen.check_unchanged(current.ticket)
   if current.collected_at is not none {
     fail calls.invalid("Offcut #{current.ticket.number} has already been collected.")
+  }
+}
+
+// Fails unless its offcut is also still whole.
+pub fn check_waiting_uncut(db: State, user: User, seen: Seen<Ticket>) {
+  check_still_waiting(db, user, seen)
+  number = seen.value.number
+  if access.reservation(db, user, number).1.is_cut {
+    fail calls.invalid("Offcut #{number} has already been cut.")
   }
 }

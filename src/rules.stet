@@ -40,7 +40,8 @@ fn layouts_are_as_agreed(before: State, after: State) -> Bool {
   after.reservations.all_changes(before.reservations, (_, was, now) => {
     reservation = opened(now else return true)
     if was is some(earlier) {
-      reservation == Reservation { ..opened(earlier), collected_at: reservation.collected_at }
+      Reservation { collected_at, is_cut, .. } = reservation
+      reservation == Reservation { ..opened(earlier), collected_at, is_cut }
     } else {
       reservation.layout.blade == after.blade
     }
@@ -50,6 +51,20 @@ fn layouts_are_as_agreed(before: State, after: State) -> Bool {
 fn none_collected(before: State, after: State) -> Bool {
   after.reservations.all_changes(before.reservations, (_, _, now) => {
     opened(now else return true).collected_at is none
+  })
+}
+
+fn none_cut(before: State, after: State) -> Bool {
+  after.reservations.all_changes(before.reservations, (_, _, now) => {
+    not opened(now else return true).is_cut
+  })
+}
+
+// The mark goes only with the reservation, and that goes only if the offcut has left the yard.
+fn stay_cut(before: State, after: State) -> Bool {
+  after.reservations.all_changes(before.reservations, (number, was, now) => {
+    if not opened(was else return true).is_cut { return true }
+    if now is some(stored) { opened(stored).is_cut } else { not after.offcuts.has(number) }
   })
 }
 

@@ -4,6 +4,7 @@ import test_tabs { css, wait }
 import server/scenarios
 import ./account { joined, signed_in }
 import ./busy_yard { fill_the_racks, save_cabinet }
+import ./counter { marking_cut }
 import ./main { play }
 import ./reservations { reserve_as_offered, yard_with_bookcase }
 import ./stock
@@ -28,6 +29,7 @@ test "a row is found by whatever its cells say, apart from a time" {
     fill_the_racks(staff)
     id = save_cabinet(ann)
     for number in [4, 5, 11] { reserve_as_offered(ann, id, number) }
+    staff.send(marking_cut(staff, 5))
     _ = staff.send(Server.stock.set_blade(Edit.of(3, 4)))
 
     tab = staff.open_tab(each("/counter", "/stock"))

@@ -32,6 +32,7 @@ pub data Reservation {
   layout: Layout,
   reserved_at: Moment,
   collected_at: Moment? = none,
+  is_cut: Bool = false,
 } where layout.is_sound()
 
 // The most offcuts that someone may reserve and not yet have collected.
@@ -154,6 +155,13 @@ pub State is saved_state.Stored {
       is_staff or none_collected(before, after),
     )
     proved require kept_counter
+
+    kept_saw =
+      tx.keeps_rule("only staff can mark an offcut as cut", is_staff or none_cut(before, after))
+    proved require kept_saw
+
+    kept_cut = tx.keeps_rule("a cut offcut never returns to the board", stay_cut(before, after))
+    proved require kept_cut
 
     kept_collected = tx.keeps_rule("a collection is final", stay_collected(before, after))
     proved require kept_collected

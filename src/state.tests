@@ -174,6 +174,22 @@ test "only staff can mark an offcut as collected, and that's final" {
   expect broken_rule("sam", db => db.reservations.put(3, top_for("ann")), before: later) == rule
 }
 
+fn cut_top() -> Private<Reservation> {
+  Private("ann", Reservation { ..opened(top_for("ann")), is_cut: true })
+}
+
+test "only staff can mark an offcut as cut, and it then never returns to the board" {
+  expect broken_rule("sam", db => db.reservations.put(3, cut_top())) is none
+  expect broken_rule("ann", db => db.reservations.put(each(2, 3), cut_top()))
+    == "only staff can mark an offcut as cut"
+
+  var later = sample_state()
+  later.reservations.put(3, cut_top())
+  (user, rule) = (each("ann", "sam"), "a cut offcut never returns to the board")
+  expect broken_rule(user, db => db.reservations.remove(3), before: later) == rule
+  expect broken_rule(user, db => db.reservations.put(3, top_for("ann")), before: later) == rule
+}
+
 test "only staff write a notice, and only its customer dismisses it" {
   rule = "only staff write a notice, and only its customer dismisses it"
   key: (Text, Text) = ("ann", "n")

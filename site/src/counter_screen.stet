@@ -15,23 +15,25 @@ data OrderRow {
   pieces: Int,
   rack: Text,
   reserved_at: Moment,
+  cut_mark: Text,
   warning: Text,
 }
 
 OrderRow is fields.Fields
 
 fn OrderRow.new(order: Order) -> OrderRow {
-  Order { number, customer, sheet, rack, pieces, reserved_at, needs_thinner_blade } = order
+  Order { number, customer, sheet, rack, pieces, reserved_at, is_cut, needs_thinner_blade } = order
   (stock, size) = (sheet.stock.label(), sheet.size_label())
+  cut_mark = if is_cut { "Cut" } else { "" }
   warning = if needs_thinner_blade { "Blade has changed" } else { "" }
-  OrderRow { number, tag: "#{number}", customer, stock, size, pieces, rack, reserved_at, warning }
+  OrderRow { number, tag: "#{number}", customer, stock, size, pieces, rack, reserved_at, cut_mark, warning }
 }
 
 view CounterScreen() at "/counter" in Shell {
   live orders = await Server.counter.waiting()
   live rows = @orders.map(order => OrderRow(order))
   live columns = [
-    column("customer", "Customer", filter: true, also_shows: ["warning"]),
+    column("customer", "Customer", filter: true, also_shows: ["cut_mark", "warning"]),
     column("number", "Offcut", also_shows: ["tag"]),
     column("stock", "Material"),
     column("size", "Size", sortable: false),
@@ -59,6 +61,7 @@ view CounterScreen() at "/counter" in Shell {
           >
             {row.customer}
           </a>
+          if not row.cut_mark.is_empty() { " " <span class="badge primary">{row.cut_mark}</span> }
           if not row.warning.is_empty() { " " <span class="badge warning">{row.warning}</span> }
         }
         "number" => <span class="tag">{row.tag}</span>

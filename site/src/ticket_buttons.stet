@@ -1,10 +1,10 @@
-// The ways to end a reservation.
+// Marking a reservation as cut, and the ways to end one.
 import calls
 import router
 import widgets/dialog
 import widgets/toasts
 import ../../src/counter
-import ../../src/reservations { Ticket }
+import ../../src/reservations { Ticket, TicketDetails }
 import ./parts { Field }
 
 pub view CustomerRelease(ticket: Ticket, list_id: Text) {
@@ -48,6 +48,45 @@ pub view StaffRelease(ticket: Ticket) {
         <footer>
           <button type="button" on.click={@is_asking = false}>"Cancel"</button>
           <button class="primary">"Release it"</button>
+        </footer>
+      </form>
+    </dialog.Dialog>
+  }
+}
+
+pub view BladeWarning(details: TicketDetails) {
+  if details.wider_blade is some(blade) {
+    <p class="alert warning">
+      "This was laid out for a {details.ticket.layout.blade} mm blade, and the saw's is now {blade} mm, which would leave pieces too small. It needs a thinner blade, or else releasing and reserving again."
+    </p>
+  }
+}
+
+// This draws its own dialog, so that the warning appears even if the blade changes while it's open.
+pub view CutButton(details: TicketDetails) {
+  live ticket = details.ticket
+  live decision = calls.deciding_on(@ticket)
+
+  // The ticket's id, so that the question goes if another reservation takes its place.
+  var asking_about: Text? = none
+
+  <button on.click={@asking_about = @ticket.id}>"Mark as cut"</button>
+  if @asking_about == @ticket.id {
+    <dialog.Dialog aria-label="Mark offcut #{@ticket.number} as cut?" on.close={@asking_about = none}>
+      <form
+        on.submit={
+          await Server.counter.mark_cut(@decision.seen)
+          toasts.show("Offcut #{@ticket.number} is marked as cut.", kind: :success)
+        }
+      >
+        <h2>"Mark offcut #{@ticket.number} as cut?"</h2>
+        <p class="muted">
+          "Do this before you saw it for {@ticket.customer}. It can't be undone, and the offcut can never go back on the board."
+        </p>
+        <BladeWarning details={details}/>
+        <footer>
+          <button type="button" on.click={@asking_about = none}>"Cancel"</button>
+          <button class="primary">"Yes, mark it as cut"</button>
         </footer>
       </form>
     </dialog.Dialog>

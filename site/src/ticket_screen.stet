@@ -8,7 +8,7 @@ import ./diagram { Diagram }
 import ./frame { Shell }
 import ./parts { BackLink, SheetSummary }
 import ./steps { CuttingSteps }
-import ./ticket_buttons { CollectButton, CustomerRelease, StaffRelease }
+import ./ticket_buttons { BladeWarning, CollectButton, CustomerRelease, CutButton, StaffRelease }
 
 view TicketScreen(number: Int) at "/reservations/{number}" in Shell {
   live details = await Server.reservations.one(number)
@@ -40,11 +40,7 @@ view TicketPage(details: TicketDetails, is_at_counter: Bool) {
       <Icon name={icons.printer}/>"Print"
     </button>
   </header>
-  if details.wider_blade is some(blade) {
-    <p class="alert warning">
-      "This was laid out for a {@ticket.layout.blade} mm blade, and the saw's is now {blade} mm, which would leave pieces too small. It needs a thinner blade, or else releasing and reserving again."
-    </p>
-  }
+  <BladeWarning details={details}/>
   <div class="with-sidebar">
     <Diagram layout={@ticket.layout}/>
     <aside class="card stack">
@@ -67,6 +63,9 @@ view Facts(details: TicketDetails) {
     if details.collected_at is some(collected_at) {
       <dt>"Collected"</dt>
       <dd><RelativeTime at={collected_at} is_past={true}/></dd>
+    } else if details.is_cut {
+      <dt>"Status"</dt>
+      <dd><span class="badge primary">"Cut"</span></dd>
     }
     if details.rack is some(rack) and not rack.is_blank() {
       <dt>"Rack"</dt>
@@ -83,13 +82,20 @@ view Outcome(details: TicketDetails, is_at_counter: Bool) {
   } else {
     <div class="stack screen-only">
       if not is_at_counter and details.own_list is some(list) {
-        <p class="alert success">
-          "It's held for you. Ask for #{@ticket.number} at the cutting counter."
-        </p>
-        <CustomerRelease ticket={@ticket} list_id={list.id}/>
+        if details.is_cut {
+          <p class="alert success">
+            "It's been cut for you, so it can't be released. Ask at the counter for #{@ticket.number}."
+          </p>
+        } else {
+          <p class="alert success">
+            "It's held for you. Ask for #{@ticket.number} at the cutting counter."
+          </p>
+          <CustomerRelease ticket={@ticket} list_id={list.id}/>
+        }
       } else {
+        if not details.is_cut { <CutButton details={details}/> }
         <CollectButton ticket={@ticket}/>
-        <StaffRelease ticket={@ticket}/>
+        if not details.is_cut { <StaffRelease ticket={@ticket}/> }
       }
     </div>
   }

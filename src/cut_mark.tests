@@ -1,0 +1,126 @@
+// Staff mark an offcut as cut before they saw it.
+import calls { Edit, Seen }
+import tasks
+import test_tabs { becomes_true, css, wait }
+import server/scenarios { kill, start }
+import ./account { joined }
+import ./counter { collecting, marking_cut }
+import ./lists
+import ./main { play }
+import ./matches { drawn_pieces }
+import ./mdf_jobs { save_shelves, shelf_job, still_needed }
+import ./reservations { free_numbers, releasing, reserve_as_offered, yard_with_bookcase }
+import ./stock
+
+with scenarios, test_tabs
+
+const already_cut = "Offcut #1 has already been cut."
+
+test "once staff confirm the mark, every screen says Cut, and none offers Release" {
+  play(() => {
+    (staff, ann, id) = yard_with_bookcase()
+    for number in 1..=2 { reserve_as_offered(ann, id, number) }
+    (tab, counter) = (ann.open_tab("/reservations/1"), staff.open_tab("/counter/1"))
+    counter.click("Mark as cut")
+    expect counter.count(css("dialog .warning")) == 0
+    counter.click("Cancel")
+    expect not ann.send(Server.reservations.one(1)).is_cut
+
+    counter.click("Mark as cut")
+    counter.click("Yes, mark it as cut")
+    expect counter.is_visible("Offcut #1 is marked as cut.")
+    expect counter.is_visible("Cut") and counter.is_visible("Mark as collected")
+    expect not counter.is_visible("Release") and not counter.is_visible("Mark as cut")
+    expect becomes_true(5s, () => tab.is_visible("Cut")) and not tab.is_visible("Release")
+    expect tab.has_text(css(".alert"), "Ask at the counter")
+    tab.visit("/reservations")
+    expect tab.texts(css(".ticket .badge")) == ["Reserved", "Cut"]
+
+    counter.visit("/counter")
+    counter.type("Search", each("Cut", "cut"))
+    wait(1s)
+    expect counter.texts(css("tbody .tag")) == ["#1"]
+      and counter.texts(css("tbody .badge")) == ["Cut"]
+
+    staff.send(collecting(staff, 1))
+    expect becomes_true(5s, () => tab.texts(css(".ticket .badge")) == ["Reserved", "Collected"])
+  })
+}
+
+test "a cut offcut can't be released from pages that were opened earlier, or after a restart" {
+  play(() => {
+    (staff, ann, id) = shelf_job()
+    reserve_as_offered(ann, id, 1)
+    tabs = [ann.open_tab("/reservations/1"), staff.open_tab("/counter/1")]
+    for tab in tabs {
+      tab.set_network(:late_request(2s))
+      tab.click("Release")
+      tab.click("Release it")
+    }
+
+    staff.send(marking_cut(staff, 1))
+    expect becomes_true(10s, () => tabs.all(tab => tab.is_visible(already_cut)))
+
+    kill()
+    start([])
+    expect ann.send(releasing(ann, 1)) fails e and e.message == already_cut
+    expect staff.send(marking_cut(staff, 1)) fails e and e.message == already_cut
+    expect ann.send(Server.lists.delete(Seen.of(ann.send(Server.lists.one(id))))) fails e
+      and e.message == "Offcut #1 is reserved for this list. Collect it first."
+    expect still_needed(ann, id) == 0 and free_numbers(ann) == []
+    expect ann.open_tab("/reservations/1").is_visible("Cut")
+  })
+}
+
+test "if a release and a cut mark come at once, just one of them happens" {
+  play(() => {
+    (staff, ann, id) = shelf_job()
+    reserve_as_offered(ann, id, 1)
+    presses = [(copy ann, releasing(ann, 1)), (copy staff, marking_cut(staff, 1))]
+    simulate(only: [], () => {
+      statuses = tasks.map_index(2, i => presses[i].0.post_call(presses[i].1).status())
+      expect statuses == (if free_numbers(ann).has(1) { [200, 404] } else { [400, 200] })
+    })
+  })
+}
+
+test "a mark that was meant for one reservation doesn't land on the next" {
+  play(() => {
+    ((staff, ann, id), bo) = (shelf_job(), joined("bo"))
+    reserve_as_offered(ann, id, 1)
+    late = marking_cut(staff, 1)
+    expect ann.send(late) fails e and e.kind is :forbidden
+
+    ann.send(releasing(ann, 1))
+    expect staff.send(late) fails e and e.kind is :not_found
+    next = if each(true, false) { bo } else { ann }
+    reserve_as_offered(next, save_shelves(next), 1)
+    expect staff.send(late) fails e and e.code == "changed_elsewhere"
+    expect not next.send(Server.reservations.one(1)).is_cut
+    next.send(releasing(next, 1))
+  })
+}
+
+test "the question about the mark repeats the blade's warning, which goes once it's cut" {
+  play(() => {
+    (staff, ann, id) = shelf_job()
+    reserve_as_offered(ann, id, 1)
+    (ticket, tiles) = (ann.open_tab("/reservations/1"), ann.open_tab("/reservations"))
+    (counter, saw) = (staff.open_tab("/counter"), staff.open_tab("/counter/1"))
+    (tabs, pieces) = ([copy ticket, tiles, counter, copy saw], drawn_pieces(ticket, ".diagram"))
+
+    is_already_asking = each(false, true)
+    if is_already_asking { saw.click("Mark as cut") }
+    _ = staff.send(Server.stock.set_blade(Edit.of(3, 10)))
+    wait(5s)
+    expect tabs.all(tab => tab.count(css(".warning")) > 0)
+    if not is_already_asking { saw.click("Mark as cut") }
+    expect saw.has_text(css("dialog .warning"), "for a 3 mm blade, and the saw's is now 10 mm")
+
+    saw.click("Yes, mark it as cut")
+    wait(5s)
+    expect tabs.all(tab => tab.count(css(".warning")) == 0)
+    expect drawn_pieces(ticket, ".diagram") == pieces and pieces.size == 2
+    expect ann.send(Server.reservations.one(1)).ticket.layout.blade == 3
+  })
+}
