@@ -1,13 +1,13 @@
 // The cutting counter, where staff cut and hand over what customers have reserved.
 import calls { Seen }
-import server/backend { Now, User }
+import server/backend { Now, Tx, User }
 import server/private_rows { Private }
 import ../share/piece { Piece }
 import ../share/sheet { Sheet }
 import ./access
 import ./reservations { Ticket }
 import ./roles { Role }
-import ./state { Reservation, State }
+import ./state { Note, Reservation, State }
 
 pub data Order {
   key number: Int,
@@ -84,4 +84,28 @@ export mutation mark_collected(user: User, edit db: State, now: Now, seen: Seen<
   db.reservations.put(number, Private(customer_id, reservation))
   db.offcuts.remove(number)
   proof state.one_row_moves_the_tally(old db, db, number)
+}
+
+// For an offcut that's cut or damaged. This is one change, so nobody can reserve it in between.
+export mutation release_and_remove(
+  user: User,
+  edit db: State,
+  edit tx: Tx,
+  seen: Seen<Ticket>,
+  reason: Note = "",
+) {
+  spec ticket = seen.value
+  claim succeeds == (user.role >= Role.staff.rank() and reservations.is_waiting(old db, user, ticket))
+  claim if succeeds { db.offcuts.row(ticket.number) is none }
+  claim if succeeds { reservations.has_ended(old db, db, ticket) }
+  claim if succeeds { reservations.has_told_customer(old db, db, user, ticket.number, reason) }
+
+  // No other offcut or reservation is touched.
+  claim db.offcuts.differs_only_at((old db).offcuts, ticket.number)
+    and db.differs_only_in_reservation(State { ..old db, offcuts: db.offcuts }, ticket.number)
+
+  access.check_staff(user)
+  reservations.check_still_waiting(db, user, seen)
+  reservations.end(edit db, edit tx, user, seen.value.number, reason)
+  db.offcuts.remove(seen.value.number)
 }

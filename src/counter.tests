@@ -18,6 +18,11 @@ pub fn marking_cut(viewer: TestClient, number: Int) -> ExportCall<()> {
   Server.counter.mark_cut(Seen.of(viewer.send(Server.reservations.one(number)).ticket))
 }
 
+pub fn removing(viewer: TestClient, number: Int, reason: Note = "") -> ExportCall<()> {
+  seen = Seen.of(viewer.send(Server.reservations.one(number)).ticket)
+  Server.counter.release_and_remove(seen, reason: reason)
+}
+
 test "staff see who is waiting, longest first, and hand an offcut over" with scenarios, test_tabs {
   play(() => {
     ((_, ann, id), bo, (sam, _)) = (yard_with_bookcase(), joined("bo"), invited("sam", :staff))

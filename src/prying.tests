@@ -5,7 +5,7 @@ import server/scenarios { TestClient, checkpoint }
 import ../share/cutting_list { Line, LineDetails }
 import ../share/packing { lay_out }
 import ../share/samples { birch_sheet }
-import ./counter { collecting, marking_cut }
+import ./counter { collecting, marking_cut, removing }
 import ./lists { OwnLine, OwnList, birch_line, new_list }
 import ./people
 import ./pieces
@@ -39,6 +39,7 @@ pub fn pry_into_offcut(outsider: TestClient, ticket: Ticket, item: stock.StockIt
   _ = outsider.post_call(Server.reservations.release(Seen.of(ticket)))
   _ = outsider.post_call(Server.counter.mark_cut(Seen.of(ticket)))
   _ = outsider.post_call(Server.counter.mark_collected(Seen.of(ticket)))
+  _ = outsider.post_call(Server.counter.release_and_remove(Seen.of(ticket)))
 }
 
 // The outsider uses each of those calls on a list and offcuts of their own, where it works.
@@ -47,6 +48,10 @@ pub fn do_own_business(outsider: TestClient, staff: TestClient) {
   id = new_list(outsider, "Stool", [seat, seat])
   outsider.send(Server.pieces.remove(id, Seen.of(Line(1, seat))))
   _ = outsider.send(Server.pieces.change(id, 0, Edit.of(seat, LineDetails { ..seat, quantity: 2 })))
+
+  damaged = post_birch(staff, 300, 300)
+  reserve_as_offered(outsider, id, damaged)
+  staff.send(removing(staff, damaged))
 
   number = post_birch(staff, 300, 300)
   reserve_as_offered(outsider, id, number)

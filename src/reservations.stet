@@ -160,34 +160,43 @@ export mutation release(
   reason: Note = "",
 ) {
   spec ticket = seen.value
-  spec was_held = (old db).reservations.row(ticket.number)
   claim succeeds == is_waiting_uncut(old db, user, ticket)
   claim db.differs_only_in_reservation(old db, ticket.number)
-
-  // The reservation that they saw ends, and just its pieces go back, on the list that they left.
-  claim if succeeds {
-    db.reservations.row(ticket.number) is none
-      and was_held?.owner is some(customer)
-      and (old db).reservation_at(ticket.number) is some(held)
-      and held.id == ticket.id
-      and held.collected_at is none
-      and (old db).needs_less_than(db, (customer, held.list_id), ticket.layout)
-  }
-
-  // Its customer is told, unless they released it themselves.
-  claim if succeeds and was_held?.owner is some(customer) {
-    if customer == user.id {
-      identical(db.notices, (old db).notices)
-    } else {
-      any id: Text {
-        db.notices.row((customer, id))
-          == Private(customer, ReleaseNotice { number: ticket.number, reason })
-      }
-    }
-  }
+  claim if succeeds { has_ended(old db, db, ticket) }
+  claim if succeeds { has_told_customer(old db, db, user, ticket.number, reason) }
 
   check_waiting_uncut(db, user, seen)
-  number = seen.value.number
+  end(edit db, edit tx, user, seen.value.number, reason)
+}
+
+// The reservation on the ticket has ended, and just its pieces are back, on the list that they
+// left.
+pub spec fn has_ended(was: State, now: State, ticket: Ticket) -> Bool {
+  now.reservations.row(ticket.number) is none
+    and was.reservations.row(ticket.number)?.owner is some(customer)
+    and was.reservation_at(ticket.number) is some(held)
+    and held.id == ticket.id
+    and held.collected_at is none
+    and was.needs_less_than(now, (customer, held.list_id), ticket.layout)
+}
+
+// Its customer has a notice, unless they released it themselves.
+pub spec fn has_told_customer(
+  was: State,
+  now: State,
+  user: User,
+  number: Int,
+  reason: Note,
+) -> Bool {
+  customer = was.reservations.row(number)?.owner else return false
+  if customer == user.id { return identical(now.notices, was.notices) }
+  any id: Text {
+    now.notices.row((customer, id)) == Private(customer, ReleaseNotice { number, reason })
+  }
+}
+
+// This leaves the offcut on the board, so the caller has to remove one that has been cut.
+pub fn end(edit db: State, edit tx: Tx, user: User, number: Int, reason: Note) {
   (customer_id, _) = access.reservation(db, user, number)
   db.reservations.remove(number)
   if customer_id != user.id {

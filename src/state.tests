@@ -188,6 +188,12 @@ test "only staff can mark an offcut as cut, and it then never returns to the boa
   (user, rule) = (each("ann", "sam"), "a cut offcut never returns to the board")
   expect broken_rule(user, db => db.reservations.remove(3), before: later) == rule
   expect broken_rule(user, db => db.reservations.put(3, top_for("ann")), before: later) == rule
+  expect broken_rule("sam", db => release_and_remove(edit db), before: later) is none
+}
+
+fn release_and_remove(edit db: State) {
+  db.reservations.remove(3)
+  db.offcuts.remove(3)
 }
 
 test "only staff write a notice, and only its customer dismisses it" {

@@ -54,6 +54,37 @@ pub view StaffRelease(ticket: Ticket) {
   }
 }
 
+pub view RemoveButton(ticket: Ticket) {
+  live decision = calls.deciding_on(ticket)
+  live question = "Release and remove offcut #{ticket.number}?"
+
+  // The ticket's id, so that the question goes if another reservation takes its place.
+  var asking_about: Text? = none
+
+  <button on.click={@asking_about = ticket.id}>"Release and remove"</button>
+  if @asking_about == ticket.id {
+    <dialog.Dialog aria-label={@question} on.close={@asking_about = none}>
+      <form
+        on.submit={
+          await Server.counter.release_and_remove(@decision.seen, form)
+          router.push("/counter")
+          toasts.show("Offcut #{ticket.number} is released and removed.")
+        }
+      >
+        <h2>{@question}</h2>
+        <p class="muted">
+          "It leaves the yard for good. Its pieces go back on the list, and {ticket.customer} is told."
+        </p>
+        <Field label="Reason to give them" name="reason" placeholder="Optional" autofocus/>
+        <footer>
+          <button type="button" on.click={@asking_about = none}>"Cancel"</button>
+          <button class="danger">"Release and remove it"</button>
+        </footer>
+      </form>
+    </dialog.Dialog>
+  }
+}
+
 pub view BladeWarning(details: TicketDetails) {
   if details.wider_blade is some(blade) {
     <p class="alert warning">

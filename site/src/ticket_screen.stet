@@ -8,7 +8,7 @@ import ./diagram { Diagram }
 import ./frame { Shell }
 import ./parts { BackLink, SheetSummary }
 import ./steps { CuttingSteps }
-import ./ticket_buttons { BladeWarning, CollectButton, CustomerRelease, CutButton, StaffRelease }
+import ./ticket_buttons { BladeWarning, CollectButton, CustomerRelease, CutButton, RemoveButton, StaffRelease }
 
 view TicketScreen(number: Int) at "/reservations/{number}" in Shell {
   live details = await Server.reservations.one(number)
@@ -96,6 +96,7 @@ view Outcome(details: TicketDetails, is_at_counter: Bool) {
         if not details.is_cut { <CutButton details={details}/> }
         <CollectButton ticket={@ticket}/>
         if not details.is_cut { <StaffRelease ticket={@ticket}/> }
+        <RemoveButton ticket={@ticket}/>
       }
     </div>
   }

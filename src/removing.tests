@@ -1,0 +1,108 @@
+// Staff release a reservation and remove its offcut, in one step.
+import tasks
+import test_tabs { becomes_true, css, wait }
+import server/scenarios { kill, start }
+import ./account { joined }
+import ./counter { collecting, marking_cut, removing }
+import ./main { play }
+import ./mdf_jobs { post_mdf, save_shelves, shelf_job, still_needed }
+import ./release_notices
+import ./reservations { free_numbers, releasing, reserve_as_offered, reserving }
+import ./stock
+
+with scenarios, test_tabs
+
+test "the pieces go back, the customer is told why, and the offcut leaves the yard, cut or not" {
+  play(() => {
+    (staff, ann, id) = shelf_job()
+    reserve_as_offered(ann, id, 1)
+    if each(true, false) { staff.send(marking_cut(staff, 1)) }
+    kill()
+    start([])
+    counter = staff.open_tab("/counter/1")
+    counter.click("Release and remove")
+    counter.type("Reason to give them", "Split")
+    expect still_needed(ann, id) == 0
+    counter.click("Release and remove it")
+    expect counter.address() == "/counter"
+      and counter.is_visible("Nothing is waiting to be collected.")
+
+    told = "The yard has released offcut #1, so its pieces are back on your list. “Split”"
+    expect ann.open_tab("/").is_visible(told) and still_needed(ann, id) == 2
+    expect free_numbers(ann) == [] and staff.send(Server.stock.list()).is_empty()
+    expect post_mdf(staff, 603, 400) == 2
+  })
+}
+
+test "only staff remove a reserved offcut, and only for the reservation that they saw" {
+  play(() => {
+    ((staff, ann, id), bo) = (shelf_job(), joined("bo"))
+    reserve_as_offered(ann, id, 1)
+    late = removing(staff, 1)
+    expect ann.send(late) fails e and e.kind is :forbidden
+
+    ann.send(releasing(ann, 1))
+    expect staff.send(late) fails e and e.kind is :not_found
+    reserve_as_offered(bo, save_shelves(bo), 1)
+    expect staff.send(late) fails e and e.code == "changed_elsewhere"
+    bo.send(releasing(bo, 1))
+    expect free_numbers(bo) == [1] and bo.send(Server.release_notices.mine()).is_empty()
+  })
+}
+
+test "a page that's left open doesn't cut or remove the next customer's reservation" {
+  play(() => {
+    ((staff, ann, id), bo) = (shelf_job(), joined("bo"))
+    by_bo = reserving(bo, save_shelves(bo), 1)
+    reserve_as_offered(ann, id, 1)
+    (button, answer) =
+      each(("Mark as cut", "Yes, mark it as cut"), ("Release and remove", "Release and remove it"))
+    (counter, was_asking) = (staff.open_tab("/counter/1"), each(true, false))
+    if was_asking { counter.click(button) }
+
+    // The page goes straight from one reservation to the next.
+    counter.set_network(:offline)
+    ann.send(releasing(ann, 1))
+    bo.send(by_bo)
+    counter.set_network(:ok)
+    expect becomes_true(30s, () => counter.texts(css(".facts dd")).has("bo"))
+    expect not counter.is_visible(answer)
+
+    wait(1s)
+    counter.click(button)
+    counter.click(answer)
+    expect counter.has_text(css("body"), "changed")
+    bo.send(releasing(bo, 1))
+  })
+}
+
+test "a collected offcut can't be marked as cut, or released and removed" {
+  play(() => {
+    (staff, ann, id) = shelf_job()
+    reserve_as_offered(ann, id, 1)
+    staff.send(collecting(staff, 1))
+    for press in [marking_cut(staff, 1), removing(staff, 1)] {
+      expect staff.send(press) fails e and e.message == "Offcut #1 has already been collected."
+    }
+
+    expect still_needed(ann, id) == 0
+  })
+}
+
+test "nobody can reserve an offcut before, while or after it's released and removed" {
+  play(() => {
+    ((staff, ann, id), bo) = (shelf_job(), joined("bo"))
+    (press, gone) = (reserving(bo, save_shelves(bo), 1), "Sorry, offcut #1 is gone.")
+    reserve_as_offered(ann, id, 1)
+    expect bo.post_call(press).contains(gone)
+
+    presses = [(copy staff, removing(staff, 1, reason: "Damaged")), (copy bo, copy press)]
+    simulate(only: [], () => {
+      replies = tasks.map_index(2, i => presses[i].0.post_call(presses[i].1))
+      expect replies[0].status() == 200 and replies[1].contains(gone)
+    })
+
+    expect bo.post_call(press).contains(gone)
+    expect ann.send(Server.release_notices.mine()).map(notice => notice.reason) == ["Damaged"]
+  })
+}
