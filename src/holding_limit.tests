@@ -1,14 +1,14 @@
 // Nobody reserves more than 10 offcuts at a time.
 import calls { Edit }
 import tasks
-import test_tabs
+import test_tabs { wait }
 import server/scenarios { TestClient, kill, start }
 import ./account { joined, signed_in }
 import ./counter { collecting, marking_cut }
 import ./main { play }
 import ./mdf_jobs { mdf_list, post_mdf, still_needed }
 import ./reservations { free_numbers, releasing, reserve_as_offered, reserving }
-import ./stock
+import ./stock { correct_offcut }
 
 with scenarios, test_tabs
 
@@ -89,5 +89,21 @@ test "someone at the limit is told first that an offcut is gone, theirs or laid 
 
     _ = staff.send(Server.stock.set_blade(Edit.of(3, 4)))
     expect ann.send(eleventh) fails e and e.message.starts_with("The layout has changed")
+  })
+}
+
+test "the limit is told before a changed note, which still has to be looked at afterwards" {
+  play(() => {
+    (staff, ann) = (post_twelve_tiles(), joined("ann"))
+    tab = ann.open_tab("/lists/{hold_tiles(ann, 10)}/offcuts/11")
+    correct_offcut(staff, 11, note: "$5")
+    wait(5s)
+    tab.click("Reserve this offcut")
+    expect tab.is_visible(at_the_limit)
+
+    staff.send(collecting(staff, 1))
+    wait(5s)
+    tab.click("Reserve this offcut")
+    expect tab.is_visible("The note has changed since you saw it. Please look again.")
   })
 }

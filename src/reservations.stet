@@ -18,7 +18,8 @@ import ./state { Note, ReleaseNotice, Reservation, State, max_held }
 pub data Ticket { key number: Int, id: Text, customer: Text, layout: Layout, reserved_at: Moment }
 
 // `seen` is only compared. The layout that's saved is worked out here, in the same change that
-// finds the offcut free, and changes happen one at a time.
+// finds the offcut free, and changes happen one at a time. `seen_note` is none if the note has
+// changed on their screen, where they may not have noticed.
 export mutation reserve(
   user: User,
   edit db: State,
@@ -27,15 +28,16 @@ export mutation reserve(
   list_id: Text,
   number: Int,
   seen: Seen<Layout>,
+  seen_note: Text?,
 ) {
   spec key = (user.id, list_id)
 
-  // It's accepted just when the list is theirs, the layout that they saw is still on offer, and
-  // they have room for another offcut.
+  // It's accepted just when the list is theirs, the layout and note that they saw are still on
+  // offer, and they have room for another offcut.
   claim if (old db).reservations.row(number) is not none { fails }
   claim if (old db).lists.row(key)?.owner != user.id { fails }
   claim if needed_pieces(old db, user, list_id) returns needed {
-    succeeds == (is_on_offer(old db, number, seen.value, needed) and (old db).held_by(user.id) < 10)
+    succeeds == (is_on_offer(old db, number, seen.value, needed) and (old db).held_by(user.id) < 10 and (old db).offcuts.row(number)?.details.note == seen_note)
   }
 
   claim if succeeds { db.held_by(user.id) <= 10 }
@@ -56,8 +58,8 @@ export mutation reserve(
     (old db).needs_all(key, seen.value) and db.needs_less_than(old db, key, seen.value)
   }
 
-  layout = match offer_status(db, user, list_id, number) {
-    :fits(fitting) => fitting.layout
+  (layout, note) = match offer_status(db, user, list_id, number) {
+    :fits(fitting) => (fitting.layout, fitting.note)
     :yours => fail calls.invalid("You've already reserved offcut #{number}.")
     :gone => fail calls.invalid("Sorry, offcut #{number} is gone. Nothing was reserved.")
     :does_not_fit => fail calls.invalid("None of the pieces that you need fit on it any more.")
@@ -69,6 +71,10 @@ export mutation reserve(
   )
   if access.held_count(db, user) >= max_held {
     fail calls.invalid("You can hold {max_held} offcuts at a time. Collect or release one first.")
+  }
+
+  if seen_note != note {
+    fail calls.invalid("The note has changed since you saw it. Please look again.").with_code("note_changed")
   }
 
   reservation = Reservation { id: tx.new_id(), list_id, layout, reserved_at: now }

@@ -8,20 +8,26 @@ import ./account { joined, signed_in }
 import ./board
 import ./lists { birch_line, save_bookcase }
 import ./main { play }
+import ./matches { Match }
 import ./pieces
 import ./prying { do_own_business, pry_into_list, pry_into_offcut }
 import ./stock { OffcutDetails, post_birch }
 import ../share/sheet
 
-fn offered(customer: TestClient, list_id: Str, number: Int) -> Layout {
+fn on_offer(customer: TestClient, list_id: Str, number: Int) -> Match {
   :fits(fitting) =
     customer.send(Server.matches.offer(list_id, number)).status else panic("no offer")
-  fitting.layout
+  fitting
+}
+
+fn offered(customer: TestClient, list_id: Str, number: Int) -> Layout {
+  on_offer(customer, list_id, number).layout
 }
 
 // The call that the Reserve button would make, if the offer were on the screen now.
 pub fn reserving(customer: TestClient, list_id: Str, number: Int) -> ExportCall<()> {
-  Server.reservations.reserve(list_id, number, Seen.of(offered(customer, list_id, number)))
+  fitting = on_offer(customer, list_id, number)
+  Server.reservations.reserve(list_id, number, Seen.of(fitting.layout), fitting.note)
 }
 
 pub fn reserve_as_offered(customer: TestClient, list_id: Str, number: Int) {

@@ -11,11 +11,20 @@ import ./lists { save_bookcase }
 import ./main { play }
 import ./prying { do_own_business }
 import ./reservations { reserve_as_offered }
+import ./state { Note, Rack }
 
 // Posts an offcut of 18 mm birch plywood with its grain along its length, and returns its number.
 pub fn post_birch(staff: TestClient, length: Length, width: Length) -> Int {
   sheet = Sheet { stock: birch, length, width, grain: :along_length }
   staff.send(Server.stock.post(OffcutDetails { sheet }))
+}
+
+// Changes an offcut's note or rack, as its form would.
+pub fn correct_offcut(staff: TestClient, number: Int, note: Note? = none, rack: Rack? = none) {
+  items = staff.send(Server.stock.list())
+  was = (items.first_where(it => it.number == number) else panic("it isn't in the yard")).details
+  corrected = OffcutDetails { ..was, note: note else was.note, rack: rack else was.rack }
+  _ = staff.send(Server.stock.correct(number, Edit.of(was, corrected)))
 }
 
 fn board_sheets(viewer: TestClient) -> List<Sheet> {

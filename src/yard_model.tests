@@ -228,7 +228,7 @@ fn Yard.reserve(edit self, project: Project, wanted: Int) {
   sheet = copy (@sheets.get(wanted) else birch_sheet(1253, 300))
   fresh = (wanted, lay_out(sheet, @blade, @needed(project)))
   (number, layout) = @plans[Int(project)].seen.take() else fresh
-  call = Server.reservations.reserve(@plans[Int(project)].id, number, Seen.of(layout))
+  call = Server.reservations.reserve(@plans[Int(project)].id, number, Seen.of(layout), "")
   if @attempt(project.owner, call, @offer(project, number) == layout) {
     @holds[number] = Hold { project, layout }
   }

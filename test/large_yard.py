@@ -68,7 +68,8 @@ def check(client):
     assert set(client.timed("hints/on_lists").values()) == {1000}
     assert len(client.timed("stock/list")) == 1000
 
-    client.timed("reservations/reserve", list_id=list_id, number=best["number"], seen=best["layout"])
+    offer = {"number": best["number"], "seen": best["layout"], "seen_note": best["note"]}
+    client.timed("reservations/reserve", list_id=list_id, **offer)
     assert client.timed("board/browse", page=1)["postings"]["total"] == 999
     assert all(line["needed"] == 0 for line in client.timed("lists/mine")[0]["lines"])
 

@@ -22,7 +22,7 @@ view OfferScreen(list_id: Text, number: Int) at "/lists/{list_id}/offcuts/{numbe
     </hgroup>
   </header>
   match @offer.status {
-    :fits(fitting) => <Proposal list_id={list_id} fitting={fitting}/>
+    :fits(fitting) => <Proposal key={fitting.number} list_id={list_id} fitting={fitting}/>
     :does_not_fit => <NoOffer list_id={list_id}>
       "None of the pieces that you need fit on this offcut."
     </NoOffer>
@@ -41,8 +41,22 @@ view Proposal(list_id: Text, fitting: Match) {
   live layout = fitting.layout
   live decision = calls.deciding_on(@layout)
 
+  // The screen follows a change to the note, but it counts as seen only once they've been told. This
+  // isn't part of `decision`, which would stop the press before the server's other refusals.
+  var known_note = fitting.note
+
   fn reserve() {
-    await Server.reservations.reserve(list_id, fitting.number, @decision.seen)
+    seen_note: Text? = if fitting.note == @known_note { fitting.note } else { none }
+    await Server.reservations.reserve(list_id, fitting.number, @decision.seen, seen_note) catch e {
+      if e.code == "note_changed" {
+        // The new note may not have reached the screen yet.
+        offer = await Server.matches.offer(list_id, fitting.number)
+        if offer.status is :fits(current) { @known_note = current.note }
+      }
+
+      fail e
+    }
+
     router.replace("/reservations/{fitting.number}")
   }
 

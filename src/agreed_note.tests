@@ -1,0 +1,74 @@
+// An offcut's note is part of the deal.
+import calls { Edit }
+import test_tabs { becomes_true, css, wait }
+import server/scenarios
+import ./account { joined }
+import ./main { play }
+import ./mdf_jobs { save_shelves, shelf_job }
+import ./reservations { free_numbers, reserve_as_offered, reserving }
+import ./state { Note }
+import ./stock { correct_offcut }
+
+with scenarios, test_tabs
+
+const note_changed = "The note has changed since you saw it. Please look again."
+
+test "a changed note stops Reserve until it's been looked at, and a changed rack doesn't" {
+  play(() => {
+    (staff, ann, id) = shelf_job(note: "$24")
+    tab = ann.open_tab("/lists/{id}/offcuts/1")
+    if each("on the screen first", "as the press is on its way") == "on the screen first" {
+      correct_offcut(staff, 1, note: "$240, cracked")
+      wait(5s)
+      tab.click("Reserve this offcut")
+    } else {
+      tab.set_network(:late_request(2s))
+      tab.click("Reserve this offcut")
+      correct_offcut(staff, 1, note: "$240, cracked")
+    }
+
+    expect becomes_true(10s, () => tab.is_visible(note_changed))
+    expect tab.texts(css(".note")) == ["$240, cracked"] and free_numbers(ann) == [1]
+
+    correct_offcut(staff, 1, rack: "B2")
+    wait(5s)
+    tab.click("Reserve this offcut")
+    expect tab.address() == "/reservations/1"
+  })
+}
+
+test "a note that's added, dropped or altered at all stops Reserve" {
+  play(() => {
+    (was, now): (Note, Note) = each(("", "$24"), ("$24", ""), ("$24", "$24 "))
+    (staff, ann, id) = shelf_job(note: was)
+    press = reserving(ann, id, 1)
+    correct_offcut(staff, 1, note: now)
+    expect ann.send(press) fails e and e.message == note_changed
+    reserve_as_offered(ann, id, 1)
+  })
+}
+
+test "a note that's changed back as I press Reserve isn't taken for the one on my screen" {
+  play(() => {
+    (staff, ann, id) = shelf_job(note: "$24")
+    tab = ann.open_tab("/lists/{id}/offcuts/1")
+    correct_offcut(staff, 1, note: "Free")
+    wait(5s)
+    tab.set_network(:late_request(2s))
+    tab.click("Reserve this offcut")
+    correct_offcut(staff, 1, note: "$24")
+    expect becomes_true(10s, () => tab.is_visible(note_changed)) and free_numbers(ann) == [1]
+  })
+}
+
+test "a changed layout, or that it's gone, is told before a changed note" {
+  play(() => {
+    ((staff, ann, id), bo) = (shelf_job(note: "$24"), joined("bo"))
+    press = reserving(ann, id, 1)
+    correct_offcut(staff, 1, note: "$30")
+    _ = staff.send(Server.stock.set_blade(Edit.of(3, 2)))
+    expect ann.send(press) fails e and e.message.starts_with("The layout has changed")
+    reserve_as_offered(bo, save_shelves(bo), 1)
+    expect ann.send(press) fails e and e.message.starts_with("Sorry, offcut #1 is gone.")
+  })
+}
