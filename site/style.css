@@ -112,8 +112,10 @@ dialog.roomy { width: 38rem }
 .steps { grid-template-columns: repeat(auto-fill, minmax(min(17.5rem, 100%), 1fr)) }
 .steps > li { display: grid; align-content: start; gap: 0.6rem; margin: 0; break-inside: avoid }
 .facts { display: grid; grid-template-columns: auto 1fr; gap: 0.35rem 1.25rem; margin: 0 }
-.facts dt { color: var(--muted-foreground); font: inherit }
+:is(.facts, .notes) dt { color: var(--muted-foreground); font: inherit }
 .facts dd { margin: 0; overflow-wrap: anywhere }
+.notes, .notes dd { margin: 0 }
+.notes dd + dt { margin-top: 0.5rem }
 
 @media print {
   .screen-only, .back, .diagram button { display: none }

@@ -1,11 +1,12 @@
 // An offcut's note is part of the deal.
 import calls { Edit }
 import test_tabs { becomes_true, css, wait }
-import server/scenarios
+import server/scenarios { kill, start }
 import ./account { joined }
+import ./counter { collecting }
 import ./main { play }
 import ./mdf_jobs { save_shelves, shelf_job }
-import ./reservations { free_numbers, reserve_as_offered, reserving }
+import ./reservations { free_numbers, releasing, reserve_as_offered, reserving }
 import ./state { Note }
 import ./stock { correct_offcut }
 
@@ -70,5 +71,52 @@ test "a changed layout, or that it's gone, is told before a changed note" {
     expect ann.send(press) fails e and e.message.starts_with("The layout has changed")
     reserve_as_offered(bo, save_shelves(bo), 1)
     expect ann.send(press) fails e and e.message.starts_with("Sorry, offcut #1 is gone.")
+  })
+}
+
+test "a reservation shows both notes while they differ, and the agreed one alone once collected" {
+  play(() => {
+    (staff, ann, id) = shelf_job(note: "$240, cracked")
+    reserve_as_offered(ann, id, 1)
+    tab = if each(true, false) {
+      ann.open_tab("/reservations/1")
+    } else {
+      staff.open_tab("/counter/1")
+    }
+
+    expect tab.texts(css(".note")) == ["$240, cracked"] and not tab.is_visible("Note now")
+
+    changes: List<(Note, Text)> = [("$30", "$30"), ("", "No note")]
+    for (note, shown) in changes {
+      correct_offcut(staff, 1, note: note)
+      wait(5s)
+      expect tab.texts(css(".notes > *"))
+        == ["Note when reserved", "$240, cracked", "Note now", shown]
+    }
+
+    correct_offcut(staff, 1, note: "$240, cracked")
+    expect becomes_true(5s, () => not tab.is_visible("Note now"))
+
+    correct_offcut(staff, 1, note: "$30")
+    staff.send(collecting(staff, 1))
+    kill()
+    start([])
+    tab.reload()
+    expect tab.texts(css(".note")) == ["$240, cracked"] and tab.count(css(".notes")) == 0
+  })
+}
+
+test "having no note is agreed too, and whoever reserves next gets the note of that day" {
+  play(() => {
+    (staff, ann, id) = shelf_job()
+    reserve_as_offered(ann, id, 1)
+    correct_offcut(staff, 1, note: "$30")
+    tab = ann.open_tab("/reservations/1")
+    expect tab.texts(css(".notes > *")) == ["Note when reserved", "No note", "Note now", "$30"]
+
+    ann.send(releasing(ann, 1))
+    reserve_as_offered(ann, id, 1)
+    details = ann.send(Server.reservations.one(1))
+    expect details.note == "$30" and details.note_now is none
   })
 }

@@ -3,9 +3,9 @@ import server/backend { User }
 import ../share/material { Material }
 import ../share/paging { Page }
 import ../share/sheet { Sheet }
-import ./state { Offcut, State }
+import ./state { Note, Offcut, State }
 
-pub data Posting { key number: Int, sheet: Sheet, note: Text, posted_at: Moment }
+pub data Posting { key number: Int, sheet: Sheet, note: Note, posted_at: Moment }
 
 pub fn Posting.new(number: Int, offcut: Offcut) -> Posting {
   details = offcut.details

@@ -79,6 +79,7 @@ export mutation mark_collected(user: User, edit db: State, now: Now, seen: Seen<
   access.check_staff(user)
   reservations.check_still_waiting(db, user, seen)
   number = seen.value.number
+  reservations.keep_note(edit db, user, number)
   var (customer_id, reservation) = access.reservation(db, user, number)
   reservation.collected_at = now
   db.reservations.put(number, Private(customer_id, reservation))
@@ -95,10 +96,13 @@ export mutation release_and_remove(
   reason: Note = "",
 ) {
   spec ticket = seen.value
-  claim succeeds == (user.role >= Role.staff.rank() and reservations.is_waiting(old db, user, ticket))
+  claim succeeds
+    == (user.role >= Role.staff.rank() and reservations.is_waiting(old db, user, ticket))
   claim if succeeds { db.offcuts.row(ticket.number) is none }
   claim if succeeds { reservations.has_ended(old db, db, ticket) }
-  claim if succeeds { reservations.has_told_customer(old db, db, user, ticket.number, reason) }
+  claim if succeeds {
+    reservations.has_told_customer(old db, db, user, ticket.number, reason)
+  }
 
   // No other offcut or reservation is touched.
   claim db.offcuts.differs_only_at((old db).offcuts, ticket.number)

@@ -9,9 +9,9 @@ import ../share/sheet { Sheet }
 import ./access
 import ./board { Posting, free_offcut, free_offcuts, free_sheet }
 import ./lists { needed_pieces }
-import ./state { State }
+import ./state { Note, State }
 
-pub data Match { key number: Int, note: Text, layout: Layout, coverage: Coverage }
+pub data Match { key number: Int, note: Note, layout: Layout, coverage: Coverage }
 
 fn Match.new(posting: Posting, blade: BladeWidth, needed: [Piece]) -> Match {
   layout = lay_out(posting.sheet, blade, needed)

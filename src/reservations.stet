@@ -42,12 +42,13 @@ export mutation reserve(
 
   claim if succeeds { db.held_by(user.id) <= 10 }
 
-  // That layout is saved, in their name, and nothing else changes.
+  // That layout and note are saved, in their name, and nothing else changes.
   claim db.differs_only_in_reservation(old db, number) and identical(db.notices, (old db).notices)
   claim if succeeds {
     db.reservations.row(number)?.owner == user.id
       and db.reservation_at(number) is some(saved)
       and saved.layout == seen.value
+      and saved.note == seen_note
       and saved.list_id == list_id
       and saved.collected_at is none
       and not saved.is_cut
@@ -77,7 +78,7 @@ export mutation reserve(
     fail calls.invalid("The note has changed since you saw it. Please look again.").with_code("note_changed")
   }
 
-  reservation = Reservation { id: tx.new_id(), list_id, layout, reserved_at: now }
+  reservation = Reservation { id: tx.new_id(), list_id, layout, reserved_at: now, note }
   db.reservations.insert(number, Private(user.id, reservation))
 }
 
@@ -91,6 +92,7 @@ spec fn is_on_offer(db: State, number: Int, layout: Layout, needed: [Piece]) -> 
 pub data ListLink { id: Text, name: Text }
 
 // A ticket, with what can change without making it another reservation.
+// - `note` is the one that was agreed, and `note_now` is the offcut's, while that's different.
 // - `rack` is only for staff.
 // - `own_list` is none for staff, unless the reservation is theirs.
 // - `wider_blade` is the saw's blade, if that's now too wide for a layout that's still to be cut.
@@ -99,6 +101,7 @@ pub data TicketDetails {
   collected_at: Moment?,
   is_cut: Bool,
   note: Text,
+  note_now: Text?,
   rack: Text?,
   own_list: ListLink?,
   wider_blade: Int?,
@@ -123,20 +126,28 @@ export query one(user: User, db: State, number: Int) -> TicketDetails {
       and result.is_cut == held.is_cut
   }
 
+  claim if succeeds {
+    in_yard = db.offcuts.row(number)?.details.note
+    db.agreed_note(number) == result.note
+      and result.note_now == (if in_yard == result.note { none } else { in_yard })
+  }
+
   claim if succeeds and result.is_cut { result.wider_blade is none }
 
   claim if succeeds and user.role < Role.staff.rank() { result.rack is none }
   claim if succeeds and owner != user.id { result.own_list is none }
 
   (customer_id, saved) = access.reservation(db, user, number)
-  Reservation { id, list_id, layout, reserved_at, collected_at, is_cut } = saved
+  Reservation { id, list_id, layout, reserved_at, collected_at, is_cut, note: kept } = saved
   offcut = db.offcuts.get(number)?.details
+  note = kept else (offcut?.note else "")
   suits_the_saw = (Layout { ..layout, blade: db.blade }).is_sound()
   TicketDetails {
     ticket: Ticket { number, id, customer: account.name_of(db, customer_id), layout, reserved_at },
     collected_at,
     is_cut,
-    note: offcut?.note else "",
+    note,
+    note_now: if offcut?.note != note { offcut?.note } else { none },
     rack: if access.is_staff(user) { offcut?.rack } else { none },
     own_list: if access.has_reserved(db, user, number) {
       ListLink { id: list_id, name: access.list(db, user, list_id).name }
@@ -238,4 +249,15 @@ pub fn check_waiting_uncut(db: State, user: User, seen: Seen<Ticket>) {
   if access.reservation(db, user, number).1.is_cut {
     fail calls.invalid("Offcut #{number} has already been cut.")
   }
+}
+
+// Gives a reservation from before notes were kept its own copy, before the offcut's changes or goes.
+pub fn keep_note(edit db: State, user: User, number: Int) {
+  if not db.reservations.has(number) { return }
+  var (customer_id, reservation) = access.reservation(db, user, number)
+  if reservation.note is not none or reservation.collected_at is not none { return }
+
+  reservation.note = db.offcuts.get(number)?.details.note
+  db.reservations.put(number, Private(customer_id, reservation))
+  proof state.one_row_moves_the_tally(old db, db, number)
 }

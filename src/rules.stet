@@ -40,12 +40,31 @@ fn layouts_are_as_agreed(before: State, after: State) -> Bool {
   after.reservations.all_changes(before.reservations, (_, was, now) => {
     reservation = opened(now else return true)
     if was is some(earlier) {
-      Reservation { collected_at, is_cut, .. } = reservation
-      reservation == Reservation { ..opened(earlier), collected_at, is_cut }
+      Reservation { collected_at, is_cut, note, .. } = reservation
+      reservation == Reservation { ..opened(earlier), collected_at, is_cut, note }
     } else {
       reservation.layout.blade == after.blade
     }
   })
+}
+
+// An older reservation has no copy of its note, so this looks at the changes to both tables.
+fn notes_are_as_agreed(before: State, after: State) -> Bool {
+  after.offcuts.all_changes(before.offcuts, (number, _, _) => keeps_note(before, after, number))
+    and after.reservations.all_changes(
+      before.reservations,
+      (number, _, _) => keeps_note(before, after, number),
+    )
+}
+
+fn keeps_note(before: State, after: State, number: Int) -> Bool {
+  not after.reservations.has(number) or after.binding_note(number) == before.binding_note(number)
+}
+
+// The note that was agreed, or that would be if the offcut were reserved now.
+fn State.binding_note(self, number: Int) -> Text {
+  if @reservations.get(number) is some(stored) and opened(stored).note is some(kept) { return kept }
+  @offcuts.get(number)?.details.note else ""
 }
 
 fn none_collected(before: State, after: State) -> Bool {

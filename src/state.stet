@@ -26,6 +26,9 @@ pub data OffcutDetails { sheet: Sheet, rack: Rack = "", note: Note = "" }
 pub data Offcut { details: OffcutDetails, posted_at: Moment }
 
 // The layout is kept as the customer saw it, with its own copy of the pieces and the blade's width.
+//
+// `note` is the one that was agreed. It's none in a row from before notes were kept. The offcut's
+// note then counts as agreed, and is copied here before it's corrected or the offcut is collected.
 pub data Reservation {
   id: Text,
   list_id: Text,
@@ -33,6 +36,7 @@ pub data Reservation {
   reserved_at: Moment,
   collected_at: Moment? = none,
   is_cut: Bool = false,
+  note: Note? = none,
 } where layout.is_sound()
 
 // The most offcuts that someone may reserve and not yet have collected.
@@ -149,6 +153,12 @@ pub State is saved_state.Stored {
       layouts_are_as_agreed(before, after),
     )
     proved require kept_layout
+
+    kept_note = tx.keeps_rule(
+      "a reservation keeps the note that its offcut had",
+      notes_are_as_agreed(before, after),
+    )
+    proved require kept_note
 
     kept_counter = tx.keeps_rule(
       "only staff can mark an offcut as collected",

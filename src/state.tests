@@ -152,6 +152,35 @@ test "each reserved piece is on its list, and is reserved only once" {
   expect broken_rule("ann", db => db.lists.put(("ann", "desk"), emptied)) == rule
 }
 
+fn noted_top(owner: Str, note: Note) -> Private<Reservation> {
+  Private(owner, Reservation { ..opened(top_for(owner)), note })
+}
+
+fn set_note(edit db: State, number: Int, note: Note) {
+  _ = db.offcuts.update(number, it => { it.details.note = note })
+}
+
+test "a reservation keeps the note that its offcut had, even one from before notes were kept" {
+  rule = "a reservation keeps the note that its offcut had"
+  var older = sample_state()
+  for number in 2..=3 { set_note(edit older, number, "$24") }
+  expect broken_rule("bo", db => db.reservations.put(2, noted_top("bo", "$24")), before: older)
+    is none
+  expect broken_rule("bo", db => db.reservations.put(2, noted_top("bo", "$2")), before: older)
+    == rule
+  expect broken_rule("sam", db => set_note(edit db, 3, "$30"), before: older) == rule
+  expect broken_rule("sam", db => collect(edit db), before: older) == rule
+
+  var newer = copy older
+  newer.reservations.put(3, noted_top("ann", "$24"))
+  expect broken_rule("sam", db => set_note(edit db, 3, "$30"), before: newer) is none
+  expect broken_rule(
+    each("ann", "sam"),
+    db => db.reservations.put(3, noted_top("ann", "$30")),
+    before: newer,
+  ) == rule
+}
+
 fn collected_top() -> Private<Reservation> {
   Private("ann", Reservation { ..opened(top_for("ann")), collected_at: Moment.epoch() })
 }

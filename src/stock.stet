@@ -1,7 +1,8 @@
 // What staff do with the yard's offcuts.
 import calls { Edit, Seen }
-import server/backend { Now, Staff }
+import server/backend { Now, Staff, User }
 import ../share/layout { BladeWidth }
+import ./reservations
 import ./state { Offcut, State }
 
 pub type OffcutDetails = state.OffcutDetails
@@ -29,7 +30,7 @@ export mutation post(_: Staff, edit db: State, now: Now, details: OffcutDetails)
 }
 
 export mutation correct(
-  _: Staff,
+  staff: Staff,
   edit db: State,
   number: Int,
   details: Edit<OffcutDetails>,
@@ -40,6 +41,7 @@ export mutation correct(
     check_free(db, number, "changing its material, size or grain")
   }
 
+  reservations.keep_note(edit db, User.of_staff(staff), number)
   offcut.details = corrected
   db.offcuts.put(number, offcut)
   offcut.details

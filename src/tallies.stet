@@ -8,6 +8,13 @@ pub spec fn State.reservation_at(self, number: Int) -> Reservation? {
   opened(try @reservations.row(number))
 }
 
+// A reservation from before notes were kept counts its offcut's, or no note once that has gone.
+pub spec fn State.agreed_note(self, number: Int) -> Text? {
+  held = try @reservation_at(number)
+  if held.note is some(kept) { return some(kept) }
+  some(@offcuts.row(number)?.details.note else "")
+}
+
 pub spec fn is_for(stored: Private<Reservation>, key: (Text, Text)) -> Bool {
   stored.owner == key.0 and opened(stored).list_id == key.1
 }

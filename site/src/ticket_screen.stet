@@ -44,12 +44,25 @@ view TicketPage(details: TicketDetails, is_at_counter: Bool) {
   <div class="with-sidebar">
     <Diagram layout={@ticket.layout}/>
     <aside class="card stack">
-      <SheetSummary sheet={@ticket.layout.sheet} note={details.note}/>
+      if details.note_now is some(note_now) {
+        <SheetSummary sheet={@ticket.layout.sheet} note=""/>
+        <dl class="notes">
+          <LabeledNote label="Note when reserved" note={details.note}/>
+          <LabeledNote label="Note now" note={note_now}/>
+        </dl>
+      } else {
+        <SheetSummary sheet={@ticket.layout.sheet} note={details.note}/>
+      }
       <Facts details={details}/>
       <Outcome details={details} is_at_counter={is_at_counter}/>
     </aside>
   </div>
   <CuttingSteps layout={@ticket.layout}/>
+}
+
+view LabeledNote(label: Str, note: Str) {
+  <dt>{label}</dt>
+  if note.is_blank() { <dd class="muted">"No note"</dd> } else { <dd class="note">{note}</dd> }
 }
 
 view Facts(details: TicketDetails) {
