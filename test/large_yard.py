@@ -1,47 +1,9 @@
 #!/usr/bin/env python3
 """Runs the built server with 1,000 offcuts of one stock, and a customer who has all the lists and
 pieces that they may. Each screen's query has to be answered, and this prints how long it took."""
-import http.client
-import json
-import os
-import subprocess
-import time
+from built_server import running
 
-PORT = int(os.environ["PORT"])
-LOGIN = {"email": "admin@example.com", "password": "a-long-test-password"}
 BIRCH = {"material": "birch_plywood", "thickness": 18}
-
-
-class Client:
-    def __init__(self):
-        self.connection = http.client.HTTPConnection("127.0.0.1", PORT, timeout=60)
-        self.headers = {"content-type": "application/json", "origin": f"http://127.0.0.1:{PORT}"}
-
-    def call(self, export, **arguments):
-        self.connection.request("POST", f"/_calls/{export}", json.dumps(arguments), self.headers)
-        reply = self.connection.getresponse()
-        body = reply.read()
-        assert reply.status == 200, (export, reply.status, body)
-        if cookie := reply.getheader("set-cookie"):
-            self.headers["cookie"] = cookie.split(";")[0]
-        return json.loads(body) if body else None
-
-    def timed(self, export, **arguments):
-        start = time.monotonic()
-        result = self.call(export, **arguments)
-        print(f"{export}: {(time.monotonic() - start) * 1000:.0f} ms")
-        return result
-
-
-def sign_in():
-    for _ in range(300):
-        try:
-            client = Client()
-            client.call("account/sign_in", **LOGIN)
-            return client
-        except ConnectionError:
-            time.sleep(0.1)
-    raise SystemExit("The server didn't start.")
 
 
 def add_list(client, line_count):
@@ -74,11 +36,5 @@ def check(client):
     assert all(line["needed"] == 0 for line in client.timed("lists/mine")[0]["lines"])
 
 
-settings = {"ADMIN_EMAIL": LOGIN["email"], "ADMIN_PASSWORD": LOGIN["password"], "DATA": "data"}
-with open("server.log", "w") as log:
-    server = subprocess.Popen([os.environ["PROGRAM"]], env={**os.environ, **settings}, stderr=log)
-    try:
-        check(sign_in())
-    finally:
-        server.terminate()
-        server.wait()
+with running() as admin:
+    check(admin)
