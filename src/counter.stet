@@ -1,17 +1,18 @@
 // The cutting counter, where staff cut and hand over what customers have reserved.
 import calls { Seen }
-import server/backend { Now, Tx, User }
+import server/backend { Now, Staff, Tx, User }
 import server/private_rows { Private }
 import ../share/piece { Piece }
 import ../share/sheet { Sheet }
 import ./access
 import ./reservations { Ticket }
 import ./roles { Role }
-import ./state { Note, Reservation, State }
+import ./state { Note, Reservation, State, database }
 
 pub data Order {
   key number: Int,
   customer: Text,
+  customer_id: Text,
   sheet: Sheet,
   rack: Text,
   pieces: Int,
@@ -29,6 +30,7 @@ export query waiting(user: User, db: State) -> List<Order> {
     Order {
       number,
       customer: details.ticket.customer,
+      customer_id: details.customer_id,
       sheet: details.ticket.layout.sheet,
       rack: details.rack else "",
       pieces: details.ticket.layout.placements.size,
@@ -37,6 +39,18 @@ export query waiting(user: User, db: State) -> List<Order> {
       needs_thinner_blade: details.wider_blade is not none,
     }
   })
+}
+
+// The email address of each customer who is waiting, by their id. Addresses are kept with the
+// accounts, which a query that takes `db` can't read, so they aren't in the orders.
+export query addresses(staff: Staff) -> Map<Text, Text> {
+  db = database.state()
+  ids = db.reservations.all_by(it => it.holder).map(row => copy row.value().owner)
+  Map.of(ids, id => (id, address_of(staff, id)))
+}
+
+export query address_of(_: Staff, customer_id: Text) -> Text {
+  database.members().get(customer_id)?.name else ""
 }
 
 // Staff press this before they saw. A second mark is refused, so that two of them don't both start.

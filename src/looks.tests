@@ -8,7 +8,7 @@ import ./lists { birch_line, new_list, save_bookcase }
 import ./main { play }
 import ./navigation { follow_links }
 import ./reservations { reserve_as_offered, yard_with_bookcase }
-import ./stock { OffcutDetails, post_birch }
+import ./stock { OffcutDetails, correct_offcut, post_birch }
 
 with scenarios, test_tabs
 
@@ -74,6 +74,7 @@ test "every screen fits on a phone, when all that people write is one long word"
       reserve_as_offered(customer, id, number)
     }
 
+    correct_offcut(staff, 1, note: "M".repeat(200))
     ticket = copy staff.send(Server.reservations.one(2)).ticket
     staff.send(Server.reservations.release(Seen.of(ticket), reason: note))
 

@@ -98,6 +98,7 @@ pub data ListLink { id: Text, name: Text }
 // - `wider_blade` is the saw's blade, if that's now too wide for a layout that's still to be cut.
 pub data TicketDetails {
   ticket: Ticket,
+  customer_id: Text,
   collected_at: Moment?,
   is_cut: Bool,
   note: Text,
@@ -121,6 +122,7 @@ export query one(user: User, db: State, number: Int) -> TicketDetails {
     db.reservation_at(number) is some(held)
       and result.ticket.number == number
       and result.ticket.id == held.id
+      and result.customer_id == owner
       and result.ticket.layout == held.layout
       and result.collected_at == held.collected_at
       and result.is_cut == held.is_cut
@@ -144,6 +146,7 @@ export query one(user: User, db: State, number: Int) -> TicketDetails {
   suits_the_saw = (Layout { ..layout, blade: db.blade }).is_sound()
   TicketDetails {
     ticket: Ticket { number, id, customer: account.name_of(db, customer_id), layout, reserved_at },
+    customer_id,
     collected_at,
     is_cut,
     note,

@@ -10,6 +10,7 @@ data OrderRow {
   number: Int,
   tag: Text,
   customer: Text,
+  email: Text,
   stock: Text,
   size: Text,
   pieces: Int,
@@ -21,19 +22,21 @@ data OrderRow {
 
 OrderRow is fields.Fields
 
-fn OrderRow.new(order: Order) -> OrderRow {
-  Order { number, customer, sheet, rack, pieces, reserved_at, is_cut, needs_thinner_blade } = order
+fn OrderRow.new(order: Order, email: Str) -> OrderRow {
+  Order { number, customer, sheet, rack, pieces, reserved_at, is_cut, needs_thinner_blade, .. } = order
   (stock, size) = (sheet.stock.label(), sheet.size_label())
   cut_mark = if is_cut { "Cut" } else { "" }
   warning = if needs_thinner_blade { "Blade has changed" } else { "" }
-  OrderRow { number, tag: "#{number}", customer, stock, size, pieces, rack, reserved_at, cut_mark, warning }
+  OrderRow { number, tag: "#{number}", customer, email, stock, size, pieces, rack, reserved_at, cut_mark, warning }
 }
 
 view CounterScreen() at "/counter" in Shell {
   live orders = await Server.counter.waiting()
-  live rows = @orders.map(order => OrderRow(order))
+  live addresses = await Server.counter.addresses()
+  live rows = @orders.map(order => OrderRow(order, @addresses.get(order.customer_id) else ""))
   live columns = [
     column("customer", "Customer", filter: true, also_shows: ["cut_mark", "warning"]),
+    column("email", "Email"),
     column("number", "Offcut", also_shows: ["tag"]),
     column("stock", "Material"),
     column("size", "Size", sortable: false),
@@ -42,6 +45,13 @@ view CounterScreen() at "/counter" in Shell {
     column("reserved_at", "Reserved"),
   ]
   live table = data_table.table(@rows, row => "{row.number}", @columns, default_sort: "reserved_at")
+
+  // The addresses are only polled, and a new row shouldn't wait for that.
+  task fetch_new_addresses {
+    restart on @orders
+
+    if @orders.any(order => not @addresses.has(order.customer_id)) { Server.refresh() }
+  }
 
   <title>"Counter"</title>
   <header>

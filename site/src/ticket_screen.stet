@@ -3,6 +3,7 @@ import browser
 import icons { Icon }
 import widgets/relative_time { RelativeTime }
 import ../../src/account
+import ../../src/counter
 import ../../src/reservations { TicketDetails }
 import ./diagram { Diagram }
 import ./frame { Shell }
@@ -53,7 +54,7 @@ view TicketPage(details: TicketDetails, is_at_counter: Bool) {
       } else {
         <SheetSummary sheet={@ticket.layout.sheet} note={details.note}/>
       }
-      <Facts details={details}/>
+      <Facts details={details} is_at_counter={is_at_counter}/>
       <Outcome details={details} is_at_counter={is_at_counter}/>
     </aside>
   </div>
@@ -65,10 +66,11 @@ view LabeledNote(label: Str, note: Str) {
   if note.is_blank() { <dd class="muted">"No note"</dd> } else { <dd class="note">{note}</dd> }
 }
 
-view Facts(details: TicketDetails) {
+view Facts(details: TicketDetails, is_at_counter: Bool) {
   <dl class="facts">
     <dt>"For"</dt>
     <dd>{details.ticket.customer}</dd>
+    if is_at_counter { <Address customer_id={details.customer_id}/> }
     <dt>"Pieces"</dt>
     <dd>"{details.ticket.layout.placements.size}"</dd>
     <dt>"Reserved"</dt>
@@ -85,6 +87,13 @@ view Facts(details: TicketDetails) {
       <dd>{rack}</dd>
     }
   </dl>
+}
+
+view Address(customer_id: Text) {
+  live address = Server.counter.address_of(customer_id)
+
+  <dt>"Email"</dt>
+  <dd>{@address else "…"}</dd>
 }
 
 view Outcome(details: TicketDetails, is_at_counter: Bool) {
