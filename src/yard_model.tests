@@ -18,7 +18,8 @@ import ./main { play }
 import ./pieces
 import ./release_notices
 import ./reservations { free_numbers }
-import ./stock { OffcutDetails }
+import ./state { Note }
+import ./stock { OffcutDetails, correct_offcut }
 import ./matches
 
 with scenarios
@@ -41,7 +42,16 @@ table Cut | length: Length | width: Length {
   scrap   | 300            | 300
   plank   | 1253           | 300
   half    | 1220           | 610
+  tile    | 450            | 250
 }
+
+table Price | note: Note {
+  unsaid    | ""
+  low       | "$24"
+  high      | "$240"
+}
+
+type Deed = release | mark_cut | remove | collect
 
 type Number = Int where 1 <= it <= 5
 type Count = Int where 0 <= it <= 3
@@ -49,27 +59,34 @@ type Count = Int where 0 <= it <= 3
 type Step =
   | post(Cut)
   | resize(Number, Cut)
+  | set_note(Number, Price)
   | throw_out(Number)
   | swap_blade
   | want(Project, Part, Count)
   | start_over(Project)
   | look(Project, Number)
   | reserve(Project, Number)
-  | release(Person, Number)
-  | collect(Person, Number)
+  | act(Person, Deed, Number)
   | crash
 
 type Day = List<Step> where it.size <= 16
 
-data Hold { project: Project, layout: Layout, is_collected: Bool = false }
+data Hold {
+  project: Project,
+  layout: Layout,
+  note: Note,
+  is_cut: Bool = false,
+  is_collected: Bool = false,
+}
 
-// `seen` is the layout that's still on the customer's screen, for one offcut.
-data Plan { id: Text, lines: List<Line> = [], next_id: Size = 0, seen: (Int, Layout)? = none }
+// `seen` is the layout and note that are still on the customer's screen, for one offcut.
+data Plan { id: Text, lines: List<Line> = [], next_id: Size = 0, seen: (Int, Layout, Note)? = none }
 
 type Yard {
   clients: List<TestClient>,
   plans: List<Plan> = [],
   sheets: Map<Int, Sheet> = Map(),
+  notes: Map<Int, Note> = Map(),
   holds: Map<Int, Hold> = Map(),
   notices: List<(Person, Int)> = [],
   posted: Int = 0,
@@ -82,15 +99,16 @@ test "the server agrees with a plain model of the yard" (day: Day) {
 }
 
 // Generated days seldom get as far as a collection, or leave a screen open for long, so these
-// are longer.
+// are longer. On some, Ann begins one offcut short of the limit.
 test "the same holds of long days" {
   set_time_limit(5m)
-  var rng = random.new(each(1..=4))
+  seed = each(1..=6)
+  var rng = random.new(seed)
   day = List.filled_by(120, _ => {
     (number, count) = (1 + rng.below(5), rng.below(4))
     (project, person) = (Project.all[rng.below(3)], Person.all[rng.below(3)])
     cut = Cut.all[rng.below(3)]
-    match rng.below(30) {
+    match rng.below(38) {
       0 => Step.post(cut)
       1 | 2 => :resize(number, cut)
       3 => :throw_out(number)
@@ -99,16 +117,19 @@ test "the same holds of long days" {
       11 => :start_over(project)
       12..=17 => :look(project, number)
       18..=22 => :reserve(project, number)
-      23..=26 => :release(person, number)
-      27 | 28 => :collect(person, number)
+      23..=26 => :act(person, :release, number)
+      27 | 28 => :act(person, :collect, number)
+      29..=31 => :act(person, :mark_cut, number)
+      32 => :act(person, :remove, number)
+      33..=36 => :set_note(number, Price.all[rng.below(3)])
       else => :crash
     }
   })
 
-  play(() => play_day(day))
+  play(() => play_day(day, hoarded: if seed > 3 { 9 } else { 0 }))
 }
 
-fn play_day(day: [Step]) {
+fn play_day(day: [Step], hoarded: Int = 0) {
   var yard = Yard { clients: [joined("ann"), joined("bo"), signed_in("admin")] }
   for project in Project.all {
     yard.plans.push(Plan { id: new_list(yard.client(project.owner), project.name, []) })
@@ -116,6 +137,12 @@ fn play_day(day: [Step]) {
   }
 
   for cut in [Cut.plank, :half, :plank, :scrap] { yard.take_step(:post(cut)) }
+  yard.want(:stool, :shelf, 2 + hoarded)
+  for _ in 0..hoarded {
+    yard.take_step(:post(:tile))
+    yard.reserve(:stool, yard.posted)
+  }
+
   for step in day {
     yard.take_step(step)
     for project in Project.all { yard.check_list(project) }
@@ -137,13 +164,18 @@ fn Yard.take_step(edit self, step: Step) {
     :post(cut) => {
       (sheet, number) = (birch_sheet(cut.length, cut.width), @posted + 1)
       expect @client(:sam).send(Server.stock.post(OffcutDetails { sheet })) == number
-      (@sheets[number], @posted) = (sheet, number)
+      (@sheets[number], @notes[number], @posted) = (sheet, "", number)
     }
     :resize(number, cut) => {
       (was, sheet) = (copy (@sheets.get(number) else return), birch_sheet(cut.length, cut.width))
-      call =
-        Server.stock.correct(number, Edit.of(OffcutDetails { sheet: was }, OffcutDetails { sheet }))
+      details = OffcutDetails { sheet: was, note: @notes[number] }
+      call = Server.stock.correct(number, Edit.of(details, OffcutDetails { ..details, sheet }))
       if @attempt(:sam, call, sheet == was or not @holds.has(number)) { @sheets[number] = sheet }
+    }
+    :set_note(number, price) => {
+      if not @sheets.has(number) { return }
+      correct_offcut(@client(:sam), number, note: price.note)
+      @notes[number] = price.note
     }
     :throw_out(number) => {
       item =
@@ -159,11 +191,10 @@ fn Yard.take_step(edit self, step: Step) {
     }
     :want(project, part, count) => @want(project, part, count)
     :start_over(project) => @start_over(project)
-    :look(project, number) =>
-      @plans[Int(project)].seen = @offer(project, number).map(it => (Int(number), it))
+    :look(project, number) => @plans[Int(project)].seen =
+      @offer(project, number).map(it => (Int(number), it, copy @notes[number]))
     :reserve(project, number) => @reserve(project, number)
-    :release(person, number) => @end(person, number, is_collecting: false)
-    :collect(person, number) => @end(person, number, is_collecting: true)
+    :act(person, deed, number) => @act(person, deed, number)
     :crash => {
       kill()
       start([])
@@ -189,7 +220,7 @@ fn Yard.offer(self, project: Project, number: Int) -> Layout? {
 }
 
 // Adds, changes or removes the part, so that the list has `count` of it.
-fn Yard.want(edit self, project: Project, part: Part, count: Count) {
+fn Yard.want(edit self, project: Project, part: Part, count: Int) {
   var plan = copy @plans[Int(project)]
   details = birch_line(part.name, part.length, part.width, max(1, count))
   if plan.lines.find_where(line => line.piece.name == part.name) is some(at) {
@@ -226,33 +257,46 @@ fn Yard.start_over(edit self, project: Project) {
 // nothing is on offer, it sends the layout that there would be if the offcut were free.
 fn Yard.reserve(edit self, project: Project, wanted: Int) {
   sheet = copy (@sheets.get(wanted) else birch_sheet(1253, 300))
-  fresh = (wanted, lay_out(sheet, @blade, @needed(project)))
-  (number, layout) = @plans[Int(project)].seen.take() else fresh
-  call = Server.reservations.reserve(@plans[Int(project)].id, number, Seen.of(layout), "")
-  if @attempt(project.owner, call, @offer(project, number) == layout) {
-    @holds[number] = Hold { project, layout }
+  fresh = (wanted, lay_out(sheet, @blade, @needed(project)), copy (@notes.get(wanted) else ""))
+  (number, layout, note) = @plans[Int(project)].seen.take() else fresh
+  call = Server.reservations.reserve(@plans[Int(project)].id, number, Seen.of(layout), note)
+
+  is_offered = @offer(project, number) == layout
+  has_room =
+    @holds.count((_, hold) => hold.project.owner == project.owner and not hold.is_collected) < 10
+  is_same_note = @notes.get(number) == note
+  if @attempt(project.owner, call, is_offered and has_room and is_same_note) {
+    @holds[number] = Hold { project, layout, note }
+  } else {
+    refusal = @client(project.owner).post_call(call)
+    expect refusal.contains("You can hold 10") == (is_offered and not has_room)
+    expect refusal.contains("The note has changed") == (is_offered and has_room)
   }
 }
 
-fn Yard.end(edit self, person: Person, number: Int, is_collecting: Bool) {
+fn Yard.act(edit self, person: Person, deed: Deed, number: Int) {
   hold = copy (@holds.get(number) else return)
   seen = Seen.of(@client(:sam).send(Server.reservations.one(number)).ticket)
-  is_allowed = not hold.is_collected
-    and (person is :sam or (person == hold.project.owner and not is_collecting))
-  call = if is_collecting {
-    Server.counter.mark_collected(seen)
-  } else {
-    Server.reservations.release(seen)
+  (call, is_allowed) = match deed {
+    :release => (
+      Server.reservations.release(seen),
+      (person is :sam or person == hold.project.owner) and not hold.is_cut,
+    )
+    :mark_cut => (Server.counter.mark_cut(seen), person is :sam and not hold.is_cut)
+    :remove => (Server.counter.release_and_remove(seen), person is :sam)
+    :collect => (Server.counter.mark_collected(seen), person is :sam)
   }
 
-  if not @attempt(person, call, is_allowed) { return }
+  if not @attempt(person, call, is_allowed and not hold.is_collected) { return }
 
-  if is_collecting {
-    @holds[number] = Hold { ..hold, is_collected: true }
-    _ = @sheets.swap_remove(number)
-  } else {
-    _ = @holds.swap_remove(number)
-    if person is :sam { @notices.push((hold.project.owner, number)) }
+  if deed is :remove | :collect { _ = @sheets.swap_remove(number) }
+  match deed {
+    :mark_cut => @holds[number] = Hold { ..hold, is_cut: true }
+    :collect => @holds[number] = Hold { ..hold, is_collected: true }
+    :release | :remove => {
+      _ = @holds.swap_remove(number)
+      if person is :sam { @notices.push((hold.project.owner, number)) }
+    }
   }
 }
 
@@ -281,13 +325,25 @@ fn Yard.check_reservations(self, person: Person) {
       .sorted()
       .filter(number => @holds[number].project.owner == person)
       .map(number => (number, @holds[number].layout, @holds[number].is_collected))
+  for details in own {
+    (hold, note_now) = (@holds[details.ticket.number], @notes[details.ticket.number])
+    expect details.is_cut == hold.is_cut and details.note == hold.note
+    expect details.note_now
+      == (if hold.is_collected or note_now == hold.note { none } else { some(note_now) })
+  }
+
   expect client.send(Server.release_notices.mine()).map(notice => notice.number)
     == @notices.filter(notice => notice.0 == person).map(notice => notice.1)
 
   if person is :sam {
-    expect client.send(Server.counter.waiting()).map(order => (order.number, order.customer))
-      == in_yard.filter_map(
-        number => some((number, "{(try @holds.get(number)).project.owner.name}"))
-      )
+    expect client.send(Server.stock.list()).map(item => item.number) == in_yard
+    orders = client.send(Server.counter.waiting())
+    expect orders.map(order => (order.number, order.customer)) == in_yard.filter_map(
+      number => some((number, "{(try @holds.get(number)).project.owner.name}"))
+    )
+
+    addresses = client.send(Server.counter.addresses())
+    expect orders.all(order => order.is_cut == @holds[order.number].is_cut)
+    expect orders.all(order => addresses.get(order.customer_id) == "{order.customer}@example.com")
   }
 }
