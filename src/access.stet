@@ -81,7 +81,11 @@ pub fn reserved_numbers(db: State, user: User) -> List<Int> {
 
 // How many offcuts the user has reserved and not collected.
 pub fn held_count(db: State, user: User) -> Int {
-  db.reservations.count_by(it => it.holder, user.id)
+  claim result == db.held_by(user.id)
+
+  numbers = db.reservations.all_with_key(it => it.holder, user.id).keys()
+  proof state.holdings_add_up(db, numbers, user.id)
+  numbers.size
 }
 
 // The reservations for one of the user's lists, each with its offcut's number.

@@ -17,6 +17,10 @@ pub spec fn free_sheet(db: State, number: Int) -> Sheet? {
   if db.reservations.row(number) is none { db.offcuts.row(number)?.details.sheet } else { none }
 }
 
+pub proof fn spent_is_not_free(db: State, number: Int) {
+  claim if db.is_spent(number) { free_sheet(db, number) is none }
+}
+
 // The oldest is first.
 pub fn free_offcuts(db: State) -> List<Posting> {
   claim every posting in result { free_sheet(db, posting.number) == posting.sheet }

@@ -86,6 +86,8 @@ export mutation mark_collected(user: User, edit db: State, now: Now, seen: Seen<
     db.offcuts.row(number_seen) is none and db.reservation_at(number_seen)?.collected_at is not none
   }
 
+  claim db.reservations.differs_only_at((old db).reservations, number_seen)
+    and db.reservation_at(number_seen)?.is_cut == (old db).reservation_at(number_seen)?.is_cut
   claim every key: (Text, Text) {
     every piece: Piece { db.needed(key, piece) == (old db).needed(key, piece) }
   }
@@ -93,8 +95,8 @@ export mutation mark_collected(user: User, edit db: State, now: Now, seen: Seen<
   access.check_staff(user)
   reservations.check_still_waiting(db, user, seen)
   number = seen.value.number
-  reservations.keep_note(edit db, user, number)
-  var (customer_id, reservation) = access.reservation(db, user, number)
+  (customer_id, saved) = access.reservation(db, user, number)
+  var reservation = reservations.with_own_note(db, number, saved)
   reservation.collected_at = now
   db.reservations.put(number, Private(customer_id, reservation))
   db.offcuts.remove(number)

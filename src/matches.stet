@@ -58,7 +58,9 @@ export query offer(user: User, db: State, list_id: Text, number: Int) -> Offer {
   spec is_theirs = db.reservations.row(number)?.owner == user.id
   claim if succeeds and needed_pieces(db, user, list_id) returns needed {
     match result.status {
-      :fits(found) => found.number == number and is_offered(db, found, needed) and db.offcuts.row(number)?.details.note == found.note
+      :fits(found) => found.number == number
+        and is_offered(db, found, needed)
+        and db.offcuts.row(number)?.details.note == found.note
       :does_not_fit => free_sheet(db, number) is some(sheet) and not holds_any(sheet, needed)
       :yours => is_theirs
       :gone => not is_theirs and free_sheet(db, number) is none

@@ -27,7 +27,9 @@ pub fn pry_into_list(outsider: TestClient, id: Str, piece_id: Size, guess: LineD
   _ = outsider.post_call(Server.lists.delete(Seen.of(list)))
   for posting in outsider.send(Server.board.browse(none, 1)).postings.items {
     layout = lay_out(posting.sheet, 3, List.filled(line.quantity, line.piece))
-    _ = outsider.post_call(Server.reservations.reserve(id, posting.number, Seen.of(layout), posting.note))
+    _ = outsider.post_call(
+      Server.reservations.reserve(id, posting.number, Seen.of(layout), posting.note)
+    )
   }
 }
 

@@ -37,7 +37,10 @@ export mutation reserve(
   claim if (old db).reservations.row(number) is not none { fails }
   claim if (old db).lists.row(key)?.owner != user.id { fails }
   claim if needed_pieces(old db, user, list_id) returns needed {
-    succeeds == (is_on_offer(old db, number, seen.value, needed) and (old db).held_by(user.id) < 10 and (old db).offcuts.row(number)?.details.note == seen_note)
+    succeeds
+      == (is_on_offer(old db, number, seen.value, needed)
+        and (old db).held_by(user.id) < 10
+        and (old db).offcuts.row(number)?.details.note == seen_note)
   }
 
   claim if succeeds { db.held_by(user.id) <= 10 }
@@ -75,7 +78,8 @@ export mutation reserve(
   }
 
   if seen_note != note {
-    fail calls.invalid("The note has changed since you saw it. Please look again.").with_code("note_changed")
+    fail calls.invalid("The note has changed since you saw it. Please look again.")
+      .with_code("note_changed")
   }
 
   reservation = Reservation { id: tx.new_id(), list_id, layout, reserved_at: now, note }
@@ -254,13 +258,31 @@ pub fn check_waiting_uncut(db: State, user: User, seen: Seen<Ticket>) {
   }
 }
 
-// Gives a reservation from before notes were kept its own copy, before the offcut's changes or goes.
-pub fn keep_note(edit db: State, user: User, number: Int) {
-  if not db.reservations.has(number) { return }
-  var (customer_id, reservation) = access.reservation(db, user, number)
-  if reservation.note is not none or reservation.collected_at is not none { return }
+// A reservation from before notes were kept needs its own copy, before the offcut's changes or
+// goes.
+pub fn with_own_note(db: State, number: Int, take reservation: Reservation) -> Reservation {
+  if reservation.note is none { reservation.note = db.offcuts.get(number)?.details.note }
+  reservation
+}
 
-  reservation.note = db.offcuts.get(number)?.details.note
-  db.reservations.put(number, Private(customer_id, reservation))
+// Call this before changing an offcut's note.
+pub fn keep_note(edit db: State, user: User, number: Int) {
+  claim db.differs_only_in_reservation(old db, number)
+  claim db.reservations.row(number)?.owner == (old db).reservations.row(number)?.owner
+  claim if succeeds and (old db).reservation_at(number) is some(held) and held.collected_at is none {
+    db.reservation_at(number) == with_own_note(old db, number, held)
+  } else {
+    identical(db, old db)
+  }
+
+  claim every key: (Text, Text) {
+    every piece: Piece { db.taken(key, piece) == (old db).taken(key, piece) }
+  }
+
+  if not db.reservations.has(number) { return }
+  (customer_id, saved) = access.reservation(db, user, number)
+  if saved.note is not none or saved.collected_at is not none { return }
+
+  db.reservations.put(number, Private(customer_id, with_own_note(db, number, saved)))
   proof state.one_row_moves_the_tally(old db, db, number)
 }

@@ -154,11 +154,8 @@ pub State is saved_state.Stored {
     )
     proved require kept_layout
 
-    kept_note = tx.keeps_rule(
-      "a reservation keeps the note that its offcut had",
-      notes_are_as_agreed(before, after),
-    )
-    proved require kept_note
+    kept_note = notes_are_as_agreed(before, after)
+    tx.guard_rule("a reservation keeps the note that its offcut had", kept_note)
 
     kept_counter = tx.keeps_rule(
       "only staff can mark an offcut as collected",
@@ -170,15 +167,32 @@ pub State is saved_state.Stored {
       tx.keeps_rule("only staff can mark an offcut as cut", is_staff or none_cut(before, after))
     proved require kept_saw
 
-    kept_cut = tx.keeps_rule("a cut offcut never returns to the board", stay_cut(before, after))
-    proved require kept_cut
+    kept_cut = stay_cut(before, after)
+    tx.guard_rule("a cut offcut never returns to the board", kept_cut)
 
     kept_collected = tx.keeps_rule("a collection is final", stay_collected(before, after))
     proved require kept_collected
 
-    // No mutation even tries to break the invariants below.
+    // No mutation even tries to break the invariants below, or the two rules that rest on them.
     if not tx.skips_proof {
       proved require if before.is_valid() { after.is_valid() }
+      proved require if before.is_valid() { kept_note }
+      proved require if before.is_valid() { kept_cut }
+
+      // What those two are for, whatever series of changes follows.
+      proved require if before.is_valid() {
+        every number: Int {
+          if before.is_spent(number) { after.is_spent(number) }
+        }
+      }
+
+      proved require if before.is_valid() {
+        every number: Int {
+          if before.agreed_note(number) is some(was) and after.agreed_note(number) is some(now) {
+            now == was
+          }
+        }
+      }
     }
   }
 

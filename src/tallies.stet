@@ -28,6 +28,10 @@ spec fn holding(stored: Private<Reservation>, customer: Text) -> Int {
   if stored.owner == customer and opened(stored).collected_at is none { 1 } else { 0 }
 }
 
+spec fn State.holding_at(self, number: Int, customer: Text) -> Int {
+  if @reservations.row(number) is some(stored) { holding(stored, customer) } else { 0 }
+}
+
 // How many of the piece this reservation takes off that list.
 pub spec fn taken_by(stored: Private<Reservation>, key: (Text, Text), piece: Piece) -> Int {
   if is_for(stored, key) { opened(stored).layout.copies_of(piece) } else { 0 }
@@ -80,6 +84,23 @@ pub proof fn taken_adds_up(state: State, numbers: [Int], key: (Text, Text), piec
   sum_of_subset(all, numbers, number => state.taken_at(number, key, piece))
 }
 
+// Counting the numbers of just the offcuts that the customer holds gives the same as reading every
+// row.
+pub proof fn holdings_add_up(state: State, numbers: [Int], customer: Text) {
+  require every j in 0..numbers.size {
+    every i in 0..j { numbers[i] != numbers[j] }
+  }
+
+  require every number: Int {
+    numbers.has(number) == (state.holding_at(number, customer) == 1)
+  }
+
+  claim state.held_by(customer) == numbers.size
+
+  spec all = state.reservations.entries().map(entry => entry.0)
+  sum_of_subset(all, numbers, number => state.holding_at(number, customer))
+}
+
 proof fn sum_of_subset(all: [Int], some_of: [Int], amount: fn(Int) -> Int) {
   require every j in 0..all.size {
     every i in 0..j { all[i] != all[j] }
@@ -100,6 +121,12 @@ proof fn sum_of_subset(all: [Int], some_of: [Int], amount: fn(Int) -> Int) {
       sum_of_subset(all[..all.size - 1], some_of, amount)
     }
   }
+}
+
+// The offcut has been marked as cut, or has left the yard. `State.rules` proves that it stays so.
+pub spec fn State.is_spent(self, number: Int) -> Bool {
+  @reservation_at(number)?.is_cut == true
+    or (@offcuts.row(number) is none and number <= @last_offcut_number)
 }
 
 // `State.rules` proves that every change keeps this true.

@@ -23,11 +23,24 @@ data OrderRow {
 OrderRow is fields.Fields
 
 fn OrderRow.new(order: Order, email: Str) -> OrderRow {
-  Order { number, customer, sheet, rack, pieces, reserved_at, is_cut, needs_thinner_blade, .. } = order
+  Order { number, customer, sheet, rack, pieces, reserved_at, is_cut, needs_thinner_blade, .. } =
+    order
   (stock, size) = (sheet.stock.label(), sheet.size_label())
   cut_mark = if is_cut { "Cut" } else { "" }
   warning = if needs_thinner_blade { "Blade has changed" } else { "" }
-  OrderRow { number, tag: "#{number}", customer, email, stock, size, pieces, rack, reserved_at, cut_mark, warning }
+  OrderRow {
+    number,
+    tag: "#{number}",
+    customer,
+    email,
+    stock,
+    size,
+    pieces,
+    rack,
+    reserved_at,
+    cut_mark,
+    warning,
+  }
 }
 
 view CounterScreen() at "/counter" in Shell {

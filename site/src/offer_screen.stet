@@ -41,8 +41,8 @@ view Proposal(list_id: Text, fitting: Match) {
   live layout = fitting.layout
   live decision = calls.deciding_on(@layout)
 
-  // The screen follows a change to the note, but it counts as seen only once they've been told. This
-  // isn't part of `decision`, which would stop the press before the server's other refusals.
+  // The screen follows a change to the note, but it counts as seen only once they've been told.
+  // This isn't part of `decision`, which would stop the press before the server's other refusals.
   var known_note = fitting.note
 
   fn reserve() {

@@ -36,7 +36,9 @@ pub view TicketTile(details: TicketDetails, is_sideways: Bool = false) {
       <div class="row">
         <h3><a class="covers-tile" href="/reservations/{@number}">"Offcut #{@number}"</a></h3>
         if details.collected_at is none {
-          <span class="badge primary end">if details.is_cut { "Cut" } else { "Reserved" }</span>
+          <span class="badge primary end">
+            if details.is_cut { "Cut" } else { "Reserved" }
+          </span>
         } else {
           <span class="badge end">"Collected"</span>
         }

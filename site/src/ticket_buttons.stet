@@ -103,7 +103,10 @@ pub view CutButton(details: TicketDetails) {
 
   <button on.click={@asking_about = @ticket.id}>"Mark as cut"</button>
   if @asking_about == @ticket.id {
-    <dialog.Dialog aria-label="Mark offcut #{@ticket.number} as cut?" on.close={@asking_about = none}>
+    <dialog.Dialog
+      aria-label="Mark offcut #{@ticket.number} as cut?"
+      on.close={@asking_about = none}
+    >
       <form
         on.submit={
           await Server.counter.mark_cut(@decision.seen)

@@ -9,7 +9,9 @@ import ./diagram { Diagram }
 import ./frame { Shell }
 import ./parts { BackLink, SheetSummary }
 import ./steps { CuttingSteps }
-import ./ticket_buttons { BladeWarning, CollectButton, CustomerRelease, CutButton, RemoveButton, StaffRelease }
+import ./ticket_buttons {
+  BladeWarning, CollectButton, CustomerRelease, CutButton, RemoveButton, StaffRelease,
+}
 
 view TicketScreen(number: Int) at "/reservations/{number}" in Shell {
   live details = await Server.reservations.one(number)
