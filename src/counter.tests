@@ -35,10 +35,10 @@ test "staff see who is waiting, longest first, and hand an offcut over" with sce
     _ = sam.send(Server.stock.correct(1, Edit.of(was, OffcutDetails { ..was, rack: "A3" })))
     wait(5s)
     expect counter.texts(css("tbody .tag")) == ["#2", "#1"]
-    expect counter.texts(css("tbody td:nth-child(6)")) == ["5", "2"]
+    expect counter.texts(css("tbody td:nth-child(5)")) == ["5", "2"]
     expect ann.send(Server.reservations.one(1)).rack is none
-    expect counter.texts(css("tbody tr:last-child td"))[..7]
-      == ["ann", "ann@example.com", "#1", "18 mm Birch plywood", "1300 × 300 mm", "2", "A3"]
+    expect counter.texts(css("tbody tr:last-child td"))[..6]
+      == ["ann ann@example.com", "#1", "18 mm Birch plywood", "1300 × 300 mm", "2", "A3"]
 
     counter.click("#1 for ann")
     expect drawn_pieces(counter, ".diagram") == ["0,0 800×300", "803,0 450×250"]

@@ -29,8 +29,8 @@ test "once staff confirm the mark, every screen says Cut, and none offers Releas
     counter.click("Mark as cut")
     counter.click("Yes, mark it as cut")
     expect counter.is_visible("Offcut #1 is marked as cut.")
-    expect counter.is_visible("Cut") and counter.is_visible("Mark as collected")
-    expect not counter.is_visible("Release") and not counter.is_visible("Mark as cut")
+    expect counter.is_visible("Cut")
+    expect counter.texts(css("aside button")) == ["Mark as collected", "Release and remove"]
     expect becomes_true(5s, () => tab.is_visible("Cut")) and not tab.is_visible("Release")
     expect tab.has_text(css(".alert"), "Ask at the counter")
     tab.visit("/reservations")

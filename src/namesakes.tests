@@ -36,8 +36,8 @@ test "the counter shows each address on its own row and reservation, and its sea
     counter = staff.open_tab("/counter")
     reserve_as_offered(b, save_shelves(b), 1)
     expect becomes_true(500ms, () => counter.is_visible("b@example.com"))
-    expect counter.texts(css("tbody td:nth-child(-n+3)"))
-      == ["Pat", "a@example.com", "#2", "Pat", "b@example.com", "#1"]
+    expect counter.texts(css("tbody td:nth-child(-n+2)"))
+      == ["Pat a@example.com", "#2", "Pat b@example.com", "#1"]
 
     counter.type("Search", "b@example")
     wait(1s)

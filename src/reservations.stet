@@ -269,7 +269,9 @@ pub fn with_own_note(db: State, number: Int, take reservation: Reservation) -> R
 pub fn keep_note(edit db: State, user: User, number: Int) {
   claim db.differs_only_in_reservation(old db, number)
   claim db.reservations.row(number)?.owner == (old db).reservations.row(number)?.owner
-  claim if succeeds and (old db).reservation_at(number) is some(held) and held.collected_at is none {
+  claim if succeeds
+      and (old db).reservation_at(number) is some(held)
+      and held.collected_at is none {
     db.reservation_at(number) == with_own_note(old db, number, held)
   } else {
     identical(db, old db)

@@ -48,8 +48,7 @@ view CounterScreen() at "/counter" in Shell {
   live addresses = await Server.counter.addresses()
   live rows = @orders.map(order => OrderRow(order, @addresses.get(order.customer_id) else ""))
   live columns = [
-    column("customer", "Customer", filter: true, also_shows: ["cut_mark", "warning"]),
-    column("email", "Email"),
+    column("customer", "Customer", filter: true, also_shows: ["email", "cut_mark", "warning"]),
     column("number", "Offcut", also_shows: ["tag"]),
     column("stock", "Material"),
     column("size", "Size", sortable: false),
@@ -76,21 +75,28 @@ view CounterScreen() at "/counter" in Shell {
   <DataTable table={@table} label="Reservations" empty="Nothing is waiting to be collected.">
     view cell(row, field) {
       match field {
-        "customer" => {
-          <a
-            class="row-link"
-            href="/counter/{row.number}"
-            aria-label="#{row.number} for {row.customer}"
-          >
-            {row.customer}
-          </a>
-          if not row.cut_mark.is_empty() { " " <span class="badge primary">{row.cut_mark}</span> }
-          if not row.warning.is_empty() { " " <span class="badge warning">{row.warning}</span> }
-        }
+        "customer" => <CustomerCell row={row}/>
         "number" => <span class="tag">{row.tag}</span>
         "reserved_at" => <RelativeTime at={row.reserved_at} is_past={true}/>
         else => "{@table.cell_text(row, field)}"
       }
     }
   </DataTable>
+}
+
+view CustomerCell(row: OrderRow) {
+  <div class="two-lines">
+    <div>
+      <a
+        class="row-link"
+        href="/counter/{row.number}"
+        aria-label="#{row.number} for {row.customer}"
+      >
+        {row.customer}
+      </a>
+      if not row.cut_mark.is_empty() { " " <span class="badge primary">{row.cut_mark}</span> }
+      if not row.warning.is_empty() { " " <span class="badge warning">{row.warning}</span> }
+    </div>
+    <small>{row.email}</small>
+  </div>
 }

@@ -115,7 +115,7 @@ pub view CutButton(details: TicketDetails) {
       >
         <h2>"Mark offcut #{@ticket.number} as cut?"</h2>
         <p class="muted">
-          "Do this before you saw it for {@ticket.customer}. It can't be undone, and the offcut can never go back on the board."
+          "Do this before sawing it for {@ticket.customer}. It can't be undone, and the offcut can never go back on the board."
         </p>
         <BladeWarning details={details}/>
         <footer>
