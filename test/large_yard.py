@@ -1,7 +1,9 @@
 #!/usr/bin/env python3
 """Runs the built server with 1,000 offcuts of one stock, and a customer who has all the lists and
 pieces that they may. Each screen's query has to be answered, and this prints how long it took."""
-from built_server import running
+from concurrent.futures import ThreadPoolExecutor
+
+from built_server import Client, running
 
 BIRCH = {"material": "birch_plywood", "thickness": 18}
 
@@ -36,5 +38,34 @@ def check(client):
     assert all(line["needed"] == 0 for line in client.timed("lists/mine")[0]["lines"])
 
 
+def check_rush(client):
+    """The customer holds one offcut, and reserves another for each of their other lists at once."""
+    presses = []
+    for number, own in enumerate(client.call("lists/mine")[1:], start=900):
+        fits = client.call("matches/offer", list_id=own["id"], number=number)["status"]["fits"]
+        presses.append({"list_id": own["id"], "number": number, "seen": fits["layout"], "seen_note": ""})
+
+    def press(arguments):
+        tab = Client()
+        tab.headers = client.headers
+        reply, body = tab.post("reservations/reserve", **arguments)
+        assert reply.status == 200 or b"You can hold 10 offcuts" in body, body
+        return reply.status == 200
+
+    with ThreadPoolExecutor(len(presses)) as pool:
+        assert sum(pool.map(press, presses)) == 9
+
+
+def check_counter(client):
+    orders = client.timed("counter/waiting")
+    assert len(orders) == 10 and len(client.timed("counter/addresses")) == 1
+    largest = max(orders, key=lambda order: order["pieces"])
+    ticket = client.timed("reservations/one", number=largest["number"])["ticket"]
+    client.timed("counter/mark_cut", seen=ticket)
+    client.timed("counter/release_and_remove", seen=ticket, reason="W" * 200)
+
+
 with running() as admin:
     check(admin)
+    check_rush(admin)
+    check_counter(admin)
