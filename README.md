@@ -2,8 +2,8 @@
 
 A lumberyard's board of leftover sheets. Staff post each offcut's material, size and grain. Customers
 keep cutting lists, see the offcuts ranked by how much of a list they cover, look at the cutting diagram
-and reserve one. Staff print the diagram at the counter, and hand the offcut over or release it.
-NOTES.md has the rules, and the questions that the spec left open.
+and reserve one. Staff print the diagram at the counter, mark the offcut as cut, and hand it over. They
+can also release it, to the board or out of the yard. NOTES.md has the rules, and any open question.
 
 ## Starting it
 
@@ -17,7 +17,7 @@ customer, with a code that's mailed to them, and `stet run` prints that mail. Ad
 under People, and can demote or disable each other. Staff can invite customers and disable them. With no
 settings it starts too, but has no staff to post anything.
 
-    stet test --scripts   # the tests, and the built server with 1,000 offcuts (that needs Python 3)
+    stet test --scripts   # the tests, and the built server with 1,000 offcuts and on old data (Python 3)
     stet prove            # the proofs
     stet accept           # records the stored types, after they change
     stet release          # writes a release of the server, with the page in it, to out/
@@ -41,6 +41,10 @@ share/packing.stet):
 - No piece is reserved more often than its list has it, so a reserved piece stays on its list.
 - A reservation is laid out for the saw's blade, and keeps its layout and its list. Its offcut stays in
   the yard, with the same material, size and grain, until it's released or collected.
+- No new reservation leaves its customer holding more than 10 uncollected offcuts.
+- A reservation's agreed note is the one that its offcut had, and never changes. That includes a
+  reservation from before notes were kept.
+- Only staff can mark an offcut as cut. One that's been marked, or has left the yard, is never free again.
 - Only staff can mark an offcut as collected. That's final, and is forgotten only when the list is deleted.
 - Only its customer or the staff can end a reservation, and only its customer can change a list.
 - Only staff can post, change or remove an offcut, set the blade, write a notice or set someone else's
@@ -49,17 +53,24 @@ share/packing.stet):
 Those proofs begin from valid rows. A new server has those, and a release that finds others doesn't start.
 
 **Proved** of today's queries and mutations:
-- Reserve is accepted just when the list is yours, the offcut is free, and the layout that you saw is
-  the one for what you need now and has a piece. It saves that layout in your name. Your list still
-  needed those pieces, and just those come off it.
-- Release is accepted just when the reservation that you saw is still waiting, and you may see it. It
-  frees the offcut and puts just its pieces back, and the customer gets a notice if staff did it.
-  Collecting is accepted likewise, from staff, and changes nothing that a list needs.
+- Reserve is accepted just when the list is yours, the offcut is free, you hold fewer than 10, the note
+  that you saw is the offcut's, and the layout that you saw is the one for what you need now and has a
+  piece. It saves that layout and note in your name. Your list still needed those pieces, and just those
+  come off it.
+- Release is accepted just when the reservation that you saw is still waiting and uncut, and you may see
+  it. It frees the offcut and puts just its pieces back, and the customer gets a notice if someone else
+  did it. Marking as cut is accepted likewise, from staff, and changes nothing but that mark.
+- Collecting, and "Release and remove", are each accepted just when staff ask and the reservation that
+  they saw is still waiting, cut or not. Both take the offcut out of the yard. Collecting changes nothing
+  that a list needs. The other also does what Release does, in the same change.
+- Whoever opens a reservation is sent its agreed note, and the offcut's too just when that's different.
+  They're told whether it's cut, and get no warning about the blade if it is.
 - What a list still needs is its pieces, less those on all of its reserved and collected offcuts, and
   those are the numbers that its customer is sent when they open it.
 - A list, its ranking and an offer for it are answered just when the list is yours. An offer has the
-  same layout and share as the ranking. It says that an offcut is gone just when it's neither free nor
-  yours, and that it doesn't fit just when it's free and could hold no needed piece.
+  same layout and share as the ranking, and the offcut's note. It says that an offcut is gone just when
+  it's neither free nor yours, and that it doesn't fit just when it's free and could hold no needed
+  piece.
 - The ranking's pages have each free offcut that could hold a needed piece, once, and no other. They're
   in order of the area that the shown layout covers, then smaller first, then older. Each percentage
   is that area's share of what's needed, rounded down.
@@ -86,14 +97,16 @@ layout that's saved is safe to cut. A change that fails one isn't saved.
   compares the server with a plain model, on generated days.
 - That the other queries and all the mutations give away nothing of a list or a reservation, and that
   nothing else tells a customer an offcut's rack, by playing scenes with different secrets.
-- The hints on the board and on the lists, the warning about a wider blade, the limits on lists, the
-  words of each refusal, and accounts and roles.
+- That staff see the right email address at the counter, and that no customer is sent another's.
+- That data from before the limit, the cut mark and the agreed note still opens (test/old_yard.py).
+- The hints on the board and on the lists, when a wider blade is warned of, the limits on lists, the
+  words of each refusal and which comes first, and accounts and roles.
 - What happens when people act at once, a reply is lost or the server crashes. Each race is tried in
   only a dozen or so orders.
 
 The proofs take Stet's store and its sign-in on trust, including that changes happen one at a time. They
-cover calls that return, and don't say that the page sends the layout that it shows. Nothing claims that
-a layout is the best one possible.
+cover calls that return, and don't say that the page sends the layout, note or ticket that it shows.
+Nothing claims that a layout is the best one possible.
 
 ## Finding your way
 
