@@ -8,6 +8,7 @@ import ../share/cutting_list { Line }
 import ../share/jobs { Job, crowded_job }
 import ../share/layout { Layout, Placement }
 import ./account { joined, signed_in }
+import ./counter { collecting }
 import ./lists { new_list }
 import ./main { play }
 import ./matches { drawn_pieces }
@@ -54,6 +55,7 @@ fn check_screens(staff: TestClient, customer: TestClient, job: Job) {
     ticket = staff.open_tab("/counter/{number}")
     check_screen(ticket, fitting.layout)
     ticket.close()
+    staff.send(collecting(staff, number))  // so that the customer stays within the limit
   } else {
     expect offer.count(css(".diagram, .steps")) == 0
   }
