@@ -2,8 +2,7 @@
 
 ## Open questions about the spec
 
-- **Is "a person" an account?** For now, yes, since the program can't tell who has several. So someone
-  with many email addresses can hold 10 offcuts with each. share/joining.stet can keep strangers out.
+None.
 
 ## Rules that always hold
 
@@ -13,6 +12,7 @@ Who may see and do what:
   has reserved anything else.
 - Nobody else sees or changes my lists, not even the staff. Staff see only the pieces on an offcut that
   I've reserved, with my name and email address, since they have to cut them and hand them over.
+- Only I can see or reserve the plan for one of my lists.
 - No customer ever sees another's email address.
 - Only staff post, correct or remove an offcut, set the blade's width, or mark an offcut as cut or
   collected. They can keep lists of their own too.
@@ -35,8 +35,9 @@ Reservations:
 - An offcut goes to only one customer. If two reserve it at once, the other is told that it's gone.
 - I get the layout that I was looking at. If it has changed, nothing is reserved, and I'm told.
 - I reserve only on the note that I was looking at, and my reservation keeps it, even after collection.
-- No accepted Reserve leaves anyone holding more than 10 uncollected offcuts, even when several arrive
-  at once. That counts all of their lists, and cut offcuts, and goes for staff too.
+- No accepted Reserve or "Reserve all" leaves anyone holding more than 10 uncollected offcuts, even when
+  several arrive at once. That counts all of their lists, and cut offcuts, and goes for staff too. A
+  person is an account.
 - Reserving takes just those pieces off my list, and releasing puts just those back.
 - A reservation keeps its layout and its list.
 - No piece is reserved twice, and a piece that's reserved stays on my list as it was.
@@ -48,6 +49,15 @@ Reservations:
 - "Release and remove" is one step, so the offcut is never on the board in between.
 - Collection is final. An offcut that has been collected or removed never comes back, and its number is
   never used again.
+
+Plans:
+- A plan uses only free offcuts, each once, and never has more of a piece than I still need.
+- Each piece that I need is either in the plan or listed as missing.
+- Looking at a plan reserves nothing, and an open plan never changes by itself.
+- "Reserve all" gives me exactly the offcuts, layouts and notes that I was looking at, or changes
+  nothing, even if the server crashes.
+- It's accepted just when reserving those offcuts one by one, in that order, would each be accepted.
+  They're then ordinary reservations.
 
 ## Other rules that a user would notice
 
@@ -78,12 +88,26 @@ Reservations:
 - If several refusals apply to Reserve, those about the list, the offcut and the layout come first, such
   as "gone". The limit is next, and the note is last. A change of rack stops nothing.
 - If the note changes while the offer is on my screen, Reserve is refused until I've been told so once.
+- A list that still needs pieces has "Plan the whole list". The plan takes the offcut that ranks first,
+  then the first of the others for the pieces that remain, and so on. It stops when nothing more fits,
+  or when its offcuts and those that I hold come to 10.
+- A plan's total is by area, and is rounded down once. An empty plan is 0%, and has nothing to reserve.
+- A missing piece is "Over your limit of 10 offcuts" if it would fit a free offcut that's neither in the
+  plan nor left out. Otherwise it "Fits an offcut that you left out" if one of those is still free and
+  would hold it, or else "No other offcut fits".
+- A plan is worked out afresh after "Leave out", "Put back" or a refusal, and can't be reserved
+  meanwhile. An offcut stays left out, even if it has gone, until I put it back or leave the screen.
+- If several refusals apply to "Reserve all", their order is: the offcuts that are gone, which are all
+  named; the lowest that's already mine; a layout that's now different or empty; the limit; and the
+  lowest whose note has changed. The message stays until I next change the plan or try to reserve it.
 - Staff may correct a reserved offcut's note. While that differs from the agreed one, the reservation
   shows both, as "Note when reserved" and "Note now". After collection it shows the agreed one alone.
 - A reservation from before notes were kept counts the note that its offcut had at the upgrade as agreed,
   or no note if it had been collected.
-- Staff mark an offcut as cut before sawing, and a second mark is refused. The counter and the customer's
-  reservation then say "Cut". An offcut can be collected with or without the mark.
+- Staff mark an offcut as cut before sawing, and a second mark is refused. The counter, the stock and the
+  customer's reservation then say "Cut". An offcut can be collected with or without the mark.
+- In the stock, removing a cut offcut, or changing its material, size or grain, is refused with "Offcut #3
+  has already been cut."
 - "Release and remove" works on any reservation that hasn't been collected, cut or not. Its pieces go
   back on the list, and the offcut leaves the yard.
 - When staff release someone else's reservation, with or without removing the offcut, that customer sees
@@ -96,4 +120,6 @@ Reservations:
 - Only staff are told which rack an offcut is in.
 - At the counter and in the stock, the search finds what a row says, such as "#12", or at the counter
   "Cut" or an email address.
-- A diagram is printed whole, however it's zoomed on the screen.
+- A diagram is printed whole, however it's zoomed on the screen. Its zoom buttons don't cover the unzoomed
+  sheet, even on a phone.
+- Pieces that are near each other on a list, such as A and E, have clearly different colors.
