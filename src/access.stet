@@ -75,6 +75,11 @@ pub fn has_reserved(db: State, user: User, number: Int) -> Bool {
   db.reservations.get(number)?.owner == user.id
 }
 
+// This is false of a reservation that the user may not see.
+pub fn is_cut(db: State, user: User, number: Int) -> Bool {
+  db.reservations.get(number) is some(stored) and own_or_staff(user, stored)?.is_cut == true
+}
+
 pub fn reserved_numbers(db: State, user: User) -> List<Int> {
   db.reservations.all_by(it => it.list).under(user.id).keys()
 }

@@ -8,9 +8,9 @@ import ./counter { collecting, marking_cut }
 import ./lists
 import ./main { play }
 import ./matches { drawn_pieces }
-import ./mdf_jobs { save_shelves, shelf_job, still_needed }
+import ./mdf_jobs { post_mdf, save_shelves, shelf_job, still_needed }
 import ./reservations { free_numbers, releasing, reserve_as_offered, yard_with_bookcase }
-import ./stock
+import ./stock { correct_offcut }
 
 with scenarios, test_tabs
 
@@ -69,6 +69,32 @@ test "a cut offcut can't be released from pages that were opened earlier, or aft
       and e.message == "Offcut #1 is reserved for this list. Collect it first."
     expect still_needed(ann, id) == 0 and free_numbers(ann) == []
     expect ann.open_tab("/reservations/1").is_visible("Cut")
+  })
+}
+
+test "the stock says Cut, and gives that as the reason not to resize or remove the offcut" {
+  play(() => {
+    (staff, ann, id) = shelf_job()
+    reserve_as_offered(ann, id, 1)
+    reserve_as_offered(ann, save_shelves(ann), post_mdf(staff, 603, 400))
+    _ = post_mdf(staff, 603, 400)
+    staff.send(marking_cut(staff, 1))
+    correct_offcut(staff, 1, rack: "Front")
+    before = staff.send(Server.stock.list())
+
+    tab = staff.open_tab("/stock")
+    expect tab.texts(css("tbody td:nth-child(7)")) == ["Free", "Reserved", "Cut"]
+    expect tab.attribute(css("tbody a", text: "Cut"), "href") == "/counter/1"
+    if each(true, false) {
+      tab.click("Correct #1")
+      tab.type(css("dialog [aria-label=Length]"), "500")
+      tab.click("Save")
+    } else {
+      tab.click("Remove #1")
+      tab.click("Remove it")
+    }
+
+    expect tab.is_visible(already_cut) and staff.send(Server.stock.list()) == before
   })
 }
 

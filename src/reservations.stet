@@ -252,8 +252,11 @@ pub fn check_still_waiting(db: State, user: User, seen: Seen<Ticket>) {
 // Fails unless its offcut is also still whole.
 pub fn check_waiting_uncut(db: State, user: User, seen: Seen<Ticket>) {
   check_still_waiting(db, user, seen)
-  number = seen.value.number
-  if access.reservation(db, user, number).1.is_cut {
+  check_uncut(db, user, seen.value.number)
+}
+
+pub fn check_uncut(db: State, user: User, number: Int) {
+  if access.is_cut(db, user, number) {
     fail calls.invalid("Offcut #{number} has already been cut.")
   }
 }

@@ -2,24 +2,32 @@
 import calls { Edit, Seen }
 import server/backend { Now, Staff, User }
 import ../share/layout { BladeWidth }
+import ./access
 import ./reservations
 import ./state { Offcut, State }
 
 pub type OffcutDetails = state.OffcutDetails
 
-pub data StockItem { key number: Int, details: OffcutDetails, posted_at: Moment, is_reserved: Bool }
+pub data StockItem {
+  key number: Int,
+  details: OffcutDetails,
+  posted_at: Moment,
+  is_reserved: Bool,
+  is_cut: Bool,
+}
 
-fn shown(db: State, number: Int, offcut: Offcut) -> StockItem {
+fn shown(db: State, staff: Staff, number: Int, offcut: Offcut) -> StockItem {
   StockItem {
     number,
     details: offcut.details,
     posted_at: offcut.posted_at,
     is_reserved: db.reservations.has(number),
+    is_cut: access.is_cut(db, User.of_staff(staff), number),
   }
 }
 
-export query list(_: Staff, db: State) -> List<StockItem> {
-  db.offcuts.all().map(row => shown(db, row.key(), row.value()))
+export query list(staff: Staff, db: State) -> List<StockItem> {
+  db.offcuts.all().map(row => shown(db, staff, row.key(), row.value()))
 }
 
 // Returns the offcut's number, for staff to write on it.
@@ -38,7 +46,7 @@ export mutation correct(
   var offcut = in_the_yard(db, number)
   corrected = details.over(offcut.details)
   if corrected.sheet != offcut.details.sheet {
-    check_free(db, number, "changing its material, size or grain")
+    check_free(db, staff, number, "changing its material, size or grain")
   }
 
   reservations.keep_note(edit db, User.of_staff(staff), number)
@@ -48,15 +56,16 @@ export mutation correct(
 }
 
 // For an offcut that was sold over the counter, or thrown out.
-export mutation remove(_: Staff, edit db: State, seen: Seen<StockItem>) {
+export mutation remove(staff: Staff, edit db: State, seen: Seen<StockItem>) {
   number = seen.value.number
   offcut = in_the_yard(db, number)
-  check_free(db, number, "removing it")
-  seen.check_unchanged(shown(db, number, offcut))
+  check_free(db, staff, number, "removing it")
+  seen.check_unchanged(shown(db, staff, number, offcut))
   db.offcuts.remove(number)
 }
 
-fn check_free(db: State, number: Int, change: Str) {
+fn check_free(db: State, staff: Staff, number: Int, change: Str) {
+  reservations.check_uncut(db, User.of_staff(staff), number)
   if db.reservations.has(number) {
     fail calls.invalid("A customer has reserved offcut #{number}. Release it before {change}.")
   }

@@ -59,7 +59,7 @@ fn StockRow.new(item: StockItem) -> StockRow {
     width: sheet.width,
     grain: sheet.grain?.label else "None",
     rack: item.details.rack,
-    status: if item.is_reserved { "Reserved" } else { "Free" },
+    status: if item.is_cut { "Cut" } else if item.is_reserved { "Reserved" } else { "Free" },
     posted_at: item.posted_at,
   }
 }
@@ -86,7 +86,7 @@ view StockTable(items: List<StockItem>) {
         "number" => <span class="tag">{row.tag}</span>
         "length" => "{row.length}"
         "width" => "{row.width}"
-        "status" if row.status == "Reserved" => <a href="/counter/{row.number}">"Reserved"</a>
+        "status" if row.status != "Free" => <a href="/counter/{row.number}">{row.status}</a>
         "posted_at" => <RelativeTime at={row.posted_at} is_past={true}/>
         "actions" => {
           if items.first_where(it => it.number == row.number) is some(item) {
@@ -110,7 +110,7 @@ view StockButtons(item: StockItem, on.correct) {
     <IconButton
       icon={icons.trash_2}
       label="Remove #{item.number}"
-      disabled={item.is_reserved}
+      disabled={item.is_reserved and not item.is_cut}
       on.click={
         question = "Take offcut #{item.number} off the board?"
         if await dialog.confirm(question, accept: "Remove it", is_destructive: true) {
