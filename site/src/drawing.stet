@@ -1,7 +1,7 @@
 // Draws an offcut to scale. One unit of a drawing is a millimeter.
 import ../../share/layout { Layout, Placement }
 import ../../share/sheet { Direction, Sheet }
-import ./parts { hue_of }
+import ./parts { color_of }
 
 // A small picture for a card, with `children` drawn on the wood. Short offcuts aren't blown up to
 // fill it, so that they look smaller than their neighbors.
@@ -34,7 +34,7 @@ pub view PieceShape(placed: Placement) {
     y={placed.y}
     width={placed.span(:along_length).size()}
     height={placed.span(:along_width).size()}
-    fill="hsl({hue_of(placed.piece)} 48% 78%)"
+    fill={color_of(placed.piece)}
   />
 }
 

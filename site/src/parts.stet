@@ -24,12 +24,18 @@ pub view BackLink(children: view(), ...a) {
   <a class="back with-icon" ...><Icon name={icons.arrow_left}/>children()</a>
 }
 
+// None is yellow or orange, which would look like the wood. That leaves too few hues that are easy
+// to tell apart, so the later ones are deeper too.
+const piece_colors: List<Literal> = [
+  "#ace2c7", "#acc6e2", "#c9ace2", "#e2acc4", "#f4837d", "#4fb8c9", "#8dc653", "#8f9bf5", "#e37fd8",
+  "#4dbb8f",
+]
+
 // A piece has the same color wherever it's shown, and its neighbors on the list have others.
-// None is yellow or orange, which would look like the wood.
-pub fn hue_of(piece: Piece) -> Int { 95 + (55 + piece.id * 61) % 270 }
+pub fn color_of(piece: Piece) -> Literal { piece_colors[piece.id % piece_colors.size] }
 
 pub view Letter(piece: Piece) {
-  <span class="letter" style.background-color="hsl({hue_of(piece)} 48% 78%)">{piece.letter()}</span>
+  <span class="letter" style.background-color={color_of(piece)}>{piece.letter()}</span>
 }
 
 pub view SheetSummary(sheet: Sheet, note: Str) {
