@@ -118,9 +118,14 @@ dialog.roomy { width: 38rem }
 .notes dd + dt { margin-top: 0.5rem }
 
 @media print {
-  .screen-only, .back, .diagram button { display: none }
+  .screen-only, .back, .diagram .zoomable-buttons { display: none }
   .diagram, .letter, .swatch { print-color-adjust: exact }
   .zoomable-picture { scale: none !important; translate: none !important; transition: none }
+}
+
+/* A small drawing's margin is narrower than the zoom buttons, so they go below it. */
+@media (max-width: 40rem), (pointer: coarse) {
+  .diagram .zoomable-buttons { position: static; justify-content: end; margin-top: 0.4rem }
 }
 
 @media (max-width: 40rem) {

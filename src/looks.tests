@@ -51,6 +51,21 @@ fn is_inside(part: BoundingBox, frame: BoundingBox) -> Bool {
     and part.y + part.height <= frame.y + frame.height
 }
 
+test "on a phone, the zoom buttons are clear of the unzoomed sheet, whatever its shape" {
+  set_time_limit(5m)
+  play(() => {
+    (staff, ann) = (signed_in("admin"), joined("ann"))
+    number = post_birch(staff, each(803, 6000), each(300, 2440))
+    tab = ann.open_tab("/lists/{save_bookcase(ann)}/offcuts/{number}")
+    for (width, height) in [(320, 600), (390, 800), (667, 375)] {
+      tab.resize(width, height)
+      (sheet, buttons) =
+        (tab.bounding_box(css(".diagram .wood")), tab.bounding_boxes(css(".diagram button")))
+      expect buttons.size == 3 and not buttons.any(button => button.overlaps(sheet))
+    }
+  })
+}
+
 test "a web address in an offcut's note doesn't run off a phone's screen" {
   set_time_limit(2m)
   play(() => {
