@@ -1,4 +1,4 @@
-// How much of a list a layout covers.
+// How much of a list a layout covers, or several together.
 import ./layout { Layout }
 import ./piece { Piece }
 
@@ -23,6 +23,25 @@ pub fn Coverage.new(layout: Layout, needed: [Piece]) -> Coverage {
   }
 }
 
+// The share is rounded down once, and not for each layout.
+pub fn Coverage.of_all(layouts: [Layout], needed: [Piece]) -> Coverage {
+  spec part = layouts.sum(layout => layout.covered_area())
+  spec whole = needed.sum(piece => piece.length * piece.width)
+  claim if whole > 0 {
+    result.percent * whole <= 100 * part < (result.percent + 1) * whole
+  }
+
+  claim result.pieces == layouts.sum(layout => layout.placements.size)
+    and result.needed_pieces == needed.size
+
+  covered_area = layouts.sum(layout => layout.covered_area())
+  Coverage {
+    pieces: layouts.sum(layout => layout.placements.size),
+    needed_pieces: needed.size,
+    percent: percent_of(covered_area, needed.sum(piece => piece.area())),
+  }
+}
+
 fn percent_of(part: Int, whole: Int) -> Int {
   // Nobody is told 100% while something is missing.
   claim if 0 <= part <= whole and whole > 0 {
@@ -32,12 +51,12 @@ fn percent_of(part: Int, whole: Int) -> Int {
   if whole <= 0 { 0 } else { part * 100 / whole }
 }
 
-// A share is only shown for a layout that has a piece, so it's never nothing.
+// For a share that has a piece in it, and so is never nothing.
 fn share_label(percent: Int) -> Text {
   if percent == 0 { "<1%" } else { "{percent}%" }
 }
 
-pub fn Coverage.percent_label(self) -> Text { share_label(@percent) }
+pub fn Coverage.percent_label(self) -> Text { if @pieces == 0 { "0%" } else { share_label(@percent) } }
 
 // How much of its offcut the layout uses.
 pub fn usage_label(layout: Layout) -> Text {

@@ -61,12 +61,21 @@ pub fn CuttingList.still_needed(self, taken: [Piece]) -> List<Piece> {
     copies(result, piece) == max(0, @quantity_of(piece) - copies(taken, piece))
   }
 
-  var needed = @pieces()
-  for piece in taken {
-    if needed.find(piece) is some(at) { _ = needed.remove(at) }
+  take_off(@pieces(), taken)
+}
+
+// Takes one copy off `pieces` for each that's in `taken`, and keeps the rest in order.
+pub fn take_off(take pieces: List<Piece>, taken: [Piece]) -> List<Piece> {
+  claim every piece: Piece {
+    copies(result, piece) == max(0, copies(pieces, piece) - copies(taken, piece))
   }
 
-  needed
+  var left = pieces
+  for piece in taken {
+    if left.find(piece) is some(at) { _ = left.remove(at) }
+  }
+
+  left
 }
 
 pub spec fn copies(pieces: [Piece], piece: Piece) -> Int { pieces.count(other => other == piece) }

@@ -143,6 +143,11 @@ fn rank(postings: [Posting], blade: BladeWidth, needed: [Piece]) -> List<Ranked>
   ranking
 }
 
+// The offcut that a ranking of just these would begin with.
+pub fn first_ranked(postings: [Posting], blade: BladeWidth, needed: [Piece]) -> Posting? {
+  rank(postings, blade, needed).first()?.posting
+}
+
 // No offcut that fits falls between the pages. Each has a place, and that place's page shows it,
 // and has no room to show another twice.
 pub proof fn what_fits_is_on_a_page(user: User, db: State, list_id: Text, number: Int) {

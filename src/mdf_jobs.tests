@@ -1,10 +1,13 @@
 // Small jobs in 18 mm MDF, which the owner's cases begin from.
+import calls { Edit }
 import server/scenarios { TestClient }
 import ../share/cutting_list { LineDetails, Quantity }
 import ../share/samples { mdf }
 import ../share/sheet { Length, Sheet }
 import ./account { joined, signed_in }
 import ./lists { new_list }
+import ./pieces
+import ./reservations { reserve_as_offered }
 import ./state { Note, OffcutDetails }
 import ./stock
 
@@ -33,4 +36,31 @@ pub fn shelf_job(note: Note = "") -> (TestClient, TestClient, Text) {
 
 pub fn still_needed(customer: TestClient, list_id: Str) -> Int {
   customer.send(Server.lists.one(list_id)).lines.sum(own => own.needed)
+}
+
+// Offcuts 1 to 4 hold two, one, three and one of the six shelves on Ann's list. Returns the staff,
+// Ann and her list's id.
+pub fn six_shelf_job() -> (TestClient, TestClient, Text) {
+  (staff, ann) = (signed_in("admin"), joined("ann"))
+  _ = (post_mdf(staff, 603, 400), post_mdf(staff, 400, 300))
+  _ = (post_mdf(staff, 906, 400), post_mdf(staff, 450, 350))
+  id = save_six_shelves(ann)
+  (staff, ann, id)
+}
+
+pub fn save_six_shelves(customer: TestClient) -> Text {
+  line = LineDetails { name: "Shelf", stock: mdf, length: 400, width: 300, quantity: 6 }
+  new_list(customer, "Shelves", [line])
+}
+
+// For a list from `save_six_shelves`.
+pub fn set_shelf_count(customer: TestClient, list_id: Str, quantity: Quantity) {
+  was = customer.send(Server.lists.one(list_id)).lines[0].line.details()
+  _ = customer.send(Server.pieces.change(list_id, 0, Edit.of(was, LineDetails { ..was, quantity })))
+}
+
+// Posts offcuts that are too small for a shelf, and reserves them for another list.
+pub fn hold_others(staff: TestClient, customer: TestClient, count: Quantity) {
+  id = mdf_list(customer, 100, 100, count)
+  for _ in 0..count { reserve_as_offered(customer, id, post_mdf(staff, 100, 100)) }
 }

@@ -10,6 +10,7 @@ import ./lists
 import ./matches
 import ./people
 import ./pieces
+import ./plans
 import ./release_notices
 import ./reservations
 import ./reset
@@ -33,6 +34,7 @@ pub fn add(edit router: backend.Router) {
   matches.add_routes(edit router)
   people.add_routes(edit router)
   pieces.add_routes(edit router)
+  plans.add_routes(edit router)
   release_notices.add_routes(edit router)
   reservations.add_routes(edit router)
   reset.add_routes(edit router)
