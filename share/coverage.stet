@@ -56,7 +56,9 @@ fn share_label(percent: Int) -> Text {
   if percent == 0 { "<1%" } else { "{percent}%" }
 }
 
-pub fn Coverage.percent_label(self) -> Text { if @pieces == 0 { "0%" } else { share_label(@percent) } }
+pub fn Coverage.percent_label(self) -> Text {
+  if @pieces == 0 { "0%" } else { share_label(@percent) }
+}
 
 // How much of its offcut the layout uses.
 pub fn usage_label(layout: Layout) -> Text {

@@ -13,6 +13,7 @@ import ./people { invited }
 import ./pieces
 import ./prying { do_own_business }
 import ./reservations { releasing, reserve_as_offered }
+import ./reserving_all { reserving_plan }
 import ./stock { OffcutDetails }
 
 // This fails if a user can see or change what's another's, or use what's only for staff. It finds
@@ -81,5 +82,7 @@ fn use_the_yard(name: Str, customer: TestClient, clerk: TestClient) {
   _ = customer.send(Server.pieces.change(id, 0, Edit.of(one, LineDetails { ..one, quantity: 4 })))
   reserve_as_offered(customer, id, number)
   clerk.send(releasing(clerk, number))
+  customer.send(reserving_plan(customer, id))
+  customer.send(releasing(customer, number))
   reserve_as_offered(customer, id, number)
 }

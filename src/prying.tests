@@ -9,7 +9,10 @@ import ./counter { collecting, marking_cut, removing }
 import ./lists { OwnLine, OwnList, birch_line, new_list }
 import ./people
 import ./pieces
-import ./reservations { Ticket, releasing, reserve_as_offered }
+import ./planner { PlannedOffcut }
+import ./plans
+import ./reservations { Ticket, free_numbers, releasing, reserve_as_offered }
+import ./reserving_all { reserving_plan }
 import ./reset
 import ./stock { OffcutDetails, post_birch }
 import ./account { mailed_code }
@@ -25,11 +28,14 @@ pub fn pry_into_list(outsider: TestClient, id: Str, piece_id: Size, guess: LineD
 
   list = OwnList { id, name: "Bookcase", lines: [OwnLine { line, needed: line.quantity }] }
   _ = outsider.post_call(Server.lists.delete(Seen.of(list)))
+  _ = outsider.post_call(Server.plans.for_list(id, []))
   for posting in outsider.send(Server.board.browse(none, 1)).postings.items {
     layout = lay_out(posting.sheet, 3, List.filled(line.quantity, line.piece))
     _ = outsider.post_call(
       Server.reservations.reserve(id, posting.number, Seen.of(layout), posting.note)
     )
+    offcut = PlannedOffcut { number: posting.number, note: posting.note, layout }
+    _ = outsider.post_call(Server.reserving_all.reserve(id, [offcut]))
   }
 }
 
@@ -57,6 +63,9 @@ pub fn do_own_business(outsider: TestClient, staff: TestClient) {
 
   number = post_birch(staff, 300, 300)
   reserve_as_offered(outsider, id, number)
+  outsider.send(releasing(outsider, number))
+  others = free_numbers(outsider).filter(other => other != number)
+  outsider.send(reserving_plan(outsider, id, left_out: others))
   outsider.send(releasing(outsider, number))
   reserve_as_offered(outsider, id, number)
   staff.send(marking_cut(staff, number))

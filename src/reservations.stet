@@ -1,5 +1,5 @@
 // Reserving an offcut, and releasing it.
-import calls { Seen }
+import calls { CallError, Seen }
 import server/backend { Now, Tx, User }
 import server/private_rows { Private }
 import ../share/layout { Layout }
@@ -64,8 +64,8 @@ export mutation reserve(
 
   (layout, note) = match offer_status(db, user, list_id, number) {
     :fits(fitting) => (fitting.layout, fitting.note)
-    :yours => fail calls.invalid("You've already reserved offcut #{number}.")
-    :gone => fail calls.invalid("Sorry, offcut #{number} is gone. Nothing was reserved.")
+    :yours => fail already_yours(number)
+    :gone => fail gone([number])
     :does_not_fit => fail calls.invalid("None of the pieces that you need fit on it any more.")
   }
 
@@ -73,10 +73,7 @@ export mutation reserve(
     layout,
     message: "The layout has changed since you saw it. Please look again.",
   )
-  if access.held_count(db, user) >= max_held {
-    fail calls.invalid("You can hold {max_held} offcuts at a time. Collect or release one first.")
-  }
-
+  check_room(db, user, 1)
   if seen_note != note {
     fail calls.invalid("The note has changed since you saw it. Please look again.")
       .with_code("note_changed")
@@ -86,8 +83,28 @@ export mutation reserve(
   db.reservations.insert(number, Private(user.id, reservation))
 }
 
+pub fn already_yours(number: Int) -> CallError {
+  calls.invalid("You've already reserved offcut #{number}.")
+}
+
+pub fn gone(numbers: [Int]) -> CallError {
+  require not numbers.is_empty()
+
+  tags = numbers.sorted().map(number => "#{number}")
+  (others, last) = (tags[..tags.size - 1].join(", "), tags[tags.size - 1])
+  subject = if tags.size == 1 { "offcut {last} is" } else { "offcuts {others} and {last} are" }
+  calls.invalid("Sorry, {subject} gone. Nothing was reserved.")
+}
+
+// Fails unless the user may hold that many more offcuts.
+pub fn check_room(db: State, user: User, count: Size) {
+  if access.held_count(db, user) + count > max_held {
+    fail calls.invalid("You can hold {max_held} offcuts at a time. Collect or release one first.")
+  }
+}
+
 // The offcut is free, and that's how it would be cut for those pieces.
-spec fn is_on_offer(db: State, number: Int, layout: Layout, needed: [Piece]) -> Bool {
+pub spec fn is_on_offer(db: State, number: Int, layout: Layout, needed: [Piece]) -> Bool {
   free_sheet(db, number) is some(sheet)
     and layout == lay_out(sheet, db.blade, needed)
     and not layout.placements.is_empty()

@@ -13,6 +13,7 @@ import ./pieces
 import ./plans
 import ./release_notices
 import ./reservations
+import ./reserving_all
 import ./reset
 import ./state { database }
 import ./stock
@@ -37,6 +38,7 @@ pub fn add(edit router: backend.Router) {
   plans.add_routes(edit router)
   release_notices.add_routes(edit router)
   reservations.add_routes(edit router)
+  reserving_all.add_routes(edit router)
   reset.add_routes(edit router)
   stock.add_routes(edit router)
   backend.add_sign_out(edit router, database)

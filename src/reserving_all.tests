@@ -1,0 +1,204 @@
+// These call the server directly, as anyone could.
+import calls { Edit, ExportCall, Seen }
+import tasks
+import server/scenarios { TestClient, kill, start }
+import ./account { joined }
+import ./counter { collecting }
+import ./main { play }
+import ./matches
+import ./mdf_jobs {
+  hold_others, post_mdf, save_six_shelves, set_shelf_count, six_shelf_job, still_needed,
+}
+import ./plans { outline, sides_and_back_job }
+import ./reservations { free_numbers, releasing, reserve_as_offered }
+import ./stock { correct_offcut }
+
+with scenarios
+
+const plan_changed = "The plan has changed since you saw it. Please look again."
+const at_the_limit = "You can hold 10 offcuts at a time. Collect or release one first."
+
+fn planned(customer: TestClient, list_id: Str, left_out: [Int] = []) -> List<PlannedOffcut> {
+  customer.send(Server.plans.for_list(list_id, left_out)).offcuts
+}
+
+// The call that "Reserve all" would make, if the plan were opened now.
+pub fn reserving_plan(customer: TestClient, list_id: Str, left_out: [Int] = []) -> ExportCall<()> {
+  Server.reserving_all.reserve(list_id, planned(customer, list_id, left_out: left_out))
+}
+
+// What the customer has reserved, lowest number first.
+pub fn held(customer: TestClient) -> List<PlannedOffcut> {
+  customer.send(Server.reservations.mine())
+    .map(it => PlannedOffcut { number: it.ticket.number, note: it.note, layout: it.ticket.layout })
+    .sorted_by(offcut => offcut.number)
+}
+
+fn by_number(offcuts: [PlannedOffcut]) -> List<PlannedOffcut> {
+  offcuts.sorted_by(offcut => offcut.number)
+}
+
+// Checks that the call is refused and changes nothing, and gives its message.
+fn refusal(customer: TestClient, press: ExportCall<()>) -> Text {
+  before = (held(customer), free_numbers(customer))
+  customer.send(press) catch e {
+    expect (held(customer), free_numbers(customer)) == before
+    return "{e.message}"
+  }
+
+  panic("it was accepted")
+}
+
+test "a plan's offcuts are reserved as they were shown, despite a new rack or a better offcut" {
+  play(() => {
+    (staff, ann, id) = six_shelf_job()
+    correct_offcut(staff, 2, note: "$5")
+    seen = planned(ann, id)
+    correct_offcut(staff, 1, rack: "B2")
+    expect post_mdf(staff, 906, 803) == 5 and outline(ann, id)[1] == "#5 holds 6"
+
+    ann.send(Server.reserving_all.reserve(id, seen))
+    kill()
+    start([])
+    expect held(ann) == by_number(seen) and free_numbers(ann) == [5, 4]
+    expect still_needed(ann, id) == 0
+  })
+}
+
+test "a plan with a missing piece is accepted, and the next one is empty" {
+  play(() => {
+    (ann, id) = sides_and_back_job()
+    ann.send(reserving_plan(ann, id))
+    expect ann.send(Server.lists.one(id)).lines.map(own => own.needed) == [1, 0]
+    expect outline(ann, id) == ["0%, 0 of 1 piece", "1 Side: No other offcut fits"]
+  })
+}
+
+test "a plan may take the last places under the limit" {
+  play(() => {
+    (staff, ann, id) = six_shelf_job()
+    hold_others(staff, ann, 8)
+    ann.send(reserving_plan(ann, id))
+    expect held(ann).size == 10
+    expect outline(ann, id) == ["0%, 0 of 1 piece", "1 Shelf: Over your limit of 10 offcuts"]
+  })
+}
+
+// Each change leaves the earlier ones in force, and its refusal outranks theirs.
+test "a refusal is the first that applies to any of the plan's offcuts" {
+  play(() => {
+    ((staff, ann, id), bo) = (six_shelf_job(), joined("bo"))
+    hold_others(staff, ann, 7)
+    press = reserving_plan(ann, id)
+    for number in [3, 2] { correct_offcut(staff, number, note: "$30") }
+    expect refusal(ann, press)
+      == "The note on offcut #2 has changed since you saw it. Please look again."
+
+    hold_others(staff, ann, 1)
+    expect refusal(ann, press) == at_the_limit and held(ann).size == 8
+
+    set_shelf_count(ann, id, 5)
+    expect refusal(ann, press) == plan_changed
+
+    other_id = save_six_shelves(ann)
+    for number in [3, 2] { reserve_as_offered(ann, other_id, number) }
+    expect refusal(ann, press) == "You've already reserved offcut #2."
+
+    staff.send(Server.stock.remove(Seen.of(staff.send(Server.stock.list())[0])))
+    expect refusal(ann, press) == "Sorry, offcut #1 is gone. Nothing was reserved."
+
+    for number in [3, 2] { ann.send(releasing(ann, number)) }
+    reserve_as_offered(bo, save_six_shelves(bo), 3)
+    expect refusal(ann, press) == "Sorry, offcuts #1 and #3 are gone. Nothing was reserved."
+
+    reserve_as_offered(bo, save_six_shelves(bo), 2)
+    staff.send(collecting(staff, 2))
+    expect refusal(ann, press) == "Sorry, offcuts #1, #2 and #3 are gone. Nothing was reserved."
+  })
+}
+
+test "a plan is refused if the blade has changed, though its pieces would lie where they did" {
+  play(() => {
+    (staff, ann, id) = six_shelf_job()
+    press = reserving_plan(ann, id, left_out: [1, 3])
+    _ = staff.send(Server.stock.set_blade(Edit.of(3, 2)))
+    expect refusal(ann, press) == plan_changed
+  })
+}
+
+test "a plan made by hand can't be empty, repeat an offcut or have too many pieces" {
+  play(() => {
+    (_, ann, id) = six_shelf_job()
+    ranked = ann.send(Server.matches.ranked(id, 1)).items
+      .map(item => PlannedOffcut { number: item.number, note: item.note, layout: item.layout })
+    for seen in [ranked[..0], [ranked[0], ranked[0]]] {
+      expect refusal(ann, Server.reserving_all.reserve(id, seen))
+        == "A plan has to have at least one offcut, and each only once."
+    }
+
+    expect ranked.sum(offcut => offcut.layout.placements.size) == 7
+    expect refusal(ann, Server.reserving_all.reserve(id, ranked)) == plan_changed
+
+    // No shelf is left for the fourth, so this really is its layout.
+    bare = PlannedOffcut { ..ranked[3], layout: lay_out(ranked[3].layout.sheet, 3, []) }
+    expect refusal(ann, Server.reserving_all.reserve(id, ranked[..3] + [bare])) == plan_changed
+  })
+}
+
+test "neither another customer nor the staff can see or reserve a list's plan" {
+  play(() => {
+    (staff, ann, id) = six_shelf_job()
+    outsider = if each(true, false) { staff } else { joined("bo") }
+    expect planned(outsider, id) fails e and e.kind is :not_found
+    expect refusal(outsider, reserving_plan(ann, id)).starts_with("You have no such list.")
+  })
+}
+
+test "of two plans that share an offcut and arrive at once, one gets all and the other nothing" {
+  set_time_limit(2m)
+  play(() => {
+    ((_, ann, id), bo) = (six_shelf_job(), joined("bo"))
+    (customers, ids) = ([ann, copy bo], [id, save_six_shelves(bo)])
+    seen = [planned(customers[0], ids[0]), planned(bo, ids[1], left_out: [1, 2])]
+    expect seen[1].map(offcut => offcut.number) == [3, 4]
+    simulate(only: [], () => {
+      replies = tasks.map_index(
+        2,
+        i => customers[i].post_call(Server.reserving_all.reserve(ids[i], seen[i])),
+      )
+      (winner, loser) = if replies[0].status() == 200 { (0, 1) } else { (1, 0) }
+      expect held(customers[winner]) == by_number(seen[winner]) and held(customers[loser]) == []
+      expect replies[loser].contains("Sorry, offcut #3 is gone. Nothing was reserved.")
+    })
+  })
+}
+
+test "two of a customer's plans that arrive at once don't take them past the limit" {
+  set_time_limit(2m)
+  play(() => {
+    (staff, ann, id) = six_shelf_job()
+    hold_others(staff, ann, 7)
+    presses = [
+      reserving_plan(ann, id, left_out: [1, 2]),
+      reserving_plan(ann, save_six_shelves(ann), left_out: [3, 4]),
+    ]
+    simulate(only: [], () => {
+      replies = tasks.map_index(2, i => ann.post_call(presses[i]))
+      expect replies.count(reply => reply.contains(at_the_limit)) == 1 and held(ann).size == 9
+    })
+  })
+}
+
+test "all of a plan is saved or none, even if the server crashes or its disk fails" {
+  set_time_limit(2m)
+  play(() => {
+    (_, ann, id) = six_shelf_job()
+    (seen, same_call) = (planned(ann, id), ann.with_header("idempotency-key", "first"))
+    press = Server.reserving_all.reserve(id, seen)
+    reply = simulate(() => same_call.post_call(press))
+    expect held(ann) == by_number(seen) or (held(ann) == [] and reply.end is not :status(200))
+
+    same_call.send(press)
+    expect held(ann) == by_number(seen)
+  })
+}
