@@ -86,6 +86,14 @@ dialog.roomy { width: 38rem }
 .two-lines { display: grid; overflow-wrap: anywhere }
 .two-lines small { color: var(--muted-foreground); font-weight: 400 }
 
+/* A plan */
+
+.plan > h2 { margin-top: 1rem }
+.plan > .rows { gap: 2rem }
+.plan[aria-busy=true] > :not(.plan-summary) { opacity: 0.5 }
+.planned { margin: 0 }
+.planned > .card { flex: 1 1 20rem; min-width: 0 }
+
 /* Drawings */
 
 .thumbnail { display: grid; place-items: center; padding: 1rem; background: var(--bench); text-align: center }

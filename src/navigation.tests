@@ -21,7 +21,12 @@ test "every link has an address, and following them leads to each screen that's 
     (staff, ann, id) = yard_with_bookcase()
     reserve_as_offered(ann, id, 1)
     for_everyone: List<Text> = ["/", "/account", "/lists", "/reservations"]
-    own: List<Text> = ["/lists/{id}", "/lists/{id}/offcuts/2", "/reservations/1"]
+    own: List<Text> = [
+      "/lists/{id}",
+      "/lists/{id}/offcuts/2",
+      "/lists/{id}/plan",
+      "/reservations/1",
+    ]
     for_staff: List<Text> = ["/counter", "/counter/1", "/people", "/stock"]
     expect follow_links(ann.open_tab("/")) == (for_everyone + own).sorted()
     expect follow_links(staff.open_tab("/")) == (for_everyone + for_staff).sorted()

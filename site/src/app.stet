@@ -10,6 +10,7 @@ import ./list_screen
 import ./lists_screen
 import ./offer_screen
 import ./people_screen
+import ./plan_screen
 import ./reservations_screen
 import ./reset_screens
 import ./stock_screen

@@ -6,7 +6,8 @@ import ./drawing { PieceShape, Wood, point }
 import ./parts { GrainLabel }
 import ./steps { strips_of }
 
-pub view Diagram(layout: Layout) {
+// `pieces_heading` is where the screen lists the pieces, for someone who can't see the drawing.
+pub view Diagram(layout: Layout, pieces_heading: Str = "How it's cut") {
   live sheet = layout.sheet
 
   // A tall offcut gets room on each side, so that it fits on the screen.
@@ -20,7 +21,7 @@ pub view Diagram(layout: Layout) {
         viewBox="{@left} {-4 * @font} {@wide + 7 * @font} {@sheet.width + 9 * @font}"
         font-size={@font}
         role="img"
-        aria-label="The pieces on the offcut. They're listed under How it's cut."
+        aria-label="The pieces on the offcut. They're listed under {pieces_heading}."
       >
         <Wood sheet={@sheet} grain_spacing={@font}>
           for i, placed in layout.placements key i { <PieceShape placed={placed}/> }

@@ -52,7 +52,12 @@ view ListScreen(id: Text, edit page: Int = 1) at "/lists/{id}" in Shell {
           }
         </ul>
       }
-      <h2 id="matches">"Offcuts that fit"</h2>
+      <div class="row">
+        <h2 id="matches">"Offcuts that fit"</h2>
+        if @list.lines.any(own => own.needed > 0) {
+          <a class="button end" href="/lists/{id}/plan">"Plan the whole list"</a>
+        }
+      </div>
       if @found.total == 0 { <NoMatches list={@list}/> }
       <MatchList list_id={id} found={@found} on.turn={@page = value}/>
     </div>

@@ -5,6 +5,7 @@ import icons
 import extra/data_table { column }
 import widgets/dialog
 import ../../share/cutting_list { Line }
+import ../../share/piece { Piece }
 import ../../src/lists { OwnList }
 import ../../src/pieces
 import ./parts { IconButton, Letter }
@@ -35,8 +36,8 @@ pub view PieceTable(list: OwnList) {
     view cell(row, field) {
       if line_with(list, row.id) is some(line) {
         match field {
-          "name" => <PieceName line={line}/>
-          "area" => <PieceSize line={line}/>
+          "name" => <PieceName piece={line.piece}/>
+          "area" => <PieceSize piece={line.piece}/>
           "needed" => <Needed needed={row.needed} quantity={line.quantity}/>
           else => <PieceButtons list_id={list.id} line={line} on.change={@editing = row.id}/>
         }
@@ -65,20 +66,20 @@ view Needed(needed: Int, quantity: Int) {
   </span>
 }
 
-view PieceName(line: Line) {
+pub view PieceName(piece: Piece) {
   <div class="lettered">
-    <Letter piece={line.piece}/>
+    <Letter piece={piece}/>
     <div class="two-lines">
-      <span class="piece-name">{line.piece.name}</span>
-      <small>{line.piece.stock.label()}</small>
+      <span class="piece-name">{piece.name}</span>
+      <small>{piece.stock.label()}</small>
     </div>
   </div>
 }
 
-view PieceSize(line: Line) {
+pub view PieceSize(piece: Piece) {
   <div class="two-lines">
-    <span class="piece-size">{line.piece.size_label()}</span>
-    <small>{line.piece.grain_label()}</small>
+    <span class="piece-size">{piece.size_label()}</span>
+    <small>{piece.grain_label()}</small>
   </div>
 }
 
