@@ -22,6 +22,8 @@ fn missing(tab: BrowserTab) -> List<Text> {
   tab.texts(css("tbody :is(.piece-name, .missing-count, .reason)"))
 }
 
+fn left_out(tab: BrowserTab) -> List<Text> { tab.texts(css(".left-out .tag")) }
+
 fn refusal(tab: BrowserTab) -> List<Text> { tab.texts(css(".plan [role=alert]")) }
 
 test "a customer plans their list, reserves it all, and is back on a list that needs nothing" {
@@ -160,6 +162,75 @@ test "a plan is reserved once, and its reservations then go their own ways" {
       == ["Free", "Cut", "Reserved", "Reserved"]
     ann.send(releasing(ann, 1))
     expect held(ann).map(offcut => offcut.number) == [2, 3] and still_needed(ann, id) == 2
+  })
+}
+
+test "leaving an offcut out or putting it back gives a new plan, and that's what is reserved" {
+  play(() => {
+    (_, ann, id) = six_shelf_job()
+    tab = ann.open_tab("/lists/{id}/plan")
+    tab.click("Leave out #3")
+    expect offcuts(tab) == ["Offcut #1", "Offcut #2", "Offcut #4"]
+      and left_out(tab) == ["Offcut #3"]
+    expect total(tab) == ["66% of what you need", "4 of 6 pieces"]
+    expect missing(tab) == ["Shelf", "2", "Fits an offcut that you left out"]
+
+    tab.click("Leave out #2")
+    expect left_out(tab) == ["Offcut #3", "Offcut #2"]
+    tab.click("Put back #3")
+    expect offcuts(tab) == ["Offcut #3", "Offcut #1", "Offcut #4"]
+      and left_out(tab) == ["Offcut #2"]
+    expect total(tab)[0] == "100% of what you need"
+    tab.click("Reserve all")
+    expect held(ann).map(offcut => offcut.number) == [1, 3, 4] and free_numbers(ann) == [2]
+  })
+}
+
+test "what was left out stays out after a refusal, and can be put back into an empty plan" {
+  play(() => {
+    ((_, ann, id), bo) = (six_shelf_job(), joined("bo"))
+    (tab, other_id) = (ann.open_tab("/lists/{id}/plan"), save_six_shelves(bo))
+    for number in [1, 2] { tab.click("Leave out #{number}") }
+    for number in [2, 3, 4] { reserve_as_offered(bo, other_id, number) }
+    tab.click("Reserve all")
+    expect refusal(tab) == ["Sorry, offcuts #3 and #4 are gone. Nothing was reserved."]
+    expect offcuts(tab) == [] and left_out(tab) == ["Offcut #1", "Offcut #2"]
+
+    tab.click("Put back #1")
+    expect offcuts(tab) == ["Offcut #1"] and refusal(tab) == []
+    expect missing(tab) == ["Shelf", "4", "No other offcut fits"]
+  })
+}
+
+test "the old plan can't be reserved while a new one is on its way, and stays if that never comes" {
+  play(() => {
+    (_, ann, id) = six_shelf_job()
+    tab = ann.open_tab("/lists/{id}/plan")
+    tab.set_network(:late_request(1s), only: "/_calls/plans/for_list")
+    tab.click("Leave out #3")
+    expect tab.is_disabled("Reserve all") and tab.is_disabled("Leave out #1")
+    wait(5s)
+
+    tab.set_network(:offline)
+    tab.click("Put back #3")
+    wait(1m)
+    expect offcuts(tab) == ["Offcut #1", "Offcut #2", "Offcut #4"]
+      and left_out(tab) == ["Offcut #3"]
+    expect tab.is_enabled("Put back #3")
+  })
+}
+
+test "a plan that couldn't be fetched can be asked for again" {
+  play(() => {
+    (_, ann, id) = six_shelf_job()
+    tab = ann.open_tab("/lists/{id}")
+    tab.set_network(:lost_request(99), only: "/_calls/plans/for_list")
+    tab.click("Plan the whole list")
+    expect tab.is_visible("Working out your plan…")
+    wait(1m)
+    tab.set_network(:ok)
+    tab.click("Work out the plan")
+    expect offcuts(tab).size == 3
   })
 }
 

@@ -1,8 +1,9 @@
-// What a plan is missing, and what it takes.
+// What a plan is missing, what it takes and what it leaves out.
 import fields
 import extra/data_table { column }
 import ../../share/layout { Layout }
 import ../../share/piece { Piece }
+import ../../share/sheet { Sheet }
 import ../../src/planner { Missing, PlannedOffcut }
 import ./diagram { Diagram }
 import ./parts { Letter }
@@ -44,15 +45,10 @@ pub view MissingTable(missing: List<Missing>) {
   if @table.page_count > 1 { <data_table.Footer table={@table}/> }
 }
 
-pub view PlannedCard(offcut: PlannedOffcut) {
-  live sheet = offcut.layout.sheet
-
+pub view PlannedCard(offcut: PlannedOffcut, is_busy: Bool, on.leave_out) {
   <li class="with-sidebar planned">
     <div class="card stack">
-      <hgroup>
-        <h3>"Offcut #{offcut.number}"</h3>
-        <p>"{@sheet.size_label()} · {@sheet.stock.label()}"</p>
-      </hgroup>
+      <hgroup><h3>"Offcut #{offcut.number}"</h3><p>{describe(offcut.layout.sheet)}</p></hgroup>
       if not offcut.note.is_blank() { <p class="note">{offcut.note}</p> }
       for (piece, count) in tally(offcut.layout) key piece.id {
         <div class="lettered">
@@ -63,10 +59,35 @@ pub view PlannedCard(offcut: PlannedOffcut) {
           </div>
         </div>
       }
+      <button aria-label="Leave out #{offcut.number}" disabled={is_busy} on.click={on.leave_out()}>
+        "Leave out"
+      </button>
     </div>
     <Diagram layout={offcut.layout} pieces_heading="Offcut #{offcut.number}"/>
   </li>
 }
+
+pub view LeftOutList(offcuts: List<PlannedOffcut>, is_busy: Bool, on.put_back: Int) {
+  <ul class="list left-out">
+    for offcut in offcuts {
+      <li>
+        <div>
+          <span class="tag">"Offcut #{offcut.number}"</span>
+          <small>{describe(offcut.layout.sheet)}</small>
+        </div>
+        <button
+          aria-label="Put back #{offcut.number}"
+          disabled={is_busy}
+          on.click={on.put_back(offcut.number)}
+        >
+          "Put back"
+        </button>
+      </li>
+    }
+  </ul>
+}
+
+fn describe(sheet: Sheet) -> Text { "{sheet.size_label()} · {sheet.stock.label()}" }
 
 // Each of the layout's different pieces, with how many of it there are.
 fn tally(layout: Layout) -> List<(Piece, Int)> {

@@ -3,27 +3,36 @@ import icons { Icon }
 import router
 import widgets/toasts
 import ../../src/lists
+import ../../src/planner { PlannedOffcut }
 import ../../src/plans { Plan }
 import ../../src/reserving_all
 import ./frame { Shell }
 import ./match_list { CoverageBar }
 import ./parts { BackLink }
-import ./plan_parts { MissingTable, PlannedCard }
+import ./plan_parts { LeftOutList, MissingTable, PlannedCard }
 
 view PlanScreen(list_id: Text) at "/lists/{list_id}/plan" in Shell {
   live list = await Server.lists.one(list_id)
 
   // This isn't a live query, since an open plan mustn't change by itself.
   var plan: Plan? = none
+  var left_out: List<PlannedOffcut> = []
   var refusal: Text? = none
   live is_busy = work_out.running or reserve_all.running
 
-  task open { work_out() }
+  task open { work_out([]) }
 
-  action work_out() {
+  // Nothing changes until the new plan has come, so it always agrees with what's left out.
+  action work_out(unwanted: List<PlannedOffcut>) {
     skip if running
 
-    @plan = await Server.plans.for_list(list_id, [])
+    @plan = await Server.plans.for_list(list_id, unwanted.map(offcut => offcut.number))
+    @left_out = unwanted
+  }
+
+  fn plan_without(unwanted: List<PlannedOffcut>) {
+    @refusal = none
+    work_out(unwanted)
   }
 
   action reserve_all(shown: Plan) {
@@ -33,7 +42,7 @@ view PlanScreen(list_id: Text) at "/lists/{list_id}/plan" in Shell {
     await Server.reserving_all.reserve(list_id, shown.offcuts) catch e {
       if e.kind is not :invalid { fail e }
       @refusal = "{e.message}"
-      work_out()
+      work_out(@left_out)
       return
     }
 
@@ -58,8 +67,22 @@ view PlanScreen(list_id: Text) at "/lists/{list_id}/plan" in Shell {
       if not plan.offcuts.is_empty() {
         <h2>"Offcuts"</h2>
         <ol class="rows">
-          for offcut in plan.offcuts { <PlannedCard offcut={offcut}/> }
+          for offcut in plan.offcuts {
+            <PlannedCard
+              offcut={offcut}
+              is_busy={@is_busy}
+              on.leave_out={plan_without(@left_out + [offcut])}
+            />
+          }
         </ol>
+      }
+      if not @left_out.is_empty() {
+        <h2>"Left out"</h2>
+        <LeftOutList
+          offcuts={@left_out}
+          is_busy={@is_busy}
+          on.put_back={plan_without(@left_out.filter(offcut => offcut.number != value))}
+        />
       }
     </div>
   } else {
@@ -68,7 +91,7 @@ view PlanScreen(list_id: Text) at "/lists/{list_id}/plan" in Shell {
       if @is_busy {
         <p role="status">"Working out your plan…"</p>
       } else {
-        <button on.click={work_out()}>"Work out the plan"</button>
+        <button on.click={work_out([])}>"Work out the plan"</button>
       }
     </div>
   }
@@ -91,7 +114,7 @@ view Summary(plan: Plan, refusal: Text?, is_busy: Bool, on.reserve) {
       <div class="row">
         <button class="primary" disabled={is_busy} on.click={on.reserve()}>"Reserve all"</button>
         <small class="muted">
-          "You get the {plan.offcuts.size.with_noun("offcut", "offcuts")} below, or nothing. Until then, anyone can reserve from the plan."
+          "You get all of this plan, or none of it. Nothing is held for you until then."
         </small>
       </div>
     }
