@@ -16,8 +16,11 @@ import ./hints
 import ./lists { birch_line, new_list }
 import ./main { play }
 import ./pieces
+import ./planner { Missing, PlannedOffcut, Reason }
+import ./plans
 import ./release_notices
 import ./reservations { free_numbers }
+import ./reserving_all
 import ./state { Note }
 import ./stock { OffcutDetails, correct_offcut }
 import ./matches
@@ -66,6 +69,8 @@ type Step =
   | start_over(Project)
   | look(Project, Number)
   | reserve(Project, Number)
+  | open_plan(Project, Number)
+  | reserve_all(Project)
   | act(Person, Deed, Number)
   | crash
 
@@ -79,12 +84,20 @@ data Hold {
   is_collected: Bool = false,
 }
 
-// `seen` is the layout and note that are still on the customer's screen, for one offcut.
-data Plan { id: Text, lines: List<Line> = [], next_id: Size = 0, seen: (Int, Layout, Note)? = none }
+// `seen` is the layout and note that are still on the customer's screen, for one offcut, and
+// `open_plan` is the plan that's still on another.
+data Job {
+  id: Text,
+  lines: List<Line> = [],
+  next_id: Size = 0,
+  seen: (Int, Layout, Note)? = none,
+  left_out: List<Int> = [],
+  open_plan: List<PlannedOffcut>? = none,
+}
 
 type Yard {
   clients: List<TestClient>,
-  plans: List<Plan> = [],
+  jobs: List<Job> = [],
   sheets: Map<Int, Sheet> = Map(),
   notes: Map<Int, Note> = Map(),
   holds: Map<Int, Hold> = Map(),
@@ -104,35 +117,47 @@ test "the same holds of long days" {
   set_time_limit(5m)
   seed = each(1..=6)
   var rng = random.new(seed)
-  day = List.filled_by(120, _ => {
-    (number, count) = (1 + rng.below(5), rng.below(4))
-    (project, person) = (Project.all[rng.below(3)], Person.all[rng.below(3)])
-    cut = Cut.all[rng.below(3)]
-    match rng.below(38) {
-      0 => Step.post(cut)
-      1 | 2 => :resize(number, cut)
-      3 => :throw_out(number)
-      4 | 5 => :swap_blade
-      6..=10 => :want(project, Part.all[rng.below(2)], count)
-      11 => :start_over(project)
-      12..=17 => :look(project, number)
-      18..=22 => :reserve(project, number)
-      23..=26 => :act(person, :release, number)
-      27 | 28 => :act(person, :collect, number)
-      29..=31 => :act(person, :mark_cut, number)
-      32 => :act(person, :remove, number)
-      33..=36 => :set_note(number, Price.all[rng.below(3)])
-      else => :crash
-    }
-  })
-
+  day = List.filled_by(120, _ => random_step(edit rng))
   play(() => play_day(day, hoarded: if seed > 3 { 9 } else { 0 }))
+}
+
+// A long day soon runs out of offcuts, which leaves its plans empty. So these are short.
+test "the same holds of a plan that's left open while other things happen" {
+  set_time_limit(5m)
+  seed = each(1..=80)
+  var rng = random.new(seed)
+  opening: List<Step> = [:want(:desk, :side, 3), :open_plan(:desk, 1 + rng.below(5))]
+  meanwhile = List.filled_by(5, _ => random_step(edit rng))
+  ending: List<Step> = [:reserve_all(:desk), :reserve_all(:crate), :reserve_all(:stool)]
+  play(() => play_day(opening + meanwhile + ending, hoarded: if seed > 40 { 8 } else { 0 }))
+}
+
+fn random_step(edit rng: random.Rng) -> Step {
+  (number, count) = (1 + rng.below(5), rng.below(4))
+  (project, person) = (Project.all[rng.below(3)], Person.all[rng.below(3)])
+  cut = Cut.all[rng.below(3)]
+  match rng.below(38) {
+    0 => Step.post(cut)
+    1 | 2 => :resize(number, cut)
+    3 => :throw_out(number)
+    4 | 5 => :swap_blade
+    6..=10 => :want(project, Part.all[rng.below(2)], count)
+    11 => :start_over(project)
+    12..=17 => :look(project, number)
+    18..=22 => :reserve(project, number)
+    23..=26 => :act(person, :release, number)
+    27 | 28 => :act(person, :collect, number)
+    29..=31 => :act(person, :mark_cut, number)
+    32 => :act(person, :remove, number)
+    33..=36 => :set_note(number, Price.all[rng.below(3)])
+    else => :crash
+  }
 }
 
 fn play_day(day: [Step], hoarded: Int = 0) {
   var yard = Yard { clients: [joined("ann"), joined("bo"), signed_in("admin")] }
   for project in Project.all {
-    yard.plans.push(Plan { id: new_list(yard.client(project.owner), project.name, []) })
+    yard.jobs.push(Job { id: new_list(yard.client(project.owner), project.name, []) })
     for part in Part.all { yard.want(project, part, 2) }
   }
 
@@ -145,7 +170,11 @@ fn play_day(day: [Step], hoarded: Int = 0) {
 
   for step in day {
     yard.take_step(step)
-    for project in Project.all { yard.check_list(project) }
+    for project in Project.all {
+      yard.check_list(project)
+      yard.check_plan(project)
+    }
+
     for person in Person.all { yard.check_reservations(person) }
   }
 }
@@ -191,9 +220,14 @@ fn Yard.take_step(edit self, step: Step) {
     }
     :want(project, part, count) => @want(project, part, count)
     :start_over(project) => @start_over(project)
-    :look(project, number) => @plans[Int(project)].seen =
+    :look(project, number) => @jobs[Int(project)].seen =
       @offer(project, number).map(it => (Int(number), it, copy @notes[number]))
     :reserve(project, number) => @reserve(project, number)
+    :open_plan(project, number) => {
+      @jobs[Int(project)].left_out = [number]
+      @jobs[Int(project)].open_plan = @plan(project)
+    }
+    :reserve_all(project) => @reserve_all(project)
     :act(person, deed, number) => @act(person, deed, number)
     :crash => {
       kill()
@@ -209,7 +243,7 @@ fn Yard.taken(self, project: Project, piece: Piece) -> Int {
 }
 
 fn Yard.needed(self, project: Project) -> List<Piece> {
-  @plans[Int(project)].lines.flat_map(line => {
+  @jobs[Int(project)].lines.flat_map(line => {
     List.filled(line.quantity - @taken(project, line.piece), line.piece)
   })
 }
@@ -219,37 +253,66 @@ fn Yard.offer(self, project: Project, number: Int) -> Layout? {
   if @holds.has(number) or layout.placements.is_empty() { none } else { layout }
 }
 
-// Adds, changes or removes the part, so that the list has `count` of it.
-fn Yard.want(edit self, project: Project, part: Part, count: Int) {
-  var plan = copy @plans[Int(project)]
-  details = birch_line(part.name, part.length, part.width, max(1, count))
-  if plan.lines.find_where(line => line.piece.name == part.name) is some(at) {
-    was = copy plan.lines[at]
-    is_allowed = count >= @taken(project, was.piece)
-    if count == 0 {
-      if @attempt(project.owner, Server.pieces.remove(plan.id, Seen.of(was)), is_allowed) {
-        _ = plan.lines.remove(at)
-      }
-    } else {
-      call = Server.pieces.change(plan.id, was.piece.id, Edit.of(was.details(), details))
-      if @attempt(project.owner, call, is_allowed) { plan.lines[at].quantity = count }
-    }
-  } else if count > 0 {
-    @client(project.owner).send(Server.pieces.add(plan.id, details))
-    plan.lines.push(Line(plan.next_id, details))
-    plan.next_id += 1
+fn Yard.has_room(self, person: Person) -> Bool {
+  @holds.count((_, hold) => hold.project.owner == person and not hold.is_collected) < 10
+}
+
+fn Yard.ranking(self, project: Project) -> List<(Int, Layout)> {
+  @sheets.keys()
+    .filter_map(number => some((number, try @offer(project, number))))
+    .sorted_by(((number, layout)) => (-layout.covered_area(), layout.sheet.area(), number))
+}
+
+fn Yard.hold(edit self, project: Project, offcut: PlannedOffcut) {
+  @holds[offcut.number] = Hold { project, layout: offcut.layout, note: offcut.note }
+}
+
+// What the customer would get by reserving the first of the ranking, again and again.
+fn Yard.plan(self, project: Project) -> List<PlannedOffcut> {
+  var imagined = copy self, offcuts = List<PlannedOffcut>()
+  left_out = @jobs[Int(project)].left_out
+  while imagined.has_room(project.owner) {
+    (number, layout) =
+      imagined.ranking(project).first_where(it => not left_out.has(it.0)) else break
+    offcut = PlannedOffcut { number, layout, note: @notes[number] }
+    imagined.hold(project, offcut)
+    offcuts.push(offcut)
   }
 
-  @plans[Int(project)] = plan
+  offcuts
+}
+
+// Adds, changes or removes the part, so that the list has `count` of it.
+fn Yard.want(edit self, project: Project, part: Part, count: Int) {
+  var job = copy @jobs[Int(project)]
+  details = birch_line(part.name, part.length, part.width, max(1, count))
+  if job.lines.find_where(line => line.piece.name == part.name) is some(at) {
+    was = copy job.lines[at]
+    is_allowed = count >= @taken(project, was.piece)
+    if count == 0 {
+      if @attempt(project.owner, Server.pieces.remove(job.id, Seen.of(was)), is_allowed) {
+        _ = job.lines.remove(at)
+      }
+    } else {
+      call = Server.pieces.change(job.id, was.piece.id, Edit.of(was.details(), details))
+      if @attempt(project.owner, call, is_allowed) { job.lines[at].quantity = count }
+    }
+  } else if count > 0 {
+    @client(project.owner).send(Server.pieces.add(job.id, details))
+    job.lines.push(Line(job.next_id, details))
+    job.next_id += 1
+  }
+
+  @jobs[Int(project)] = job
 }
 
 fn Yard.start_over(edit self, project: Project) {
   customer = @client(project.owner)
-  list = customer.send(Server.lists.one(@plans[Int(project)].id))
+  list = customer.send(Server.lists.one(@jobs[Int(project)].id))
   is_idle = @holds.all((_, hold) => hold.project != project or hold.is_collected)
   if @attempt(project.owner, Server.lists.delete(Seen.of(list)), is_idle) {
     @holds.retain((_, hold) => hold.project != project)
-    @plans[Int(project)] = Plan { id: new_list(customer, project.name, []) }
+    @jobs[Int(project)] = Job { id: new_list(customer, project.name, []) }
   }
 }
 
@@ -258,12 +321,11 @@ fn Yard.start_over(edit self, project: Project) {
 fn Yard.reserve(edit self, project: Project, wanted: Int) {
   sheet = copy (@sheets.get(wanted) else birch_sheet(1253, 300))
   fresh = (wanted, lay_out(sheet, @blade, @needed(project)), copy (@notes.get(wanted) else ""))
-  (number, layout, note) = @plans[Int(project)].seen.take() else fresh
-  call = Server.reservations.reserve(@plans[Int(project)].id, number, Seen.of(layout), note)
+  (number, layout, note) = @jobs[Int(project)].seen.take() else fresh
+  call = Server.reservations.reserve(@jobs[Int(project)].id, number, Seen.of(layout), note)
 
   is_offered = @offer(project, number) == layout
-  has_room =
-    @holds.count((_, hold) => hold.project.owner == project.owner and not hold.is_collected) < 10
+  has_room = @has_room(project.owner)
   is_same_note = @notes.get(number) == note
   if @attempt(project.owner, call, is_offered and has_room and is_same_note) {
     @holds[number] = Hold { project, layout, note }
@@ -271,6 +333,35 @@ fn Yard.reserve(edit self, project: Project, wanted: Int) {
     refusal = @client(project.owner).post_call(call)
     expect refusal.contains("You can hold 10") == (is_offered and not has_room)
     expect refusal.contains("The note has changed") == (is_offered and has_room)
+  }
+}
+
+// Imagines reserving the offcuts one by one, and notes all that would stop any of them.
+fn Yard.reserve_all(edit self, project: Project) {
+  seen = @jobs[Int(project)].open_plan.take() else @plan(project)
+  var imagined = copy self, refusals = List<(Int, Int, Text)>()
+  if seen.is_empty() { refusals.push((0, 0, "at least one offcut")) }
+  for offcut in seen {
+    number = offcut.number
+    if @holds.get(number)?.project.owner == project.owner {
+      refusals.push((2, number, "already reserved offcut #{number}."))
+    } else if @holds.has(number) or not @sheets.has(number) {
+      refusals.push((1, number, "gone. Nothing was reserved."))
+    } else if imagined.offer(project, number) != offcut.layout {
+      refusals.push((3, number, "The plan has changed"))
+    } else {
+      if not imagined.has_room(project.owner) { refusals.push((4, number, "You can hold 10")) }
+      if @notes[number] != offcut.note { refusals.push((5, number, "note on offcut #{number} ")) }
+      imagined.hold(project, offcut)
+    }
+  }
+
+  call = Server.reserving_all.reserve(@jobs[Int(project)].id, seen)
+  if refusals.min() is some((_, _, words)) {
+    expect @client(project.owner).send(call) fails e and e.message.contains(words)
+  } else {
+    @client(project.owner).send(call)
+    @holds = imagined.holds
   }
 }
 
@@ -301,17 +392,43 @@ fn Yard.act(edit self, person: Person, deed: Deed, number: Int) {
 }
 
 fn Yard.check_list(self, project: Project) {
-  (customer, plan) = (@client(project.owner), @plans[Int(project)])
-  expect customer.send(Server.lists.one(plan.id)).lines.map(own => (own.line, own.needed))
-    == plan.lines.map(line => (line, line.quantity - @taken(project, line.piece)))
+  (customer, job) = (@client(project.owner), @jobs[Int(project)])
+  expect customer.send(Server.lists.one(job.id)).lines.map(own => (own.line, own.needed))
+    == job.lines.map(line => (line, line.quantity - @taken(project, line.piece)))
 
-  ranking = @sheets.keys()
-    .filter_map(number => some((number, try @offer(project, number))))
-    .sorted_by(((number, layout)) => (-layout.covered_area(), layout.sheet.area(), number))
-  shown = customer.send(Server.matches.ranked(plan.id, 1))
+  ranking = @ranking(project)
+  shown = customer.send(Server.matches.ranked(job.id, 1))
   expect shown.items.map(item => (item.number, item.layout)) == ranking[..min(12, ranking.size)]
   expect shown.total == ranking.size
-    and customer.send(Server.hints.on_lists()).get(plan.id) == ranking.size
+    and customer.send(Server.hints.on_lists()).get(job.id) == ranking.size
+}
+
+fn Yard.check_plan(self, project: Project) {
+  (job, offcuts) = (@jobs[Int(project)], @plan(project))
+  shown = @client(project.owner).send(Server.plans.for_list(job.id, job.left_out))
+  expect shown.offcuts == offcuts
+
+  var imagined = copy self
+  for offcut in offcuts { imagined.hold(project, offcut) }
+  (before, after) = (@needed(project), imagined.needed(project))
+  (whole, lacking) = (before.sum(piece => piece.area()), after.sum(piece => piece.area()))
+  expect shown.coverage.percent == (if whole == 0 { 0 } else { (whole - lacking) * 100 / whole })
+  expect shown.coverage.pieces == before.size - after.size
+    and shown.coverage.needed_pieces == before.size
+  expect shown.missing == job.lines.filter(line => after.has(line.piece)).map(line => Missing {
+    piece: line.piece,
+    count: after.count(piece => piece == line.piece),
+    reason: imagined.why_missing(line.piece, job.left_out),
+  })
+}
+
+fn Yard.why_missing(self, piece: Piece, left_out: [Int]) -> Reason {
+  fitting = @sheets.keys().filter(number => {
+    not @holds.has(number) and not lay_out(@sheets[number], @blade, [piece]).placements.is_empty()
+  })
+
+  if fitting.is_empty() { return :nothing_fits }
+  if fitting.all(number => left_out.has(number)) { :left_out } else { :over_limit }
 }
 
 fn Yard.check_reservations(self, person: Person) {
@@ -336,7 +453,8 @@ fn Yard.check_reservations(self, person: Person) {
     == @notices.filter(notice => notice.0 == person).map(notice => notice.1)
 
   if person is :sam {
-    expect client.send(Server.stock.list()).map(item => item.number) == in_yard
+    expect client.send(Server.stock.list()).map(item => (item.number, item.is_cut))
+      == in_yard.map(number => (number, @holds.get(number)?.is_cut == true))
     orders = client.send(Server.counter.waiting())
     expect orders.map(order => (order.number, order.customer)) == in_yard.filter_map(
       number => some((number, "{(try @holds.get(number)).project.owner.name}"))
