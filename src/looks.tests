@@ -6,7 +6,9 @@ import ../share/samples { birch_sheet }
 import ./account { joined, signed_in }
 import ./lists { birch_line, new_list, save_bookcase }
 import ./main { play }
+import ./mdf_jobs { six_shelf_job }
 import ./navigation { follow_links }
+import ./pieces
 import ./reservations { reserve_as_offered, yard_with_bookcase }
 import ./stock { OffcutDetails, correct_offcut, post_birch }
 
@@ -74,6 +76,22 @@ test "a web address in an offcut's note doesn't run off a phone's screen" {
     _ = staff.send(Server.stock.post(OffcutDetails { sheet: birch_sheet(1300, 300), note }))
     tab = ann.open_tab("/lists/{save_bookcase(ann)}/offcuts/1")
     tab.resize(390, 800)
+    expect not tab.overflows_horizontally(css("html"))
+  })
+}
+
+test "on a phone, a refused plan's message is in view, and its missing pieces fit the screen" {
+  set_time_limit(2m)
+  play(() => {
+    (staff, ann, id) = six_shelf_job()
+    ann.send(Server.pieces.add(id, birch_line("W".repeat(40), 6000, 6000, 100)))
+    tab = ann.open_tab("/lists/{id}/plan")
+    tab.resize(390, 700)
+    tab.click("Leave out #2")
+    correct_offcut(staff, 4, note: "W".repeat(200))
+    tab.click("Reserve all")
+    message = tab.bounding_box(css(".plan [role=alert]"))
+    expect is_inside(message, BoundingBox { x: 0.0, y: 0.0, width: 390.0, height: 700.0 })
     expect not tab.overflows_horizontally(css("html"))
   })
 }

@@ -44,6 +44,10 @@ with running() as admin:
     assert len(held) == 13 and not any(details["is_cut"] for details in held)
     assert notes(admin, 1) == ("", None)
     assert all(notes(admin, number) == (f"${number}", None) for number in range(2, 14))
+    assert not any(item["is_cut"] for item in admin.call("stock/list"))
+
+    plan = admin.call("plans/for_list", list_id=admin.call("lists/mine")[0]["id"], left_out=[])
+    assert plan["offcuts"] == [] and [line["reason"] for line in plan["missing"]] == ["over_limit"]
 
     set_note(admin, 2, "$20")
     set_note(admin, 2, "$200")
