@@ -24,6 +24,7 @@ pub proof fn spent_is_not_free(db: State, number: Int) {
 // The oldest is first.
 pub fn free_offcuts(db: State) -> List<Posting> {
   claim every posting in result { free_sheet(db, posting.number) == posting.sheet }
+  claim every posting in result { db.offcuts.row(posting.number)?.details.note == posting.note }
   claim every number: Int {
     if free_sheet(db, number) is not none {
       any posting in result { posting.number == number }

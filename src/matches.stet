@@ -92,7 +92,7 @@ pub fn offer_status(db: State, user: User, list_id: Str, number: Int) -> OfferSt
 // This leaves out the layout, since only those on one page are wanted.
 data Ranked { posting: Posting, covered_area: Int }
 
-spec fn holds_any(sheet: Sheet, needed: [Piece]) -> Bool {
+pub spec fn holds_any(sheet: Sheet, needed: [Piece]) -> Bool {
   any piece in needed { could_hold(sheet, piece) }
 }
 
@@ -143,8 +143,32 @@ fn rank(postings: [Posting], blade: BladeWidth, needed: [Piece]) -> List<Ranked>
   ranking
 }
 
+// The ranking's order again, for two offcuts that have been laid out.
+pub spec fn beats(number: Int, layout: Layout, other_number: Int, other: Layout) -> Bool {
+  (-layout.covered_area(), layout.sheet.length * layout.sheet.width, number)
+    < (-other.covered_area(), other.sheet.length * other.sheet.width, other_number)
+}
+
 // The offcut that a ranking of just these would begin with.
 pub fn first_ranked(postings: [Posting], blade: BladeWidth, needed: [Piece]) -> Posting? {
+  proved require every j in 0..postings.size {
+    every i in 0..j { postings[i].number != postings[j].number }
+  }
+
+  claim if result is some(best) {
+    postings.has(best) and holds_any(best.sheet, needed) and every other in postings {
+      other.number == best.number
+        or beats(
+          best.number,
+          lay_out(best.sheet, blade, needed),
+          other.number,
+          lay_out(other.sheet, blade, needed),
+        )
+    }
+  } else {
+    every posting in postings { not holds_any(posting.sheet, needed) }
+  }
+
   rank(postings, blade, needed).first()?.posting
 }
 

@@ -11,12 +11,19 @@ import ./board
 import ./counter
 import ./lists
 import ./matches
+import ./plans
 import ./reservations
 import ./roles { Role }
 import ./state { Reservation, State }
 
 // Whatever a caller might pass to a query.
-pub data Arguments { list_id: Text, number: Int, page: Int, material: Material? }
+pub data Arguments {
+  list_id: Text,
+  number: Int,
+  page: Int,
+  material: Material?,
+  left_out: List<Int>,
+}
 
 // Someone else adds or changes a list, or deletes it if `list` is none. Not even staff can tell.
 pub fn lists_are_hidden(
@@ -30,16 +37,24 @@ pub fn lists_are_hidden(
 
   if key.0 == user.id { return proof_only(true) }
   other = with_list(copy db, key, list)
-  Arguments { list_id, number, page, material } = asked
+  Arguments { list_id, number, page, material, left_out } = asked
   on_board = agree(db, other, it => board.browse(user, it, material, page))
   on_list = agree(db, other, it => lists.one(user, it, list_id))
   on_ranking = agree(db, other, it => matches.ranked(user, it, list_id, page))
   on_offer = agree(db, other, it => matches.offer(user, it, list_id, number))
+  on_plan = agree(db, other, it => plans.for_list(user, it, list_id, left_out))
   on_ticket = agree(db, other, it => reservations.one(user, it, number))
   on_tickets = agree(db, other, it => reservations.mine(user, it))
   at_counter = agree(db, other, it => counter.waiting(user, it))
   proof_only(
-    on_board and on_list and on_ranking and on_offer and on_ticket and on_tickets and at_counter
+    on_board
+      and on_list
+      and on_ranking
+      and on_offer
+      and on_plan
+      and on_ticket
+      and on_tickets
+      and at_counter
   )
 }
 

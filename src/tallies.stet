@@ -101,6 +101,22 @@ pub proof fn holdings_add_up(state: State, numbers: [Int], customer: Text) {
   sum_of_subset(all, numbers, number => state.holding_at(number, customer))
 }
 
+// The index, which `State.rules` counts by, has no more than those.
+pub proof fn index_counts_holdings(state: State, customer: Text) {
+  claim if state.reservations.count_by(it => it.holder, customer) returns count {
+    count <= state.held_by(customer)
+  }
+
+  if state.reservations.count_by(it => it.holder, customer) returns _ {
+    spec numbers = state.reservations.rows_with(it => it.holder, customer).keys()
+    spec all = state.reservations.entries().map(entry => entry.0)
+    prove every number in numbers { state.holding_at(number, customer) == 1 }
+    sum_of_subset(all, numbers, number => Int(numbers.has(number)))
+    prove all.sum(number => Int(numbers.has(number)))
+      <= all.sum(number => state.holding_at(number, customer))
+  }
+}
+
 proof fn sum_of_subset(all: [Int], some_of: [Int], amount: fn(Int) -> Int) {
   require every j in 0..all.size {
     every i in 0..j { all[i] != all[j] }
