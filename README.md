@@ -5,6 +5,10 @@ keep cutting lists, see the offcuts ranked by how much of a list they cover, loo
 and reserve one. Staff print the diagram at the counter, mark the offcut as cut, and hand it over. They
 can also release it, to the board or out of the yard. NOTES.md has the rules, and any open question.
 
+A customer can also plan a whole list, see what the yard can't supply, and reserve all of the plan's
+offcuts in one go. A plan takes the offcut that ranks first, again and again, and never goes back on a
+choice. So **a better plan may exist,** which covers more of the list or uses fewer offcuts.
+
 ## Starting it
 
 It's a web page and its server, written in Stet, and its tests and `stet run --watch` need Node 22.15
@@ -57,6 +61,16 @@ Those proofs begin from valid rows. A new server has those, and a release that f
   that you saw is the offcut's, and the layout that you saw is the one for what you need now and has a
   piece. It saves that layout and note in your name. Your list still needed those pieces, and just those
   come off it.
+- A plan uses only free offcuts that weren't left out, each once, and no more than the limit leaves room
+  for. Each piece that's still needed is either in it or listed as missing, and it has no others. Each
+  offcut has its note and its usual layout, and ranks first for the pieces that those before it leave.
+  The plan stops short of the limit only if nothing more fits. Each missing piece has the first reason
+  that applies, and the total is the plan's share of the needed area, rounded down once.
+- "Reserve all" is accepted just when the list is yours, you have room, and you send one or more
+  different offcuts that are all free. Each must have its present note, and its layout for the pieces
+  that those before it leave, with a piece in it. Just those offcuts, layouts and notes are saved in your
+  name, and just their pieces come off the list, which still needed them. If it's refused, nothing
+  changes.
 - Release is accepted just when the reservation that you saw is still waiting and uncut, and you may see
   it. It frees the offcut and puts just its pieces back, and the customer gets a notice if someone else
   did it. Marking as cut is accepted likewise, from staff, and changes nothing but that mark.
@@ -67,10 +81,10 @@ Those proofs begin from valid rows. A new server has those, and a release that f
   They're told whether it's cut, and get no warning about the blade if it is.
 - What a list still needs is its pieces, less those on all of its reserved and collected offcuts, and
   those are the numbers that its customer is sent when they open it.
-- A list, its ranking and an offer for it are answered just when the list is yours. An offer has the
-  same layout and share as the ranking, and the offcut's note. It says that an offcut is gone just when
-  it's neither free nor yours, and that it doesn't fit just when it's free and could hold no needed
-  piece.
+- A list, its ranking, its plan and an offer for it are answered just when the list is yours. An offer
+  has the same layout and share as the ranking, and the offcut's note. It says that an offcut is gone
+  just when it's neither free nor yours, and that it doesn't fit just when it's free and could hold no
+  needed piece.
 - The ranking's pages have each free offcut that could hold a needed piece, once, and no other. They're
   in order of the area that the shown layout covers, then smaller first, then older. Each percentage
   is that area's share of what's needed, rounded down.
@@ -78,9 +92,9 @@ Those proofs begin from valid rows. A new server has those, and a release that f
   compiler checks that nothing but the store's rules has another way in. A reservation's rack is left
   out unless staff are asking.
 - Someone else's lists make no difference to the answer or the refusal that you get, even as staff, for
-  the board's offcuts, one list, a ranking, an offer, your reservations or the counter. Who else has
-  reserved an offcut, and for what, makes no difference to the board's offcuts, or to what a customer
-  is told if they ask for a reservation (src/privacy.stet). That says nothing of timing.
+  the board's offcuts, one list, a ranking, an offer, a plan, your reservations or the counter. Who else
+  has reserved an offcut, and for what, makes no difference to the board's offcuts, or to what a
+  customer is told if they ask for a reservation (src/privacy.stet). That says nothing of timing.
 
 **Checked as the server runs:** the rules in src/state.stet, again, on every change, and that any
 layout that's saved is safe to cut. A change that fails one isn't saved.
@@ -91,10 +105,18 @@ layout that's saved is safe to cut. A change that fails one isn't saved.
 - The diagram and the steps as the page shows them. src/cutting.tests follows them on generated jobs,
   and has to end up with the layout's pieces.
 - That a piece is saved with the grain that was chosen in its form, which the proofs begin from.
-- That every link leads to a screen, the screens fit a phone, and a diagram prints whole. The rest of
-  the page is tested by examples.
+- That every link leads to a screen, the screens fit a phone, the zoom buttons are clear of the sheet
+  there, the pieces' colors differ, and a diagram prints whole. The rest of the page is tested by
+  examples.
 - That the other mutations accept what they should, and save what was asked for. src/yard_model.tests
   compares the server with a plain model, on generated days.
+- That "Reserve all" agrees with pressing Reserve on each offcut in turn. The proofs give both the same
+  pieces to lay out, but don't say that those are in the same order, which decides a tie. The model plans
+  and reserves one offcut at a time.
+- That an open plan stays as it is, and that the page keeps a refusal and what was left out.
+- That a plan doesn't hold up other people. test/large_plan.py has a list of 200 pieces and 1,000 offcuts
+  that are chosen to be slow. Its plan took 4 s when this was written, and with four of those under way,
+  other calls were answered within 25 ms.
 - That the other queries and all the mutations give away nothing of a list or a reservation, and that
   nothing else tells a customer an offcut's rack, by playing scenes with different secrets.
 - That staff see the right email address at the counter, and that no customer is sent another's.
@@ -105,22 +127,24 @@ layout that's saved is safe to cut. A change that fails one isn't saved.
   only a dozen or so orders.
 
 The proofs take Stet's store and its sign-in on trust, including that changes happen one at a time. They
-cover calls that return, and don't say that the page sends the layout, note or ticket that it shows.
-Nothing claims that a layout is the best one possible.
+cover calls that return, and don't say that the page sends the layout, note, plan or ticket that it
+shows. Nothing claims that a layout or a plan is the best one possible.
 
 ## Finding your way
 
 - share/ has the woodwork, which both sides use. layout.stet says what's safe to cut, precedence.stet
   says what "largest first" means, and packing.stet and strips.stet make the layouts.
 - src/ is the server. state.stet and rules.stet have the saved data and its rules, tallies.stet
-  has the words that claims use for it, and access.stet says who may see what.
+  has the words that claims use for it, and access.stet says who may see what. planner.stet chooses a
+  plan's offcuts, plans.stet serves the plan, and reserving_all.stet reserves it.
 - site/ is the page, which starts in site/src/app.stet.
 - The .tests files are the tests, and package.stet limits what the program can access.
 
 The page uses Stet's look, data tables, zoomable, dialogs, menus, toasts, tooltips and icons. It leaves out the
 combobox, since a plain select suits eleven materials, and tabs, since a list and its offcuts are meant
-to be seen together. The board and the ranking are cards, and not data tables, since each is mostly a
-drawing. People is still the starter's list.
+to be seen together. The board, the ranking and a plan's offcuts are cards, and not data tables, since
+each is mostly a drawing. The offcuts that a plan leaves out are a plain list, with nothing to sort by.
+People is still the starter's list.
 
 ## Putting it online
 Stet's pages are experimental, and `stet doc KNOWN.pages` lists their known bugs.
