@@ -112,7 +112,7 @@ layout that's saved is safe to cut. A change that fails one isn't saved.
   compares the server with a plain model, on generated days.
 - That "Reserve all" agrees with pressing Reserve on each offcut in turn. The proofs give both the same
   pieces to lay out, but don't say that those are in the same order, which decides a tie. The model plans
-  and reserves one offcut at a time.
+  and reserves one offcut at a time, and an example has such ties.
 - That an open plan stays as it is, and that the page keeps a refusal and what was left out.
 - That a plan doesn't hold up other people. test/large_plan.py has a list of 200 pieces and 1,000 offcuts
   that are chosen to be slow. Its plan took 4 s when this was written, and with four of those under way,

@@ -2,8 +2,11 @@
 import calls { Edit, ExportCall, Seen }
 import tasks
 import server/scenarios { TestClient, kill, start }
+import ../share/cutting_list { LineDetails }
+import ../share/samples { mdf }
 import ./account { joined }
 import ./counter { collecting }
+import ./lists { new_list }
 import ./main { play }
 import ./matches
 import ./mdf_jobs {
@@ -62,6 +65,31 @@ test "a plan's offcuts are reserved as they were shown, despite a new rack or a 
     start([])
     expect held(ann) == by_number(seen) and free_numbers(ann) == [5, 4]
     expect still_needed(ann, id) == 0
+  })
+}
+
+test "pieces of the same size go to the same offcuts, whether reserved together or one by one" {
+  play(() => {
+    (staff, ann, _) = six_shelf_job()
+    shelf = LineDetails { name: "Shelf", stock: mdf, length: 400, width: 300, quantity: 2 }
+    door = LineDetails { ..shelf, name: "Door", length: 300, width: 400, quantity: 3 }
+    id = new_list(ann, "Cupboard", [shelf, door, LineDetails { ..shelf, name: "Lid", quantity: 3 }])
+    reserve_as_offered(ann, id, post_mdf(staff, 400, 300))
+    seen = planned(ann, id)
+    expect seen.map(offcut => offcut.layout.pieces().map(piece => piece.name).join(" "))
+      == ["Shelf Door Door", "Door Lid", "Lid", "Lid"]
+
+    if each(true, false) {
+      ann.send(Server.reserving_all.reserve(id, seen))
+    } else {
+      for offcut in seen {
+        ann.send(
+          Server.reservations.reserve(id, offcut.number, Seen.of(offcut.layout), offcut.note)
+        )
+      }
+    }
+
+    expect held(ann)[..4] == by_number(seen)
   })
 }
 
