@@ -68,15 +68,19 @@ pub fn choose(
   while planned.size < room {
     invariant has_each_once(planned) and planned.size <= max(0, room)
     invariant every piece: Piece { planned_copies(planned, piece) <= copies(needed, piece) }
-    invariant every offcut in planned { is_among(offcut, postings) }
+    invariant every earlier in planned { is_among(earlier, postings) }
     invariant every i in 0..planned.size {
       is_next(planned[i], planned[..i], postings, blade, needed)
     }
 
     wanted = remaining(needed, planned)
-    best = first_ranked(unused(postings, planned), blade, wanted) else break
+    candidates = unused(postings, planned)
+    best = first_ranked(candidates, blade, wanted) else break
     layout = lay_out(best.sheet, blade, wanted)
-    planned.push(PlannedOffcut { number: best.number, note: best.note, layout })
+    offcut = PlannedOffcut { number: best.number, note: best.note, layout }
+    prove every other in postings { is_planned(planned, other.number) or candidates.has(other) }
+    prove is_next(offcut, planned, postings, blade, needed)
+    planned.push(offcut)
   }
 
   planned

@@ -81,6 +81,7 @@ export mutation reserve(
 
   reservation = Reservation { id: tx.new_id(), list_id, layout, reserved_at: now, note }
   db.reservations.insert(number, Private(user.id, reservation))
+  proof state.one_row_moves_the_tally(old db, db, number)
 }
 
 pub fn already_yours(number: Int) -> CallError {
