@@ -2,7 +2,9 @@
 
 ## Open questions about the spec
 
-None.
+- **What should "Release all" do with an offcut that's been cut?** Its ticket speaks of every offcut that
+  hasn't been collected, but a cut one must never return to the board. For now it stays reserved, the
+  question says so, and the others are released. A list whose uncollected offcuts are all cut has no button.
 
 ## Rules that always hold
 
@@ -12,7 +14,7 @@ Who may see and do what:
   has reserved anything else.
 - Nobody else sees or changes my lists, not even the staff. Staff see only the pieces on an offcut that
   I've reserved, with my name and email address, since they have to cut them and hand them over.
-- Only I can see or reserve the plan for one of my lists.
+- Only I can see or reserve the plan for one of my lists, or use "Release all" on it.
 - No customer ever sees another's email address.
 - Only staff post, correct or remove an offcut, set the blade's width, or mark an offcut as cut or
   collected. They can keep lists of their own too.
@@ -59,6 +61,13 @@ Plans:
 - It's accepted just when reserving those offcuts one by one, in that order, would each be accepted.
   They're then ordinary reservations.
 
+"Release all":
+- It never releases an offcut that its question didn't name, or one that's cut or collected.
+- Just the released offcuts' pieces go back on my list.
+- It's one step, so a crash never leaves it half done.
+- If an offcut has been reserved for the list, released from it, marked as cut or collected since the
+  question appeared, nothing is released. That holds even if it was reserved and then released again.
+
 ## Other rules that a user would notice
 
 - The materials are a fixed list, in share/material.stet.
@@ -100,6 +109,12 @@ Plans:
 - If several refusals apply to "Reserve all", their order is: the offcuts that are gone, which are all
   named; the lowest that's already mine; a layout that's now different or empty; the limit; and the
   lowest whose note has changed. The message stays until I next change the plan or try to reserve it.
+- A list has "Release all" beside "Your offcuts" while it has an offcut that's neither cut nor collected.
+  It asks first, naming those, lowest first. I then stay on the list, am told how many were released, and
+  get no notice.
+- If the list's offcuts have changed, "Release all" says "Your offcuts for this list have changed. Please
+  look again." A new note, rack, blade or list name stops nothing, and nor does a change to the pieces or
+  to another list. An open question never changes by itself.
 - Staff may correct a reserved offcut's note. While that differs from the agreed one, the reservation
   shows both, as "Note when reserved" and "Note now". After collection it shows the agreed one alone.
 - A reservation from before notes were kept counts the note that its offcut had at the upgrade as agreed,
