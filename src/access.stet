@@ -102,6 +102,10 @@ pub fn reservations_for(db: State, user: User, list_id: Str) -> List<(Int, Reser
   numbers.map(number => (number, reservation(db, user, number).1))
 }
 
+pub fn release_count(db: State, user: User, list_id: Str) -> Int {
+  db.release_counts.get((user.id, list_id)) else 0
+}
+
 // The user's notices, each with its id.
 pub fn notices(db: State, user: User) -> List<(Text, ReleaseNotice)> {
   db.notices.all()

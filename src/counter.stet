@@ -122,7 +122,10 @@ export mutation release_and_remove(
 
   // No other offcut or reservation is touched.
   claim db.offcuts.differs_only_at((old db).offcuts, ticket.number)
-    and db.differs_only_in_reservation(State { ..old db, offcuts: db.offcuts }, ticket.number)
+    and db.differs_only_in_reservation(
+      State { ..old db, offcuts: db.offcuts, release_counts: db.release_counts },
+      ticket.number,
+    )
 
   access.check_staff(user)
   reservations.check_still_waiting(db, user, seen)

@@ -110,4 +110,5 @@ export mutation delete(user: User, edit db: State, seen: Seen<OwnList>) {
   }
 
   db.lists.remove((user.id, id))
+  db.release_counts.remove((user.id, id))
 }

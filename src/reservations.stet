@@ -203,7 +203,10 @@ export mutation release(
 ) {
   spec ticket = seen.value
   claim succeeds == is_waiting_uncut(old db, user, ticket)
-  claim db.differs_only_in_reservation(old db, ticket.number)
+  claim db.differs_only_in_reservation(
+    State { ..old db, release_counts: db.release_counts },
+    ticket.number,
+  )
   claim if succeeds { has_ended(old db, db, ticket) }
   claim if succeeds { has_told_customer(old db, db, user, ticket.number, reason) }
 
@@ -212,7 +215,7 @@ export mutation release(
 }
 
 // The reservation on the ticket has ended, and just its pieces are back, on the list that they
-// left.
+// left. That list has counted the release.
 pub spec fn has_ended(was: State, now: State, ticket: Ticket) -> Bool {
   now.reservations.row(ticket.number) is none
     and was.reservations.row(ticket.number)?.owner is some(customer)
@@ -220,6 +223,7 @@ pub spec fn has_ended(was: State, now: State, ticket: Ticket) -> Bool {
     and held.id == ticket.id
     and held.collected_at is none
     and was.needs_less_than(now, (customer, held.list_id), ticket.layout)
+    and now.has_counted_releases(was, (customer, held.list_id), 1)
 }
 
 // Its customer has a notice, unless they released it themselves.
@@ -239,8 +243,10 @@ pub spec fn has_told_customer(
 
 // This leaves the offcut on the board, so the caller has to remove one that has been cut.
 pub fn end(edit db: State, edit tx: Tx, user: User, number: Int, reason: Note) {
-  (customer_id, _) = access.reservation(db, user, number)
+  (customer_id, ended) = access.reservation(db, user, number)
   db.reservations.remove(number)
+  key = (copy customer_id, copy ended.list_id)
+  db.release_counts.put(key, (db.release_counts.get(key) else 0) + 1)
   if customer_id != user.id {
     notice = Private(customer_id, ReleaseNotice { number, reason })
     db.notices.insert((customer_id, tx.new_id()), notice)

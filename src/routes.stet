@@ -12,6 +12,7 @@ import ./people
 import ./pieces
 import ./plans
 import ./release_notices
+import ./releasing_all
 import ./reservations
 import ./reserving_all
 import ./reset
@@ -37,6 +38,7 @@ pub fn add(edit router: backend.Router) {
   pieces.add_routes(edit router)
   plans.add_routes(edit router)
   release_notices.add_routes(edit router)
+  releasing_all.add_routes(edit router)
   reservations.add_routes(edit router)
   reserving_all.add_routes(edit router)
   reset.add_routes(edit router)

@@ -36,6 +36,14 @@ fn new_holders_are_within_limit(before: State, after: State) -> Bool {
   )
 }
 
+// A count goes only when its list does.
+fn release_counts_rise(before: State, after: State, user_id: Str, is_staff: Bool) -> Bool {
+  after.release_counts.all_changes(before.release_counts, (key, was, now) => {
+    count = now else return not after.lists.has(key)
+    count > (was else 0) and (is_staff or key.0 == user_id)
+  })
+}
+
 fn layouts_are_as_agreed(before: State, after: State) -> Bool {
   after.reservations.all_changes(before.reservations, (_, was, now) => {
     reservation = opened(now else return true)

@@ -71,6 +71,10 @@ pub type State {
   // By the offcut's number, so that an offcut can't have two. The owner is the customer.
   pub reservations: store.Table<Int, Private<Reservation>, store.InMemory, ReservationIndexes> =
     store.Table(),
+
+  // How many offcuts have been released from each list, by the keys of `lists`. A release leaves no
+  // reservation behind, so nothing else shows that an offcut has come and gone.
+  pub release_counts: store.Table<(Text, Text), Int> = store.Table(),
 }
 
 pub State is store.Tables
@@ -97,8 +101,17 @@ pub State is saved_state.Stored {
   // nothing is saved.
   fn rules(before: State, after: State, edit tx: saved_state.Tx) {
     // A new table won't compile until it's listed here.
-    State { names, offcuts, last_offcut_number: _, blade, lists: _, notices: _, reservations } =
-      after
+    State {
+      names,
+      offcuts,
+      last_offcut_number: _,
+      blade,
+      lists: _,
+      notices: _,
+      reservations,
+      release_counts: _,
+    } = after
+
     (user_id, is_staff) = (copy tx.user_id, tx.role >= Role.staff.rank())
 
     own_name = names.all_changes(before.names, (member_id, _, _) => member_id == user_id)
@@ -147,6 +160,12 @@ pub State is saved_state.Stored {
     may_end = reservations.all_old_rows(before.reservations, it => is_staff or it.owner == user_id)
     kept_end = tx.keeps_rule("only its customer or the staff can end a reservation", may_end)
     proved require kept_end
+
+    kept_counts = tx.keeps_rule(
+      "a list's count of releases only rises, and only its customer or the staff add to it",
+      release_counts_rise(before, after, user_id, is_staff),
+    )
+    proved require kept_counts
 
     kept_layout = tx.keeps_rule(
       "a reservation is laid out for the saw's blade, and then stays as it is",

@@ -122,6 +122,23 @@ test "only its customer or the staff can end a reservation" {
     == "only its customer or the staff can end a reservation"
 }
 
+test "a list's count of releases only rises, and only its customer or the staff add to it" {
+  rule = "a list's count of releases only rises, and only its customer or the staff add to it"
+  key: (Text, Text) = ("ann", "desk")
+  var later = sample_state()
+  later.reservations.remove(3)
+  later.release_counts.put(key, 2)
+  user = each("ann", "sam")
+  expect broken_rule(user, db => db.release_counts.put(key, 3), before: later) is none
+  expect broken_rule("bo", db => db.release_counts.put(key, 3), before: later) == rule
+  expect broken_rule(user, db => db.release_counts.put(key, 1), before: later) == rule
+  expect broken_rule(user, db => db.release_counts.remove(key), before: later) == rule
+  expect broken_rule("ann", db => {
+    db.lists.remove(key)
+    db.release_counts.remove(key)
+  }, before: later) is none
+}
+
 test "a reservation is laid out for the saw's blade, and then stays as it is" {
   rule = "a reservation is laid out for the saw's blade, and then stays as it is"
   expect broken_rule("bo", db => db.reservations.put(2, top_for("bo", blade: 2))) == rule

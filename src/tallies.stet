@@ -179,6 +179,14 @@ pub spec fn State.differs_only_in_reservation(self, was: State, number: Int) -> 
     and identical(self, State { ..was, reservations: @reservations, notices: @notices })
 }
 
+pub spec fn State.releases_from(self, key: (Text, Text)) -> Int { @release_counts.row(key) else 0 }
+
+// That list has had `count` more releases, and no other has had any.
+pub spec fn State.has_counted_releases(self, was: State, key: (Text, Text), count: Int) -> Bool {
+  @release_counts.differs_only_at(was.release_counts, key)
+    and @releases_from(key) == was.releases_from(key) + count
+}
+
 pub proof fn one_row_moves_the_tally(was: State, now: State, number: Int) {
   require now.reservations.differs_only_at(was.reservations, number)
   claim every key: (Text, Text) {
