@@ -12,6 +12,7 @@ import ./main { play }
 import ./people { invited }
 import ./pieces
 import ./prying { do_own_business }
+import ./releasing_all { releasing_list }
 import ./reservations { releasing, reserve_as_offered }
 import ./reserving_all { reserving_plan }
 import ./stock { OffcutDetails }
@@ -83,6 +84,8 @@ fn use_the_yard(name: Str, customer: TestClient, clerk: TestClient) {
   reserve_as_offered(customer, id, number)
   clerk.send(releasing(clerk, number))
   customer.send(reserving_plan(customer, id))
+  customer.send(releasing_list(customer, id))
+  reserve_as_offered(customer, id, number)
   customer.send(releasing(customer, number))
   reserve_as_offered(customer, id, number)
 }

@@ -11,6 +11,7 @@ import ./people
 import ./pieces
 import ./planner { PlannedOffcut }
 import ./plans
+import ./releasing_all { Holdings, releasing_list }
 import ./reservations { Ticket, free_numbers, releasing, reserve_as_offered }
 import ./reserving_all { reserving_plan }
 import ./reset
@@ -29,6 +30,8 @@ pub fn pry_into_list(outsider: TestClient, id: Str, piece_id: Size, guess: LineD
   list = OwnList { id, name: "Bookcase", lines: [OwnLine { line, needed: line.quantity }] }
   _ = outsider.post_call(Server.lists.delete(Seen.of(list)))
   _ = outsider.post_call(Server.plans.for_list(id, []))
+  no_offcuts = Holdings { list_id: id, offcuts: [], release_count: 0 }
+  _ = outsider.post_call(Server.releasing_all.release(Seen.of(no_offcuts)))
   for posting in outsider.send(Server.board.browse(none, 1)).postings.items {
     layout = lay_out(posting.sheet, 3, List.filled(line.quantity, line.piece))
     _ = outsider.post_call(
@@ -66,7 +69,7 @@ pub fn do_own_business(outsider: TestClient, staff: TestClient) {
   outsider.send(releasing(outsider, number))
   others = free_numbers(outsider).filter(other => other != number)
   outsider.send(reserving_plan(outsider, id, left_out: others))
-  outsider.send(releasing(outsider, number))
+  outsider.send(releasing_list(outsider, id))
   reserve_as_offered(outsider, id, number)
   staff.send(marking_cut(staff, number))
   staff.send(collecting(staff, number))

@@ -1,6 +1,8 @@
 // Giving back a list's offcuts in one go.
-import server/backend { User }
+import calls { Seen }
+import server/backend { Tx, User }
 import ./access
+import ./reservations
 import ./state { Reservation, State }
 
 // Only an offcut that's just `reserved` can go back on the board.
@@ -22,4 +24,18 @@ export query holdings(user: User, db: State, list_id: Text) -> Holdings {
 fn stage_of(held: Reservation) -> Stage {
   if held.collected_at is not none { return :collected }
   if held.is_cut { :cut } else { :reserved }
+}
+
+// The question names the offcuts that are `reserved` in `seen`. This is one change, so all of them
+// are released or none.
+export mutation release(user: User, edit db: State, edit tx: Tx, seen: Seen<Holdings>) {
+  current = holdings(user, db, seen.value.list_id)
+  seen.check_unchanged(
+    current,
+    message: "Your offcuts for this list have changed. Please look again.",
+  )
+
+  numbers = current.offcuts.filter(offcut => offcut.stage is :reserved).map(offcut => offcut.number)
+  if numbers.is_empty() { fail calls.invalid("This list has no offcuts to release.") }
+  for number in numbers { reservations.end(edit db, edit tx, user, number, "") }
 }

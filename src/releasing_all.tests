@@ -1,13 +1,20 @@
 // These call the server directly, as anyone could.
+import calls { ExportCall }
+import tasks
 import server/scenarios { TestClient, kill, start }
 import ./account { joined }
 import ./counter { collecting, marking_cut, removing }
 import ./main { play }
-import ./mdf_jobs { mdf_list, six_shelf_job }
-import ./reservations { releasing, reserve_as_offered }
-import ./reserving_all { reserving_plan }
+import ./mdf_jobs { hold_others, mdf_list, six_shelf_job, still_needed }
+import ./release_notices
+import ./reservations { free_numbers, releasing, reserve_as_offered }
+import ./reserving_all { held, reserving_plan }
+import ./plans { outline }
+import ./stock
 
 with scenarios
+
+pub const offcuts_changed = "Your offcuts for this list have changed. Please look again."
 
 // Ann has reserved offcuts 1, 2 and 3 for her six shelves, and 4 is free. Returns the staff, Ann
 // and her list's id.
@@ -16,6 +23,14 @@ pub fn reserved_shelf_job() -> (TestClient, TestClient, Text) {
   ann.send(reserving_plan(ann, id))
   (staff, ann, id)
 }
+
+// The call that agreeing to "Release all" would make, if its question appeared now.
+pub fn releasing_list(customer: TestClient, list_id: Str) -> ExportCall<()> {
+  Server.releasing_all.release(Seen.of(customer.send(Server.releasing_all.holdings(list_id))))
+}
+
+// The customer's offcuts for all of their lists, collected or not, lowest first.
+pub fn held_numbers(customer: TestClient) -> List<Int> { held(customer).map(it => it.number) }
 
 fn stages(customer: TestClient, list_id: Str) -> List<Text> {
   customer.send(Server.releasing_all.holdings(list_id)).offcuts
@@ -46,5 +61,119 @@ test "each kind of release is counted, on just the list that the offcut left" {
     start([])
     expect ann.send(Server.releasing_all.holdings(id)).release_count == 3
     expect ann.send(Server.releasing_all.holdings(other_id)).release_count == 0
+  })
+}
+
+test "released offcuts stop counting toward the limit, and can be planned and reserved again" {
+  play(() => {
+    (staff, ann, id) = six_shelf_job()
+    hold_others(staff, ann, 7)
+    ann.send(reserving_plan(ann, id))
+    expect held(ann).size == 10
+
+    ann.send(releasing_list(ann, id))
+    expect held_numbers(ann) == [5, 6, 7, 8, 9, 10, 11]
+    expect outline(ann, id)[1..] == ["#3 holds 3", "#1 holds 2", "#2 holds 1"]
+    ann.send(reserving_plan(ann, id))
+    expect held(ann).size == 10
+  })
+}
+
+test "staff get no notice when they release all of a list of their own" {
+  play(() => {
+    (staff, _, _) = reserved_shelf_job()
+    id = mdf_list(staff, 400, 300, 1)
+    reserve_as_offered(staff, id, 4)
+    staff.send(releasing_list(staff, id))
+    expect free_numbers(staff) == [4] and staff.send(Server.release_notices.mine()).is_empty()
+  })
+}
+
+test "neither another customer nor the staff can release all of a list" {
+  play(() => {
+    (staff, ann, id) = reserved_shelf_job()
+    outsider = if each(true, false) { staff } else { joined("bo") }
+    seen = ann.send(Server.releasing_all.holdings(id))
+    expect outsider.send(Server.releasing_all.release(Seen.of(seen))) fails e
+      and e.message.starts_with("You have no such list.")
+
+    disguised = Holdings { ..seen, list_id: mdf_list(outsider, 400, 300, 6) }
+    expect outsider.send(Server.releasing_all.release(Seen.of(disguised))) fails e
+      and e.message == offcuts_changed
+    expect held_numbers(ann) == [1, 2, 3] and still_needed(ann, id) == 0
+  })
+}
+
+test "a request made by hand can't release a cut or collected offcut, or leave one out" {
+  play(() => {
+    (staff, ann, id) = reserved_shelf_job()
+    staff.send(if each(true, false) { marking_cut(staff, 3) } else { collecting(staff, 3) })
+    seen = ann.send(Server.releasing_all.holdings(id))
+    all_reserved = seen.offcuts.map(offcut => Holding { ..offcut, stage: :reserved })
+    for offcuts in [all_reserved, seen.offcuts[1..], seen.offcuts + seen.offcuts] {
+      forged = Server.releasing_all.release(Seen.of(Holdings { ..seen, offcuts }))
+      expect ann.send(forged) fails e and e.message == offcuts_changed
+    }
+
+    expect held_numbers(ann) == [1, 2, 3]
+    ann.send(releasing_list(ann, id))
+    expect ann.send(releasing_list(ann, id)) fails e
+      and e.message == "This list has no offcuts to release."
+    expect held_numbers(ann) == [3] and free_numbers(ann) == [4, 2, 1]
+  })
+}
+
+// Makes both calls at once, and returns true if it was the first that succeeded.
+fn wins_race(first: (TestClient, ExportCall<()>), second: (TestClient, ExportCall<()>)) -> Bool {
+  presses = [first, second]
+  statuses = tasks.map_index(2, i => presses[i].0.post_call(presses[i].1).status())
+  expect statuses.count(status => status == 200) == 1 and statuses.all(status => status < 500)
+  statuses[0] == 200
+}
+
+test "if Release all and Release and remove come at once, just one of them happens" {
+  set_time_limit(2m)
+  play(() => {
+    (staff, ann, id) = reserved_shelf_job()
+    by_ann = (copy ann, releasing_list(ann, id))
+    by_staff = (copy staff, removing(staff, 3))
+    simulate(only: [], () => {
+      if wins_race(by_ann, by_staff) {
+        expect free_numbers(ann) == [4, 3, 2, 1] and still_needed(ann, id) == 6
+      } else {
+        expect staff.send(Server.stock.list()).map(item => item.number) == [1, 2, 4]
+        expect held_numbers(ann) == [1, 2] and still_needed(ann, id) == 3
+      }
+    })
+  })
+}
+
+test "if Release all and a cut mark come at once, just one of them happens" {
+  set_time_limit(2m)
+  play(() => {
+    (staff, ann, id) = reserved_shelf_job()
+    by_ann = (copy ann, releasing_list(ann, id))
+    by_staff = (copy staff, marking_cut(staff, 3))
+    simulate(only: [], () => {
+      if wins_race(by_ann, by_staff) {
+        expect free_numbers(ann) == [4, 3, 2, 1]
+      } else {
+        expect stages(ann, id) == ["#1 reserved", "#2 reserved", "#3 cut"]
+      }
+    })
+  })
+}
+
+test "all of a list is released or none, even if the server crashes or its disk fails" {
+  set_time_limit(2m)
+  play(() => {
+    (_, ann, id) = reserved_shelf_job()
+    (press, same_call) = (releasing_list(ann, id), ann.with_header("idempotency-key", "first"))
+    reply = simulate(() => same_call.post_call(press))
+    expect (held_numbers(ann) == [] and still_needed(ann, id) == 6)
+      or (held_numbers(ann) == [1, 2, 3] and reply.end is not :status(200))
+
+    same_call.send(press)
+    expect free_numbers(ann) == [4, 3, 2, 1] and still_needed(ann, id) == 6
   })
 }
