@@ -3,6 +3,7 @@ import calls { CallError, Seen }
 import server/backend { Now, Tx, User }
 import server/private_rows { Private }
 import ../share/layout { Layout }
+import ../share/offcut_numbers { name_offcuts }
 import ../share/packing { lay_out }
 import ../share/piece { Piece }
 import ./access
@@ -91,10 +92,8 @@ pub fn already_yours(number: Int) -> CallError {
 pub fn gone(numbers: [Int]) -> CallError {
   require not numbers.is_empty()
 
-  tags = numbers.sorted().map(number => "#{number}")
-  (others, last) = (tags[..tags.size - 1].join(", "), tags[tags.size - 1])
-  subject = if tags.size == 1 { "offcut {last} is" } else { "offcuts {others} and {last} are" }
-  calls.invalid("Sorry, {subject} gone. Nothing was reserved.")
+  verb = if numbers.size == 1 { "is" } else { "are" }
+  calls.invalid("Sorry, {name_offcuts(numbers)} {verb} gone. Nothing was reserved.")
 }
 
 // Fails unless the user may hold that many more offcuts.

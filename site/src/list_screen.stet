@@ -7,19 +7,21 @@ import widgets/dialog
 import widgets/menus
 import ../../src/lists { OwnList }
 import ../../src/matches
+import ../../src/releasing_all
 import ../../src/reservations
 import ./frame { Shell }
+import ./held_offcuts { HeldOffcuts }
 import ./match_list { MatchList, NoMatches }
 import ./parts { BackLink, Field, SaveOrCancel }
 import ./piece_forms { AddPieceForm }
 import ./piece_table { PieceTable }
-import ./reservations_screen { TicketTile }
 
 view ListScreen(id: Text, edit page: Int = 1) at "/lists/{id}" in Shell {
   live list = await Server.lists.one(id)
   live found = await Server.matches.ranked(id, @page)
   live all_held = await Server.reservations.mine()
   live held = @all_held.filter(details => details.own_list?.id == id)
+  live holdings = await Server.releasing_all.holdings(id)
 
   <title>{@list.name}</title>
   <header>
@@ -44,14 +46,7 @@ view ListScreen(id: Text, edit page: Int = 1) at "/lists/{id}" in Shell {
       <AddPieceForm list={@list}/>
     </div>
     <div class="stack">
-      if not @held.is_empty() {
-        <h2>"Your offcuts"</h2>
-        <ul class="rows">
-          for details in @held key details.ticket.number {
-            <TicketTile details={details} is_sideways={true}/>
-          }
-        </ul>
-      }
+      <HeldOffcuts held={@held} holdings={@holdings}/>
       <div class="row">
         <h2 id="matches">"Offcuts that fit"</h2>
         if @list.lines.any(own => own.needed > 0) {

@@ -1,0 +1,69 @@
+// The offcuts that are reserved or collected for a list.
+import calls { Seen }
+import widgets/dialog
+import widgets/toasts
+import ../../share/offcut_numbers { name_offcuts }
+import ../../src/releasing_all { Holdings, Stage }
+import ../../src/reservations { TicketDetails }
+import ./reservations_screen { TicketTile }
+
+// This is drawn even with no offcuts, and has its own dialog, so that an open question stays and
+// gets its answer though they've all gone.
+pub view HeldOffcuts(held: [TicketDetails], holdings: Holdings) {
+  // The holdings as they were at the press, so the server is sent just what the question named.
+  var asking_about: Holdings? = none
+
+  action release_all(asked: Holdings) {
+    skip if running
+
+    @asking_about = none
+    await Server.releasing_all.release(Seen.of(asked))
+    toasts.show("Released {numbers_at(asked, :reserved).size.with_noun("offcut", "offcuts")}.")
+  }
+
+  if not held.is_empty() {
+    <div class="row">
+      <h2>"Your offcuts"</h2>
+      if not numbers_at(holdings, :reserved).is_empty() {
+        <button class="end" disabled={release_all.running} on.click={@asking_about = holdings}>"Release all"</button>
+      }
+    </div>
+    <ul class="rows">
+      for details in held key details.ticket.number {
+        <TicketTile details={details} is_sideways={true}/>
+      }
+    </ul>
+  }
+  if @asking_about is some(asked) {
+    <Question asked={asked} on.agree={release_all(asked)} on.close={@asking_about = none}/>
+  }
+}
+
+view Question(asked: Holdings, on.agree, on.close) {
+  live named = numbers_at(asked, :reserved)
+  live cut = numbers_at(asked, :cut)
+  live question = "Release {name_offcuts(@named)}?"
+  live them = if @named.size == 1 { "it" } else { "them" }
+
+  <dialog.Dialog aria-label={@question} on.close={on.close()}>
+    <form on.submit={on.agree()}>
+      <h2>{@question}</h2>
+      <p class="muted">
+        if @named.size == 1 { "Its" } else { "Their" }
+        " pieces go back on your list, and anyone can then reserve {@them}."
+        if not @cut.is_empty() {
+          verb = if @cut.size == 1 { "has" } else { "have" }
+          " You keep {name_offcuts(@cut)}, which {verb} already been cut."
+        }
+      </p>
+      <footer>
+        <button type="button" on.click={on.close()}>"Cancel"</button>
+        <button class="primary">"Release {@them}"</button>
+      </footer>
+    </form>
+  </dialog.Dialog>
+}
+
+fn numbers_at(holdings: Holdings, stage: Stage) -> List<Int> {
+  holdings.offcuts.filter(offcut => offcut.stage == stage).map(offcut => offcut.number)
+}
