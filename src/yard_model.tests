@@ -19,6 +19,7 @@ import ./pieces
 import ./planner { Missing, PlannedOffcut, Reason }
 import ./plans
 import ./release_notices
+import ./releasing_all { offcuts_changed, releasing_list }
 import ./reservations { free_numbers }
 import ./reserving_all
 import ./state { Note }
@@ -71,6 +72,8 @@ type Step =
   | reserve(Project, Number)
   | open_plan(Project, Number)
   | reserve_all(Project)
+  | ask_to_release(Project)
+  | release_all(Project)
   | act(Person, Deed, Number)
   | crash
 
@@ -85,7 +88,8 @@ data Hold {
 }
 
 // `seen` is the layout and note that are still on the customer's screen, for one offcut, and
-// `open_plan` is the plan that's still on another.
+// `open_plan` is the plan that's still on another. `question` is the call that an open "Release
+// all" would make, and `is_outdated` says that something has happened to the list's offcuts since.
 data Job {
   id: Text,
   lines: List<Line> = [],
@@ -93,6 +97,8 @@ data Job {
   seen: (Int, Layout, Note)? = none,
   left_out: List<Int> = [],
   open_plan: List<PlannedOffcut>? = none,
+  question: ExportCall<()>? = none,
+  is_outdated: Bool = false,
 }
 
 type Yard {
@@ -117,7 +123,7 @@ test "the same holds of long days" {
   set_time_limit(5m)
   seed = each(1..=6)
   var rng = random.new(seed)
-  day = List.filled_by(120, _ => random_step(edit rng))
+  day = random_steps(edit rng, 120)
   play(() => play_day(day, hoarded: if seed > 3 { 9 } else { 0 }))
 }
 
@@ -127,9 +133,24 @@ test "the same holds of a plan that's left open while other things happen" {
   seed = each(1..=80)
   var rng = random.new(seed)
   opening: List<Step> = [:want(:desk, :side, 3), :open_plan(:desk, 1 + rng.below(5))]
-  meanwhile = List.filled_by(5, _ => random_step(edit rng))
+  meanwhile = random_steps(edit rng, 5)
   ending: List<Step> = [:reserve_all(:desk), :reserve_all(:crate), :reserve_all(:stool)]
   play(() => play_day(opening + meanwhile + ending, hoarded: if seed > 40 { 8 } else { 0 }))
+}
+
+test "the same holds of a Release all that's left open while other things happen" {
+  set_time_limit(5m)
+  seed = each(1..=60)
+  var rng = random.new(seed)
+  opening: List<Step> = [:reserve(:desk, 1), :reserve(:desk, 3), :reserve(:crate, 2)]
+  (before, meanwhile) = (random_steps(edit rng, 3), random_steps(edit rng, 6))
+  asking: List<Step> = [:ask_to_release(:desk), :ask_to_release(:crate)]
+  ending: List<Step> = [:release_all(:desk), :release_all(:crate), :release_all(:desk)]
+  play(() => play_day(opening + before + asking + meanwhile + ending))
+}
+
+fn random_steps(edit rng: random.Rng, count: Size) -> List<Step> {
+  List.filled_by(count, _ => random_step(edit rng))
 }
 
 fn random_step(edit rng: random.Rng) -> Step {
@@ -228,6 +249,8 @@ fn Yard.take_step(edit self, step: Step) {
       @jobs[Int(project)].open_plan = @plan(project)
     }
     :reserve_all(project) => @reserve_all(project)
+    :ask_to_release(project) => @ask_to_release(project)
+    :release_all(project) => @release_all(project)
     :act(person, deed, number) => @act(person, deed, number)
     :crash => {
       kill()
@@ -329,6 +352,7 @@ fn Yard.reserve(edit self, project: Project, wanted: Int) {
   is_same_note = @notes.get(number) == note
   if @attempt(project.owner, call, is_offered and has_room and is_same_note) {
     @holds[number] = Hold { project, layout, note }
+    @jobs[Int(project)].is_outdated = true
   } else {
     refusal = @client(project.owner).post_call(call)
     expect refusal.contains("You can hold 10") == (is_offered and not has_room)
@@ -362,7 +386,32 @@ fn Yard.reserve_all(edit self, project: Project) {
   } else {
     @client(project.owner).send(call)
     @holds = imagined.holds
+    @jobs[Int(project)].is_outdated = true
   }
+}
+
+fn Yard.ask_to_release(edit self, project: Project) {
+  question = releasing_list(@client(project.owner), @jobs[Int(project)].id)
+  @jobs[Int(project)].question = question
+  @jobs[Int(project)].is_outdated = false
+}
+
+// Agrees to the question that was left open, if there is one, or else to a new one.
+fn Yard.release_all(edit self, project: Project) {
+  if @jobs[Int(project)].question is none { @ask_to_release(project) }
+  call = @jobs[Int(project)].question.take() else panic("it has been asked")
+  for other in Person.all.filter(person => person != project.owner) {
+    _ = @attempt(other, call, false)
+  }
+
+  if @jobs[Int(project)].is_outdated {
+    expect @client(project.owner).send(call) fails e and e.message == offcuts_changed
+    return
+  }
+
+  var kept = copy @holds
+  kept.retain((_, hold) => hold.project != project or hold.is_cut or hold.is_collected)
+  if @attempt(project.owner, call, kept.size < @holds.size) { @holds = kept }
 }
 
 fn Yard.act(edit self, person: Person, deed: Deed, number: Int) {
@@ -380,6 +429,7 @@ fn Yard.act(edit self, person: Person, deed: Deed, number: Int) {
 
   if not @attempt(person, call, is_allowed and not hold.is_collected) { return }
 
+  @jobs[Int(hold.project)].is_outdated = true
   if deed is :remove | :collect { _ = @sheets.swap_remove(number) }
   match deed {
     :mark_cut => @holds[number] = Hold { ..hold, is_cut: true }
