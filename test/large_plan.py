@@ -70,3 +70,5 @@ with running() as admin:
     assert largest["coverage"]["pieces"] == 199 and len(largest["offcuts"]) == 10
     admin.timed("reserving_all/reserve", list_id=list_id, seen=largest["offcuts"])
     assert len(admin.call("reservations/mine")) == 10
+    admin.timed("releasing_all/release", seen=admin.timed("releasing_all/holdings", list_id=list_id))
+    assert admin.call("reservations/mine") == []

@@ -67,3 +67,8 @@ with running() as admin:
 with running() as admin:
     assert notes(admin, 2) == ("$2", "$200") and notes(admin, 3) == ("$3", None)
     assert notes(admin, 5) == ("$5", "$50") and reservation(admin, 5)["is_cut"]
+
+    # "Release all" leaves just the two that are collected and the one that's cut.
+    list_id = admin.call("lists/mine")[0]["id"]
+    admin.call("releasing_all/release", seen=admin.call("releasing_all/holdings", list_id=list_id))
+    assert sorted(details["ticket"]["number"] for details in admin.call("reservations/mine")) == [1, 3, 5]
