@@ -10,7 +10,6 @@ import ./mdf_jobs { mdf_list, save_six_shelves, set_shelf_count, six_shelf_job, 
 import ./release_notices
 import ./releasing_all { held_numbers, offcuts_changed, releasing_list, reserved_shelf_job }
 import ./reservations { free_numbers, releasing, reserve_as_offered }
-import ./reserving_all { reserving_plan }
 import ./stock { correct_offcut }
 
 with scenarios, test_tabs

@@ -12,6 +12,7 @@ import ./counter
 import ./lists
 import ./matches
 import ./plans
+import ./releasing_all
 import ./reservations
 import ./roles { Role }
 import ./state { Reservation, State }
@@ -43,6 +44,7 @@ pub fn lists_are_hidden(
   on_ranking = agree(db, other, it => matches.ranked(user, it, list_id, page))
   on_offer = agree(db, other, it => matches.offer(user, it, list_id, number))
   on_plan = agree(db, other, it => plans.for_list(user, it, list_id, left_out))
+  on_holdings = agree(db, other, it => releasing_all.holdings(user, it, list_id))
   on_ticket = agree(db, other, it => reservations.one(user, it, number))
   on_tickets = agree(db, other, it => reservations.mine(user, it))
   at_counter = agree(db, other, it => counter.waiting(user, it))
@@ -52,6 +54,7 @@ pub fn lists_are_hidden(
       and on_ranking
       and on_offer
       and on_plan
+      and on_holdings
       and on_ticket
       and on_tickets
       and at_counter

@@ -17,6 +17,8 @@ pub view HeldOffcuts(held: [TicketDetails], holdings: Holdings) {
     skip if running
 
     @asking_about = none
+
+    // allow(unchecked-edit): No refresh changes `asked`, which is what the question was made from.
     await Server.releasing_all.release(Seen.of(asked))
     toasts.show("Released {numbers_at(asked, :reserved).size.with_noun("offcut", "offcuts")}.")
   }
@@ -25,7 +27,9 @@ pub view HeldOffcuts(held: [TicketDetails], holdings: Holdings) {
     <div class="row">
       <h2>"Your offcuts"</h2>
       if not numbers_at(holdings, :reserved).is_empty() {
-        <button class="end" disabled={release_all.running} on.click={@asking_about = holdings}>"Release all"</button>
+        <button class="end" disabled={release_all.running} on.click={@asking_about = holdings}>
+          "Release all"
+        </button>
       }
     </div>
     <ul class="rows">
