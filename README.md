@@ -8,6 +8,7 @@ can also release it, to the board or out of the yard. NOTES.md has the rules, an
 A customer can also plan a whole list, see what the yard can't supply, and reserve all of the plan's
 offcuts in one go. A plan takes the offcut that ranks first, again and again, and never goes back on a
 choice. So **a better plan may exist,** which covers more of the list or uses fewer offcuts.
+"Release all" gives a list's offcuts back in one go, apart from any that are cut or collected.
 
 ## Starting it
 
@@ -51,6 +52,8 @@ share/packing.stet):
 - Only staff can mark an offcut as cut. One that's been marked, or has left the yard, is never free again.
 - Only staff can mark an offcut as collected. That's final, and is forgotten only when the list is deleted.
 - Only its customer or the staff can end a reservation, and only its customer can change a list.
+- A list's count of releases only rises while the list is there, and only its customer or the staff add
+  to it.
 - Only staff can post, change or remove an offcut, set the blade, write a notice or set someone else's
   name. No offcut's number is used twice.
 
@@ -77,6 +80,12 @@ Those proofs begin from valid rows. A new server has those, and a release that f
 - Collecting, and "Release and remove", are each accepted just when staff ask and the reservation that
   they saw is still waiting, cut or not. Both take the offcut out of the yard. Collecting changes nothing
   that a list needs. The other also does what Release does, in the same change.
+- "Release all" is accepted just when the list is yours, the offcuts that you send and its count of
+  releases are the list's present ones, and one or more is neither cut nor collected. Just those are
+  released, just their pieces go back, they stop counting toward the limit, and nobody gets a notice. If
+  it's refused, nothing changes. It never touches an offcut that's cut, collected, someone else's or for
+  another list. Each of the three ways to release adds to the list's count, so a request from before any
+  release is refused.
 - Whoever opens a reservation is sent its agreed note, and the offcut's too just when that's different.
   They're told whether it's cut, and get no warning about the blade if it is.
 - What a list still needs is its pieces, less those on all of its reserved and collected offcuts, and
@@ -92,9 +101,9 @@ Those proofs begin from valid rows. A new server has those, and a release that f
   compiler checks that nothing but the store's rules has another way in. A reservation's rack is left
   out unless staff are asking.
 - Someone else's lists make no difference to the answer or the refusal that you get, even as staff, for
-  the board's offcuts, one list, a ranking, an offer, a plan, your reservations or the counter. Who else
-  has reserved an offcut, and for what, makes no difference to the board's offcuts, or to what a
-  customer is told if they ask for a reservation (src/privacy.stet). That says nothing of timing.
+  the board's offcuts, one list and what it holds, a ranking, an offer, a plan, your reservations or the
+  counter. Who else has reserved an offcut, and for what, makes no difference to the board's offcuts, or
+  to what a customer is told if they ask for a reservation (src/privacy.stet). That says nothing of timing.
 
 **Checked as the server runs:** the rules in src/state.stet, again, on every change, and that any
 layout that's saved is safe to cut. A change that fails one isn't saved.
@@ -114,13 +123,16 @@ layout that's saved is safe to cut. A change that fails one isn't saved.
   pieces to lay out, but don't say that those are in the same order, which decides a tie. The model plans
   and reserves one offcut at a time, and an example has such ties.
 - That an open plan stays as it is, and that the page keeps a refusal and what was left out.
+- That the question for "Release all" names the offcuts that its request releases, and stays as it is
+  while it's open.
 - That a plan doesn't hold up other people. test/large_plan.py has a list of 200 pieces and 1,000 offcuts
   that are chosen to be slow. Its plan took 4 s when this was written, and with four of those under way,
   other calls were answered within 25 ms.
 - That the other queries and all the mutations give away nothing of a list or a reservation, and that
   nothing else tells a customer an offcut's rack, by playing scenes with different secrets.
 - That staff see the right email address at the counter, and that no customer is sent another's.
-- That data from before the limit, the cut mark and the agreed note still opens (test/old_yard.py).
+- That data from before the limit, the cut mark and the agreed note still opens (test/old_yard.py),
+  and so does data from before releases were counted (test/uncounted_yard.py).
 - The hints on the board and on the lists, when a wider blade is warned of, the limits on lists, the
   words of each refusal and which comes first, and accounts and roles.
 - What happens when people act at once, a reply is lost or the server crashes. Each race is tried in
@@ -136,7 +148,8 @@ shows. Nothing claims that a layout or a plan is the best one possible.
   says what "largest first" means, and packing.stet and strips.stet make the layouts.
 - src/ is the server. state.stet and rules.stet have the saved data and its rules, tallies.stet
   has the words that claims use for it, and access.stet says who may see what. planner.stet chooses a
-  plan's offcuts, plans.stet serves the plan, and reserving_all.stet reserves it.
+  plan's offcuts, plans.stet serves the plan, and reserving_all.stet reserves it. releasing_all.stet
+  gives a list's offcuts back.
 - site/ is the page, which starts in site/src/app.stet.
 - The .tests files are the tests, and package.stet limits what the program can access.
 
