@@ -29,6 +29,11 @@ settings it starts too, but has no staff to post anything.
 
 ## How sure each rule is
 
+What's proved is the server's side, and the arithmetic of the cutting steps. Where a rule says "that you
+saw", the proof is about the layout, note, plan or reservation that your page sends. **That the page sends
+what you read, and warns you if that changes on the screen, is only tested,** and REVIEWS.md has three
+cases where it doesn't warn.
+
 **Proved** of the layout that's made for any offcut, blade and list (share/guarantees.stet and
 share/packing.stet):
 - Every piece lies inside the offcut, is of its material and thickness, and has its grain the right way.
@@ -37,73 +42,80 @@ share/packing.stet):
 - It has no piece more often than it was asked for, and is empty only if no piece would fit by itself.
 - Pieces go in largest first. One is left out only if the pieces that are at least as large leave no
   room for it, at the end of a strip or in a new one.
-- Its steps make each piece as often as the layout has it, at its own size and the way round that it
-  lies, from a strip that's wide enough (site/src/steps.stet). Which strip that is, their order, their
+- Its cutting steps make each piece as often as the layout has it, at its own size and the way round that
+  it lies, from a strip that's wide enough (site/src/steps.stet). Which strip that is, their order, their
   words and the diagram are only tested.
 
-**Proved** of every mutation, including any that's added later (src/state.stet and src/tallies.stet):
+**Proved** of every change to the saved data, even by code that's added later (src/state.stet and
+src/tallies.stet):
 - No change hands a reserved offcut to another customer, and nobody reserves in someone else's name.
 - No piece is reserved more often than its list has it, so a reserved piece stays on its list.
-- A reservation is laid out for the saw's blade, and keeps its layout and its list. Its offcut stays in
-  the yard, with the same material, size and grain, until it's released or collected.
-- No new reservation leaves its customer holding more than 10 uncollected offcuts.
+- A reservation is laid out for the blade that's set when it's made. It keeps that layout and its list,
+  even if the blade changes. The warning about a wider blade is only tested.
+- A reserved offcut stays in the yard, with the same material, size and grain, until it's released or
+  collected.
+- No new reservation leaves its account holding more than 10 uncollected offcuts.
 - A reservation's agreed note is the one that its offcut had, and never changes. That includes a
   reservation from before notes were kept.
 - Only staff can mark an offcut as cut. One that's been marked, or has left the yard, is never free again.
 - Only staff can mark an offcut as collected. That's final, and is forgotten only when the list is deleted.
 - Only its customer or the staff can end a reservation, and only its customer can change a list.
-- A list's count of releases only rises while the list is there, and only its customer or the staff add
-  to it.
+- Each list counts the offcuts released from it, so that "Release all" can tell that one has come and
+  gone. That count only rises, and only its customer or the staff add to it.
 - Only staff can post, change or remove an offcut, set the blade, write a notice or set someone else's
   name. No offcut's number is used twice.
 
-Those proofs begin from valid rows. A new server has those, and a release that finds others doesn't start.
+Those proofs take it that the saved data was consistent to begin with. The server checks that as it
+starts, and doesn't start otherwise.
 
-**Proved** of today's queries and mutations:
-- Reserve is accepted just when the list is yours, the offcut is free, you hold fewer than 10, the note
-  that you saw is the offcut's, and the layout that you saw is the one for what you need now and has a
-  piece. It saves that layout and note in your name. Your list still needed those pieces, and just those
-  come off it.
-- A plan uses only free offcuts that weren't left out, each once, and no more than the limit leaves room
-  for. Each piece that's still needed is either in it or listed as missing, and it has no others. Each
-  offcut has its note and its usual layout, and ranks first for the pieces that those before it leave.
-  The plan stops short of the limit only if nothing more fits. Each missing piece has the first reason
-  that applies, and the total is the plan's share of the needed area, rounded down once.
-- "Reserve all" is accepted just when the list is yours, you have room, and you send one or more
-  different offcuts that are all free. Each must have its present note, and its layout for the pieces
-  that those before it leave, with a piece in it. Just those offcuts, layouts and notes are saved in your
-  name, and just their pieces come off the list, which still needed them. If it's refused, nothing
-  changes.
-- Release is accepted just when the reservation that you saw is still waiting and uncut, and you may see
-  it. It frees the offcut and puts just its pieces back, and the customer gets a notice if someone else
-  did it. Marking as cut is accepted likewise, from staff, and changes nothing but that mark.
-- Collecting, and "Release and remove", are each accepted just when staff ask and the reservation that
-  they saw is still waiting, cut or not. Both take the offcut out of the yard. Collecting changes nothing
-  that a list needs. The other also does what Release does, in the same change.
-- "Release all" is accepted just when the list is yours, the offcuts that you send and its count of
-  releases are the list's present ones, and one or more is neither cut nor collected. Just those are
-  released, just their pieces go back, they stop counting toward the limit, and nobody gets a notice. If
-  it's refused, nothing changes. It never touches an offcut that's cut, collected, someone else's or for
-  another list. Each of the three ways to release adds to the list's count, so a request from before any
-  release is refused.
+**Proved** of reserving and releasing, as they're written today:
+- Reserve is accepted just when the list is yours, the offcut is free, you hold fewer than 10, and the
+  note and layout that you saw are still the ones on offer. It saves those in your name. Your list still
+  needed the layout's pieces, and just those come off it.
+- "Reserve all" is accepted just when the list is yours, the plan has one or more different offcuts, and
+  they're all free and leave you holding at most 10. Each must still have the note and layout that you
+  saw, when it's laid out for the pieces that those before it leave. Just those are saved in your name,
+  and just their pieces come off the list, which still needed them. If it's refused, nothing changes.
+- Release is accepted, from its customer or the staff, just when the reservation that they saw is still
+  there and is neither cut nor collected. It frees the offcut and puts just its pieces back, and the
+  customer gets a notice if someone else did it.
+- "Mark as cut" is accepted likewise, from staff alone, and changes nothing but that mark.
+- "Mark as collected" and "Release and remove" are accepted, from staff alone, just when the reservation
+  that they saw is still there and isn't collected. Both take the offcut out of the yard. Collecting
+  leaves its pieces off the list. Removing puts them back and gives the notice, in the same change.
+- "Release all" is accepted just when the list is yours, it has an offcut that's neither cut nor
+  collected, and its reservations are as you saw them, with none released since. It frees just the ones
+  that are neither cut nor collected, and puts just their pieces back. They stop counting toward the
+  limit, and nobody gets a notice. It never touches another list's offcuts, and a refusal changes nothing.
+
+**Proved** of what the server answers today:
+- What a list still needs is its pieces, less those on all of its reserved and collected offcuts, and
+  those are the numbers that you're sent when you open it.
+- You get a list, its ranking, its plan or an offer for it just when the list is yours.
+- The ranking has each free offcut that could hold a needed piece, once, and no other. The one whose
+  layout covers the most area is first. In a tie it's the smaller, and then the older. Each percentage is
+  that area's share of what's needed, rounded down.
+- An offer has the same layout and share as the ranking, and the offcut's note. It says that an offcut is
+  gone just when it's neither free nor yours, and that it doesn't fit just when it's free and could hold
+  no needed piece.
+- A plan uses only free offcuts that you haven't left out, each once, and no more than the limit leaves
+  room for. Each has its note and its usual layout, and ranks first for the pieces that those before it
+  leave. The plan stops short of the limit only if nothing more fits.
+- Each piece that you still need is either in the plan or listed as missing, with the first reason that
+  applies. The plan has no other pieces, and its total is its share of the needed area, rounded down once.
 - Whoever opens a reservation is sent its agreed note, and the offcut's too just when that's different.
   They're told whether it's cut, and get no warning about the blade if it is.
-- What a list still needs is its pieces, less those on all of its reserved and collected offcuts, and
-  those are the numbers that its customer is sent when they open it.
-- A list, its ranking, its plan and an offer for it are answered just when the list is yours. An offer
-  has the same layout and share as the ranking, and the offcut's note. It says that an offcut is gone
-  just when it's neither free nor yours, and that it doesn't fit just when it's free and could hold no
-  needed piece.
-- The ranking's pages have each free offcut that could hold a needed piece, once, and no other. They're
-  in order of the area that the shown layout covers, then smaller first, then older. Each percentage
-  is that area's share of what's needed, rounded down.
-- A list can be read only as its customer, and a reservation only as its customer or the staff. The
-  compiler checks that nothing but the store's rules has another way in. A reservation's rack is left
-  out unless staff are asking.
-- Someone else's lists make no difference to the answer or the refusal that you get, even as staff, for
-  the board's offcuts, one list and what it holds, a ranking, an offer, a plan, your reservations or the
-  counter. Who else has reserved an offcut, and for what, makes no difference to the board's offcuts, or
-  to what a customer is told if they ask for a reservation (src/privacy.stet). That says nothing of timing.
+
+**Proved** of who can see what (src/access.stet and src/privacy.stet):
+- Only its customer can read a list, and only its customer or the staff can read a reservation. The
+  compiler checks that there's no other way in, apart from the checks on saved data.
+- A reservation doesn't tell a customer its rack.
+- The board, your list and its offcuts, a ranking, an offer, a plan, your reservations and the counter
+  give away nothing of someone else's list, even to staff. Staff do see the pieces that are reserved.
+- A customer can't tell who else has reserved an offcut, or for what, from the board or by trying to open
+  that reservation. For an offer, a ranking, a plan and a refused Reserve, that's only tested.
+
+None of that says anything about how long a reply takes.
 
 **Checked as the server runs:** the rules in src/state.stet, again, on every change, and that any
 layout that's saved is safe to cut. A change that fails one isn't saved.
@@ -139,8 +151,7 @@ layout that's saved is safe to cut. A change that fails one isn't saved.
   only a dozen or so orders.
 
 The proofs take Stet's store and its sign-in on trust, including that changes happen one at a time. They
-cover calls that return, and don't say that the page sends the layout, note, plan or ticket that it
-shows. Nothing claims that a layout or a plan is the best one possible.
+cover only calls that return. Nothing claims that a layout or a plan is the best one possible.
 
 ## Finding your way
 
