@@ -76,3 +76,76 @@ and could hurt someone.
   1200 × 400 and 800 × 700, and pieces of 600 × 400 and 1100 × 100, the plan is 68%, and says "No other
   offcut fits". Reserving the second offcut and then the first covers both. README.md says that a better
   plan may exist, but the plan's screen doesn't.
+
+## 2027-01-09, a second review, of commit 41ff789
+
+The code is the same as above, so those three bugs are still there. This looked where that review didn't,
+and found four more, all in the page. The last two are minor.
+
+### What was tried
+
+- **Leaving and coming back:** half-filled forms after a reload, Back or a link; Back to an offer or a
+  reservation that had changed; and an open plan or offer through an outage and an ended session.
+- **Accounts:** inviting or joining with an address that's taken or invited, staff acting on an admin's
+  invitation, a demotion while Stock is open, and a mail relay that's down. Two admins demoted each other
+  at once 150 times, and one was always left.
+- **The data folder:** a log that was cut short, damaged or missing, a link, and a second server. It
+  either opened everything or refused to start, and said why.
+- **In Chromium, on the built server:** a diagram printed in dark mode, and names and notes with HTML,
+  emoji, Hebrew and control characters. Bugs 1 to 3 were seen there too.
+- **Gaps that README.md names:** an offer and a refused Reserve read the same whether the offcut is
+  someone else's, was removed or never existed. The slow plan in test/large_plan.py took 11 s with 3,000
+  offcuts, and was still answered.
+
+### Bugs, worst first
+
+**1. After Back or a reload, a new piece's form comes back with everything but its grain.**
+- *Input:* staff post #1, an 800 × 400 offcut of 18 mm oak veneer, with the grain along its length. On a
+  list whose last piece is 18 mm pine board, a customer fills in a new piece: Door, 700 × 300, grain "Along
+  the width". They then change its material to "Oak veneer" by way of one that has no grain, which typing
+  "oa" does, since "o" picks OSB. The form still says "Along the width". They press Board and then Back,
+  or reload, and press "Add piece".
+- *Right answer:* Door has "Grain along 300", so #1 doesn't fit. That's what happens if they don't leave,
+  or if the material goes straight to oak. NOTES.md says that the form keeps the chosen grain, and that
+  "It's dropped only if the piece is saved in a material that has none."
+- *What it did:* it put back the name, material and sizes, but set the grain to "Either way", with no
+  notice. Door was saved as "May be turned". #1 was then "Best fit", and was reserved with the grain
+  along the 700 mm side, which is the wrong way.
+- *Also:* it's the same from birch plywood, by picking MDF and then oak.
+
+**2. After Back, an offer or a reservation can change on the screen, and the next press is accepted.**
+This has the same harm as bugs 1 and 2 of the first review, but the offer never goes, and no screen is
+left open, so a fix for those may miss it.
+- *Input:* #1 is 603 × 400 MDF with the note "$24", and A's list has two 400 × 300 pieces. A opens the
+  offer, and presses Board. Staff change the note to "$240, cracked". On a connection where replies take
+  2 s, A presses Back. The offer says "$24" for those 2 s, and then "$240, cracked". A presses Reserve.
+- *Right answer:* it's refused once. NOTES.md says, "If the note changes while the offer is on my screen,
+  Reserve is refused until I've been told so once." A press during the first 2 s is refused.
+- *What it did:* it reserved #1 at the first press, with "$240, cracked" as the agreed note. If A is
+  offline at Back, "$24" stays until the connection returns, and the result is the same.
+- *Also:* set the blade to 4 mm instead. Back shows "2 of 2 pieces", and the first press after the redraw
+  reserves one. And if staff leave /counter/1, and it passes from A to B, Back shows A's reservation and
+  then B's, which "Mark as cut" accepts at the first try.
+
+**3. A customer's name can reverse the words that staff read after it.**
+- *Input:* a customer's name is "Ann" followed by U+202E, the invisible right-to-left override, which
+  joining accepts. They reserve #12. Staff press "Mark as collected", and an admin opens People.
+- *Right answer:* "Has Ann collected offcut #12?" and "Ann (ann@example.com)", or else the name is
+  refused. A stranger shouldn't be able to change how the offcut's number or their address reads.
+- *What it did:* the question read "Has Ann?21# tucffo detcelloc". People, where an admin picks whom to
+  make staff or disable, read "Ann(moc.elpmaxe@nna)". Nobody can correct a name once they've joined.
+
+**4. Two pieces that are next to each other on a list can have the same color.**
+- *Input:* add eleven pieces, A to K, and remove B to J.
+- *Right answer:* A and K differ. NOTES.md says that pieces that are near each other on a list "have
+  clearly different colors".
+- *What it did:* the list's only two pieces were both the same green. Their letters still differ.
+
+### For the owner to decide
+
+- **A disabled admin's invitations still work.** An admin invites a second address of their own as an
+  admin, and is then disabled. They open the link, and are an admin again, who can disable the rest.
+  People does list the invitation, but doesn't say who sent it.
+- **A release notice stays after it has stopped being true.** Staff release #1, and the customer reserves
+  it again without dismissing the notice. "The yard has released offcut #1, so its pieces are back on your
+  list." then sits above "It's been cut for you", on the same screen.
