@@ -1,0 +1,120 @@
+// A reservation's screen shows one reservation of an offcut, and then another.
+import calls { Edit }
+import test_tabs { BrowserTab, becomes_true, css, wait }
+import server/scenarios { TestClient }
+import ../share/cutting_list { LineDetails }
+import ./account { joined }
+import ./lists
+import ./main { play }
+import ./mdf_jobs { save_shelves, shelf_job, still_needed }
+import ./pieces
+import ./release_notices
+import ./reservations { free_numbers, releasing, reserve_as_offered }
+import ./stock { correct_offcut }
+
+with scenarios, test_tabs
+
+table Button | label: Str           | answer: Str {
+  cut        | "Mark as cut"        | "Yes, mark it as cut"
+  collect    | "Mark as collected"  | "Yes, it's collected"
+  release    | "Release"            | "Release it"
+  remove     | "Release and remove" | "Release and remove it"
+}
+
+// A question may still be open after a refusal.
+fn press(tab: BrowserTab, button: Button) {
+  if tab.is_visible("Cancel") { tab.click("Cancel") }
+  tab.click(button.label)
+  tab.click(button.answer)
+}
+
+pub fn says_changed(tab: BrowserTab) -> Bool { tab.screen().contains("has changed since you") }
+
+fn is_untouched(holder: TestClient) -> Bool {
+  [held] = holder.send(Server.reservations.mine()) else return false
+  not held.is_cut
+    and held.collected_at is none
+    and holder.send(Server.release_notices.mine()).is_empty()
+}
+
+// Ann has reserved offcut 1. Returns the staff, Ann and her list's id.
+fn reserved_job() -> (TestClient, TestClient, Text) {
+  (staff, ann, id) = shelf_job(note: "$24")
+  reserve_as_offered(ann, id, 1)
+  (staff, ann, id)
+}
+
+test "staff are told before they cut an offcut that's been reserved again for other sizes" {
+  play(() => {
+    (staff, ann, id) = reserved_job()
+    counter = staff.open_tab("/counter/1")
+    ann.send(releasing(ann, 1))
+    wait(5s)
+    was = ann.send(Server.lists.one(id)).lines[0].line.details()
+    _ = ann.send(Server.pieces.change(id, 0, Edit.of(was, LineDetails { ..was, length: 380 })))
+    reserve_as_offered(ann, id, 1)
+    wait(5s)
+    press(counter, :cut)
+    expect says_changed(counter) and is_untouched(ann)
+
+    counter.click("Mark as cut")
+    counter.click("Yes, mark it as cut")
+    held = ann.send(Server.reservations.one(1))
+    expect held.is_cut and held.ticket.layout.pieces().map(piece => piece.length) == [380, 380]
+
+    correct_offcut(staff, 1, note: "$30", rack: "B2")
+    wait(5s)
+    press(counter, :collect)
+    expect counter.is_visible("Offcut #1 is collected.")
+  })
+}
+
+test "each of the counter's buttons is refused once on the next customer's reservation" {
+  play(() => {
+    ((staff, ann, _), bo) = (reserved_job(), joined("bo"))
+    (counter, button) = (staff.open_tab("/counter/1"), each(Button.all))
+    ann.send(releasing(ann, 1))
+    wait(1m)
+    reserve_as_offered(bo, save_shelves(bo), 1)
+    wait(5s)
+    press(counter, button)
+    expect says_changed(counter) and is_untouched(bo)
+    press(counter, button)
+    expect not is_untouched(bo)
+  })
+}
+
+test "a customer's Release is refused once on their own later reservation" {
+  play(() => {
+    (_, ann, _) = reserved_job()
+    (tab, second_id) = (ann.open_tab("/reservations/1"), save_shelves(ann))
+    ann.send(releasing(ann, 1))
+    wait(5s)
+    reserve_as_offered(ann, second_id, 1)
+    wait(5s)
+    press(tab, :release)
+    expect says_changed(tab) and still_needed(ann, second_id) == 0
+    press(tab, :release)
+    expect tab.address() == "/lists/{second_id}" and free_numbers(ann) == [1]
+  })
+}
+
+test "if Back shows one customer's reservation and then another's, the mark is refused once" {
+  play(() => {
+    ((staff, ann, _), bo) = (reserved_job(), joined("bo"))
+    counter = staff.open_tab("/counter/1")
+    counter.click("Board")
+    ann.send(releasing(ann, 1))
+    reserve_as_offered(bo, save_shelves(bo), 1)
+    counter.set_network(:offline)
+    counter.back()
+    expect becomes_true(10s, () => counter.texts(css(".facts dd")).has("ann"))
+    counter.set_network(:ok)
+    expect becomes_true(30s, () => counter.texts(css(".facts dd")).has("bo"))
+    wait(1s)
+    press(counter, :cut)
+    expect says_changed(counter) and is_untouched(bo)
+    press(counter, :cut)
+    expect bo.send(Server.reservations.one(1)).is_cut
+  })
+}
