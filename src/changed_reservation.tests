@@ -6,11 +6,12 @@ import ../share/cutting_list { LineDetails }
 import ./account { joined }
 import ./lists
 import ./main { play }
-import ./mdf_jobs { save_shelves, shelf_job, still_needed }
+import ./mdf_jobs { mdf_list, save_shelves, shelf_job, still_needed }
 import ./pieces
 import ./release_notices
 import ./reservations { free_numbers, releasing, reserve_as_offered }
 import ./stock { correct_offcut }
+import ./witness { Route, Witness }
 
 with scenarios, test_tabs
 
@@ -116,5 +117,97 @@ test "if Back shows one customer's reservation and then another's, the mark is r
     expect says_changed(counter) and is_untouched(bo)
     press(counter, :cut)
     expect bo.send(Server.reservations.one(1)).is_cut
+  })
+}
+
+test "the second half of a double click isn't taken for trying again" {
+  play(() => {
+    ((staff, ann, _), bo) = (reserved_job(), joined("bo"))
+    (counter, button) = (staff.open_tab("/counter/1"), each(Button.all))
+    ann.send(releasing(ann, 1))
+    wait(5s)
+    reserve_as_offered(bo, save_shelves(bo), 1)
+    wait(5s)
+    counter.click(button.label)
+    counter.double_click(button.answer)
+    expect says_changed(counter) and is_untouched(bo)
+  })
+}
+
+test "a reservation that changes under a question, or while the answer is sent, is told of once" {
+  play(() => {
+    ((staff, ann, _), bo) = (reserved_job(), joined("bo"))
+    by_bo = save_shelves(bo)
+    (counter, button) = (staff.open_tab("/counter/1"), each(Button.all))
+    counter.click(button.label)
+    is_on_its_way = each(true, false)
+    if is_on_its_way {
+      counter.set_network(:late_request(1500ms))
+      counter.click(button.answer)
+    } else {
+      counter.set_network(:offline)
+    }
+
+    ann.send(releasing(ann, 1))
+    reserve_as_offered(bo, by_bo, 1)
+    counter.set_network(:ok)
+    wait(5s)
+    if not is_on_its_way {
+      if counter.is_visible(button.answer) {
+        counter.click(button.answer)
+      } else {
+        press(counter, button)
+      }
+    }
+
+    expect says_changed(counter) and is_untouched(bo)
+    press(counter, button)
+    expect not is_untouched(bo)
+  })
+}
+
+type Change = nothing | note_rack_and_blade | same_customer_again | other_customer
+data Round { route: Route, change: Change, then_press: Button? }
+
+// Each reservation is for pieces of a new size, so the witness can tell them apart.
+test "a press is refused just when the screen has shown another reservation since the last refusal" (
+  rounds: [Round; 3],
+  last_button: Button,
+) {
+  set_time_limit(5m)
+  play(() => {
+    ((staff, ann, _), bo) = (reserved_job(), joined("bo"))
+    counter = staff.open_tab("/counter/1")
+    var witness = Witness(counter, "reservations/one", [".diagram .label"]), holder = copy ann
+    for i, round in rounds {
+      witness.leave(round.route)
+      if round.change is :note_rack_and_blade {
+        correct_offcut(staff, 1, note: "${i}", rack: "B{i}")
+        blade = staff.send(Server.stock.blade())
+        _ = staff.send(Server.stock.set_blade(Edit.of(blade, blade + 1)))
+      } else if round.change is not :nothing {
+        holder.send(releasing(holder, 1))
+        witness.watch(2)
+        if round.change is :other_customer { holder = copy bo }
+        reserve_as_offered(holder, mdf_list(holder, 390 - i * 10, 300, 1), 1)
+      }
+
+      witness.watch(2)
+      witness.come_back(round.route)
+      if round.then_press is some(button) and not witness.changed.is_empty() {
+        press(counter, button)
+        expect says_changed(counter) and is_untouched(holder)
+        if counter.is_visible("Cancel") { counter.click("Cancel") }
+        witness.changed = Set()
+      }
+    }
+
+    press(counter, last_button)
+    if not witness.changed.is_empty() {
+      expect says_changed(counter) and is_untouched(holder)
+      press(counter, last_button)
+    }
+
+    expect not is_untouched(holder)
   })
 }
