@@ -35,6 +35,8 @@ Layouts:
 
 Reservations:
 - An offcut goes to only one customer. If two reserve it at once, the other is told that it's gone.
+- If the reservation, note or layout that I'd be agreeing to changes on my screen, my press does nothing
+  until I've been told.
 - I get the layout that I was looking at. If it has changed, nothing is reserved, and I'm told.
 - I reserve only on the note that I was looking at, and my reservation keeps it, even after collection.
 - No accepted Reserve or "Reserve all" leaves anyone holding more than 10 uncollected offcuts, even when
@@ -115,6 +117,11 @@ Plans:
 - If the list's offcuts have changed, "Release all" says "Your offcuts for this list have changed. Please
   look again." A new note, rack, blade or list name stops nothing, and nor does a change to the pieces or
   to another list. An open question never changes by itself.
+- Once a screen has shown one reservation of an offcut and then another, whatever came between, the next
+  "Mark as cut", "Mark as collected", "Release" or "Release and remove" is refused, saying that it has
+  changed. Any of them then works. A new note, rack or blade stops none.
+- What a screen has shown counts from when I come to it, by a link, Back or a reload, until I leave it.
+  That includes what Back shows before it's brought up to date. A double click is one press.
 - Staff may correct a reserved offcut's note. While that differs from the agreed one, the reservation
   shows both, as "Note when reserved" and "Note now". After collection it shows the agreed one alone.
 - A reservation from before notes were kept counts the note that its offcut had at the upgrade as agreed,

@@ -1,15 +1,14 @@
 // Marking a reservation as cut, and the ways to end one.
-import calls
 import router
 import widgets/dialog
 import widgets/toasts
 import ../../src/counter
 import ../../src/reservations { Ticket, TicketDetails }
+import ../../src/state { Note }
 import ./parts { Field }
+import ./watching { decide_on_ticket }
 
 pub view CustomerRelease(ticket: Ticket, list_id: Text) {
-  live decision = calls.deciding_on(ticket)
-
   action release() {
     skip if running
 
@@ -19,7 +18,7 @@ pub view CustomerRelease(ticket: Ticket, list_id: Text) {
       detail: detail,
       accept: "Release it",
     ) {
-      await Server.reservations.release(@decision.seen)
+      await decide_on_ticket(seen => await Server.reservations.release(seen))
       router.push("/lists/{list_id}")
       toasts.show("Released. Its pieces are back on your list.")
     }
@@ -29,19 +28,18 @@ pub view CustomerRelease(ticket: Ticket, list_id: Text) {
 }
 
 pub view StaffRelease(ticket: Ticket) {
-  live decision = calls.deciding_on(ticket)
   var is_asking = false
+
+  fn release(reason: Note) {
+    await decide_on_ticket(seen => await Server.reservations.release(seen, reason: reason))
+    router.push("/counter")
+    toasts.show("Offcut #{ticket.number} is back on the board.")
+  }
 
   <button on.click={@is_asking = true}>"Release"</button>
   if @is_asking {
     <dialog.Dialog aria-label="Release offcut #{ticket.number}?" on.close={@is_asking = false}>
-      <form
-        on.submit={
-          await Server.reservations.release(@decision.seen, form)
-          router.push("/counter")
-          toasts.show("Offcut #{ticket.number} is back on the board.")
-        }
-      >
+      <form on.submit={await release(form)}>
         <h2>"Release offcut #{ticket.number}?"</h2>
         <p class="muted">"It goes back on the board, and {ticket.customer} is told."</p>
         <Field label="Reason to give them" name="reason" placeholder="Optional" autofocus/>
@@ -55,22 +53,23 @@ pub view StaffRelease(ticket: Ticket) {
 }
 
 pub view RemoveButton(ticket: Ticket) {
-  live decision = calls.deciding_on(ticket)
   live question = "Release and remove offcut #{ticket.number}?"
 
   // The ticket's id, so that the question goes if another reservation takes its place.
   var asking_about: Text? = none
 
+  fn remove(reason: Note) {
+    await decide_on_ticket(
+      seen => await Server.counter.release_and_remove(seen, reason: reason)
+    )
+    router.push("/counter")
+    toasts.show("Offcut #{ticket.number} is released and removed.")
+  }
+
   <button on.click={@asking_about = ticket.id}>"Release and remove"</button>
   if @asking_about == ticket.id {
     <dialog.Dialog aria-label={@question} on.close={@asking_about = none}>
-      <form
-        on.submit={
-          await Server.counter.release_and_remove(@decision.seen, form)
-          router.push("/counter")
-          toasts.show("Offcut #{ticket.number} is released and removed.")
-        }
-      >
+      <form on.submit={await remove(form)}>
         <h2>{@question}</h2>
         <p class="muted">
           "It leaves the yard for good. Its pieces go back on the list, and {ticket.customer} is told."
@@ -96,10 +95,19 @@ pub view BladeWarning(details: TicketDetails) {
 // This draws its own dialog, so that the warning appears even if the blade changes while it's open.
 pub view CutButton(details: TicketDetails) {
   live ticket = details.ticket
-  live decision = calls.deciding_on(@ticket)
 
   // The ticket's id, so that the question goes if another reservation takes its place.
   var asking_about: Text? = none
+
+  fn mark_cut() {
+    await decide_on_ticket(seen => await Server.counter.mark_cut(seen)) catch e {
+      // The question would hide the diagram that they're told to check.
+      if e.code == "changed_elsewhere" { @asking_about = none }
+      fail e
+    }
+
+    toasts.show("Offcut #{@ticket.number} is marked as cut.", kind: :success)
+  }
 
   <button on.click={@asking_about = @ticket.id}>"Mark as cut"</button>
   if @asking_about == @ticket.id {
@@ -107,12 +115,7 @@ pub view CutButton(details: TicketDetails) {
       aria-label="Mark offcut #{@ticket.number} as cut?"
       on.close={@asking_about = none}
     >
-      <form
-        on.submit={
-          await Server.counter.mark_cut(@decision.seen)
-          toasts.show("Offcut #{@ticket.number} is marked as cut.", kind: :success)
-        }
-      >
+      <form on.submit={await mark_cut()}>
         <h2>"Mark offcut #{@ticket.number} as cut?"</h2>
         <p class="muted">
           "Do this before sawing it for {@ticket.customer}. It can't be undone, and the offcut can never go back on the board."
@@ -128,8 +131,6 @@ pub view CutButton(details: TicketDetails) {
 }
 
 pub view CollectButton(ticket: Ticket) {
-  live decision = calls.deciding_on(ticket)
-
   action collect() {
     skip if running
 
@@ -139,7 +140,7 @@ pub view CollectButton(ticket: Ticket) {
       detail: "This can't be undone.",
       accept: "Yes, it's collected",
     ) {
-      await Server.counter.mark_collected(@decision.seen)
+      await decide_on_ticket(seen => await Server.counter.mark_collected(seen))
       router.push("/counter")
       toasts.show("Offcut #{ticket.number} is collected.", kind: :success)
     }

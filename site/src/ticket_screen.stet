@@ -12,6 +12,7 @@ import ./steps { CuttingSteps }
 import ./ticket_buttons {
   BladeWarning, CollectButton, CustomerRelease, CutButton, RemoveButton, StaffRelease,
 }
+import ./watching
 
 view TicketScreen(number: Int) at "/reservations/{number}" in Shell {
   live details = await Server.reservations.one(number)
@@ -28,6 +29,12 @@ view CounterTicketScreen(number: Int) at "/counter/{number}" in Shell {
 
 view TicketPage(details: TicketDetails, is_at_counter: Bool) {
   live ticket = details.ticket
+
+  task watch {
+    restart on @ticket
+
+    watching.show_ticket(@ticket)
+  }
 
   <title>"Offcut #{@ticket.number}"</title>
   <header>
