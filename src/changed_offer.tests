@@ -1,0 +1,109 @@
+// An offer's screen shows one note or layout, and then another.
+import calls { Edit }
+import test_tabs { BrowserTab, becomes_true, css, wait }
+import server/scenarios { TestClient }
+import ../share/layout { BladeWidth }
+import ./account { joined }
+import ./main { play }
+import ./mdf_jobs { save_shelves, shelf_job, still_needed }
+import ./reservations { free_numbers, releasing, reserve_as_offered }
+import ./stock { correct_offcut }
+
+with scenarios, test_tabs
+
+const reserve = "Reserve this offcut"
+const note_changed = "The note has changed since you saw it. Please look again."
+
+const layout_changed =
+  "That wasn't saved, because this has changed since you opened it. Please check it and try again."
+
+// Staff change the note to "$240, cracked", or the blade to 4 mm, which leaves room for one shelf.
+type Terms = same | new_note | new_blade
+
+fn set_blade(staff: TestClient, width: BladeWidth) {
+  _ = staff.send(Server.stock.set_blade(Edit.of(staff.send(Server.stock.blade()), width)))
+}
+
+fn change_to(staff: TestClient, terms: Terms) {
+  if terms is :new_note { correct_offcut(staff, 1, note: "$240, cracked") }
+  if terms is :new_blade { set_blade(staff, 4) }
+}
+
+// Ann is refused once unless the terms are the same, and then gets the offcut on those terms.
+fn reserve_when_told(tab: BrowserTab, ann: TestClient, list_id: Str, terms: Terms) {
+  if terms is not :same {
+    tab.click(reserve)
+    expect tab.is_visible(if terms is :new_note { note_changed } else { layout_changed })
+    expect free_numbers(ann) == [1] and still_needed(ann, list_id) == 2
+  }
+
+  tab.click(reserve)
+  agreed = ann.send(Server.reservations.one(1)).note
+  expect agreed == (if terms is :new_note { "$240, cracked" } else { "$24" })
+  expect still_needed(ann, list_id) == (if terms is :new_blade { 1 } else { 0 })
+}
+
+test "an offer that goes and comes back is refused once if its terms are new, and only then" {
+  play(() => {
+    ((staff, ann, id), bo) = (shelf_job(note: "$24"), joined("bo"))
+    (tab, terms) = (ann.open_tab("/lists/{id}/offcuts/1"), each(Terms.all))
+    reserve_as_offered(bo, save_shelves(bo), 1)
+    wait(5s)
+    expect not tab.is_visible(reserve)
+    change_to(staff, terms)
+    releaser = if terms is :new_note { staff } else { bo }
+    releaser.send(releasing(releaser, 1))
+    wait(5s)
+    reserve_when_told(tab, ann, id, terms)
+  })
+}
+
+test "if Back shows an offer's old terms and then new ones, Reserve is refused once" {
+  play(() => {
+    (staff, ann, id) = shelf_job(note: "$24")
+    (tab, terms) = (ann.open_tab("/lists/{id}/offcuts/1"), each(Terms.all))
+    tab.click("Board")
+    change_to(staff, terms)
+    if each(true, false) {
+      tab.set_network(:offline)
+    } else {
+      tab.set_network(:late_reply(2s), only: "matches/offer")
+    }
+
+    tab.back()
+    expect tab.is_visible("$24") and tab.is_visible("2 of 2 pieces")
+    wait(1s)
+    tab.set_network(:ok)
+    wait(5s)
+    reserve_when_told(tab, ann, id, terms)
+  })
+}
+
+test "a note that changes on the screen and then changes back still has to be told of" {
+  play(() => {
+    (staff, ann, id) = shelf_job(note: "$24")
+    tab = ann.open_tab("/lists/{id}/offcuts/1")
+    correct_offcut(staff, 1, note: "$2")
+    expect becomes_true(5s, () => tab.is_visible("$2"))
+    correct_offcut(staff, 1, note: "$24")
+    wait(5s)
+    tab.click(reserve)
+    expect tab.is_visible(note_changed) and free_numbers(ann) == [1]
+    reserve_when_told(tab, ann, id, :same)
+  })
+}
+
+test "an offer that has only shown its new terms is reserved at the first press" {
+  play(() => {
+    (staff, ann, id) = shelf_job(note: "$24")
+    tab = ann.open_tab("/lists/{id}/offcuts/1")
+    is_reloading = each(true, false)
+    if not is_reloading { tab.click("Job") }
+    change_to(staff, :new_note)
+    change_to(staff, :new_blade)
+    wait(5s)
+    if is_reloading { tab.reload() } else { tab.click("Offcut #1, 603 × 400 mm") }
+    tab.click(reserve)
+    expect ann.send(Server.reservations.one(1)).note == "$240, cracked"
+  })
+}
