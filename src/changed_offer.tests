@@ -7,7 +7,9 @@ import ./account { joined }
 import ./main { play }
 import ./mdf_jobs { save_shelves, shelf_job, still_needed }
 import ./reservations { free_numbers, releasing, reserve_as_offered }
+import ./state { Note }
 import ./stock { correct_offcut }
+import ./witness { Route, Witness }
 
 with scenarios, test_tabs
 
@@ -105,5 +107,87 @@ test "an offer that has only shown its new terms is reserved at the first press"
     if is_reloading { tab.reload() } else { tab.click("Offcut #1, 603 × 400 mm") }
     tab.click(reserve)
     expect ann.send(Server.reservations.one(1)).note == "$240, cracked"
+  })
+}
+
+test "the second half of a double click isn't taken for a second look" {
+  play(() => {
+    (staff, ann, id) = shelf_job(note: "$24")
+    tab = ann.open_tab("/lists/{id}/offcuts/1")
+    change_to(staff, each(Terms.new_note, Terms.new_blade))
+    wait(5s)
+    tab.double_click(reserve)
+    expect free_numbers(ann) == [1]
+  })
+}
+
+test "terms that change while the press is on its way are told of once" {
+  play(() => {
+    (staff, ann, id) = shelf_job(note: "$24")
+    tab = ann.open_tab("/lists/{id}/offcuts/1")
+    tab.set_network(:late_request(1500ms))
+    tab.click(reserve)
+    change_to(staff, each(Terms.new_note, Terms.new_blade))
+    wait(5s)
+    expect tab.has_text(css("body"), "has changed since you saw it") and free_numbers(ann) == [1]
+    tab.click(reserve)
+    expect tab.address() == "/reservations/1"
+  })
+}
+
+table Price | note: Note {
+  usual     | "$24"
+  higher    | "$240, cracked"
+  unsaid    | ""
+}
+
+type Change = note(Price) | blade(is_wider: Bool) | rack
+data Round { route: Route, is_taken_meanwhile: Bool, changes: [Change; 2], then_press: Bool }
+
+// The heading is there so that having no note can be read too.
+const note_part = "aside > :is(hgroup, .note)"
+const layout_part = ".diagram .label"
+
+// Presses Reserve if the witness has seen a change, which has to be told: the layout's first.
+fn is_refused(tab: BrowserTab, edit witness: Witness) -> Bool {
+  part = [layout_part, note_part].first_where(it => witness.changed.has(it)) else return false
+  tab.click(reserve)
+  expect tab.is_visible(if part == layout_part { layout_changed } else { note_changed })
+  _ = witness.changed.swap_remove(part)
+  true
+}
+
+test "Reserve is refused once for each of the note and layout that has changed on the screen" (
+  rounds: [Round; 3],
+) {
+  set_time_limit(5m)
+  play(() => {
+    ((staff, ann, id), bo) = (shelf_job(note: "$24"), joined("bo"))
+    (tab, bos_id) = (ann.open_tab("/lists/{id}/offcuts/1"), save_shelves(bo))
+    var witness = Witness(tab, "matches/offer", [note_part, layout_part])
+    for i, round in rounds {
+      witness.leave(round.route)
+      if round.is_taken_meanwhile { reserve_as_offered(bo, bos_id, 1) }
+      witness.watch(2)
+      for change in round.changes {
+        match change {
+          :note(price) => correct_offcut(staff, 1, note: price.note)
+          :blade(is_wider) => set_blade(staff, if is_wider { 4 } else { 3 })
+          :rack => correct_offcut(staff, 1, rack: "B{i}")
+        }
+
+        witness.watch(2)
+      }
+
+      if round.is_taken_meanwhile { bo.send(releasing(bo, 1)) }
+      witness.watch(2)
+      witness.come_back(round.route)
+      if round.then_press { _ = is_refused(tab, edit witness) }
+    }
+
+    while is_refused(tab, edit witness) { expect free_numbers(ann) == [1] }
+    shown = tab.texts(css(".note, .diagram .label"))
+    tab.click(reserve)
+    expect tab.address() == "/reservations/1" and tab.texts(css(".note, .diagram .label")) == shown
   })
 }
