@@ -98,7 +98,9 @@ Plans:
   hold fewer than 10.
 - If several refusals apply to Reserve, those about the list, the offcut and the layout come first, such
   as "gone". The limit is next, and the note is last. A change of rack stops nothing.
-- If the note changes while the offer is on my screen, Reserve is refused until I've been told so once.
+- Once an offer's screen has shown one note or layout and then another, whatever came between, Reserve is
+  refused until I've been told so, once for the layout and once for the note. That holds even if it has
+  changed back. An offer that goes and comes back unchanged stops nothing.
 - A list that still needs pieces has "Plan the whole list". The plan takes the offcut that ranks first,
   then the first of the others for the pieces that remain, and so on. It stops when nothing more fits,
   or when its offcuts and those that I hold come to 10.

@@ -19,7 +19,7 @@ import ./state { Note, ReleaseNotice, Reservation, State, max_held }
 pub data Ticket { key number: Int, id: Text, customer: Text, layout: Layout, reserved_at: Moment }
 
 // `seen` is only compared. The layout that's saved is worked out here, in the same change that
-// finds the offcut free, and changes happen one at a time. `seen_note` is none if the note has
+// finds the offcut free, and changes happen one at a time. `seen` or `seen_note` is none if it has
 // changed on their screen, where they may not have noticed.
 export mutation reserve(
   user: User,
@@ -28,7 +28,7 @@ export mutation reserve(
   now: Now,
   list_id: Text,
   number: Int,
-  seen: Seen<Layout>,
+  seen: Seen<Layout?>,
   seen_note: Text?,
 ) {
   spec key = (user.id, list_id)
@@ -39,7 +39,8 @@ export mutation reserve(
   claim if (old db).lists.row(key)?.owner != user.id { fails }
   claim if needed_pieces(old db, user, list_id) returns needed {
     succeeds
-      == (is_on_offer(old db, number, seen.value, needed)
+      == (seen.value is some(shown)
+        and is_on_offer(old db, number, shown, needed)
         and (old db).held_by(user.id) < 10
         and (old db).offcuts.row(number)?.details.note == seen_note)
   }
@@ -60,7 +61,9 @@ export mutation reserve(
 
   // The list still needed each of its pieces, and just those come off it.
   claim if succeeds {
-    (old db).needs_all(key, seen.value) and db.needs_less_than(old db, key, seen.value)
+    seen.value is some(shown)
+      and (old db).needs_all(key, shown)
+      and db.needs_less_than(old db, key, shown)
   }
 
   (layout, note) = match offer_status(db, user, list_id, number) {
@@ -70,6 +73,7 @@ export mutation reserve(
     :does_not_fit => fail calls.invalid("None of the pieces that you need fit on it any more.")
   }
 
+  if seen.value is none { fail changed_on_screen() }
   seen.check_unchanged(
     layout,
     message: "The layout has changed since you saw it. Please look again.",
@@ -83,6 +87,12 @@ export mutation reserve(
   reservation = Reservation { id: tx.new_id(), list_id, layout, reserved_at: now, note }
   db.reservations.insert(number, Private(user.id, reservation))
   proof state.one_row_moves_the_tally(old db, db, number)
+}
+
+fn changed_on_screen() -> CallError {
+  calls.invalid(
+    "That wasn't saved, because this has changed since you opened it. Please check it and try again."
+  ).with_code("changed_elsewhere")
 }
 
 pub fn already_yours(number: Int) -> CallError {

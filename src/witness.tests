@@ -2,7 +2,7 @@
 import test_tabs { BrowserTab, css, wait }
 
 // The ways to go from a screen as it was to the same screen after other people's changes.
-pub type Route = stays | offline | hidden | back | slow_back | offline_back | link | reload
+pub type Route = stays | offline | hidden | back | slow_back | much_later_back | offline_back | link | reload
 
 // `parts` are the selectors of what they read, and `query` is the one that brings it. The parts in
 // `changed` have shown one thing and then another since the screen came up.
@@ -42,7 +42,7 @@ pub fn Witness.leave(edit self, route: Route) {
     :stays => {}
     :offline => @tab.set_network(:offline)
     :hidden => @tab.hide()
-    :back | :slow_back | :offline_back | :link | :reload => {
+    :back | :slow_back | :much_later_back | :offline_back | :link | :reload => {
       @tab.click(css("a.back"))
       (@last_read, @changed) = (Map(), Set())
     }
@@ -54,13 +54,13 @@ pub fn Witness.come_back(edit self, route: Route) {
     :stays => {}
     :offline => @tab.set_network(:ok)
     :hidden => @tab.show()
-    :back => {
+    :back | :slow_back => {
       // Back draws the old results first, and a step would wait until they'd been replaced.
-      @tab.set_network(:late_reply(100ms), only: @query)
+      @tab.set_network(:late_reply(if route is :back { 100ms } else { 2s }), only: @query)
       @tab.back()
     }
-    :slow_back => {
-      @tab.set_network(:late_reply(1500ms), only: "/_calls/")
+    :much_later_back => {
+      wait(6m)
       @tab.back()
     }
     :offline_back => {

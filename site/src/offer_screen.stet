@@ -1,5 +1,4 @@
 // How one offcut would be cut for one list.
-import calls
 import icons { Icon }
 import router
 import ../../share/coverage { usage_label }
@@ -10,6 +9,7 @@ import ./frame { Shell }
 import ./match_list { CoverageBar }
 import ./parts { BackLink, SheetSummary }
 import ./steps { CuttingSteps }
+import ./watching
 
 view OfferScreen(list_id: Text, number: Int) at "/lists/{list_id}/offcuts/{number}" in Shell {
   live offer = await Server.matches.offer(list_id, number)
@@ -39,23 +39,17 @@ view OfferScreen(list_id: Text, number: Int) at "/lists/{list_id}/offcuts/{numbe
 
 view Proposal(list_id: Text, fitting: Match) {
   live layout = fitting.layout
-  live decision = calls.deciding_on(@layout)
 
-  // The screen follows a change to the note, but it counts as seen only once they've been told.
-  // This isn't part of `decision`, which would stop the press before the server's other refusals.
-  var known_note = fitting.note
+  task watch {
+    restart on fitting
+
+    watching.show_offer(fitting)
+  }
 
   fn reserve() {
-    seen_note: Text? = if fitting.note == @known_note { fitting.note } else { none }
-    await Server.reservations.reserve(list_id, fitting.number, @decision.seen, seen_note) catch e {
-      if e.code == "note_changed" {
-        // The new note may not have reached the screen yet.
-        offer = await Server.matches.offer(list_id, fitting.number)
-        if offer.status is :fits(current) { @known_note = current.note }
-      }
-
-      fail e
-    }
+    await watching.decide_on_offer((seen, seen_note) => {
+      await Server.reservations.reserve(list_id, fitting.number, seen, seen_note)
+    })
 
     router.replace("/reservations/{fitting.number}")
   }

@@ -8,19 +8,35 @@
 // call. Otherwise the first half would do the telling, and the second would be accepted.
 import calls { CallError, Seen }
 import router
+import ../../share/layout { Layout }
+import ../../src/matches { Match }
 import ../../src/reservations { Ticket }
 
 // `known` is the first that the screen showed, or the one that it showed when they were last told.
-data Watched<T> { known: T? = none, latest: T? = none }
+// `has_changed` stays true even if the screen goes back to that one.
+data Watched<T> { known: T? = none, latest: T? = none, has_changed: Bool = false }
 
-fn Watched.show<T: Owned + Copy>(edit self, value: T) {
+fn Watched.show<T: Owned + Copy + Equal>(edit self, value: T) {
   if @known is none { @known = value }
+  if @known != value { @has_changed = true }
   @latest = value
 }
 
-fn Watched.tell<T: Owned + Copy>(edit self) { @known = @latest }
+fn Watched.tell<T: Owned + Copy>(edit self) {
+  @known = @latest
+  @has_changed = false
+}
 
-data Visit { address: Text = "", ticket: Watched<Ticket> = Watched {} }
+fn Watched.if_unchanged<T: Owned + Copy>(self) -> T? {
+  if @has_changed { none } else { @known }
+}
+
+data Visit {
+  address: Text = "",
+  ticket: Watched<Ticket> = Watched {},
+  layout: Watched<Layout> = Watched {},
+  note: Watched<Text> = Watched {},
+}
 
 var visit = Visit {}
 
@@ -40,6 +56,12 @@ pub fn show_ticket(ticket: Ticket) {
   @visit.ticket.show(ticket)
 }
 
+pub fn show_offer(fitting: Match) {
+  follow_address()
+  @visit.layout.show(fitting.layout)
+  @visit.note.show(fitting.note)
+}
+
 // Makes a call that cuts or ends a reservation. One that has ended never comes back, so the server
 // refuses the known ticket if the screen has shown any other since.
 pub fn decide_on_ticket(call: fn(Seen<Ticket>) fails CallError) {
@@ -47,6 +69,16 @@ pub fn decide_on_ticket(call: fn(Seen<Ticket>) fails CallError) {
   await call(Seen.of(known)) catch e {
     await next_draw()  // so that what came with the refusal has been shown
     if e.code == "changed_elsewhere" { @visit.ticket.tell() }
+    fail e
+  }
+}
+
+// Makes the call that reserves an offer, given its layout and note. A refusal tells of only one.
+pub fn decide_on_offer(call: fn(Seen<Layout?>, Text?) fails CallError) {
+  await call(Seen.of(@visit.layout.if_unchanged()), @visit.note.if_unchanged()) catch e {
+    await next_draw()
+    if e.code == "changed_elsewhere" { @visit.layout.tell() }
+    if e.code == "note_changed" { @visit.note.tell() }
     fail e
   }
 }
