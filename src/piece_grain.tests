@@ -1,12 +1,13 @@
 // The layout's proofs keep the grain that a piece was saved with. These check that it's the one
 // that the customer chose.
-import test_tabs { css, role }
+import test_tabs { BrowserTab, css, role, wait }
 import server/scenarios
-import ../share/material { Material }
-import ../share/sheet { Direction }
-import ./account { joined }
+import ../share/material { Material, Stock }
+import ../share/sheet { Direction, Sheet }
+import ./account { joined, signed_in }
 import ./lists { save_bookcase }
 import ./main { play }
+import ./stock { OffcutDetails }
 
 with scenarios, test_tabs
 
@@ -23,6 +24,53 @@ test "a piece keeps its grain when its material goes by way of OSB to oak" {
     tab.click("Save")
     expect tab.texts(css("td .two-lines > *"))[4..]
       == ["Shelf", "18 mm Oak veneer", "450 × 250", "Grain along 450"]
+  })
+}
+
+const material_field = css("form.card .double select")
+const new_grain_field = css("form.card .fields > :last-child select")
+
+fn describe_door(tab: BrowserTab) {
+  tab.type("Piece name", "Door")
+  tab.type(role(:field, "Length"), "700")
+  tab.type(role(:field, "Width"), "300")
+}
+
+fn leave_and_return(tab: BrowserTab, is_reloading: Bool) {
+  if is_reloading {
+    tab.reload()
+  } else {
+    tab.click("Board")
+    tab.back()
+  }
+
+  wait(1s)
+}
+
+test "a new piece's form comes back with its grain, though it's been by way of MDF" {
+  play(() => {
+    (staff, ann) = (signed_in("admin"), joined("ann"))
+    oak = Stock { material: :oak_veneer, thickness: 18 }
+    for grain in [Direction.along_length, Direction.along_width] {
+      sheet = Sheet { stock: oak, length: 800, width: 400, grain }
+      _ = staff.send(Server.stock.post(OffcutDetails { sheet }))
+    }
+
+    tab = ann.open_tab("/lists/{save_bookcase(ann)}")
+    describe_door(tab)
+    tab.type(new_grain_field, "Along the width")
+    tab.type(material_field, "MDF")
+    oak_comes = each("before leaving", "after returning", "never")
+    if oak_comes == "before leaving" { tab.type(material_field, "Oak veneer") }
+    leave_and_return(tab, each(true, false))
+    if oak_comes == "after returning" { tab.type(material_field, "Oak veneer") }
+
+    is_oak = oak_comes != "never"
+    expect tab.value(new_grain_field) == (if is_oak { "along_width" } else { "" })
+    tab.click("Add piece")
+    expect tab.texts(css("td .two-lines > *"))[10..]
+      == ["700 × 300", if is_oak { "Grain along 300" } else { "May be turned" }]
+    expect tab.texts(css(".matches .tag")).join(" ") == (if is_oak { "#2" } else { "" })
   })
 }
 
