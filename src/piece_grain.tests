@@ -5,8 +5,9 @@ import server/scenarios
 import ../share/material { Material, Stock }
 import ../share/sheet { Direction, Sheet }
 import ./account { joined, signed_in }
-import ./lists { save_bookcase }
+import ./lists { new_list, save_bookcase }
 import ./main { play }
+import ./mdf_jobs { save_shelves }
 import ./stock { OffcutDetails }
 
 with scenarios, test_tabs
@@ -74,6 +75,22 @@ test "a new piece's form comes back with its grain, though it's been by way of M
   })
 }
 
+test "once a form has come back, its grain and material can be put back to what they first were" {
+  play(() => {
+    ann = joined("ann")
+    tab = ann.open_tab("/lists/{save_bookcase(ann)}")
+    describe_door(tab)
+    tab.type(new_grain_field, "Along the width")
+    tab.type(material_field, "Oak veneer")
+    leave_and_return(tab, each(true, false))
+    tab.type(new_grain_field, "Either way")
+    tab.type(material_field, "Birch plywood")
+    tab.click("Add piece")
+    expect tab.texts(css("td .two-lines > *"))[8..]
+      == ["Door", "18 mm Birch plywood", "700 × 300", "May be turned"]
+  })
+}
+
 type Choice = material(Material) | grain(Direction?)
 
 const options: List<Choice> = [
@@ -119,5 +136,68 @@ test "after any three choices, a piece has the last grain chosen, if its materia
     expect saved.stock.material == material
     expect saved.grain == (if material.has_grain { chosen } else { none })
     expect tab.count(css("dialog")) == 0
+  })
+}
+
+type Start = after_birch | after_mdf | on_empty_list
+type Step = choose(Direction?) | pick(Wood) | reload | back | add_piece
+
+table Wood | material: Material {
+  birch    | :birch_plywood
+  oak      | :oak_veneer
+  mdf      | :mdf
+  osb      | :osb
+}
+
+test "however often its form is left and comes back, a new piece has the last grain chosen" (
+  start: Start,
+  steps: [Step; 10],
+) {
+  set_time_limit(5m)
+  play(() => {
+    ann = joined("ann")
+    id = match start {
+      :after_birch => save_bookcase(ann)
+      :after_mdf => save_shelves(ann)
+      :on_empty_list => new_list(ann, "Job", [])
+    }
+
+    tab = ann.open_tab("/lists")
+    tab.click(css("a[href='/lists/{id}']"))
+    describe_door(tab)
+    if start is :on_empty_list {
+      tab.type(material_field, "Birch plywood")
+      tab.type("Thickness", "18")
+    }
+
+    var material = if start is :after_mdf { Material.mdf } else { Material.birch_plywood }
+    var chosen: Direction? = none
+    var all_steps: List<Step> = steps
+    all_steps.extend([:pick(:oak), :add_piece])
+    for step in all_steps {
+      match step {
+        :choose(direction) => if material.has_grain {
+          tab.type(new_grain_field, direction?.label else "Either way")
+          chosen = direction
+        }
+        :pick(wood) => {
+          tab.type(material_field, wood.material.label)
+          material = wood.material
+        }
+        :reload | :back => leave_and_return(tab, step is :reload)
+        :add_piece => {
+          tab.click("Add piece")
+          saved = ann.send(Server.lists.one(id)).lines.last()?.line.piece else panic("not added")
+          expect saved.name == "Door" and saved.stock.material == material
+          expect saved.grain == (if material.has_grain { chosen } else { none })
+          describe_door(tab)
+          chosen = none
+        }
+      }
+
+      expect tab.value("Piece name") == "Door" and tab.value(material_field) == material.name
+      expect tab.value(new_grain_field)
+        == (if material.has_grain { chosen?.name else "" } else { "" })
+    }
   })
 }
