@@ -24,6 +24,7 @@ Who may see and do what:
 Layouts:
 - Every piece lies inside the offcut, at its full size, in whole millimeters.
 - No two pieces overlap, and there's at least the blade's width between them.
+- A piece is saved with the grain that I last chose, if its material has grain.
 - Every piece's grain runs the way that I asked.
 - Every piece is cut from the material and thickness that I asked for.
 - The pieces lie in straight strips, so each long cut runs from edge to edge without crossing a piece.
@@ -83,6 +84,10 @@ Plans:
   as MDF, any piece may be turned.
 - A piece's form keeps the grain that was chosen while its material is changed. It's dropped only if the
   piece is saved in a material that has none.
+- A new piece's form comes back after Back, a reload or a link, with its grain, even if it was left on a
+  material that has none. It says that it's unsaved, and is kept on the device until it's added or
+  discarded, or I sign out. If the last piece's material or thickness has changed meanwhile, it waits
+  for "Continue here".
 - Each piece goes in the first strip that has room, or else starts a new strip, which is as wide as that
   piece. Strips are tried along and across the offcut, and the layout that covers most is kept. In a
   tie they run with the grain, or along the length if there's none. That isn't always the best that a

@@ -4,7 +4,7 @@ import test_tabs { BrowserTab, css, role, wait }
 import server/scenarios
 import ../share/material { Material, Stock }
 import ../share/sheet { Direction, Sheet }
-import ./account { joined, signed_in }
+import ./account { joined, sign_in_by_form, signed_in }
 import ./lists { new_list, save_bookcase }
 import ./main { play }
 import ./mdf_jobs { save_shelves }
@@ -88,6 +88,25 @@ test "once a form has come back, its grain and material can be put back to what 
     tab.click("Add piece")
     expect tab.texts(css("td .two-lines > *"))[8..]
       == ["Door", "18 mm Birch plywood", "700 × 300", "May be turned"]
+  })
+}
+
+test "a half-typed piece is kept for its own list alone, and only until its customer signs out" {
+  play(() => {
+    ann = joined("ann")
+    (id, other_id) = (save_bookcase(ann), save_shelves(ann))
+    tab = ann.open_tab("/lists/{id}")
+    describe_door(tab)
+    tab.visit("/lists/{other_id}")
+    expect tab.value("Piece name") == ""
+    tab.visit("/lists/{id}")
+    expect tab.value("Piece name") == "Door"
+
+    tab.click("Account")
+    tab.click("Sign out")
+    sign_in_by_form(tab, "ann", "a-password")
+    tab.visit("/lists/{id}")
+    expect tab.value("Piece name") == ""
   })
 }
 

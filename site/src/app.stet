@@ -17,8 +17,8 @@ import ./stock_screen
 import ./ticket_screen
 import ./welcome { Welcome }
 
-// The page's settings, which an ordinary app leaves as they are.
-const config = site.Config {}
+// A half-typed piece is part of a private list, so it mustn't stay on a shared device.
+const config = site.Config { erase_unsent_at_sign_out: true }
 
 // This takes a screen's place if there's no such address, or if a query that the screen awaits is
 // refused.

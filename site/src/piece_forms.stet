@@ -1,4 +1,5 @@
 // How a customer describes a piece.
+import drafts
 import editing { Draft }
 import widgets/dialog
 import ../../share/cutting_list { Line, LineDetails }
@@ -25,6 +26,9 @@ pub view AddPieceForm(list: OwnList) {
     }
   >
     <PieceFields details={edit @draft} first_id="new-piece"/>
+
+    // The page would otherwise keep only the fields that are drawn, and the grain's may not be.
+    <drafts.Autosave name="new piece"/>
     <footer><button class="primary">"Add piece"</button></footer>
   </form>
 }
