@@ -1,4 +1,5 @@
 // Disabling or demoting an admin withdraws the invitations that could let them back in.
+import tasks
 import test_tabs { BrowserTab, css, wait }
 import server/scenarios { TestClient, anonymous, checkpoint, kill, start }
 import ./account { mailed_code, signed_in }
@@ -85,5 +86,104 @@ test "disabling staff or an invited admin withdraws nothing, and an accepted acc
       "The invitations for d2@example.com and d3@example.com were withdrawn."
     )
     expect signed_in("s").send(Server.account.is_staff())
+  })
+}
+
+test "an invitation that an admin sends as they're being removed doesn't outlast them" {
+  play(() => {
+    (c, (d, d_id)) = (signed_in("admin"), invited("d", :admin))
+    removal = each(Server.people.set_disabled(d_id, true), Server.people.set_role(d_id, :staff))
+    simulate(only: [], () => {
+      statuses = tasks.map_index(2, i => if i == 0 {
+        c.post_call(removal).status()
+      } else {
+        d.post_call(Server.people.invite("d2", "d2@example.com", :admin)).status()
+      })
+
+      expect statuses[0] == 200 and listed(c) == "admin d"
+    })
+  })
+}
+
+data Account { role: Role, is_invited: Bool, is_disabled: Bool = false }
+
+type Name = ada | abe | sam | cy | new_admin | new_staff | new_customer
+type Action = give(Role) | disable | enable | invite(Role)
+data Step { name: Name, action: Action }
+
+table Name.first_account(self) -> Account {
+  :ada or :abe  => Account { role: :admin, is_invited: false }
+  :sam          => Account { role: :staff, is_invited: false }
+  :cy           => Account { role: :customer, is_invited: false }
+  :new_admin    => Account { role: :admin, is_invited: true }
+  :new_staff    => Account { role: :staff, is_invited: true }
+  :new_customer => Account { role: :customer, is_invited: true }
+}
+
+// Takes the step in a plain model of People, and returns whose invitations it withdraws.
+fn take_step(edit accounts: Map<Name, Account>, step: Step) -> List<Name> {
+  was = copy accounts.get(step.name)
+  match step.action {
+    :give(role) => accounts[step.name].role = role
+    :disable => accounts[step.name].is_disabled = true
+    :enable => accounts[step.name].is_disabled = false
+    :invite(role) => accounts[step.name] = Account { role, is_invited: true }
+  }
+
+  before = was else return []
+  now = copy accounts[step.name]
+  is_lessened = now.role is not :admin or (now.is_disabled and not before.is_disabled)
+  if before.role is not :admin or before.is_invited or not is_lessened { return [] }
+
+  ended = Name.all.filter(name => {
+    accounts.get(name) is some(it) and it.is_invited and it.role is not :customer
+  })
+
+  accounts.retain((name, _) => not ended.has(name))
+  ended
+}
+
+test "whatever an admin does under People, invitations go just when a plain model says so" (
+  steps: [Step; 8],
+) {
+  set_time_limit(5m)
+  play(() => {
+    admin = signed_in("admin")
+    var accounts = Map.of(Name.all, name => (name, name.first_account()))
+    for name, account in accounts {
+      code = invite(admin, name.name, account.role)
+      if not account.is_invited { expect link_works(code) }
+    }
+
+    for step in steps {
+      (name, account) = (step.name.name, copy accounts.get(step.name))
+      is_possible = if step.action is :invite(_) {
+        account is none or (account?.is_invited == true and account?.is_disabled == false)
+      } else {
+        account is not none
+      }
+
+      if not is_possible { continue }
+      reply = match step.action {
+        :give(role) => admin.post_call(Server.people.set_role(id_of(admin, name), role))
+        :disable => admin.post_call(Server.people.set_disabled(id_of(admin, name), true))
+        :enable => admin.post_call(Server.people.set_disabled(id_of(admin, name), false))
+        :invite(role) => admin.post_call(Server.people.invite(name, "{name}@example.com", role))
+      }
+
+      ended = take_step(edit accounts, step)
+      everyone = admin.send(Server.people.list())
+      expect reply.status() == 200
+      for other in Name.all {
+        address = "{other.name}@example.com"
+        expect everyone.first_where(it => it.email == address).map(it => Account {
+          role: it.role,
+          is_invited: it.is_invited,
+          is_disabled: it.is_disabled,
+        }) == accounts.get(other)
+
+        expect reply.contains(address) == ended.has(other)
+      }
+    }
   })
 }
