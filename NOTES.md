@@ -20,6 +20,7 @@ Who may see and do what:
   collected. They can keep lists of their own too.
 - Nobody reserves in my name, and only I or the staff can release my reservation.
 - Only an admin gives out roles.
+- No staff or admin invitation outlasts the disabling or demotion of an admin.
 
 Layouts:
 - Every piece lies inside the offcut, at its full size, in whole millimeters.
@@ -146,6 +147,11 @@ Plans:
   fit a thinner blade. The warning ends once the offcut is cut or collected.
 - On the board, an offcut names the two of my lists that it covers the largest share of, or the
   newest in a tie.
+- Disabling or demoting an admin withdraws, in the same step, every unaccepted invitation whose role is
+  now staff or admin, whoever sent it. Those leave People, and can be sent afresh. Whoever did it is told
+  their addresses, until they dismiss that.
+- Disabling or demoting anyone else withdraws nothing, and that includes an admin who is only invited.
+  Demoting a disabled admin does withdraw, but disabling one a second time doesn't.
 - Only staff are told which rack an offcut is in.
 - At the counter and in the stock, the search finds what a row says, such as "#12", or at the counter
   "Cut" or an email address.

@@ -1,10 +1,11 @@
+import ./wording { join_with_and }
+
 // Gives "offcut #4", or "offcuts #1, #2 and #3", lowest first.
 pub fn name_offcuts(numbers: [Int]) -> Text {
   require not numbers.is_empty()
 
-  tags = numbers.sorted().map(number => "#{number}")
-  (others, last) = (tags[..tags.size - 1].join(", "), tags[tags.size - 1])
-  if tags.size == 1 { "offcut {last}" } else { "offcuts {others} and {last}" }
+  tags = join_with_and(numbers.sorted().map(number => "#{number}"))
+  if numbers.size == 1 { "offcut {tags}" } else { "offcuts {tags}" }
 }
 
 expect name_offcuts([4]) == "offcut #4"

@@ -53,13 +53,14 @@ test "disabling or demoting an admin withdraws each staff or admin invitation, f
       "The invitations for d2@example.com, d3@example.com and s@example.com were withdrawn."
     )
 
+    office.close()
     if each(false, true) {
       kill()
       start([])
       expect c.post_call(Server.people.set_disabled(id_of(c, "d"), false)).status() == 200
     }
 
-    wait(11m)
+    wait(11m)  // No second link is mailed within ten minutes anyway.
     since = checkpoint()
     for name in ["d2", "d3", "s"] {
       expect not link_works(codes[name])
@@ -86,6 +87,18 @@ test "disabling staff or an invited admin withdraws nothing, and an accepted acc
       "The invitations for d2@example.com and d3@example.com were withdrawn."
     )
     expect signed_in("s").send(Server.account.is_staff())
+  })
+}
+
+test "whoever disabled the admin is told what was withdrawn, even if the first reply is lost" {
+  play(() => {
+    (c, _) = (signed_in("admin"), invited("d", :admin))
+    _ = invite(c, "s", :staff)
+    office = c.open_tab("/people")
+    office.set_network(:lost_reply(1))
+    office.click("Disable d@example.com")
+    wait(30s)
+    expect office.is_visible("The invitation for s@example.com was withdrawn.")
   })
 }
 

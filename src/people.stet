@@ -68,28 +68,57 @@ Invitation is backend.Change {
   }
 }
 
-// Removes someone who hasn't accepted, which ends their link and frees their address.
 export mutation withdraw(staff: Staff, edit db: State, edit tx: Tx, id: Text) {
+  remove_invitation(staff, edit db, edit tx, id)
+}
+
+// Removes someone who hasn't accepted, which ends their link and frees their address.
+fn remove_invitation(staff: Staff, edit db: State, edit tx: Tx, id: Str) {
   members.withdraw_invitation(edit tx, id, members.as_staff(staff), database)
   db.names.remove(id)
 }
 
-export mutation set_role(staff: Staff, edit _db: State, edit tx: Tx, id: Text, role: Role) {
+// Returns the addresses whose invitations this withdrew.
+export mutation set_role(
+  staff: Staff,
+  edit db: State,
+  edit tx: Tx,
+  id: Text,
+  role: Role,
+) -> List<Text> {
   roles.check_at_least(staff.role, :admin)
+  demotes_admin = is_accepted_admin(tx, id) and role is not :admin
   members.set_role(edit tx, id, role.rank(), members.as_staff(staff), database)
+  if demotes_admin { withdraw_staff_invitations(staff, edit db, edit tx) } else { [] }
 }
 
-// For someone who has left. They're signed out and can't sign in, and their rows stay.
+// For someone who has left. They're signed out and can't sign in, and their rows stay. Returns the
+// addresses whose invitations this withdrew.
 export mutation set_disabled(
   staff: Staff,
-  edit _db: State,
+  edit db: State,
   edit tx: Tx,
   id: Text,
   is_disabled: Bool,
-) {
-  if is_disabled {
-    members.disable(edit tx, id, members.as_staff(staff), database)
-  } else {
+) -> List<Text> {
+  if not is_disabled {
     members.enable(edit tx, id, members.as_staff(staff), database)
+    return []
   }
+
+  disables_admin = is_accepted_admin(tx, id) and tx.members.get(id)?.disabled == false
+  members.disable(edit tx, id, members.as_staff(staff), database)
+  if disables_admin { withdraw_staff_invitations(staff, edit db, edit tx) } else { [] }
+}
+
+fn is_accepted_admin(tx: Tx, id: Str) -> Bool {
+  tx.members.get(id) is some(member) and member.role >= Role.admin.rank() and not member.invited
+}
+
+// An admin could get back in by any invitation for staff or above, since they may have sent it to
+// themselves, or raised its role. Returns the addresses, in order.
+fn withdraw_staff_invitations(staff: Staff, edit db: State, edit tx: Tx) -> List<Text> {
+  waiting = tx.members.list().items.filter(it => it.invited and it.role >= Role.staff.rank())
+  for member in waiting { remove_invitation(staff, edit db, edit tx, member.id) }
+  waiting.map(member => member.name).sorted()
 }

@@ -1,4 +1,6 @@
 // The staff's list of accounts. For anyone else the query is refused, and they get the error page.
+import widgets/toasts
+import ../../share/wording { join_with_and }
 import ../../src/account
 import ../../src/people { Person }
 import ../../src/roles { Role }
@@ -52,7 +54,7 @@ view PersonRow(person: Person, is_admin: Bool) {
       for role in Role.all.filter(it => is_admin and it != person.role) key role {
         <button
           aria-label="Make {person.email} {role.name}"
-          on.click={await Server.people.set_role(person.id, role)}
+          on.click={tell_of_withdrawn(await Server.people.set_role(person.id, role))}
         >
           "Make {role.name}"
         </button>
@@ -60,7 +62,9 @@ view PersonRow(person: Person, is_admin: Bool) {
       verb = if person.is_disabled { "Enable" } else { "Disable" }
       <button
         aria-label="{verb} {person.email}"
-        on.click={await Server.people.set_disabled(person.id, not person.is_disabled)}
+        on.click={
+          tell_of_withdrawn(await Server.people.set_disabled(person.id, not person.is_disabled))
+        }
       >
         {verb}
       </button>
@@ -74,4 +78,11 @@ view PersonRow(person: Person, is_admin: Bool) {
       }
     }
   </li>
+}
+
+// This stays until it's dismissed, since nothing else says whom to invite again.
+fn tell_of_withdrawn(addresses: [Text]) {
+  if addresses.is_empty() { return }
+  (noun, verb) = if addresses.size == 1 { ("invitation", "was") } else { ("invitations", "were") }
+  toasts.show("The {noun} for {join_with_and(addresses)} {verb} withdrawn.", duration: 0s)
 }
