@@ -29,7 +29,7 @@ fn press(tab: BrowserTab, button: Button) {
   tab.click(button.answer)
 }
 
-pub fn says_changed(tab: BrowserTab) -> Bool { tab.screen().contains("has changed since you") }
+fn says_changed(tab: BrowserTab) -> Bool { tab.screen().contains("has changed since you") }
 
 fn is_untouched(holder: TestClient) -> Bool {
   [held] = holder.send(Server.reservations.mine()) else return false

@@ -2,7 +2,16 @@
 import test_tabs { BrowserTab, css, wait }
 
 // The ways to go from a screen as it was to the same screen after other people's changes.
-pub type Route = stays | offline | hidden | back | slow_back | much_later_back | offline_back | link | reload
+pub type Route =
+  | stays
+  | offline
+  | hidden
+  | back
+  | slow_back
+  | much_later_back
+  | offline_back
+  | link
+  | reload
 
 // `parts` are the selectors of what they read, and `query` is the one that brings it. The parts in
 // `changed` have shown one thing and then another since the screen came up.

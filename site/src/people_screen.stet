@@ -62,9 +62,9 @@ view PersonRow(person: Person, is_admin: Bool) {
       verb = if person.is_disabled { "Enable" } else { "Disable" }
       <button
         aria-label="{verb} {person.email}"
-        on.click={
-          tell_of_withdrawn(await Server.people.set_disabled(person.id, not person.is_disabled))
-        }
+        on.click={tell_of_withdrawn(
+          await Server.people.set_disabled(person.id, not person.is_disabled)
+        )}
       >
         {verb}
       </button>

@@ -59,9 +59,7 @@ pub view RemoveButton(ticket: Ticket) {
   var asking_about: Text? = none
 
   fn remove(reason: Note) {
-    await decide_on_ticket(
-      seen => await Server.counter.release_and_remove(seen, reason: reason)
-    )
+    await decide_on_ticket(seen => await Server.counter.release_and_remove(seen, reason: reason))
     router.push("/counter")
     toasts.show("Offcut #{ticket.number} is released and removed.")
   }

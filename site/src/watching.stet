@@ -1,4 +1,4 @@
-// Has a press refused if what it would agree to has changed on the screen, until the person is told.
+// If what a press would agree to has changed on the screen, it's refused until the person is told.
 //
 // `calls.deciding_on` isn't enough for that, since it forgets with its view. A view goes while the
 // offcut is someone else's or the error page shows, and starts over if Back brings new results. So
@@ -66,6 +66,8 @@ pub fn show_offer(fitting: Match) {
 // refuses the known ticket if the screen has shown any other since.
 pub fn decide_on_ticket(call: fn(Seen<Ticket>) fails CallError) {
   known = @visit.ticket.known else panic("a ticket is shown before its buttons")
+
+  // allow(unchecked-edit): No refresh changes what's known.
   await call(Seen.of(known)) catch e {
     await next_draw()  // so that what came with the refusal has been shown
     if e.code == "changed_elsewhere" { @visit.ticket.tell() }
@@ -73,8 +75,9 @@ pub fn decide_on_ticket(call: fn(Seen<Ticket>) fails CallError) {
   }
 }
 
-// Makes the call that reserves an offer, given its layout and note. A refusal tells of only one.
+// Makes the call that reserves an offer, with its layout and note. Each is told of by itself.
 pub fn decide_on_offer(call: fn(Seen<Layout?>, Text?) fails CallError) {
+  // allow(unchecked-edit): A refresh that changes the layout makes this none.
   await call(Seen.of(@visit.layout.if_unchanged()), @visit.note.if_unchanged()) catch e {
     await next_draw()
     if e.code == "changed_elsewhere" { @visit.layout.tell() }
