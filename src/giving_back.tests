@@ -6,7 +6,9 @@ import ./account { joined }
 import ./counter { collecting, marking_cut, removing }
 import ./lists
 import ./main { play }
-import ./mdf_jobs { mdf_list, save_six_shelves, set_shelf_count, six_shelf_job, still_needed }
+import ./mdf_jobs {
+  mdf_list, post_mdf, save_six_shelves, set_shelf_count, shelf_job, six_shelf_job, still_needed,
+}
 import ./release_notices
 import ./releasing_all { held_numbers, offcuts_changed, releasing_list, reserved_shelf_job }
 import ./reservations { free_numbers, releasing, reserve_as_offered }
@@ -79,6 +81,30 @@ test "an offcut that's been collected or cut stays, and leaves no button" {
     expect tab.is_visible("Released 2 offcuts.") and not tab.is_visible("Release all")
     expect tiles(tab) == ["Offcut #3", if is_cut { "Cut" } else { "Collected" }]
     expect still_needed(ann, id) == 3 and free_numbers(ann) == [4, 2, 1]
+  })
+}
+
+test "the question is worded for several offcuts, or for the one that's left to release" {
+  play(() => {
+    (staff, ann, id) = shelf_job(note: "$24")
+    _ = post_mdf(staff, 400, 300)
+    set_shelf_count(ann, id, 3)
+    for number in 1..=2 { reserve_as_offered(ann, id, number) }
+    tab = ann.open_tab("/lists/{id}")
+    tab.click("Release all")
+    expect tab.texts(css("dialog :is(h2, p)")) == [
+      "Release offcuts #1 and #2?",
+      "Their pieces go back on your list, and anyone can then reserve these offcuts.",
+    ]
+
+    tab.click("Cancel")
+    staff.send(marking_cut(staff, 1))
+    wait(5s)
+    tab.click("Release all")
+    expect tab.texts(css("dialog :is(h2, p)")) == [
+      "Release offcut #2?",
+      "Its pieces go back on your list, and anyone can then reserve it. You keep offcut #1, which has already been cut.",
+    ]
   })
 }
 

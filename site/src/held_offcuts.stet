@@ -53,8 +53,11 @@ view Question(asked: Holdings, on.agree, on.close) {
     <form on.submit={on.agree()}>
       <h2>{@question}</h2>
       <p class="muted">
-        if @named.size == 1 { "Its" } else { "Their" }
-        " pieces go back on your list, and anyone can then reserve {@them}."
+        if @named.size == 1 {
+          "Its pieces go back on your list, and anyone can then reserve it."
+        } else {
+          "Their pieces go back on your list, and anyone can then reserve these offcuts."
+        }
         if not @cut.is_empty() {
           verb = if @cut.size == 1 { "has" } else { "have" }
           " You keep {name_offcuts(@cut)}, which {verb} already been cut."
