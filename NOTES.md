@@ -2,9 +2,9 @@
 
 ## Open questions about the spec
 
-- **What should "Release all" do with an offcut that's been cut?** Its ticket speaks of every offcut that
-  hasn't been collected, but a cut one must never return to the board. For now it stays reserved, the
-  question says so, and the others are released. A list whose uncollected offcuts are all cut has no button.
+- **Should a plan warn of a note that changes at "Leave out" or "Put back"?** Those work the plan out
+  afresh, so an offcut that stays in it may have a new note or layout. For now that counts as a new plan
+  that the customer asked for, and not as a change on their screen, so "Reserve all" accepts it at once.
 
 ## Rules that always hold
 
@@ -43,7 +43,7 @@ Reservations:
 - I reserve only on the note that I was looking at, and my reservation keeps it, even after collection.
 - No accepted Reserve or "Reserve all" leaves anyone holding more than 10 uncollected offcuts, even when
   several arrive at once. That counts all of their lists, and cut offcuts, and goes for staff too. A
-  person is an account.
+  person is an account, so ann+1@ and ann+2@ are two.
 - Reserving takes just those pieces off my list, and releasing puts just those back.
 - A reservation keeps its layout and its list.
 - No piece is reserved twice, and a piece that's reserved stays on my list as it was.
@@ -120,8 +120,8 @@ Plans:
   named; the lowest that's already mine; a layout that's now different or empty; the limit; and the
   lowest whose note has changed. The message stays until I next change the plan or try to reserve it.
 - A list has "Release all" beside "Your offcuts" while it has an offcut that's neither cut nor collected.
-  It asks first, naming those, lowest first. I then stay on the list, am told how many were released, and
-  get no notice.
+  It asks first, naming those, lowest first, and any cut ones, which stay reserved. I then stay on the
+  list, am told how many were released, and get no notice.
 - If the list's offcuts have changed, "Release all" says "Your offcuts for this list have changed. Please
   look again." A new note, rack, blade or list name stops nothing, and nor does a change to the pieces or
   to another list. An open question never changes by itself.
@@ -141,7 +141,7 @@ Plans:
 - "Release and remove" works on any reservation that hasn't been collected, cut or not. Its pieces go
   back on the list, and the offcut leaves the yard.
 - When staff release someone else's reservation, with or without removing the offcut, that customer sees
-  a notice, with any reason that was given, until they dismiss it.
+  a notice, with any reason that was given, until they dismiss it, even if they reserve it again.
 - A reservation keeps its layout when the blade changes. While the blade is too wide for it, the customer
   and the staff are warned, and so is whoever presses "Mark as cut". That stops nothing, since staff may
   fit a thinner blade. The warning ends once the offcut is cut or collected.

@@ -19,8 +19,9 @@ or later. The tests also need Chromium.
 
 Open http://127.0.0.1:8081, sign in as that admin, and post an offcut under Stock. Anyone can join as a
 customer, with a code that's mailed to them, and `stet run` prints that mail. Admins make people staff
-under People, and can demote or disable each other. Staff can invite customers and disable them. With no
-settings it starts too, but has no staff to post anything.
+under People, and can demote or disable each other. Doing that withdraws every staff or admin
+invitation that's still waiting. Staff can invite customers and disable them. With no settings it starts
+too, but has no staff to post anything.
 
     stet test --scripts   # the tests, and the built server with 1,000 offcuts and on old data (Python 3)
     stet prove            # the proofs
@@ -31,8 +32,7 @@ settings it starts too, but has no staff to post anything.
 
 What's proved is the server's side, and the arithmetic of the cutting steps. Where a rule says "that you
 saw", the proof is about the layout, note, plan or reservation that your page sends. **That the page sends
-what you read, and warns you if that changes on the screen, is only tested,** and REVIEWS.md has three
-cases where it doesn't warn.
+what you read, and warns you if that changes on the screen, is only tested.**
 
 **Proved** of the layout that's made for any offcut, blade and list (share/guarantees.stet and
 share/packing.stet):
@@ -125,7 +125,13 @@ layout that's saved is safe to cut. A change that fails one isn't saved.
   has to put each piece in the same place.
 - The diagram and the steps as the page shows them. src/cutting.tests follows them on generated jobs,
   and has to end up with the layout's pieces.
-- That a piece is saved with the grain that was chosen in its form, which the proofs begin from.
+- That a press is refused once if the reservation, note or layout has changed on the screen, and goes
+  through if the screen has shown only what's current. src/witness.tests reads the screen on generated
+  visits, by Back, links and reloads too.
+- That a piece is saved with the grain that was chosen in its form, which the proofs begin from, even if
+  the form was left and came back.
+- That disabling or demoting an admin withdraws just the staff and admin invitations.
+  src/leftover_invitations.tests has a plain model, and test/many_invitations.py withdraws 5,000.
 - That every link leads to a screen, the screens fit a phone, the zoom buttons are clear of the sheet
   there, the pieces' colors differ, and a diagram prints whole. The rest of the page is tested by
   examples.
@@ -161,14 +167,15 @@ cover only calls that return. Nothing claims that a layout or a plan is the best
   has the words that claims use for it, and access.stet says who may see what. planner.stet chooses a
   plan's offcuts, plans.stet serves the plan, and reserving_all.stet reserves it. releasing_all.stet
   gives a list's offcuts back.
-- site/ is the page, which starts in site/src/app.stet.
+- site/ is the page, which starts in site/src/app.stet. watching.stet remembers what an offer's or a
+  reservation's screen has shown, and any button that agrees to one of those has to go through it.
 - The .tests files are the tests, and package.stet limits what the program can access.
 
-The page uses Stet's look, data tables, zoomable, dialogs, menus, toasts, tooltips and icons. It leaves out the
-combobox, since a plain select suits eleven materials, and tabs, since a list and its offcuts are meant
-to be seen together. The board, the ranking and a plan's offcuts are cards, and not data tables, since
-each is mostly a drawing. The offcuts that a plan leaves out are a plain list, with nothing to sort by.
-People is still the starter's list.
+The page uses Stet's look, data tables, zoomable, dialogs, menus, toasts, tooltips, drafts and icons. It
+leaves out the combobox, since a plain select suits eleven materials, and tabs, since a list and its
+offcuts are meant to be seen together. The board, the ranking and a plan's offcuts are cards, and not data
+tables, since each is mostly a drawing. The offcuts that a plan leaves out are a plain list, with nothing
+to sort by. People is still the starter's list.
 
 ## Putting it online
 Stet's pages are experimental, and `stet doc KNOWN.pages` lists their known bugs.

@@ -1,5 +1,8 @@
 # Reviews
 
+Each describes the commit that it names. Of their bugs, only 3 and 4 of the second review are still there.
+The owner has settled their questions, and NOTES.md has the rules.
+
 ## 2027-01-09, of commit 3cd4957
 
 Three bugs were found. In each, a screen that's left open takes a change without the warning that the
