@@ -126,7 +126,7 @@ layout that's saved is safe to cut. A change that fails one isn't saved.
 - The diagram and the steps as the page shows them. src/cutting.tests follows them on generated jobs,
   and has to end up with the layout's pieces.
 - That a press is refused once if the reservation, note or layout has changed on the screen, and goes
-  through if the screen has shown only what's current. src/witness.tests reads the screen on generated
+  through if the screen has shown only what's current. src/helpers/witness.tests reads the screen on generated
   visits, by Back, links and reloads too.
 - That a piece is saved with the grain that was chosen in its form, which the proofs begin from, even if
   the form was left and came back.

@@ -7,15 +7,13 @@ import ../share/material { Stock }
 import ../share/samples { birch, birch_sheet }
 import ../share/sheet { Sheet }
 import ./account { joined, signed_in }
-import ./lists { birch_line, new_list }
 import ./main { play }
 import ./people { invited }
 import ./pieces
-import ./prying { do_own_business }
-import ./releasing_all { releasing_list }
-import ./reservations { releasing, reserve_as_offered }
-import ./reserving_all { reserving_plan }
 import ./stock { OffcutDetails }
+import ./helpers/actions { new_list, releasing, releasing_list, reserve_as_offered, reserving_plan }
+import ./helpers/birch_jobs { birch_line }
+import ./helpers/prying { do_own_business }
 
 // This fails if a user can see or change what's another's, or use what's only for staff. It finds
 // each export by itself. What the app is meant to share is listed here.

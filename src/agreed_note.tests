@@ -3,12 +3,13 @@ import calls { Edit }
 import test_tabs { becomes_true, css, wait }
 import server/scenarios { kill, start }
 import ./account { joined }
-import ./counter { collecting }
 import ./main { play }
-import ./mdf_jobs { save_shelves, shelf_job }
-import ./reservations { free_numbers, releasing, reserve_as_offered, reserving }
+import ./reservations
 import ./state { Note }
-import ./stock { correct_offcut }
+import ./stock
+import ./helpers/actions { collecting, correct_offcut, releasing, reserve_as_offered, reserving }
+import ./helpers/answers { free_numbers }
+import ./helpers/mdf_jobs { save_shelves, shelf_job }
 
 with scenarios, test_tabs
 

@@ -3,7 +3,8 @@ import server/scenarios
 import ../share/samples { mdf }
 import ./account { joined, signed_in }
 import ./main { play }
-import ./stock { OffcutDetails, post_birch }
+import ./stock { OffcutDetails }
+import ./helpers/birch_jobs { post_birch }
 
 test "the board shows each offcut as soon as it's posted, newest first" with scenarios, test_tabs {
   play(() => {

@@ -5,11 +5,13 @@ import server/scenarios { TestClient }
 import ../share/layout { BladeWidth }
 import ./account { joined }
 import ./main { play }
-import ./mdf_jobs { save_shelves, shelf_job, still_needed }
-import ./reservations { free_numbers, releasing, reserve_as_offered }
+import ./reservations
 import ./state { Note }
-import ./stock { correct_offcut }
-import ./witness { Route, Witness }
+import ./stock
+import ./helpers/actions { correct_offcut, releasing, reserve_as_offered }
+import ./helpers/answers { free_numbers, still_needed }
+import ./helpers/mdf_jobs { save_shelves, shelf_job }
+import ./helpers/witness { Route, Witness }
 
 with scenarios, test_tabs
 

@@ -6,12 +6,14 @@ import ../share/cutting_list { LineDetails }
 import ./account { joined }
 import ./lists
 import ./main { play }
-import ./mdf_jobs { mdf_list, save_shelves, shelf_job, still_needed }
 import ./pieces
 import ./release_notices
-import ./reservations { free_numbers, releasing, reserve_as_offered }
-import ./stock { correct_offcut }
-import ./witness { Route, Witness }
+import ./reservations
+import ./stock
+import ./helpers/actions { correct_offcut, releasing, reserve_as_offered }
+import ./helpers/answers { free_numbers, still_needed }
+import ./helpers/mdf_jobs { mdf_list, save_shelves, shelf_job }
+import ./helpers/witness { Route, Witness }
 
 with scenarios, test_tabs
 

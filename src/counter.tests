@@ -1,27 +1,17 @@
-import calls { Edit, ExportCall }
+import calls { Edit }
 import tasks
 import test_tabs { becomes_true, css, wait }
-import server/scenarios { TestClient }
+import server/scenarios
 import ./account { joined }
-import ./lists { save_bookcase }
+import ./lists
 import ./main { play }
-import ./matches { drawn_pieces }
 import ./people { invited }
-import ./reservations { free_numbers, releasing, reserve_as_offered, yard_with_bookcase }
+import ./reservations
 import ./stock { OffcutDetails }
-
-pub fn collecting(viewer: TestClient, number: Int) -> ExportCall<()> {
-  Server.counter.mark_collected(Seen.of(viewer.send(Server.reservations.one(number)).ticket))
-}
-
-pub fn marking_cut(viewer: TestClient, number: Int) -> ExportCall<()> {
-  Server.counter.mark_cut(Seen.of(viewer.send(Server.reservations.one(number)).ticket))
-}
-
-pub fn removing(viewer: TestClient, number: Int, reason: Note = "") -> ExportCall<()> {
-  seen = Seen.of(viewer.send(Server.reservations.one(number)).ticket)
-  Server.counter.release_and_remove(seen, reason: reason)
-}
+import ./helpers/actions { collecting, releasing, reserve_as_offered }
+import ./helpers/answers { free_numbers }
+import ./helpers/birch_jobs { save_bookcase, yard_with_bookcase }
+import ./helpers/screens { drawn_pieces }
 
 test "staff see who is waiting, longest first, and hand an offcut over" with scenarios, test_tabs {
   play(() => {

@@ -4,13 +4,15 @@ import tasks
 import test_tabs { becomes_true, css, wait }
 import server/scenarios { kill, start }
 import ./account { joined }
-import ./counter { collecting, marking_cut }
 import ./lists
 import ./main { play }
-import ./matches { drawn_pieces }
-import ./mdf_jobs { post_mdf, save_shelves, shelf_job, still_needed }
-import ./reservations { free_numbers, releasing, reserve_as_offered, yard_with_bookcase }
-import ./stock { correct_offcut }
+import ./reservations
+import ./stock
+import ./helpers/actions { collecting, correct_offcut, marking_cut, releasing, reserve_as_offered }
+import ./helpers/answers { free_numbers, still_needed }
+import ./helpers/birch_jobs { yard_with_bookcase }
+import ./helpers/mdf_jobs { post_mdf, save_shelves, shelf_job }
+import ./helpers/screens { drawn_pieces }
 
 with scenarios, test_tabs
 

@@ -8,12 +8,11 @@ import ../share/cutting_list { Line }
 import ../share/jobs { Job, crowded_job }
 import ../share/layout { Layout, Placement }
 import ./account { joined, signed_in }
-import ./counter { collecting }
-import ./lists { new_list }
 import ./main { play }
-import ./matches { drawn_pieces }
-import ./reservations { reserve_as_offered }
+import ./matches
 import ./stock { OffcutDetails }
+import ./helpers/actions { collecting, new_list, reserve_as_offered }
+import ./helpers/screens { drawn_pieces }
 
 with scenarios, test_tabs
 

@@ -3,16 +3,20 @@ import calls { Edit }
 import test_tabs { BrowserTab, becomes_true, css, wait }
 import server/scenarios { kill, start }
 import ./account { joined }
-import ./counter { collecting, marking_cut, removing }
+import ./counter
 import ./lists
 import ./main { play }
-import ./mdf_jobs {
-  mdf_list, post_mdf, save_six_shelves, set_shelf_count, shelf_job, six_shelf_job, still_needed,
-}
 import ./release_notices
-import ./releasing_all { held_numbers, offcuts_changed, releasing_list, reserved_shelf_job }
-import ./reservations { free_numbers, releasing, reserve_as_offered }
-import ./stock { correct_offcut }
+import ./releasing_all { offcuts_changed }
+import ./stock
+import ./helpers/actions {
+  collecting, correct_offcut, marking_cut, releasing, releasing_list, removing, reserve_as_offered,
+}
+import ./helpers/answers { free_numbers, held_numbers, still_needed }
+import ./helpers/mdf_jobs {
+  mdf_list, post_mdf, reserved_shelf_job, save_six_shelves, set_shelf_count, shelf_job,
+  six_shelf_job,
+}
 
 with scenarios, test_tabs
 

@@ -1,10 +1,9 @@
 import test_tabs { becomes_true, css }
 import server/scenarios
 import ./account { joined }
-import ./lists { birch_line, new_list }
 import ./main { play }
-import ./reservations { reserve_as_offered, yard_with_bookcase }
-import ./stock { post_birch }
+import ./helpers/actions { new_list, reserve_as_offered }
+import ./helpers/birch_jobs { birch_line, post_birch, yard_with_bookcase }
 
 with scenarios, test_tabs
 

@@ -4,11 +4,14 @@ import tasks
 import test_tabs { wait }
 import server/scenarios { TestClient, kill, start }
 import ./account { joined, signed_in }
-import ./counter { collecting, marking_cut }
 import ./main { play }
-import ./mdf_jobs { mdf_list, post_mdf, still_needed }
-import ./reservations { free_numbers, releasing, reserve_as_offered, reserving }
-import ./stock { correct_offcut }
+import ./reservations
+import ./stock
+import ./helpers/actions {
+  collecting, correct_offcut, marking_cut, releasing, reserve_as_offered, reserving,
+}
+import ./helpers/answers { free_numbers, still_needed }
+import ./helpers/mdf_jobs { mdf_list, post_mdf }
 
 with scenarios, test_tabs
 

@@ -1,39 +1,14 @@
 import test_tabs { BrowserTab, css, role }
 import server/scenarios { TestClient, kill, start }
 import server/two_worlds
-import ../share/cutting_list { LineDetails, Quantity }
-import ../share/piece { PieceName }
-import ../share/samples { birch, mdf }
-import ../share/sheet { Length }
+import ../share/cutting_list { LineDetails }
+import ../share/samples { mdf }
 import ./account { joined, signed_in }
 import ./main { play }
 import ./pieces
-import ./prying { do_own_business, pry_into_list }
-import ./stock
-
-// In 18 mm birch plywood, with the grain along its length.
-pub fn birch_line(
-  name: PieceName,
-  length: Length,
-  width: Length,
-  quantity: Quantity,
-) -> LineDetails {
-  LineDetails { name, stock: birch, length, width, grain: :along_length, quantity }
-}
-
-// Returns the list's id.
-pub fn new_list(customer: TestClient, name: ListName, lines: [LineDetails]) -> Text {
-  id = customer.send(Server.lists.add(name))
-  for line in lines { customer.send(Server.pieces.add(id, line)) }
-  id
-}
-
-// Two sides of 240,000 mm² and three shelves of 112,500 mm², which is 817,500 mm² in all.
-pub fn save_bookcase(customer: TestClient) -> Text {
-  new_list(customer, "Bookcase", [
-    birch_line("Side", 800, 300, 2), birch_line("Shelf", 450, 250, 3),
-  ])
-}
+import ./helpers/actions { new_list }
+import ./helpers/birch_jobs { birch_line, post_birch, save_bookcase }
+import ./helpers/prying { do_own_business, pry_into_list }
 
 fn lines_of(customer: TestClient, id: Str) -> List<cutting_list.Line> {
   customer.send(Server.lists.one(id)).lines.map(own => own.line)
@@ -114,7 +89,7 @@ test "nothing that anyone else is sent depends on what's on a list" with scenari
   set_time_limit(5m)
   two_worlds.run(play, worlds => {
     (ann, bo, staff) = (joined("ann"), joined("bo"), signed_in("admin"))
-    _ = stock.post_birch(staff, 1000, 600)
+    _ = post_birch(staff, 1000, 600)
     id = new_list(ann, "Bookcase", [])
     _ = worlds.secretly_either(
       owner: ann,

@@ -4,13 +4,14 @@ import test_tabs { BoundingBox, css, wait }
 import server/scenarios
 import ../share/samples { birch_sheet }
 import ./account { joined, signed_in }
-import ./lists { birch_line, new_list, save_bookcase }
 import ./main { play }
-import ./mdf_jobs { six_shelf_job }
-import ./navigation { follow_links }
 import ./pieces
-import ./reservations { reserve_as_offered, yard_with_bookcase }
-import ./stock { OffcutDetails, correct_offcut, post_birch }
+import ./reservations
+import ./stock { OffcutDetails }
+import ./helpers/actions { correct_offcut, new_list, reserve_as_offered }
+import ./helpers/birch_jobs { birch_line, post_birch, save_bookcase, yard_with_bookcase }
+import ./helpers/mdf_jobs { six_shelf_job }
+import ./helpers/screens { follow_links }
 
 with scenarios, test_tabs
 

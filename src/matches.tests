@@ -1,24 +1,16 @@
 import calls { Edit }
-import test_tabs { BrowserTab, becomes_true, css }
+import test_tabs { becomes_true, css }
 import server/scenarios
 import ../share/cutting_list { LineDetails }
 import ../share/material { Stock }
 import ../share/samples { birch, birch_sheet, mdf }
 import ../share/sheet { Sheet }
 import ./account { joined, signed_in }
-import ./lists { birch_line, new_list, save_bookcase }
 import ./main { play }
-import ./stock { OffcutDetails, post_birch }
-
-// Reads the pieces that are drawn inside `selector`, as "x,y width×height".
-pub fn drawn_pieces(tab: BrowserTab, selector: Str) -> List<Text> {
-  List.filled_by(tab.count(css("{selector} .piece")), i => {
-    shape = css("{selector} .piece:nth-of-type({i + 2})")  // The first <rect> is the wood.
-    [x, y, width, height] =
-      ["x", "y", "width", "height"].map(name => tab.attribute(shape, name) else "?") else never
-    "{x},{y} {width}×{height}"
-  })
-}
+import ./stock { OffcutDetails }
+import ./helpers/actions { new_list }
+import ./helpers/birch_jobs { birch_line, post_birch, save_bookcase }
+import ./helpers/screens { drawn_pieces }
 
 // The shares are out of the bookcase's 817,500 mm².
 test "offcuts are ranked by the area that they cover, and then by their own"

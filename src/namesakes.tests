@@ -5,12 +5,13 @@ import server/two_worlds
 import ./account { mailed_code, signed_in }
 import ./counter
 import ./main { play }
-import ./mdf_jobs { post_mdf, save_shelves }
-import ./navigation { follow_links }
 import ./people
-import ./prying { do_own_business }
-import ./reservations { releasing, reserve_as_offered, reserving }
+import ./reservations
 import ./reset
+import ./helpers/actions { releasing, reserve_as_offered, reserving }
+import ./helpers/mdf_jobs { post_mdf, save_shelves }
+import ./helpers/prying { do_own_business }
+import ./helpers/screens { follow_links }
 
 with scenarios, test_tabs
 

@@ -5,10 +5,12 @@ import server/scenarios
 import ../share/material { Material, Stock }
 import ../share/sheet { Direction, Sheet }
 import ./account { joined, sign_in_by_form, signed_in }
-import ./lists { new_list, save_bookcase }
+import ./lists
 import ./main { play }
-import ./mdf_jobs { save_shelves }
 import ./stock { OffcutDetails }
+import ./helpers/actions { new_list }
+import ./helpers/birch_jobs { save_bookcase }
+import ./helpers/mdf_jobs { save_shelves }
 
 with scenarios, test_tabs
 

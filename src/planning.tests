@@ -3,14 +3,13 @@ import calls { Edit }
 import test_tabs { BrowserTab, css, wait }
 import server/scenarios
 import ./account { joined }
-import ./counter { marking_cut }
 import ./main { play }
-import ./matches { drawn_pieces }
-import ./mdf_jobs { hold_others, save_six_shelves, set_shelf_count, six_shelf_job, still_needed }
-import ./plans { sides_and_back_job }
-import ./reservations { free_numbers, releasing, reserve_as_offered }
-import ./reserving_all { held }
-import ./stock { correct_offcut }
+import ./stock
+import ./helpers/actions { correct_offcut, marking_cut, releasing, reserve_as_offered }
+import ./helpers/answers { free_numbers, held, still_needed }
+import ./helpers/birch_jobs { sides_and_back_job }
+import ./helpers/mdf_jobs { hold_others, save_six_shelves, set_shelf_count, six_shelf_job }
+import ./helpers/screens { drawn_pieces }
 
 with scenarios, test_tabs
 

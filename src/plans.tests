@@ -1,35 +1,15 @@
 // What a plan has in it. These call the server directly.
 import server/scenarios { TestClient }
-import ../share/cutting_list { LineDetails }
-import ../share/material { Stock }
-import ../share/samples { birch_sheet }
-import ../share/sheet { Sheet }
 import ./account { joined, signed_in }
-import ./counter { collecting, marking_cut }
-import ./lists { birch_line, new_list }
 import ./main { play }
 import ./matches
-import ./mdf_jobs { hold_others, save_six_shelves, set_shelf_count, six_shelf_job }
 import ./pieces
-import ./reservations { free_numbers, reserve_as_offered }
-import ./stock { OffcutDetails, post_birch }
+import ./helpers/actions { collecting, marking_cut, new_list, reserve_as_offered }
+import ./helpers/answers { free_numbers, outline }
+import ./helpers/birch_jobs { birch_line, post_birch, sides_and_back_job }
+import ./helpers/mdf_jobs { hold_others, save_six_shelves, set_shelf_count, six_shelf_job }
 
 with scenarios
-
-// The total, the missing pieces, and then each offcut with how many pieces it holds.
-pub fn outline(customer: TestClient, list_id: Str, left_out: [Int] = []) -> List<Text> {
-  plan = customer.send(Server.plans.for_list(list_id, left_out))
-  var lines: List<Text> = ["{plan.coverage.percent_label()}, {plan.coverage.pieces_label()}"]
-  for line in plan.missing {
-    lines.push("{line.count} {line.piece.name}: {line.reason.label}")
-  }
-
-  for offcut in plan.offcuts {
-    lines.push("#{offcut.number} holds {offcut.layout.placements.size}")
-  }
-
-  lines
-}
 
 fn ranking(customer: TestClient, list_id: Str) -> List<Int> {
   customer.send(Server.matches.ranked(list_id, 1)).items.map(item => item.number)
@@ -64,20 +44,6 @@ test "an offcut that's left out is a missing piece's reason only while it's free
     reserve_as_offered(bo, save_six_shelves(bo), 3)
     expect outline(ann, id, left_out: [3])[1] == "2 Shelf: No other offcut fits"
   })
-}
-
-// Offcut 2 has its grain the wrong way for a side. Returns Ann and her list's id.
-pub fn sides_and_back_job() -> (TestClient, Text) {
-  (staff, ann) = (signed_in("admin"), joined("ann"))
-  hardboard = Stock { material: :hardboard, thickness: 3 }
-  board = Sheet { stock: hardboard, length: 500, width: 400, grain: none }
-  for sheet in [birch_sheet(700, 300), birch_sheet(700, 300, grain: :along_width), board] {
-    _ = staff.send(Server.stock.post(OffcutDetails { sheet }))
-  }
-
-  back = LineDetails { name: "Back", stock: hardboard, length: 500, width: 400 }
-  id = new_list(ann, "Cabinet", [birch_line("Side", 700, 300, 2), back])
-  (ann, id)
 }
 
 test "a plan mixes materials, minds the grain, and rounds its total down once" {

@@ -2,7 +2,8 @@ import test_tabs { becomes_true, css, wait }
 import server/scenarios
 import ./account { joined }
 import ./main { play }
-import ./reservations { releasing, reserve_as_offered, yard_with_bookcase }
+import ./helpers/actions { releasing, reserve_as_offered }
+import ./helpers/birch_jobs { yard_with_bookcase }
 
 test "when staff release an offcut, its customer is told why" with scenarios, test_tabs {
   play(() => {

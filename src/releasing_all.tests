@@ -3,34 +3,18 @@ import calls { ExportCall }
 import tasks
 import server/scenarios { TestClient, kill, start }
 import ./account { joined }
-import ./counter { collecting, marking_cut, removing }
 import ./main { play }
-import ./mdf_jobs { hold_others, mdf_list, six_shelf_job, still_needed }
 import ./release_notices
-import ./reservations { free_numbers, releasing, reserve_as_offered }
-import ./reserving_all { held, reserving_plan }
-import ./plans { outline }
 import ./stock
+import ./helpers/actions {
+  collecting, marking_cut, releasing, releasing_list, removing, reserve_as_offered, reserving_plan,
+}
+import ./helpers/answers { free_numbers, held, held_numbers, outline, still_needed }
+import ./helpers/mdf_jobs { hold_others, mdf_list, reserved_shelf_job, six_shelf_job }
 
 with scenarios
 
 pub const offcuts_changed = "Your offcuts for this list have changed. Please look again."
-
-// Ann has reserved offcuts 1, 2 and 3 for her six shelves, and 4 is free. Returns the staff, Ann
-// and her list's id.
-pub fn reserved_shelf_job() -> (TestClient, TestClient, Text) {
-  (staff, ann, id) = six_shelf_job()
-  ann.send(reserving_plan(ann, id))
-  (staff, ann, id)
-}
-
-// The call that agreeing to "Release all" would make, if its question appeared now.
-pub fn releasing_list(customer: TestClient, list_id: Str) -> ExportCall<()> {
-  Server.releasing_all.release(Seen.of(customer.send(Server.releasing_all.holdings(list_id))))
-}
-
-// The customer's offcuts for all of their lists, collected or not, lowest first.
-pub fn held_numbers(customer: TestClient) -> List<Int> { held(customer).map(it => it.number) }
 
 fn stages(customer: TestClient, list_id: Str) -> List<Text> {
   customer.send(Server.releasing_all.holdings(list_id)).offcuts

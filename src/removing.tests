@@ -3,12 +3,14 @@ import tasks
 import test_tabs { becomes_true, css, wait }
 import server/scenarios { kill, start }
 import ./account { joined }
-import ./counter { collecting, marking_cut, removing }
 import ./main { play }
-import ./mdf_jobs { post_mdf, save_shelves, shelf_job, still_needed }
 import ./release_notices
-import ./reservations { free_numbers, releasing, reserve_as_offered, reserving }
 import ./stock
+import ./helpers/actions {
+  collecting, marking_cut, releasing, removing, reserve_as_offered, reserving,
+}
+import ./helpers/answers { free_numbers, still_needed }
+import ./helpers/mdf_jobs { post_mdf, save_shelves, shelf_job }
 
 with scenarios, test_tabs
 

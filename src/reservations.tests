@@ -4,54 +4,22 @@ import tasks
 import server/scenarios { TestClient, kill, start }
 import server/two_worlds
 import ../share/samples { birch_sheet }
-import ./account { joined, signed_in }
-import ./board
-import ./lists { birch_line, save_bookcase }
-import ./main { play }
-import ./matches { Match }
-import ./pieces
-import ./prying { do_own_business, pry_into_list, pry_into_offcut }
-import ./stock { OffcutDetails, post_birch }
 import ../share/sheet
-
-fn on_offer(customer: TestClient, list_id: Str, number: Int) -> Match {
-  :fits(fitting) =
-    customer.send(Server.matches.offer(list_id, number)).status else panic("no offer")
-  fitting
-}
+import ./account { joined, signed_in }
+import ./lists
+import ./main { play }
+import ./pieces
+import ./stock { OffcutDetails }
+import ./helpers/actions { releasing, reserve_as_offered, reserving }
+import ./helpers/answers { free_numbers, on_offer }
+import ./helpers/birch_jobs { birch_line, post_birch, save_bookcase, yard_with_bookcase }
+import ./helpers/prying { do_own_business, pry_into_list, pry_into_offcut }
 
 fn offered(customer: TestClient, list_id: Str, number: Int) -> Layout {
   on_offer(customer, list_id, number).layout
 }
 
-// The call that the Reserve button would make, if the offer were on the screen now.
-pub fn reserving(customer: TestClient, list_id: Str, number: Int) -> ExportCall<()> {
-  fitting = on_offer(customer, list_id, number)
-  Server.reservations.reserve(list_id, number, Seen.of(fitting.layout), fitting.note)
-}
-
-pub fn reserve_as_offered(customer: TestClient, list_id: Str, number: Int) {
-  customer.send(reserving(customer, list_id, number))
-}
-
-pub fn releasing(viewer: TestClient, number: Int) -> ExportCall<()> {
-  Server.reservations.release(Seen.of(viewer.send(Server.reservations.one(number)).ticket))
-}
-
 fn names(layout: Layout) -> Text { layout.pieces().map(piece => piece.name).join(" ") }
-
-pub fn free_numbers(viewer: TestClient) -> List<Int> {
-  viewer.send(Server.board.browse(none, 1)).postings.items.map(posting => posting.number)
-}
-
-// Offcut 1 holds a side and a shelf of Ann's bookcase, and offcut 2 could hold all of it. Returns
-// the staff, Ann and her list's id.
-pub fn yard_with_bookcase() -> (TestClient, TestClient, Text) {
-  (staff, ann) = (signed_in("admin"), joined("ann"))
-  _ = (post_birch(staff, 1300, 300), post_birch(staff, 2440, 1220))
-  id = save_bookcase(ann)
-  (staff, ann, id)
-}
 
 test "reserving takes just those pieces off the list, and releasing puts them back" with scenarios {
   play(() => {

@@ -3,12 +3,13 @@ import calls { Edit }
 import test_tabs { becomes_true, css, wait }
 import server/scenarios
 import ./account { joined }
-import ./lists { birch_line, new_list, save_bookcase }
 import ./main { play }
-import ./matches { drawn_pieces }
 import ./pieces
-import ./reservations { reserve_as_offered, yard_with_bookcase }
+import ./reservations
 import ./stock
+import ./helpers/actions { new_list, reserve_as_offered }
+import ./helpers/birch_jobs { birch_line, save_bookcase, yard_with_bookcase }
+import ./helpers/screens { drawn_pieces }
 
 with scenarios, test_tabs
 

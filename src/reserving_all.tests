@@ -5,37 +5,24 @@ import server/scenarios { TestClient, kill, start }
 import ../share/cutting_list { LineDetails }
 import ../share/samples { mdf }
 import ./account { joined }
-import ./counter { collecting }
-import ./lists { new_list }
+import ./lists
 import ./main { play }
 import ./matches
-import ./mdf_jobs {
-  hold_others, post_mdf, save_six_shelves, set_shelf_count, six_shelf_job, still_needed,
+import ./reservations
+import ./stock
+import ./helpers/actions {
+  collecting, correct_offcut, new_list, releasing, reserve_as_offered, reserving_plan,
 }
-import ./plans { outline, sides_and_back_job }
-import ./reservations { free_numbers, releasing, reserve_as_offered }
-import ./stock { correct_offcut }
+import ./helpers/answers { free_numbers, held, outline, planned, still_needed }
+import ./helpers/birch_jobs { sides_and_back_job }
+import ./helpers/mdf_jobs {
+  hold_others, post_mdf, save_six_shelves, set_shelf_count, six_shelf_job,
+}
 
 with scenarios
 
 const plan_changed = "The plan has changed since you saw it. Please look again."
 const at_the_limit = "You can hold 10 offcuts at a time. Collect or release one first."
-
-fn planned(customer: TestClient, list_id: Str, left_out: [Int] = []) -> List<PlannedOffcut> {
-  customer.send(Server.plans.for_list(list_id, left_out)).offcuts
-}
-
-// The call that "Reserve all" would make, if the plan were opened now.
-pub fn reserving_plan(customer: TestClient, list_id: Str, left_out: [Int] = []) -> ExportCall<()> {
-  Server.reserving_all.reserve(list_id, planned(customer, list_id, left_out: left_out))
-}
-
-// What the customer has reserved, lowest number first.
-pub fn held(customer: TestClient) -> List<PlannedOffcut> {
-  customer.send(Server.reservations.mine())
-    .map(it => PlannedOffcut { number: it.ticket.number, note: it.note, layout: it.ticket.layout })
-    .sorted_by(offcut => offcut.number)
-}
 
 fn by_number(offcuts: [PlannedOffcut]) -> List<PlannedOffcut> {
   offcuts.sorted_by(offcut => offcut.number)

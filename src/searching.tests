@@ -3,11 +3,11 @@ import calls { Edit }
 import test_tabs { css, wait }
 import server/scenarios
 import ./account { joined, signed_in }
-import ./busy_yard { fill_the_racks, save_cabinet }
-import ./counter { marking_cut }
 import ./main { play }
-import ./reservations { reserve_as_offered, yard_with_bookcase }
 import ./stock
+import ./helpers/actions { marking_cut, reserve_as_offered }
+import ./helpers/birch_jobs { yard_with_bookcase }
+import ./helpers/busy_yard { fill_the_racks, save_cabinet }
 
 with scenarios, test_tabs
 

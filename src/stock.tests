@@ -1,31 +1,16 @@
 import test_tabs { css, role, wait }
 import server/scenarios { TestClient, anonymous }
 import server/two_worlds
-import ../share/sheet { Length, Sheet }
 import ../share/material { Stock }
-import ../share/samples { birch, birch_sheet, mdf }
+import ../share/samples { birch_sheet, mdf }
+import ../share/sheet { Sheet }
 import ./account { joined, signed_in }
 import ./board
-import ./busy_yard { fill_the_racks }
-import ./lists { save_bookcase }
 import ./main { play }
-import ./prying { do_own_business }
-import ./reservations { reserve_as_offered }
-import ./state { Note, Rack }
-
-// Posts an offcut of 18 mm birch plywood with its grain along its length, and returns its number.
-pub fn post_birch(staff: TestClient, length: Length, width: Length) -> Int {
-  sheet = Sheet { stock: birch, length, width, grain: :along_length }
-  staff.send(Server.stock.post(OffcutDetails { sheet }))
-}
-
-// Changes an offcut's note or rack, as its form would.
-pub fn correct_offcut(staff: TestClient, number: Int, note: Note? = none, rack: Rack? = none) {
-  items = staff.send(Server.stock.list())
-  was = (items.first_where(it => it.number == number) else panic("it isn't in the yard")).details
-  corrected = OffcutDetails { ..was, note: note else was.note, rack: rack else was.rack }
-  _ = staff.send(Server.stock.correct(number, Edit.of(was, corrected)))
-}
+import ./helpers/actions { reserve_as_offered }
+import ./helpers/birch_jobs { post_birch, save_bookcase }
+import ./helpers/busy_yard { fill_the_racks }
+import ./helpers/prying { do_own_business }
 
 fn board_sheets(viewer: TestClient) -> List<Sheet> {
   viewer.send(Server.board.browse(none, 1)).postings.items.map(posting => posting.sheet)

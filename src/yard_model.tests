@@ -4,7 +4,7 @@
 import calls { Edit, ExportCall, Seen }
 import random
 import server/scenarios { TestClient, kill, start }
-import ../share/cutting_list { Line, LineDetails }
+import ../share/cutting_list { Line }
 import ../share/layout { BladeWidth, Layout }
 import ../share/packing { lay_out }
 import ../share/piece { Piece }
@@ -13,18 +13,21 @@ import ../share/sheet { Length, Sheet }
 import ./account { joined, signed_in }
 import ./counter
 import ./hints
-import ./lists { birch_line, new_list }
+import ./lists
 import ./main { play }
+import ./matches
 import ./pieces
 import ./planner { Missing, PlannedOffcut, Reason }
 import ./plans
 import ./release_notices
-import ./releasing_all { offcuts_changed, releasing_list }
-import ./reservations { free_numbers }
+import ./releasing_all { offcuts_changed }
+import ./reservations
 import ./reserving_all
 import ./state { Note }
-import ./stock { OffcutDetails, correct_offcut }
-import ./matches
+import ./stock { OffcutDetails }
+import ./helpers/actions { correct_offcut, new_list, releasing_list }
+import ./helpers/answers { free_numbers }
+import ./helpers/birch_jobs { birch_line }
 
 with scenarios
 

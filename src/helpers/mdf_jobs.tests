@@ -1,15 +1,15 @@
 // Small jobs in 18 mm MDF, which the owner's cases begin from.
 import calls { Edit }
 import server/scenarios { TestClient }
-import ../share/cutting_list { LineDetails, Quantity }
-import ../share/samples { mdf }
-import ../share/sheet { Length, Sheet }
-import ./account { joined, signed_in }
-import ./lists { new_list }
-import ./pieces
-import ./reservations { reserve_as_offered }
-import ./state { Note, OffcutDetails }
-import ./stock
+import ../../share/cutting_list { LineDetails, Quantity }
+import ../../share/samples { mdf }
+import ../../share/sheet { Length, Sheet }
+import ../account { joined, signed_in }
+import ../lists
+import ../pieces
+import ../state { Note, OffcutDetails }
+import ../stock
+import ./actions { new_list, reserve_as_offered, reserving_plan }
 
 // Returns the offcut's number.
 pub fn post_mdf(staff: TestClient, length: Length, width: Length, note: Note = "") -> Int {
@@ -34,10 +34,6 @@ pub fn shelf_job(note: Note = "") -> (TestClient, TestClient, Text) {
   (staff, ann, id)
 }
 
-pub fn still_needed(customer: TestClient, list_id: Str) -> Int {
-  customer.send(Server.lists.one(list_id)).lines.sum(own => own.needed)
-}
-
 // Offcuts 1 to 4 hold two, one, three and one of the six shelves on Ann's list. Returns the staff,
 // Ann and her list's id.
 pub fn six_shelf_job() -> (TestClient, TestClient, Text) {
@@ -45,6 +41,14 @@ pub fn six_shelf_job() -> (TestClient, TestClient, Text) {
   _ = (post_mdf(staff, 603, 400), post_mdf(staff, 400, 300))
   _ = (post_mdf(staff, 906, 400), post_mdf(staff, 450, 350))
   id = save_six_shelves(ann)
+  (staff, ann, id)
+}
+
+// Ann has reserved offcuts 1, 2 and 3 for her six shelves, and 4 is free. Returns the staff, Ann
+// and her list's id.
+pub fn reserved_shelf_job() -> (TestClient, TestClient, Text) {
+  (staff, ann, id) = six_shelf_job()
+  ann.send(reserving_plan(ann, id))
   (staff, ann, id)
 }
 

@@ -1,11 +1,12 @@
 // A yard on an ordinary day, for scenes and screenshots that need realistic data.
 import server/scenarios { TestClient }
-import ../share/cutting_list { LineDetails }
-import ../share/material { Material, Stock, Thickness }
-import ../share/sheet { Direction, Length, Sheet }
-import ./state { Note, OffcutDetails, Rack }
-import ./lists { birch_line, new_list }
-import ./stock
+import ../../share/cutting_list { LineDetails }
+import ../../share/material { Material, Stock, Thickness }
+import ../../share/sheet { Direction, Length, Sheet }
+import ../state { Note, OffcutDetails, Rack }
+import ../stock
+import ./actions { new_list }
+import ./birch_jobs { birch_line }
 
 const offcuts: List<(Material, Thickness, Length, Length, Direction?, Rack, Note)> = [
   (:birch_plywood, 18, 1220, 760, :along_length, "A1", "B/BB faces, $24"),

@@ -2,22 +2,28 @@
 // here. It compares what they're told in each world.
 import calls { Edit, Seen }
 import server/scenarios { TestClient, checkpoint }
-import ../share/cutting_list { Line, LineDetails }
-import ../share/packing { lay_out }
-import ../share/samples { birch_sheet }
-import ./counter { collecting, marking_cut, removing }
-import ./lists { OwnLine, OwnList, birch_line, new_list }
-import ./people
-import ./pieces
-import ./planner { PlannedOffcut }
-import ./plans
-import ./releasing_all { Holdings, releasing_list }
-import ./reservations { Ticket, free_numbers, releasing, reserve_as_offered }
-import ./reserving_all { reserving_plan }
-import ./reset
-import ./stock { OffcutDetails, post_birch }
-import ./account { mailed_code }
-import ./board
+import ../../share/cutting_list { Line, LineDetails }
+import ../../share/packing { lay_out }
+import ../../share/samples { birch_sheet }
+import ../account { mailed_code }
+import ../board
+import ../counter
+import ../lists { OwnLine, OwnList }
+import ../people
+import ../pieces
+import ../planner { PlannedOffcut }
+import ../plans
+import ../releasing_all { Holdings }
+import ../reservations { Ticket }
+import ../reserving_all
+import ../reset
+import ../stock { OffcutDetails }
+import ./actions {
+  collecting, marking_cut, new_list, releasing, releasing_list, removing, reserve_as_offered,
+  reserving_plan,
+}
+import ./answers { free_numbers }
+import ./birch_jobs { birch_line, post_birch }
 
 // The outsider acts on someone else's list as if they knew a line of it. The guess should be right
 // in just one of the worlds.
