@@ -1,19 +1,18 @@
 // An offcut's note is part of the deal.
-import calls { Edit }
 import test_tabs { becomes_true, css, wait }
 import server/scenarios { kill, start }
 import ./account { joined }
 import ./main { play }
 import ./reservations
 import ./state { Note }
-import ./stock
-import ./helpers/actions { collecting, correct_offcut, releasing, reserve_as_offered, reserving }
+import ./helpers/actions {
+  collecting, correct_offcut, releasing, reserve_as_offered, reserving, set_blade,
+}
 import ./helpers/answers { free_numbers }
 import ./helpers/mdf_jobs { save_shelves, shelf_job }
+import ./helpers/refusals { note_changed }
 
 with scenarios, test_tabs
-
-const note_changed = "The note has changed since you saw it. Please look again."
 
 test "a changed note stops Reserve until it's been looked at, and a changed rack doesn't" {
   play(() => {
@@ -68,7 +67,7 @@ test "a changed layout, or that it's gone, is told before a changed note" {
     ((staff, ann, id), bo) = (shelf_job(note: "$24"), joined("bo"))
     press = reserving(ann, id, 1)
     correct_offcut(staff, 1, note: "$30")
-    _ = staff.send(Server.stock.set_blade(Edit.of(3, 2)))
+    set_blade(staff, 2)
     expect ann.send(press) fails e and e.message.starts_with("The layout has changed")
     reserve_as_offered(bo, save_shelves(bo), 1)
     expect ann.send(press) fails e and e.message.starts_with("Sorry, offcut #1 is gone.")

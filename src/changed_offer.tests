@@ -1,32 +1,25 @@
 // An offer's screen shows one note or layout, and then another.
-import calls { Edit }
 import test_tabs { BrowserTab, becomes_true, css, wait }
 import server/scenarios { TestClient }
-import ../share/layout { BladeWidth }
 import ./account { joined }
 import ./main { play }
 import ./reservations
 import ./state { Note }
-import ./stock
-import ./helpers/actions { correct_offcut, releasing, reserve_as_offered }
+import ./helpers/actions { correct_offcut, releasing, reserve_as_offered, set_blade }
 import ./helpers/answers { free_numbers, still_needed }
 import ./helpers/mdf_jobs { save_shelves, shelf_job }
+import ./helpers/refusals { note_changed }
 import ./helpers/witness { Route, Witness }
 
 with scenarios, test_tabs
 
 const reserve = "Reserve this offcut"
-const note_changed = "The note has changed since you saw it. Please look again."
 
 const layout_changed =
   "That wasn't saved, because this has changed since you opened it. Please check it and try again."
 
 // Staff change the note to "$240, cracked", or the blade to 4 mm, which leaves room for one shelf.
 type Terms = same | new_note | new_blade
-
-fn set_blade(staff: TestClient, width: BladeWidth) {
-  _ = staff.send(Server.stock.set_blade(Edit.of(staff.send(Server.stock.blade()), width)))
-}
 
 fn change_to(staff: TestClient, terms: Terms) {
   if terms is :new_note { correct_offcut(staff, 1, note: "$240, cracked") }

@@ -10,7 +10,7 @@ import ./pieces
 import ./release_notices
 import ./reservations
 import ./stock
-import ./helpers/actions { correct_offcut, releasing, reserve_as_offered }
+import ./helpers/actions { correct_offcut, releasing, reserve_as_offered, set_blade }
 import ./helpers/answers { free_numbers, still_needed }
 import ./helpers/mdf_jobs { mdf_list, save_shelves, shelf_job }
 import ./helpers/witness { Route, Witness }
@@ -185,8 +185,7 @@ test "a press is refused just when the screen has shown another reservation sinc
       witness.leave(round.route)
       if round.change is :note_rack_and_blade {
         correct_offcut(staff, 1, note: "${i}", rack: "B{i}")
-        blade = staff.send(Server.stock.blade())
-        _ = staff.send(Server.stock.set_blade(Edit.of(blade, blade + 1)))
+        set_blade(staff, staff.send(Server.stock.blade()) + 1)
       } else if round.change is not :nothing {
         holder.send(releasing(holder, 1))
         witness.watch(2)

@@ -1,5 +1,4 @@
 import calls { Edit }
-import tasks
 import test_tabs { becomes_true, css, wait }
 import server/scenarios
 import ./account { joined }
@@ -8,9 +7,10 @@ import ./main { play }
 import ./people { invited }
 import ./reservations
 import ./stock { OffcutDetails }
-import ./helpers/actions { collecting, releasing, reserve_as_offered }
+import ./helpers/actions { collecting, releasing, reserve_as_offered, set_blade }
 import ./helpers/answers { free_numbers }
 import ./helpers/birch_jobs { save_bookcase, yard_with_bookcase }
+import ./helpers/races { wins_race }
 import ./helpers/screens { drawn_pieces }
 
 test "staff see who is waiting, longest first, and hand an offcut over" with scenarios, test_tabs {
@@ -55,7 +55,7 @@ test "the counter flags a reservation that the blade is now too wide for"
     reserve_as_offered(ann, id, 1)
     counter = staff.open_tab("/counter")
     expect not counter.is_visible("Blade has changed")
-    _ = staff.send(Server.stock.set_blade(Edit.of(3, 4)))
+    set_blade(staff, 4)
     expect becomes_true(5s, () => counter.is_visible("Blade has changed"))
     staff.send(collecting(staff, 1))
     expect ann.send(Server.reservations.one(1)).wider_blade is none
@@ -91,10 +91,11 @@ test "if a release and a collection come at once, just one of them happens" with
   play(() => {
     (staff, ann, id) = yard_with_bookcase()
     reserve_as_offered(ann, id, 1)
-    presses = [(copy ann, releasing(ann, 1)), (copy staff, collecting(staff, 1))]
+    by_ann = (copy ann, releasing(ann, 1))
+    by_staff = (copy staff, collecting(staff, 1))
     simulate(only: [], () => {
-      statuses = tasks.map_index(2, i => presses[i].0.post_call(presses[i].1).status())
-      expect statuses == (if free_numbers(ann).has(1) { [200, 404] } else { [400, 200] })
+      is_released = wins_race(by_ann, by_staff, refusals: [400, 404])
+      expect free_numbers(ann).has(1) == is_released
     })
   })
 }

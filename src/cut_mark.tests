@@ -1,6 +1,5 @@
 // Staff mark an offcut as cut before they saw it.
-import calls { Edit, Seen }
-import tasks
+import calls { Seen }
 import test_tabs { becomes_true, css, wait }
 import server/scenarios { kill, start }
 import ./account { joined }
@@ -8,10 +7,13 @@ import ./lists
 import ./main { play }
 import ./reservations
 import ./stock
-import ./helpers/actions { collecting, correct_offcut, marking_cut, releasing, reserve_as_offered }
+import ./helpers/actions {
+  collecting, correct_offcut, marking_cut, releasing, reserve_as_offered, set_blade,
+}
 import ./helpers/answers { free_numbers, still_needed }
 import ./helpers/birch_jobs { yard_with_bookcase }
 import ./helpers/mdf_jobs { post_mdf, save_shelves, shelf_job }
+import ./helpers/races { wins_race }
 import ./helpers/screens { drawn_pieces }
 
 with scenarios, test_tabs
@@ -104,10 +106,11 @@ test "if a release and a cut mark come at once, just one of them happens" {
   play(() => {
     (staff, ann, id) = shelf_job()
     reserve_as_offered(ann, id, 1)
-    presses = [(copy ann, releasing(ann, 1)), (copy staff, marking_cut(staff, 1))]
+    by_ann = (copy ann, releasing(ann, 1))
+    by_staff = (copy staff, marking_cut(staff, 1))
     simulate(only: [], () => {
-      statuses = tasks.map_index(2, i => presses[i].0.post_call(presses[i].1).status())
-      expect statuses == (if free_numbers(ann).has(1) { [200, 404] } else { [400, 200] })
+      is_released = wins_race(by_ann, by_staff, refusals: [400, 404])
+      expect free_numbers(ann).has(1) == is_released
     })
   })
 }
@@ -139,7 +142,7 @@ test "the question about the mark repeats the blade's warning, which goes once i
 
     is_already_asking = each(false, true)
     if is_already_asking { saw.click("Mark as cut") }
-    _ = staff.send(Server.stock.set_blade(Edit.of(3, 10)))
+    set_blade(staff, 10)
     wait(5s)
     expect tabs.all(tab => tab.count(css(".warning")) > 0)
     if not is_already_asking { saw.click("Mark as cut") }

@@ -1,6 +1,5 @@
 // Staff cut from the diagram and its steps, so these read both back from the page for generated
 // jobs, and compare them with the server's layout. They use none of the page's own helpers.
-import calls { Edit }
 import random
 import test_tabs { BrowserTab, css }
 import server/scenarios { TestClient }
@@ -11,7 +10,7 @@ import ./account { joined, signed_in }
 import ./main { play }
 import ./matches
 import ./stock { OffcutDetails }
-import ./helpers/actions { collecting, new_list, reserve_as_offered }
+import ./helpers/actions { collecting, new_list, reserve_as_offered, set_blade }
 import ./helpers/screens { drawn_pieces }
 
 with scenarios, test_tabs
@@ -60,10 +59,6 @@ fn check_screens(staff: TestClient, customer: TestClient, job: Job) {
   }
 
   offer.close()
-}
-
-fn set_blade(staff: TestClient, width: layout.BladeWidth) {
-  _ = staff.send(Server.stock.set_blade(Edit.of(staff.send(Server.stock.blade()), width)))
 }
 
 fn check_screen(tab: BrowserTab, layout: Layout) {

@@ -7,16 +7,16 @@ import ./counter
 import ./lists
 import ./main { play }
 import ./release_notices
-import ./releasing_all { offcuts_changed }
-import ./stock
 import ./helpers/actions {
   collecting, correct_offcut, marking_cut, releasing, releasing_list, removing, reserve_as_offered,
+  set_blade,
 }
 import ./helpers/answers { free_numbers, held_numbers, still_needed }
 import ./helpers/mdf_jobs {
   mdf_list, post_mdf, reserved_shelf_job, save_six_shelves, set_shelf_count, shelf_job,
   six_shelf_job,
 }
+import ./helpers/refusals { offcuts_changed }
 
 with scenarios, test_tabs
 
@@ -190,7 +190,7 @@ test "a new note, rack, blade, name or quantity stops nothing, and nor does anot
     tab.click("Release all")
     correct_offcut(staff, 1, note: "$12")
     correct_offcut(staff, 2, rack: "B2")
-    _ = staff.send(Server.stock.set_blade(Edit.of(3, 4)))
+    set_blade(staff, 4)
     _ = ann.send(Server.lists.rename(id, Edit.of("Shelves", "Pantry")))
     set_shelf_count(ann, id, 7)
     other_id = mdf_list(ann, 400, 300, 1)

@@ -1,21 +1,18 @@
 // Nobody reserves more than 10 offcuts at a time.
-import calls { Edit }
-import tasks
 import test_tabs { wait }
 import server/scenarios { TestClient, kill, start }
 import ./account { joined, signed_in }
 import ./main { play }
 import ./reservations
-import ./stock
 import ./helpers/actions {
-  collecting, correct_offcut, marking_cut, releasing, reserve_as_offered, reserving,
+  collecting, correct_offcut, marking_cut, releasing, reserve_as_offered, reserving, set_blade,
 }
 import ./helpers/answers { free_numbers, still_needed }
 import ./helpers/mdf_jobs { mdf_list, post_mdf }
+import ./helpers/races { race }
+import ./helpers/refusals { at_the_limit, note_changed }
 
 with scenarios, test_tabs
-
-const at_the_limit = "You can hold 10 offcuts at a time. Collect or release one first."
 
 // Returns the staff.
 fn post_twelve_tiles() -> TestClient {
@@ -71,7 +68,7 @@ test "of several reservations that arrive at once, just one gets the last place"
     (first, second) = (hold_tiles(ann, 9), mdf_list(ann, 100, 100, 12))
     presses = [reserving(ann, first, 10), reserving(ann, second, 11)]
     simulate(only: [], () => {
-      replies = tasks.map_index(2, i => ann.post_call(presses[i]))
+      replies = race(presses.map(press => (ann, press)))
       expect replies.count(reply => reply.status() == 200) == 1
       expect replies.count(reply => reply.contains(at_the_limit)) == 1
       expect ann.send(Server.reservations.mine()).size == 10
@@ -90,7 +87,7 @@ test "someone at the limit is told first that an offcut is gone, theirs or laid 
     expect ann.send(twelfth) fails e and e.message.starts_with("Sorry, offcut #12 is gone.")
     expect ann.send(tenth) fails e and e.message == "You've already reserved offcut #10."
 
-    _ = staff.send(Server.stock.set_blade(Edit.of(3, 4)))
+    set_blade(staff, 4)
     expect ann.send(eleventh) fails e and e.message.starts_with("The layout has changed")
   })
 }
@@ -107,6 +104,6 @@ test "the limit is told before a changed note, which still has to be looked at a
     staff.send(collecting(staff, 1))
     wait(5s)
     tab.click("Reserve this offcut")
-    expect tab.is_visible("The note has changed since you saw it. Please look again.")
+    expect tab.is_visible(note_changed)
   })
 }

@@ -1,4 +1,3 @@
-import calls { Edit }
 import test_tabs { becomes_true, css }
 import server/scenarios
 import ../share/cutting_list { LineDetails }
@@ -8,7 +7,7 @@ import ../share/sheet { Sheet }
 import ./account { joined, signed_in }
 import ./main { play }
 import ./stock { OffcutDetails }
-import ./helpers/actions { new_list }
+import ./helpers/actions { new_list, set_blade }
 import ./helpers/birch_jobs { birch_line, post_birch, save_bookcase }
 import ./helpers/screens { drawn_pieces }
 
@@ -58,7 +57,7 @@ test "a wider blade changes what fits" with scenarios {
     (staff, ann) = (signed_in("admin"), joined("ann"))
     _ = post_birch(staff, 1603, 300)
     id = save_bookcase(ann)
-    _ = staff.send(Server.stock.set_blade(Edit.of(3, 4)))
+    set_blade(staff, 4)
     layout = copy ann.send(Server.matches.ranked(id, 1)).items[0].layout
     expect layout.placements.map(it => (it.piece.name, it.x)) == [("Side", 0), ("Shelf", 804)]
   })
@@ -165,7 +164,7 @@ test "on an offcut whose grain runs across, pieces and cuts are turned" with sce
 test "the steps allow for the saw's blade, and say how wide it is" with scenarios, test_tabs {
   play(() => {
     (staff, ann) = (signed_in("admin"), joined("ann"))
-    _ = staff.send(Server.stock.set_blade(Edit.of(3, 4)))
+    set_blade(staff, 4)
     sheet = birch_sheet(404, 300, grain: :along_width)
     _ = staff.send(Server.stock.post(OffcutDetails { sheet }))
     id = new_list(ann, "Box", [LineDetails { ..birch_line("End", 300, 200, 2), grain: none }])

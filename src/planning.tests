@@ -1,14 +1,13 @@
 // Planning a list and reserving its plan, through the page.
-import calls { Edit }
 import test_tabs { BrowserTab, css, wait }
 import server/scenarios
 import ./account { joined }
 import ./main { play }
-import ./stock
-import ./helpers/actions { correct_offcut, marking_cut, releasing, reserve_as_offered }
+import ./helpers/actions { correct_offcut, marking_cut, releasing, reserve_as_offered, set_blade }
 import ./helpers/answers { free_numbers, held, still_needed }
 import ./helpers/birch_jobs { sides_and_back_job }
 import ./helpers/mdf_jobs { hold_others, save_six_shelves, set_shelf_count, six_shelf_job }
+import ./helpers/refusals { at_the_limit, plan_changed }
 import ./helpers/screens { drawn_pieces }
 
 with scenarios, test_tabs
@@ -110,16 +109,12 @@ test "a wider blade or a shorter list gets a refusal, and then a new plan" {
   play(() => {
     (staff, ann, id) = six_shelf_job()
     (tab, is_blade) = (ann.open_tab("/lists/{id}/plan"), each(true, false))
-    if is_blade {
-      _ = staff.send(Server.stock.set_blade(Edit.of(3, 4)))
-    } else {
-      set_shelf_count(ann, id, 5)
-    }
+    if is_blade { set_blade(staff, 4) } else { set_shelf_count(ann, id, 5) }
 
     wait(5s)
     expect total(tab)[1] == "6 of 6 pieces"
     tab.click("Reserve all")
-    expect refusal(tab) == ["The plan has changed since you saw it. Please look again."]
+    expect refusal(tab) == [plan_changed]
     if is_blade {
       expect offcuts(tab) == ["Offcut #3", "Offcut #2", "Offcut #4", "Offcut #1"]
       expect tab.texts(css(".holds")) == ["2 × Shelf", "1 × Shelf", "1 × Shelf", "1 × Shelf"]
@@ -138,7 +133,7 @@ test "someone who has since reserved an eighth offcut is told of the limit, and 
     hold_others(staff, ann, 1)
     correct_offcut(staff, 2, note: "$30")
     tab.click("Reserve all")
-    expect refusal(tab) == ["You can hold 10 offcuts at a time. Collect or release one first."]
+    expect refusal(tab) == [at_the_limit]
     expect held(ann).size == 8 and missing(tab) == ["Shelf", "1", "Over your limit of 10 offcuts"]
   })
 }

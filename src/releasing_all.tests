@@ -1,6 +1,4 @@
 // These call the server directly, as anyone could.
-import calls { ExportCall }
-import tasks
 import server/scenarios { TestClient, kill, start }
 import ./account { joined }
 import ./main { play }
@@ -11,10 +9,10 @@ import ./helpers/actions {
 }
 import ./helpers/answers { free_numbers, held, held_numbers, outline, still_needed }
 import ./helpers/mdf_jobs { hold_others, mdf_list, reserved_shelf_job, six_shelf_job }
+import ./helpers/races { wins_race }
+import ./helpers/refusals { offcuts_changed }
 
 with scenarios
-
-pub const offcuts_changed = "Your offcuts for this list have changed. Please look again."
 
 fn stages(customer: TestClient, list_id: Str) -> List<Text> {
   customer.send(Server.releasing_all.holdings(list_id)).offcuts
@@ -105,14 +103,6 @@ test "a request made by hand can't release a cut or collected offcut, or leave o
       and e.message == "This list has no offcuts to release."
     expect held_numbers(ann) == [3] and free_numbers(ann) == [4, 2, 1]
   })
-}
-
-// Makes both calls at once, and returns true if it was the first that succeeded.
-fn wins_race(first: (TestClient, ExportCall<()>), second: (TestClient, ExportCall<()>)) -> Bool {
-  presses = [first, second]
-  statuses = tasks.map_index(2, i => presses[i].0.post_call(presses[i].1).status())
-  expect statuses.count(status => status == 200) == 1 and statuses.all(status => status < 500)
-  statuses[0] == 200
 }
 
 test "if Release all and Release and remove come at once, just one of them happens" {

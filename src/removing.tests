@@ -1,5 +1,4 @@
 // Staff release a reservation and remove its offcut, in one step.
-import tasks
 import test_tabs { becomes_true, css, wait }
 import server/scenarios { kill, start }
 import ./account { joined }
@@ -11,6 +10,7 @@ import ./helpers/actions {
 }
 import ./helpers/answers { free_numbers, still_needed }
 import ./helpers/mdf_jobs { post_mdf, save_shelves, shelf_job }
+import ./helpers/races { race }
 
 with scenarios, test_tabs
 
@@ -100,7 +100,7 @@ test "nobody can reserve an offcut before, while or after it's released and remo
 
     presses = [(copy staff, removing(staff, 1, reason: "Damaged")), (copy bo, copy press)]
     simulate(only: [], () => {
-      replies = tasks.map_index(2, i => presses[i].0.post_call(presses[i].1))
+      replies = race(presses)
       expect replies[0].status() == 200 and replies[1].contains(gone)
     })
 

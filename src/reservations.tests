@@ -1,6 +1,5 @@
 // These call the server directly, as anyone could.
 import calls { Edit, ExportCall }
-import tasks
 import server/scenarios { TestClient, kill, start }
 import server/two_worlds
 import ../share/samples { birch_sheet }
@@ -10,10 +9,11 @@ import ./lists
 import ./main { play }
 import ./pieces
 import ./stock { OffcutDetails }
-import ./helpers/actions { releasing, reserve_as_offered, reserving }
+import ./helpers/actions { releasing, reserve_as_offered, reserving, set_blade }
 import ./helpers/answers { free_numbers, on_offer }
 import ./helpers/birch_jobs { birch_line, post_birch, save_bookcase, yard_with_bookcase }
 import ./helpers/prying { do_own_business, pry_into_list, pry_into_offcut }
+import ./helpers/races { race, wins_race }
 
 fn offered(customer: TestClient, list_id: Str, number: Int) -> Layout {
   on_offer(customer, list_id, number).layout
@@ -42,9 +42,9 @@ test "of four who reserve an offcut at once, one gets it and the rest are told t
   play(() => {
     _ = post_birch(signed_in("admin"), 1300, 300)
     customers = ["ann", "bo", "cy", "di"].map(name => joined(name))
-    presses = customers.map(customer => reserving(customer, save_bookcase(customer), 1))
+    presses = customers.map(customer => (customer, reserving(customer, save_bookcase(customer), 1)))
     simulate(only: [], () => {
-      replies = tasks.map_index(customers.size, i => customers[i].post_call(presses[i]))
+      replies = race(presses)
       expect replies.count(reply => reply.status() == 200) == 1
       for i, reply in replies {
         is_refused = customers[i].send(Server.reservations.one(1)) fails _
@@ -58,11 +58,10 @@ test "of four who reserve an offcut at once, one gets it and the rest are told t
 test "two tabs can't reserve the same pieces on two offcuts at once" with scenarios {
   play(() => {
     (_, ann, id) = yard_with_bookcase()
-    presses = [reserving(ann, id, 1), reserving(ann, id, 2)]
+    (first, second) = (reserving(ann, id, 1), reserving(ann, id, 2))
     simulate(only: [], () => {
-      replies = tasks.map_index(2, i => ann.post_call(presses[i]))
-      expect replies.count(reply => reply.status() == 200) == 1
-      expect replies.all(reply => reply.status() < 500) and free_numbers(ann).size == 1
+      taken = if wins_race((ann, first), (ann, second)) { 1 } else { 2 }
+      expect free_numbers(ann) == [2, 1].filter(number => number != taken)
     })
   })
 }
@@ -73,17 +72,15 @@ test "if an offcut or its list changes just as it's reserved, one of the two is 
   play(() => {
     (staff, ann, id) = yard_with_bookcase()
     (press, list) = (reserving(ann, id, 1), ann.send(Server.lists.one(id)))
-    (rival, change) = match each("offcut", "piece", "list") {
+    rival = match each("offcut", "piece", "list") {
       "offcut" => (copy staff, Server.stock.remove(Seen.of(staff.send(Server.stock.list())[0])))
       "piece" => (copy ann, Server.pieces.remove(id, Seen.of(list.lines[0].line)))
       else => (copy ann, Server.lists.delete(Seen.of(list)))
     }
 
-    presses = [(copy ann, press), (rival, change)]
     simulate(only: [], () => {
-      statuses = tasks.map_index(2, i => presses[i].0.post_call(presses[i].1).status())
-      winner = if ann.send(Server.reservations.mine()).is_empty() { 1 } else { 0 }
-      expect statuses[winner] == 200 and 400 <= statuses[1 - winner] < 500
+      is_reserved = wins_race((ann, press), rival)
+      expect ann.send(Server.reservations.mine()).is_empty() != is_reserved
     })
   })
 }
@@ -106,7 +103,7 @@ test "nothing is reserved if the layout isn't the one that the customer saw" wit
     press = reserving(ann, id, 1)
     match each("list", "blade", "offcut") {
       "list" => ann.send(Server.pieces.add(id, birch_line("Top", 1200, 300, 1)))
-      "blade" => _ = staff.send(Server.stock.set_blade(Edit.of(3, 4)))
+      "blade" => set_blade(staff, 4)
       else => _ = staff.send(resizing(1200))
     }
 

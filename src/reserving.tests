@@ -1,13 +1,11 @@
 // Reserving and releasing through the page.
-import calls { Edit }
 import test_tabs { becomes_true, css, wait }
 import server/scenarios
 import ./account { joined }
 import ./main { play }
 import ./pieces
 import ./reservations
-import ./stock
-import ./helpers/actions { new_list, reserve_as_offered }
+import ./helpers/actions { new_list, reserve_as_offered, set_blade }
 import ./helpers/birch_jobs { birch_line, save_bookcase, yard_with_bookcase }
 import ./helpers/screens { drawn_pieces }
 
@@ -99,11 +97,11 @@ test "a reservation keeps its layout, and warns while the blade is too wide for 
   play(() => {
     (staff, ann, id) = yard_with_bookcase()
     reserve_as_offered(ann, id, 1)
-    _ = staff.send(Server.stock.set_blade(Edit.of(3, 4)))
+    set_blade(staff, 4)
     tab = ann.open_tab("/reservations/1")
     expect tab.has_text(css(".alert.warning"), "for a 3 mm blade, and the saw's is now 4 mm")
     expect drawn_pieces(tab, ".diagram") == ["0,0 800×300", "803,0 450×250"]
-    _ = staff.send(Server.stock.set_blade(Edit.of(4, 2)))
+    set_blade(staff, 2)
     expect becomes_true(5s, () => tab.count(css(".alert.warning")) == 0)
   })
 }

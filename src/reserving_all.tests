@@ -1,6 +1,5 @@
 // These call the server directly, as anyone could.
-import calls { Edit, ExportCall, Seen }
-import tasks
+import calls { ExportCall, Seen }
 import server/scenarios { TestClient, kill, start }
 import ../share/cutting_list { LineDetails }
 import ../share/samples { mdf }
@@ -11,18 +10,17 @@ import ./matches
 import ./reservations
 import ./stock
 import ./helpers/actions {
-  collecting, correct_offcut, new_list, releasing, reserve_as_offered, reserving_plan,
+  collecting, correct_offcut, new_list, releasing, reserve_as_offered, reserving_plan, set_blade,
 }
 import ./helpers/answers { free_numbers, held, outline, planned, still_needed }
 import ./helpers/birch_jobs { sides_and_back_job }
 import ./helpers/mdf_jobs {
   hold_others, post_mdf, save_six_shelves, set_shelf_count, six_shelf_job,
 }
+import ./helpers/races { race }
+import ./helpers/refusals { at_the_limit, plan_changed }
 
 with scenarios
-
-const plan_changed = "The plan has changed since you saw it. Please look again."
-const at_the_limit = "You can hold 10 offcuts at a time. Collect or release one first."
 
 fn by_number(offcuts: [PlannedOffcut]) -> List<PlannedOffcut> {
   offcuts.sorted_by(offcut => offcut.number)
@@ -136,7 +134,7 @@ test "a plan is refused if the blade has changed, though its pieces would lie wh
   play(() => {
     (staff, ann, id) = six_shelf_job()
     press = reserving_plan(ann, id, left_out: [1, 3])
-    _ = staff.send(Server.stock.set_blade(Edit.of(3, 2)))
+    set_blade(staff, 2)
     expect refusal(ann, press) == plan_changed
   })
 }
@@ -177,10 +175,7 @@ test "of two plans that share an offcut and arrive at once, one gets all and the
     seen = [planned(customers[0], ids[0]), planned(bo, ids[1], left_out: [1, 2])]
     expect seen[1].map(offcut => offcut.number) == [3, 4]
     simulate(only: [], () => {
-      replies = tasks.map_index(
-        2,
-        i => customers[i].post_call(Server.reserving_all.reserve(ids[i], seen[i])),
-      )
+      replies = race([0, 1].map(i => (customers[i], Server.reserving_all.reserve(ids[i], seen[i]))))
       (winner, loser) = if replies[0].status() == 200 { (0, 1) } else { (1, 0) }
       expect held(customers[winner]) == by_number(seen[winner]) and held(customers[loser]) == []
       expect replies[loser].contains("Sorry, offcut #3 is gone. Nothing was reserved.")
@@ -198,7 +193,7 @@ test "two of a customer's plans that arrive at once don't take them past the lim
       reserving_plan(ann, save_six_shelves(ann), left_out: [3, 4]),
     ]
     simulate(only: [], () => {
-      replies = tasks.map_index(2, i => ann.post_call(presses[i]))
+      replies = race(presses.map(press => (ann, press)))
       expect replies.count(reply => reply.contains(at_the_limit)) == 1 and held(ann).size == 9
     })
   })

@@ -1,11 +1,9 @@
 // The search above the staff's two tables.
-import calls { Edit }
 import test_tabs { css, wait }
 import server/scenarios
 import ./account { joined, signed_in }
 import ./main { play }
-import ./stock
-import ./helpers/actions { marking_cut, reserve_as_offered }
+import ./helpers/actions { marking_cut, reserve_as_offered, set_blade }
 import ./helpers/birch_jobs { yard_with_bookcase }
 import ./helpers/busy_yard { fill_the_racks, save_cabinet }
 
@@ -30,7 +28,7 @@ test "a row is found by whatever its cells say, apart from a time" {
     id = save_cabinet(ann)
     for number in [4, 5, 11] { reserve_as_offered(ann, id, number) }
     staff.send(marking_cut(staff, 5))
-    _ = staff.send(Server.stock.set_blade(Edit.of(3, 4)))
+    set_blade(staff, 4)
 
     tab = staff.open_tab(each("/counter", "/stock"))
     rows = List.filled_by(tab.count(css("tbody tr")), i => {

@@ -20,7 +20,6 @@ import ./pieces
 import ./planner { Missing, PlannedOffcut, Reason }
 import ./plans
 import ./release_notices
-import ./releasing_all { offcuts_changed }
 import ./reservations
 import ./reserving_all
 import ./state { Note }
@@ -28,6 +27,7 @@ import ./stock { OffcutDetails }
 import ./helpers/actions { correct_offcut, new_list, releasing_list }
 import ./helpers/answers { free_numbers }
 import ./helpers/birch_jobs { birch_line }
+import ./helpers/refusals { offcuts_changed }
 
 with scenarios
 

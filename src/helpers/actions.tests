@@ -3,6 +3,7 @@
 import calls { Edit, ExportCall, Seen }
 import server/scenarios { TestClient }
 import ../../share/cutting_list { LineDetails, ListName }
+import ../../share/layout { BladeWidth }
 import ../counter
 import ../lists
 import ../pieces
@@ -19,6 +20,10 @@ pub fn correct_offcut(staff: TestClient, number: Int, note: Note? = none, rack: 
   was = (items.first_where(it => it.number == number) else panic("it isn't in the yard")).details
   corrected = OffcutDetails { ..was, note: note else was.note, rack: rack else was.rack }
   _ = staff.send(Server.stock.correct(number, Edit.of(was, corrected)))
+}
+
+pub fn set_blade(staff: TestClient, width: BladeWidth) {
+  _ = staff.send(Server.stock.set_blade(Edit.of(staff.send(Server.stock.blade()), width)))
 }
 
 // Returns the list's id.
