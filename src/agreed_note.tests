@@ -69,7 +69,7 @@ test "a changed layout, or that it's gone, is told before a changed note" {
     correct_offcut(staff, 1, note: "$30")
     set_blade(staff, 2)
     expect ann.send(press) fails e and e.message.starts_with("The layout has changed")
-    reserve_as_offered(bo, save_shelves(bo), 1)
+    reserve_as_offered(bo, save_shelves(bo, 2), 1)
     expect ann.send(press) fails e and e.message.starts_with("Sorry, offcut #1 is gone.")
   })
 }

@@ -44,7 +44,7 @@ test "an offer that goes and comes back is refused once if its terms are new, an
   play(() => {
     ((staff, ann, id), bo) = (shelf_job(note: "$24"), joined("bo"))
     (tab, terms) = (ann.open_tab("/lists/{id}/offcuts/1"), each(Terms.all))
-    reserve_as_offered(bo, save_shelves(bo), 1)
+    reserve_as_offered(bo, save_shelves(bo, 2), 1)
     wait(5s)
     expect not tab.is_visible(reserve)
     change_to(staff, terms)
@@ -95,7 +95,7 @@ test "an offer that has only shown its new terms is reserved at the first press"
     (staff, ann, id) = shelf_job(note: "$24")
     tab = ann.open_tab("/lists/{id}/offcuts/1")
     is_reloading = each(true, false)
-    if not is_reloading { tab.click("Job") }
+    if not is_reloading { tab.click("Shelves") }
     change_to(staff, :new_note)
     change_to(staff, :new_blade)
     wait(5s)
@@ -158,7 +158,7 @@ test "Reserve is refused once for each of the note and layout that has changed o
   set_time_limit(5m)
   play(() => {
     ((staff, ann, id), bo) = (shelf_job(note: "$24"), joined("bo"))
-    (tab, bos_id) = (ann.open_tab("/lists/{id}/offcuts/1"), save_shelves(bo))
+    (tab, bos_id) = (ann.open_tab("/lists/{id}/offcuts/1"), save_shelves(bo, 2))
     var witness = Witness(tab, "matches/offer", [note_part, layout_part])
     for i, round in rounds {
       witness.leave(round.route)

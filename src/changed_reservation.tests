@@ -12,7 +12,7 @@ import ./reservations
 import ./stock
 import ./helpers/actions { correct_offcut, releasing, reserve_as_offered, set_blade }
 import ./helpers/answers { free_numbers, still_needed }
-import ./helpers/mdf_jobs { mdf_list, save_shelves, shelf_job }
+import ./helpers/mdf_jobs { mdf_list, reserved_shelf_job, save_shelves }
 import ./helpers/witness { Route, Witness }
 
 with scenarios, test_tabs
@@ -40,16 +40,9 @@ fn is_untouched(holder: TestClient) -> Bool {
     and holder.send(Server.release_notices.mine()).is_empty()
 }
 
-// Ann has reserved offcut 1. Returns the staff, Ann and her list's id.
-fn reserved_job() -> (TestClient, TestClient, Text) {
-  (staff, ann, id) = shelf_job(note: "$24")
-  reserve_as_offered(ann, id, 1)
-  (staff, ann, id)
-}
-
 test "staff are told before they cut an offcut that's been reserved again for other sizes" {
   play(() => {
-    (staff, ann, id) = reserved_job()
+    (staff, ann, id) = reserved_shelf_job()
     counter = staff.open_tab("/counter/1")
     ann.send(releasing(ann, 1))
     wait(5s)
@@ -74,11 +67,11 @@ test "staff are told before they cut an offcut that's been reserved again for ot
 
 test "each of the counter's buttons is refused once on the next customer's reservation" {
   play(() => {
-    ((staff, ann, _), bo) = (reserved_job(), joined("bo"))
+    ((staff, ann, _), bo) = (reserved_shelf_job(), joined("bo"))
     (counter, button) = (staff.open_tab("/counter/1"), each(Button.all))
     ann.send(releasing(ann, 1))
     wait(1m)
-    reserve_as_offered(bo, save_shelves(bo), 1)
+    reserve_as_offered(bo, save_shelves(bo, 2), 1)
     wait(5s)
     press(counter, button)
     expect says_changed(counter) and is_untouched(bo)
@@ -89,8 +82,8 @@ test "each of the counter's buttons is refused once on the next customer's reser
 
 test "a customer's Release is refused once on their own later reservation" {
   play(() => {
-    (_, ann, _) = reserved_job()
-    (tab, second_id) = (ann.open_tab("/reservations/1"), save_shelves(ann))
+    (_, ann, _) = reserved_shelf_job()
+    (tab, second_id) = (ann.open_tab("/reservations/1"), save_shelves(ann, 2))
     ann.send(releasing(ann, 1))
     wait(5s)
     reserve_as_offered(ann, second_id, 1)
@@ -104,11 +97,11 @@ test "a customer's Release is refused once on their own later reservation" {
 
 test "if Back shows one customer's reservation and then another's, the mark is refused once" {
   play(() => {
-    ((staff, ann, _), bo) = (reserved_job(), joined("bo"))
+    ((staff, ann, _), bo) = (reserved_shelf_job(), joined("bo"))
     counter = staff.open_tab("/counter/1")
     counter.click("Board")
     ann.send(releasing(ann, 1))
-    reserve_as_offered(bo, save_shelves(bo), 1)
+    reserve_as_offered(bo, save_shelves(bo, 2), 1)
     counter.set_network(:offline)
     counter.back()
     expect becomes_true(10s, () => counter.texts(css(".facts dd")).has("ann"))
@@ -124,11 +117,11 @@ test "if Back shows one customer's reservation and then another's, the mark is r
 
 test "the second half of a double click isn't taken for trying again" {
   play(() => {
-    ((staff, ann, _), bo) = (reserved_job(), joined("bo"))
+    ((staff, ann, _), bo) = (reserved_shelf_job(), joined("bo"))
     (counter, button) = (staff.open_tab("/counter/1"), each(Button.all))
     ann.send(releasing(ann, 1))
     wait(5s)
-    reserve_as_offered(bo, save_shelves(bo), 1)
+    reserve_as_offered(bo, save_shelves(bo, 2), 1)
     wait(5s)
     counter.click(button.label)
     counter.double_click(button.answer)
@@ -138,8 +131,8 @@ test "the second half of a double click isn't taken for trying again" {
 
 test "a reservation that changes under a question, or while the answer is sent, is told of once" {
   play(() => {
-    ((staff, ann, _), bo) = (reserved_job(), joined("bo"))
-    by_bo = save_shelves(bo)
+    ((staff, ann, _), bo) = (reserved_shelf_job(), joined("bo"))
+    by_bo = save_shelves(bo, 2)
     (counter, button) = (staff.open_tab("/counter/1"), each(Button.all))
     counter.click(button.label)
     is_on_its_way = each(true, false)
@@ -178,7 +171,7 @@ test "a press is refused just when the screen has shown another reservation sinc
 ) {
   set_time_limit(5m)
   play(() => {
-    ((staff, ann, _), bo) = (reserved_job(), joined("bo"))
+    ((staff, ann, _), bo) = (reserved_shelf_job(), joined("bo"))
     counter = staff.open_tab("/counter/1")
     var witness = Witness(counter, "reservations/one", [".diagram .label"]), holder = copy ann
     for i, round in rounds {

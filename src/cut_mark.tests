@@ -80,7 +80,7 @@ test "the stock says Cut, and gives that as the reason not to resize or remove t
   play(() => {
     (staff, ann, id) = shelf_job()
     reserve_as_offered(ann, id, 1)
-    reserve_as_offered(ann, save_shelves(ann), post_mdf(staff, 603, 400))
+    reserve_as_offered(ann, save_shelves(ann, 2), post_mdf(staff, 603, 400))
     _ = post_mdf(staff, 603, 400)
     staff.send(marking_cut(staff, 1))
     correct_offcut(staff, 1, rack: "Front")
@@ -125,7 +125,7 @@ test "a mark that was meant for one reservation doesn't land on the next" {
     ann.send(releasing(ann, 1))
     expect staff.send(late) fails e and e.kind is :not_found
     next = if each(true, false) { bo } else { ann }
-    reserve_as_offered(next, save_shelves(next), 1)
+    reserve_as_offered(next, save_shelves(next, 2), 1)
     expect staff.send(late) fails e and e.code == "changed_elsewhere"
     expect not next.send(Server.reservations.one(1)).is_cut
     next.send(releasing(next, 1))

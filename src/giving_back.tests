@@ -13,7 +13,7 @@ import ./helpers/actions {
 }
 import ./helpers/answers { free_numbers, held_numbers, still_needed }
 import ./helpers/mdf_jobs {
-  mdf_list, post_mdf, reserved_shelf_job, save_six_shelves, set_shelf_count, shelf_job,
+  mdf_list, post_mdf, reserved_six_shelf_job, save_shelves, set_shelf_count, shelf_job,
   six_shelf_job,
 }
 import ./helpers/refusals { offcuts_changed }
@@ -47,13 +47,13 @@ test "a customer is asked first, and then all of the list's offcuts are back on 
 
     expect still_needed(ann, id) == 6 and ann.send(Server.release_notices.mine()).is_empty()
     expect free_numbers(ann) == [4, 3, 2, 1] and staff.send(Server.counter.waiting()).is_empty()
-    reserve_as_offered(bo, save_six_shelves(bo), 3)
+    reserve_as_offered(bo, save_shelves(bo, 6), 3)
   })
 }
 
 test "an offcut that's reserved for another list stays, until that list's is released" {
   play(() => {
-    (_, ann, id) = reserved_shelf_job()
+    (_, ann, id) = reserved_six_shelf_job()
     other_id = mdf_list(ann, 400, 300, 1)
     reserve_as_offered(ann, other_id, 4)
     tab = ann.open_tab("/lists/{id}")
@@ -72,7 +72,7 @@ test "an offcut that's reserved for another list stays, until that list's is rel
 
 test "an offcut that's been collected or cut stays, and leaves no button" {
   play(() => {
-    (staff, ann, id) = reserved_shelf_job()
+    (staff, ann, id) = reserved_six_shelf_job()
     tab = ann.open_tab("/lists/{id}")
     is_cut = each(false, true)
     staff.send(if is_cut { marking_cut(staff, 3) } else { collecting(staff, 3) })
@@ -170,7 +170,7 @@ test "nothing is released if the list's offcuts have changed since the question 
 
 test "a cut offcut isn't named, but the question is out of date once that's collected or removed" {
   play(() => {
-    (staff, ann, id) = reserved_shelf_job()
+    (staff, ann, id) = reserved_six_shelf_job()
     for number in [3, 2] { staff.send(marking_cut(staff, number)) }
     tab = ann.open_tab("/lists/{id}")
     tab.click("Release all")
@@ -185,7 +185,7 @@ test "a cut offcut isn't named, but the question is out of date once that's coll
 
 test "a new note, rack, blade, name or quantity stops nothing, and nor does another list" {
   play(() => {
-    (staff, ann, id) = reserved_shelf_job()
+    (staff, ann, id) = reserved_six_shelf_job()
     tab = ann.open_tab("/lists/{id}")
     tab.click("Release all")
     correct_offcut(staff, 1, note: "$12")
@@ -207,7 +207,7 @@ test "a new note, rack, blade, name or quantity stops nothing, and nor does anot
 
 test "if the reply is lost, the customer is still told that the offcuts were released" {
   play(() => {
-    (_, ann, id) = reserved_shelf_job()
+    (_, ann, id) = reserved_six_shelf_job()
     tab = ann.open_tab("/lists/{id}")
     tab.click("Release all")
     tab.set_network(:lost_reply(1))

@@ -33,9 +33,9 @@ fn two_pats() -> (TestClient, TestClient, TestClient) {
 test "the counter shows each address on its own row and reservation, and its search finds one" {
   play(() => {
     (staff, a, b) = two_pats()
-    reserve_as_offered(a, save_shelves(a), 2)
+    reserve_as_offered(a, save_shelves(a, 2), 2)
     counter = staff.open_tab("/counter")
-    reserve_as_offered(b, save_shelves(b), 1)
+    reserve_as_offered(b, save_shelves(b, 2), 1)
     expect becomes_true(500ms, () => counter.is_visible("b@example.com"))
     expect counter.texts(css("tbody td:nth-child(-n+2)"))
       == ["Pat a@example.com", "#2", "Pat b@example.com", "#1"]
@@ -51,8 +51,8 @@ test "the counter shows each address on its own row and reservation, and its sea
 test "an open reservation's address changes when a namesake takes its place" {
   play(() => {
     (staff, a, b) = two_pats()
-    by_b = reserving(b, save_shelves(b), 1)
-    reserve_as_offered(a, save_shelves(a), 1)
+    by_b = reserving(b, save_shelves(b, 2), 1)
+    reserve_as_offered(a, save_shelves(a, 2), 1)
     counter = staff.open_tab("/counter/1")
     expect counter.is_visible("a@example.com")
 
@@ -68,8 +68,8 @@ test "an open reservation's address changes when a namesake takes its place" {
 test "a customer isn't shown another's address on any screen, or given it if they ask" {
   play(() => {
     (staff, a, b) = two_pats()
-    reserve_as_offered(a, save_shelves(a), 1)
-    reserve_as_offered(b, save_shelves(b), 2)
+    reserve_as_offered(a, save_shelves(a, 2), 1)
+    reserve_as_offered(b, save_shelves(b, 2), 2)
     b_id = copy staff.send(Server.reservations.one(2)).customer_id
     expect a.send(Server.counter.address_of(b_id)) fails e and e.kind is :forbidden
     expect a.send(Server.counter.addresses()) fails e and e.kind is :forbidden
@@ -99,7 +99,7 @@ test "nothing that a customer is sent depends on the address of another who has 
     mailbox = if is_b { "b" } else { "c" }
     anonymous().send(Server.reset.set_password(mailed_code(mailbox, since), "a-password"))
     for pat in [copy a, signed_in(mailbox)] {
-      reserve_as_offered(pat, save_shelves(pat), post_mdf(staff, 603, 400))
+      reserve_as_offered(pat, save_shelves(pat, 2), post_mdf(staff, 603, 400))
     }
 
     do_own_business(a, staff)

@@ -96,7 +96,7 @@ test "once a form has come back, its grain and material can be put back to what 
 test "a half-typed piece is kept for its own list alone, and only until its customer signs out" {
   play(() => {
     ann = joined("ann")
-    (id, other_id) = (save_bookcase(ann), save_shelves(ann))
+    (id, other_id) = (save_bookcase(ann), save_shelves(ann, 2))
     tab = ann.open_tab("/lists/{id}")
     describe_door(tab)
     tab.visit("/lists/{other_id}")
@@ -179,7 +179,7 @@ test "however often its form is left and comes back, a new piece has the last gr
     ann = joined("ann")
     id = match start {
       :after_birch => save_bookcase(ann)
-      :after_mdf => save_shelves(ann)
+      :after_mdf => save_shelves(ann, 2)
       :on_empty_list => new_list(ann, "Job", [])
     }
 

@@ -6,7 +6,7 @@ import ./main { play }
 import ./helpers/actions { correct_offcut, marking_cut, releasing, reserve_as_offered, set_blade }
 import ./helpers/answers { free_numbers, held, still_needed }
 import ./helpers/birch_jobs { sides_and_back_job }
-import ./helpers/mdf_jobs { hold_others, save_six_shelves, set_shelf_count, six_shelf_job }
+import ./helpers/mdf_jobs { hold_others, save_shelves, set_shelf_count, six_shelf_job }
 import ./helpers/refusals { at_the_limit, plan_changed }
 import ./helpers/screens { drawn_pieces }
 
@@ -71,7 +71,7 @@ test "a missing piece is described, and an empty plan says so and has nothing to
 test "an open plan stays as it is until it's refused, and the reason stays beside the new one" {
   play(() => {
     ((_, ann, id), bo) = (six_shelf_job(), joined("bo"))
-    (tab, other_id) = (ann.open_tab("/lists/{id}/plan"), save_six_shelves(bo))
+    (tab, other_id) = (ann.open_tab("/lists/{id}/plan"), save_shelves(bo, 6))
     for number in [3, 1] { reserve_as_offered(bo, other_id, number) }
     tab.hide()
     tab.show()
@@ -183,7 +183,7 @@ test "leaving an offcut out or putting it back gives a new plan, and that's what
 test "what was left out stays out after a refusal, and can be put back into an empty plan" {
   play(() => {
     ((_, ann, id), bo) = (six_shelf_job(), joined("bo"))
-    (tab, other_id) = (ann.open_tab("/lists/{id}/plan"), save_six_shelves(bo))
+    (tab, other_id) = (ann.open_tab("/lists/{id}/plan"), save_shelves(bo, 6))
     for number in [1, 2] { tab.click("Leave out #{number}") }
     for number in [2, 3, 4] { reserve_as_offered(bo, other_id, number) }
     tab.click("Reserve all")

@@ -7,7 +7,7 @@ import ./pieces
 import ./helpers/actions { collecting, marking_cut, new_list, reserve_as_offered }
 import ./helpers/answers { free_numbers, outline }
 import ./helpers/birch_jobs { birch_line, post_birch, sides_and_back_job }
-import ./helpers/mdf_jobs { hold_others, save_six_shelves, set_shelf_count, six_shelf_job }
+import ./helpers/mdf_jobs { hold_others, save_shelves, set_shelf_count, six_shelf_job }
 
 with scenarios
 
@@ -41,7 +41,7 @@ test "an offcut that's left out is a missing piece's reason only while it's free
     expect outline(ann, id, left_out: [2, 2, 99, -1])
       == ["100%, 6 of 6 pieces", "#3 holds 3", "#1 holds 2", "#4 holds 1"]
 
-    reserve_as_offered(bo, save_six_shelves(bo), 3)
+    reserve_as_offered(bo, save_shelves(bo, 6), 3)
     expect outline(ann, id, left_out: [3])[1] == "2 Shelf: No other offcut fits"
   })
 }

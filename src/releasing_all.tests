@@ -8,7 +8,7 @@ import ./helpers/actions {
   collecting, marking_cut, releasing, releasing_list, removing, reserve_as_offered, reserving_plan,
 }
 import ./helpers/answers { free_numbers, held, held_numbers, outline, still_needed }
-import ./helpers/mdf_jobs { hold_others, mdf_list, reserved_shelf_job, six_shelf_job }
+import ./helpers/mdf_jobs { hold_others, mdf_list, reserved_six_shelf_job, six_shelf_job }
 import ./helpers/races { wins_race }
 import ./helpers/refusals { offcuts_changed }
 
@@ -21,7 +21,7 @@ fn stages(customer: TestClient, list_id: Str) -> List<Text> {
 
 test "a list's holdings are its own offcuts, each at its stage, and only its owner sees them" {
   play(() => {
-    (staff, ann, id) = reserved_shelf_job()
+    (staff, ann, id) = reserved_six_shelf_job()
     reserve_as_offered(ann, mdf_list(ann, 400, 300, 1), 4)
     for number in [1, 3] { staff.send(marking_cut(staff, number)) }
     staff.send(collecting(staff, 3))
@@ -34,7 +34,7 @@ test "a list's holdings are its own offcuts, each at its stage, and only its own
 
 test "each kind of release is counted, on just the list that the offcut left" {
   play(() => {
-    (staff, ann, id) = reserved_shelf_job()
+    (staff, ann, id) = reserved_six_shelf_job()
     other_id = mdf_list(ann, 400, 300, 1)
     ann.send(releasing(ann, 1))
     staff.send(releasing(staff, 2))
@@ -63,7 +63,7 @@ test "released offcuts stop counting toward the limit, and can be planned and re
 
 test "staff get no notice when they release all of a list of their own" {
   play(() => {
-    (staff, _, _) = reserved_shelf_job()
+    (staff, _, _) = reserved_six_shelf_job()
     id = mdf_list(staff, 400, 300, 1)
     reserve_as_offered(staff, id, 4)
     staff.send(releasing_list(staff, id))
@@ -73,7 +73,7 @@ test "staff get no notice when they release all of a list of their own" {
 
 test "neither another customer nor the staff can release all of a list" {
   play(() => {
-    (staff, ann, id) = reserved_shelf_job()
+    (staff, ann, id) = reserved_six_shelf_job()
     outsider = if each(true, false) { staff } else { joined("bo") }
     seen = ann.send(Server.releasing_all.holdings(id))
     expect outsider.send(Server.releasing_all.release(Seen.of(seen))) fails e
@@ -88,7 +88,7 @@ test "neither another customer nor the staff can release all of a list" {
 
 test "a request made by hand can't release a cut or collected offcut, or leave one out" {
   play(() => {
-    (staff, ann, id) = reserved_shelf_job()
+    (staff, ann, id) = reserved_six_shelf_job()
     staff.send(if each(true, false) { marking_cut(staff, 3) } else { collecting(staff, 3) })
     seen = ann.send(Server.releasing_all.holdings(id))
     all_reserved = seen.offcuts.map(offcut => Holding { ..offcut, stage: :reserved })
@@ -108,7 +108,7 @@ test "a request made by hand can't release a cut or collected offcut, or leave o
 test "if Release all and Release and remove come at once, just one of them happens" {
   set_time_limit(2m)
   play(() => {
-    (staff, ann, id) = reserved_shelf_job()
+    (staff, ann, id) = reserved_six_shelf_job()
     by_ann = (copy ann, releasing_list(ann, id))
     by_staff = (copy staff, removing(staff, 3))
     simulate(only: [], () => {
@@ -125,7 +125,7 @@ test "if Release all and Release and remove come at once, just one of them happe
 test "if Release all and a cut mark come at once, just one of them happens" {
   set_time_limit(2m)
   play(() => {
-    (staff, ann, id) = reserved_shelf_job()
+    (staff, ann, id) = reserved_six_shelf_job()
     by_ann = (copy ann, releasing_list(ann, id))
     by_staff = (copy staff, marking_cut(staff, 3))
     simulate(only: [], () => {
@@ -141,7 +141,7 @@ test "if Release all and a cut mark come at once, just one of them happens" {
 test "all of a list is released or none, even if the server crashes or its disk fails" {
   set_time_limit(2m)
   play(() => {
-    (_, ann, id) = reserved_shelf_job()
+    (_, ann, id) = reserved_six_shelf_job()
     (press, same_call) = (releasing_list(ann, id), ann.with_header("idempotency-key", "first"))
     reply = simulate(() => same_call.post_call(press))
     expect (held_numbers(ann) == [] and still_needed(ann, id) == 6)

@@ -45,7 +45,7 @@ test "only staff remove a reserved offcut, and only for the reservation that the
 
     ann.send(releasing(ann, 1))
     expect staff.send(late) fails e and e.kind is :not_found
-    reserve_as_offered(bo, save_shelves(bo), 1)
+    reserve_as_offered(bo, save_shelves(bo, 2), 1)
     expect staff.send(late) fails e and e.code == "changed_elsewhere"
     bo.send(releasing(bo, 1))
     expect free_numbers(bo) == [1] and bo.send(Server.release_notices.mine()).is_empty()
@@ -55,7 +55,7 @@ test "only staff remove a reserved offcut, and only for the reservation that the
 test "a page that's left open doesn't cut or remove the next customer's reservation" {
   play(() => {
     ((staff, ann, id), bo) = (shelf_job(), joined("bo"))
-    by_bo = reserving(bo, save_shelves(bo), 1)
+    by_bo = reserving(bo, save_shelves(bo, 2), 1)
     reserve_as_offered(ann, id, 1)
     (button, answer) =
       each(("Mark as cut", "Yes, mark it as cut"), ("Release and remove", "Release and remove it"))
@@ -94,7 +94,7 @@ test "a collected offcut can't be marked as cut, or released and removed" {
 test "nobody can reserve an offcut before, while or after it's released and removed" {
   play(() => {
     ((staff, ann, id), bo) = (shelf_job(), joined("bo"))
-    (press, gone) = (reserving(bo, save_shelves(bo), 1), "Sorry, offcut #1 is gone.")
+    (press, gone) = (reserving(bo, save_shelves(bo, 2), 1), "Sorry, offcut #1 is gone.")
     reserve_as_offered(ann, id, 1)
     expect bo.post_call(press).contains(gone)
 

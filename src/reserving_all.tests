@@ -14,9 +14,7 @@ import ./helpers/actions {
 }
 import ./helpers/answers { free_numbers, held, outline, planned, still_needed }
 import ./helpers/birch_jobs { sides_and_back_job }
-import ./helpers/mdf_jobs {
-  hold_others, post_mdf, save_six_shelves, set_shelf_count, six_shelf_job,
-}
+import ./helpers/mdf_jobs { hold_others, post_mdf, save_shelves, set_shelf_count, six_shelf_job }
 import ./helpers/races { race }
 import ./helpers/refusals { at_the_limit, plan_changed }
 
@@ -113,7 +111,7 @@ test "a refusal is the first that applies to any of the plan's offcuts" {
     set_shelf_count(ann, id, 5)
     expect refusal(ann, press) == plan_changed
 
-    other_id = save_six_shelves(ann)
+    other_id = save_shelves(ann, 6)
     for number in [3, 2] { reserve_as_offered(ann, other_id, number) }
     expect refusal(ann, press) == "You've already reserved offcut #2."
 
@@ -121,10 +119,10 @@ test "a refusal is the first that applies to any of the plan's offcuts" {
     expect refusal(ann, press) == "Sorry, offcut #1 is gone. Nothing was reserved."
 
     for number in [3, 2] { ann.send(releasing(ann, number)) }
-    reserve_as_offered(bo, save_six_shelves(bo), 3)
+    reserve_as_offered(bo, save_shelves(bo, 6), 3)
     expect refusal(ann, press) == "Sorry, offcuts #1 and #3 are gone. Nothing was reserved."
 
-    reserve_as_offered(bo, save_six_shelves(bo), 2)
+    reserve_as_offered(bo, save_shelves(bo, 6), 2)
     staff.send(collecting(staff, 2))
     expect refusal(ann, press) == "Sorry, offcuts #1, #2 and #3 are gone. Nothing was reserved."
   })
@@ -171,7 +169,7 @@ test "of two plans that share an offcut and arrive at once, one gets all and the
   set_time_limit(2m)
   play(() => {
     ((_, ann, id), bo) = (six_shelf_job(), joined("bo"))
-    (customers, ids) = ([ann, copy bo], [id, save_six_shelves(bo)])
+    (customers, ids) = ([ann, copy bo], [id, save_shelves(bo, 6)])
     seen = [planned(customers[0], ids[0]), planned(bo, ids[1], left_out: [1, 2])]
     expect seen[1].map(offcut => offcut.number) == [3, 4]
     simulate(only: [], () => {
@@ -190,7 +188,7 @@ test "two of a customer's plans that arrive at once don't take them past the lim
     hold_others(staff, ann, 7)
     presses = [
       reserving_plan(ann, id, left_out: [1, 2]),
-      reserving_plan(ann, save_six_shelves(ann), left_out: [3, 4]),
+      reserving_plan(ann, save_shelves(ann, 6), left_out: [3, 4]),
     ]
     simulate(only: [], () => {
       replies = race(presses.map(press => (ann, press)))

@@ -23,14 +23,30 @@ pub fn mdf_list(customer: TestClient, length: Length, width: Length, quantity: Q
   new_list(customer, "Job", [line])
 }
 
-// Two of these just fit on the shelf job's offcut.
-pub fn save_shelves(customer: TestClient) -> Text { mdf_list(customer, 400, 300, 2) }
+// Returns the list's id.
+pub fn save_shelves(customer: TestClient, quantity: Quantity) -> Text {
+  line = LineDetails { name: "Shelf", stock: mdf, length: 400, width: 300, quantity }
+  new_list(customer, "Shelves", [line])
+}
 
-// Offcut 1 is free, and holds all of Ann's list. Returns the staff, Ann and her list's id.
+// For a list from `save_shelves`.
+pub fn set_shelf_count(customer: TestClient, list_id: Str, quantity: Quantity) {
+  was = customer.send(Server.lists.one(list_id)).lines[0].line.details()
+  _ = customer.send(Server.pieces.change(list_id, 0, Edit.of(was, LineDetails { ..was, quantity })))
+}
+
+// Offcut 1 is free, and just holds Ann's two shelves. Returns the staff, Ann and her list's id.
 pub fn shelf_job(note: Note = "") -> (TestClient, TestClient, Text) {
   (staff, ann) = (signed_in("admin"), joined("ann"))
   _ = post_mdf(staff, 603, 400, note: note)
-  id = save_shelves(ann)
+  id = save_shelves(ann, 2)
+  (staff, ann, id)
+}
+
+// Ann has reserved offcut 1 of the shelf job, whose note is "$24".
+pub fn reserved_shelf_job() -> (TestClient, TestClient, Text) {
+  (staff, ann, id) = shelf_job(note: "$24")
+  reserve_as_offered(ann, id, 1)
   (staff, ann, id)
 }
 
@@ -40,27 +56,15 @@ pub fn six_shelf_job() -> (TestClient, TestClient, Text) {
   (staff, ann) = (signed_in("admin"), joined("ann"))
   _ = (post_mdf(staff, 603, 400), post_mdf(staff, 400, 300))
   _ = (post_mdf(staff, 906, 400), post_mdf(staff, 450, 350))
-  id = save_six_shelves(ann)
+  id = save_shelves(ann, 6)
   (staff, ann, id)
 }
 
-// Ann has reserved offcuts 1, 2 and 3 for her six shelves, and 4 is free. Returns the staff, Ann
-// and her list's id.
-pub fn reserved_shelf_job() -> (TestClient, TestClient, Text) {
+// Ann has reserved offcuts 1, 2 and 3 of the six-shelf job, and 4 is free.
+pub fn reserved_six_shelf_job() -> (TestClient, TestClient, Text) {
   (staff, ann, id) = six_shelf_job()
   ann.send(reserving_plan(ann, id))
   (staff, ann, id)
-}
-
-pub fn save_six_shelves(customer: TestClient) -> Text {
-  line = LineDetails { name: "Shelf", stock: mdf, length: 400, width: 300, quantity: 6 }
-  new_list(customer, "Shelves", [line])
-}
-
-// For a list from `save_six_shelves`.
-pub fn set_shelf_count(customer: TestClient, list_id: Str, quantity: Quantity) {
-  was = customer.send(Server.lists.one(list_id)).lines[0].line.details()
-  _ = customer.send(Server.pieces.change(list_id, 0, Edit.of(was, LineDetails { ..was, quantity })))
 }
 
 // Posts offcuts that are too small for a shelf, and reserves them for another list.
