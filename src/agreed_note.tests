@@ -1,4 +1,4 @@
-// An offcut's note is part of the deal.
+// An offcut's note is part of the deal. changed_offer.tests changes one on an open screen.
 import test_tabs { becomes_true, css, wait }
 import server/scenarios { kill, start }
 import ./account { joined }
@@ -8,35 +8,10 @@ import ./state { Note }
 import ./helpers/actions {
   collecting, correct_offcut, releasing, reserve_as_offered, reserving, set_blade,
 }
-import ./helpers/answers { free_numbers }
 import ./helpers/mdf_jobs { save_shelves, shelf_job }
 import ./helpers/refusals { note_changed }
 
 with scenarios, test_tabs
-
-test "a changed note stops Reserve until it's been looked at, and a changed rack doesn't" {
-  play(() => {
-    (staff, ann, id) = shelf_job(note: "$24")
-    tab = ann.open_tab("/lists/{id}/offcuts/1")
-    if each("on the screen first", "as the press is on its way") == "on the screen first" {
-      correct_offcut(staff, 1, note: "$240, cracked")
-      wait(5s)
-      tab.click("Reserve this offcut")
-    } else {
-      tab.set_network(:late_request(2s))
-      tab.click("Reserve this offcut")
-      correct_offcut(staff, 1, note: "$240, cracked")
-    }
-
-    expect becomes_true(10s, () => tab.is_visible(note_changed))
-    expect tab.texts(css(".note")) == ["$240, cracked"] and free_numbers(ann) == [1]
-
-    correct_offcut(staff, 1, rack: "B2")
-    wait(5s)
-    tab.click("Reserve this offcut")
-    expect tab.address() == "/reservations/1"
-  })
-}
 
 test "a note that's added, dropped or altered at all stops Reserve" {
   play(() => {
@@ -46,19 +21,6 @@ test "a note that's added, dropped or altered at all stops Reserve" {
     correct_offcut(staff, 1, note: now)
     expect ann.send(press) fails e and e.message == note_changed
     reserve_as_offered(ann, id, 1)
-  })
-}
-
-test "a note that's changed back as I press Reserve isn't taken for the one on my screen" {
-  play(() => {
-    (staff, ann, id) = shelf_job(note: "$24")
-    tab = ann.open_tab("/lists/{id}/offcuts/1")
-    correct_offcut(staff, 1, note: "Free")
-    wait(5s)
-    tab.set_network(:late_request(2s))
-    tab.click("Reserve this offcut")
-    correct_offcut(staff, 1, note: "$24")
-    expect becomes_true(10s, () => tab.is_visible(note_changed)) and free_numbers(ann) == [1]
   })
 }
 

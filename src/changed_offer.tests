@@ -1,14 +1,17 @@
-// An offer's screen shows one note or layout, and then another.
+// An offer's note or layout changes while its screen is open, before Reserve is pressed or arrives.
 import test_tabs { BrowserTab, becomes_true, css, wait }
 import server/scenarios { TestClient }
 import ./account { joined }
 import ./main { play }
+import ./pieces
 import ./reservations
 import ./state { Note }
 import ./helpers/actions { correct_offcut, releasing, reserve_as_offered, set_blade }
 import ./helpers/answers { free_numbers, still_needed }
+import ./helpers/birch_jobs { birch_line, yard_with_bookcase }
 import ./helpers/mdf_jobs { save_shelves, shelf_job }
 import ./helpers/refusals { note_changed }
+import ./helpers/screens { drawn_pieces }
 import ./helpers/witness { Route, Witness }
 
 with scenarios, test_tabs
@@ -38,6 +41,56 @@ fn reserve_when_told(tab: BrowserTab, ann: TestClient, list_id: Str, terms: Term
   agreed = ann.send(Server.reservations.one(1)).note
   expect agreed == (if terms is :new_note { "$240, cracked" } else { "$24" })
   expect still_needed(ann, list_id) == (if terms is :new_blade { 1 } else { 0 })
+}
+
+test "a changed note stops Reserve until it's been looked at, and a changed rack doesn't" {
+  play(() => {
+    (staff, ann, id) = shelf_job(note: "$24")
+    tab = ann.open_tab("/lists/{id}/offcuts/1")
+    if each("on the screen first", "as the press is on its way") == "on the screen first" {
+      correct_offcut(staff, 1, note: "$240, cracked")
+      wait(5s)
+      tab.click(reserve)
+    } else {
+      tab.set_network(:late_request(2s))
+      tab.click(reserve)
+      correct_offcut(staff, 1, note: "$240, cracked")
+    }
+
+    expect becomes_true(10s, () => tab.is_visible(note_changed))
+    expect tab.texts(css(".note")) == ["$240, cracked"] and free_numbers(ann) == [1]
+
+    correct_offcut(staff, 1, rack: "B2")
+    wait(5s)
+    tab.click(reserve)
+    expect tab.address() == "/reservations/1"
+  })
+}
+
+test "a layout that changes on the screen has to be looked at before it's reserved" {
+  play(() => {
+    (_, ann, id) = yard_with_bookcase()
+    tab = ann.open_tab("/lists/{id}/offcuts/1")
+    ann.send(Server.pieces.add(id, birch_line("Top", 1200, 300, 1)))
+    wait(5s)
+    tab.click(reserve)
+    expect tab.has_text(css("body"), "changed") and ann.send(Server.reservations.mine()).is_empty()
+    tab.click(reserve)
+    expect tab.address() == "/reservations/1" and drawn_pieces(tab, ".diagram") == ["0,0 1200×300"]
+  })
+}
+
+test "a note that's changed back as I press Reserve isn't taken for the one on my screen" {
+  play(() => {
+    (staff, ann, id) = shelf_job(note: "$24")
+    tab = ann.open_tab("/lists/{id}/offcuts/1")
+    correct_offcut(staff, 1, note: "Free")
+    wait(5s)
+    tab.set_network(:late_request(2s))
+    tab.click(reserve)
+    correct_offcut(staff, 1, note: "$24")
+    expect becomes_true(10s, () => tab.is_visible(note_changed)) and free_numbers(ann) == [1]
+  })
 }
 
 test "an offer that goes and comes back is refused once if its terms are new, and only then" {

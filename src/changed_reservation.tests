@@ -10,9 +10,9 @@ import ./pieces
 import ./release_notices
 import ./reservations
 import ./stock
-import ./helpers/actions { correct_offcut, releasing, reserve_as_offered, set_blade }
+import ./helpers/actions { correct_offcut, releasing, reserve_as_offered, reserving, set_blade }
 import ./helpers/answers { free_numbers, still_needed }
-import ./helpers/mdf_jobs { mdf_list, reserved_shelf_job, save_shelves }
+import ./helpers/mdf_jobs { mdf_list, reserved_shelf_job, save_shelves, shelf_job }
 import ./helpers/witness { Route, Witness }
 
 with scenarios, test_tabs
@@ -126,6 +126,32 @@ test "the second half of a double click isn't taken for trying again" {
     counter.click(button.label)
     counter.double_click(button.answer)
     expect says_changed(counter) and is_untouched(bo)
+  })
+}
+
+test "a page that's left open doesn't cut or remove the next customer's reservation" {
+  play(() => {
+    ((staff, ann, id), bo) = (shelf_job(), joined("bo"))
+    by_bo = reserving(bo, save_shelves(bo, 2), 1)
+    reserve_as_offered(ann, id, 1)
+    (button, answer) =
+      each(("Mark as cut", "Yes, mark it as cut"), ("Release and remove", "Release and remove it"))
+    (counter, was_asking) = (staff.open_tab("/counter/1"), each(true, false))
+    if was_asking { counter.click(button) }
+
+    // The page goes straight from one reservation to the next.
+    counter.set_network(:offline)
+    ann.send(releasing(ann, 1))
+    bo.send(by_bo)
+    counter.set_network(:ok)
+    expect becomes_true(30s, () => counter.texts(css(".facts dd")).has("bo"))
+    expect not counter.is_visible(answer)
+
+    wait(1s)
+    counter.click(button)
+    counter.click(answer)
+    expect counter.has_text(css("body"), "changed")
+    bo.send(releasing(bo, 1))
   })
 }
 

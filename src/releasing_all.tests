@@ -1,4 +1,4 @@
-// These call the server directly, as anyone could.
+// "Release all", by calling the server directly, as anyone could.
 import server/scenarios { TestClient, kill, start }
 import ./account { joined }
 import ./main { play }

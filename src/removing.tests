@@ -1,5 +1,5 @@
 // Staff release a reservation and remove its offcut, in one step.
-import test_tabs { becomes_true, css, wait }
+import test_tabs
 import server/scenarios { kill, start }
 import ./account { joined }
 import ./main { play }
@@ -49,32 +49,6 @@ test "only staff remove a reserved offcut, and only for the reservation that the
     expect staff.send(late) fails e and e.code == "changed_elsewhere"
     bo.send(releasing(bo, 1))
     expect free_numbers(bo) == [1] and bo.send(Server.release_notices.mine()).is_empty()
-  })
-}
-
-test "a page that's left open doesn't cut or remove the next customer's reservation" {
-  play(() => {
-    ((staff, ann, id), bo) = (shelf_job(), joined("bo"))
-    by_bo = reserving(bo, save_shelves(bo, 2), 1)
-    reserve_as_offered(ann, id, 1)
-    (button, answer) =
-      each(("Mark as cut", "Yes, mark it as cut"), ("Release and remove", "Release and remove it"))
-    (counter, was_asking) = (staff.open_tab("/counter/1"), each(true, false))
-    if was_asking { counter.click(button) }
-
-    // The page goes straight from one reservation to the next.
-    counter.set_network(:offline)
-    ann.send(releasing(ann, 1))
-    bo.send(by_bo)
-    counter.set_network(:ok)
-    expect becomes_true(30s, () => counter.texts(css(".facts dd")).has("bo"))
-    expect not counter.is_visible(answer)
-
-    wait(1s)
-    counter.click(button)
-    counter.click(answer)
-    expect counter.has_text(css("body"), "changed")
-    bo.send(releasing(bo, 1))
   })
 }
 

@@ -1,4 +1,4 @@
-// These call the server directly, as anyone could.
+// "Reserve all", by calling the server directly, as anyone could. plans_page.tests presses it.
 import calls { ExportCall, Seen }
 import server/scenarios { TestClient, kill, start }
 import ../share/cutting_list { LineDetails }

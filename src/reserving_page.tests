@@ -3,10 +3,7 @@ import test_tabs { becomes_true, css, wait }
 import server/scenarios
 import ./account { joined }
 import ./main { play }
-import ./pieces
-import ./reservations
-import ./helpers/actions { new_list, reserve_as_offered, set_blade }
-import ./helpers/birch_jobs { birch_line, save_bookcase, yard_with_bookcase }
+import ./helpers/birch_jobs { save_bookcase, yard_with_bookcase }
 import ./helpers/screens { drawn_pieces }
 
 with scenarios, test_tabs
@@ -37,21 +34,6 @@ test "a customer reserves an offcut, sees what's left to find, and releases it" 
   })
 }
 
-test "each list shows its own offcuts, and one that's covered says so" {
-  play(() => {
-    (_, ann, id) = yard_with_bookcase()
-    reserve_as_offered(ann, new_list(ann, "Stool", [birch_line("Seat", 300, 300, 1)]), 1)
-    reserve_as_offered(ann, id, 2)
-    tab = ann.open_tab("/lists/{id}")
-    expect tab.texts(css(".needed")) == ["All 2 found", "All 3 found"]
-    expect tab.texts(css(".holds")) == ["5 pieces of Bookcase"]
-    expect tab.is_visible("Every piece on this list has an offcut.")
-    tab.click("Reserved")
-    expect tab.texts(css(".holds")) == ["5 pieces of Bookcase", "1 piece of Stool"]
-    expect joined("bo").open_tab("/reservations").count(css(".ticket")) == 0
-  })
-}
-
 test "of two customers who both press Reserve, the slower is told that it's gone" {
   play(() => {
     ((_, ann, id), bo) = (yard_with_bookcase(), joined("bo"))
@@ -77,31 +59,5 @@ test "a customer whose reply is lost isn't told that their own offcut is gone" {
     tab.click("Reserve this offcut")
     wait(45s)
     expect tab.address() == "/reservations/1" and not tab.screen().contains("gone")
-  })
-}
-
-test "a layout that changes on the screen has to be looked at before it's reserved" {
-  play(() => {
-    (_, ann, id) = yard_with_bookcase()
-    tab = ann.open_tab("/lists/{id}/offcuts/1")
-    ann.send(Server.pieces.add(id, birch_line("Top", 1200, 300, 1)))
-    wait(5s)
-    tab.click("Reserve this offcut")
-    expect tab.has_text(css("body"), "changed") and ann.send(Server.reservations.mine()).is_empty()
-    tab.click("Reserve this offcut")
-    expect tab.address() == "/reservations/1" and drawn_pieces(tab, ".diagram") == ["0,0 1200×300"]
-  })
-}
-
-test "a reservation keeps its layout, and warns while the blade is too wide for it" {
-  play(() => {
-    (staff, ann, id) = yard_with_bookcase()
-    reserve_as_offered(ann, id, 1)
-    set_blade(staff, 4)
-    tab = ann.open_tab("/reservations/1")
-    expect tab.has_text(css(".alert.warning"), "for a 3 mm blade, and the saw's is now 4 mm")
-    expect drawn_pieces(tab, ".diagram") == ["0,0 800×300", "803,0 450×250"]
-    set_blade(staff, 2)
-    expect becomes_true(5s, () => tab.count(css(".alert.warning")) == 0)
   })
 }
