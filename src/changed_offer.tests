@@ -7,7 +7,7 @@ import ./pieces
 import ./reservations
 import ./state { Note }
 import ./helpers/actions { correct_offcut, releasing, reserve_as_offered, set_blade }
-import ./helpers/answers { free_numbers, still_needed }
+import ./helpers/answers { free_numbers, held, still_needed }
 import ./helpers/birch_jobs { birch_line, yard_with_bookcase }
 import ./helpers/mdf_jobs { save_shelves, shelf_job }
 import ./helpers/refusals { note_changed }
@@ -140,6 +140,24 @@ test "a note that changes on the screen and then changes back still has to be to
     tab.click(reserve)
     expect tab.is_visible(note_changed) and free_numbers(ann) == [1]
     reserve_when_told(tab, ann, id, :same)
+  })
+}
+
+test "a new layout and a new note are told of in turn, and the third press reserves" {
+  play(() => {
+    (staff, ann, id) = shelf_job(note: "$24")
+    tab = ann.open_tab("/lists/{id}/offcuts/1")
+    correct_offcut(staff, 1, note: "$240")
+    set_blade(staff, 4)
+    expect becomes_true(5s, () => tab.is_visible("$240") and tab.is_visible("1 of 2 pieces"))
+    for refusal in [layout_changed, note_changed] {
+      tab.click(reserve)
+      expect tab.is_visible(refusal) and free_numbers(ann) == [1]
+      wait(3s)
+    }
+
+    tab.click(reserve)
+    expect held(ann).map(offcut => offcut.note) == ["$240"] and still_needed(ann, id) == 1
   })
 }
 

@@ -155,6 +155,28 @@ test "a page that's left open doesn't cut or remove the next customer's reservat
   })
 }
 
+test "the staff's Release question stays open with its reason, and is refused once" {
+  play(() => {
+    ((staff, ann, _), bo) = (reserved_shelf_job(), joined("bo"))
+    counter = staff.open_tab("/counter/1")
+    counter.click("Release")
+    counter.type("Reason to give them", "Split")
+    counter.set_network(:offline)
+    ann.send(releasing(ann, 1))
+    reserve_as_offered(bo, save_shelves(bo, 2), 1)
+    counter.set_network(:ok)
+    expect becomes_true(30s, () => counter.is_visible("It goes back on the board, and bo is told."))
+    expect counter.value("Reason to give them") == "Split"
+
+    wait(1s)
+    counter.click("Release it")
+    expect says_changed(counter) and is_untouched(bo)
+    wait(3s)
+    counter.click("Release it")
+    expect bo.send(Server.release_notices.mine()).map(notice => notice.reason) == ["Split"]
+  })
+}
+
 test "a reservation that changes under a question, or while the answer is sent, is told of once" {
   play(() => {
     ((staff, ann, _), bo) = (reserved_shelf_job(), joined("bo"))

@@ -10,7 +10,7 @@ import ./main { play }
 import ./stock { OffcutDetails }
 import ./helpers/actions { new_list }
 import ./helpers/birch_jobs { save_bookcase }
-import ./helpers/mdf_jobs { save_shelves }
+import ./helpers/mdf_jobs { save_shelves, shelf_job }
 
 with scenarios, test_tabs
 
@@ -90,6 +90,24 @@ test "once a form has come back, its grain and material can be put back to what 
     tab.click("Add piece")
     expect tab.texts(css("td .two-lines > *"))[8..]
       == ["Door", "18 mm Birch plywood", "700 × 300", "May be turned"]
+  })
+}
+
+test "a half-typed piece says that it's unsaved after a reload, and can be discarded for good" {
+  play(() => {
+    (_, ann, id) = shelf_job(note: "$24")
+    (tab, unsaved) =
+      (ann.open_tab("/lists/{id}"), "You typed this earlier, and it hasn't been saved.")
+    describe_door(tab)
+    tab.reload()
+    expect tab.value("Piece name") == "Door" and tab.screen().contains(unsaved)
+
+    tab.click("Discard")
+    expect ["Piece name", "Length", "Width"].all(label => tab.value(role(:field, label)) == "")
+    expect tab.value(material_field) == "mdf" and tab.value("Thickness") == "18"
+    tab.reload()
+    expect tab.value("Piece name") == "" and not tab.screen().contains(unsaved)
+    expect tab.texts(css(".piece-size")) == ["400 × 300"]
   })
 }
 

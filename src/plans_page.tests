@@ -180,6 +180,25 @@ test "leaving an offcut out or putting it back gives a new plan, and that's what
   })
 }
 
+test "a plan that's worked out afresh is a new one, and is reserved at once on its new note" {
+  play(() => {
+    (staff, ann, id) = six_shelf_job()
+    correct_offcut(staff, 1, note: "$24")
+    tab = ann.open_tab("/lists/{id}/plan")
+    correct_offcut(staff, 1, note: "$240")
+    wait(5s)
+    expect offcuts(tab) == ["Offcut #3", "Offcut #1", "Offcut #2"]
+    expect tab.texts(css(".note")) == ["$24"]
+
+    tab.click("Leave out #2")
+    expect offcuts(tab) == ["Offcut #3", "Offcut #1", "Offcut #4"]
+    expect tab.texts(css(".note")) == ["$240"]
+    tab.click("Reserve all")
+    expect tab.is_visible("Reserved 3 offcuts.")
+    expect held(ann).map(offcut => offcut.note) == ["$240", "", ""]
+  })
+}
+
 test "what was left out stays out after a refusal, and can be put back into an empty plan" {
   play(() => {
     ((_, ann, id), bo) = (six_shelf_job(), joined("bo"))
