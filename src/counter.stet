@@ -5,9 +5,11 @@ import server/private_rows { Private }
 import ../share/piece { Piece }
 import ../share/sheet { Sheet }
 import ./access
+import ./old_notes
 import ./reservations { Ticket }
 import ./roles { Role }
 import ./state { Note, Reservation, State, database }
+import ./ticket_checks { check_still_waiting, check_waiting_uncut, is_waiting, is_waiting_uncut }
 
 pub data Order {
   key number: Int,
@@ -56,8 +58,7 @@ export query address_of(_: Staff, customer_id: Text) -> Text {
 // Staff press this before they saw. A second mark is refused, so that two of them don't both start.
 export mutation mark_cut(user: User, edit db: State, seen: Seen<Ticket>) {
   spec number_seen = seen.value.number
-  claim succeeds
-    == (user.role >= Role.staff.rank() and reservations.is_waiting_uncut(old db, user, seen.value))
+  claim succeeds == (user.role >= Role.staff.rank() and is_waiting_uncut(old db, user, seen.value))
 
   // The reservation that they saw gets the mark, and nothing else changes.
   claim db.differs_only_in_reservation(old db, number_seen)
@@ -69,7 +70,7 @@ export mutation mark_cut(user: User, edit db: State, seen: Seen<Ticket>) {
   }
 
   access.check_staff(user)
-  reservations.check_waiting_uncut(db, user, seen)
+  check_waiting_uncut(db, user, seen)
   number = seen.value.number
   var (customer_id, reservation) = access.reservation(db, user, number)
   reservation.is_cut = true
@@ -80,8 +81,7 @@ export mutation mark_cut(user: User, edit db: State, seen: Seen<Ticket>) {
 // The offcut leaves the yard. Its reservation stays, which keeps its pieces off the list.
 export mutation mark_collected(user: User, edit db: State, now: Now, seen: Seen<Ticket>) {
   spec number_seen = seen.value.number
-  claim succeeds
-    == (user.role >= Role.staff.rank() and reservations.is_waiting(old db, user, seen.value))
+  claim succeeds == (user.role >= Role.staff.rank() and is_waiting(old db, user, seen.value))
   claim if succeeds {
     db.offcuts.row(number_seen) is none and db.reservation_at(number_seen)?.collected_at is not none
   }
@@ -93,10 +93,10 @@ export mutation mark_collected(user: User, edit db: State, now: Now, seen: Seen<
   }
 
   access.check_staff(user)
-  reservations.check_still_waiting(db, user, seen)
+  check_still_waiting(db, user, seen)
   number = seen.value.number
   (customer_id, saved) = access.reservation(db, user, number)
-  var reservation = reservations.with_own_note(db, number, saved)
+  var reservation = old_notes.with_own_note(db, number, saved)
   reservation.collected_at = now
   db.reservations.put(number, Private(customer_id, reservation))
   db.offcuts.remove(number)
@@ -112,8 +112,7 @@ export mutation release_and_remove(
   reason: Note = "",
 ) {
   spec ticket = seen.value
-  claim succeeds
-    == (user.role >= Role.staff.rank() and reservations.is_waiting(old db, user, ticket))
+  claim succeeds == (user.role >= Role.staff.rank() and is_waiting(old db, user, ticket))
   claim if succeeds { db.offcuts.row(ticket.number) is none }
   claim if succeeds { reservations.has_ended(old db, db, ticket) }
   claim if succeeds {
@@ -128,7 +127,7 @@ export mutation release_and_remove(
     )
 
   access.check_staff(user)
-  reservations.check_still_waiting(db, user, seen)
+  check_still_waiting(db, user, seen)
   reservations.end(edit db, edit tx, user, seen.value.number, reason)
   db.offcuts.remove(seen.value.number)
 }

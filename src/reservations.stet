@@ -13,6 +13,7 @@ import ./lists { needed_pieces }
 import ./matches { offer_status }
 import ./roles { Role }
 import ./state { Note, ReleaseNotice, Reservation, State, max_held }
+import ./ticket_checks { check_waiting_uncut, is_waiting_uncut }
 
 // A reservation as its customer and the staff see it. Each has an `id` of its own, so that a late
 // Release can't end a newer reservation of the same offcut.
@@ -260,67 +261,4 @@ pub fn end(edit db: State, edit tx: Tx, user: User, number: Int, reason: Note) {
     notice = Private(customer_id, ReleaseNotice { number, reason })
     db.notices.insert((customer_id, tx.new_id()), notice)
   }
-}
-
-// The user may see this ticket, and it's still the offcut's, and hasn't been collected.
-pub spec fn is_waiting(db: State, user: User, ticket: Ticket) -> Bool {
-  one(user, db, ticket.number) returns shown
-    and shown.ticket == ticket
-    and shown.collected_at is none
-}
-
-pub spec fn is_waiting_uncut(db: State, user: User, ticket: Ticket) -> Bool {
-  is_waiting(db, user, ticket) and db.reservation_at(ticket.number)?.is_cut == false
-}
-
-// Fails unless the reservation that the user saw is still there to release or hand over.
-pub fn check_still_waiting(db: State, user: User, seen: Seen<Ticket>) {
-  current = one(user, db, seen.value.number)
-  seen.check_unchanged(current.ticket)
-  if current.collected_at is not none {
-    fail calls.invalid("Offcut #{current.ticket.number} has already been collected.")
-  }
-}
-
-// Fails unless its offcut is also still whole.
-pub fn check_waiting_uncut(db: State, user: User, seen: Seen<Ticket>) {
-  check_still_waiting(db, user, seen)
-  check_uncut(db, user, seen.value.number)
-}
-
-pub fn check_uncut(db: State, user: User, number: Int) {
-  if access.is_cut(db, user, number) {
-    fail calls.invalid("Offcut #{number} has already been cut.")
-  }
-}
-
-// A reservation from before notes were kept needs its own copy, before the offcut's changes or
-// goes.
-pub fn with_own_note(db: State, number: Int, take reservation: Reservation) -> Reservation {
-  if reservation.note is none { reservation.note = db.offcuts.get(number)?.details.note }
-  reservation
-}
-
-// Call this before changing an offcut's note.
-pub fn keep_note(edit db: State, user: User, number: Int) {
-  claim db.differs_only_in_reservation(old db, number)
-  claim db.reservations.row(number)?.owner == (old db).reservations.row(number)?.owner
-  claim if succeeds
-      and (old db).reservation_at(number) is some(held)
-      and held.collected_at is none {
-    db.reservation_at(number) == with_own_note(old db, number, held)
-  } else {
-    identical(db, old db)
-  }
-
-  claim every key: (Text, Text) {
-    every piece: Piece { db.taken(key, piece) == (old db).taken(key, piece) }
-  }
-
-  if not db.reservations.has(number) { return }
-  (customer_id, saved) = access.reservation(db, user, number)
-  if saved.note is not none or saved.collected_at is not none { return }
-
-  db.reservations.put(number, Private(customer_id, with_own_note(db, number, saved)))
-  proof state.one_row_moves_the_tally(old db, db, number)
 }

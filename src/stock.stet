@@ -3,8 +3,9 @@ import calls { Edit, Seen }
 import server/backend { Now, Staff, User }
 import ../share/layout { BladeWidth }
 import ./access
-import ./reservations
+import ./old_notes
 import ./state { Offcut, State }
+import ./ticket_checks
 
 pub type OffcutDetails = state.OffcutDetails
 
@@ -49,7 +50,7 @@ export mutation correct(
     check_free(db, staff, number, "changing its material, size or grain")
   }
 
-  reservations.keep_note(edit db, User.of_staff(staff), number)
+  old_notes.keep_note(edit db, User.of_staff(staff), number)
   offcut.details = corrected
   db.offcuts.put(number, offcut)
   offcut.details
@@ -65,7 +66,7 @@ export mutation remove(staff: Staff, edit db: State, seen: Seen<StockItem>) {
 }
 
 fn check_free(db: State, staff: Staff, number: Int, change: Str) {
-  reservations.check_uncut(db, User.of_staff(staff), number)
+  ticket_checks.check_uncut(db, User.of_staff(staff), number)
   if db.reservations.has(number) {
     fail calls.invalid("A customer has reserved offcut #{number}. Release it before {change}.")
   }
