@@ -11,7 +11,9 @@ import ./main { play }
 import ./people { invited }
 import ./pieces
 import ./stock { OffcutDetails }
-import ./helpers/actions { new_list, releasing, releasing_list, reserve_as_offered, reserving_plan }
+import ./helpers/actions {
+  new_list, releasing_list, releasing_offcut, reserve_as_offered, reserving_plan,
+}
 import ./helpers/birch_jobs { birch_line }
 import ./helpers/prying { do_own_business }
 
@@ -80,10 +82,10 @@ fn use_the_yard(name: Str, customer: TestClient, clerk: TestClient) {
   customer.send(Server.pieces.remove(id, Seen.of(Line(1, one))))
   _ = customer.send(Server.pieces.change(id, 0, Edit.of(one, LineDetails { ..one, quantity: 4 })))
   reserve_as_offered(customer, id, number)
-  clerk.send(releasing(clerk, number))
+  clerk.send(releasing_offcut(clerk, number))
   customer.send(reserving_plan(customer, id))
   customer.send(releasing_list(customer, id))
   reserve_as_offered(customer, id, number)
-  customer.send(releasing(customer, number))
+  customer.send(releasing_offcut(customer, number))
   reserve_as_offered(customer, id, number)
 }

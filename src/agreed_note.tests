@@ -6,7 +6,7 @@ import ./main { play }
 import ./reservations
 import ./state { Note }
 import ./helpers/actions {
-  collecting, correct_offcut, releasing, reserve_as_offered, reserving, set_blade,
+  collecting, correct_offcut, releasing_offcut, reserve_as_offered, reserving_offcut, set_blade,
 }
 import ./helpers/mdf_jobs { save_shelves, shelf_job }
 import ./helpers/refusals { note_changed }
@@ -17,7 +17,7 @@ test "a note that's added, dropped or altered at all stops Reserve" {
   play(() => {
     (was, now): (Note, Note) = each(("", "$24"), ("$24", ""), ("$24", "$24 "))
     (staff, ann, id) = shelf_job(note: was)
-    press = reserving(ann, id, 1)
+    press = reserving_offcut(ann, id, 1)
     correct_offcut(staff, 1, note: now)
     expect ann.send(press) fails e and e.message == note_changed
     reserve_as_offered(ann, id, 1)
@@ -27,7 +27,7 @@ test "a note that's added, dropped or altered at all stops Reserve" {
 test "a changed layout, or that it's gone, is told before a changed note" {
   play(() => {
     ((staff, ann, id), bo) = (shelf_job(note: "$24"), joined("bo"))
-    press = reserving(ann, id, 1)
+    press = reserving_offcut(ann, id, 1)
     correct_offcut(staff, 1, note: "$30")
     set_blade(staff, 2)
     expect ann.send(press) fails e and e.message.starts_with("The layout has changed")
@@ -76,7 +76,7 @@ test "having no note is agreed too, and whoever reserves next gets the note of t
     tab = ann.open_tab("/reservations/1")
     expect tab.texts(css(".notes > *")) == ["Note when reserved", "No note", "Note now", "$30"]
 
-    ann.send(releasing(ann, 1))
+    ann.send(releasing_offcut(ann, 1))
     reserve_as_offered(ann, id, 1)
     details = ann.send(Server.reservations.one(1))
     expect details.note == "$30" and details.note_now is none

@@ -6,7 +6,7 @@ import ./main { play }
 import ./pieces
 import ./reservations
 import ./state { Note }
-import ./helpers/actions { correct_offcut, releasing, reserve_as_offered, set_blade }
+import ./helpers/actions { correct_offcut, releasing_offcut, reserve_as_offered, set_blade }
 import ./helpers/answers { free_numbers, held, still_needed }
 import ./helpers/birch_jobs { birch_line, yard_with_bookcase }
 import ./helpers/mdf_jobs { save_shelves, shelf_job }
@@ -102,7 +102,7 @@ test "an offer that goes and comes back is refused once if its terms are new, an
     expect not tab.is_visible(reserve)
     change_to(staff, terms)
     releaser = if terms is :new_note { staff } else { bo }
-    releaser.send(releasing(releaser, 1))
+    releaser.send(releasing_offcut(releaser, 1))
     wait(5s)
     reserve_when_told(tab, ann, id, terms)
   })
@@ -245,7 +245,7 @@ test "Reserve is refused once for each of the note and layout that has changed o
         witness.watch(2)
       }
 
-      if round.is_taken_meanwhile { bo.send(releasing(bo, 1)) }
+      if round.is_taken_meanwhile { bo.send(releasing_offcut(bo, 1)) }
       witness.watch(2)
       witness.come_back(round.route)
       if round.then_press { _ = is_refused(tab, edit witness) }

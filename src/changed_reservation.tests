@@ -10,7 +10,9 @@ import ./pieces
 import ./release_notices
 import ./reservations
 import ./stock
-import ./helpers/actions { correct_offcut, releasing, reserve_as_offered, reserving, set_blade }
+import ./helpers/actions {
+  correct_offcut, releasing_offcut, reserve_as_offered, reserving_offcut, set_blade,
+}
 import ./helpers/answers { free_numbers, still_needed }
 import ./helpers/mdf_jobs { mdf_list, reserved_shelf_job, save_shelves, shelf_job }
 import ./helpers/witness { Route, Witness }
@@ -44,7 +46,7 @@ test "staff are told before they cut an offcut that's been reserved again for ot
   play(() => {
     (staff, ann, id) = reserved_shelf_job()
     counter = staff.open_tab("/counter/1")
-    ann.send(releasing(ann, 1))
+    ann.send(releasing_offcut(ann, 1))
     wait(5s)
     was = ann.send(Server.lists.one(id)).lines[0].line.details()
     _ = ann.send(Server.pieces.change(id, 0, Edit.of(was, LineDetails { ..was, length: 380 })))
@@ -69,7 +71,7 @@ test "each of the counter's buttons is refused once on the next customer's reser
   play(() => {
     ((staff, ann, _), bo) = (reserved_shelf_job(), joined("bo"))
     (counter, button) = (staff.open_tab("/counter/1"), each(Button.all))
-    ann.send(releasing(ann, 1))
+    ann.send(releasing_offcut(ann, 1))
     wait(1m)
     reserve_as_offered(bo, save_shelves(bo, 2), 1)
     wait(5s)
@@ -84,7 +86,7 @@ test "a customer's Release is refused once on their own later reservation" {
   play(() => {
     (_, ann, _) = reserved_shelf_job()
     (tab, second_id) = (ann.open_tab("/reservations/1"), save_shelves(ann, 2))
-    ann.send(releasing(ann, 1))
+    ann.send(releasing_offcut(ann, 1))
     wait(5s)
     reserve_as_offered(ann, second_id, 1)
     wait(5s)
@@ -100,7 +102,7 @@ test "if Back shows one customer's reservation and then another's, the mark is r
     ((staff, ann, _), bo) = (reserved_shelf_job(), joined("bo"))
     counter = staff.open_tab("/counter/1")
     counter.click("Board")
-    ann.send(releasing(ann, 1))
+    ann.send(releasing_offcut(ann, 1))
     reserve_as_offered(bo, save_shelves(bo, 2), 1)
     counter.set_network(:offline)
     counter.back()
@@ -119,7 +121,7 @@ test "the second half of a double click isn't taken for trying again" {
   play(() => {
     ((staff, ann, _), bo) = (reserved_shelf_job(), joined("bo"))
     (counter, button) = (staff.open_tab("/counter/1"), each(Button.all))
-    ann.send(releasing(ann, 1))
+    ann.send(releasing_offcut(ann, 1))
     wait(5s)
     reserve_as_offered(bo, save_shelves(bo, 2), 1)
     wait(5s)
@@ -132,7 +134,7 @@ test "the second half of a double click isn't taken for trying again" {
 test "a page that's left open doesn't cut or remove the next customer's reservation" {
   play(() => {
     ((staff, ann, id), bo) = (shelf_job(), joined("bo"))
-    by_bo = reserving(bo, save_shelves(bo, 2), 1)
+    by_bo = reserving_offcut(bo, save_shelves(bo, 2), 1)
     reserve_as_offered(ann, id, 1)
     (button, answer) =
       each(("Mark as cut", "Yes, mark it as cut"), ("Release and remove", "Release and remove it"))
@@ -141,7 +143,7 @@ test "a page that's left open doesn't cut or remove the next customer's reservat
 
     // The page goes straight from one reservation to the next.
     counter.set_network(:offline)
-    ann.send(releasing(ann, 1))
+    ann.send(releasing_offcut(ann, 1))
     bo.send(by_bo)
     counter.set_network(:ok)
     expect becomes_true(30s, () => counter.texts(css(".facts dd")).has("bo"))
@@ -151,7 +153,7 @@ test "a page that's left open doesn't cut or remove the next customer's reservat
     counter.click(button)
     counter.click(answer)
     expect counter.has_text(css("body"), "changed")
-    bo.send(releasing(bo, 1))
+    bo.send(releasing_offcut(bo, 1))
   })
 }
 
@@ -162,7 +164,7 @@ test "the staff's Release question stays open with its reason, and is refused on
     counter.click("Release")
     counter.type("Reason to give them", "Split")
     counter.set_network(:offline)
-    ann.send(releasing(ann, 1))
+    ann.send(releasing_offcut(ann, 1))
     reserve_as_offered(bo, save_shelves(bo, 2), 1)
     counter.set_network(:ok)
     expect becomes_true(30s, () => counter.is_visible("It goes back on the board, and bo is told."))
@@ -191,7 +193,7 @@ test "a reservation that changes under a question, or while the answer is sent, 
       counter.set_network(:offline)
     }
 
-    ann.send(releasing(ann, 1))
+    ann.send(releasing_offcut(ann, 1))
     reserve_as_offered(bo, by_bo, 1)
     counter.set_network(:ok)
     wait(5s)
@@ -228,7 +230,7 @@ test "a press is refused just when the screen has shown another reservation sinc
         correct_offcut(staff, 1, note: "${i}", rack: "B{i}")
         set_blade(staff, staff.send(Server.stock.blade()) + 1)
       } else if round.change is not :nothing {
-        holder.send(releasing(holder, 1))
+        holder.send(releasing_offcut(holder, 1))
         witness.watch(2)
         if round.change is :other_customer { holder = copy bo }
         reserve_as_offered(holder, mdf_list(holder, 390 - i * 10, 300, 1), 1)

@@ -6,6 +6,7 @@ import ../share/piece { Piece }
 import ../share/sheet { Sheet }
 import ./access
 import ./old_notes
+import ./releasing
 import ./reservations { Ticket }
 import ./roles { Role }
 import ./state { Note, Reservation, State, database }
@@ -114,9 +115,9 @@ export mutation release_and_remove(
   spec ticket = seen.value
   claim succeeds == (user.role >= Role.staff.rank() and is_waiting(old db, user, ticket))
   claim if succeeds { db.offcuts.row(ticket.number) is none }
-  claim if succeeds { reservations.has_ended(old db, db, ticket) }
+  claim if succeeds { releasing.has_ended(old db, db, ticket) }
   claim if succeeds {
-    reservations.has_told_customer(old db, db, user, ticket.number, reason)
+    releasing.has_told_customer(old db, db, user, ticket.number, reason)
   }
 
   // No other offcut or reservation is touched.
@@ -128,6 +129,6 @@ export mutation release_and_remove(
 
   access.check_staff(user)
   check_still_waiting(db, user, seen)
-  reservations.end(edit db, edit tx, user, seen.value.number, reason)
+  releasing.end(edit db, edit tx, user, seen.value.number, reason)
   db.offcuts.remove(seen.value.number)
 }

@@ -7,7 +7,7 @@ import ./main { play }
 import ./people { invited }
 import ./reservations
 import ./stock { OffcutDetails }
-import ./helpers/actions { collecting, releasing, reserve_as_offered, set_blade }
+import ./helpers/actions { collecting, releasing_offcut, reserve_as_offered, set_blade }
 import ./helpers/answers { free_numbers }
 import ./helpers/birch_jobs { save_bookcase, yard_with_bookcase }
 import ./helpers/races { wins_race }
@@ -76,7 +76,7 @@ test "a collected offcut can't be released, and doesn't come back when its list 
   play(() => {
     (staff, ann, id) = yard_with_bookcase()
     reserve_as_offered(ann, id, 1)
-    release = releasing(ann, 1)
+    release = releasing_offcut(ann, 1)
     staff.send(collecting(staff, 1))
     for person in [copy ann, staff] {
       expect person.send(release) fails e and e.message == "Offcut #1 has already been collected."
@@ -91,7 +91,7 @@ test "if a release and a collection come at once, just one of them happens" with
   play(() => {
     (staff, ann, id) = yard_with_bookcase()
     reserve_as_offered(ann, id, 1)
-    by_ann = (copy ann, releasing(ann, 1))
+    by_ann = (copy ann, releasing_offcut(ann, 1))
     by_staff = (copy staff, collecting(staff, 1))
     simulate(only: [], () => {
       is_released = wins_race(by_ann, by_staff, refusals: [400, 404])

@@ -8,7 +8,7 @@ import ./main { play }
 import ./reservations
 import ./stock
 import ./helpers/actions {
-  collecting, correct_offcut, marking_cut, releasing, reserve_as_offered, set_blade,
+  collecting, correct_offcut, marking_cut, releasing_offcut, reserve_as_offered, set_blade,
 }
 import ./helpers/answers { free_numbers, still_needed }
 import ./helpers/birch_jobs { yard_with_bookcase }
@@ -67,7 +67,7 @@ test "a cut offcut can't be released from pages that were opened earlier, or aft
 
     kill()
     start([])
-    expect ann.send(releasing(ann, 1)) fails e and e.message == already_cut
+    expect ann.send(releasing_offcut(ann, 1)) fails e and e.message == already_cut
     expect staff.send(marking_cut(staff, 1)) fails e and e.message == already_cut
     expect ann.send(Server.lists.delete(Seen.of(ann.send(Server.lists.one(id))))) fails e
       and e.message == "Offcut #1 is reserved for this list. Collect it first."
@@ -106,7 +106,7 @@ test "if a release and a cut mark come at once, just one of them happens" {
   play(() => {
     (staff, ann, id) = shelf_job()
     reserve_as_offered(ann, id, 1)
-    by_ann = (copy ann, releasing(ann, 1))
+    by_ann = (copy ann, releasing_offcut(ann, 1))
     by_staff = (copy staff, marking_cut(staff, 1))
     simulate(only: [], () => {
       is_released = wins_race(by_ann, by_staff, refusals: [400, 404])
@@ -122,13 +122,13 @@ test "a mark that was meant for one reservation doesn't land on the next" {
     late = marking_cut(staff, 1)
     expect ann.send(late) fails e and e.kind is :forbidden
 
-    ann.send(releasing(ann, 1))
+    ann.send(releasing_offcut(ann, 1))
     expect staff.send(late) fails e and e.kind is :not_found
     next = if each(true, false) { bo } else { ann }
     reserve_as_offered(next, save_shelves(next, 2), 1)
     expect staff.send(late) fails e and e.code == "changed_elsewhere"
     expect not next.send(Server.reservations.one(1)).is_cut
-    next.send(releasing(next, 1))
+    next.send(releasing_offcut(next, 1))
   })
 }
 

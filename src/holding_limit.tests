@@ -5,7 +5,8 @@ import ./account { joined, signed_in }
 import ./main { play }
 import ./reservations
 import ./helpers/actions {
-  collecting, correct_offcut, marking_cut, releasing, reserve_as_offered, reserving, set_blade,
+  collecting, correct_offcut, marking_cut, releasing_offcut, reserve_as_offered, reserving_offcut,
+  set_blade,
 }
 import ./helpers/answers { free_numbers, still_needed }
 import ./helpers/mdf_jobs { mdf_list, post_mdf }
@@ -51,12 +52,12 @@ test "the limit goes for staff too, counts all of a person's lists, and outlasts
     staff = post_twelve_tiles()
     holder = if each(true, false) { staff } else { joined("ann") }
     _ = hold_tiles(holder, 10)
-    press = reserving(holder, mdf_list(holder, 100, 100, 1), 11)
+    press = reserving_offcut(holder, mdf_list(holder, 100, 100, 1), 11)
     kill()
     start([])
     expect holder.send(press) fails e and e.message == at_the_limit
 
-    holder.send(releasing(holder, 1))
+    holder.send(releasing_offcut(holder, 1))
     holder.send(press)
   })
 }
@@ -66,7 +67,7 @@ test "of several reservations that arrive at once, just one gets the last place"
   play(() => {
     (_, ann) = (post_twelve_tiles(), joined("ann"))
     (first, second) = (hold_tiles(ann, 9), mdf_list(ann, 100, 100, 12))
-    presses = [reserving(ann, first, 10), reserving(ann, second, 11)]
+    presses = [reserving_offcut(ann, first, 10), reserving_offcut(ann, second, 11)]
     simulate(only: [], () => {
       replies = race(presses.map(press => (ann, press)))
       expect replies.count(reply => reply.status() == 200) == 1
@@ -80,9 +81,9 @@ test "someone at the limit is told first that an offcut is gone, theirs or laid 
   play(() => {
     (staff, ann, bo) = (post_twelve_tiles(), joined("ann"), joined("bo"))
     id = hold_tiles(ann, 9)
-    (tenth, eleventh) = (reserving(ann, id, 10), reserving(ann, id, 11))
+    (tenth, eleventh) = (reserving_offcut(ann, id, 10), reserving_offcut(ann, id, 11))
     ann.send(tenth)
-    twelfth = reserving(ann, id, 12)
+    twelfth = reserving_offcut(ann, id, 12)
     reserve_as_offered(bo, mdf_list(bo, 100, 100, 1), 12)
     expect ann.send(twelfth) fails e and e.message.starts_with("Sorry, offcut #12 is gone.")
     expect ann.send(tenth) fails e and e.message == "You've already reserved offcut #10."

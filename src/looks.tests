@@ -6,6 +6,7 @@ import ../share/samples { birch_sheet }
 import ./account { joined, signed_in }
 import ./main { play }
 import ./pieces
+import ./releasing
 import ./reservations
 import ./stock { OffcutDetails }
 import ./helpers/actions { correct_offcut, new_list, reserve_as_offered }
@@ -110,7 +111,7 @@ test "every screen fits on a phone, when all that people write is one long word"
 
     correct_offcut(staff, 1, note: "M".repeat(200))
     ticket = copy staff.send(Server.reservations.one(2)).ticket
-    staff.send(Server.reservations.release(Seen.of(ticket), reason: note))
+    staff.send(Server.releasing.release(Seen.of(ticket), reason: note))
 
     tab = (if each(true, false) { customer } else { staff }).open_tab("/")
     addresses = follow_links(tab)

@@ -8,7 +8,7 @@ import ./main { play }
 import ./people
 import ./reservations
 import ./reset
-import ./helpers/actions { releasing, reserve_as_offered, reserving }
+import ./helpers/actions { releasing_offcut, reserve_as_offered, reserving_offcut }
 import ./helpers/mdf_jobs { post_mdf, save_shelves }
 import ./helpers/prying { do_own_business }
 import ./helpers/screens { follow_links }
@@ -51,13 +51,13 @@ test "the counter shows each address on its own row and reservation, and its sea
 test "an open reservation's address changes when a namesake takes its place" {
   play(() => {
     (staff, a, b) = two_pats()
-    by_b = reserving(b, save_shelves(b, 2), 1)
+    by_b = reserving_offcut(b, save_shelves(b, 2), 1)
     reserve_as_offered(a, save_shelves(a, 2), 1)
     counter = staff.open_tab("/counter/1")
     expect counter.is_visible("a@example.com")
 
     counter.set_network(:offline)
-    a.send(releasing(a, 1))
+    a.send(releasing_offcut(a, 1))
     b.send(by_b)
     counter.set_network(:ok)
     expect becomes_true(30s, () => counter.is_visible("b@example.com"))

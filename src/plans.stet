@@ -12,7 +12,7 @@ import ./planner {
   Missing, PlannedOffcut, Reason, choose, explain, has_each_once, is_planned, missing_copies,
   planned_copies, remaining, unused,
 }
-import ./reservations { is_on_offer }
+import ./reserving { is_on_offer }
 import ./state { State, max_held }
 
 pub data Plan { coverage: Coverage, missing: List<Missing>, offcuts: List<PlannedOffcut> }

@@ -3,7 +3,9 @@ import test_tabs { BrowserTab, css, wait }
 import server/scenarios
 import ./account { joined }
 import ./main { play }
-import ./helpers/actions { correct_offcut, marking_cut, releasing, reserve_as_offered, set_blade }
+import ./helpers/actions {
+  correct_offcut, marking_cut, releasing_offcut, reserve_as_offered, set_blade,
+}
 import ./helpers/answers { free_numbers, held, still_needed }
 import ./helpers/birch_jobs { sides_and_back_job }
 import ./helpers/mdf_jobs { hold_others, save_shelves, set_shelf_count, six_shelf_job }
@@ -154,7 +156,7 @@ test "a plan is reserved once, and its reservations then go their own ways" {
     staff.send(marking_cut(staff, 3))
     expect staff.open_tab("/stock").texts(css("tbody td:nth-child(7)"))
       == ["Free", "Cut", "Reserved", "Reserved"]
-    ann.send(releasing(ann, 1))
+    ann.send(releasing_offcut(ann, 1))
     expect held(ann).map(offcut => offcut.number) == [2, 3] and still_needed(ann, id) == 2
   })
 }

@@ -2,7 +2,7 @@ import test_tabs { becomes_true, css, wait }
 import server/scenarios
 import ./account { joined }
 import ./main { play }
-import ./helpers/actions { releasing, reserve_as_offered }
+import ./helpers/actions { releasing_offcut, reserve_as_offered }
 import ./helpers/birch_jobs { yard_with_bookcase }
 import ./helpers/mdf_jobs { reserved_shelf_job }
 
@@ -29,7 +29,7 @@ test "a customer who releases their own offcut gets no notice" with scenarios {
   play(() => {
     (_, ann, id) = yard_with_bookcase()
     reserve_as_offered(ann, id, 1)
-    ann.send(releasing(ann, 1))
+    ann.send(releasing_offcut(ann, 1))
     expect ann.send(Server.release_notices.mine()).is_empty()
   })
 }

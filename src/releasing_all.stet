@@ -3,7 +3,7 @@ import calls { Seen }
 import server/backend { Tx, User }
 import ../share/piece { Piece }
 import ./access
-import ./reservations
+import ./releasing
 import ./state { Reservation, State }
 
 // Only an offcut that's just `reserved` can go back on the board.
@@ -93,7 +93,7 @@ fn release_each(edit db: State, edit tx: Tx, user: User, list_id: Str, numbers: 
     prove not numbers[..done].has(number)
     prove is_releasable(db, key, number)
     spec earlier = db
-    reservations.end(edit db, edit tx, user, number, "")
+    releasing.end(edit db, edit tx, user, number, "")
     proof state.one_row_moves_the_tally(earlier, db, number)
   }
 }

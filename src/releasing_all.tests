@@ -5,7 +5,8 @@ import ./main { play }
 import ./release_notices
 import ./stock
 import ./helpers/actions {
-  collecting, marking_cut, releasing, releasing_list, removing, reserve_as_offered, reserving_plan,
+  collecting, marking_cut, releasing_list, releasing_offcut, removing, reserve_as_offered,
+  reserving_plan,
 }
 import ./helpers/answers { free_numbers, held, held_numbers, outline, still_needed }
 import ./helpers/mdf_jobs { hold_others, mdf_list, reserved_six_shelf_job, six_shelf_job }
@@ -36,8 +37,8 @@ test "each kind of release is counted, on just the list that the offcut left" {
   play(() => {
     (staff, ann, id) = reserved_six_shelf_job()
     other_id = mdf_list(ann, 400, 300, 1)
-    ann.send(releasing(ann, 1))
-    staff.send(releasing(staff, 2))
+    ann.send(releasing_offcut(ann, 1))
+    staff.send(releasing_offcut(staff, 2))
     staff.send(removing(staff, 3))
     kill()
     start([])

@@ -8,8 +8,8 @@ import ./lists
 import ./main { play }
 import ./release_notices
 import ./helpers/actions {
-  collecting, correct_offcut, marking_cut, releasing, releasing_list, removing, reserve_as_offered,
-  set_blade,
+  collecting, correct_offcut, marking_cut, releasing_list, releasing_offcut, removing,
+  reserve_as_offered, set_blade,
 }
 import ./helpers/answers { free_numbers, held_numbers, still_needed }
 import ./helpers/mdf_jobs {
@@ -140,14 +140,14 @@ test "nothing is released if the list's offcuts have changed since the question 
 
     match change {
       :reserved_another => reserve_as_offered(ann, id, 2)
-      :released => staff.send(releasing(staff, 1))
+      :released => staff.send(releasing_offcut(staff, 1))
       :collected => staff.send(collecting(staff, 1))
       :reserved_again => {
-        ann.send(releasing(ann, 1))
+        ann.send(releasing_offcut(ann, 1))
         reserve_as_offered(ann, id, 1)
       }
       :cut => staff.send(marking_cut(staff, 1))
-      :came_and_went => ann.send(releasing(ann, 2))
+      :came_and_went => ann.send(releasing_offcut(ann, 2))
       :came_and_was_removed => staff.send(removing(staff, 2))
       :came_and_was_collected => staff.send(collecting(staff, 2))
       :all_released => ann.send(releasing_list(ann, id))
@@ -195,7 +195,7 @@ test "a new note, rack, blade, name or quantity stops nothing, and nor does anot
     set_shelf_count(ann, id, 7)
     other_id = mdf_list(ann, 400, 300, 1)
     reserve_as_offered(ann, other_id, 4)
-    ann.send(releasing(ann, 4))
+    ann.send(releasing_offcut(ann, 4))
     reserve_as_offered(ann, other_id, 4)
     if each(false, true) { wait(5s) }
 

@@ -6,7 +6,7 @@ import ./main { play }
 import ./release_notices
 import ./stock
 import ./helpers/actions {
-  collecting, marking_cut, releasing, removing, reserve_as_offered, reserving,
+  collecting, marking_cut, releasing_offcut, removing, reserve_as_offered, reserving_offcut,
 }
 import ./helpers/answers { free_numbers, still_needed }
 import ./helpers/mdf_jobs { post_mdf, save_shelves, shelf_job }
@@ -43,11 +43,11 @@ test "only staff remove a reserved offcut, and only for the reservation that the
     late = removing(staff, 1)
     expect ann.send(late) fails e and e.kind is :forbidden
 
-    ann.send(releasing(ann, 1))
+    ann.send(releasing_offcut(ann, 1))
     expect staff.send(late) fails e and e.kind is :not_found
     reserve_as_offered(bo, save_shelves(bo, 2), 1)
     expect staff.send(late) fails e and e.code == "changed_elsewhere"
-    bo.send(releasing(bo, 1))
+    bo.send(releasing_offcut(bo, 1))
     expect free_numbers(bo) == [1] and bo.send(Server.release_notices.mine()).is_empty()
   })
 }
@@ -68,7 +68,7 @@ test "a collected offcut can't be marked as cut, or released and removed" {
 test "nobody can reserve an offcut before, while or after it's released and removed" {
   play(() => {
     ((staff, ann, id), bo) = (shelf_job(), joined("bo"))
-    (press, gone) = (reserving(bo, save_shelves(bo, 2), 1), "Sorry, offcut #1 is gone.")
+    (press, gone) = (reserving_offcut(bo, save_shelves(bo, 2), 1), "Sorry, offcut #1 is gone.")
     reserve_as_offered(ann, id, 1)
     expect bo.post_call(press).contains(gone)
 

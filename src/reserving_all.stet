@@ -10,7 +10,7 @@ import ./board { Posting, free_offcut, free_sheet }
 import ./lists { needed_pieces }
 import ./planner { PlannedOffcut, has_each_once, planned_copies, remaining }
 import ./plans { are_on_offer }
-import ./reservations
+import ./reserving
 import ./state { Reservation, State }
 
 // `seen` is checked offcut by offcut, and not against a new plan, so a better offcut that has been
@@ -69,7 +69,7 @@ export mutation reserve(
 
   check_free(db, user, numbers)
   check_layouts(db, needed, seen)
-  reservations.check_room(db, user, seen.size)
+  reserving.check_room(db, user, seen.size)
   check_notes(db, seen)
   save_all(edit db, edit tx, user, now, list_id, seen)
   proof state.index_counts_holdings(db, user.id)
@@ -152,15 +152,15 @@ fn check_free(db: State, user: User, numbers: [Int]) {
 
   not_free = numbers.filter(number => free_offcut(db, number) is none)
   gone = not_free.filter(number => not access.has_reserved(db, user, number))
-  if not gone.is_empty() { fail reservations.gone(gone) }
-  if not_free.min() is some(number) { fail reservations.already_yours(number) }
+  if not gone.is_empty() { fail reserving.gone(gone) }
+  if not_free.min() is some(number) { fail reserving.already_yours(number) }
 }
 
 // Each has to be laid out for the pieces that those before it leave.
 fn check_layouts(db: State, needed: [Piece], seen: [PlannedOffcut]) {
   proved require every offcut in seen { free_sheet(db, offcut.number) is not none }
   claim succeeds == every i in 0..seen.size {
-    reservations.is_on_offer(db, seen[i].number, seen[i].layout, remaining(needed, seen[..i]))
+    reserving.is_on_offer(db, seen[i].number, seen[i].layout, remaining(needed, seen[..i]))
   }
 
   claim if succeeds {
@@ -173,7 +173,7 @@ fn check_layouts(db: State, needed: [Piece], seen: [PlannedOffcut]) {
 
   for i, offcut in seen {
     invariant every k in 0..i {
-      reservations.is_on_offer(db, seen[k].number, seen[k].layout, remaining(needed, seen[..k]))
+      reserving.is_on_offer(db, seen[k].number, seen[k].layout, remaining(needed, seen[..k]))
     }
 
     invariant every piece: Piece { planned_copies(seen[..i], piece) <= copies(needed, piece) }

@@ -7,12 +7,13 @@ import ./account { joined }
 import ./lists
 import ./main { play }
 import ./matches
-import ./reservations
+import ./reserving
 import ./stock
 import ./helpers/actions {
-  collecting, correct_offcut, new_list, releasing, reserve_as_offered, reserving_plan, set_blade,
+  collecting, correct_offcut, new_list, releasing_offcut, reserve_as_offered, reserving_plan,
+  set_blade,
 }
-import ./helpers/answers { free_numbers, held, outline, planned, still_needed }
+import ./helpers/answers { free_numbers, held, outline, piece_names, planned, still_needed }
 import ./helpers/birch_jobs { sides_and_back_job }
 import ./helpers/mdf_jobs { hold_others, post_mdf, save_shelves, set_shelf_count, six_shelf_job }
 import ./helpers/races { race }
@@ -59,16 +60,14 @@ test "pieces of the same size go to the same offcuts, whether reserved together 
     id = new_list(ann, "Cupboard", [shelf, door, LineDetails { ..shelf, name: "Lid", quantity: 3 }])
     reserve_as_offered(ann, id, post_mdf(staff, 400, 300))
     seen = planned(ann, id)
-    expect seen.map(offcut => offcut.layout.pieces().map(piece => piece.name).join(" "))
+    expect seen.map(offcut => piece_names(offcut.layout))
       == ["Shelf Door Door", "Door Lid", "Lid", "Lid"]
 
     if each(true, false) {
       ann.send(Server.reserving_all.reserve(id, seen))
     } else {
       for offcut in seen {
-        ann.send(
-          Server.reservations.reserve(id, offcut.number, Seen.of(offcut.layout), offcut.note)
-        )
+        ann.send(Server.reserving.reserve(id, offcut.number, Seen.of(offcut.layout), offcut.note))
       }
     }
 
@@ -118,7 +117,7 @@ test "a refusal is the first that applies to any of the plan's offcuts" {
     staff.send(Server.stock.remove(Seen.of(staff.send(Server.stock.list())[0])))
     expect refusal(ann, press) == "Sorry, offcut #1 is gone. Nothing was reserved."
 
-    for number in [3, 2] { ann.send(releasing(ann, number)) }
+    for number in [3, 2] { ann.send(releasing_offcut(ann, number)) }
     reserve_as_offered(bo, save_shelves(bo, 6), 3)
     expect refusal(ann, press) == "Sorry, offcuts #1 and #3 are gone. Nothing was reserved."
 

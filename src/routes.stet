@@ -12,8 +12,10 @@ import ./people
 import ./pieces
 import ./plans
 import ./release_notices
+import ./releasing
 import ./releasing_all
 import ./reservations
+import ./reserving
 import ./reserving_all
 import ./reset
 import ./state { database }
@@ -38,8 +40,10 @@ pub fn add(edit router: backend.Router) {
   pieces.add_routes(edit router)
   plans.add_routes(edit router)
   release_notices.add_routes(edit router)
+  releasing.add_routes(edit router)
   releasing_all.add_routes(edit router)
   reservations.add_routes(edit router)
+  reserving.add_routes(edit router)
   reserving_all.add_routes(edit router)
   reset.add_routes(edit router)
   stock.add_routes(edit router)

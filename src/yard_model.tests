@@ -20,7 +20,9 @@ import ./pieces
 import ./planner { Missing, PlannedOffcut, Reason }
 import ./plans
 import ./release_notices
+import ./releasing
 import ./reservations
+import ./reserving
 import ./reserving_all
 import ./state { Note }
 import ./stock { OffcutDetails }
@@ -348,7 +350,7 @@ fn Yard.reserve(edit self, project: Project, wanted: Int) {
   sheet = copy (@sheets.get(wanted) else birch_sheet(1253, 300))
   fresh = (wanted, lay_out(sheet, @blade, @needed(project)), copy (@notes.get(wanted) else ""))
   (number, layout, note) = @jobs[Int(project)].seen.take() else fresh
-  call = Server.reservations.reserve(@jobs[Int(project)].id, number, Seen.of(layout), note)
+  call = Server.reserving.reserve(@jobs[Int(project)].id, number, Seen.of(layout), note)
 
   is_offered = @offer(project, number) == layout
   has_room = @has_room(project.owner)
@@ -422,7 +424,7 @@ fn Yard.act(edit self, person: Person, deed: Deed, number: Int) {
   seen = Seen.of(@client(:sam).send(Server.reservations.one(number)).ticket)
   (call, is_allowed) = match deed {
     :release => (
-      Server.reservations.release(seen),
+      Server.releasing.release(seen),
       (person is :sam or person == hold.project.owner) and not hold.is_cut,
     )
     :mark_cut => (Server.counter.mark_cut(seen), person is :sam and not hold.is_cut)

@@ -33,7 +33,7 @@ def check(client):
     assert len(client.timed("stock/list")) == 1000
 
     offer = {"number": best["number"], "seen": best["layout"], "seen_note": best["note"]}
-    client.timed("reservations/reserve", list_id=list_id, **offer)
+    client.timed("reserving/reserve", list_id=list_id, **offer)
     assert client.timed("board/browse", page=1)["postings"]["total"] == 999
     assert all(line["needed"] == 0 for line in client.timed("lists/mine")[0]["lines"])
 
@@ -48,7 +48,7 @@ def check_rush(client):
     def press(arguments):
         tab = Client()
         tab.headers = client.headers
-        reply, body = tab.post("reservations/reserve", **arguments)
+        reply, body = tab.post("reserving/reserve", **arguments)
         assert reply.status == 200 or b"You can hold 10 offcuts" in body, body
         return reply.status == 200
 

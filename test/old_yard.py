@@ -32,7 +32,7 @@ def reserve_last(client):
     list_id = client.call("lists/mine")[0]["id"]
     offer = client.call("matches/offer", list_id=list_id, number=14)["status"]["fits"]
     seen = {"seen": offer["layout"], "seen_note": offer["note"]}
-    reply, body = client.post("reservations/reserve", list_id=list_id, number=14, **seen)
+    reply, body = client.post("reserving/reserve", list_id=list_id, number=14, **seen)
     return reply.status, b"You can hold 10 offcuts at a time." in body
 
 
@@ -57,7 +57,7 @@ with running() as admin:
     # They hold 12, then 11, then 10, and can reserve only at 9.
     for export, number in [
         ("counter/mark_collected", 3),
-        ("reservations/release", 4),
+        ("releasing/release", 4),
         ("counter/release_and_remove", 6),
     ]:
         assert reserve_last(admin) == (400, True)

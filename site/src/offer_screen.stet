@@ -3,7 +3,7 @@ import icons { Icon }
 import router
 import ../../share/coverage { usage_label }
 import ../../src/matches { Match }
-import ../../src/reservations
+import ../../src/reserving
 import ./diagram { Diagram }
 import ./frame { Shell }
 import ./match_list { CoverageBar }
@@ -48,7 +48,7 @@ view Proposal(list_id: Text, fitting: Match) {
 
   fn reserve() {
     await watching.decide_on_offer((seen, seen_note) => {
-      await Server.reservations.reserve(list_id, fitting.number, seen, seen_note)
+      await Server.reserving.reserve(list_id, fitting.number, seen, seen_note)
     })
 
     router.replace("/reservations/{fitting.number}")

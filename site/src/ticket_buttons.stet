@@ -3,6 +3,7 @@ import router
 import widgets/dialog
 import widgets/toasts
 import ../../src/counter
+import ../../src/releasing
 import ../../src/reservations { Ticket, TicketDetails }
 import ../../src/state { Note }
 import ./parts { Field }
@@ -18,7 +19,7 @@ pub view CustomerRelease(ticket: Ticket, list_id: Text) {
       detail: detail,
       accept: "Release it",
     ) {
-      await decide_on_ticket(seen => await Server.reservations.release(seen))
+      await decide_on_ticket(seen => await Server.releasing.release(seen))
       router.push("/lists/{list_id}")
       toasts.show("Released. Its pieces are back on your list.")
     }
@@ -31,7 +32,7 @@ pub view StaffRelease(ticket: Ticket) {
   var is_asking = false
 
   fn release(reason: Note) {
-    await decide_on_ticket(seen => await Server.reservations.release(seen, reason: reason))
+    await decide_on_ticket(seen => await Server.releasing.release(seen, reason: reason))
     router.push("/counter")
     toasts.show("Offcut #{ticket.number} is back on the board.")
   }

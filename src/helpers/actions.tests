@@ -1,5 +1,5 @@
-// What people do, as calls to the server. A name such as `releasing` gives the call without sending
-// it, so that a test can hold it back or race it.
+// What people do, as calls to the server. A name such as `releasing_offcut` gives the call without
+// sending it, so that a test can hold it back or race it.
 import calls { Edit, ExportCall, Seen }
 import server/scenarios { TestClient }
 import ../../share/cutting_list { LineDetails, ListName }
@@ -7,8 +7,10 @@ import ../../share/layout { BladeWidth }
 import ../counter
 import ../lists
 import ../pieces
+import ../releasing
 import ../releasing_all
 import ../reservations
+import ../reserving
 import ../reserving_all
 import ../state { Note, OffcutDetails, Rack }
 import ../stock
@@ -34,13 +36,13 @@ pub fn new_list(customer: TestClient, name: ListName, lines: [LineDetails]) -> T
 }
 
 // The call that the Reserve button would make, if the offer were on the screen now.
-pub fn reserving(customer: TestClient, list_id: Str, number: Int) -> ExportCall<()> {
+pub fn reserving_offcut(customer: TestClient, list_id: Str, number: Int) -> ExportCall<()> {
   fitting = on_offer(customer, list_id, number)
-  Server.reservations.reserve(list_id, number, Seen.of(fitting.layout), fitting.note)
+  Server.reserving.reserve(list_id, number, Seen.of(fitting.layout), fitting.note)
 }
 
 pub fn reserve_as_offered(customer: TestClient, list_id: Str, number: Int) {
-  customer.send(reserving(customer, list_id, number))
+  customer.send(reserving_offcut(customer, list_id, number))
 }
 
 // The call that "Reserve all" would make, if the plan were opened now.
@@ -48,8 +50,8 @@ pub fn reserving_plan(customer: TestClient, list_id: Str, left_out: [Int] = []) 
   Server.reserving_all.reserve(list_id, planned(customer, list_id, left_out: left_out))
 }
 
-pub fn releasing(viewer: TestClient, number: Int) -> ExportCall<()> {
-  Server.reservations.release(Seen.of(viewer.send(Server.reservations.one(number)).ticket))
+pub fn releasing_offcut(viewer: TestClient, number: Int) -> ExportCall<()> {
+  Server.releasing.release(Seen.of(viewer.send(Server.reservations.one(number)).ticket))
 }
 
 // The call that agreeing to "Release all" would make, if its question appeared now.

@@ -1,5 +1,6 @@
 // What the server tells someone, in the shapes that tests compare.
 import server/scenarios { TestClient }
+import ../../share/layout { Layout }
 import ../board
 import ../lists
 import ../matches { Match }
@@ -19,6 +20,12 @@ pub fn on_offer(customer: TestClient, list_id: Str, number: Int) -> Match {
   :fits(fitting) =
     customer.send(Server.matches.offer(list_id, number)).status else panic("no offer")
   fitting
+}
+
+pub fn piece_names(layout: Layout) -> Text { layout.pieces().map(piece => piece.name).join(" ") }
+
+pub fn offered_names(customer: TestClient, list_id: Str, number: Int) -> Text {
+  piece_names(on_offer(customer, list_id, number).layout)
 }
 
 pub fn planned(customer: TestClient, list_id: Str, left_out: [Int] = []) -> List<PlannedOffcut> {

@@ -1,4 +1,5 @@
 // Small jobs in 18 mm birch plywood, which has grain.
+import calls { Edit, ExportCall }
 import server/scenarios { TestClient }
 import ../../share/cutting_list { LineDetails, Quantity }
 import ../../share/material { Stock }
@@ -6,7 +7,7 @@ import ../../share/piece { PieceName }
 import ../../share/samples { birch, birch_sheet }
 import ../../share/sheet { Length, Sheet }
 import ../account { joined, signed_in }
-import ../state { OffcutDetails }
+import ../state { OffcutDetails, Rack }
 import ../stock
 import ./actions { new_list }
 
@@ -40,6 +41,12 @@ pub fn yard_with_bookcase() -> (TestClient, TestClient, Text) {
   _ = (post_birch(staff, 1300, 300), post_birch(staff, 2440, 1220))
   id = save_bookcase(ann)
   (staff, ann, id)
+}
+
+// The call that changes offcut 1 of that yard.
+pub fn resizing(length: Length, rack: Rack = "") -> ExportCall<OffcutDetails> {
+  was = OffcutDetails { sheet: birch_sheet(1300, 300) }
+  Server.stock.correct(1, Edit.of(was, OffcutDetails { sheet: birch_sheet(length, 300), rack }))
 }
 
 // Offcut 2 has its grain the wrong way for a side. Returns Ann and her list's id.

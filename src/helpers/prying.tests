@@ -13,13 +13,15 @@ import ../people
 import ../pieces
 import ../planner { PlannedOffcut }
 import ../plans
+import ../releasing
 import ../releasing_all { Holdings }
 import ../reservations { Ticket }
+import ../reserving
 import ../reserving_all
 import ../reset
 import ../stock { OffcutDetails }
 import ./actions {
-  collecting, marking_cut, new_list, releasing, releasing_list, removing, reserve_as_offered,
+  collecting, marking_cut, new_list, releasing_list, releasing_offcut, removing, reserve_as_offered,
   reserving_plan,
 }
 import ./answers { free_numbers }
@@ -41,7 +43,7 @@ pub fn pry_into_list(outsider: TestClient, id: Str, piece_id: Size, guess: LineD
   for posting in outsider.send(Server.board.browse(none, 1)).postings.items {
     layout = lay_out(posting.sheet, 3, List.filled(line.quantity, line.piece))
     _ = outsider.post_call(
-      Server.reservations.reserve(id, posting.number, Seen.of(layout), posting.note)
+      Server.reserving.reserve(id, posting.number, Seen.of(layout), posting.note)
     )
     offcut = PlannedOffcut { number: posting.number, note: posting.note, layout }
     _ = outsider.post_call(Server.reserving_all.reserve(id, [offcut]))
@@ -53,7 +55,7 @@ pub fn pry_into_offcut(outsider: TestClient, ticket: Ticket, item: stock.StockIt
   _ = outsider.post_call(Server.stock.remove(Seen.of(item)))
   resized = Edit.of(item.details, OffcutDetails { sheet: birch_sheet(900, 300) })
   _ = outsider.post_call(Server.stock.correct(item.number, resized))
-  _ = outsider.post_call(Server.reservations.release(Seen.of(ticket)))
+  _ = outsider.post_call(Server.releasing.release(Seen.of(ticket)))
   _ = outsider.post_call(Server.counter.mark_cut(Seen.of(ticket)))
   _ = outsider.post_call(Server.counter.mark_collected(Seen.of(ticket)))
   _ = outsider.post_call(Server.counter.release_and_remove(Seen.of(ticket)))
@@ -72,7 +74,7 @@ pub fn do_own_business(outsider: TestClient, staff: TestClient) {
 
   number = post_birch(staff, 300, 300)
   reserve_as_offered(outsider, id, number)
-  outsider.send(releasing(outsider, number))
+  outsider.send(releasing_offcut(outsider, number))
   others = free_numbers(outsider).filter(other => other != number)
   outsider.send(reserving_plan(outsider, id, left_out: others))
   outsider.send(releasing_list(outsider, id))
