@@ -7,7 +7,7 @@ import ./board { Posting }
 import ./matches { beats, first_ranked, holds_any }
 import ./state { Note }
 
-// All that a customer agrees to when they reserve one of a plan's offcuts.
+// All that a customer agrees to when they reserve an offcut, alone or in a plan.
 pub data PlannedOffcut { key number: Int, note: Note, layout: Layout }
 
 pub spec fn planned_copies(planned: [PlannedOffcut], piece: Piece) -> Int {

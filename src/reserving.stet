@@ -10,6 +10,7 @@ import ./access
 import ./board { free_sheet }
 import ./lists { needed_pieces }
 import ./matches { offer_status }
+import ./planner { PlannedOffcut, planned_copies }
 import ./state { Reservation, State, max_held }
 
 // `seen` is only compared. The layout that's saved is worked out here, in the same change that
@@ -67,26 +68,73 @@ export mutation reserve(
     :does_not_fit => fail calls.invalid("None of the pieces that you need fit on it any more.")
   }
 
-  if seen.value is none { fail changed_on_screen() }
-  seen.check_unchanged(
-    layout,
-    message: "The layout has changed since you saw it. Please look again.",
-  )
+  check_layout(seen, layout)
   check_room(db, user, 1)
   if seen_note != note {
     fail calls.invalid("The note has changed since you saw it. Please look again.")
       .with_code("note_changed")
   }
 
-  reservation = Reservation { id: tx.new_id(), list_id, layout, reserved_at: now, note }
+  save(edit db, user, tx.new_id(), now, list_id, PlannedOffcut { number, note, layout })
+}
+
+// There are two wordings, since the customer is in one of two places. Both have the code
+// "changed_elsewhere", by which the page knows that they've been told.
+fn check_layout(seen: Seen<Layout?>, layout: Layout) {
+  // Their screen has already redrawn itself, and may even be back to the layout that they first
+  // saw. They get the words that Stet has for any screen that changed while it was open.
+  if seen.value is none {
+    fail calls.invalid(
+      "That wasn't saved, because this has changed since you opened it. Please check it and try again."
+    ).with_code("changed_elsewhere")
+  }
+
+  // Their screen is behind, and the layout on it is no longer the one on offer.
+  seen.check_unchanged(
+    layout,
+    message: "The layout has changed since you saw it. Please look again.",
+  )
+}
+
+// Every reservation is made here.
+pub fn save(
+  edit db: State,
+  user: User,
+  id: Str,
+  now: Moment,
+  list_id: Str,
+  take offcut: PlannedOffcut,
+) {
+  proved require db.reservations.row(offcut.number) is none
+  claim db.reservations.differs_only_at((old db).reservations, offcut.number)
+    and identical(db, State { ..old db, reservations: db.reservations })
+  claim is_saved(db, (user.id, list_id), offcut)
+  claim has_taken(old db, db, (user.id, list_id), [offcut])
+  claim db.held_by(user.id) == (old db).held_by(user.id) + 1
+
+  PlannedOffcut { number, layout, note } = take offcut
+  reservation = Reservation { id, list_id, layout, reserved_at: now, note }
   db.reservations.insert(number, Private(user.id, reservation))
   proof state.one_row_moves_the_tally(old db, db, number)
 }
 
-fn changed_on_screen() -> CallError {
-  calls.invalid(
-    "That wasn't saved, because this has changed since you opened it. Please check it and try again."
-  ).with_code("changed_elsewhere")
+pub spec fn is_saved(db: State, key: (Text, Text), offcut: PlannedOffcut) -> Bool {
+  db.reservations.row(offcut.number)?.owner == key.0
+    and db.reservation_at(offcut.number) is some(saved)
+    and saved.layout == offcut.layout
+    and saved.note == offcut.note
+    and saved.list_id == key.1
+    and saved.collected_at is none
+    and not saved.is_cut
+}
+
+pub spec fn has_taken(was: State, now: State, key: (Text, Text), offcuts: [PlannedOffcut]) -> Bool {
+  every each_key: (Text, Text) {
+    every piece: Piece {
+      now.taken(each_key, piece) - was.taken(each_key, piece)
+        == (if each_key == key { planned_copies(offcuts, piece) } else { 0 })
+    }
+  }
 }
 
 pub fn already_yours(number: Int) -> CallError {

@@ -1,7 +1,6 @@
 // Reserving every offcut of a plan, or none.
 import calls
 import server/backend { Now, Tx, User }
-import server/private_rows { Private }
 import ../share/cutting_list { copies }
 import ../share/packing { lay_out }
 import ../share/piece { Piece }
@@ -10,8 +9,8 @@ import ./board { Posting, free_offcut, free_sheet }
 import ./lists { needed_pieces }
 import ./planner { PlannedOffcut, has_each_once, planned_copies, remaining }
 import ./plans { are_on_offer }
-import ./reserving
-import ./state { Reservation, State }
+import ./reserving { has_taken, is_saved }
+import ./state { State }
 
 // `seen` is checked offcut by offcut, and not against a new plan, so a better offcut that has been
 // posted since stops nothing. This is one change, so all of it is saved or none.
@@ -94,22 +93,8 @@ fn save_all(
     invariant has_taken(old db, db, key, offcuts[..done])
     invariant db.held_by(user.id) == (old db).held_by(user.id) + done
 
-    save(edit db, user, tx.new_id(), now, list_id, offcut)
+    reserving.save(edit db, user, tx.new_id(), now, list_id, offcut)
   }
-}
-
-fn save(edit db: State, user: User, id: Str, now: Moment, list_id: Str, offcut: PlannedOffcut) {
-  proved require db.reservations.row(offcut.number) is none
-  claim db.reservations.differs_only_at((old db).reservations, offcut.number)
-    and identical(db, State { ..old db, reservations: db.reservations })
-  claim is_saved(db, (user.id, list_id), offcut)
-  claim has_taken(old db, db, (user.id, list_id), [offcut])
-  claim db.held_by(user.id) == (old db).held_by(user.id) + 1
-
-  PlannedOffcut { number, layout, note } = offcut
-  reservation = Reservation { id, list_id, layout, reserved_at: now, note }
-  db.reservations.insert(number, Private(user.id, reservation))
-  proof state.one_row_moves_the_tally(old db, db, number)
 }
 
 // The first `count` of the offcuts have been reserved for that list, and nothing else has changed.
@@ -126,25 +111,6 @@ spec fn has_added(
         or any i in 0..count { offcuts[i].number == number }
     })
     and every i in 0..count { is_saved(now, key, offcuts[i]) }
-}
-
-spec fn is_saved(db: State, key: (Text, Text), offcut: PlannedOffcut) -> Bool {
-  db.reservations.row(offcut.number)?.owner == key.0
-    and db.reservation_at(offcut.number) is some(saved)
-    and saved.layout == offcut.layout
-    and saved.note == offcut.note
-    and saved.list_id == key.1
-    and saved.collected_at is none
-    and not saved.is_cut
-}
-
-spec fn has_taken(was: State, now: State, key: (Text, Text), offcuts: [PlannedOffcut]) -> Bool {
-  every each_key: (Text, Text) {
-    every piece: Piece {
-      now.taken(each_key, piece) - was.taken(each_key, piece)
-        == (if each_key == key { planned_copies(offcuts, piece) } else { 0 })
-    }
-  }
 }
 
 fn check_free(db: State, user: User, numbers: [Int]) {
