@@ -5,6 +5,7 @@ import server/backend { User }
 import server/private_rows { Private }
 import ../share/cutting_list { CuttingList }
 import ../share/piece { Piece }
+import ../share/stage { Stage }
 import ./roles { Role }
 import ./state { ReleaseNotice, Reservation, State }
 
@@ -75,9 +76,10 @@ pub fn has_reserved(db: State, user: User, number: Int) -> Bool {
   db.reservations.get(number)?.owner == user.id
 }
 
-// This is false of a reservation that the user may not see.
-pub fn is_cut(db: State, user: User, number: Int) -> Bool {
-  db.reservations.get(number) is some(stored) and own_or_staff(user, stored)?.is_cut == true
+// Returns none if the offcut has no reservation that the user may see.
+pub fn stage(db: State, user: User, number: Int) -> Stage? {
+  stored = try db.reservations.get(number)
+  own_or_staff(user, stored)?.stage()
 }
 
 pub fn reserved_numbers(db: State, user: User) -> List<Int> {

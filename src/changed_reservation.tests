@@ -37,9 +37,7 @@ fn says_changed(tab: BrowserTab) -> Bool { tab.screen().contains("has changed si
 
 fn is_untouched(holder: TestClient) -> Bool {
   [held] = holder.send(Server.reservations.mine()) else return false
-  not held.is_cut
-    and held.collected_at is none
-    and holder.send(Server.release_notices.mine()).is_empty()
+  held.stage is :reserved and holder.send(Server.release_notices.mine()).is_empty()
 }
 
 test "staff are told before they cut an offcut that's been reserved again for other sizes" {
@@ -58,7 +56,8 @@ test "staff are told before they cut an offcut that's been reserved again for ot
     counter.click("Mark as cut")
     counter.click("Yes, mark it as cut")
     held = ann.send(Server.reservations.one(1))
-    expect held.is_cut and held.ticket.layout.pieces().map(piece => piece.length) == [380, 380]
+    expect held.stage is :cut
+      and held.ticket.layout.pieces().map(piece => piece.length) == [380, 380]
 
     correct_offcut(staff, 1, note: "$30", rack: "B2")
     wait(5s)
@@ -113,7 +112,7 @@ test "if Back shows one customer's reservation and then another's, the mark is r
     press(counter, :cut)
     expect says_changed(counter) and is_untouched(bo)
     press(counter, :cut)
-    expect bo.send(Server.reservations.one(1)).is_cut
+    expect bo.send(Server.reservations.one(1)).stage is :cut
   })
 }
 

@@ -4,6 +4,7 @@ import server/backend { Now, Staff, Tx, User }
 import server/private_rows { Private }
 import ../share/piece { Piece }
 import ../share/sheet { Sheet }
+import ../share/stage { Stage }
 import ./access
 import ./old_notes
 import ./releasing
@@ -20,7 +21,7 @@ pub data Order {
   rack: Text,
   pieces: Int,
   reserved_at: Moment,
-  is_cut: Bool,
+  stage: Stage,
   needs_thinner_blade: Bool,
 }
 
@@ -38,7 +39,7 @@ export query waiting(user: User, db: State) -> List<Order> {
       rack: details.rack else "",
       pieces: details.ticket.layout.placements.size,
       reserved_at: details.ticket.reserved_at,
-      is_cut: details.is_cut,
+      stage: details.stage,
       needs_thinner_blade: details.wider_blade is not none,
     }
   })

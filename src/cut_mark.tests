@@ -28,7 +28,7 @@ test "once staff confirm the mark, every screen says Cut, and none offers Releas
     counter.click("Mark as cut")
     expect counter.count(css("dialog .warning")) == 0
     counter.click("Cancel")
-    expect not ann.send(Server.reservations.one(1)).is_cut
+    expect ann.send(Server.reservations.one(1)).stage is :reserved
 
     counter.click("Mark as cut")
     counter.click("Yes, mark it as cut")
@@ -127,7 +127,7 @@ test "a mark that was meant for one reservation doesn't land on the next" {
     next = if each(true, false) { bo } else { ann }
     reserve_as_offered(next, save_shelves(next, 2), 1)
     expect staff.send(late) fails e and e.code == "changed_elsewhere"
-    expect not next.send(Server.reservations.one(1)).is_cut
+    expect next.send(Server.reservations.one(1)).stage is :reserved
     next.send(releasing_offcut(next, 1))
   })
 }

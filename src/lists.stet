@@ -3,6 +3,7 @@ import calls { Edit, Seen }
 import server/backend { Tx, User }
 import ../share/cutting_list { CuttingList, Line, ListName, copies }
 import ../share/piece { Piece }
+import ../share/stage { Stage }
 import ./access
 import ./state { State }
 
@@ -99,9 +100,8 @@ export mutation delete(user: User, edit db: State, seen: Seen<OwnList>) {
       }
     }
 
-    if reservation.collected_at is none {
-      way_out = if reservation.is_cut { "Collect" } else { "Release" }
-      fail calls.invalid("Offcut #{number} is reserved for this list. {way_out} it first.")
+    if way_out(reservation.stage()) is some(verb) {
+      fail calls.invalid("Offcut #{number} is reserved for this list. {verb} it first.")
     }
 
     spec earlier = db
@@ -111,4 +111,11 @@ export mutation delete(user: User, edit db: State, seen: Seen<OwnList>) {
 
   db.lists.remove((user.id, id))
   db.release_counts.remove((user.id, id))
+}
+
+// What has to be done with an offcut before its list can be deleted.
+table way_out(stage: Stage) -> Str? {
+  :reserved     => "Release"
+  :cut          => "Collect"
+  :collected(_) => none
 }

@@ -29,7 +29,7 @@ pub fn keep_note(edit db: State, user: User, number: Int) {
 
   if not db.reservations.has(number) { return }
   (customer_id, saved) = access.reservation(db, user, number)
-  if saved.note is not none or saved.collected_at is not none { return }
+  if saved.note is not none or saved.stage() is :collected(_) { return }
 
   db.reservations.put(number, Private(customer_id, with_own_note(db, number, saved)))
   proof state.one_row_moves_the_tally(old db, db, number)

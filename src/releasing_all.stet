@@ -2,12 +2,10 @@
 import calls { Seen }
 import server/backend { Tx, User }
 import ../share/piece { Piece }
+import ../share/stage { Stage }
 import ./access
 import ./releasing
-import ./state { Reservation, State }
-
-// Only an offcut that's just `reserved` can go back on the board.
-pub type Stage = reserved | cut | collected
+import ./state { State }
 
 // `id` is the reservation's.
 pub data Holding { number: Int, id: Text, stage: Stage }
@@ -22,13 +20,8 @@ export query holdings(user: User, db: State, list_id: Text) -> Holdings {
 
   _ = access.list(db, user, list_id)
   offcuts = access.reservations_for(db, user, list_id)
-    .map(((number, held)) => Holding { number, id: held.id, stage: stage_of(held) })
+    .map(((number, held)) => Holding { number, id: held.id, stage: held.stage() })
   Holdings { list_id, offcuts, release_count: access.release_count(db, user, list_id) }
-}
-
-fn stage_of(held: Reservation) -> Stage {
-  if held.collected_at is not none { return :collected }
-  if held.is_cut { :cut } else { :reserved }
 }
 
 // They have just that list's reservations, each as it is now, and have missed no release from it.
@@ -38,8 +31,7 @@ spec fn is_up_to_date(db: State, key: (Text, Text), shown: Holdings) -> Bool {
     and every offcut in shown.offcuts {
       db.reservation_at(offcut.number) is some(held)
         and held.id == offcut.id
-        and (offcut.stage is :collected) == (held.collected_at is not none)
-        and (offcut.stage is :reserved) == (held.collected_at is none and not held.is_cut)
+        and held.is_at(offcut.stage)
     }
 }
 

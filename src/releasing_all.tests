@@ -17,7 +17,7 @@ with scenarios
 
 fn stages(customer: TestClient, list_id: Str) -> List<Text> {
   customer.send(Server.releasing_all.holdings(list_id)).offcuts
-    .map(offcut => "#{offcut.number} {offcut.stage.name}")
+    .map(offcut => "#{offcut.number} {offcut.stage.label()}")
 }
 
 test "a list's holdings are its own offcuts, each at its stage, and only its owner sees them" {
@@ -26,7 +26,7 @@ test "a list's holdings are its own offcuts, each at its stage, and only its own
     reserve_as_offered(ann, mdf_list(ann, 400, 300, 1), 4)
     for number in [1, 3] { staff.send(marking_cut(staff, number)) }
     staff.send(collecting(staff, 3))
-    expect stages(ann, id) == ["#1 cut", "#2 reserved", "#3 collected"]
+    expect stages(ann, id) == ["#1 Cut", "#2 Reserved", "#3 Collected"]
     for outsider in [staff, joined("bo")] {
       expect stages(outsider, id) fails e and e.kind is :not_found
     }
@@ -133,7 +133,7 @@ test "if Release all and a cut mark come at once, just one of them happens" {
       if wins_race(by_ann, by_staff) {
         expect free_numbers(ann) == [4, 3, 2, 1]
       } else {
-        expect stages(ann, id) == ["#1 reserved", "#2 reserved", "#3 cut"]
+        expect stages(ann, id) == ["#1 Reserved", "#2 Reserved", "#3 Cut"]
       }
     })
   })

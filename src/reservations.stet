@@ -1,6 +1,7 @@
 // What a customer and the staff are told about a reservation.
 import server/backend { User }
 import ../share/layout { Layout }
+import ../share/stage { Stage }
 import ./access
 import ./account
 import ./roles { Role }
@@ -20,8 +21,7 @@ pub data ListLink { id: Text, name: Text }
 pub data TicketDetails {
   ticket: Ticket,
   customer_id: Text,
-  collected_at: Moment?,
-  is_cut: Bool,
+  stage: Stage,
   note: Text,
   note_now: Text?,
   rack: Text?,
@@ -45,8 +45,7 @@ export query one(user: User, db: State, number: Int) -> TicketDetails {
       and result.ticket.id == held.id
       and result.customer_id == owner
       and result.ticket.layout == held.layout
-      and result.collected_at == held.collected_at
-      and result.is_cut == held.is_cut
+      and held.is_at(result.stage)
   }
 
   claim if succeeds {
@@ -55,21 +54,21 @@ export query one(user: User, db: State, number: Int) -> TicketDetails {
       and result.note_now == (if in_yard == result.note { none } else { in_yard })
   }
 
-  claim if succeeds and result.is_cut { result.wider_blade is none }
+  claim if succeeds and result.stage is not :reserved { result.wider_blade is none }
 
   claim if succeeds and user.role < Role.staff.rank() { result.rack is none }
   claim if succeeds and owner != user.id { result.own_list is none }
 
   (customer_id, saved) = access.reservation(db, user, number)
-  Reservation { id, list_id, layout, reserved_at, collected_at, is_cut, note: kept } = saved
+  Reservation { id, list_id, layout, reserved_at, note: kept, .. } = saved
+  stage = saved.stage()
   offcut = db.offcuts.get(number)?.details
   note = kept else (offcut?.note else "")
   suits_the_saw = (Layout { ..layout, blade: db.blade }).is_sound()
   TicketDetails {
     ticket: Ticket { number, id, customer: account.name_of(db, customer_id), layout, reserved_at },
     customer_id,
-    collected_at,
-    is_cut,
+    stage,
     note,
     note_now: if offcut?.note != note { offcut?.note } else { none },
     rack: if access.is_staff(user) { offcut?.rack } else { none },
@@ -78,11 +77,7 @@ export query one(user: User, db: State, number: Int) -> TicketDetails {
     } else {
       none
     },
-    wider_blade: if collected_at is none and not is_cut and not suits_the_saw {
-      db.blade
-    } else {
-      none
-    },
+    wider_blade: if stage is :reserved and not suits_the_saw { db.blade } else { none },
   }
 }
 

@@ -11,6 +11,7 @@ import ../share/cutting_list { CuttingList, copies }
 import ../share/layout { BladeWidth, Layout }
 import ../share/piece { Piece }
 import ../share/sheet { Sheet }
+import ../share/stage { Stage }
 import ./roles { Role }
 
 // A form shows the message that follows each `where`.
@@ -38,6 +39,12 @@ pub data Reservation {
   is_cut: Bool = false,
   note: Note? = none,
 } where layout.is_sound()
+
+// Apart from the rules and the index, code reads `collected_at` and `is_cut` through this.
+pub fn Reservation.stage(self) -> Stage {
+  if @collected_at is some(at) { return :collected(at) }
+  if @is_cut { :cut } else { :reserved }
+}
 
 // The most offcuts that someone may reserve and not yet have collected.
 pub const max_held = 10

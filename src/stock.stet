@@ -2,6 +2,7 @@
 import calls { Edit, Seen }
 import server/backend { Now, Staff, User }
 import ../share/layout { BladeWidth }
+import ../share/stage { Stage }
 import ./access
 import ./old_notes
 import ./state { Offcut, State }
@@ -9,21 +10,15 @@ import ./ticket_checks
 
 pub type OffcutDetails = state.OffcutDetails
 
-pub data StockItem {
-  key number: Int,
-  details: OffcutDetails,
-  posted_at: Moment,
-  is_reserved: Bool,
-  is_cut: Bool,
-}
+// `stage` is none while the offcut is free.
+pub data StockItem { key number: Int, details: OffcutDetails, posted_at: Moment, stage: Stage? }
 
 fn shown(db: State, staff: Staff, number: Int, offcut: Offcut) -> StockItem {
   StockItem {
     number,
     details: offcut.details,
     posted_at: offcut.posted_at,
-    is_reserved: db.reservations.has(number),
-    is_cut: access.is_cut(db, User.of_staff(staff), number),
+    stage: access.stage(db, User.of_staff(staff), number),
   }
 }
 

@@ -15,6 +15,14 @@ pub spec fn State.agreed_note(self, number: Int) -> Text? {
   some(@offcuts.row(number)?.details.note else "")
 }
 
+pub spec fn Reservation.is_at(self, stage: Stage) -> Bool {
+  match stage {
+    :reserved => @collected_at is none and not @is_cut
+    :cut => @collected_at is none and @is_cut
+    :collected(at) => @collected_at == at
+  }
+}
+
 pub spec fn is_for(stored: Private<Reservation>, key: (Text, Text)) -> Bool {
   stored.owner == key.0 and opened(stored).list_id == key.1
 }

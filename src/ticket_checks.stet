@@ -9,7 +9,7 @@ import ./state { State }
 pub spec fn is_waiting(db: State, user: User, ticket: Ticket) -> Bool {
   reservations.one(user, db, ticket.number) returns shown
     and shown.ticket == ticket
-    and shown.collected_at is none
+    and shown.stage is not :collected(_)
 }
 
 pub spec fn is_waiting_uncut(db: State, user: User, ticket: Ticket) -> Bool {
@@ -20,7 +20,7 @@ pub spec fn is_waiting_uncut(db: State, user: User, ticket: Ticket) -> Bool {
 pub fn check_still_waiting(db: State, user: User, seen: Seen<Ticket>) {
   current = reservations.one(user, db, seen.value.number)
   seen.check_unchanged(current.ticket)
-  if current.collected_at is not none {
+  if current.stage is :collected(_) {
     fail calls.invalid("Offcut #{current.ticket.number} has already been collected.")
   }
 }
@@ -32,7 +32,7 @@ pub fn check_waiting_uncut(db: State, user: User, seen: Seen<Ticket>) {
 }
 
 pub fn check_uncut(db: State, user: User, number: Int) {
-  if access.is_cut(db, user, number) {
+  if access.stage(db, user, number) == :cut {
     fail calls.invalid("Offcut #{number} has already been cut.")
   }
 }

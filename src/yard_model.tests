@@ -92,6 +92,11 @@ data Hold {
   is_collected: Bool = false,
 }
 
+// What the screens should call it.
+fn Hold.status(self) -> Str {
+  if @is_collected { "Collected" } else if @is_cut { "Cut" } else { "Reserved" }
+}
+
 // `seen` is the layout and note that are still on the customer's screen, for one offcut, and
 // `open_plan` is the plan that's still on another. `question` is the call that an open "Release
 // all" would make, and `is_outdated` says that something has happened to the list's offcuts since.
@@ -492,14 +497,14 @@ fn Yard.check_reservations(self, person: Person) {
   expect free_numbers(client) == free[..min(12, free.size)]
 
   own = client.send(Server.reservations.mine()).sorted_by(it => it.ticket.number)
-  expect own.map(it => (it.ticket.number, it.ticket.layout, it.collected_at is not none))
+  expect own.map(it => (it.ticket.number, it.ticket.layout, it.stage.label()))
     == @holds.keys()
       .sorted()
       .filter(number => @holds[number].project.owner == person)
-      .map(number => (number, @holds[number].layout, @holds[number].is_collected))
+      .map(number => (number, @holds[number].layout, @holds[number].status()))
   for details in own {
     (hold, note_now) = (@holds[details.ticket.number], @notes[details.ticket.number])
-    expect details.is_cut == hold.is_cut and details.note == hold.note
+    expect details.note == hold.note
     expect details.note_now
       == (if hold.is_collected or note_now == hold.note { none } else { some(note_now) })
   }
@@ -508,15 +513,15 @@ fn Yard.check_reservations(self, person: Person) {
     == @notices.filter(notice => notice.0 == person).map(notice => notice.1)
 
   if person is :sam {
-    expect client.send(Server.stock.list()).map(item => (item.number, item.is_cut))
-      == in_yard.map(number => (number, @holds.get(number)?.is_cut == true))
+    expect client.send(Server.stock.list()).map(item => (item.number, item.stage?.label()))
+      == in_yard.map(number => (number, @holds.get(number)?.status()))
     orders = client.send(Server.counter.waiting())
     expect orders.map(order => (order.number, order.customer)) == in_yard.filter_map(
       number => some((number, "{(try @holds.get(number)).project.owner.name}"))
     )
 
     addresses = client.send(Server.counter.addresses())
-    expect orders.all(order => order.is_cut == @holds[order.number].is_cut)
+    expect orders.all(order => order.stage.label() == @holds[order.number].status())
     expect orders.all(order => addresses.get(order.customer_id) == "{order.customer}@example.com")
   }
 }

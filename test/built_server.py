@@ -34,6 +34,12 @@ class Client:
         return result
 
 
+def stage_of(record):
+    """Gives the name of its stage. One that has a time is sent as an object with that one key."""
+    stage = record["stage"]
+    return stage if isinstance(stage, str) else next(iter(stage))
+
+
 def sign_in():
     for _ in range(300):
         try:

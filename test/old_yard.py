@@ -6,7 +6,7 @@ reserved #1 to #13 for one list of 14 tiles, and has collected #1."""
 import pathlib
 import tarfile
 
-from built_server import running
+from built_server import running, stage_of
 
 
 def reservation(client, number):
@@ -40,11 +40,11 @@ with tarfile.open(pathlib.Path(__file__).with_name("old_yard.tar.gz")) as saved:
     saved.extractall()
 
 with running() as admin:
-    held = admin.call("reservations/mine")
-    assert len(held) == 13 and not any(details["is_cut"] for details in held)
+    held = {details["ticket"]["number"]: stage_of(details) for details in admin.call("reservations/mine")}
+    assert held == {1: "collected", **{number: "reserved" for number in range(2, 14)}}
     assert notes(admin, 1) == ("", None)
     assert all(notes(admin, number) == (f"${number}", None) for number in range(2, 14))
-    assert not any(item["is_cut"] for item in admin.call("stock/list"))
+    assert [item.get("stage") for item in admin.call("stock/list")] == ["reserved"] * 12 + [None]
 
     plan = admin.call("plans/for_list", list_id=admin.call("lists/mine")[0]["id"], left_out=[])
     assert plan["offcuts"] == [] and [line["reason"] for line in plan["missing"]] == ["over_limit"]
@@ -66,7 +66,7 @@ with running() as admin:
 
 with running() as admin:
     assert notes(admin, 2) == ("$2", "$200") and notes(admin, 3) == ("$3", None)
-    assert notes(admin, 5) == ("$5", "$50") and reservation(admin, 5)["is_cut"]
+    assert notes(admin, 5) == ("$5", "$50") and stage_of(reservation(admin, 5)) == "cut"
 
     # "Release all" leaves just the two that are collected and the one that's cut.
     list_id = admin.call("lists/mine")[0]["id"]

@@ -6,11 +6,11 @@ That program wrote uncounted_yard.tar.gz. The admin reserved #1 to #5 for a list
 import pathlib
 import tarfile
 
-from built_server import running
+from built_server import running, stage_of
 
 
 def stages(holdings):
-    return [(offcut["number"], offcut["stage"]) for offcut in holdings["offcuts"]]
+    return [(offcut["number"], stage_of(offcut)) for offcut in holdings["offcuts"]]
 
 
 with tarfile.open(pathlib.Path(__file__).with_name("uncounted_yard.tar.gz")) as saved:

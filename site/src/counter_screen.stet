@@ -23,10 +23,10 @@ data OrderRow {
 OrderRow is fields.Fields
 
 fn OrderRow.new(order: Order, email: Str) -> OrderRow {
-  Order { number, customer, sheet, rack, pieces, reserved_at, is_cut, needs_thinner_blade, .. } =
+  Order { number, customer, sheet, rack, pieces, reserved_at, stage, needs_thinner_blade, .. } =
     order
   (stock, size) = (sheet.stock.label(), sheet.size_label())
-  cut_mark = if is_cut { "Cut" } else { "" }
+  cut_mark = if stage is :cut { stage.label() } else { "" }
   warning = if needs_thinner_blade { "Blade has changed" } else { "" }
   OrderRow {
     number,

@@ -3,7 +3,8 @@ import calls { Seen }
 import widgets/dialog
 import widgets/toasts
 import ../../share/offcut_numbers { name_offcuts }
-import ../../src/releasing_all { Holdings, Stage }
+import ../../share/stage { Stage }
+import ../../src/releasing_all { Holdings }
 import ../../src/reservations { TicketDetails }
 import ./reservations_screen { TicketTile }
 

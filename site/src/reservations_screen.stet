@@ -35,13 +35,9 @@ pub view TicketTile(details: TicketDetails, is_sideways: Bool = false) {
     <div class="about">
       <div class="row">
         <h3><a class="covers-tile" href="/reservations/{@number}">"Offcut #{@number}"</a></h3>
-        if details.collected_at is none {
-          <span class="badge primary end">
-            if details.is_cut { "Cut" } else { "Reserved" }
-          </span>
-        } else {
-          <span class="badge end">"Collected"</span>
-        }
+        <span class="badge end" class.primary={details.stage is not :collected(_)}>
+          {details.stage.label()}
+        </span>
       </div>
       <p class="muted">{@layout.sheet.size_label()}</p>
       <p class="muted">{@layout.sheet.stock.label()}</p>

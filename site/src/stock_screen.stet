@@ -59,7 +59,7 @@ fn StockRow.new(item: StockItem) -> StockRow {
     width: sheet.width,
     grain: sheet.grain?.label else "None",
     rack: item.details.rack,
-    status: if item.is_cut { "Cut" } else if item.is_reserved { "Reserved" } else { "Free" },
+    status: item.stage?.label() else "Free",
     posted_at: item.posted_at,
   }
 }
@@ -110,7 +110,7 @@ view StockButtons(item: StockItem, on.correct) {
     <IconButton
       icon={icons.trash_2}
       label="Remove #{item.number}"
-      disabled={item.is_reserved and not item.is_cut}
+      disabled={item.stage == :reserved}
       on.click={
         question = "Take offcut #{item.number} off the board?"
         if await dialog.confirm(question, accept: "Remove it", is_destructive: true) {

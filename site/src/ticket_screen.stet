@@ -84,12 +84,16 @@ view Facts(details: TicketDetails, is_at_counter: Bool) {
     <dd>"{details.ticket.layout.placements.size}"</dd>
     <dt>"Reserved"</dt>
     <dd><RelativeTime at={details.ticket.reserved_at} is_past={true}/></dd>
-    if details.collected_at is some(collected_at) {
-      <dt>"Collected"</dt>
-      <dd><RelativeTime at={collected_at} is_past={true}/></dd>
-    } else if details.is_cut {
-      <dt>"Status"</dt>
-      <dd><span class="badge primary">"Cut"</span></dd>
+    match details.stage {
+      :reserved => {}
+      :cut => {
+        <dt>"Status"</dt>
+        <dd><span class="badge primary">{details.stage.label()}</span></dd>
+      }
+      :collected(at) => {
+        <dt>{details.stage.label()}</dt>
+        <dd><RelativeTime at={at} is_past={true}/></dd>
+      }
     }
     if details.rack is some(rack) and not rack.is_blank() {
       <dt>"Rack"</dt>
@@ -108,12 +112,12 @@ view Address(customer_id: Text) {
 view Outcome(details: TicketDetails, is_at_counter: Bool) {
   live ticket = details.ticket
 
-  if details.collected_at is not none {
+  if details.stage is :collected(_) {
     <p class="alert success">"This offcut has been collected."</p>
   } else {
     <div class="stack screen-only">
       if not is_at_counter and details.own_list is some(list) {
-        if details.is_cut {
+        if details.stage is :cut {
           <p class="alert success">
             "It's been cut for you, so it can't be released. Ask at the counter for #{@ticket.number}."
           </p>
@@ -124,9 +128,9 @@ view Outcome(details: TicketDetails, is_at_counter: Bool) {
           <CustomerRelease ticket={@ticket} list_id={list.id}/>
         }
       } else {
-        if not details.is_cut { <CutButton details={details}/> }
+        if details.stage is :reserved { <CutButton details={details}/> }
         <CollectButton ticket={@ticket}/>
-        if not details.is_cut { <StaffRelease ticket={@ticket}/> }
+        if details.stage is :reserved { <StaffRelease ticket={@ticket}/> }
         <RemoveButton ticket={@ticket}/>
       }
     </div>
