@@ -9,10 +9,10 @@ import ../share/cutting_list { CuttingList }
 import ../share/material { Material }
 import ./board
 import ./counter
+import ./holdings
 import ./lists
 import ./matches
 import ./plans
-import ./releasing_all
 import ./reservations
 import ./roles { Role }
 import ./state { Reservation, State }
@@ -44,7 +44,7 @@ pub fn lists_are_hidden(
   on_ranking = agree(db, other, it => matches.ranked(user, it, list_id, page))
   on_offer = agree(db, other, it => matches.offer(user, it, list_id, number))
   on_plan = agree(db, other, it => plans.for_list(user, it, list_id, left_out))
-  on_holdings = agree(db, other, it => releasing_all.holdings(user, it, list_id))
+  on_holdings = agree(db, other, it => holdings.for_list(user, it, list_id))
   on_ticket = agree(db, other, it => reservations.one(user, it, number))
   on_tickets = agree(db, other, it => reservations.mine(user, it))
   at_counter = agree(db, other, it => counter.waiting(user, it))

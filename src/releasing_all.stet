@@ -2,38 +2,9 @@
 import calls { Seen }
 import server/backend { Tx, User }
 import ../share/piece { Piece }
-import ../share/stage { Stage }
-import ./access
+import ./holdings { Holdings, is_up_to_date }
 import ./releasing
 import ./state { State }
-
-// `id` is the reservation's.
-pub data Holding { number: Int, id: Text, stage: Stage }
-
-// All that "Release all" depends on, and nothing else, so a new note or name stops nothing.
-pub data Holdings { key list_id: Text, offcuts: List<Holding>, release_count: Int }
-
-export query holdings(user: User, db: State, list_id: Text) -> Holdings {
-  spec key = (user.id, list_id)
-  claim succeeds == (db.lists.row(key)?.owner == user.id)
-  claim if succeeds { result.list_id == list_id and is_up_to_date(db, key, result) }
-
-  _ = access.list(db, user, list_id)
-  offcuts = access.reservations_for(db, user, list_id)
-    .map(((number, held)) => Holding { number, id: held.id, stage: held.stage() })
-  Holdings { list_id, offcuts, release_count: access.release_count(db, user, list_id) }
-}
-
-// They have just that list's reservations, each as it is now, and have missed no release from it.
-spec fn is_up_to_date(db: State, key: (Text, Text), shown: Holdings) -> Bool {
-  shown.release_count == db.releases_from(key)
-    and db.are_reserved_for(shown.offcuts.map(offcut => offcut.number), key)
-    and every offcut in shown.offcuts {
-      db.reservation_at(offcut.number) is some(held)
-        and held.id == offcut.id
-        and held.is_at(offcut.stage)
-    }
-}
 
 // The question names the offcuts that are `reserved` in `seen`. This is one change, so all of them
 // are released or none.
@@ -43,7 +14,7 @@ export mutation release(user: User, edit db: State, edit tx: Tx, seen: Seen<Hold
 
   // It's accepted just when the list is theirs, its offcuts are as they saw, and some were named.
   claim succeeds
-    == (holdings(user, old db, seen.value.list_id) returns now
+    == (holdings.current(user, old db, seen.value.list_id) returns now
       and now == seen.value
       and not named.is_empty())
   claim if succeeds { is_up_to_date(old db, key, seen.value) }
@@ -59,7 +30,7 @@ export mutation release(user: User, edit db: State, edit tx: Tx, seen: Seen<Hold
 
   claim if (old db).is_valid() { db.is_valid() }
 
-  current = holdings(user, db, seen.value.list_id)
+  current = holdings.current(user, db, seen.value.list_id)
   seen.check_unchanged(
     current,
     message: "Your offcuts for this list have changed. Please look again.",

@@ -1,6 +1,7 @@
 // "Release all", by calling the server directly, as anyone could.
 import server/scenarios { TestClient, kill, start }
 import ./account { joined }
+import ./holdings { Holding }
 import ./main { play }
 import ./release_notices
 import ./stock
@@ -8,7 +9,7 @@ import ./helpers/actions {
   collecting, marking_cut, releasing_list, releasing_offcut, removing, reserve_as_offered,
   reserving_plan,
 }
-import ./helpers/answers { free_numbers, held, held_numbers, outline, still_needed }
+import ./helpers/answers { free_numbers, held, held_numbers, holdings_of, outline, still_needed }
 import ./helpers/mdf_jobs { hold_others, mdf_list, reserved_six_shelf_job, six_shelf_job }
 import ./helpers/races { wins_race }
 import ./helpers/refusals { offcuts_changed }
@@ -16,8 +17,7 @@ import ./helpers/refusals { offcuts_changed }
 with scenarios
 
 fn stages(customer: TestClient, list_id: Str) -> List<Text> {
-  customer.send(Server.releasing_all.holdings(list_id)).offcuts
-    .map(offcut => "#{offcut.number} {offcut.stage.label()}")
+  holdings_of(customer, list_id).offcuts.map(offcut => "#{offcut.number} {offcut.stage.label()}")
 }
 
 test "a list's holdings are its own offcuts, each at its stage, and only its owner sees them" {
@@ -42,8 +42,8 @@ test "each kind of release is counted, on just the list that the offcut left" {
     staff.send(removing(staff, 3))
     kill()
     start([])
-    expect ann.send(Server.releasing_all.holdings(id)).release_count == 3
-    expect ann.send(Server.releasing_all.holdings(other_id)).release_count == 0
+    expect holdings_of(ann, id).release_count == 3
+    expect holdings_of(ann, other_id).release_count == 0
   })
 }
 
@@ -76,7 +76,7 @@ test "neither another customer nor the staff can release all of a list" {
   play(() => {
     (staff, ann, id) = reserved_six_shelf_job()
     outsider = if each(true, false) { staff } else { joined("bo") }
-    seen = ann.send(Server.releasing_all.holdings(id))
+    seen = holdings_of(ann, id)
     expect outsider.send(Server.releasing_all.release(Seen.of(seen))) fails e
       and e.message.starts_with("You have no such list.")
 
@@ -91,7 +91,7 @@ test "a request made by hand can't release a cut or collected offcut, or leave o
   play(() => {
     (staff, ann, id) = reserved_six_shelf_job()
     staff.send(if each(true, false) { marking_cut(staff, 3) } else { collecting(staff, 3) })
-    seen = ann.send(Server.releasing_all.holdings(id))
+    seen = holdings_of(ann, id)
     all_reserved = seen.offcuts.map(offcut => Holding { ..offcut, stage: :reserved })
     for offcuts in [all_reserved, seen.offcuts[1..], seen.offcuts + seen.offcuts] {
       forged = Server.releasing_all.release(Seen.of(Holdings { ..seen, offcuts }))

@@ -81,8 +81,11 @@ export query one(user: User, db: State, number: Int) -> TicketDetails {
   }
 }
 
-// Gives the newest first.
 export query mine(user: User, db: State) -> List<TicketDetails> {
-  held = access.reserved_numbers(db, user).map(number => one(user, db, number))
+  newest_first(user, db, access.reserved_numbers(db, user))
+}
+
+pub fn newest_first(user: User, db: State, numbers: [Int]) -> List<TicketDetails> {
+  held = numbers.map(number => one(user, db, number))
   held.sorted_by(details => details.ticket.reserved_at).reversed()
 }

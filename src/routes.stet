@@ -6,6 +6,7 @@ import ./account_mail
 import ./board
 import ./counter
 import ./hints
+import ./holdings
 import ./lists
 import ./matches
 import ./people
@@ -34,6 +35,7 @@ pub fn add(edit router: backend.Router) {
   board.add_routes(edit router)
   counter.add_routes(edit router)
   hints.add_routes(edit router)
+  holdings.add_routes(edit router)
   lists.add_routes(edit router)
   matches.add_routes(edit router)
   people.add_routes(edit router)

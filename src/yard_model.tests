@@ -13,6 +13,7 @@ import ../share/sheet { Length, Sheet }
 import ./account { joined, signed_in }
 import ./counter
 import ./hints
+import ./holdings
 import ./lists
 import ./main { play }
 import ./matches
@@ -455,6 +456,9 @@ fn Yard.check_list(self, project: Project) {
   (customer, job) = (@client(project.owner), @jobs[Int(project)])
   expect customer.send(Server.lists.one(job.id)).lines.map(own => (own.line, own.needed))
     == job.lines.map(line => (line, line.quantity - @taken(project, line.piece)))
+
+  expect customer.send(Server.holdings.for_list(job.id)).tickets
+    == customer.send(Server.reservations.mine()).filter(details => details.own_list?.id == job.id)
 
   ranking = @ranking(project)
   shown = customer.send(Server.matches.ranked(job.id, 1))

@@ -70,5 +70,5 @@ with running() as admin:
     assert largest["coverage"]["pieces"] == 199 and len(largest["offcuts"]) == 10
     admin.timed("reserving_all/reserve", list_id=list_id, seen=largest["offcuts"])
     assert len(admin.call("reservations/mine")) == 10
-    admin.timed("releasing_all/release", seen=admin.timed("releasing_all/holdings", list_id=list_id))
+    admin.timed("releasing_all/release", seen=admin.timed("holdings/for_list", list_id=list_id)["holdings"])
     assert admin.call("reservations/mine") == []

@@ -23,7 +23,7 @@ with running() as admin:
             admin.call("counter/mark_collected", seen=ticket)
     reserve_ten(admin, list_id)
 
-    seen = admin.timed("releasing_all/holdings", list_id=list_id)
+    seen = admin.timed("holdings/for_list", list_id=list_id)["holdings"]
     assert len(seen["offcuts"]) == 200
     admin.timed("releasing_all/release", seen=seen)
     assert sum(line["needed"] for line in admin.call("lists/one", id=list_id)["lines"]) == 10

@@ -70,5 +70,5 @@ with running() as admin:
 
     # "Release all" leaves just the two that are collected and the one that's cut.
     list_id = admin.call("lists/mine")[0]["id"]
-    admin.call("releasing_all/release", seen=admin.call("releasing_all/holdings", list_id=list_id))
+    admin.call("releasing_all/release", seen=admin.call("holdings/for_list", list_id=list_id)["holdings"])
     assert sorted(details["ticket"]["number"] for details in admin.call("reservations/mine")) == [1, 3, 5]

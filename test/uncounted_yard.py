@@ -18,12 +18,12 @@ with tarfile.open(pathlib.Path(__file__).with_name("uncounted_yard.tar.gz")) as 
 
 with running() as admin:
     list_id = admin.call("lists/mine")[0]["id"]
-    seen = admin.call("releasing_all/holdings", list_id=list_id)
+    seen = admin.call("holdings/for_list", list_id=list_id)["holdings"]
     assert stages(seen) == [(1, "collected"), (2, "cut"), (3, "reserved"), (4, "reserved")]
     admin.call("releasing_all/release", seen=seen)
 
 with running() as admin:
-    left = admin.call("releasing_all/holdings", list_id=list_id)
+    left = admin.call("holdings/for_list", list_id=list_id)["holdings"]
     assert stages(left) == [(1, "collected"), (2, "cut")] and left["release_count"] == 2
     assert admin.call("lists/one", id=list_id)["lines"][0]["needed"] == 3
     assert admin.call("board/browse", page=1)["postings"]["total"] == 3

@@ -4,13 +4,13 @@ import widgets/dialog
 import widgets/toasts
 import ../../share/offcut_numbers { name_offcuts }
 import ../../share/stage { Stage }
-import ../../src/releasing_all { Holdings }
-import ../../src/reservations { TicketDetails }
+import ../../src/holdings { Holdings, ListOffcuts }
+import ../../src/releasing_all
 import ./reservations_screen { TicketTile }
 
 // This is drawn even with no offcuts, and has its own dialog, so that an open question stays and
 // gets its answer though they've all gone.
-pub view HeldOffcuts(held: [TicketDetails], holdings: Holdings) {
+pub view HeldOffcuts(held: ListOffcuts) {
   // The holdings as they were at the press, so the server is sent just what the question named.
   var asking_about: Holdings? = none
 
@@ -24,17 +24,17 @@ pub view HeldOffcuts(held: [TicketDetails], holdings: Holdings) {
     toasts.show("Released {numbers_at(asked, :reserved).size.with_noun("offcut", "offcuts")}.")
   }
 
-  if not held.is_empty() {
+  if not held.tickets.is_empty() {
     <div class="row">
       <h2>"Your offcuts"</h2>
-      if not numbers_at(holdings, :reserved).is_empty() {
-        <button class="end" disabled={release_all.running} on.click={@asking_about = holdings}>
+      if not numbers_at(held.holdings, :reserved).is_empty() {
+        <button class="end" disabled={release_all.running} on.click={@asking_about = held.holdings}>
           "Release all"
         </button>
       }
     </div>
     <ul class="rows">
-      for details in held key details.ticket.number {
+      for details in held.tickets key details.ticket.number {
         <TicketTile details={details} is_sideways={true}/>
       }
     </ul>

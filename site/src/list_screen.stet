@@ -5,10 +5,9 @@ import icons { Icon }
 import router
 import widgets/dialog
 import widgets/menus
+import ../../src/holdings
 import ../../src/lists { OwnList }
 import ../../src/matches
-import ../../src/releasing_all
-import ../../src/reservations
 import ./frame { Shell }
 import ./held_offcuts { HeldOffcuts }
 import ./match_list { MatchList, NoMatches }
@@ -19,9 +18,7 @@ import ./piece_table { PieceTable }
 view ListScreen(id: Text, edit page: Int = 1) at "/lists/{id}" in Shell {
   live list = await Server.lists.one(id)
   live found = await Server.matches.ranked(id, @page)
-  live all_held = await Server.reservations.mine()
-  live held = @all_held.filter(details => details.own_list?.id == id)
-  live holdings = await Server.releasing_all.holdings(id)
+  live held = await Server.holdings.for_list(id)
 
   <title>{@list.name}</title>
   <header>
@@ -46,7 +43,7 @@ view ListScreen(id: Text, edit page: Int = 1) at "/lists/{id}" in Shell {
       <AddPieceForm list={@list}/>
     </div>
     <div class="stack">
-      <HeldOffcuts held={@held} holdings={@holdings}/>
+      <HeldOffcuts held={@held}/>
       <div class="row">
         <h2 id="matches">"Offcuts that fit"</h2>
         if @list.lines.any(own => own.needed > 0) {

@@ -14,7 +14,7 @@ import ../reserving
 import ../reserving_all
 import ../state { Note, OffcutDetails, Rack }
 import ../stock
-import ./answers { on_offer, planned }
+import ./answers { holdings_of, on_offer, planned }
 
 // Changes an offcut's note or rack, as its form would.
 pub fn correct_offcut(staff: TestClient, number: Int, note: Note? = none, rack: Rack? = none) {
@@ -56,7 +56,7 @@ pub fn releasing_offcut(viewer: TestClient, number: Int) -> ExportCall<()> {
 
 // The call that agreeing to "Release all" would make, if its question appeared now.
 pub fn releasing_list(customer: TestClient, list_id: Str) -> ExportCall<()> {
-  Server.releasing_all.release(Seen.of(customer.send(Server.releasing_all.holdings(list_id))))
+  Server.releasing_all.release(Seen.of(holdings_of(customer, list_id)))
 }
 
 pub fn marking_cut(viewer: TestClient, number: Int) -> ExportCall<()> {

@@ -2,6 +2,7 @@
 import server/scenarios { TestClient }
 import ../../share/layout { Layout }
 import ../board
+import ../holdings { Holdings }
 import ../lists
 import ../matches { Match }
 import ../planner { PlannedOffcut }
@@ -56,3 +57,7 @@ pub fn held(customer: TestClient) -> List<PlannedOffcut> {
 
 // The customer's offcuts for all of their lists, collected or not, lowest first.
 pub fn held_numbers(customer: TestClient) -> List<Int> { held(customer).map(it => it.number) }
+
+pub fn holdings_of(customer: TestClient, list_id: Str) -> Holdings {
+  customer.send(Server.holdings.for_list(list_id)).holdings
+}

@@ -8,13 +8,14 @@ import ../../share/samples { birch_sheet }
 import ../account { mailed_code }
 import ../board
 import ../counter
+import ../holdings { Holdings }
 import ../lists { OwnLine, OwnList }
 import ../people
 import ../pieces
 import ../planner { PlannedOffcut }
 import ../plans
 import ../releasing
-import ../releasing_all { Holdings }
+import ../releasing_all
 import ../reservations { Ticket }
 import ../reserving
 import ../reserving_all
