@@ -1,11 +1,11 @@
 // The offcuts that are reserved or collected for a list.
 import calls { Seen }
-import widgets/dialog
 import widgets/toasts
 import ../../share/offcut_numbers { name_offcuts }
 import ../../share/stage { Stage }
 import ../../src/holdings { Holdings, ListOffcuts }
 import ../../src/releasing_all
+import ./question { Question }
 import ./reservations_screen { TicketTile }
 
 // This is drawn even with no offcuts, and has its own dialog, so that an open question stays and
@@ -40,36 +40,37 @@ pub view HeldOffcuts(held: ListOffcuts) {
     </ul>
   }
   if @asking_about is some(asked) {
-    <Question asked={asked} on.agree={release_all(asked)} on.close={@asking_about = none}/>
+    <ReleaseAllQuestion
+      asked={asked}
+      on.agree={release_all(asked)}
+      on.close={@asking_about = none}
+    />
   }
 }
 
-view Question(asked: Holdings, on.agree, on.close) {
+view ReleaseAllQuestion(asked: Holdings, on.agree, on.close) {
   live named = numbers_at(asked, :reserved)
   live cut = numbers_at(asked, :cut)
-  live question = "Release {name_offcuts(@named)}?"
   live them = if @named.size == 1 { "it" } else { "them" }
 
-  <dialog.Dialog aria-label={@question} on.close={on.close()}>
-    <form on.submit={on.agree()}>
-      <h2>{@question}</h2>
-      <p class="muted">
-        if @named.size == 1 {
-          "Its pieces go back on your list, and anyone can then reserve it."
-        } else {
-          "Their pieces go back on your list, and anyone can then reserve these offcuts."
-        }
-        if not @cut.is_empty() {
-          verb = if @cut.size == 1 { "has" } else { "have" }
-          " You keep {name_offcuts(@cut)}, which {verb} already been cut."
-        }
-      </p>
-      <footer>
-        <button type="button" on.click={on.close()}>"Cancel"</button>
-        <button class="primary">"Release {@them}"</button>
-      </footer>
-    </form>
-  </dialog.Dialog>
+  <Question
+    title="Release {name_offcuts(@named)}?"
+    accept="Release {@them}"
+    on.submit={on.agree()}
+    on.close={on.close()}
+  >
+    <p class="muted">
+      if @named.size == 1 {
+        "Its pieces go back on your list, and anyone can then reserve it."
+      } else {
+        "Their pieces go back on your list, and anyone can then reserve these offcuts."
+      }
+      if not @cut.is_empty() {
+        verb = if @cut.size == 1 { "has" } else { "have" }
+        " You keep {name_offcuts(@cut)}, which {verb} already been cut."
+      }
+    </p>
+  </Question>
 }
 
 fn numbers_at(holdings: Holdings, stage: Stage) -> List<Int> {

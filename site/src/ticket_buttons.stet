@@ -7,6 +7,7 @@ import ../../src/releasing
 import ../../src/reservations { Ticket, TicketDetails }
 import ../../src/state { Note }
 import ./parts { Field }
+import ./question { Question }
 import ./watching { decide_on_ticket }
 
 pub view CustomerRelease(ticket: Ticket, list_id: Text) {
@@ -29,6 +30,8 @@ pub view CustomerRelease(ticket: Ticket, list_id: Text) {
 }
 
 pub view StaffRelease(ticket: Ticket) {
+  // A flag, so that the question and its reason stay if another reservation takes this one's place.
+  // The answer is then refused once, and at worst it frees an offcut that can be reserved again.
   var is_asking = false
 
   fn release(reason: Note) {
@@ -39,24 +42,18 @@ pub view StaffRelease(ticket: Ticket) {
 
   <button on.click={@is_asking = true}>"Release"</button>
   if @is_asking {
-    <dialog.Dialog aria-label="Release offcut #{ticket.number}?" on.close={@is_asking = false}>
-      <form on.submit={await release(form)}>
-        <h2>"Release offcut #{ticket.number}?"</h2>
-        <p class="muted">"It goes back on the board, and {ticket.customer} is told."</p>
-        <Field label="Reason to give them" name="reason" placeholder="Optional" autofocus/>
-        <footer>
-          <button type="button" on.click={@is_asking = false}>"Cancel"</button>
-          <button class="primary">"Release it"</button>
-        </footer>
-      </form>
-    </dialog.Dialog>
+    <ReasonQuestion
+      title="Release offcut #{ticket.number}?"
+      detail="It goes back on the board, and {ticket.customer} is told."
+      accept="Release it"
+      on.agree={await release(value)}
+      on.close={@is_asking = false}
+    />
   }
 }
 
 pub view RemoveButton(ticket: Ticket) {
-  live question = "Release and remove offcut #{ticket.number}?"
-
-  // The ticket's id, so that the question goes if another reservation takes its place.
+  // The ticket's id, since this can't be undone. The question goes if another takes its place.
   var asking_about: Text? = none
 
   fn remove(reason: Note) {
@@ -67,20 +64,39 @@ pub view RemoveButton(ticket: Ticket) {
 
   <button on.click={@asking_about = ticket.id}>"Release and remove"</button>
   if @asking_about == ticket.id {
-    <dialog.Dialog aria-label={@question} on.close={@asking_about = none}>
-      <form on.submit={await remove(form)}>
-        <h2>{@question}</h2>
-        <p class="muted">
-          "It leaves the yard for good. Its pieces go back on the list, and {ticket.customer} is told."
-        </p>
-        <Field label="Reason to give them" name="reason" placeholder="Optional" autofocus/>
-        <footer>
-          <button type="button" on.click={@asking_about = none}>"Cancel"</button>
-          <button class="danger">"Release and remove it"</button>
-        </footer>
-      </form>
-    </dialog.Dialog>
+    <ReasonQuestion
+      title="Release and remove offcut #{ticket.number}?"
+      detail="It leaves the yard for good. Its pieces go back on the list, and {ticket.customer} is told."
+      accept="Release and remove it"
+      is_destructive={true}
+      on.agree={await remove(value)}
+      on.close={@asking_about = none}
+    />
   }
+}
+
+// Its answer is the reason to give the customer.
+view ReasonQuestion(
+  title: Str,
+  detail: Str,
+  accept: Str,
+  is_destructive: Bool = false,
+  on.agree: Note,
+  on.close,
+) {
+  fn agree(reason: Note) { await on.agree(reason) }
+
+  // allow(unchecked-edit): The reason starts out empty, and replaces nothing.
+  <Question
+    title={title}
+    accept={accept}
+    is_destructive={is_destructive}
+    on.submit={await agree(form)}
+    on.close={on.close()}
+  >
+    <p class="muted">{detail}</p>
+    <Field label="Reason to give them" name="reason" placeholder="Optional" autofocus/>
+  </Question>
 }
 
 pub view BladeWarning(details: TicketDetails) {
@@ -91,11 +107,11 @@ pub view BladeWarning(details: TicketDetails) {
   }
 }
 
-// This draws its own dialog, so that the warning appears even if the blade changes while it's open.
+// The warning appears even if the blade changes while the question is open.
 pub view CutButton(details: TicketDetails) {
   live ticket = details.ticket
 
-  // The ticket's id, so that the question goes if another reservation takes its place.
+  // The ticket's id, since this can't be undone. The question goes if another takes its place.
   var asking_about: Text? = none
 
   fn mark_cut() {
@@ -110,22 +126,17 @@ pub view CutButton(details: TicketDetails) {
 
   <button on.click={@asking_about = @ticket.id}>"Mark as cut"</button>
   if @asking_about == @ticket.id {
-    <dialog.Dialog
-      aria-label="Mark offcut #{@ticket.number} as cut?"
+    <Question
+      title="Mark offcut #{@ticket.number} as cut?"
+      accept="Yes, mark it as cut"
+      on.submit={await mark_cut()}
       on.close={@asking_about = none}
     >
-      <form on.submit={await mark_cut()}>
-        <h2>"Mark offcut #{@ticket.number} as cut?"</h2>
-        <p class="muted">
-          "Do this before sawing it for {@ticket.customer}. It can't be undone, and the offcut can never go back on the board."
-        </p>
-        <BladeWarning details={details}/>
-        <footer>
-          <button type="button" on.click={@asking_about = none}>"Cancel"</button>
-          <button class="primary">"Yes, mark it as cut"</button>
-        </footer>
-      </form>
-    </dialog.Dialog>
+      <p class="muted">
+        "Do this before sawing it for {@ticket.customer}. It can't be undone, and the offcut can never go back on the board."
+      </p>
+      <BladeWarning details={details}/>
+    </Question>
   }
 }
 
