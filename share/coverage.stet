@@ -16,11 +16,7 @@ pub fn Coverage.new(layout: Layout, needed: [Piece]) -> Coverage {
 
   claim result.pieces == layout.placements.size and result.needed_pieces == needed.size
 
-  Coverage {
-    pieces: layout.placements.size,
-    needed_pieces: needed.size,
-    percent: percent_of(layout.covered_area(), needed.sum(piece => piece.area())),
-  }
+  of_totals(layout.placements.size, layout.covered_area(), needed)
 }
 
 // The share is rounded down once, and not for each layout.
@@ -34,12 +30,13 @@ pub fn Coverage.of_all(layouts: [Layout], needed: [Piece]) -> Coverage {
   claim result.pieces == layouts.sum(layout => layout.placements.size)
     and result.needed_pieces == needed.size
 
-  covered_area = layouts.sum(layout => layout.covered_area())
-  Coverage {
-    pieces: layouts.sum(layout => layout.placements.size),
-    needed_pieces: needed.size,
-    percent: percent_of(covered_area, needed.sum(piece => piece.area())),
-  }
+  pieces = layouts.sum(layout => layout.placements.size)
+  of_totals(pieces, layouts.sum(layout => layout.covered_area()), needed)
+}
+
+fn of_totals(pieces: Int, covered_area: Int, needed: [Piece]) -> Coverage {
+  percent = percent_of(covered_area, needed.sum(piece => piece.area()))
+  Coverage { pieces, needed_pieces: needed.size, percent }
 }
 
 fn percent_of(part: Int, whole: Int) -> Int {

@@ -1,5 +1,6 @@
 // Chooses the offcuts for a whole list, and says why any piece is missing.
 import ../share/cutting_list { copies, take_off }
+import ../share/holding_limit { max_held }
 import ../share/layout { BladeWidth, Layout, could_hold }
 import ../share/packing { fits_alone, lay_out }
 import ../share/piece { Piece }
@@ -113,7 +114,7 @@ pub spec fn is_next(
 }
 
 pub table Reason | label: Str {
-  over_limit     | "Over your limit of 10 offcuts"
+  over_limit     | "Over your limit of {max_held} offcuts"
   left_out       | "Fits an offcut that you left out"
   nothing_fits   | "No other offcut fits"
 }

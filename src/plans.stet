@@ -1,6 +1,7 @@
 // A plan for a whole list. Nothing is saved of one until it's reserved.
 import server/backend { User }
 import ../share/coverage { Coverage }
+import ../share/holding_limit { max_held }
 import ../share/layout { could_hold }
 import ../share/packing { lay_out }
 import ../share/piece { Piece }
@@ -13,7 +14,7 @@ import ./planner {
   planned_copies, remaining, unused,
 }
 import ./reserving { is_on_offer }
-import ./state { State, max_held }
+import ./state { State }
 
 pub data Plan { coverage: Coverage, missing: List<Missing>, offcuts: List<PlannedOffcut> }
 

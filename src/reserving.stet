@@ -2,16 +2,17 @@
 import calls { CallError, Seen }
 import server/backend { Now, Tx, User }
 import server/private_rows { Private }
+import ../share/holding_limit { max_held }
 import ../share/layout { Layout }
-import ../share/offcut_numbers { name_offcuts }
 import ../share/packing { lay_out }
 import ../share/piece { Piece }
+import ../share/wording { name_offcuts }
 import ./access
 import ./board { free_sheet }
 import ./lists { needed_pieces }
 import ./matches { offer_status }
 import ./planner { PlannedOffcut, planned_copies }
-import ./state { Reservation, State, max_held }
+import ./state { Reservation, State }
 
 // `seen` is only compared. The layout that's saved is worked out here, in the same change that
 // finds the offcut free, and changes happen one at a time. `seen` or `seen_note` is none if it has

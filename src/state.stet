@@ -8,6 +8,7 @@ import server/private_rows { Private }
 import server/saved_state
 import server/store
 import ../share/cutting_list { CuttingList, copies }
+import ../share/holding_limit { max_held }
 import ../share/layout { BladeWidth, Layout }
 import ../share/piece { Piece }
 import ../share/sheet { Sheet }
@@ -45,9 +46,6 @@ pub fn Reservation.stage(self) -> Stage {
   if @collected_at is some(at) { return :collected(at) }
   if @is_cut { :cut } else { :reserved }
 }
-
-// The most offcuts that someone may reserve and not yet have collected.
-pub const max_held = 10
 
 // `list` has the same keys as `State.lists`. `holder` is the customer, until they've collected it.
 pub data ReservationIndexes { list: store.Index<(Text, Text)>, holder: store.Index<Text> }

@@ -1,8 +1,8 @@
 // The offcuts that are reserved or collected for a list.
 import calls { Seen }
 import widgets/toasts
-import ../../share/offcut_numbers { name_offcuts }
 import ../../share/stage { Stage }
+import ../../share/wording { name_offcuts }
 import ../../src/holdings { Holdings, ListOffcuts }
 import ../../src/releasing_all
 import ./question { Question }
