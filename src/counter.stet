@@ -94,11 +94,17 @@ export mutation mark_collected(user: User, edit db: State, now: Now, seen: Seen<
     every piece: Piece { db.needed(key, piece) == (old db).needed(key, piece) }
   }
 
+  // `State.rules` needs these.
+  claim db.offcuts.differs_only_at((old db).offcuts, number_seen)
+  claim db.agreed_note(number_seen) == (old db).agreed_note(number_seen)
+  claim if (old db).is_valid() { db.is_valid() }
+
   access.check_staff(user)
   check_still_waiting(db, user, seen)
   number = seen.value.number
   (customer_id, saved) = access.reservation(db, user, number)
   var reservation = old_notes.with_own_note(db, number, saved)
+  prove (old db).agreed_note(number) == (reservation.note else "")
   reservation.collected_at = now
   db.reservations.put(number, Private(customer_id, reservation))
   db.offcuts.remove(number)
