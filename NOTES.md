@@ -101,8 +101,8 @@ Reserving:
   - Reserve is refused once for the layout and once for the note. A new rack stops nothing, and nor does an
     offer that goes and comes back unchanged.
   - A reservation's buttons are refused once between them. A new note, rack or blade stops none.
-  - If one reservation takes another's place, an open "Mark as cut" or "Release and remove" question
-    closes. The staff's "Release" question stays, with its reason.
+  - If the screen goes straight from one reservation to the next, an open "Mark as cut" or "Release and
+    remove" question closes. The staff's "Release" question stays, with its reason.
   - A double click is one press.
 - Reservations don't run out, and disabling an account frees none.
 - Whoever held more than 10 offcuts before there was a limit keeps them.
@@ -131,7 +131,8 @@ Cutting and releasing:
 - Once an offcut is marked as cut, the counter, the stock and the customer's reservation say "Cut". A
   second mark, Release, and removing it or changing its material, size or grain in the stock are each
   refused with "Offcut #3 has already been cut." An offcut can be collected with or without the mark.
-- "Release and remove" works on any reservation that hasn't been collected, cut or not.
+- "Release and remove" works on any reservation that hasn't been collected, cut or not. Its pieces go
+  back on the list, and the offcut leaves the yard.
 - When staff release someone else's reservation, with or without removing the offcut, that customer sees
   a notice, with any reason that was given, until they dismiss it, even if they reserve it again.
 - A list has "Release all" beside "Your offcuts" while it has an offcut that's neither cut nor collected.

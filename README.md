@@ -6,7 +6,8 @@ offcuts by how much of a list each one covers. A customer looks at the cutting d
 offcut, and staff then cut it and hand it over. Until it's cut, either of them can release it.
 
 A customer can also plan a whole list, and reserve all of the plan's offcuts in one go. The plan takes the
-offcut that ranks first, then the first of the others for the pieces that remain, and so on.
+offcut that ranks first, then the first of the others for the pieces that remain, and so on. "Release all"
+gives a list's offcuts back in one go.
 
 SPEC.md is the owner's brief, and NOTES.md has the detailed rules.
 
@@ -28,7 +29,7 @@ It saves in the folder data, and this example takes it that there's nothing ther
    piece called Shelf, of which you need 2, in MDF with a thickness of 18, a length of 400 and a width of
    300. Press "Add piece". The offcut appears as the best fit, with "100% of what you need".
 4. **See the diagram.** Press the offcut. The two shelves lie side by side, with 3 mm between them for the
-   blade. The steps below say "Strip 1: 400 mm wide", "2 × Shelf" and "Cut to 300 mm".
+   blade. The steps under it say "Strip 1: 400 mm wide", "2 × Shelf" and "Cut to 300 mm".
 5. **Reserve it.** Press "Reserve this offcut". The page says "It's held for you. Ask for #1 at the cutting
    counter."
 6. **Cut it and hand it over.** Back in the first window, open Counter and press Ann's name, which shows the
@@ -62,16 +63,17 @@ Stet proves these for every input. Apart from the sums in the cutting steps, the
   is either in it or listed as missing, with the right reason.
 - **You get what you agreed to.** Reserve and "Reserve all" are accepted just when the list is yours, the
   offcuts are free, the layouts and notes that your page sent are still on offer, and you'd hold at most 10
-  offcuts. Just those pieces come off your list. "Reserve all" takes every offcut or none.
+  offcuts. Just those pieces come off your list. "Reserve all" needs one or more different offcuts, and takes
+  all of them or none.
 - **The other buttons act on the right reservation.** Releasing, marking as cut and collecting apply only to
   the reservation that the page sent, and are accepted just when the person may do that at its stage.
   Releasing puts just its pieces back. "Release all" frees just the list's offcuts that are neither cut nor
   collected, or none if they've changed since the page saw them.
 - **No change can spoil the saved data,** even one that's added later. An offcut never passes from one
   customer to another while it's reserved, and no piece is reserved more often than its list has it. A
-  reservation keeps its layout and its agreed note. An offcut that's been cut, collected or removed is never
-  free again. Only staff change the stock or the blade, or mark an offcut as cut or collected. The server
-  also checks these rules as it makes each change, and won't start on data that's inconsistent.
+  reservation keeps its layout and its agreed note. An offcut that's been marked as cut or has left the yard
+  is never free again. Only staff change the stock or the blade, or mark an offcut as cut or collected. The
+  server also checks these rules as it makes each change, and won't start on data that's inconsistent.
 - **Lists and reservations are private.** Only its customer can read a list, and only its customer or the
   staff can read a reservation. The board, your list and its offcuts, a ranking, an offer, a plan, your
   reservations and the counter give away nothing of someone else's list, apart from the reserved pieces that
